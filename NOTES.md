@@ -1,0 +1,18 @@
+# Notes
+
+## Open questions about the spec
+- **Does the editor hold 16-bit or linear pictures?** The spec names no pixel format. The library
+  takes 8 bits a channel, gamma-encoded as in a JPEG, so the limit counts levels out of 255.
+- **Does a feathered mask mean partly protected?** We took the safe reading: any byte but 0
+  protects its pixel fully.
+- **Should lips and unprotected birthmarks be recognized?** Skin is judged by color alone. Pale lips
+  or a faint pink birthmark can pass for a blotch, so the photographer has to protect them.
+
+## Rules that must always hold
+1. What I protect stays exactly as it was.
+2. What is judged not to be skin stays exactly as it was.
+3. No channel moves farther than my limit.
+4. Zero strength changes nothing, and neither does a call that's refused.
+5. Skin is whatever looks like my samples from this picture. No skin color is built in.
+6. Red blotches fade, and lashes, creases and the skin's texture stay.
+7. A bad request gets an error, and doesn't crash my editor.
