@@ -1,0 +1,40 @@
+// Measures colors in a way that keeps light and shade apart from redness.
+
+import ./picture { Rgb }
+
+// Each part is a natural logarithm, so a difference of 0.1 is about 10%, on dark and on pale skin
+// alike. Shade dims all three channels by one factor, and so changes only the lightness.
+pub data Color {
+  // The red channel. Blood absorbs little red light, so this shows the shape of a face, its creases
+  // and its lashes, and hardly shows its blotches.
+  lightness: F32,
+  // Red over green.
+  redness: F32,
+  // Green over blue.
+  yellowness: F32,
+}
+
+// Added to each level, so that the noise in a nearly black pixel doesn't count as a strong color.
+const black_offset: F32 = 8.0
+
+const logarithms: [F32; 256] = logarithm_table()
+
+fn logarithm_table() -> [F32; 256] {
+  var values = [F32(0); 256]
+  for level in 0..256 {
+    values[level] = ((F32(level) + black_offset) / (255.0 + black_offset)).ln()
+  }
+
+  values
+}
+
+pub inline fn Color.of(rgb: Rgb) -> Color {
+  red = logarithms[rgb.red]
+  green = logarithms[rgb.green]
+  Color { lightness: red, redness: red - green, yellowness: green - logarithms[rgb.blue] }
+}
+
+// Rises evenly from 0 at `from` to 1 at `to`, and is level outside them.
+pub inline fn ramp(value: F32, from: F32, to: F32) -> F32 {
+  ((value - from) * (1.0 / (to - from))).clamp(0.0, 1.0)
+}

@@ -1,0 +1,50 @@
+// Describes where a picture's pixels lie in the editor's memory.
+
+// The order of a pixel's bytes. Alpha is never read or changed.
+pub table Format | pixel_size: Int | red_at: Int | blue_at: Int {
+  rgb            | 3               | 0           | 2
+  bgr            | 3               | 2           | 0
+  rgba           | 4               | 0           | 2
+  bgra           | 4               | 2           | 0
+}
+
+pub const green_at = 1
+
+// A picture's size in pixels, and the number of bytes from the start of one row to the next.
+pub data Layout { width: Int, height: Int, stride: Int, format: Format }
+
+// A rectangle of pixels, whose top left corner is at x and y.
+pub data Patch { x: Int, y: Int, width: Int, height: Int }
+
+pub data Rgb { red: u8, green: u8, blue: u8 }
+
+// Whether the picture has pixels, and its rows lie apart within `size` bytes. The last row needs no
+// padding, so a picture can be a view of part of a larger one.
+pub fn Layout.fits(self, size: Size) -> Bool {
+  if @width < 1 or @height < 1 or Size.of(@stride) is none { return false }
+
+  row_size = i128(@width) * @format.pixel_size
+  row_size <= @stride and i128(@height - 1) * @stride + row_size <= size
+}
+
+// Whether the patch has pixels, and all of them are in the picture.
+pub fn Layout.contains(self, patch: Patch) -> Bool {
+  0 <= patch.x < @width
+    and 1 <= patch.width <= @width - patch.x
+    and 0 <= patch.y < @height
+    and 1 <= patch.height <= @height - patch.y
+}
+
+// Returns the bytes of row y, without its padding.
+pub fn Layout.row(self, pixels: [u8], y: Int) -> [u8] {
+  require @fits(pixels.size), 0 <= y < @height
+  claim result.size == @width * @format.pixel_size
+
+  start = y * @stride
+  pixels[start..start + @width * @format.pixel_size]
+}
+
+pub inline fn Format.read(self, row: [u8], x: Int) -> Rgb {
+  at = x * @pixel_size
+  Rgb { red: row[at + @red_at], green: row[at + green_at], blue: row[at + @blue_at] }
+}
