@@ -16,3 +16,11 @@
 5. Skin is whatever looks like my samples from this picture. No skin color is built in.
 6. Red blotches fade, and lashes, creases and the skin's texture stay.
 7. A bad request gets an error, and doesn't crash my editor.
+
+## Other rules that a user would notice
+- Each patch vouches for the colors near its own median, so a patch that straddles two things stands
+  for the larger one. To have a very red blotch count as skin, sample it too.
+- Protected pixels are left out of the samples. A patch that's wholly protected is skipped, and the
+  call is refused if none remains.
+- A patch that's empty or partly outside the picture is refused, and not trimmed.
+- The mask is never optional. To protect nothing, pass zeros.

@@ -15,7 +15,8 @@ pub data Color {
 }
 
 // Added to each level, so that the noise in a nearly black pixel doesn't count as a strong color.
-const black_offset: F32 = 8.0
+// A larger one would make dark skin look less red in the shade, until it no longer passed for skin.
+const black_offset: F32 = 4.0
 
 const logarithms: [F32; 256] = logarithm_table()
 

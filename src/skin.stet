@@ -1,0 +1,134 @@
+// Judges which pixels are skin, by how near their colors are to the sampled patches.
+
+import parallel
+import ./color { Color, ramp }
+import ./picture { Layout, Patch }
+
+// How far a color may stray from a sample's middle before it's no longer skin at all. These are
+// differences and never colors, so the samples alone say where skin lies. They reach farthest
+// toward red, to take in blotches, and toward dark, to take in shade. A pale blanket is only a
+// little less red than pale skin, so that side is tight.
+const darker_reach: F32 = 1.2
+const lighter_reach: F32 = 0.7
+const redder_reach: F32 = 0.34
+const paler_reach: F32 = 0.07
+const yellowness_reach: F32 = 0.15
+
+// A sample that varies reaches farther, by this many times the width of its middle half.
+const reach_per_spread: F32 = 1.5
+
+// Skin is certain up to this squared distance, where 1 is the end of a sample's reach.
+const certain_distance: F32 = 0.5
+
+// The colors that one patch vouches for. Each patch stands alone, so two skin tones in a picture
+// don't make skin of the colors between them.
+pub type Sample { lightness: Span, redness: Span, yellowness: Span }
+
+// A range around a middle value. Each scale is one over the reach on that side.
+type Span { middle: F32, scale_below: F32, scale_above: F32 }
+
+inline fn Span.squared_distance(self, value: F32) -> F32 {
+  offset = value - @middle
+  distance = offset * if offset < 0.0 { @scale_below } else { @scale_above }
+  distance * distance
+}
+
+inline fn Sample.squared_distance(self, color: Color) -> F32 {
+  @lightness.squared_distance(color.lightness)
+    + @redness.squared_distance(color.redness)
+    + @yellowness.squared_distance(color.yellowness)
+}
+
+// Measures a patch's unprotected pixels. Returns none if it has none.
+pub fn Sample.of(pixels: [u8], layout: Layout, protection: [u8], patch: Patch) -> Sample? {
+  require layout.fits(pixels.size), layout.contains(patch)
+  require protection.size == layout.width * layout.height
+
+  var lightness = Histogram {}, redness = Histogram {}, yellowness = Histogram {}
+  for y in patch.y..patch.y + patch.height {
+    row = layout.row(pixels, y)
+    protection_row = protection.chunk(y, layout.width)
+    for x in patch.x..patch.x + patch.width {
+      if protection_row[x] != 0 { continue }
+      color = Color.of(layout.format.read(row, x))
+      lightness.add(color.lightness)
+      redness.add(color.redness)
+      yellowness.add(color.yellowness)
+    }
+  }
+
+  Sample {
+    lightness: try lightness.span(darker_reach, lighter_reach),
+    redness: try redness.span(paler_reach, redder_reach),
+    yellowness: try yellowness.span(yellowness_reach, yellowness_reach),
+  }
+}
+
+// The bins cover -5 to 5, and no part of a Color is beyond 4.2 either way.
+const bins_per_unit = 256
+const zero_bin = 5 * bins_per_unit
+const bin_count = 2 * zero_bin
+
+type Histogram { counts: [F64; bin_count] = [0.0; bin_count], total: F64 = 0.0 }
+
+fn Histogram.add(edit self, value: F32) {
+  bin = (value * F32(bins_per_unit) + F32(zero_bin)).round().to_int_clamped(0, bin_count - 1)
+  @counts[bin] += 1.0
+  @total += 1.0
+}
+
+// Returns the least value that has this share of the values at or below it, if there are any.
+fn Histogram.quantile(self, share: F64) -> F32? {
+  var seen = 0.0
+  for bin, count in @counts {
+    seen += count
+    if seen > 0.0 and seen >= share * @total { return F32(bin - zero_bin) / F32(bins_per_unit) }
+  }
+
+  none
+}
+
+// Quartiles ignore the stray lash or thread that a hurried sample takes in, where a mean wouldn't.
+fn Histogram.span(self, reach_below: F32, reach_above: F32) -> Span? {
+  extra = reach_per_spread * ((try @quantile(0.75)) - (try @quantile(0.25)))
+  Span {
+    middle: try @quantile(0.5),
+    scale_below: 1.0 / (reach_below + extra),
+    scale_above: 1.0 / (reach_above + extra),
+  }
+}
+
+// Returns a byte for each pixel, from 0 if it's protected or isn't skin, to 255 if it's surely
+// skin.
+pub fn map(pixels: [u8], layout: Layout, protection: [u8], samples: [Sample]) -> List<u8> {
+  require layout.fits(pixels.size), protection.size == layout.width * layout.height
+  claim result.size == protection.size
+  claim every i in 0..result.size { protection[i] == 0 or result[i] == 0 }
+
+  var skin = List<u8>.filled(protection.size, 0)
+  width = layout.width
+  parallel.each_index(layout.height, y => {
+    row = layout.row(pixels, y)
+    colors = List.filled_by(width, x => Color.of(layout.format.read(row, x)))
+    judge_row(colors, protection.chunk(y, width), samples, edit skin.chunk(y, width))
+  })
+
+  skin
+}
+
+simd fn judge_row(colors: [Color], protection: [u8], samples: [Sample], edit skin: [u8]) {
+  require colors.size == skin.size, protection.size == skin.size
+  claim every x in 0..skin.size { protection[x] == 0 or skin[x] == 0 }
+
+  var nearest = List.filled(skin.size, F32(1))
+  for sample in samples {
+    for x in 0..skin.size {
+      nearest[x] = min(nearest[x], sample.squared_distance(colors[x]))
+    }
+  }
+
+  for x in 0..skin.size {
+    certainty = 1.0 - ramp(nearest[x], certain_distance, 1.0)
+    skin[x] = if protection[x] == 0 { u8((255.0 * certainty).to_int_clamped(0, 255)) } else { 0 }
+  }
+}

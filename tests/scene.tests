@@ -1,0 +1,54 @@
+// Small painted pictures for the tests.
+
+import ../gentleskin
+import ../src/picture { Layout, Patch, Rgb }
+
+pub fn rgb(red: u8, green: u8, blue: u8) -> Rgb { Rgb { red, green, blue } }
+
+pub fn box(x: Int, y: Int, width: Int, height: Int) -> Patch { Patch { x, y, width, height } }
+
+// A skin tone, and the same skin where it's flushed.
+pub data Complexion { calm: Rgb, flushed: Rgb }
+
+pub const pale = Complexion { calm: rgb(240, 205, 190), flushed: rgb(236, 178, 172) }
+pub const tan = Complexion { calm: rgb(205, 155, 125), flushed: rgb(202, 134, 113) }
+pub const dark = Complexion { calm: rgb(105, 68, 52), flushed: rgb(103, 57, 47) }
+
+// A picture in plain RGB, with all that the photographer has marked on it.
+pub data Scene { layout: Layout, pixels: List<u8>, protection: List<u8>, patches: List<Patch> }
+
+// A picture of one color, which is sampled in its top left corner.
+pub fn Scene.new(width: Int, height: Int, color: Rgb) -> Scene {
+  Scene {
+    layout: Layout { width, height, stride: 3 * width, format: :rgb },
+    pixels: List.filled_by(3 * width * height, i => [color.red, color.green, color.blue][i % 3]),
+    protection: List.filled(width * height, u8(0)),
+    patches: [box(0, 0, min(width, 4), min(height, 4))],
+  }
+}
+
+pub fn Scene.at(self, x: Int, y: Int) -> Rgb {
+  start = y * @layout.stride + 3 * x
+  rgb(@pixels[start], @pixels[start + 1], @pixels[start + 2])
+}
+
+pub fn Scene.paint(edit self, area: Patch, color: Rgb) {
+  for y in area.y..area.y + area.height {
+    for x in area.x..area.x + area.width {
+      start = y * @layout.stride + 3 * x
+      @pixels[start..start + 3].copy_from([color.red, color.green, color.blue])
+    }
+  }
+}
+
+pub fn Scene.protect(edit self, area: Patch, level: u8 = 255) {
+  for y in area.y..area.y + area.height {
+    @protection.chunk(y, @layout.width)[area.x..area.x + area.width].fill(level)
+  }
+}
+
+pub fn Scene.skin(self) -> List<u8> {
+  gentleskin.find_skin(@pixels, @layout, @patches, @protection)
+}
+
+pub fn Scene.skin_at(self, x: Int, y: Int) -> u8 { @skin()[y * @layout.width + x] }
