@@ -1,6 +1,6 @@
 // Measures colors in a way that keeps light and shade apart from redness.
 
-import ./picture { Rgb }
+import ./picture { Format, Rgb }
 
 // Each part is a natural logarithm, so a difference of 0.1 is about 10%, on dark and on pale skin
 // alike. Shade dims all three channels by one factor, and so changes only the lightness.
@@ -33,6 +33,14 @@ pub inline fn Color.of(rgb: Rgb) -> Color {
   red = logarithms[rgb.red]
   green = logarithms[rgb.green]
   Color { lightness: red, redness: red - green, yellowness: green - logarithms[rgb.blue] }
+}
+
+// Measures each pixel of a row.
+pub fn of_row(row: [u8], format: Format, width: Size) -> List<Color> {
+  require row.size == width * format.pixel_size
+  claim result.size == width
+
+  List.filled_by(width, x => Color.of(format.read(row, x)))
 }
 
 // Rises evenly from 0 at `from` to 1 at `to`, and is level outside them.

@@ -33,10 +33,10 @@ inline fn Span.squared_distance(self, value: F32) -> F32 {
   distance * distance
 }
 
-inline fn Sample.squared_distance(self, color: Color) -> F32 {
-  @lightness.squared_distance(color.lightness)
-    + @redness.squared_distance(color.redness)
-    + @yellowness.squared_distance(color.yellowness)
+inline fn Sample.squared_distance(self, pixel: Color) -> F32 {
+  @lightness.squared_distance(pixel.lightness)
+    + @redness.squared_distance(pixel.redness)
+    + @yellowness.squared_distance(pixel.yellowness)
 }
 
 // Measures a patch's unprotected pixels. Returns none if it has none.
@@ -50,10 +50,10 @@ pub fn Sample.of(pixels: [u8], layout: Layout, protection: [u8], patch: Patch) -
     protection_row = protection.chunk(y, layout.width)
     for x in patch.x..patch.x + patch.width {
       if protection_row[x] != 0 { continue }
-      color = Color.of(layout.format.read(row, x))
-      lightness.add(color.lightness)
-      redness.add(color.redness)
-      yellowness.add(color.yellowness)
+      pixel = Color.of(layout.format.read(row, x))
+      lightness.add(pixel.lightness)
+      redness.add(pixel.redness)
+      yellowness.add(pixel.yellowness)
     }
   }
 
@@ -108,8 +108,7 @@ pub fn map(pixels: [u8], layout: Layout, protection: [u8], samples: [Sample]) ->
   var skin = List<u8>.filled(protection.size, 0)
   width = layout.width
   parallel.each_index(layout.height, y => {
-    row = layout.row(pixels, y)
-    colors = List.filled_by(width, x => Color.of(layout.format.read(row, x)))
+    colors = color.of_row(layout.row(pixels, y), layout.format, width)
     judge_row(colors, protection.chunk(y, width), samples, edit skin.chunk(y, width))
   })
 

@@ -1,0 +1,120 @@
+// Separates the skin's color at two scales, by two guided filters. A small one gives the tone,
+// which has the blotches but not the texture. A broad one gives the tone of the calm skin nearby.
+
+import ./color { Color }
+import ./guided { Cell, Extent, Fit, Grid, Sums }
+import ./picture { Layout }
+
+// The broad filter reaches at most this many cells, so a larger radius has larger cells and takes
+// no longer. The small filter reaches one cell.
+const cells_per_radius = 16
+const min_cell_size = 2
+
+// A cell that's this much redder than its surroundings counts half as much toward the nearby tone.
+const half_calm_excess: F32 = 0.03
+
+pub type Tones { tone: Grid, nearby: Grid, cell_size: Extent, columns: List<Between> }
+
+// Where a pixel lies among the cells' centers, along one axis.
+type Between { before: Size, after: Size, share: F32 }
+
+// Only pixels that have a weight in `skin` count, so nothing else can tint the skin beside it.
+pub fn Tones.of(pixels: [u8], layout: Layout, skin: [u8], radius: Extent) -> Tones {
+  require layout.fits(pixels.size), skin.size == layout.width * layout.height
+
+  cell_size = max(radius.ceil_div(cells_per_radius), min_cell_size)
+  reach = radius.ceil_div(cell_size)
+  sums = gather(pixels, layout, skin, cell_size)
+  tone = guided.filter(sums, 1)
+
+  // The plain surroundings of a blotch are reddened by the blotch itself, so they only serve to
+  // find the calm cells for a second try.
+  calm = favor_calm(sums, tone, guided.filter(sums, reach))
+  columns = List.filled_by(layout.width, x => locate(x, cell_size, sums.columns))
+  Tones { tone, nearby: guided.filter(calm, reach), cell_size, columns }
+}
+
+fn gather(pixels: [u8], layout: Layout, skin: [u8], cell_size: Extent) -> Grid {
+  require layout.fits(pixels.size), skin.size == layout.width * layout.height
+
+  columns = layout.width.ceil_div(cell_size)
+  Grid.build(columns, layout.height.ceil_div(cell_size), (cell_y, edit cells) => {
+    top = cell_y * cell_size
+    for y in top..min(top + cell_size, layout.height) {
+      colors = color.of_row(layout.row(pixels, y), layout.format, layout.width)
+      add_row(colors, skin.chunk(y, layout.width), cell_size, edit cells)
+    }
+  })
+}
+
+simd fn add_row(colors: [Color], skin: [u8], cell_size: Extent, edit cells: [Sums]) {
+  require colors.size == skin.size
+
+  var left: Size = 0
+  for edit cell in cells {
+    right = min(left + cell_size, skin.size)
+    var total = guided.empty
+    for x in left..right {
+      total = guided.add(total, guided.sums_of(colors[x], F32(skin[x])))
+    }
+
+    cell = guided.add(cell, total)
+    left = right
+  }
+}
+
+// Returns the sums, with less weight for each cell whose tone is redder than its surroundings.
+fn favor_calm(sums: Grid, tone: Grid, surroundings: Grid) -> Grid {
+  Grid.build(sums.columns, sums.rows, (y, edit cells) => {
+    sums_row = sums.row(y)
+    tone_row = tone.row(y)
+    surroundings_row = surroundings.row(y)
+    for x, edit cell in cells {
+      if calmness(sums_row[x], tone_row[x], surroundings_row[x]) is some(weight) {
+        cell = guided.scale(sums_row[x], weight)
+      }
+    }
+  })
+}
+
+// Returns none for a cell that has no skin.
+inline fn calmness(sums: Sums, tone: Fit, surroundings: Fit) -> F32? {
+  lightness = (try guided.mean_color(sums)).lightness
+  here = try guided.predict(tone, lightness)
+  around = try guided.predict(surroundings, lightness)
+  excess = max(here.redness - around.redness, 0.0) / half_calm_excess
+  1.0 / (1.0 + excess * excess)
+}
+
+fn locate(pixel: Int, cell_size: Extent, cell_count: Extent) -> Between {
+  position = max((F64(pixel) + 0.5) / F64(cell_size) - 0.5, 0.0)
+  before = position.to_int_clamped(0, cell_count - 1)
+  Between { before, after: min(before + 1, cell_count - 1), share: F32(position - F64(before)) }
+}
+
+inline fn blend(before: Cell, after: Cell, share: F32) -> Cell {
+  guided.add(guided.scale(before, 1.0 - share), guided.scale(after, share))
+}
+
+// Both filters' fits along one row of pixels.
+pub type Row { tone: List<Fit>, nearby: List<Fit>, columns: [Between] }
+
+pub simd fn Tones.row(self, y: Int) -> Row {
+  between = locate(y, @cell_size, @tone.rows)
+  Row { tone: blend_rows(@tone, between), nearby: blend_rows(@nearby, between), columns: @columns }
+}
+
+inline fn blend_rows(grid: Grid, between: Between) -> List<Fit> {
+  above = grid.row(between.before)
+  below = grid.row(between.after)
+  List.filled_by(grid.columns, x => blend(above[x], below[x], between.share))
+}
+
+// Returns the tone and the nearby tone of a pixel that has this lightness, or none if there's no
+// skin around it.
+pub inline fn Row.at(self, x: Int, lightness: F32) -> (Color, Color)? {
+  Between { before, after, share } = @columns[x]
+  tone = try guided.predict(blend(@tone[before], @tone[after], share), lightness)
+  nearby = try guided.predict(blend(@nearby[before], @nearby[after], share), lightness)
+  (tone, nearby)
+}
