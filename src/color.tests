@@ -16,3 +16,9 @@ test "a ramp is level outside its ends" {
   expect [0.0, 1.0, 1.5, 3.0, 9.0].map(value => ramp(F32(value), 1.0, 3.0))
     == [0.0, 0.0, 0.25, 1.0, 1.0]
 }
+
+test "a step is within a level of the exponential" {
+  level = u8(each(0, 100, 255))
+  shift = F32(each(-5..6)) / 10.0
+  expect step(level, shift).is_near((F32(level) + black_offset) * shift.expm1(), 1.0)
+}

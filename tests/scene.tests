@@ -1,6 +1,6 @@
 // Small painted pictures for the tests.
 
-import ../gentleskin
+import ../gentleskin { Settings }
 import ../src/picture { Layout, Patch, Rgb }
 
 pub fn rgb(red: u8, green: u8, blue: u8) -> Rgb { Rgb { red, green, blue } }
@@ -52,3 +52,20 @@ pub fn Scene.skin(self) -> List<u8> {
 }
 
 pub fn Scene.skin_at(self, x: Int, y: Int) -> u8 { @skin()[y * @layout.width + x] }
+
+pub const full = Settings { strength: 100, limit: 255, radius: 32 }
+
+pub fn Scene.retouch(edit self, settings: Settings) {
+  gentleskin.retouch(edit @pixels, @layout, @patches, @protection, settings)
+}
+
+pub fn Scene.retouched(self, settings: Settings = full) -> Scene {
+  var scene = self
+  scene.retouch(settings)
+  scene
+}
+
+// The largest difference in any channel.
+pub fn distance(a: Rgb, b: Rgb) -> Int {
+  max(max((Int(a.red) - b.red).abs(), (Int(a.green) - b.green).abs()), (Int(a.blue) - b.blue).abs())
+}

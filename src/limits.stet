@@ -1,0 +1,26 @@
+// The only code that writes to the picture. The filters propose changes, and the photographer's
+// limits are enforced here, in whole numbers, whatever they propose.
+
+import ./picture { Format, green_at }
+
+// How far to move each channel of a pixel. There's no way to ask for more red or less green.
+pub data Change { less_red: u8, more_green: u8, blue: i16 }
+
+pub const no_change = Change { less_red: 0, more_green: 0, blue: 0 }
+
+// Changes the pixels of one row that have a weight in `skin`.
+pub fn apply(edit row: [u8], format: Format, skin: [u8], changes: [Change], limit: u8) {
+  require row.size == skin.size * format.pixel_size, changes.size == skin.size
+
+  for x, change in changes {
+    if skin[x] == 0 { continue }
+    at = x * format.pixel_size
+    row[at + format.red_at] = moved(row[at + format.red_at], -Int(change.less_red), limit)
+    row[at + green_at] = moved(row[at + green_at], change.more_green, limit)
+    row[at + format.blue_at] = moved(row[at + format.blue_at], change.blue, limit)
+  }
+}
+
+fn moved(level: u8, distance: Int, limit: u8) -> u8 {
+  u8((level + distance.clamp(-Int(limit), limit)).clamp(0, 255))
+}

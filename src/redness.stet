@@ -1,0 +1,70 @@
+// Works out how each pixel should change, so that its tone moves toward the nearby tone.
+//
+// The change depends on the tones and not on the pixel's own redness. It multiplies each channel,
+// and so the texture, which is the ratio of a pixel to its tone, is carried over as it was.
+
+import ./color { Color, ramp }
+import ./limits { Change, no_change }
+import ./picture { Format, Rgb }
+import ./tones
+
+// Skin varies a little everywhere. The pull eases in between these two amounts of extra redness.
+const usual_excess: F32 = 0.01
+const unusual_excess: F32 = 0.04
+
+// A crease is redder than the skin around it too, but unlike a blotch it's darker in the red
+// channel. This much redness for each unit of darkness belongs to the crease, and is left there.
+const redness_per_depth: F32 = 0.6
+
+// A blotch darkens the red channel a little too, so this much darkness explains nothing.
+const blotch_depth: F32 = 0.03
+
+// Proposes a change for each pixel of a row. `strength` is from 0 to 1.
+pub simd fn propose(
+  row: [u8],
+  format: Format,
+  skin: [u8],
+  row_tones: tones.Row,
+  strength: F32,
+  limit: u8,
+) -> List<Change> {
+  require row.size == skin.size * format.pixel_size
+  claim result.size == skin.size
+
+  var changes = List.filled(skin.size, no_change)
+  for x, certainty in skin {
+    if certainty == 0 { continue }
+    rgb = format.read(row, x)
+    (tone, nearby) = row_tones.at(x, Color.of(rgb).lightness) else continue
+    if tone.redness - nearby.redness <= usual_excess { continue }
+    changes[x] = pull(rgb, tone, nearby, strength * F32(certainty) / 255.0, F32(limit))
+  }
+
+  changes
+}
+
+inline fn pull(rgb: Rgb, tone: Color, nearby: Color, strength: F32, limit: F32) -> Change {
+  excess = tone.redness - nearby.redness
+  depth = nearby.lightness - tone.lightness
+  unexplained = excess - redness_per_depth * max(depth - blotch_depth, 0.0)
+  amount = strength * ramp(unexplained, usual_excess, unusual_excess) * unexplained / excess
+
+  // The excess comes off red as far as red stands out, and green makes up the rest. Blue follows
+  // green, and moves no farther than the redness does.
+  red_shift = depth.clamp(-excess, 0.0)
+  green_shift = excess + red_shift
+  blue_shift = (green_shift + tone.yellowness - nearby.yellowness).clamp(-excess, excess)
+
+  red = color.step(rgb.red, amount * red_shift)
+  green = color.step(rgb.green, amount * green_shift)
+  blue = color.step(rgb.blue, amount * blue_shift)
+
+  // Cutting only one channel short would tint the skin, so all three shrink to fit the limit.
+  largest = max(max(-red, green), blue.abs())
+  share = if largest > limit { limit / largest } else { 1.0 }
+  Change {
+    less_red: u8((-red * share).round_half_even().to_int_clamped(0, 255)),
+    more_green: u8((green * share).round_half_even().to_int_clamped(0, 255)),
+    blue: i16((blue * share).round_half_even().to_int_clamped(-255, 255)),
+  }
+}
