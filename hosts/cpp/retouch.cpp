@@ -1,0 +1,60 @@
+// A small caller, which retouches one PPM file.
+#include <charconv>
+#include <cstdio>
+
+#include "gentleskin.h"
+#include "image.h"
+
+static const char *describe(gentleskin_Problem problem) {
+  switch (problem) {
+    case gentleskin_Problem_bad_layout: return "the picture's size doesn't match its bytes";
+    case gentleskin_Problem_bad_mask: return "the mask isn't the picture's size";
+    case gentleskin_Problem_bad_patch: return "a patch is empty or outside the picture";
+    case gentleskin_Problem_no_samples: return "no patch has unprotected skin";
+    case gentleskin_Problem_bad_strength: return "the strength has to be from 0 to 100";
+    case gentleskin_Problem_bad_limit: return "the limit has to be from 0 to 255";
+    case gentleskin_Problem_bad_radius: return "the radius has to be at least 1";
+  }
+  return "the library refused the request";
+}
+
+static void retouch(Image &picture, const Image &mask, const std::vector<gentleskin_Patch> &patches,
+                    const gentleskin_Settings &settings) {
+  // The library only sees the mask's bytes, so it couldn't tell that a mask is turned on its side.
+  if (mask.width != picture.width) throw std::runtime_error(describe(gentleskin_Problem_bad_mask));
+
+  gentleskin_Layout layout{.width = picture.width, .height = picture.height,
+                           .stride = int64_t(3) * picture.width, .format = gentleskin_Format_rgb};
+  auto outcome = gentleskin_retouch({picture.bytes.data(), picture.bytes.size()}, &layout,
+                                    {patches.data(), patches.size()},
+                                    {mask.bytes.data(), mask.bytes.size()}, &settings);
+  if (outcome.kind == gentleskin_NothingOrProblem_failed) throw std::runtime_error(describe(outcome.failed));
+}
+
+static int64_t number(const std::string &text) {
+  int64_t value = 0;
+  auto [end, error] = std::from_chars(text.data(), text.data() + text.size(), value);
+  if (error != std::errc() || *end) throw std::runtime_error("'" + text + "' isn't a whole number");
+  return value;
+}
+
+int main(int count, char **args) try {
+  const int first_patch = 7;
+  if (count <= first_patch || (count - first_patch) % 4 != 0) {
+    std::fputs("usage: retouch IN.ppm MASK.pgm OUT.ppm STRENGTH LIMIT RADIUS (X Y WIDTH HEIGHT)...\n", stderr);
+    return 2;
+  }
+
+  gentleskin_Settings settings{.strength = number(args[4]), .limit = number(args[5]), .radius = number(args[6])};
+  std::vector<gentleskin_Patch> patches;
+  for (int i = first_patch; i < count; i += 4)
+    patches.push_back({.x = number(args[i]), .y = number(args[i + 1]),
+                       .width = number(args[i + 2]), .height = number(args[i + 3])});
+
+  Image picture = read_image(args[1], 3);
+  retouch(picture, read_image(args[2], 1), patches, settings);
+  write_image(args[3], picture);
+} catch (const std::exception &error) {
+  std::fprintf(stderr, "retouch: %s\n", error.what());
+  return 1;
+}

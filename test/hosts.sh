@@ -1,0 +1,21 @@
+#!/bin/sh
+# Builds the library for C++, and runs its callers. It runs in the package's folder.
+set -eu
+
+stet build --lib c gentleskin.stet -o dist/c
+for program in draw retouch; do
+  c++ -std=c++20 -O2 -Wall -Wextra -Idist/c hosts/cpp/$program.cpp dist/c/libgentleskin.a -pthread -o dist/$program
+done
+
+cd dist
+./draw tan before.ppm mask.pgm
+./retouch before.ppm mask.pgm after.ppm 0 30 70 290 230 20 20
+cmp before.ppm after.ppm
+
+./retouch before.ppm mask.pgm after.ppm 90 30 70 290 230 20 20
+if cmp -s before.ppm after.ppm; then echo "the demo changed nothing"; exit 1; fi
+
+status=0
+./retouch before.ppm mask.pgm after.ppm 90 30 70 590 230 20 20 2> error.txt || status=$?
+test $status = 1
+grep -qx "retouch: a patch is empty or outside the picture" error.txt
