@@ -26,7 +26,9 @@
 - The mask is never optional. To protect nothing, pass zeros.
 - Only redness is evened out. Paler or bluer spots are left, and so is skin that's evenly red.
 - A flush that's much wider than the radius is taken for the skin's own tone, and mostly stays.
-- When a change would pass the limit, all three channels shrink together, so its hue is kept.
+- When a change would pass the limit, its channels shrink together, so its hue is kept.
+- Redness is removed by restoring green and blue. A blotch that's brighter in red than the skin
+  around it is taken for a highlight: it loses its redness and stays bright.
 - Skin that's only partly certain gets that part of the change.
 - The mask isn't feathered, so its edge can show where it cuts through a blotch.
 - Settings are checked even at zero strength.

@@ -19,8 +19,9 @@ pub type Cell = [F32; 8]
 // lightness.
 pub type Sums = Cell
 
-// A slope and an offset for each part of the color, all multiplied by a weight that's kept with
-// them. So fits can be averaged just by adding them, and an empty place counts for nothing.
+// A slope and an offset for each part of the color, and the mean lightness, all multiplied by a
+// weight that's kept with them. So fits can be averaged just by adding them, and an empty place
+// counts for nothing.
 pub type Fit = Cell
 
 pub const empty: Cell = [0.0; 8]
@@ -63,7 +64,7 @@ inline fn fit(sums: Sums) -> Fit {
     lightness,
     redness,
     yellowness,
-    0.0,
+    mean.lightness,
   ]
   scale(line, weight)
 }
@@ -78,6 +79,9 @@ pub inline fn predict(line: Fit, lightness: F32) -> Color? {
     yellowness: (line[3] + line[6] * lightness) * share,
   }
 }
+
+// Returns the mean lightness around a fit, which keeps no edges. The fit can't be empty.
+pub inline fn mean_lightness(line: Fit) -> F32 { line[7] / line[0] }
 
 pub inline fn add(a: Cell, b: Cell) -> Cell {
   var total = a

@@ -3,10 +3,10 @@
 
 import ./picture { Format, green_at }
 
-// How far to move each channel of a pixel. There's no way to ask for more red or less green.
-pub data Change { less_red: u8, more_green: u8, blue: i16 }
+// How far to move each channel of a pixel. There's no way to touch red, or to ask for less green.
+pub data Change { green: u8, blue: i16 }
 
-pub const no_change = Change { less_red: 0, more_green: 0, blue: 0 }
+pub const no_change = Change { green: 0, blue: 0 }
 
 // Changes the pixels of one row that have a weight in `skin`.
 pub fn apply(edit row: [u8], format: Format, skin: [u8], changes: [Change], limit: u8) {
@@ -15,8 +15,7 @@ pub fn apply(edit row: [u8], format: Format, skin: [u8], changes: [Change], limi
   for x, change in changes {
     if skin[x] == 0 { continue }
     at = x * format.pixel_size
-    row[at + format.red_at] = moved(row[at + format.red_at], -Int(change.less_red), limit)
-    row[at + green_at] = moved(row[at + green_at], change.more_green, limit)
+    row[at + green_at] = moved(row[at + green_at], change.green, limit)
     row[at + format.blue_at] = moved(row[at + format.blue_at], change.blue, limit)
   }
 }

@@ -8,8 +8,8 @@ test moved {
 }
 
 test "a change goes to the right channels of skin pixels only" {
-  change = Change { less_red: 1, more_green: 20, blue: -3 }
+  change = Change { green: 20, blue: -3 }
   var row = List.filled(8, u8(100))
   apply(edit row, :bgra, [0, 1], [change, change], 10)
-  expect row == [100, 100, 100, 100, 97, 110, 99, 100]
+  expect row == [100, 100, 100, 100, 97, 110, 100, 100]
 }

@@ -6,17 +6,17 @@
 import ./color { Color, ramp }
 import ./limits { Change, no_change }
 import ./picture { Format, Rgb }
-import ./tones
+import ./tones { Reading }
 
 // Skin varies a little everywhere. The pull eases in between these two amounts of extra redness.
-const usual_excess: F32 = 0.01
-const unusual_excess: F32 = 0.04
+const usual_excess: F32 = 0.005
+const unusual_excess: F32 = 0.02
 
 // A crease is redder than the skin around it too, but unlike a blotch it's darker in the red
 // channel. This much redness for each unit of darkness belongs to the crease, and is left there.
 const redness_per_depth: F32 = 0.6
 
-// A blotch darkens the red channel a little too, so this much darkness explains nothing.
+// A blotch darkens the red channel a little too, so this much broad darkness explains nothing.
 const blotch_depth: F32 = 0.03
 
 // Proposes a change for each pixel of a row. `strength` is from 0 to 1.
@@ -35,36 +35,32 @@ pub simd fn propose(
   for x, certainty in skin {
     if certainty == 0 { continue }
     rgb = format.read(row, x)
-    (tone, nearby) = row_tones.at(x, Color.of(rgb).lightness) else continue
-    if tone.redness - nearby.redness <= usual_excess { continue }
-    changes[x] = pull(rgb, tone, nearby, strength * F32(certainty) / 255.0, F32(limit))
+    reading = row_tones.at(x, Color.of(rgb).lightness) else continue
+    if reading.tone.redness - reading.nearby.redness <= usual_excess { continue }
+    changes[x] = pull(rgb, reading, strength * F32(certainty) / 255.0, F32(limit))
   }
 
   changes
 }
 
-inline fn pull(rgb: Rgb, tone: Color, nearby: Color, strength: F32, limit: F32) -> Change {
+inline fn pull(rgb: Rgb, reading: Reading, strength: F32, limit: F32) -> Change {
+  Reading { tone, nearby, dip } = reading
   excess = tone.redness - nearby.redness
   depth = nearby.lightness - tone.lightness
-  unexplained = excess - redness_per_depth * max(depth - blotch_depth, 0.0)
+  unexplained = excess - redness_per_depth * max(max(depth - blotch_depth, dip), 0.0)
   amount = strength * ramp(unexplained, usual_excess, unusual_excess) * unexplained / excess
 
-  // The excess comes off red as far as red stands out, and green makes up the rest. Blue follows
-  // green, and moves no farther than the redness does.
-  red_shift = depth.clamp(-excess, 0.0)
-  green_shift = excess + red_shift
-  blue_shift = (green_shift + tone.yellowness - nearby.yellowness).clamp(-excess, excess)
-
-  red = color.step(rgb.red, amount * red_shift)
-  green = color.step(rgb.green, amount * green_shift)
+  // Red holds the face's shading, so it stays, and green and blue are brought into line with it.
+  // Blue moves no farther than the redness does.
+  blue_shift = (excess + tone.yellowness - nearby.yellowness).clamp(-excess, excess)
+  green = color.step(rgb.green, amount * excess)
   blue = color.step(rgb.blue, amount * blue_shift)
 
-  // Cutting only one channel short would tint the skin, so all three shrink to fit the limit.
-  largest = max(max(-red, green), blue.abs())
+  // Cutting only one channel short would tint the skin, so both shrink to fit the limit.
+  largest = max(green, blue.abs())
   share = if largest > limit { limit / largest } else { 1.0 }
   Change {
-    less_red: u8((-red * share).round_half_even().to_int_clamped(0, 255)),
-    more_green: u8((green * share).round_half_even().to_int_clamped(0, 255)),
+    green: u8((green * share).round_half_even().to_int_clamped(0, 255)),
     blue: i16((blue * share).round_half_even().to_int_clamped(-255, 255)),
   }
 }

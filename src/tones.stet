@@ -11,7 +11,7 @@ const cells_per_radius = 16
 const min_cell_size = 2
 
 // A cell that's this much redder than its surroundings counts half as much toward the nearby tone.
-const half_calm_excess: F32 = 0.03
+const half_calm_excess: F32 = 0.015
 
 pub type Tones { tone: Grid, nearby: Grid, cell_size: Extent, columns: List<Between> }
 
@@ -110,11 +110,20 @@ inline fn blend_rows(grid: Grid, between: Between) -> List<Fit> {
   List.filled_by(grid.columns, x => blend(above[x], below[x], between.share))
 }
 
-// Returns the tone and the nearby tone of a pixel that has this lightness, or none if there's no
-// skin around it.
-pub inline fn Row.at(self, x: Int, lightness: F32) -> (Color, Color)? {
+// What the filters make of one pixel.
+pub data Reading {
+  tone: Color,
+  nearby: Color,
+  // How much darker the tone is than the skin just beside it. Both filters may keep a crease as an
+  // edge, and then only this shows it.
+  dip: F32,
+}
+
+// Reads the filters for a pixel that has this lightness. Returns none if there's no skin around it.
+pub inline fn Row.at(self, x: Int, lightness: F32) -> Reading? {
   Between { before, after, share } = @columns[x]
-  tone = try guided.predict(blend(@tone[before], @tone[after], share), lightness)
+  tone_fit = blend(@tone[before], @tone[after], share)
+  tone = try guided.predict(tone_fit, lightness)
   nearby = try guided.predict(blend(@nearby[before], @nearby[after], share), lightness)
-  (tone, nearby)
+  Reading { tone, nearby, dip: guided.mean_lightness(tone_fit) - tone.lightness }
 }

@@ -1,7 +1,7 @@
 import ../tests/scene { Scene, box, rgb, tan }
 
 // The tone and the nearby tone at a pixel, with a radius of 32.
-fn tones_at(scene: Scene, x: Int, y: Int) -> (Color, Color)? {
+fn tones_at(scene: Scene, x: Int, y: Int) -> Reading? {
   tones = Tones.of(scene.pixels, scene.layout, scene.skin(), 32)
   tones.row(y).at(x, Color.of(scene.at(x, y)).lightness)
 }
@@ -9,7 +9,7 @@ fn tones_at(scene: Scene, x: Int, y: Int) -> (Color, Color)? {
 test "a blotch is in the tone, and not in the nearby tone" {
   var scene = Scene(61, 47, tan.calm)
   scene.paint(box(20, 14, 20, 20), tan.flushed)
-  (tone, nearby) = tones_at(scene, 30, 24) else panic("this is skin")
+  Reading { tone, nearby, .. } = tones_at(scene, 30, 24) else panic("this is skin")
   expect tone.redness.is_near(Color.of(tan.flushed).redness, 0.001)
   expect nearby.redness.is_near(Color.of(tan.calm).redness, 0.005)
 }
@@ -17,7 +17,7 @@ test "a blotch is in the tone, and not in the nearby tone" {
 test "a speck is texture, and is in neither" {
   var scene = Scene(61, 47, tan.calm)
   scene.paint(box(30, 24, 1, 1), tan.flushed)
-  (tone, nearby) = tones_at(scene, 30, 24) else panic("this is skin")
+  Reading { tone, nearby, .. } = tones_at(scene, 30, 24) else panic("this is skin")
   expect tone.redness.is_near(Color.of(tan.calm).redness, 0.005)
   expect nearby.redness.is_near(Color.of(tan.calm).redness, 0.001)
 }
@@ -25,7 +25,7 @@ test "a speck is texture, and is in neither" {
 test "a blanket doesn't tint the skin beside it, and has no tone of its own" {
   var scene = Scene(61, 47, tan.calm)
   scene.paint(box(31, 0, 30, 47), rgb(150, 190, 230))
-  (tone, nearby) = tones_at(scene, 30, 46) else panic("this is skin")
+  Reading { tone, nearby, .. } = tones_at(scene, 30, 46) else panic("this is skin")
   expect tone.redness.is_near(Color.of(tan.calm).redness, 0.001)
   expect nearby.redness.is_near(Color.of(tan.calm).redness, 0.001)
   expect tones_at(scene, 60, 46) is none

@@ -3,11 +3,13 @@
 set -eu
 
 stet build --lib c gentleskin.stet -o dist/c
-for program in draw retouch; do
+for program in draw retouch test; do
   c++ -std=c++20 -O2 -Wall -Wextra -Idist/c hosts/cpp/$program.cpp dist/c/libgentleskin.a -pthread -o dist/$program
 done
 
 cd dist
+./test
+
 ./draw tan before.ppm mask.pgm
 ./retouch before.ppm mask.pgm after.ppm 0 30 70 290 230 20 20
 cmp before.ppm after.ppm

@@ -17,9 +17,9 @@ test "a blotch takes the nearby color, on every complexion" {
   expect after.at(10, 24) == skin.calm
 }
 
-test "a blotch of brighter red isn't left as a bright patch" {
+test "a blotch on a highlight takes the nearby hue, and keeps its light" {
   after = blotchy(Complexion { ..tan, flushed: rgb(225, 152, 123) }).retouched()
-  expect distance(after.at(32, 24), tan.calm) <= 4
+  expect distance(after.at(32, 24), rgb(225, 170, 137)) <= 2  // The calm color, a tenth brighter.
 }
 
 test "half the strength goes about half the way" {

@@ -1,0 +1,129 @@
+// Calls the built library as an editor would, on whole portraits.
+#include <chrono>
+#include <cstdio>
+#include <cstdlib>
+#include <thread>
+
+#include "gentleskin.h"
+#include "portrait.h"
+
+#define EXPECT(condition) \
+  ((condition) ? void() : (std::printf("line %d failed: %s\n", __LINE__, #condition), std::exit(1)))
+
+static gentleskin_Layout layout_of(const Image &picture) {
+  return {.width = picture.width, .height = picture.height, .stride = 3 * picture.width,
+          .format = gentleskin_Format_rgb};
+}
+
+// A patch of calm skin, between the eyebrows.
+static gentleskin_Patch patch_of(const Image &picture) {
+  return {.x = picture.width / 2 - picture.height / 70, .y = picture.height / 3,
+          .width = picture.height / 35, .height = picture.height / 35};
+}
+
+static Image retouched(const Portrait &portrait, gentleskin_Settings settings) {
+  Image picture = portrait.picture;
+  gentleskin_Layout layout = layout_of(picture);
+  gentleskin_Patch patch = patch_of(picture);
+  auto outcome = gentleskin_retouch({picture.bytes.data(), picture.bytes.size()}, &layout, {&patch, 1},
+                                    {portrait.mask.bytes.data(), portrait.mask.bytes.size()}, &settings);
+  EXPECT(outcome.kind == gentleskin_NothingOrProblem_ok);
+  return picture;
+}
+
+static void expect_limits_kept(const Portrait &before, const Image &after, int limit) {
+  gentleskin_Layout layout = layout_of(after);
+  gentleskin_Patch patch = patch_of(after);
+  auto skin = gentleskin_find_skin({before.picture.bytes.data(), before.picture.bytes.size()}, &layout,
+                                   {&patch, 1}, {before.mask.bytes.data(), before.mask.bytes.size()});
+  EXPECT(skin.kind == gentleskin_U8ListOrProblem_ok && skin.ok.size == before.mask.bytes.size());
+  EXPECT(skin.ok.data[0] == 0 && skin.ok.data[skin.ok.size - 1] == 0);  // The two blankets.
+
+  for (size_t i = 0; i < after.bytes.size(); i++) {
+    bool may_change = before.mask.bytes[i / 3] == 0 && skin.ok.data[i / 3] != 0;
+    EXPECT(std::abs(after.bytes[i] - before.picture.bytes[i]) <= (may_change ? limit : 0));
+  }
+  gentleskin_drop_U8List(&skin.ok);
+}
+
+// Redness here is red minus green. A blotch also dims all three channels a little, which stays.
+static double total_redness_difference(const Image &a, const Image &b) {
+  double total = 0;
+  for (size_t i = 0; i < a.bytes.size(); i += 3)
+    total += std::abs((a.bytes[i] - a.bytes[i + 1]) - (b.bytes[i] - b.bytes[i + 1]));
+  return total;
+}
+
+static int largest_difference(const Image &a, const Image &b) {
+  int largest = 0;
+  for (size_t i = 0; i < a.bytes.size(); i++) largest = std::max(largest, std::abs(a.bytes[i] - b.bytes[i]));
+  return largest;
+}
+
+// The same face can be drawn without blotches, and with the same grain, so the right answer is known.
+static void blotches_fade_and_a_clear_face_stays(Tint skin) {
+  const gentleskin_Settings settings{.strength = 100, .limit = 40, .radius = 70};
+  Portrait blotchy = draw_portrait(600, 700, skin), clear = draw_portrait(600, 700, skin, false);
+  Image after = retouched(blotchy, settings);
+  expect_limits_kept(blotchy, after, 40);
+
+  double left = total_redness_difference(after, clear.picture)
+                / total_redness_difference(blotchy.picture, clear.picture);
+  std::printf("%.0f%% of the blotches' redness is left\n", 100 * left);
+  EXPECT(left < 1.0 / 3);
+
+  // Where lips blend into skin they have a blotch's color, so only a mask keeps that rim exactly.
+  EXPECT(largest_difference(retouched(clear, settings), clear.picture) <= 7);
+  for (int y = 455; y < 505; y++) std::fill_n(&clear.mask.bytes[y * 600 + 245], 110, 255);
+  EXPECT(largest_difference(retouched(clear, settings), clear.picture) <= 5);
+}
+
+static void threads_agree() {
+  const gentleskin_Settings settings{.strength = 80, .limit = 12, .radius = 70};
+  Portrait portrait = draw_portrait(600, 700, tan_skin);
+  gentleskin_limit_threads(1);
+  Image alone = retouched(portrait, settings);
+  gentleskin_limit_threads(0);
+
+  std::vector<std::jthread> callers;
+  for (int i = 0; i < 4; i++)
+    callers.emplace_back([&] { EXPECT(retouched(portrait, settings).bytes == alone.bytes); });
+}
+
+static void a_refused_call_changes_nothing() {
+  Portrait portrait = draw_portrait(120, 140, tan_skin);
+  std::vector<uint8_t> bytes = portrait.picture.bytes;
+  gentleskin_Layout layout = layout_of(portrait.picture);
+  gentleskin_Patch patch = patch_of(portrait.picture);
+  gentleskin_Settings settings{.strength = 100, .limit = 40, .radius = 14};
+  gentleskin_Bytes mask{portrait.mask.bytes.data(), portrait.mask.bytes.size()};
+  auto is_refused = [&](gentleskin_Problem problem, gentleskin_PatchSlice patches, gentleskin_Bytes protection) {
+    auto outcome = gentleskin_retouch({bytes.data(), bytes.size()}, &layout, patches, protection, &settings);
+    return outcome.kind == gentleskin_NothingOrProblem_failed && outcome.failed == problem;
+  };
+
+  EXPECT(is_refused(gentleskin_Problem_no_samples, {nullptr, 0}, mask));
+  EXPECT(is_refused(gentleskin_Problem_bad_mask, {&patch, 1}, {nullptr, 0}));
+  layout.height = INT64_MAX;
+  EXPECT(is_refused(gentleskin_Problem_bad_layout, {&patch, 1}, mask));
+  EXPECT(bytes == portrait.picture.bytes);
+}
+
+static void a_camera_sized_picture_keeps_the_limits() {
+  Portrait portrait = draw_portrait(4000, 6000, pale_skin);
+  for (int radius : {600, 100, 1}) {
+    auto start = std::chrono::steady_clock::now();
+    Image after = retouched(portrait, {.strength = 100, .limit = 15, .radius = radius});
+    std::chrono::duration<double> time = std::chrono::steady_clock::now() - start;
+    std::printf("24 megapixels with a radius of %d: %.2f s\n", radius, time.count());
+    expect_limits_kept(portrait, after, 15);
+    if (radius == 600) EXPECT(largest_difference(after, portrait.picture) == 15);
+  }
+}
+
+int main() {
+  a_camera_sized_picture_keeps_the_limits();
+  for (Tint skin : {pale_skin, tan_skin, dark_skin}) blotches_fade_and_a_clear_face_stays(skin);
+  threads_agree();
+  a_refused_call_changes_nothing();
+}
