@@ -1,5 +1,6 @@
 // Small painted pictures for the tests.
 
+import random
 import ../gentleskin { Settings }
 import ../src/picture { Layout, Patch, Rgb }
 
@@ -68,4 +69,31 @@ pub fn Scene.retouched(self, settings: Settings = full) -> Scene {
 // The largest difference in any channel.
 pub fn distance(a: Rgb, b: Rgb) -> Int {
   max(max((Int(a.red) - b.red).abs(), (Int(a.green) - b.green).abs()), (Int(a.blue) - b.blue).abs())
+}
+
+// Grainy skin of some complexion, with blotches, creases, other things and protected areas.
+pub fn mottled(seed: Int, width: Int, height: Int) -> Scene {
+  var rng = random.new(seed)
+  skin = [pale, tan, dark][rng.below(3)]
+  Rgb { red, green, blue } = skin.calm
+  crease = rgb(red - red / 5, green - green / 4, blue - blue / 4)
+  thing = rng.bytes(3)
+
+  var scene = Scene(width, height, skin.calm)
+  for color in [crease, rgb(thing[0], thing[1], thing[2]), skin.flushed, skin.flushed] {
+    scene.paint(small_area(edit rng, width, height), color)
+  }
+
+  for edit level in scene.pixels { level = u8((level + rng.below(5) - 2).clamp(0, 255)) }
+
+  // The first pixel stays unprotected, so that there's always something to sample.
+  scene.protect(small_area(edit rng, width, height), u8(1 + rng.below(255)))
+  scene.protection[0] = 0
+  scene.patches.push(small_area(edit rng, width, height))
+  scene
+}
+
+fn small_area(edit rng: random.Rng, width: Int, height: Int) -> Patch {
+  (across, down) = (width.ceil_div(3), height.ceil_div(3))
+  box(rng.below(width - across + 1), rng.below(height - down + 1), across, down)
 }
