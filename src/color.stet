@@ -43,12 +43,8 @@ pub fn of_row(row: [u8], format: Format, width: Size) -> List<Color> {
   List.filled_by(width, x => Color.of(format.read(row, x)))
 }
 
-// Returns how many levels a channel moves when `shift` is added to its logarithm. The start of the
-// exponential's series is within a level of exact for any shift up to 0.5, which is far beyond a
-// blotch.
-pub inline fn step(level: u8, shift: F32) -> F32 {
-  (F32(level) + black_offset) * shift * (1.0 + shift * (0.5 + shift / 6.0))
-}
+// Returns how many levels a channel moves when `shift` is added to its logarithm.
+pub inline fn step(level: u8, shift: F32) -> F32 { (F32(level) + black_offset) * shift.expm1() }
 
 // Rises evenly from 0 at `from` to 1 at `to`, and is level outside them.
 pub inline fn ramp(value: F32, from: F32, to: F32) -> F32 {

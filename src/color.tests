@@ -17,8 +17,8 @@ test "a ramp is level outside its ends" {
     == [0.0, 0.0, 0.25, 1.0, 1.0]
 }
 
-test "a step is within a level of the exponential" {
-  level = u8(each(0, 100, 255))
-  shift = F32(each(-5..6)) / 10.0
-  expect step(level, shift).is_near((F32(level) + black_offset) * shift.expm1(), 1.0)
+test "a step undoes a difference in redness" {
+  flushed = Color.of(Rgb { red: 220, green: 100, blue: 90 })
+  calm = Color.of(Rgb { red: 220, green: 190, blue: 90 })
+  expect step(100, flushed.redness - calm.redness).is_near(90.0, 0.001)
 }

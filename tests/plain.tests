@@ -1,0 +1,161 @@
+// A slow, plain version of the retouching, to check the fast one's arithmetic and indexes. It works
+// in F64, sums each window straight from its pixels, and shares no code or constant with the
+// library.
+
+import ../gentleskin { Settings }
+import ./scene { Scene, mottled }
+
+// Lightness, redness and yellowness.
+type Parts = [F64; 3]
+
+data Pixel { x: Int, y: Int, parts: Parts, weight: F64 }
+data Line { slopes: Parts, offsets: Parts, mean_lightness: F64, weight: F64 }
+
+fn pixels_of(scene: Scene, weights: [u8]) -> List<Pixel> {
+  List.filled_by(weights.size, i => {
+    logs = List.filled_by(3, c => (F64(scene.pixels[3 * i + c]) + 4.0).ln())
+    parts: Parts = [logs[0], logs[0] - logs[1], logs[1] - logs[2]]
+    Pixel { x: i % scene.layout.width, y: i / scene.layout.width, parts, weight: F64(weights[i]) }
+  })
+}
+
+fn mean(pixels: [Pixel], value: fn(Parts) -> F64) -> F64 {
+  var total = 0.0, weight = 0.0
+  for pixel in pixels {
+    total += pixel.weight * value(pixel.parts)
+    weight += pixel.weight
+  }
+
+  if weight > 0.0 { total / weight } else { 0.0 }
+}
+
+fn fit_line(pixels: [Pixel]) -> Line {
+  center = mean(pixels, parts => parts[0])
+  variance = mean(pixels, parts => (parts[0] - center).powi(2))
+  var line = Line { slopes: [0.0; 3], offsets: [0.0; 3], mean_lightness: center, weight: 0.0 }
+  for pixel in pixels { line.weight += pixel.weight }
+  for c in 0..3 {
+    line.slopes[c] = mean(pixels, parts => (parts[0] - center) * parts[c]) / (variance + 0.01)
+    line.offsets[c] = mean(pixels, parts => parts[c]) - line.slopes[c] * center
+  }
+
+  line
+}
+
+// The line of the window around each cell.
+data Filter { size: Int, reach: Int, lines: Map<(Int, Int), Line> }
+
+fn Filter.new(pixels: [Pixel], size: Int, reach: Int) -> Filter {
+  var lines = Map<(Int, Int), Line>()
+  for corner in pixels.filter(pixel => pixel.x % size == 0 and pixel.y % size == 0) {
+    (x, y) = (corner.x / size, corner.y / size)
+    lines[(x, y)] = fit_line(pixels.filter(pixel => {
+      (pixel.x / size - x).abs() <= reach and (pixel.y / size - y).abs() <= reach
+    }))
+  }
+
+  Filter { size, reach, lines }
+}
+
+// Averages the windows that cover some cells, each of which is given with its share. Returns the
+// three parts, and then the mean lightness.
+fn Filter.read(self, cells: [(Int, Int, F64)], lightness: F64) -> List<F64> {
+  var totals = [0.0; 4], weight = 0.0
+  for (cell_x, cell_y, share) in cells {
+    for (x, y), line in @lines {
+      if (x - cell_x).abs() > @reach or (y - cell_y).abs() > @reach { continue }
+      for c in 0..3 {
+        totals[c] += share * line.weight * (line.slopes[c] * lightness + line.offsets[c])
+      }
+
+      totals[3] += share * line.weight * line.mean_lightness
+      weight += share * line.weight
+    }
+  }
+
+  totals.map(total => total / weight)
+}
+
+// A cell's share of a pixel falls evenly to 0 at the center of the next cell.
+fn shares(pixel: Int, pixel_count: Int, size: Int) -> List<(Int, F64)> {
+  count = pixel_count.ceil_div(size)
+  place = ((F64(pixel) + 0.5) / F64(size) - 0.5).clamp(0.0, F64(count - 1))
+  List.filled_by(count, i => (i, 1.0 - (F64(i) - place).abs())).filter(((_, share)) => share > 0.0)
+}
+
+fn plain_retouch(scene: Scene, settings: Settings) -> List<F64> {
+  (width, height) = (scene.layout.width, scene.layout.height)
+  radius = min(settings.radius, max(width, height))
+  size = max(radius.ceil_div(16), 2)
+  skin = pixels_of(scene, scene.skin())
+  tones = Filter(skin, size, 1)
+  surroundings = Filter(skin, size, radius.ceil_div(size))
+  calm = skin.map(pixel => {
+    if pixel.weight == 0.0 { return pixel }
+    (x, y) = (pixel.x / size, pixel.y / size)
+    lightness =
+      mean(skin.filter(other => other.x / size == x and other.y / size == y), parts => parts[0])
+    excess =
+      tones.read([(x, y, 1.0)], lightness)[1] - surroundings.read([(x, y, 1.0)], lightness)[1]
+    Pixel { ..pixel, weight: pixel.weight / (1.0 + (max(excess, 0.0) / 0.015).powi(2)) }
+  })
+
+  nearby_tones = Filter(calm, size, radius.ceil_div(size))
+  var levels = scene.pixels.map(level => F64(level))
+  for i, pixel in skin {
+    if pixel.weight == 0.0 { continue }
+    cells = shares(pixel.x, width, size).flat_map(((x, across)) => {
+      shares(pixel.y, height, size).map(((y, down)) => (x, y, across * down))
+    })
+
+    tone = tones.read(cells, pixel.parts[0])
+    nearby = nearby_tones.read(cells, pixel.parts[0])
+    excess = tone[1] - nearby[1]
+    unusual = excess - 0.6 * max(max(nearby[0] - tone[0] - 0.03, tone[3] - tone[0]), 0.0)
+    if unusual <= 0.005 { continue }
+
+    shift = unusual * min((unusual - 0.005) / 0.015, 1.0) * F64(settings.strength) / 100.0
+      * pixel.weight / 255.0
+    blue_ratio = (1.0 + (tone[2] - nearby[2]) / excess).clamp(-1.0, 1.0)
+    green = (levels[3 * i + 1] + 4.0) * shift.expm1()
+    blue = (levels[3 * i + 2] + 4.0) * (shift * blue_ratio).expm1()
+    largest = max(green, blue.abs())
+    share = if largest > F64(settings.limit) { F64(settings.limit) / largest } else { 1.0 }
+    levels[3 * i + 1] += share * green
+    levels[3 * i + 2] += share * blue
+  }
+
+  levels.map(level => level.clamp(0.0, 255.0))
+}
+
+// Rounding to a whole level accounts for a half, and F32 for the rest.
+fn agrees(scene: Scene, settings: Settings) -> Bool {
+  fast = scene.retouched(settings).pixels
+  plain = plain_retouch(scene, settings)
+  every i in 0..fast.size { F64(fast[i]).is_near(plain[i], 0.55) }
+}
+
+type Side = Int where 1 <= it <= 12
+type Strength = Int where 0 <= it <= 100
+
+test "the library agrees with the plain version on small pictures" (
+  seed: Int,
+  width: Side,
+  height: Side,
+  strength: Strength,
+  limit: u8,
+  radius: Side,
+) {
+  expect agrees(mottled(seed, width, height), Settings { strength, limit, radius })
+}
+
+test "they agree when the cells are larger, and don't divide the picture" {
+  (width, height) = each((53, 10), (10, 53))
+  scene = mottled(each(0..3), width, height)
+  settings = Settings { strength: 100, limit: 20, radius: each(35, 50) }
+  expect agrees(scene, settings) and scene.retouched(settings) != scene
+}
+
+test "they agree on a very large change" {
+  expect agrees(mottled(134, 6, 5), Settings { strength: 99, limit: 73, radius: 3 })
+}
