@@ -2,7 +2,7 @@
 
 import parallel
 import ./src/limits
-import ./src/picture { Layout, Patch }
+import ./src/picture { Layout, Patch, green_at }
 import ./src/redness
 import ./src/skin { Sample }
 import ./src/tones { Tones }
@@ -40,6 +40,15 @@ pub type Problem =
 // up to 255 for sure skin. `protection` is laid out the same way, and any byte but 0 protects.
 export fn find_skin(pixels: [u8], layout: Layout, patches: [Patch], protection: [u8]) -> List<u8>
     fails Problem {
+  claim if succeeds {
+    layout.fits(pixels.size) and result.size == layout.width * layout.height
+  }
+
+  claim if succeeds {
+    result.size == protection.size
+      and every i in 0..result.size { protection[i] == 0 or result[i] == 0 }
+  }
+
   if not layout.fits(pixels.size) { fail :bad_layout }
   if protection.size != layout.width * layout.height { fail :bad_mask }
 
@@ -61,21 +70,78 @@ export fn retouch(
   protection: [u8],
   settings: Settings,
 ) fails Problem {
+  claim if fails or settings.strength == 0 { pixels == old pixels }
+
+  // No channel moves farther than the limit.
+  claim if succeeds {
+    every i in 0..pixels.size {
+      -settings.limit <= pixels[i] - old pixels[i] <= settings.limit
+    }
+  }
+
+  // A byte only changes if it's in a pixel that's unprotected, and that was judged to be skin.
+  claim every i in 0..pixels.size {
+    if pixels[i] != old pixels[i] {
+      layout.pixel_at(i) is some(pixel)
+        and protection[pixel] == 0
+        and find_skin(old pixels, layout, patches, protection)[pixel] != 0
+    }
+  }
+
+  // Nothing gets redder: only green and blue change, and green only rises.
+  claim every i in 0..pixels.size {
+    if pixels[i] != old pixels[i] {
+      layout.channel_at(i) == layout.format.blue_at
+        or (layout.channel_at(i) == green_at and pixels[i] > old pixels[i])
+    }
+  }
+
   if not 0 <= settings.strength <= 100 { fail :bad_strength }
   limit = u8.of(settings.limit) else fail :bad_limit
   if settings.radius < 1 { fail :bad_radius }
   weights = find_skin(pixels, layout, patches, protection)
   if settings.strength == 0 { return }
 
-  Layout { width, height, stride, format } = layout
-  strength = F32(settings.strength) / 100.0
-
   // A radius beyond the picture's size has nothing more to reach.
-  tones = Tones.of(pixels, layout, weights, min(settings.radius, max(width, height)))
+  radius = min(settings.radius, max(layout.width, layout.height))
+  tones = Tones.of(pixels, layout, weights, radius)
+  even_out(edit pixels, layout, weights, tones, F32(settings.strength) / 100.0, limit)
+}
+
+fn even_out(
+  edit pixels: [u8],
+  layout: Layout,
+  weights: [u8],
+  tones: Tones,
+  strength: F32,
+  limit: u8,
+) {
+  require layout.fits(pixels.size), weights.size == layout.width * layout.height
+  claim every i in 0..pixels.size {
+    is_allowed(layout, weights, limit, i, old pixels[i], pixels[i])
+  }
+
+  Layout { width, height, stride, format } = layout
   parallel.each_index(height, y => {
+    invariant every i in 0..pixels.size {
+      is_allowed(layout, weights, limit, i, old pixels[i], pixels[i])
+    }
+
+    invariant every i in y * stride..pixels.size { pixels[i] == old pixels[i] }
+
     edit row = pixels.chunk_up_to(y, stride)[..width * format.pixel_size]
     row_weights = weights.chunk(y, width)
     changes = redness.propose(row, format, row_weights, tones.row(y), strength, limit)
     limits.apply(edit row, format, row_weights, changes, limit)
   })
+}
+
+spec fn is_allowed(layout: Layout, weights: [u8], limit: Int, i: Int, from: Int, to: Int) -> Bool {
+  to == from
+    or (layout.pixel_at(i) is some(pixel)
+      and 0 <= pixel < weights.size
+      and weights[pixel] != 0
+      and -limit <= to - from <= limit
+      and (layout.channel_at(i) == layout.format.blue_at
+        or (layout.channel_at(i) == green_at and to > from)))
 }

@@ -8,11 +8,36 @@ pub data Change { green: u8, blue: i16 }
 
 pub const no_change = Change { green: 0, blue: 0 }
 
+// Whether the byte at this offset in a row may go from one level to another.
+pub spec fn is_allowed(
+  format: Format,
+  skin: [u8],
+  limit: Int,
+  offset: Int,
+  from: Int,
+  to: Int,
+) -> Bool {
+  x = offset / format.pixel_size
+  channel = offset % format.pixel_size
+  to == from
+    or (0 <= x < skin.size
+      and skin[x] != 0
+      and -limit <= to - from <= limit
+      and (channel == format.blue_at or (channel == green_at and to > from)))
+}
+
 // Changes the pixels of one row that have a weight in `skin`.
 pub fn apply(edit row: [u8], format: Format, skin: [u8], changes: [Change], limit: u8) {
   require row.size == skin.size * format.pixel_size, changes.size == skin.size
+  claim every i in 0..row.size { is_allowed(format, skin, limit, i, old row[i], row[i]) }
 
   for x, change in changes {
+    invariant every i in 0..x * format.pixel_size {
+      is_allowed(format, skin, limit, i, old row[i], row[i])
+    }
+
+    invariant every i in x * format.pixel_size..row.size { row[i] == old row[i] }
+
     if skin[x] == 0 { continue }
     at = x * format.pixel_size
     row[at + green_at] = moved(row[at + green_at], change.green, limit)

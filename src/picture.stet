@@ -35,6 +35,19 @@ pub fn Layout.contains(self, patch: Patch) -> Bool {
     and 1 <= patch.height <= @height - patch.y
 }
 
+// The position in a mask of the pixel that has byte i, or none if that byte is padding.
+pub spec fn Layout.pixel_at(self, i: Int) -> Int? {
+  if @stride < 1 { return none }
+  y = i / @stride
+  x = i % @stride / @format.pixel_size
+  if y < @height and x < @width { y * @width + x } else { none }
+}
+
+// Which of its pixel's bytes byte i is.
+pub spec fn Layout.channel_at(self, i: Int) -> Int {
+  if @stride < 1 { 0 } else { i % @stride % @format.pixel_size }
+}
+
 // Returns the bytes of row y, without its padding.
 pub fn Layout.row(self, pixels: [u8], y: Int) -> [u8] {
   require @fits(pixels.size), 0 <= y < @height
