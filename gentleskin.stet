@@ -1,5 +1,7 @@
 // Evens out red blotches in a newborn's portrait, and keeps its fine detail.
 
+must not panic
+
 import parallel
 import ./src/limits
 import ./src/picture { Layout, Patch, green_at }
@@ -117,6 +119,7 @@ fn even_out(
   limit: u8,
 ) {
   require layout.fits(pixels.size), weights.size == layout.width * layout.height
+  proved require tones.width() == layout.width
   claim every i in 0..pixels.size {
     is_allowed(layout, weights, limit, i, old pixels[i], pixels[i])
   }

@@ -114,6 +114,10 @@ pub inline fn Grid.build(columns: Extent, rows: Extent, fill: pure fn(Int, edit 
   Grid { columns, rows, cells }
 }
 
+pub fn Grid.has_shape_of(self, other: Grid) -> Bool {
+  @columns == other.columns and @rows == other.rows
+}
+
 pub fn Grid.row(self, y: Int) -> [Cell] {
   require 0 <= y < @rows
   claim result.size == @columns
@@ -123,7 +127,7 @@ pub fn Grid.row(self, y: Int) -> [Cell] {
 
 // Turns each cell's Sums into its Fit. A window goes `reach` cells each way from its center.
 pub fn filter(sums: Grid, reach: Size) -> Grid {
-  claim result.columns == sums.columns and result.rows == sums.rows
+  claim result.has_shape_of(sums)
 
   fits = Grid.build(sums.columns, sums.rows, (y, edit row) => {
     sum_windows(sums, y, reach, edit row)

@@ -58,6 +58,8 @@ pub fn Layout.row(self, pixels: [u8], y: Int) -> [u8] {
 }
 
 pub inline fn Format.read(self, row: [u8], x: Int) -> Rgb {
+  require 0 <= x < row.size / @pixel_size
+
   at = x * @pixel_size
   Rgb { red: row[at + @red_at], green: row[at + green_at], blue: row[at + @blue_at] }
 }

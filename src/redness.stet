@@ -29,6 +29,7 @@ pub simd fn propose(
   limit: u8,
 ) -> List<Change> {
   require row.size == skin.size * format.pixel_size
+  proved require row_tones.width() == skin.size
   claim result.size == skin.size
 
   var changes = List.filled(skin.size, no_change)

@@ -14,13 +14,22 @@ const min_cell_size = 2
 const half_calm_excess: F32 = 0.015
 
 pub type Tones { tone: Grid, nearby: Grid, cell_size: Extent, columns: List<Between> }
+  claim @nearby.has_shape_of(@tone)
+  claim every column in @columns { column.is_within(@tone.columns) }
+
+pub spec fn Tones.width(self) -> Int { @columns.size }
 
 // Where a pixel lies among the cells' centers, along one axis.
 type Between { before: Size, after: Size, share: F32 }
 
+spec fn Between.is_within(self, cell_count: Int) -> Bool {
+  @before < cell_count and @after < cell_count
+}
+
 // Only pixels that have a weight in `skin` count, so nothing else can tint the skin beside it.
 pub fn Tones.of(pixels: [u8], layout: Layout, skin: [u8], radius: Extent) -> Tones {
   require layout.fits(pixels.size), skin.size == layout.width * layout.height
+  claim result.width() == layout.width
 
   cell_size = max(radius.ceil_div(cells_per_radius), min_cell_size)
   reach = radius.ceil_div(cell_size)
@@ -65,6 +74,9 @@ simd fn add_row(colors: [Color], skin: [u8], cell_size: Extent, edit cells: [Sum
 
 // Returns the sums, with less weight for each cell whose tone is redder than its surroundings.
 fn favor_calm(sums: Grid, tone: Grid, surroundings: Grid) -> Grid {
+  require tone.has_shape_of(sums), surroundings.has_shape_of(sums)
+  claim result.has_shape_of(sums)
+
   Grid.build(sums.columns, sums.rows, (y, edit cells) => {
     sums_row = sums.row(y)
     tone_row = tone.row(y)
@@ -98,8 +110,14 @@ inline fn blend(before: Cell, after: Cell, share: F32) -> Cell {
 
 // Both filters' fits along one row of pixels.
 pub type Row { tone: List<Fit>, nearby: List<Fit>, columns: [Between] }
+  claim @nearby.size == @tone.size
+  claim every column in @columns { column.is_within(@tone.size) }
+
+pub spec fn Row.width(self) -> Int { @columns.size }
 
 pub simd fn Tones.row(self, y: Int) -> Row {
+  claim result.width() == @width()
+
   between = locate(y, @cell_size, @tone.rows)
   Row { tone: blend_rows(@tone, between), nearby: blend_rows(@nearby, between), columns: @columns }
 }
@@ -121,6 +139,8 @@ pub data Reading {
 
 // Reads the filters for a pixel that has this lightness. Returns none if there's no skin around it.
 pub inline fn Row.at(self, x: Int, lightness: F32) -> Reading? {
+  proved require 0 <= x < @width()
+
   Between { before, after, share } = @columns[x]
   tone_fit = blend(@tone[before], @tone[after], share)
   tone = try guided.predict(tone_fit, lightness)
