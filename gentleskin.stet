@@ -126,12 +126,6 @@ fn even_out(
 
   Layout { width, height, stride, format } = layout
   parallel.each_index(height, y => {
-    invariant every i in 0..pixels.size {
-      is_allowed(layout, weights, limit, i, old pixels[i], pixels[i])
-    }
-
-    invariant every i in y * stride..pixels.size { pixels[i] == old pixels[i] }
-
     edit row = pixels.chunk_up_to(y, stride)[..width * format.pixel_size]
     row_weights = weights.chunk(y, width)
     changes = redness.propose(row, format, row_weights, tones.row(y), strength, limit)

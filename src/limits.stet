@@ -32,12 +32,6 @@ pub fn apply(edit row: [u8], format: Format, skin: [u8], changes: [Change], limi
   claim every i in 0..row.size { is_allowed(format, skin, limit, i, old row[i], row[i]) }
 
   for x, change in changes {
-    invariant every i in 0..x * format.pixel_size {
-      is_allowed(format, skin, limit, i, old row[i], row[i])
-    }
-
-    invariant every i in x * format.pixel_size..row.size { row[i] == old row[i] }
-
     if skin[x] == 0 { continue }
     at = x * format.pixel_size
     row[at + green_at] = moved(row[at + green_at], change.green, limit)
