@@ -16,7 +16,7 @@ pub data Settings {
   // The farthest that any channel may move, in levels, from 0 to 255.
   limit: Int,
   // How far around a blotch to look for calm skin, in pixels, from 1 up. About the width of the
-  // largest blotch works well. Marks that are under a tenth of this wide count as texture.
+  // largest blotch works well. Marks under a tenth of this wide count mostly as texture.
   radius: Int,
 }
 
@@ -38,14 +38,19 @@ pub type Problem =
   // The radius is under 1.
   | bad_radius
 
+// Whether the picture, the mask and the patches match, and some sampled pixel is unprotected.
+spec fn is_well_formed(size: Size, layout: Layout, patches: [Patch], protection: [u8]) -> Bool {
+  layout.fits(size)
+    and protection.size == layout.width * layout.height
+    and patches.all(patch => layout.contains(patch))
+    and any patch in patches { skin.is_usable(patch, layout, protection) }
+}
+
 // Returns a byte for each pixel, row by row with no padding: 0 if it's protected or isn't skin, and
 // up to 255 for sure skin. `protection` is laid out the same way, and any byte but 0 protects.
 export fn find_skin(pixels: [u8], layout: Layout, patches: [Patch], protection: [u8]) -> List<u8>
     fails Problem {
-  claim if succeeds {
-    layout.fits(pixels.size) and result.size == layout.width * layout.height
-  }
-
+  claim succeeds == is_well_formed(pixels.size, layout, patches, protection)
   claim if succeeds {
     result.size == protection.size
       and every i in 0..result.size { protection[i] == 0 or result[i] == 0 }
@@ -53,11 +58,13 @@ export fn find_skin(pixels: [u8], layout: Layout, patches: [Patch], protection: 
 
   if not layout.fits(pixels.size) { fail :bad_layout }
   if protection.size != layout.width * layout.height { fail :bad_mask }
+  if not patches.all(patch => layout.contains(patch)) { fail :bad_patch }
 
   var samples = List<Sample>()
   for patch in patches {
-    if not layout.contains(patch) { fail :bad_patch }
-    if Sample.of(pixels, layout, protection, patch) is some(sample) { samples.push(sample) }
+    if skin.is_usable(patch, layout, protection) {
+      samples.push(Sample.of(pixels, layout, protection, patch))
+    }
   }
 
   if samples.is_empty() { fail :no_samples }
@@ -72,6 +79,13 @@ export fn retouch(
   protection: [u8],
   settings: Settings,
 ) fails Problem {
+  // Only a bad request is refused.
+  claim succeeds
+    == (is_well_formed(pixels.size, layout, patches, protection)
+      and 0 <= settings.strength <= 100
+      and 0 <= settings.limit <= 255
+      and settings.radius >= 1)
+
   claim if fails or settings.strength == 0 { pixels == old pixels }
 
   // No channel moves farther than the limit.
@@ -90,7 +104,7 @@ export fn retouch(
     }
   }
 
-  // Nothing gets redder: only green and blue change, and green only rises.
+  // Red and alpha never change, and green never falls.
   claim every i in 0..pixels.size {
     if pixels[i] != old pixels[i] {
       layout.channel_at(i) == layout.format.blue_at
@@ -133,6 +147,7 @@ fn even_out(
   })
 }
 
+// Whether byte i of the picture may go from one level to another.
 spec fn is_allowed(layout: Layout, weights: [u8], limit: Int, i: Int, from: Int, to: Int) -> Bool {
   to == from
     or (layout.pixel_at(i) is some(pixel)

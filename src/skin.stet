@@ -39,10 +39,27 @@ inline fn Sample.squared_distance(self, pixel: Color) -> F32 {
     + @yellowness.squared_distance(pixel.yellowness)
 }
 
-// Measures a patch's unprotected pixels. Returns none if it has none.
-pub fn Sample.of(pixels: [u8], layout: Layout, protection: [u8], patch: Patch) -> Sample? {
+// Whether some pixel of the patch isn't protected.
+pub fn is_usable(patch: Patch, layout: Layout, protection: [u8]) -> Bool {
+  require layout.contains(patch), protection.size == layout.width * layout.height
+  claim result == any y in patch.y..patch.y + patch.height {
+    any x in patch.x..patch.x + patch.width { protection[y * layout.width + x] == 0 }
+  }
+
+  for y in patch.y..patch.y + patch.height {
+    for x in patch.x..patch.x + patch.width {
+      if protection[y * layout.width + x] == 0 { return true }
+    }
+  }
+
+  false
+}
+
+// Measures a patch's unprotected pixels.
+pub fn Sample.of(pixels: [u8], layout: Layout, protection: [u8], patch: Patch) -> Sample {
   require layout.fits(pixels.size), layout.contains(patch)
   require protection.size == layout.width * layout.height
+  proved require is_usable(patch, layout, protection)
 
   var lightness = Histogram {}, redness = Histogram {}, yellowness = Histogram {}
   for y in patch.y..patch.y + patch.height {
@@ -58,9 +75,9 @@ pub fn Sample.of(pixels: [u8], layout: Layout, protection: [u8], patch: Patch) -
   }
 
   Sample {
-    lightness: try lightness.span(darker_reach, lighter_reach),
-    redness: try redness.span(paler_reach, redder_reach),
-    yellowness: try yellowness.span(yellowness_reach, yellowness_reach),
+    lightness: lightness.span(darker_reach, lighter_reach),
+    redness: redness.span(paler_reach, redder_reach),
+    yellowness: yellowness.span(yellowness_reach, yellowness_reach),
   }
 }
 
@@ -77,22 +94,22 @@ fn Histogram.add(edit self, value: F32) {
   @total += 1.0
 }
 
-// Returns the least value that has this share of the values at or below it, if there are any.
-fn Histogram.quantile(self, share: F64) -> F32? {
-  var seen = 0.0
-  for bin, count in @counts {
-    seen += count
-    if seen > 0.0 and seen >= share * @total { return F32(bin - zero_bin) / F32(bins_per_unit) }
+// Returns the least value that has this share of the values at or below it.
+fn Histogram.quantile(self, share: F64) -> F32 {
+  var bin = 0, seen = @counts[0]
+  while bin < bin_count - 1 and seen < share * @total {
+    bin += 1
+    seen += @counts[bin]
   }
 
-  none
+  F32(bin - zero_bin) / F32(bins_per_unit)
 }
 
 // Quartiles ignore the stray lash or thread that a hurried sample takes in, where a mean wouldn't.
-fn Histogram.span(self, reach_below: F32, reach_above: F32) -> Span? {
-  extra = reach_per_spread * ((try @quantile(0.75)) - (try @quantile(0.25)))
+fn Histogram.span(self, reach_below: F32, reach_above: F32) -> Span {
+  extra = reach_per_spread * (@quantile(0.75) - @quantile(0.25))
   Span {
-    middle: try @quantile(0.5),
+    middle: @quantile(0.5),
     scale_below: 1.0 / (reach_below + extra),
     scale_above: 1.0 / (reach_above + extra),
   }
