@@ -15,7 +15,7 @@
 4. Zero strength changes nothing, and neither does a call that's refused.
 5. Skin is whatever looks like my samples from this picture. No skin color is built in.
 6. Red blotches fade, and lashes, creases and the skin's texture stay.
-7. A bad request gets an error, and doesn't crash my editor.
+7. A bad size, mask, patch or setting gets an error, and doesn't crash my editor.
 
 ## Other rules that a user would notice
 - Each patch vouches for the colors near its own median, so a patch that straddles two things stands
@@ -31,4 +31,5 @@
   around it is taken for a highlight: it loses its redness and stays bright.
 - Skin that's only partly certain gets that part of the change.
 - The mask isn't feathered, so its edge can show where it cuts through a blotch.
-- Settings are checked even at zero strength.
+- A bad request is refused even at zero strength.
+- The limit is for one call, so retouching twice can move a channel twice as far.
