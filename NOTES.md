@@ -1,12 +1,7 @@
 # Notes
 
 ## Open questions about the spec
-- **Does the editor hold 16-bit or linear pictures?** The spec names no pixel format. The library
-  takes 8 bits a channel, gamma-encoded as in a JPEG, so the limit counts levels out of 255.
-- **Does a feathered mask mean partly protected?** We took the safe reading: any byte but 0
-  protects its pixel fully.
-- **Should lips and unprotected birthmarks be recognized?** Skin is judged by color alone. Pale lips
-  or a faint pink birthmark can pass for a blotch, so the photographer has to protect them.
+None.
 
 ## Rules that must always hold
 1. What I protect stays exactly as it was.
@@ -18,6 +13,8 @@
 7. A bad size, mask, patch or setting gets an error, and doesn't crash my editor.
 
 ## Other rules that a user would notice
+- Pictures are gamma-encoded, as in a JPEG, so the limit counts those levels out of 255.
+- Lips and birthmarks are kept by the mask, with no attempt to recognize them.
 - Each patch vouches for the colors near its own median, so a patch that straddles two things stands
   for the larger one. To have a very red blotch count as skin, sample it too.
 - Protected pixels are left out of the samples. A patch that's wholly protected is skipped, and the
