@@ -42,6 +42,24 @@ pub fn Scene.paint(edit self, area: Patch, color: Rgb) {
   }
 }
 
+// Paints a disc that's solid out to `inner`, and blends evenly into what's there at `outer`.
+pub fn Scene.paint_round(
+  edit self,
+  center_x: Int,
+  center_y: Int,
+  inner: Int,
+  outer: Int,
+  color: Rgb,
+) {
+  for y in 0..@layout.height {
+    for x in 0..@layout.width {
+      inside = F64(outer) - F64(x - center_x).hypot(F64(y - center_y))
+      if inside <= 0.0 { continue }
+      @paint(box(x, y, 1, 1), blend(@at(x, y), color, min(inside / F64(outer - inner), 1.0)))
+    }
+  }
+}
+
 pub fn Scene.protect(edit self, area: Patch, level: u8 = 255) {
   for y in area.y..area.y + area.height {
     @protection.chunk(y, @layout.width)[area.x..area.x + area.width].fill(level)
@@ -65,6 +83,28 @@ pub fn Scene.retouched(self, settings: Settings = full) -> Scene {
   scene.retouch(settings)
   scene
 }
+
+// The color that's this share of the way from one to the other, in whole levels.
+pub fn blend(from: Rgb, to: Rgb, share: F64) -> Rgb {
+  rgb(
+    between(from.red, to.red, share),
+    between(from.green, to.green, share),
+    between(from.blue, to.blue, share),
+  )
+}
+
+fn between(from: u8, to: u8, share: F64) -> u8 {
+  u8((F64(from) + (F64(to) - F64(from)) * share).round().to_int() else panic("this is a level"))
+}
+
+// A picture that's 160 pixels each way, with a square blotch from 60 to 99.
+pub fn squared(skin: Rgb, blotch: Rgb) -> Scene {
+  var scene = Scene { ..Scene(160, 160, skin), patches: [box(0, 0, 20, 20)] }
+  scene.paint(box(60, 60, 40, 40), blotch)
+  scene
+}
+
+pub const usual = Settings { strength: 100, limit: 40, radius: 60 }
 
 // The largest difference in any channel.
 pub fn distance(a: Rgb, b: Rgb) -> Int {
