@@ -1,8 +1,9 @@
 // Fading a blotch doesn't bleach the clear skin around it.
 
+import random
 import ../gentleskin { Settings }
 import ../src/picture { Rgb }
-import ./scene { Scene, box, distance, pale, rgb, squared, tan, usual }
+import ./scene { Scene, any_skin, box, distance, pale, reddened, rgb, squared, tan, usual }
 
 // Clear skin moves by at most 3 levels, and nothing ends more than 3 levels past its green.
 fn has_no_halo(before: Scene, after: Scene, clear: Rgb) -> Bool {
@@ -44,4 +45,67 @@ test "a blotch still fades right up to a lash" {
   after = before.retouched(usual)
   for x in 40..120 { expect skin[80 * 160 + x] == 0 and after.at(x, 80) == lash }
   expect after.at(80, 79).green >= 197
+}
+
+type Radius = Int where 1 <= it <= 100
+
+const side = 72
+
+// Evenly lit skin with blotches of any depth, whose edges are hard or soft. They may overlap, or
+// leave narrow gaps, and one may have a thin line of clear skin through it.
+fn any_blotches(edit rng: random.Rng, clear: Rgb) -> Scene {
+  var scene = Scene { ..Scene(side, side, clear), patches: [box(0, 0, side, 4)] }
+  for _ in 0..=rng.below(4) {
+    color = reddened(clear, 1 + rng.below(30))
+    (x, y) = (rng.below(side - 24), 24 + rng.below(side - 48))
+    if rng.below(2) == 0 {
+      scene.paint(box(x, y, 1 + rng.below(24), 1 + rng.below(24)), color)
+    } else {
+      inner = rng.below(11)
+      scene.paint_round(x + 12, y, inner, inner + 1 + rng.below(10), color)
+    }
+  }
+
+  if rng.below(2) == 0 {
+    scene.paint(box(rng.below(side - 24), 0, 1 + rng.below(2), side), clear)
+  }
+
+  scene
+}
+
+test "no blotches leave a halo, on any complexion and at any radius" (seed: Int, radius: Radius) {
+  var rng = random.new(seed)
+  clear = any_skin(edit rng)
+  before = any_blotches(edit rng, clear)
+  settings = Settings { strength: each(100, 60), limit: 255, radius }
+  expect has_no_halo(before, before.retouched(settings), clear)
+}
+
+// The mean of one channel over the 5 by 5 pixels from x and y.
+fn mean(scene: Scene, x: Int, y: Int, channel: Int) -> F64 {
+  var total = 0
+  for row in y..y + 5 {
+    for column in x..x + 5 { total += scene.pixels[3 * (row * side + column) + channel] }
+  }
+
+  F64(total) / 25.0
+}
+
+test "nor do they on grainy skin, taking a few pixels together" (seed: Int, radius: Radius) {
+  var rng = random.new(seed)
+  clear = any_skin(edit rng)
+  smooth = any_blotches(edit rng, clear)
+  var before = copy smooth
+  before.add_grain(edit rng, 3)
+  after = before.retouched(Settings { strength: 100, limit: 255, radius })
+  for y in 0..=side - 5 by 2 {
+    for x in 0..=side - 5 by 2 {
+      expect mean(after, x, y, 1) <= F64(clear.green) + 3.0
+      if mean(smooth, x, y, 1) == F64(clear.green) {
+        for channel in 1..3 {
+          expect mean(after, x, y, channel).is_near(mean(before, x, y, channel), 3.0)
+        }
+      }
+    }
+  }
 }

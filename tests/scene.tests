@@ -60,6 +60,13 @@ pub fn Scene.paint_round(
   }
 }
 
+// Adds a random number from -levels to levels to each channel of each pixel.
+pub fn Scene.add_grain(edit self, edit rng: random.Rng, levels: Int) {
+  for edit level in @pixels {
+    level = u8((level + rng.below(2 * levels + 1) - levels).clamp(0, 255))
+  }
+}
+
 pub fn Scene.protect(edit self, area: Patch, level: u8 = 255) {
   for y in area.y..area.y + area.height {
     @protection.chunk(y, @layout.width)[area.x..area.x + area.width].fill(level)
@@ -111,6 +118,20 @@ pub fn distance(a: Rgb, b: Rgb) -> Int {
   max(max((Int(a.red) - b.red).abs(), (Int(a.green) - b.green).abs()), (Int(a.blue) - b.blue).abs())
 }
 
+// Any complexion, from very dark to very pale.
+pub fn any_skin(edit rng: random.Rng) -> Rgb {
+  red = 60 + rng.below(191)
+  green = red * (62 + rng.below(27)) / 100
+  rgb(u8(red), u8(green), u8(green * (75 + rng.below(25)) / 100))
+}
+
+// The same skin where blood takes this many percent of its green. Skin that has lost about a
+// quarter no longer passes for skin, unless it's sampled.
+pub fn reddened(skin: Rgb, percent: Int) -> Rgb {
+  Rgb { red, green, blue } = skin
+  blend(skin, rgb(red - red / 8, 0, blue / 4), F64(percent) / 100.0)
+}
+
 // Grainy skin of some complexion, with blotches, creases, other things and protected areas.
 pub fn mottled(seed: Int, width: Int, height: Int) -> Scene {
   var rng = random.new(seed)
@@ -124,7 +145,7 @@ pub fn mottled(seed: Int, width: Int, height: Int) -> Scene {
     scene.paint(small_area(edit rng, width, height), color)
   }
 
-  for edit level in scene.pixels { level = u8((level + rng.below(5) - 2).clamp(0, 255)) }
+  scene.add_grain(edit rng, 2)
 
   // The first pixel stays unprotected, so that there's always something to sample.
   scene.protect(small_area(edit rng, width, height), u8(1 + rng.below(255)))
