@@ -18,18 +18,39 @@ pub data Color {
 // A larger one would make dark skin look less red in the shade, until it no longer passed for skin.
 const black_offset: F32 = 4.0
 
-const logarithms: [F32; 256] = logarithm_table()
+// An average of pixels needs fractions, so it counts eighths of a level.
+pub const fraction_bits = 3
+pub const steps_per_level = 1 << fraction_bits
+pub const max_fine_level = 255 * steps_per_level
 
-fn logarithm_table() -> [F32; 256] {
-  var values = [F32(0); 256]
-  for level in 0..256 {
-    values[level] = ((F32(level) + black_offset) / (255.0 + black_offset)).ln()
+pub type FineLevel = i16 where 0 <= it <= max_fine_level
+pub data FineRgb { red: FineLevel, green: FineLevel, blue: FineLevel }
+
+pub inline fn FineRgb.of(rgb: Rgb) -> FineRgb {
+  FineRgb {
+    red: i16(rgb.red) * steps_per_level,
+    green: i16(rgb.green) * steps_per_level,
+    blue: i16(rgb.blue) * steps_per_level,
+  }
+}
+
+// What a channel's logarithm is taken of.
+inline fn light(level: FineLevel) -> F32 { F32(level) / F32(steps_per_level) + black_offset }
+
+const logarithms: [F32; max_fine_level + 1] = logarithm_table()
+
+fn logarithm_table() -> [F32; max_fine_level + 1] {
+  var values = [F32(0); max_fine_level + 1]
+  for level in 0..=max_fine_level {
+    values[level] = (light(i16(level)) / light(max_fine_level)).ln()
   }
 
   values
 }
 
-pub inline fn Color.of(rgb: Rgb) -> Color {
+pub inline fn Color.of(rgb: Rgb) -> Color { Color.of_fine(FineRgb.of(rgb)) }
+
+pub inline fn Color.of_fine(rgb: FineRgb) -> Color {
   red = logarithms[rgb.red]
   green = logarithms[rgb.green]
   Color { lightness: red, redness: red - green, yellowness: green - logarithms[rgb.blue] }

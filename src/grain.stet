@@ -1,0 +1,129 @@
+// Averages the grain out of a picture's levels, so that what's decided by a pixel's color comes out
+// the same for its neighbors. A pixel is only averaged with those that are like it, so an edge
+// stays sharp, and a lash doesn't darken the skin beside it.
+
+import ./color { FineRgb, fraction_bits, max_fine_level, steps_per_level }
+import ./picture { Format }
+
+// How many pixels are averaged on each side. More would carry more of a faint blotch over to the
+// clear skin beside it.
+const narrow_reach = 2
+
+// A neighbor counts fully until some channel differs by more levels than the first of these, and
+// not at all from the second.
+const grain_gap: i16 = 6
+const edge_gap: i16 = 14
+
+// The most that one neighbor can add to a weighted sum of differences.
+const max_term = Int(edge_gap - grain_gap) * edge_gap * steps_per_level
+
+// Marks a pixel that's left out, or that's outside the picture. It's unlike any real level.
+const absent = -max_fine_level
+
+type Value = i16 where absent <= it <= max_fine_level
+
+// Pixels with a list for each channel, so that the loops over them are vectorized.
+pub type Strip { red: List<Value>, green: List<Value>, blue: List<Value> }
+  where green.size == red.size and blue.size == red.size
+
+pub fn Strip.size(self) -> Size { @red.size }
+
+// A pixel that was left out is black.
+pub inline fn Strip.at(self, i: Int) -> FineRgb {
+  require 0 <= i < @size()
+
+  FineRgb { red: max(@red[i], 0), green: max(@green[i], 0), blue: max(@blue[i], 0) }
+}
+
+// Averages each pixel of skin with the nearest skin in its row. It reads no other row, since those
+// may have been retouched already.
+pub fn narrow_average(row: [u8], format: Format, skin: [u8]) -> Strip {
+  require row.size == skin.size * format.pixel_size
+  claim result.size() == skin.size
+
+  var strip = Strip.all_absent(skin.size + 2 * narrow_reach)
+  strip.load(narrow_reach, row, format, skin.size, x => skin[x] != 0)
+  strip.average(side_by_side<2 * narrow_reach + 1>(), skin.size)
+}
+
+fn side_by_side<n>() -> [Size; n] {
+  var starts = [Size(0); n]
+  for k in 0..n { starts[k] = k }
+  starts
+}
+
+fn Strip.all_absent(size: Size) -> Strip {
+  claim result.size() == size
+
+  values = List<Value>.filled(size, absent)
+  Strip { red: values, green: values, blue: values }
+}
+
+inline fn Strip.load(
+  edit self,
+  start: Size,
+  row: [u8],
+  format: Format,
+  width: Size,
+  is_wanted: fn(Int) -> Bool,
+) {
+  require row.size == width * format.pixel_size, start + width <= @size()
+
+  for x in 0..width {
+    if not is_wanted(x) { continue }
+    FineRgb { red, green, blue } = FineRgb.of(format.read(row, x))
+    @red[start + x] = red
+    @green[start + x] = green
+    @blue[start + x] = blue
+  }
+}
+
+// Averages n runs of `size` pixels. Each pixel counts as far as it's like the one in the middle
+// run.
+simd fn Strip.average<n>(self, starts: [Size; n], size: Size) -> Strip {
+  require starts.all(start => start + size <= @size())
+  claim result.size() == size
+
+  middle = starts[n / 2]
+  zeros = List<i16>.filled(size, 0)
+  var weights = copy zeros, reds = copy zeros, greens = copy zeros, blues = copy zeros
+  for i in 0..size {
+    var total: i16 = 0, red_total: i16 = 0, green_total: i16 = 0, blue_total: i16 = 0
+    for k in 0..n {
+      // Without these, the sums keep guards that slow the loop.
+      invariant -max_term * k <= red_total <= max_term * k
+      invariant -max_term * k <= green_total <= max_term * k
+      invariant -max_term * k <= blue_total <= max_term * k
+
+      red = @red[starts[k] + i] - @red[middle + i]
+      green = @green[starts[k] + i] - @green[middle + i]
+      blue = @blue[starts[k] + i] - @blue[middle + i]
+      gap = max(max(max(red, green), blue), -min(min(red, green), blue)) >> fraction_bits
+      weight = (edge_gap - gap).clamp(0, edge_gap - grain_gap)
+      total += weight
+      red_total += weight * red
+      green_total += weight * green
+      blue_total += weight * blue
+    }
+
+    weights[i] = total
+    reds[i] = red_total
+    greens[i] = green_total
+    blues[i] = blue_total
+  }
+
+  // Dividing in a loop of its own lets the one above take twice as many pixels at a time.
+  var averages = Strip.all_absent(size)
+  for i in 0..size {
+    averages.red[i] = mean(@red[middle + i], reds[i], weights[i])
+    averages.green[i] = mean(@green[middle + i], greens[i], weights[i])
+    averages.blue[i] = mean(@blue[middle + i], blues[i], weights[i])
+  }
+
+  averages
+}
+
+inline fn mean(middle: Value, differences: i16, weight: i16) -> Value {
+  value = F32(middle) + F32(differences) / F32(weight)
+  i16(value.round_half_even().to_int_clamped(absent, max_fine_level))
+}
