@@ -1,7 +1,9 @@
 # Notes
 
 ## Open questions about the spec
-None.
+- **Is a blotch that's brighter in red than the skin around it "evenly lit"?** We take it for a
+  highlight, so its green rises to match its red, and may pass the clear skin's by more than rule 8's
+  3 levels. Stopping at the clear skin's green would leave every blotch on a highlight pink.
 
 ## Rules that must always hold
 1. What I protect stays exactly as it was.
@@ -11,6 +13,9 @@ None.
 5. Skin is whatever looks like my samples from this picture. No skin color is built in.
 6. Red blotches fade, and lashes, creases and the skin's texture stay.
 7. A bad size, mask, patch or setting gets an error, and doesn't crash my editor.
+8. Fading a blotch doesn't bleach the clear skin around it. On evenly lit skin, clear skin moves by
+   at most 3 levels, and no part of a blotch ends more than 3 levels past the clear skin's green.
+   Where there's grain, that goes for the average over a few pixels.
 
 ## Other rules that a user would notice
 - Pictures are gamma-encoded, as in a JPEG, so the limit counts those levels out of 255.

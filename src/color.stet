@@ -67,6 +67,11 @@ pub fn of_row(row: [u8], format: Format, width: Size) -> List<Color> {
 // Returns how many levels a channel moves when `shift` is added to its logarithm.
 pub inline fn step(level: u8, shift: F32) -> F32 { (F32(level) + black_offset) * shift.expm1() }
 
+// Returns how many levels green has to rise for the color to have this redness.
+pub inline fn green_shortfall(rgb: FineRgb, redness: F32) -> F32 {
+  light(rgb.red) * (-redness).exp() - light(rgb.green)
+}
+
 // Rises evenly from 0 at `from` to 1 at `to`, and is level outside them.
 pub inline fn ramp(value: F32, from: F32, to: F32) -> F32 {
   ((value - from) * (1.0 / (to - from))).clamp(0.0, 1.0)

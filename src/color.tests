@@ -22,3 +22,10 @@ test "a step undoes a difference in redness" {
   calm = Color.of(Rgb { red: 220, green: 190, blue: 90 })
   expect step(100, flushed.redness - calm.redness).is_near(90.0, 0.001)
 }
+
+test "a shortfall is how far green is from having a redness" {
+  calm = Color.of(Rgb { red: 220, green: 190, blue: 90 })
+  green = u8(each(100, 190, 200))
+  shortfall = green_shortfall(FineRgb.of(Rgb { red: 220, green, blue: 90 }), calm.redness)
+  expect shortfall.is_near(190.0 - F32(green), 0.001)
+}

@@ -1,9 +1,10 @@
 // Works out how each pixel should change, so that its tone moves toward the nearby tone.
 //
-// The change depends on the tones and not on the pixel's own redness. It multiplies each channel,
-// and so the texture, which is the ratio of a pixel to its tone, is carried over as it was.
+// The change depends on the tones, so neighbors get nearly the same one, and the texture is carried
+// over. A pixel's own color can only cut it short, where it would go past the nearby tone.
 
-import ./color { Color, ramp }
+import ./color { Color, FineRgb, ramp }
+import ./grain
 import ./limits { Change, no_change }
 import ./picture { Format, Rgb }
 import ./tones { Reading }
@@ -19,6 +20,10 @@ const redness_per_depth: F32 = 0.6
 // A blotch darkens the red channel a little too, so this much broad darkness explains nothing.
 const blotch_depth: F32 = 0.03
 
+// Grain may take one pixel's green this many levels past the nearby tone. With less, the paler half
+// of the grain would be flattened.
+const grain_allowance: F32 = 3.0
+
 // Proposes a change for each pixel of a row. `strength` is from 0 to 1.
 pub simd fn propose(
   row: [u8],
@@ -32,19 +37,21 @@ pub simd fn propose(
   proved require row_tones.width() == skin.size
   claim result.size == skin.size
 
+  smooth = grain.narrow_average(row, format, skin)
   var changes = List.filled(skin.size, no_change)
   for x, certainty in skin {
     if certainty == 0 { continue }
     rgb = format.read(row, x)
     reading = row_tones.at(x, Color.of(rgb).lightness) else continue
     if reading.tone.redness - reading.nearby.redness <= usual_excess { continue }
-    changes[x] = pull(rgb, reading, strength * F32(certainty) / 255.0, F32(limit))
+    changes[x] = pull(rgb, smooth.at(x), reading, strength * F32(certainty) / 255.0, F32(limit))
   }
 
   changes
 }
 
-inline fn pull(rgb: Rgb, reading: Reading, strength: F32, limit: F32) -> Change {
+// `smooth` is the pixel without its grain.
+inline fn pull(rgb: Rgb, smooth: FineRgb, reading: Reading, strength: F32, limit: F32) -> Change {
   Reading { tone, nearby, dip } = reading
   excess = tone.redness - nearby.redness
   depth = nearby.lightness - tone.lightness
@@ -57,11 +64,25 @@ inline fn pull(rgb: Rgb, reading: Reading, strength: F32, limit: F32) -> Change 
   green = color.step(rgb.green, amount * excess)
   blue = color.step(rgb.blue, amount * blue_shift)
 
-  // Cutting only one channel short would tint the skin, so both shrink to fit the limit.
-  largest = max(green, blue.abs())
-  share = if largest > limit { limit / largest } else { 1.0 }
+  // Cutting only one channel short would tint the skin, so both shrink together.
+  share = min(
+    share_that_fits(max(green, blue.abs()), limit),
+    share_that_fits(green, strength * headroom(rgb, smooth, nearby)),
+  )
   Change {
     green: u8((green * share).round_half_even().to_int_clamped(0, 255)),
     blue: i16((blue * share).round_half_even().to_int_clamped(-255, 255)),
   }
+}
+
+// Returns how many levels green can rise before the pixel passes the nearby tone. The tone can't
+// tell, since a blotch's edge hardly shows in the guide, and so it's blurred over the clear skin.
+inline fn headroom(rgb: Rgb, smooth: FineRgb, nearby: Color) -> F32 {
+  // A faint blotch can pass for grain and get into the average, so the pixel is asked too.
+  own = color.green_shortfall(FineRgb.of(rgb), nearby.redness) + grain_allowance
+  max(min(color.green_shortfall(smooth, nearby.redness), own), 0.0)
+}
+
+inline fn share_that_fits(distance: F32, room: F32) -> F32 {
+  if distance > room { room / distance } else { 1.0 }
 }

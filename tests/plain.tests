@@ -3,6 +3,7 @@
 // library.
 
 import ../gentleskin { Settings }
+import ../src/picture { Rgb }
 import ./scene { Scene, mottled }
 
 // Lightness, redness and yellowness.
@@ -83,6 +84,34 @@ fn shares(pixel: Int, pixel_count: Int, size: Int) -> List<(Int, F64)> {
   List.filled_by(count, i => (i, 1.0 - (F64(i) - place).abs())).filter(((_, share)) => share > 0.0)
 }
 
+// Red, green and blue.
+type Levels = [F64; 3]
+
+// Averages the items that are within reach of one, as far as they're like it, to an eighth of a
+// level.
+fn without_grain(line: [Levels?], at: Int, reach: Int) -> Levels? {
+  middle = try line[at]
+  var totals = [0.0; 3], weights = 0.0
+  for item in line[max(at - reach, 0)..min(at + reach + 1, line.size)] {
+    other = item else continue
+    var gap = 0.0
+    for c in 0..3 { gap = max(gap, (other[c] - middle[c]).abs().floor()) }
+    weight = (14.0 - gap).clamp(0.0, 8.0)
+    weights += weight
+    for c in 0..3 { totals[c] += weight * other[c] }
+  }
+
+  for edit total in totals { total = (8.0 * total / weights).round_half_even() / 8.0 }
+  totals
+}
+
+fn levels_of_row(scene: Scene, y: Int, is_wanted: fn(Int) -> Bool) -> List<Levels?> {
+  List.filled_by(scene.layout.width, x => {
+    Rgb { red, green, blue } = scene.at(x, y)
+    if is_wanted(y * scene.layout.width + x) { [F64(red), F64(green), F64(blue)] } else { none }
+  })
+}
+
 fn plain_retouch(scene: Scene, settings: Settings) -> List<F64> {
   (width, height) = (scene.layout.width, scene.layout.height)
   radius = min(settings.radius, max(width, height))
@@ -114,13 +143,26 @@ fn plain_retouch(scene: Scene, settings: Settings) -> List<F64> {
     unusual = excess - 0.6 * max(max(nearby[0] - tone[0] - 0.03, tone[3] - tone[0]), 0.0)
     if unusual <= 0.005 { continue }
 
-    shift = unusual * min((unusual - 0.005) / 0.015, 1.0) * F64(settings.strength) / 100.0
-      * pixel.weight / 255.0
+    row = levels_of_row(scene, pixel.y, other => skin[other].weight > 0.0)
+    smooth = without_grain(row, pixel.x, 2) else panic("this is skin")
+    strength = F64(settings.strength) / 100.0 * pixel.weight / 255.0
+    shift = unusual * min((unusual - 0.005) / 0.015, 1.0) * strength
     blue_ratio = (1.0 + (tone[2] - nearby[2]) / excess).clamp(-1.0, 1.0)
     green = (levels[3 * i + 1] + 4.0) * shift.expm1()
     blue = (levels[3 * i + 2] + 4.0) * (shift * blue_ratio).expm1()
     largest = max(green, blue.abs())
-    share = if largest > F64(settings.limit) { F64(settings.limit) / largest } else { 1.0 }
+    var share = if largest > F64(settings.limit) { F64(settings.limit) / largest } else { 1.0 }
+
+    // The average doesn't pass the nearby tone, and the pixel doesn't by more than 3 levels.
+    for (red, from, allowance) in [
+      (smooth[0], smooth[1], 0.0),
+      (levels[3 * i], levels[3 * i + 1], 3.0),
+    ] {
+      highest = (red + 4.0) / nearby[1].exp() - 4.0 + allowance
+      room = strength * max(highest - from, 0.0)
+      if share * green > room { share = room / green }
+    }
+
     levels[3 * i + 1] += share * green
     levels[3 * i + 2] += share * blue
   }
