@@ -1,0 +1,67 @@
+// Retouching never turns smooth skin into speckle.
+
+import random
+import ../gentleskin { Settings }
+import ../src/picture { Rgb }
+import ./scene { Scene, blend, box, dark, pale, rgb, squared, usual }
+
+// The square has its first color where x + y is even.
+fn checkered(skin: Rgb, even: Rgb, odd: Rgb) -> Scene {
+  var scene = squared(skin, odd)
+  for y in 60..100 {
+    for x in 60 + y % 2..100 by 2 { scene.paint(box(x, y, 1, 1), even) }
+  }
+
+  scene
+}
+
+// Whether the greens of all side-by-side pixels in the square's middle differ by this much.
+fn neighbors_differ_by(scene: Scene, least: Int, most: Int) -> Bool {
+  every y in 70..90 {
+    every x in 70..89 {
+      least <= (Int(scene.at(x, y).green) - scene.at(x + 1, y).green).abs() <= most
+        and least <= (Int(scene.at(y, x).green) - scene.at(y, x + 1).green).abs() <= most
+    }
+  }
+}
+
+// The standard deviation of green in the square's middle.
+fn deviation(scene: Scene) -> F64 {
+  greens = List.filled_by(400, i => F64(scene.at(70 + i % 20, 70 + i / 20).green))
+  mean = greens.sum() / 400.0
+  (greens.sum(green => (green - mean).powi(2)) / 400.0).sqrt()
+}
+
+test "a deep blotch on pale skin keeps its texture" {
+  scene = checkered(pale.calm, rgb(232, 154, 152), rgb(232, 150, 152))
+  expect neighbors_differ_by(scene.retouched(usual), 2, 8)
+}
+
+test "a deep blotch on dark skin keeps its texture" {
+  scene = checkered(dark.calm, rgb(102, 51, 42), rgb(102, 48, 42))
+  expect neighbors_differ_by(scene.retouched(usual), 2, 6)
+}
+
+test "a deep blotch that's sampled fades, and keeps its texture" {
+  var scene = checkered(pale.calm, rgb(232, 154, 152), rgb(232, 150, 152))
+  scene.patches.push(box(75, 75, 10, 10))
+  after = scene.retouched(Settings { ..usual, limit: 60 })
+  expect after.at(80, 80).green >= 192 and after.at(81, 80).green >= 192
+  expect neighbors_differ_by(after, 2, 8)
+}
+
+test "so does one that has lost most of its green" {
+  var scene = checkered(pale.calm, rgb(232, 52, 72), rgb(232, 49, 72))
+  scene.patches.push(box(75, 75, 10, 10))
+  after = scene.retouched(Settings { ..usual, limit: 255 })
+  expect after.at(80, 80).green >= 180
+  expect neighbors_differ_by(after, 2, 6)
+}
+
+test "a camera's grain comes through a blotch of any depth" {
+  depth = each(0..=26)
+  var rng = random.new(depth)
+  var scene = squared(pale.calm, blend(pale.flushed, rgb(228, 126, 132), F64(depth) / 26.0))
+  scene.add_grain(edit rng, 3)
+  expect 0.8 <= deviation(scene.retouched(usual)) / deviation(scene) <= 2.0
+}
