@@ -3,7 +3,7 @@
 import random
 import ../gentleskin { Settings }
 import ../src/picture { Rgb }
-import ./scene { Scene, blend, box, dark, pale, rgb, squared, usual }
+import ./scene { Scene, any_skin, blend, box, dark, pale, reddened, rgb, squared, usual }
 
 // The square has its first color where x + y is even.
 fn checkered(skin: Rgb, even: Rgb, odd: Rgb) -> Scene {
@@ -64,4 +64,50 @@ test "a camera's grain comes through a blotch of any depth" {
   var scene = squared(pale.calm, blend(pale.flushed, rgb(228, 126, 132), F64(depth) / 26.0))
   scene.add_grain(edit rng, 3)
   expect 0.8 <= deviation(scene.retouched(usual)) / deviation(scene) <= 2.0
+}
+
+type Radius = Int where 1 <= it <= 100
+type Grain = Int where 2 <= it <= 4
+
+// Some channel's root mean square difference from the next pixel across and down, from 20 to 43.
+// A blotch fades less toward its rim, and unlike a standard deviation, this leaves that slope out.
+fn roughness(scene: Scene, channel: Int) -> F64 {
+  var total = 0
+  for y in 20..44 {
+    for x in 20..44 {
+      at = y * scene.layout.stride + 3 * x + channel
+      for next in [at + 3, at + scene.layout.stride] {
+        total += (Int(scene.pixels[next]) - scene.pixels[at]).pow(2)
+      }
+    }
+  }
+
+  (F64(total) / (2.0 * 24.0 * 24.0)).sqrt()
+}
+
+// A blotch can stop passing for skin by being too red, too yellow, too blue or too dark.
+fn any_blotch(edit rng: random.Rng, clear: Rgb, deepest: Int) -> Rgb {
+  Rgb { red, green, blue } = reddened(clear, 1 + rng.below(deepest))
+  tinted = rgb(red, green, u8(min(Int(blue) * (85 + rng.below(31)) / 100, 250)))
+  blend(tinted, rgb(4, 4, 4), if rng.below(4) == 0 { 0.7 * rng.float() } else { 0.0 })
+}
+
+test "any even blotch keeps about the grain that it had" (
+  seed: Int,
+  radius: Radius,
+  limit: u8,
+  grain: Grain,
+) {
+  var rng = random.new(seed)
+  clear = any_skin(edit rng)
+  var before = Scene { ..Scene(64, 64, clear), patches: [box(0, 0, 12, 12)] }
+  is_sampled = each(false, true)
+  if is_sampled { before.patches.push(box(26, 26, 12, 12)) }
+  before.paint(box(14, 14, 36, 36), any_blotch(edit rng, clear, if is_sampled { 80 } else { 35 }))
+  before.add_grain(edit rng, grain)
+
+  after = before.retouched(Settings { strength: 100, limit: each(255, Int(limit)), radius })
+  for channel in 1..3 {
+    expect 0.8 <= roughness(after, channel) / roughness(before, channel) <= 2.0
+  }
 }
