@@ -29,16 +29,22 @@ pub const empty: Cell = [0.0; 8]
 pub inline fn sums_of(color: Color, weight: F32) -> Sums {
   Color { lightness, redness, yellowness } = color
   guide = weight * lightness
-  [
-    weight,
-    guide,
-    weight * redness,
-    weight * yellowness,
-    guide * lightness,
-    guide * redness,
-    guide * yellowness,
-    0.0,
-  ]
+
+  // An array literal would be put together in memory, which makes each pixel five times as slow.
+  var sums = empty
+  for k in 0..8 {
+    part = match k {
+      0 => 1.0
+      1 | 4 => lightness
+      2 | 5 => redness
+      3 | 6 => yellowness
+      else => 0.0
+    }
+
+    sums[k] = part * if k < 4 { weight } else { guide }
+  }
+
+  sums
 }
 
 // Returns none if no pixel has any weight.
