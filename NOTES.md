@@ -32,6 +32,8 @@
 - Redness is removed by restoring green and blue. A blotch that's brighter in red than the skin
   around it is taken for a highlight: it loses its redness and stays bright.
 - Skin that's only partly certain gets that part of the change.
+- A pixel is judged together with the like ones within 8 pixels. So a speck or a thread that's only
+  a few levels from its surroundings counts as their grain, and one that's 14 or more stands alone.
 - The mask isn't feathered, so its edge can show where it cuts through a blotch.
 - A bad request is refused even at zero strength.
 - The limit is for one call, so retouching twice can move a channel twice as far.

@@ -2,11 +2,13 @@
 // the same for its neighbors. A pixel is only averaged with those that are like it, so an edge
 // stays sharp, and a lash doesn't darken the skin beside it.
 
-import ./color { FineRgb, fraction_bits, max_fine_level, steps_per_level }
-import ./picture { Format }
+import ./color { Color, FineRgb, fraction_bits, max_fine_level, steps_per_level }
+import ./picture { Format, Layout }
 
-// How many pixels are averaged on each side. More would carry more of a faint blotch over to the
-// clear skin beside it.
+// How many pixels are averaged on each side. Near the end of a sample's reach, one level of grain
+// is worth about six of fading, so judging skin takes a wide average. Fading takes a narrow one,
+// which carries less of a faint blotch over to the clear skin beside it.
+const wide_reach = 8
 const narrow_reach = 2
 
 // A neighbor counts fully until some channel differs by more levels than the first of these, and
@@ -33,6 +35,47 @@ pub inline fn Strip.at(self, i: Int) -> FineRgb {
   require 0 <= i < @size()
 
   FineRgb { red: max(@red[i], 0), green: max(@green[i], 0), blue: max(@blue[i], 0) }
+}
+
+// Returns the colors of the rows from `top` up to `bottom`, each averaged down its column and then
+// along its row. Protected pixels are left out.
+pub fn wide_average(
+  pixels: [u8],
+  layout: Layout,
+  protection: [u8],
+  top: Int,
+  bottom: Int,
+) -> List<Color> {
+  require layout.fits(pixels.size), protection.size == layout.width * layout.height
+  require 0 <= top <= bottom <= layout.height
+  claim result.size == (bottom - top) * layout.width
+
+  // The strip has the rows that are within reach, with a margin on each side. One more row stays
+  // absent, and stands for all those outside the picture.
+  width = layout.width
+  stride = width + 2 * wide_reach
+  first = max(top - wide_reach, 0)
+  count = min(bottom + wide_reach, layout.height) - first
+  var strip = Strip.all_absent((count + 1) * stride)
+  for y in 0..count {
+    row = layout.row(pixels, first + y)
+    mask = protection.chunk(first + y, width)
+    strip.load(y * stride + wide_reach, row, layout.format, width, x => mask[x] == 0)
+  }
+
+  var colors = List<Color>()
+  for y in top - first..bottom - first {
+    var rows = [Size(0); 2 * wide_reach + 1]
+    for k, edit start in rows {
+      other = y + k - wide_reach
+      start = stride * if 0 <= other < count { other } else { count }
+    }
+
+    averages = strip.average(rows, stride).average(side_by_side<2 * wide_reach + 1>(), width)
+    for x in 0..width { colors.push(Color.of_fine(averages.at(x))) }
+  }
+
+  colors
 }
 
 // Averages each pixel of skin with the nearest skin in its row. It reads no other row, since those
@@ -81,7 +124,7 @@ inline fn Strip.load(
 // Averages n runs of `size` pixels. Each pixel counts as far as it's like the one in the middle
 // run.
 simd fn Strip.average<n>(self, starts: [Size; n], size: Size) -> Strip {
-  require starts.all(start => start + size <= @size())
+  proved require starts.all(start => start + size <= @size())
   claim result.size() == size
 
   middle = starts[n / 2]

@@ -2,6 +2,7 @@
 
 import parallel
 import ./color { Color, ramp }
+import ./grain
 import ./picture { Layout, Patch }
 
 // How far a color may stray from a sample's middle before it's no longer skin at all. These are
@@ -115,24 +116,30 @@ fn Histogram.span(self, reach_below: F32, reach_above: F32) -> Span {
   }
 }
 
+// Rows are judged this many at a time, since their averages read mostly the same rows.
+const band_height = 32
+
 // Returns a byte for each pixel, from 0 if it's protected or isn't skin, to 255 if it's surely
-// skin.
+// skin. Colors are judged without their grain, or the fading of a doubtful blotch would follow it.
 pub fn map(pixels: [u8], layout: Layout, protection: [u8], samples: [Sample]) -> List<u8> {
   require layout.fits(pixels.size), protection.size == layout.width * layout.height
   claim result.size == protection.size
   claim every i in 0..result.size { protection[i] == 0 or result[i] == 0 }
 
   var skin = List<u8>.filled(protection.size, 0)
-  width = layout.width
-  parallel.each_index(layout.height, y => {
-    colors = color.of_row(layout.row(pixels, y), layout.format, width)
-    judge_row(colors, protection.chunk(y, width), samples, edit skin.chunk(y, width))
+  band_size = band_height * layout.width
+  parallel.each_index(layout.height.ceil_div(band_height), band => {
+    top = band * band_height
+    bottom = min(top + band_height, layout.height)
+    colors = grain.wide_average(pixels, layout, protection, top, bottom)
+    mask = protection.chunk_up_to(band, band_size)
+    judge(colors, mask, samples, edit skin.chunk_up_to(band, band_size))
   })
 
   skin
 }
 
-simd fn judge_row(colors: [Color], protection: [u8], samples: [Sample], edit skin: [u8]) {
+simd fn judge(colors: [Color], protection: [u8], samples: [Sample], edit skin: [u8]) {
   require colors.size == skin.size, protection.size == skin.size
   claim every x in 0..skin.size { protection[x] == 0 or skin[x] == 0 }
 

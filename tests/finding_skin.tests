@@ -1,5 +1,6 @@
+import random
 import ../src/picture { Rgb }
-import ./scene { Scene, box, dark, pale, rgb, tan }
+import ./scene { Scene, box, dark, pale, reddened, rgb, tan }
 
 // How surely `other` is skin, in a picture whose sample is `sampled`.
 fn certainty(sampled: Rgb, other: Rgb) -> u8 {
@@ -26,6 +27,17 @@ test "lashes, blankets and a deep red birthmark aren't skin" {
   blanket = each(rgb(245, 245, 245), rgb(245, 180, 205), rgb(150, 190, 230), rgb(240, 220, 120))
   birthmark = rgb(190, 60, 75)
   expect certainty(each(pale, tan, dark).calm, each(lash, blanket, birthmark)) == 0
+}
+
+test "a birthmark keeps its exact outline in a blotch, on grainy skin too" {
+  skin = each(pale, tan, dark)
+  var scene = Scene(30, 70, skin.calm), rng = random.new(1)
+  scene.paint(box(8, 20, 22, 50), skin.flushed)
+  scene.paint(box(14, 31, 9, 34), reddened(skin.calm, 50))
+  scene.add_grain(edit rng, each(0, 3))
+  for i, weight in scene.skin() {
+    expect (weight == 0) == (14 <= i % 30 < 23 and 31 <= i / 30 < 65)
+  }
 }
 
 test "each patch adds its own color, and not the colors between them" {

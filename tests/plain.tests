@@ -3,6 +3,7 @@
 // library.
 
 import ../gentleskin { Settings }
+import ../src/grain
 import ../src/picture { Rgb }
 import ./scene { Scene, mottled }
 
@@ -200,4 +201,33 @@ test "they agree when the cells are larger, and don't divide the picture" {
 
 test "they agree on a very large change" {
   expect agrees(mottled(134, 6, 5), Settings { strength: 99, limit: 73, radius: 3 })
+}
+
+type LongSide = Int where 1 <= it <= 30
+
+test "the colors that skin is judged by agree with a plain average" (
+  seed: Int,
+  width: LongSide,
+  height: LongSide,
+  cut: u8,
+) {
+  scene = mottled(seed, width, height)
+  Scene { pixels, layout, protection, .. } = scene
+  middle = cut % (height + 1)
+  colors = grain.wide_average(pixels, layout, protection, 0, middle)
+    + grain.wide_average(pixels, layout, protection, middle, height)
+
+  rows = List.filled_by(height, y => levels_of_row(scene, y, i => protection[i] == 0))
+  columns = List.filled_by(width, x => rows.map(row => row[x]))
+  for y in 0..height {
+    line = columns.map(column => without_grain(column, y, 8))
+    for x in 0..width {
+      levels = without_grain(line, x, 8) else continue
+      logs = levels.map(level => ((level + 4.0) / 259.0).ln())
+      found = colors[y * width + x]
+      expect F64(found.lightness).is_near(logs[0], 0.00001)
+      expect F64(found.redness).is_near(logs[0] - logs[1], 0.00001)
+      expect F64(found.yellowness).is_near(logs[1] - logs[2], 0.00001)
+    }
+  }
 }
