@@ -16,12 +16,15 @@
 8. Fading a blotch doesn't bleach the clear skin around it. On evenly lit skin, clear skin moves by
    at most 3 levels, and no part of a blotch ends more than 3 levels past the clear skin's green.
    Where there's grain, that goes for the average over a few pixels.
+9. Retouching never turns smooth skin into speckle. Inside a blotch of even color, however deep, the
+   grain comes out at most about twice as strong as it went in, and isn't smoothed away.
 
 ## Other rules that a user would notice
 - Pictures are gamma-encoded, as in a JPEG, so the limit counts those levels out of 255.
 - Lips and birthmarks are kept by the mask, with no attempt to recognize them.
 - Each patch vouches for the colors near its own median, so a patch that straddles two things stands
-  for the larger one. To have a very red blotch count as skin, sample it too.
+  for the larger one. A blotch that's too red for the samples fades only partly or not at all, but
+  evenly. To have it count as skin, sample it too.
 - Protected pixels are left out of the samples. A patch that's wholly protected is skipped, and the
   call is refused if none remains.
 - A patch that's empty or partly outside the picture is refused, and not trimmed.

@@ -65,7 +65,7 @@ pub fn of_row(row: [u8], format: Format, width: Size) -> List<Color> {
 }
 
 // Returns how many levels a channel moves when `shift` is added to its logarithm.
-pub inline fn step(level: u8, shift: F32) -> F32 { (F32(level) + black_offset) * shift.expm1() }
+pub inline fn step(level: FineLevel, shift: F32) -> F32 { light(level) * shift.expm1() }
 
 // Returns how many levels green has to rise for the color to have this redness.
 pub inline fn green_shortfall(rgb: FineRgb, redness: F32) -> F32 {

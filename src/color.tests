@@ -20,7 +20,7 @@ test "a ramp is level outside its ends" {
 test "a step undoes a difference in redness" {
   flushed = Color.of(Rgb { red: 220, green: 100, blue: 90 })
   calm = Color.of(Rgb { red: 220, green: 190, blue: 90 })
-  expect step(100, flushed.redness - calm.redness).is_near(90.0, 0.001)
+  expect step(100 * steps_per_level, flushed.redness - calm.redness).is_near(90.0, 0.001)
 }
 
 test "a shortfall is how far green is from having a redness" {

@@ -61,8 +61,11 @@ inline fn pull(rgb: Rgb, smooth: FineRgb, reading: Reading, strength: F32, limit
   // Red holds the face's shading, so it stays, and green and blue are brought into line with it.
   // Blue moves no farther than the redness does.
   blue_shift = (excess + tone.yellowness - nearby.yellowness).clamp(-excess, excess)
-  green = color.step(rgb.green, amount * excess)
-  blue = color.step(rgb.blue, amount * blue_shift)
+
+  // A step in proportion to the pixel's own level would multiply the grain, by three in a very deep
+  // blotch.
+  green = color.step(smooth.green, amount * excess)
+  blue = color.step(smooth.blue, amount * blue_shift)
 
   // Cutting only one channel short would tint the skin, so both shrink together.
   share = min(

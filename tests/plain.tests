@@ -149,8 +149,8 @@ fn plain_retouch(scene: Scene, settings: Settings) -> List<F64> {
     strength = F64(settings.strength) / 100.0 * pixel.weight / 255.0
     shift = unusual * min((unusual - 0.005) / 0.015, 1.0) * strength
     blue_ratio = (1.0 + (tone[2] - nearby[2]) / excess).clamp(-1.0, 1.0)
-    green = (levels[3 * i + 1] + 4.0) * shift.expm1()
-    blue = (levels[3 * i + 2] + 4.0) * (shift * blue_ratio).expm1()
+    green = (smooth[1] + 4.0) * shift.expm1()
+    blue = (smooth[2] + 4.0) * (shift * blue_ratio).expm1()
     largest = max(green, blue.abs())
     var share = if largest > F64(settings.limit) { F64(settings.limit) / largest } else { 1.0 }
 

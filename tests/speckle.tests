@@ -69,16 +69,18 @@ test "a camera's grain comes through a blotch of any depth" {
 type Radius = Int where 1 <= it <= 100
 type Grain = Int where 2 <= it <= 4
 
-// Some channel's root mean square difference from the next pixel across and down, from 20 to 43.
-// A blotch fades less toward its rim, and unlike a standard deviation, this leaves that slope out.
-fn roughness(scene: Scene, channel: Int) -> F64 {
+// How strong one channel's grain is from 20 to 43, in two takes of one picture. It's the root mean
+// square step between neighbors in their difference. That leaves out what both takes have, such as
+// the slope at the rim of a blotch that's wider than the radius.
+fn roughness(takes: [Scene], channel: Int) -> F64 {
+  differences = List.filled_by(64 * 64, i => {
+    Int(takes[0].pixels[3 * i + channel]) - takes[1].pixels[3 * i + channel]
+  })
+
   var total = 0
   for y in 20..44 {
-    for x in 20..44 {
-      at = y * scene.layout.stride + 3 * x + channel
-      for next in [at + 3, at + scene.layout.stride] {
-        total += (Int(scene.pixels[next]) - scene.pixels[at]).pow(2)
-      }
+    for at in 64 * y + 20..64 * y + 44 {
+      for next in [at + 1, at + 64] { total += (differences[next] - differences[at]).pow(2) }
     }
   }
 
@@ -100,13 +102,15 @@ test "any even blotch keeps about the grain that it had" (
 ) {
   var rng = random.new(seed)
   clear = any_skin(edit rng)
-  var before = Scene { ..Scene(64, 64, clear), patches: [box(0, 0, 12, 12)] }
+  var smooth = Scene { ..Scene(64, 64, clear), patches: [box(0, 0, 12, 12)] }
   is_sampled = each(false, true)
-  if is_sampled { before.patches.push(box(26, 26, 12, 12)) }
-  before.paint(box(14, 14, 36, 36), any_blotch(edit rng, clear, if is_sampled { 80 } else { 35 }))
-  before.add_grain(edit rng, grain)
+  if is_sampled { smooth.patches.push(box(26, 26, 12, 12)) }
+  smooth.paint(box(14, 14, 36, 36), any_blotch(edit rng, clear, if is_sampled { 80 } else { 35 }))
+  var before = List.filled(2, smooth)
+  for edit scene in before { scene.add_grain(edit rng, grain) }
 
-  after = before.retouched(Settings { strength: 100, limit: each(255, Int(limit)), radius })
+  settings = Settings { strength: 100, limit: each(255, Int(limit)), radius }
+  after = before.map(scene => scene.retouched(settings))
   for channel in 1..3 {
     expect 0.8 <= roughness(after, channel) / roughness(before, channel) <= 2.0
   }
