@@ -2,6 +2,7 @@
 // the same for its neighbors. A pixel is only averaged with those that are like it, so an edge
 // stays sharp, and a lash doesn't darken the skin beside it.
 
+import cpu/simd512
 import ./color { Color, FineRgb, fraction_bits, max_fine_level, steps_per_level }
 import ./picture { Format, Layout }
 
@@ -127,6 +128,7 @@ simd fn Strip.average<n>(self, starts: [Size; n], size: Size) -> Strip {
   proved require starts.all(start => start + size <= @size())
   claim result.size() == size
 
+  simd512.enable()
   middle = starts[n / 2]
   zeros = List<i16>.filled(size, 0)
   var weights = copy zeros, reds = copy zeros, greens = copy zeros, blues = copy zeros
