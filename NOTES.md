@@ -2,8 +2,8 @@
 
 ## Open questions about the spec
 - **Is a blotch that's brighter in red than the skin around it "evenly lit"?** We take it for a
-  highlight, so its green rises to match its red, and may pass the clear skin's by more than rule 8's
-  3 levels. Stopping at the clear skin's green would leave every blotch on a highlight pink.
+  highlight, so its green rises to match its red, and may pass the clear skin's by more than rule
+  8's 3 levels. Stopping at the clear skin's green would leave every blotch on a highlight pink.
 
 ## Rules that must always hold
 1. What I protect stays exactly as it was.
@@ -31,6 +31,7 @@
 - The mask is never optional. To protect nothing, pass zeros.
 - Only redness is evened out. Paler or bluer spots are left, and so is skin that's evenly red.
 - A flush that's much wider than the radius is taken for the skin's own tone, and mostly stays.
+- A blotch with a sharp edge fades less at its rim, by about half at the very edge.
 - When a change would pass the limit, its channels shrink together, so its hue is kept.
 - Redness is removed by restoring green and blue. A blotch that's brighter in red than the skin
   around it is taken for a highlight: it loses its redness and stays bright.
