@@ -1,0 +1,109 @@
+// Rules about the library that take more than one call to state.
+
+import ./gentleskin { Settings }
+import ./src/picture { Format, Layout, Patch }
+
+// What each of a pixel's bytes holds, as the format's name spells it. This doesn't use the table in
+// src/picture.stet, so that a slip there can't change the claims along with the code.
+spec fn letters(format: Format) -> [u8] {
+  match format {
+    :rgb => ['r', 'g', 'b']
+    :bgr => ['b', 'g', 'r']
+    :rgba => ['r', 'g', 'b', 'a']
+    :bgra => ['b', 'g', 'r', 'a']
+  }
+}
+
+// Where the editor keeps byte k of the pixel at x and y.
+spec fn byte_of(layout: Layout, x: Int, y: Int, k: Int) -> Int {
+  y * layout.stride + x * letters(layout.format).size + k
+}
+
+// The claims about refusals and the code both call `fits` and `contains`, so these two say what
+// they mean.
+pub proof fn a_layout_fits_if_its_rows_do(layout: Layout, size: Size) {
+  spec row_size = byte_of(layout, layout.width, 0, 0)
+  spec end = byte_of(layout, layout.width, layout.height - 1, 0)
+  claim layout.fits(size)
+    == (layout.width > 0
+      and layout.height > 0
+      and row_size <= layout.stride <= 1 << 56
+      and end <= size)
+}
+
+pub proof fn a_patch_fits_if_its_corners_do(layout: Layout, patch: Patch) {
+  claim layout.contains(patch)
+    == (0 <= patch.x < patch.x + patch.width <= layout.width
+      and 0 <= patch.y < patch.y + patch.height <= layout.height)
+}
+
+// The library reads each channel from the byte where the editor keeps it.
+pub proof fn a_pixel_is_read_from_its_own_bytes(
+  pixels: [u8],
+  layout: Layout,
+  x: Size,
+  y: Size,
+  k: Size,
+) {
+  require layout.fits(pixels.size), x < layout.width, y < layout.height
+  require k < letters(layout.format).size
+
+  spec rgb = layout.format.read(layout.row(pixels, y), x)
+  spec level = pixels[byte_of(layout, x, y, k)]
+  claim match letters(layout.format)[k] {
+    'r' => rgb.red == level
+    'g' => rgb.green == level
+    'b' => rgb.blue == level
+    else => true
+  }
+}
+
+// The claims on `retouch` go from a byte to its pixel, by `pixel_at` and `channel_at`. This says
+// them again without those two, going from a pixel to its bytes as the editor does.
+pub fn each_pixel_keeps_the_rules(
+  before: [u8],
+  layout: Layout,
+  patches: [Patch],
+  protection: [u8],
+  settings: Settings,
+  x: Size,
+  y: Size,
+  k: Size,
+) -> ProofOnly<Bool> {
+  proved require x < layout.width, y < layout.height, k < letters(layout.format).size
+  claim if succeeds { result }
+
+  skin = gentleskin.find_skin(before, layout, patches, protection)
+  var after = copy before
+  gentleskin.retouch(edit after, layout, patches, protection, settings)
+
+  spec pixel = y * layout.width + x
+  spec i = byte_of(layout, x, y, k)
+  spec letter = letters(layout.format)[k]
+  proof_only(
+    if protection[pixel] != 0 or skin[pixel] == 0 or letter is 'r' | 'a' {
+      after[i] == before[i]
+    } else {
+      letter == 'b' or after[i] >= before[i]
+    }
+  )
+}
+
+// Nothing changes between one row's last pixel and the next row's first, or after the last row.
+pub fn padding_is_kept(
+  before: [u8],
+  layout: Layout,
+  patches: [Patch],
+  protection: [u8],
+  settings: Settings,
+  y: Size,
+  i: Size,
+) -> ProofOnly<Bool> {
+  proved require y < layout.height, byte_of(layout, layout.width, y, 0) <= i < before.size
+  proved require y == layout.height - 1 or i < byte_of(layout, 0, y + 1, 0)
+  claim if succeeds { result }
+
+  var after = copy before
+  gentleskin.retouch(edit after, layout, patches, protection, settings)
+  proof_only(after[i] == before[i])
+}
