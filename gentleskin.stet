@@ -6,7 +6,7 @@ import parallel
 import ./src/limits
 import ./src/picture { Layout, Patch, green_at }
 import ./src/redness
-import ./src/skin { Sample }
+import ./src/skin
 import ./src/tones { Tones }
 
 // What the photographer chooses.
@@ -56,17 +56,20 @@ export fn find_skin(pixels: [u8], layout: Layout, patches: [Patch], protection: 
       and every i in 0..result.size { protection[i] == 0 or result[i] == 0 }
   }
 
+  // An unprotected pixel has the highest weight that any patch gives it.
+  claim if succeeds {
+    samples = skin.samples_of(pixels, layout, patches, protection)
+    every i in 0..result.size {
+      protection[i] != 0
+        or skin.is_highest(result[i], samples, skin.color_at(pixels, layout, protection, i))
+    }
+  }
+
   if not layout.fits(pixels.size) { fail :bad_layout }
   if protection.size != layout.width * layout.height { fail :bad_mask }
   if not patches.all(patch => layout.contains(patch)) { fail :bad_patch }
 
-  var samples = List<Sample>()
-  for patch in patches {
-    if skin.is_usable(patch, layout, protection) {
-      samples.push(Sample.of(pixels, layout, protection, patch))
-    }
-  }
-
+  samples = skin.samples_of(pixels, layout, patches, protection)
   if samples.is_empty() { fail :no_samples }
   skin.map(pixels, layout, protection, samples)
 }

@@ -1,6 +1,6 @@
 // Rules about the library that take more than one call to state.
 
-import ./gentleskin { Settings }
+import ./gentleskin { Settings, find_skin, retouch }
 import ./src/picture { Format, Layout, Patch }
 
 // What each of a pixel's bytes holds, as the format's name spells it. This doesn't use the table in
@@ -73,9 +73,9 @@ pub fn each_pixel_keeps_the_rules(
   proved require x < layout.width, y < layout.height, k < letters(layout.format).size
   claim if succeeds { result }
 
-  skin = gentleskin.find_skin(before, layout, patches, protection)
+  skin = find_skin(before, layout, patches, protection)
   var after = copy before
-  gentleskin.retouch(edit after, layout, patches, protection, settings)
+  retouch(edit after, layout, patches, protection, settings)
 
   spec pixel = y * layout.width + x
   spec i = byte_of(layout, x, y, k)
@@ -104,6 +104,41 @@ pub fn padding_is_kept(
   claim if succeeds { result }
 
   var after = copy before
-  gentleskin.retouch(edit after, layout, patches, protection, settings)
+  retouch(edit after, layout, patches, protection, settings)
   proof_only(after[i] == before[i])
+}
+
+// More patches never make a pixel less surely skin. So their order doesn't matter, and nor does
+// sampling a place twice.
+pub proof fn every_patch_counts(
+  pixels: [u8],
+  layout: Layout,
+  few: [Patch],
+  more: [Patch],
+  protection: [u8],
+) {
+  require every patch in few { more.has(patch) }
+
+  claim if find_skin(pixels, layout, few, protection) returns by_few
+      and find_skin(pixels, layout, more, protection) returns by_more {
+    every i in 0..by_few.size { by_few[i] <= by_more[i] }
+  }
+}
+
+// Two sets of patches together make skin of just what one or the other does.
+pub proof fn patches_stand_alone(
+  pixels: [u8],
+  layout: Layout,
+  first: [Patch],
+  second: [Patch],
+  both: [Patch],
+  protection: [u8],
+) {
+  require both == first + second
+
+  claim if find_skin(pixels, layout, first, protection) returns by_first
+      and find_skin(pixels, layout, second, protection) returns by_second
+      and find_skin(pixels, layout, both, protection) returns by_both {
+    every i in 0..by_both.size { by_both[i] == max(by_first[i], by_second[i]) }
+  }
 }

@@ -40,6 +40,18 @@ inline fn Sample.squared_distance(self, pixel: Color) -> F32 {
     + @yellowness.squared_distance(pixel.yellowness)
 }
 
+// How surely this sample takes a color for skin, from 0 to 255.
+inline fn Sample.weight(self, pixel: Color) -> u8 {
+  certainty = 1.0 - ramp(@squared_distance(pixel), certain_distance, 1.0)
+  u8((255.0 * certainty).to_int_clamped(0, 255))
+}
+
+// Whether this is the highest weight that any of the samples gives a color.
+pub spec fn is_highest(weight: Int, samples: [Sample], pixel: Color) -> Bool {
+  (every sample in samples { sample.weight(pixel) <= weight })
+    and (weight == 0 or any sample in samples { sample.weight(pixel) == weight })
+}
+
 // Whether some pixel of the patch isn't protected.
 pub fn is_usable(patch: Patch, layout: Layout, protection: [u8]) -> Bool {
   require layout.contains(patch), protection.size == layout.width * layout.height
@@ -56,8 +68,42 @@ pub fn is_usable(patch: Patch, layout: Layout, protection: [u8]) -> Bool {
   false
 }
 
+// Measures each patch that isn't wholly protected.
+pub fn samples_of(
+  pixels: [u8],
+  layout: Layout,
+  patches: [Patch],
+  protection: [u8],
+) -> List<Sample> {
+  require layout.fits(pixels.size), protection.size == layout.width * layout.height
+  proved require patches.all(patch => layout.contains(patch))
+  claim every patch in patches {
+    if is_usable(patch, layout, protection) {
+      any sample in result {
+        identical(sample, Sample.of(pixels, layout, protection, patch))
+      }
+    }
+  }
+
+  claim every sample in result {
+    any patch in patches {
+      is_usable(patch, layout, protection)
+        and identical(sample, Sample.of(pixels, layout, protection, patch))
+    }
+  }
+
+  var samples = List<Sample>()
+  for patch in patches {
+    if is_usable(patch, layout, protection) {
+      samples.push(Sample.of(pixels, layout, protection, patch))
+    }
+  }
+
+  samples
+}
+
 // Measures a patch's unprotected pixels.
-pub fn Sample.of(pixels: [u8], layout: Layout, protection: [u8], patch: Patch) -> Sample {
+fn Sample.of(pixels: [u8], layout: Layout, protection: [u8], patch: Patch) -> Sample {
   require layout.fits(pixels.size), layout.contains(patch)
   require protection.size == layout.width * layout.height
   proved require is_usable(patch, layout, protection)
@@ -119,12 +165,23 @@ fn Histogram.span(self, reach_below: F32, reach_above: F32) -> Span {
 // Rows are judged this many at a time, since their averages read mostly the same rows.
 const band_height = 32
 
+// The color that pixel i is judged by, which doesn't depend on the samples.
+pub spec fn color_at(pixels: [u8], layout: Layout, protection: [u8], i: Int) -> Color {
+  band_size = band_height * layout.width
+  top = i / band_size * band_height
+  bottom = min(top + band_height, layout.height)
+  grain.wide_average(pixels, layout, protection, top, bottom)[i % band_size]
+}
+
 // Returns a byte for each pixel, from 0 if it's protected or isn't skin, to 255 if it's surely
 // skin. Colors are judged without their grain, or the fading of a doubtful blotch would follow it.
 pub fn map(pixels: [u8], layout: Layout, protection: [u8], samples: [Sample]) -> List<u8> {
   require layout.fits(pixels.size), protection.size == layout.width * layout.height
   claim result.size == protection.size
   claim every i in 0..result.size { protection[i] == 0 or result[i] == 0 }
+  claim every i in 0..result.size {
+    protection[i] != 0 or is_highest(result[i], samples, color_at(pixels, layout, protection, i))
+  }
 
   var skin = List<u8>.filled(protection.size, 0)
   band_size = band_height * layout.width
@@ -142,16 +199,20 @@ pub fn map(pixels: [u8], layout: Layout, protection: [u8], samples: [Sample]) ->
 simd fn judge(colors: [Color], protection: [u8], samples: [Sample], edit skin: [u8]) {
   require colors.size == skin.size, protection.size == skin.size
   claim every x in 0..skin.size { protection[x] == 0 or skin[x] == 0 }
-
-  var nearest = List.filled(skin.size, F32(1))
-  for sample in samples {
-    for x in 0..skin.size {
-      nearest[x] = min(nearest[x], sample.squared_distance(colors[x]))
-    }
+  claim every x in 0..skin.size {
+    protection[x] != 0 or is_highest(skin[x], samples, colors[x])
   }
 
-  for x in 0..skin.size {
-    certainty = 1.0 - ramp(nearest[x], certain_distance, 1.0)
-    skin[x] = if protection[x] == 0 { u8((255.0 * certainty).to_int_clamped(0, 255)) } else { 0 }
+  skin.fill(0)
+  for at, sample in samples {
+    invariant every x in 0..skin.size { protection[x] == 0 or skin[x] == 0 }
+    invariant every x in 0..skin.size {
+      protection[x] != 0 or is_highest(skin[x], samples[..at], colors[x])
+    }
+
+    for x in 0..skin.size {
+      weight = sample.weight(colors[x])
+      skin[x] = if protection[x] == 0 { max(skin[x], weight) } else { 0 }
+    }
   }
 }
