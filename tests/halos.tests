@@ -6,7 +6,7 @@ import ../src/picture { Rgb }
 import ./scene { Scene, any_skin, box, distance, pale, reddened, rgb, squared, tan, usual }
 
 // Clear skin moves by at most 3 levels, and nothing ends more than 3 levels past its green.
-fn has_no_halo(before: Scene, after: Scene, clear: Rgb) -> Bool {
+pub fn has_no_halo(before: Scene, after: Scene, clear: Rgb) -> Bool {
   every y in 0..before.layout.height {
     every x in 0..before.layout.width {
       Int(after.at(x, y).green) - clear.green <= 3

@@ -199,6 +199,13 @@ test "they agree when the cells are larger, and don't divide the picture" {
   expect agrees(scene, settings) and scene.retouched(settings) != scene
 }
 
+test "they agree at a camera's radiuses" {
+  (width, height) = each((700, 2), (2, 700))
+  scene = mottled(1, width, height)
+  settings = Settings { strength: 100, limit: 40, radius: each(210, 600) }
+  expect agrees(scene, settings) and scene.retouched(settings) != scene
+}
+
 test "they agree on a very large change" {
   expect agrees(mottled(134, 6, 5), Settings { strength: 99, limit: 73, radius: 3 })
 }

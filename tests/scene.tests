@@ -73,6 +73,21 @@ pub fn Scene.protect(edit self, area: Patch, level: u8 = 255) {
   }
 }
 
+// The same picture with its rows as its columns.
+pub fn Scene.transposed(self) -> Scene {
+  Layout { width, height, .. } = @layout
+  var turned = Scene(height, width, rgb(0, 0, 0))
+  turned.patches = @patches.map(patch => box(patch.y, patch.x, patch.height, patch.width))
+  for y in 0..height {
+    for x in 0..width {
+      turned.paint(box(y, x, 1, 1), @at(x, y))
+      turned.protection[x * height + y] = @protection[y * width + x]
+    }
+  }
+
+  turned
+}
+
 pub fn Scene.skin(self) -> List<u8> {
   gentleskin.find_skin(@pixels, @layout, @patches, @protection)
 }

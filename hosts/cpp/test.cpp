@@ -121,8 +121,23 @@ static void a_camera_sized_picture_keeps_the_limits() {
   }
 }
 
+// The widest blotches here are about 700 pixels across.
+static void a_camera_sized_picture_fades_as_a_small_one_does() {
+  Portrait blotchy = draw_portrait(4000, 6000, tan_skin), clear = draw_portrait(4000, 6000, tan_skin, false);
+  double before = total_redness_difference(blotchy.picture, clear.picture), previous = 1;
+  for (int radius : {200, 400, 600}) {
+    Image after = retouched(blotchy, {.strength = 100, .limit = 40, .radius = radius});
+    double left = total_redness_difference(after, clear.picture) / before;
+    std::printf("%.0f%% of the blotches' redness is left with a radius of %d\n", 100 * left, radius);
+    EXPECT(left < previous);
+    previous = left;
+  }
+  EXPECT(previous < 1.0 / 4);
+}
+
 int main() {
   a_camera_sized_picture_keeps_the_limits();
+  a_camera_sized_picture_fades_as_a_small_one_does();
   for (Tint skin : {pale_skin, tan_skin, dark_skin}) blotches_fade_and_a_clear_face_stays(skin);
   threads_agree();
   a_refused_call_changes_nothing();

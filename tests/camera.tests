@@ -1,0 +1,67 @@
+// The radiuses that a camera's picture takes. These pictures are strips, which are long enough for
+// such a radius and still quick. hosts/cpp/test.cpp has a whole one.
+
+import random
+import ../gentleskin { Settings }
+import ../src/picture { Rgb }
+import ./halos { has_no_halo }
+import ./scene { Scene, any_skin, box, distance, full, pale, reddened }
+
+type Radius = Int where 200 <= it <= 600
+
+// Retouches a strip as it lies, or stood on its end.
+fn retouched(scene: Scene, radius: Int, is_upright: Bool) -> Scene {
+  settings = Settings { ..full, radius }
+  if is_upright {
+    scene.transposed().retouched(settings).transposed()
+  } else {
+    scene.retouched(settings)
+  }
+}
+
+// A strip whose middle fifth is a blotch.
+fn banded(clear: Rgb, blotch: Rgb, blotch_width: Int, height: Int) -> Scene {
+  var scene = Scene(5 * blotch_width, height, clear)
+  scene.paint(box(2 * blotch_width, 0, blotch_width, height), blotch)
+  scene
+}
+
+test "a blotch as wide as the radius fades" (seed: Int, radius: Radius, is_upright: Bool) {
+  var rng = random.new(seed)
+  clear = any_skin(edit rng)
+  blotch = reddened(clear, 15)
+  after = retouched(banded(clear, blotch, radius, 2), radius, is_upright)
+  expect clear.green - after.at(5 * radius / 2, 0).green <= (clear.green - blotch.green) / 2
+}
+
+test "a flush that's much wider than the radius stays" {
+  radius = each(20, 200, 600)
+  after = retouched(banded(pale.calm, pale.flushed, 6 * radius, 1), radius, each(false, true))
+  expect distance(after.at(15 * radius, 0), pale.flushed) <= 1
+}
+
+test "a larger picture with a larger radius comes out as the small one does" {
+  small =
+    banded(pale.calm, pale.flushed, each(16, 32, 64), 1).retouched(Settings { ..full, radius: 32 })
+  width = small.layout.width
+  zoom = each(7, 13, 19, 63)
+  large =
+    retouched(banded(pale.calm, pale.flushed, zoom * width / 5, 1), zoom * 32, each(false, true))
+  expect small.at(width / 2, 0) != pale.flushed
+  for x in 0..width {
+    expect distance(large.at(zoom * x + zoom / 2, 0), small.at(x, 0)) <= 1
+  }
+}
+
+test "wide blotches leave no halo" (seed: Int, radius: Radius, is_upright: Bool) {
+  var rng = random.new(seed)
+  clear = any_skin(edit rng)
+  var before = Scene(2000, 2, clear)
+  for _ in 0..=rng.below(4) {
+    (inner, rim) = (rng.below(250), 1 + rng.below(each(1, 150)))
+    color = reddened(clear, 1 + rng.below(30))
+    before.paint_round(410 + rng.below(1200), 0, inner, inner + rim, color)
+  }
+
+  expect has_no_halo(before, retouched(before, radius, is_upright), clear)
+}
