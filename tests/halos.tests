@@ -73,6 +73,22 @@ fn any_blotches(edit rng: random.Rng, clear: Rgb) -> Scene {
   scene
 }
 
+// The tests below would pass if nothing faded.
+test "the generated blotches do fade, with grain and without" {
+  (radius, grain) = (each(30, 100), each(0, 3))
+  var lost = 0, regained = 0
+  for seed in 0..20 {
+    var rng = random.new(seed)
+    clear = any_skin(edit rng)
+    var before = any_blotches(edit rng, clear)
+    lost += side * side * clear.green - before.total_green()
+    before.add_grain(edit rng, grain)
+    regained += before.retouched(Settings { ..usual, radius }).total_green() - before.total_green()
+  }
+
+  expect regained >= lost / 3
+}
+
 test "no blotches leave a halo, on any complexion and at any radius" (seed: Int, radius: Radius) {
   var rng = random.new(seed)
   clear = any_skin(edit rng)
@@ -82,14 +98,7 @@ test "no blotches leave a halo, on any complexion and at any radius" (seed: Int,
 }
 
 // The mean of one channel over the 5 by 5 pixels from x and y.
-fn mean(scene: Scene, x: Int, y: Int, channel: Int) -> F64 {
-  var total = 0
-  for row in y..y + 5 {
-    for column in x..x + 5 { total += scene.pixels[3 * (row * side + column) + channel] }
-  }
-
-  F64(total) / 25.0
-}
+fn mean(scene: Scene, x: Int, y: Int, channel: Int) -> F64 { scene.mean(box(x, y, 5, 5), channel) }
 
 test "nor do they on grainy skin, taking a few pixels together" (seed: Int, radius: Radius) {
   var rng = random.new(seed)

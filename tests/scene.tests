@@ -33,6 +33,20 @@ pub fn Scene.at(self, x: Int, y: Int) -> Rgb {
   rgb(@pixels[start], @pixels[start + 1], @pixels[start + 2])
 }
 
+pub fn Scene.total_green(self) -> Int {
+  List.filled_by(@pixels.size / 3, i => Int(@pixels[3 * i + 1])).sum()
+}
+
+// The mean of red, green or blue, which are channels 0 to 2.
+pub fn Scene.mean(self, area: Patch, channel: Int) -> F64 {
+  var total = 0
+  for y in area.y..area.y + area.height {
+    for x in area.x..area.x + area.width { total += @pixels[y * @layout.stride + 3 * x + channel] }
+  }
+
+  F64(total) / F64(area.width * area.height)
+}
+
 pub fn Scene.paint(edit self, area: Patch, color: Rgb) {
   for y in area.y..area.y + area.height {
     for x in area.x..area.x + area.width {
@@ -138,6 +152,11 @@ pub fn any_skin(edit rng: random.Rng) -> Rgb {
   red = 60 + rng.below(191)
   green = red * (62 + rng.below(27)) / 100
   rgb(u8(red), u8(green), u8(green * (75 + rng.below(25)) / 100))
+}
+
+// Any color that has room for a blotch and for grain, be it green, blue or gray.
+pub fn any_color(edit rng: random.Rng) -> Rgb {
+  rgb(u8(40 + rng.below(211)), u8(40 + rng.below(211)), u8(40 + rng.below(211)))
 }
 
 // The same skin where blood takes this many percent of its green. Skin that has lost about a

@@ -94,6 +94,30 @@ fn any_blotch(edit rng: random.Rng, clear: Rgb, deepest: Int) -> Rgb {
   blend(tinted, rgb(4, 4, 4), if rng.below(4) == 0 { 0.7 * rng.float() } else { 0.0 })
 }
 
+fn any_even_blotch(edit rng: random.Rng, is_sampled: Bool) -> Scene {
+  clear = any_skin(edit rng)
+  var scene = Scene { ..Scene(64, 64, clear), patches: [box(0, 0, 12, 12)] }
+  if is_sampled { scene.patches.push(box(26, 26, 12, 12)) }
+  scene.paint(box(14, 14, 36, 36), any_blotch(edit rng, clear, if is_sampled { 80 } else { 35 }))
+  scene
+}
+
+// The test below would pass if nothing faded, and it's the doubtful blotches that speckle.
+test "many of the generated blotches fade, and some are doubtful" {
+  is_sampled = each(false, true)
+  var faded = 0, doubtful = 0
+  for seed in 0..40 {
+    var rng = random.new(seed)
+    var before = any_even_blotch(edit rng, is_sampled)
+    before.add_grain(edit rng, 3)
+    middle = box(20, 20, 24, 24)
+    if before.retouched(usual).mean(middle, 1) >= before.mean(middle, 1) + 3.0 { faded += 1 }
+    if 0 < before.skin_at(32, 32) < 255 { doubtful += 1 }
+  }
+
+  expect faded >= 16 and (is_sampled or doubtful >= 4)
+}
+
 test "any even blotch keeps about the grain that it had" (
   seed: Int,
   radius: Radius,
@@ -101,11 +125,7 @@ test "any even blotch keeps about the grain that it had" (
   grain: Grain,
 ) {
   var rng = random.new(seed)
-  clear = any_skin(edit rng)
-  var smooth = Scene { ..Scene(64, 64, clear), patches: [box(0, 0, 12, 12)] }
-  is_sampled = each(false, true)
-  if is_sampled { smooth.patches.push(box(26, 26, 12, 12)) }
-  smooth.paint(box(14, 14, 36, 36), any_blotch(edit rng, clear, if is_sampled { 80 } else { 35 }))
+  smooth = any_even_blotch(edit rng, each(false, true))
   var before = List.filled(2, smooth)
   for edit scene in before { scene.add_grain(edit rng, grain) }
 

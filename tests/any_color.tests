@@ -1,0 +1,84 @@
+// No skin color is built in: whatever color is sampled gets the same treatment.
+
+import random
+import ../gentleskin { Settings }
+import ../src/picture { Rgb }
+import ./scene { Scene, any_color, any_skin, blend, box, full, reddened, rgb }
+
+type Depth = Int where 8 <= it <= 18
+type Grain = Int where 0 <= it <= 3
+type Radius = Int where 20 <= it <= 64
+
+const middle = box(28, 28, 8, 8)
+
+// A round blotch of this depth, in the middle of a color that's sampled along the top.
+fn blotchy(clear: Rgb, depth: Int) -> Scene {
+  var scene = Scene { ..Scene(64, 64, clear), patches: [box(0, 0, 64, 4)] }
+  scene.paint_round(32, 32, 10, 12, reddened(clear, depth))
+  scene
+}
+
+test "a blotch fades on any color that's sampled" (
+  seed: Int,
+  depth: Depth,
+  grain: Grain,
+  radius: Radius,
+) {
+  var rng = random.new(seed)
+  clear = each(any_skin(edit rng), any_color(edit rng))
+  smooth = blotchy(clear, depth)
+  var before = copy smooth
+  before.add_grain(edit rng, grain)
+  after = before.retouched(Settings { ..full, radius })
+
+  // Red stays as the blotch left it, so the right color is the clear one in that much light.
+  light = smooth.mean(middle, 0) / F64(clear.red)
+  for (channel, level) in [(1, clear.green), (2, clear.blue)] {
+    lost = light * F64(level) - smooth.mean(middle, channel)
+    regained = after.mean(middle, channel) - before.mean(middle, channel)
+    expect regained.is_near(lost, lost / 4.0 + 1.5)
+  }
+}
+
+fn times(color: Rgb, red: F64, green: F64, blue: F64) -> Rgb {
+  black = rgb(0, 0, 0)
+  rgb(
+    blend(black, color, red).red,
+    blend(black, color, green).green,
+    blend(black, color, blue).blue,
+  )
+}
+
+test "on any color, shade and a blotch are skin, and other things aren't" (
+  seed: Int,
+  grain: Grain,
+) {
+  var rng = random.new(seed)
+  clear = each(any_skin(edit rng), any_color(edit rng))
+  things = [
+    (clear, true),
+    (times(clear, 0.7, 0.7, 0.7), true),
+    (reddened(clear, 12), true),
+    (times(clear, 0.1, 0.1, 0.1), false),
+    (times(clear, 0.7, 1.0, 1.0), false),
+    (times(clear, 1.0, 0.5, 0.5), false),
+    (times(clear, 1.0, 1.0, 0.6), false),
+    (times(clear, 0.6, 0.6, 1.0), false),
+  ]
+
+  var scene = Scene { ..Scene(20 * things.size, 20, clear), patches: [box(0, 0, 12, 12)] }
+  for i, (color, _) in things { scene.paint(box(20 * i, 0, 20, 20), color) }
+  scene.add_grain(edit rng, grain)
+  skin = scene.skin()
+  for i, (_, is_skin) in things {
+    expect skin[10 * scene.layout.width + 20 * i + 10] == if is_skin { 255 } else { 0 }
+  }
+}
+
+test "a blotch stays as it is if the patch is on something else" (seed: Int) {
+  var rng = random.new(seed)
+  clear = each(any_skin(edit rng), any_color(edit rng))
+  var scene = blotchy(clear, 12)
+  scene.paint(scene.patches[0], each(times(clear, 1.0, 1.0, 0.6), times(clear, 0.6, 0.6, 1.0)))
+  expect scene.retouched() == scene
+}
