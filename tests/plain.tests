@@ -2,10 +2,12 @@
 // in F64, sums each window straight from its pixels, and shares no code or constant with the
 // library.
 
+import arrays
+import random
 import ../gentleskin { Settings }
 import ../src/grain
-import ../src/picture { Rgb }
-import ./scene { Scene, mottled }
+import ../src/picture { Patch, Rgb }
+import ./scene { Scene, any_color, box, mottled }
 
 // Lightness, redness and yellowness.
 type Parts = [F64; 3]
@@ -210,6 +212,25 @@ test "they agree on a very large change" {
   expect agrees(mottled(134, 6, 5), Settings { strength: 99, limit: 73, radius: 3 })
 }
 
+fn parts_of(levels: Levels) -> Parts {
+  logs = levels.map(level => ((level + 4.0) / 259.0).ln())
+  [logs[0], logs[0] - logs[1], logs[1] - logs[2]]
+}
+
+// The color of each unprotected pixel, averaged down its column and then along its row.
+fn judged_colors(scene: Scene) -> List<Parts?> {
+  (width, height) = (scene.layout.width, scene.layout.height)
+  rows = List.filled_by(height, y => levels_of_row(scene, y, i => scene.protection[i] == 0))
+  columns = List.filled_by(width, x => rows.map(row => row[x]))
+  var colors = List<Parts?>()
+  for y in 0..height {
+    line = columns.map(column => without_grain(column, y, 8))
+    for x in 0..width { colors.push(without_grain(line, x, 8).map(parts_of)) }
+  }
+
+  colors
+}
+
 type LongSide = Int where 1 <= it <= 30
 
 test "the colors that skin is judged by agree with a plain average" (
@@ -224,17 +245,88 @@ test "the colors that skin is judged by agree with a plain average" (
   colors = grain.wide_average(pixels, layout, protection, 0, middle)
     + grain.wide_average(pixels, layout, protection, middle, height)
 
-  rows = List.filled_by(height, y => levels_of_row(scene, y, i => protection[i] == 0))
-  columns = List.filled_by(width, x => rows.map(row => row[x]))
-  for y in 0..height {
-    line = columns.map(column => without_grain(column, y, 8))
-    for x in 0..width {
-      levels = without_grain(line, x, 8) else continue
-      logs = levels.map(level => ((level + 4.0) / 259.0).ln())
-      found = colors[y * width + x]
-      expect F64(found.lightness).is_near(logs[0], 0.00001)
-      expect F64(found.redness).is_near(logs[0] - logs[1], 0.00001)
-      expect F64(found.yellowness).is_near(logs[1] - logs[2], 0.00001)
+  for i, average in judged_colors(scene) {
+    parts = average else continue
+    expect F64(colors[i].lightness).is_near(parts[0], 0.00001)
+    expect F64(colors[i].redness).is_near(parts[1], 0.00001)
+    expect F64(colors[i].yellowness).is_near(parts[2], 0.00001)
+  }
+}
+
+// The levels of a patch's unprotected pixels.
+fn sampled(scene: Scene, patch: Patch) -> List<Levels> {
+  var found = List<Levels>()
+  for y in patch.y..patch.y + patch.height {
+    row = levels_of_row(scene, y, i => scene.protection[i] == 0)
+    found.extend(row[patch.x..patch.x + patch.width].filter_map(levels => levels))
+  }
+
+  found
+}
+
+// A sample's colors are rounded to 256ths. Only this works in F32, as the library does, since in
+// F64 a color that's halfway between two can go the other way.
+fn binned_parts_of(levels: Levels) -> Parts {
+  logs = levels.map(level => (F32(level + 4.0) / 259.0).ln())
+  parts = [logs[0], logs[0] - logs[1], logs[1] - logs[2]]
+  arrays.map(parts, part => F64((256.0 * part + 1280.0).round() - 1280.0) / 256.0)
+}
+
+// The least value that has this share of them at or below it.
+fn quantile(values: [F64], share: F64) -> F64 {
+  rank = (share * F64(values.size)).ceil().to_int() else panic("this is a count")
+  values.sorted_by(value => value)[rank - 1]
+}
+
+// Each pixel's weight as skin, from 0 to 255.
+fn plain_skin(scene: Scene) -> List<F64> {
+  reaches = [(1.2, 0.7), (0.07, 0.34), (0.15, 0.15)]
+  var weights = List.filled(scene.protection.size, 0.0)
+  colors = judged_colors(scene)
+  for patch in scene.patches {
+    sample = sampled(scene, patch).map(binned_parts_of)
+    if sample.is_empty() { continue }
+    quartiles = List.filled_by(3, c => {
+      values = sample.map(parts => parts[c])
+      [0.25, 0.5, 0.75].map(share => quantile(values, share))
+    })
+
+    for i, color in colors {
+      parts = color else continue
+      var squares = 0.0
+      for c, (below, above) in reaches {
+        offset = parts[c] - quartiles[c][1]
+        spread = quartiles[c][2] - quartiles[c][0]
+        squares += (offset / (1.5 * spread + if offset < 0.0 { below } else { above })).powi(2)
+      }
+
+      weights[i] = max(weights[i], min(510.0 * (1.0 - squares), 255.0))
     }
   }
+
+  weights
+}
+
+// Rounding down accounts for 1, and F32 for the rest.
+fn has_plain_skin(scene: Scene) -> Bool {
+  plain = plain_skin(scene)
+  fast = scene.skin()
+  every i in 0..fast.size { F64(fast[i]).is_near(plain[i] - 0.5, 0.55) }
+}
+
+test "the skin map agrees with a plain version, on any color and with any patches" (
+  seed: Int,
+  width: LongSide,
+  height: LongSide,
+) {
+  // Two pictures in three are taller than one of the library's bands of rows.
+  var rng = random.new(seed), scene = mottled(seed, width, 3 * height)
+  inner = rng.below(10)
+  scene.paint_round(rng.below(width), rng.below(3 * height), inner, inner + 20, any_color(edit rng))
+  for _ in 0..rng.below(5) {
+    (x, y) = (rng.below(width), rng.below(3 * height))
+    scene.patches.push(box(x, y, 1 + rng.below(width - x), 1 + rng.below(min(3 * height - y, 9))))
+  }
+
+  expect has_plain_skin(scene)
 }
