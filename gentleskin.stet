@@ -3,6 +3,7 @@
 must not panic
 
 import parallel
+import ./src/grain { Gap }
 import ./src/limits
 import ./src/picture { Layout, Patch, green_at }
 import ./src/redness
@@ -124,7 +125,8 @@ export fn retouch(
   // A radius beyond the picture's size has nothing more to reach.
   radius = min(settings.radius, max(layout.width, layout.height))
   tones = Tones.of(pixels, layout, weights, radius)
-  even_out(edit pixels, layout, weights, tones, F32(settings.strength) / 100.0, limit)
+  gap = grain.least_gap(pixels, layout, protection, patches)
+  even_out(edit pixels, layout, weights, tones, gap, F32(settings.strength) / 100.0, limit)
 }
 
 fn even_out(
@@ -132,6 +134,7 @@ fn even_out(
   layout: Layout,
   weights: [u8],
   tones: Tones,
+  gap: Gap,
   strength: F32,
   limit: u8,
 ) {
@@ -145,7 +148,7 @@ fn even_out(
   parallel.each_index(height, y => {
     edit row = pixels.chunk_up_to(y, stride)[..width * format.pixel_size]
     row_weights = weights.chunk(y, width)
-    changes = redness.propose(row, format, row_weights, tones.row(y), strength, limit)
+    changes = redness.propose(row, format, row_weights, tones.row(y), gap, strength, limit)
     limits.apply(edit row, format, row_weights, changes, limit)
   })
 }

@@ -4,7 +4,7 @@
 
 import cpu/simd512
 import ./color { Color, FineRgb, fraction_bits, max_fine_level, steps_per_level }
-import ./picture { Format, Layout }
+import ./picture { Format, Layout, Patch, Rgb }
 
 // How many pixels are averaged on each side. Near the end of a sample's reach, one level of grain
 // is worth about six of fading, so judging skin takes a wide average. Fading takes a narrow one,
@@ -12,13 +12,69 @@ import ./picture { Format, Layout }
 const wide_reach = 8
 const narrow_reach = 2
 
-// A neighbor counts fully until some channel differs by more levels than the first of these, and
-// not at all from the second.
-const grain_gap: i16 = 6
-const edge_gap: i16 = 14
+// A neighbor doesn't count at all if some channel differs by as many levels as the edge. Nearer
+// ones gain a weight of 1 for each level, up to the full weight. Heavy grain moves the edge out.
+const usual_edge: i16 = 14
+const full_weight: i16 = 8
 
-// The most that one neighbor can add to a weighted sum of differences.
-const max_term = Int(edge_gap - grain_gap) * edge_gap * steps_per_level
+// An average of n pixels can have an edge of this over n, before its sums would overflow.
+const edge_budget = Int(i16.max_value()) / (Int(full_weight) * steps_per_level)
+const max_narrow_edge = i16(edge_budget / (2 * narrow_reach + 1))
+
+type Edge = i16 where usual_edge <= it <= max_narrow_edge
+
+// How strong the grain is: the median gap between neighbors, in the channel where they differ most.
+// Grain of n levels either way has a gap of about n + 1.
+pub type Gap = u8
+
+// A camera's ordinary grain has a gap of up to this.
+const usual_gap = 4
+
+// How many levels a gap is beyond a camera's ordinary grain.
+pub fn heaviness(gap: Gap) -> u8 { u8(max(Int(gap) - usual_gap, 0)) }
+
+// Measures the grain of a patch. Returns none if it has no unprotected pixels side by side. A
+// median ignores a lash or an edge that crosses it.
+pub fn gap_of(pixels: [u8], layout: Layout, protection: [u8], patch: Patch) -> Gap? {
+  require layout.fits(pixels.size), layout.contains(patch)
+  require protection.size == layout.width * layout.height
+
+  var counts = [0.0; 256]
+  for y in patch.y..patch.y + patch.height {
+    for (right, down) in [(1, 0), (0, 1)] {
+      if y + down == patch.y + patch.height { continue }
+      (row, other_row) = (layout.row(pixels, y), layout.row(pixels, y + down))
+      (mask, other_mask) =
+        (protection.chunk(y, layout.width), protection.chunk(y + down, layout.width))
+      for x in patch.x..patch.x + patch.width - right {
+        if mask[x] != 0 or other_mask[x + right] != 0 { continue }
+        gap = gap_between(layout.format.read(row, x), layout.format.read(other_row, x + right))
+        counts[gap] += 1.0
+      }
+    }
+  }
+
+  total = counts.sum()
+  var seen = 0.0
+  for gap, count in counts {
+    seen += count
+    if seen > 0.0 and 2.0 * seen >= total { return u8(gap) }
+  }
+
+  none
+}
+
+// The grain of the smoothest patch, so that one that's full of hair or wrinkles doesn't count.
+pub fn least_gap(pixels: [u8], layout: Layout, protection: [u8], patches: [Patch]) -> Gap {
+  require layout.fits(pixels.size), protection.size == layout.width * layout.height
+  proved require patches.all(patch => layout.contains(patch))
+
+  patches.filter_map(patch => gap_of(pixels, layout, protection, patch)).min() else 0
+}
+
+inline fn gap_between(a: Rgb, b: Rgb) -> Int {
+  max(max((Int(a.red) - b.red).abs(), (Int(a.green) - b.green).abs()), (Int(a.blue) - b.blue).abs())
+}
 
 // Marks a pixel that's left out, or that's outside the picture. It's unlike any real level.
 const absent = -max_fine_level
@@ -72,7 +128,9 @@ pub fn wide_average(
       start = stride * if 0 <= other < count { other } else { count }
     }
 
-    averages = strip.average(rows, stride).average(side_by_side<2 * wide_reach + 1>(), width)
+    averages = strip
+      .average(rows, stride, usual_edge)
+      .average(side_by_side<2 * wide_reach + 1>(), width, usual_edge)
     for x in 0..width { colors.push(Color.of_fine(averages.at(x))) }
   }
 
@@ -81,13 +139,14 @@ pub fn wide_average(
 
 // Averages each pixel of skin with the nearest skin in its row. It reads no other row, since those
 // may have been retouched already.
-pub fn narrow_average(row: [u8], format: Format, skin: [u8]) -> Strip {
+pub fn narrow_average(row: [u8], format: Format, skin: [u8], gap: Gap) -> Strip {
   require row.size == skin.size * format.pixel_size
   claim result.size() == skin.size
 
   var strip = Strip.all_absent(skin.size + 2 * narrow_reach)
   strip.load(narrow_reach, row, format, skin.size, x => skin[x] != 0)
-  strip.average(side_by_side<2 * narrow_reach + 1>(), skin.size)
+  edge = min(usual_edge + 2 * i16(heaviness(gap)), max_narrow_edge)
+  strip.average(side_by_side<2 * narrow_reach + 1>(), skin.size, edge)
 }
 
 fn side_by_side<n>() -> [Size; n] {
@@ -124,12 +183,16 @@ inline fn Strip.load(
 
 // Averages n runs of `size` pixels. Each pixel counts as far as it's like the one in the middle
 // run.
-simd fn Strip.average<n>(self, starts: [Size; n], size: Size) -> Strip {
+simd fn Strip.average<n>(self, starts: [Size; n], size: Size, edge: Edge) -> Strip {
   proved require starts.all(start => start + size <= @size())
+  require edge <= edge_budget / n
   claim result.size() == size
 
   simd512.enable()
   middle = starts[n / 2]
+
+  // The most that one neighbor can add to a sum. As a `spec`, it wouldn't remove the guards below.
+  max_term = edge_budget / n * full_weight * steps_per_level
   zeros = List<i16>.filled(size, 0)
   var weights = copy zeros, reds = copy zeros, greens = copy zeros, blues = copy zeros
   for i in 0..size {
@@ -144,7 +207,7 @@ simd fn Strip.average<n>(self, starts: [Size; n], size: Size) -> Strip {
       green = @green[starts[k] + i] - @green[middle + i]
       blue = @blue[starts[k] + i] - @blue[middle + i]
       gap = max(max(max(red, green), blue), -min(min(red, green), blue)) >> fraction_bits
-      weight = (edge_gap - gap).clamp(0, edge_gap - grain_gap)
+      weight = (edge - gap).clamp(0, full_weight)
       total += weight
       red_total += weight * red
       green_total += weight * green

@@ -1,6 +1,9 @@
+import random
+import ../tests/scene { Scene, box, rgb, tan }
+
 // The narrow average of a row that differs only in its greens, in levels.
-fn averaged(greens: [u8], skin: [u8]) -> List<F64> {
-  strip = narrow_average(greens.flat_map(green => [200, green, 100]), :rgb, skin)
+fn averaged(greens: [u8], skin: [u8], gap: Gap = 0) -> List<F64> {
+  strip = narrow_average(greens.flat_map(green => [200, green, 100]), :rgb, skin, gap)
   List.filled_by(greens.size, x => F64(strip.at(x).green) / F64(steps_per_level))
 }
 
@@ -19,4 +22,39 @@ test "a neighbor that's between grain and an edge counts in part" {
 
 test "what isn't skin is left out, however alike it is" {
   expect averaged([150, 147, 152], [1, 0, 255]) == [151.0, 0.0, 151.0]
+}
+
+test "in heavy grain, a larger step counts as grain" {
+  expect averaged([150, 164], [255; 2], 4) == [150.0, 164.0]
+  expect averaged([150, 164], [255; 2], 8) == [157.0, 157.0]
+  expect averaged([150, 172], [255; 2], 8) == [150.0, 172.0]
+  expect averaged([50, 144, 50], [255; 3], 255) == [81.375, 81.375, 81.375]
+}
+
+fn gap_in(scene: Scene, patch: Patch) -> Gap? {
+  gap_of(scene.pixels, scene.layout, scene.protection, patch)
+}
+
+test "a patch's gap follows its grain" {
+  levels = each(0, 3, 6, 12, 24)
+  var scene = Scene(30, 30, tan.calm), rng = random.new(1)
+  scene.add_grain(edit rng, levels)
+  expect gap_in(scene, box(0, 0, 30, 30)) is some(gap) and levels <= gap <= levels + 1 + levels / 10
+}
+
+test "a lash or an edge isn't grain" {
+  var scene = Scene(6, 6, tan.calm)
+  scene.paint(each(box(2, 0, 1, 6), box(0, 2, 6, 1), box(3, 0, 3, 6)), rgb(30, 20, 18))
+  expect gap_in(scene, each(box(0, 0, 6, 6), box(1, 1, 3, 3), box(2, 2, 2, 2))) == 0
+}
+
+test "the smoothest patch says how grainy the skin is, if it has neighbors to compare" {
+  var scene = Scene(8, 2, tan.calm)
+  scene.paint(box(1, 0, 1, 2), rgb(205, 135, 125))
+  scene.paint(box(3, 0, 1, 2), rgb(205, 155, 134))
+  scene.protect(box(6, 0, 1, 2))
+  (rough, calmer, split) = (box(0, 0, 2, 1), box(2, 0, 2, 1), box(5, 0, 3, 1))
+  expect gap_in(scene, rough) == 20 and gap_in(scene, split) is none
+  expect least_gap(scene.pixels, scene.layout, scene.protection, [rough, split, calmer, rough]) == 9
+  expect least_gap(scene.pixels, scene.layout, scene.protection, [split]) == 0
 }

@@ -4,7 +4,7 @@
 // over. A pixel's own color can only cut it short, where it would go past the nearby tone.
 
 import ./color { Color, FineRgb, ramp }
-import ./grain
+import ./grain { Gap }
 import ./limits { Change, no_change }
 import ./picture { Format, Rgb }
 import ./tones { Reading }
@@ -24,12 +24,21 @@ const blotch_depth: F32 = 0.03
 // of the grain would be flattened.
 const grain_allowance: F32 = 3.0
 
-// Proposes a change for each pixel of a row. `strength` is from 0 to 1.
+// Each level of heavy grain adds this much to that allowance.
+const allowance_per_level: F32 = 1.5
+
+// Heavy grain shows even in the average, where it makes clear skin look like a faint blotch. So for
+// each level of it, a change stops this much short of the nearby tone.
+const margin_per_level: F32 = 0.75
+
+// Proposes a change for each pixel of a row. `gap` is the skin's grain, and `strength` is from 0
+// to 1.
 pub simd fn propose(
   row: [u8],
   format: Format,
   skin: [u8],
   row_tones: tones.Row,
+  gap: Gap,
   strength: F32,
   limit: u8,
 ) -> List<Change> {
@@ -37,21 +46,29 @@ pub simd fn propose(
   proved require row_tones.width() == skin.size
   claim result.size == skin.size
 
-  smooth = grain.narrow_average(row, format, skin)
+  smooth = grain.narrow_average(row, format, skin, gap)
   var changes = List.filled(skin.size, no_change)
   for x, certainty in skin {
     if certainty == 0 { continue }
     rgb = format.read(row, x)
     reading = row_tones.at(x, Color.of(rgb).lightness) else continue
     if reading.tone.redness - reading.nearby.redness <= usual_excess { continue }
-    changes[x] = pull(rgb, smooth.at(x), reading, strength * F32(certainty) / 255.0, F32(limit))
+    changes[x] =
+      pull(rgb, smooth.at(x), reading, gap, strength * F32(certainty) / 255.0, F32(limit))
   }
 
   changes
 }
 
 // `smooth` is the pixel without its grain.
-inline fn pull(rgb: Rgb, smooth: FineRgb, reading: Reading, strength: F32, limit: F32) -> Change {
+inline fn pull(
+  rgb: Rgb,
+  smooth: FineRgb,
+  reading: Reading,
+  gap: Gap,
+  strength: F32,
+  limit: F32,
+) -> Change {
   Reading { tone, nearby, dip } = reading
   excess = tone.redness - nearby.redness
   depth = nearby.lightness - tone.lightness
@@ -70,7 +87,7 @@ inline fn pull(rgb: Rgb, smooth: FineRgb, reading: Reading, strength: F32, limit
   // Cutting only one channel short would tint the skin, so both shrink together.
   share = min(
     share_that_fits(max(green, blue.abs()), limit),
-    share_that_fits(green, strength * headroom(rgb, smooth, nearby)),
+    share_that_fits(green, strength * headroom(rgb, smooth, nearby, gap)),
   )
   Change {
     green: u8((green * share).round_half_even().to_int_clamped(0, 255)),
@@ -80,10 +97,14 @@ inline fn pull(rgb: Rgb, smooth: FineRgb, reading: Reading, strength: F32, limit
 
 // Returns how many levels green can rise before the pixel passes the nearby tone. The tone can't
 // tell, since a blotch's edge hardly shows in the guide, and so it's blurred over the clear skin.
-inline fn headroom(rgb: Rgb, smooth: FineRgb, nearby: Color) -> F32 {
+inline fn headroom(rgb: Rgb, smooth: FineRgb, nearby: Color, gap: Gap) -> F32 {
+  heaviness = F32(grain.heaviness(gap))
+  average = color.green_shortfall(smooth, nearby.redness) - margin_per_level * heaviness
+
   // A faint blotch can pass for grain and get into the average, so the pixel is asked too.
-  own = color.green_shortfall(FineRgb.of(rgb), nearby.redness) + grain_allowance
-  max(min(color.green_shortfall(smooth, nearby.redness), own), 0.0)
+  allowance = grain_allowance + allowance_per_level * heaviness
+  own = color.green_shortfall(FineRgb.of(rgb), nearby.redness) + allowance
+  max(min(average, own), 0.0)
 }
 
 inline fn share_that_fits(distance: F32, room: F32) -> F32 {

@@ -40,6 +40,21 @@ test "a blotch fades on any color that's sampled" (
   }
 }
 
+test "a blotch in heavy grain fades until about as much as the grain is left" (
+  seed: Int,
+  depth: Depth,
+) {
+  var rng = random.new(seed)
+  clear = any_skin(edit rng)
+  grain = each(6, 12)
+  smooth = blotchy(clear, depth)
+  var before = copy smooth
+  before.add_grain(edit rng, grain)
+  lost = smooth.mean(middle, 0) / F64(clear.red) * F64(clear.green) - smooth.mean(middle, 1)
+  regained = before.retouched().mean(middle, 1) - before.mean(middle, 1)
+  expect lost - regained <= F64(grain) + 2.0
+}
+
 fn times(color: Rgb, red: F64, green: F64, blue: F64) -> Rgb {
   black = rgb(0, 0, 0)
   rgb(

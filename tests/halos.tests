@@ -118,3 +118,35 @@ test "nor do they on grainy skin, taking a few pixels together" (seed: Int, radi
     }
   }
 }
+
+// Heavy grain moves an average of 25 pixels by a few levels itself, so that's allowed for.
+fn has_no_halo_in_grain(seed: Int, radius: Int, grain: Int) -> Bool {
+  var rng = random.new(seed)
+  clear = any_skin(edit rng)
+  smooth = any_blotches(edit rng, clear)
+  var before = copy smooth
+  before.add_grain(edit rng, grain)
+  after = before.retouched(Settings { strength: 100, limit: 255, radius })
+  for y in 0..=side - 5 by 2 {
+    for x in 0..=side - 5 by 2 {
+      from_grain = max(mean(before, x, y, 1) - mean(smooth, x, y, 1), 0.0)
+      if mean(after, x, y, 1) > F64(clear.green) + from_grain + 3.0 { return false }
+      if mean(smooth, x, y, 1) != F64(clear.green) { continue }
+      for channel in 1..3 {
+        if not mean(after, x, y, channel).is_near(mean(before, x, y, channel), 3.0) { return false }
+      }
+    }
+  }
+
+  true
+}
+
+type Grain = Int where 1 <= it <= 32
+
+test "nor in heavy grain" (seed: Int, radius: Radius, grain: Grain) {
+  expect has_no_halo_in_grain(seed, radius, grain)
+}
+
+test "the grain of a dim ward leaves no halo" {
+  expect has_no_halo_in_grain(each(0..10), 40, each(8, 12, 20))
+}

@@ -7,7 +7,7 @@ import random
 import ../gentleskin { Settings }
 import ../src/grain
 import ../src/picture { Patch, Rgb }
-import ./scene { Scene, any_color, box, mottled }
+import ./scene { Scene, any_color, box, distance, mottled }
 
 // Lightness, redness and yellowness.
 type Parts = [F64; 3]
@@ -92,14 +92,14 @@ type Levels = [F64; 3]
 
 // Averages the items that are within reach of one, as far as they're like it, to an eighth of a
 // level.
-fn without_grain(line: [Levels?], at: Int, reach: Int) -> Levels? {
+fn without_grain(line: [Levels?], at: Int, reach: Int, edge: F64) -> Levels? {
   middle = try line[at]
   var totals = [0.0; 3], weights = 0.0
   for item in line[max(at - reach, 0)..min(at + reach + 1, line.size)] {
     other = item else continue
     var gap = 0.0
     for c in 0..3 { gap = max(gap, (other[c] - middle[c]).abs().floor()) }
-    weight = (14.0 - gap).clamp(0.0, 8.0)
+    weight = (edge - gap).clamp(0.0, 8.0)
     weights += weight
     for c in 0..3 { totals[c] += weight * other[c] }
   }
@@ -113,6 +113,26 @@ fn levels_of_row(scene: Scene, y: Int, is_wanted: fn(Int) -> Bool) -> List<Level
     Rgb { red, green, blue } = scene.at(x, y)
     if is_wanted(y * scene.layout.width + x) { [F64(red), F64(green), F64(blue)] } else { none }
   })
+}
+
+// The median difference between a patch's unprotected neighbors.
+fn median_gap(scene: Scene, patch: Patch) -> F64? {
+  places = List
+    .filled_by(patch.width * patch.height, i => {
+      (patch.x + i % patch.width, patch.y + i / patch.width)
+    })
+    .filter(((x, y)) => scene.protection[y * scene.layout.width + x] == 0)
+
+  var gaps = List<F64>()
+  for (x, y) in places {
+    for other in [(x + 1, y), (x, y + 1)] {
+      if places.has(other) {
+        gaps.push(F64(distance(scene.at(x, y), scene.at(other.0, other.1))))
+      }
+    }
+  }
+
+  if gaps.is_empty() { none } else { quantile(gaps, 0.5) }
 }
 
 fn plain_retouch(scene: Scene, settings: Settings) -> List<F64> {
@@ -133,6 +153,8 @@ fn plain_retouch(scene: Scene, settings: Settings) -> List<F64> {
   })
 
   nearby_tones = Filter(calm, size, radius.ceil_div(size))
+  gaps = scene.patches.filter_map(patch => median_gap(scene, patch))
+  heaviness = max((gaps.min_by(gap => gap) else 0.0) - 4.0, 0.0)
   var levels = scene.pixels.map(level => F64(level))
   for i, pixel in skin {
     if pixel.weight == 0.0 { continue }
@@ -147,7 +169,8 @@ fn plain_retouch(scene: Scene, settings: Settings) -> List<F64> {
     if unusual <= 0.005 { continue }
 
     row = levels_of_row(scene, pixel.y, other => skin[other].weight > 0.0)
-    smooth = without_grain(row, pixel.x, 2) else panic("this is skin")
+    smooth =
+      without_grain(row, pixel.x, 2, min(14.0 + 2.0 * heaviness, 102.0)) else panic("this is skin")
     strength = F64(settings.strength) / 100.0 * pixel.weight / 255.0
     shift = unusual * min((unusual - 0.005) / 0.015, 1.0) * strength
     blue_ratio = (1.0 + (tone[2] - nearby[2]) / excess).clamp(-1.0, 1.0)
@@ -157,9 +180,10 @@ fn plain_retouch(scene: Scene, settings: Settings) -> List<F64> {
     var share = if largest > F64(settings.limit) { F64(settings.limit) / largest } else { 1.0 }
 
     // The average doesn't pass the nearby tone, and the pixel doesn't by more than 3 levels.
+    // Heavy grain lowers the first limit and raises the second.
     for (red, from, allowance) in [
-      (smooth[0], smooth[1], 0.0),
-      (levels[3 * i], levels[3 * i + 1], 3.0),
+      (smooth[0], smooth[1], -0.75 * heaviness),
+      (levels[3 * i], levels[3 * i + 1], 3.0 + 1.5 * heaviness),
     ] {
       highest = (red + 4.0) / nearby[1].exp() - 4.0 + allowance
       room = strength * max(highest - from, 0.0)
@@ -194,6 +218,14 @@ test "the library agrees with the plain version on small pictures" (
   expect agrees(mottled(seed, width, height), Settings { strength, limit, radius })
 }
 
+type Grain = Int where 1 <= it <= 60
+
+test "they agree in heavy grain" (seed: Int, grain: Grain, radius: Side) {
+  var scene = mottled(seed, 12, 9), rng = random.new(seed)
+  scene.add_grain(edit rng, grain)
+  expect agrees(scene, Settings { strength: 100, limit: 255, radius })
+}
+
 test "they agree when the cells are larger, and don't divide the picture" {
   (width, height) = each((53, 10), (10, 53))
   scene = mottled(each(0..3), width, height)
@@ -224,8 +256,8 @@ fn judged_colors(scene: Scene) -> List<Parts?> {
   columns = List.filled_by(width, x => rows.map(row => row[x]))
   var colors = List<Parts?>()
   for y in 0..height {
-    line = columns.map(column => without_grain(column, y, 8))
-    for x in 0..width { colors.push(without_grain(line, x, 8).map(parts_of)) }
+    line = columns.map(column => without_grain(column, y, 8, 14.0))
+    for x in 0..width { colors.push(without_grain(line, x, 8, 14.0).map(parts_of)) }
   }
 
   colors
