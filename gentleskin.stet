@@ -62,7 +62,7 @@ export fn find_skin(pixels: [u8], layout: Layout, patches: [Patch], protection: 
     samples = skin.samples_of(pixels, layout, patches, protection)
     every i in 0..result.size {
       protection[i] != 0
-        or skin.is_highest(result[i], samples, skin.color_at(pixels, layout, protection, i))
+        or skin.is_highest(result[i], samples, skin.averages_at(pixels, layout, protection, i))
     }
   }
 

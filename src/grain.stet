@@ -19,6 +19,7 @@ const full_weight: i16 = 8
 
 // An average of n pixels can have an edge of this over n, before its sums would overflow.
 const edge_budget = Int(i16.max_value()) / (Int(full_weight) * steps_per_level)
+const max_wide_edge = i16(edge_budget / (2 * wide_reach + 1))
 const max_narrow_edge = i16(edge_budget / (2 * narrow_reach + 1))
 
 type Edge = i16 where usual_edge <= it <= max_narrow_edge
@@ -32,6 +33,10 @@ const usual_gap = 4
 
 // How many levels a gap is beyond a camera's ordinary grain.
 pub fn heaviness(gap: Gap) -> u8 { u8(max(Int(gap) - usual_gap, 0)) }
+
+// Whether the wide average needs its farthest edge. It has only two, so that patches can share one
+// average, which is slow to work out.
+pub fn counts_as_coarse(gap: Gap) -> Bool { gap > 2 * usual_gap }
 
 // Measures the grain of a patch. Returns none if it has no unprotected pixels side by side. A
 // median ignores a lash or an edge that crosses it.
@@ -102,6 +107,7 @@ pub fn wide_average(
   protection: [u8],
   top: Int,
   bottom: Int,
+  is_coarse: Bool,
 ) -> List<Color> {
   require layout.fits(pixels.size), protection.size == layout.width * layout.height
   require 0 <= top <= bottom <= layout.height
@@ -120,6 +126,7 @@ pub fn wide_average(
     strip.load(y * stride + wide_reach, row, layout.format, width, x => mask[x] == 0)
   }
 
+  edge = if is_coarse { max_wide_edge } else { usual_edge }
   var colors = List<Color>()
   for y in top - first..bottom - first {
     var rows = [Size(0); 2 * wide_reach + 1]
@@ -128,9 +135,8 @@ pub fn wide_average(
       start = stride * if 0 <= other < count { other } else { count }
     }
 
-    averages = strip
-      .average(rows, stride, usual_edge)
-      .average(side_by_side<2 * wide_reach + 1>(), width, usual_edge)
+    averages =
+      strip.average(rows, stride, edge).average(side_by_side<2 * wide_reach + 1>(), width, edge)
     for x in 0..width { colors.push(Color.of_fine(averages.at(x))) }
   }
 

@@ -23,7 +23,7 @@ const certain_distance: F32 = 0.5
 
 // The colors that one patch vouches for. Each patch stands alone, so two skin tones in a picture
 // don't make skin of the colors between them.
-pub type Sample { lightness: Span, redness: Span, yellowness: Span }
+pub type Sample { lightness: Span, redness: Span, yellowness: Span, is_coarse: Bool }
 
 // A range around a middle value. Each scale is one over the reach on that side.
 type Span { middle: F32, scale_below: F32, scale_above: F32 }
@@ -46,10 +46,18 @@ inline fn Sample.weight(self, pixel: Color) -> u8 {
   u8((255.0 * certainty).to_int_clamped(0, 255))
 }
 
-// Whether this is the highest weight that any of the samples gives a color.
-pub spec fn is_highest(weight: Int, samples: [Sample], pixel: Color) -> Bool {
-  (every sample in samples { sample.weight(pixel) <= weight })
-    and (weight == 0 or any sample in samples { sample.weight(pixel) == weight })
+// A pixel's color with fine grain averaged out, and with coarse grain.
+pub spec data Averages { fine: Color, coarse: Color }
+
+// Each sample goes by the average that suits its own grain, so no patch affects another.
+spec fn Sample.weight_of(self, pixel: Averages) -> Int {
+  @weight(if @is_coarse { pixel.coarse } else { pixel.fine })
+}
+
+// Whether this is the highest weight that any of the samples gives a pixel.
+pub spec fn is_highest(weight: Int, samples: [Sample], pixel: Averages) -> Bool {
+  (every sample in samples { sample.weight_of(pixel) <= weight })
+    and (weight == 0 or any sample in samples { sample.weight_of(pixel) == weight })
 }
 
 // Whether some pixel of the patch isn't protected.
@@ -125,6 +133,7 @@ fn Sample.of(pixels: [u8], layout: Layout, protection: [u8], patch: Patch) -> Sa
     lightness: lightness.span(darker_reach, lighter_reach),
     redness: redness.span(paler_reach, redder_reach),
     yellowness: yellowness.span(yellowness_reach, yellowness_reach),
+    is_coarse: grain.counts_as_coarse(grain.gap_of(pixels, layout, protection, patch) else 0),
   }
 }
 
@@ -165,12 +174,15 @@ fn Histogram.span(self, reach_below: F32, reach_above: F32) -> Span {
 // Rows are judged this many at a time, since their averages read mostly the same rows.
 const band_height = 32
 
-// The color that pixel i is judged by, which doesn't depend on the samples.
-pub spec fn color_at(pixels: [u8], layout: Layout, protection: [u8], i: Int) -> Color {
+// The colors that pixel i is judged by, which don't depend on the samples.
+pub spec fn averages_at(pixels: [u8], layout: Layout, protection: [u8], i: Int) -> Averages {
   band_size = band_height * layout.width
   top = i / band_size * band_height
   bottom = min(top + band_height, layout.height)
-  grain.wide_average(pixels, layout, protection, top, bottom)[i % band_size]
+  Averages {
+    fine: grain.wide_average(pixels, layout, protection, top, bottom, false)[i % band_size],
+    coarse: grain.wide_average(pixels, layout, protection, top, bottom, true)[i % band_size],
+  }
 }
 
 // Returns a byte for each pixel, from 0 if it's protected or isn't skin, to 255 if it's surely
@@ -180,39 +192,71 @@ pub fn map(pixels: [u8], layout: Layout, protection: [u8], samples: [Sample]) ->
   claim result.size == protection.size
   claim every i in 0..result.size { protection[i] == 0 or result[i] == 0 }
   claim every i in 0..result.size {
-    protection[i] != 0 or is_highest(result[i], samples, color_at(pixels, layout, protection, i))
+    protection[i] != 0 or is_highest(result[i], samples, averages_at(pixels, layout, protection, i))
   }
 
   var skin = List<u8>.filled(protection.size, 0)
   band_size = band_height * layout.width
+  has_fine = samples.any(sample => not sample.is_coarse)
+  has_coarse = samples.any(sample => sample.is_coarse)
   parallel.each_index(layout.height.ceil_div(band_height), band => {
     top = band * band_height
     bottom = min(top + band_height, layout.height)
-    colors = grain.wide_average(pixels, layout, protection, top, bottom)
+    fine = if has_fine {
+      grain.wide_average(pixels, layout, protection, top, bottom, false)
+    } else {
+      []
+    }
+
+    coarse = if has_coarse {
+      grain.wide_average(pixels, layout, protection, top, bottom, true)
+    } else {
+      []
+    }
+
     mask = protection.chunk_up_to(band, band_size)
-    judge(colors, mask, samples, edit skin.chunk_up_to(band, band_size))
+    judge(fine, coarse, mask, samples, edit skin.chunk_up_to(band, band_size))
   })
 
   skin
 }
 
-simd fn judge(colors: [Color], protection: [u8], samples: [Sample], edit skin: [u8]) {
-  require colors.size == skin.size, protection.size == skin.size
+// A list of colors may be empty if no sample goes by it.
+simd fn judge(
+  fine: [Color],
+  coarse: [Color],
+  protection: [u8],
+  samples: [Sample],
+  edit skin: [u8],
+) {
+  require protection.size == skin.size
+  proved require every sample in samples { sample.pick(fine, coarse).size == skin.size }
   claim every x in 0..skin.size { protection[x] == 0 or skin[x] == 0 }
   claim every x in 0..skin.size {
-    protection[x] != 0 or is_highest(skin[x], samples, colors[x])
+    protection[x] != 0 or is_highest(skin[x], samples, averages_in(fine, coarse, x))
   }
 
   skin.fill(0)
   for at, sample in samples {
-    invariant every x in 0..skin.size { protection[x] == 0 or skin[x] == 0 }
     invariant every x in 0..skin.size {
-      protection[x] != 0 or is_highest(skin[x], samples[..at], colors[x])
+      is_highest(skin[x], samples[..at], averages_in(fine, coarse, x))
     }
 
-    for x in 0..skin.size {
-      weight = sample.weight(colors[x])
-      skin[x] = if protection[x] == 0 { max(skin[x], weight) } else { 0 }
-    }
+    colors = sample.pick(fine, coarse)[..skin.size]
+    for x in 0..skin.size { skin[x] = max(skin[x], sample.weight(colors[x])) }
   }
+
+  for x in 0..skin.size {
+    skin[x] = if protection[x] == 0 { skin[x] } else { 0 }
+  }
+}
+
+inline fn Sample.pick(self, fine: [Color], coarse: [Color]) -> [Color] {
+  if @is_coarse { coarse } else { fine }
+}
+
+spec fn averages_in(fine: [Color], coarse: [Color], x: Int) -> Averages {
+  // This stands in where a list is empty, and no sample reads it.
+  unread = Color { lightness: 0.0, redness: 0.0, yellowness: 0.0 }
+  Averages { fine: fine.get(x) else unread, coarse: coarse.get(x) else unread }
 }

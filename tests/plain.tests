@@ -250,14 +250,15 @@ fn parts_of(levels: Levels) -> Parts {
 }
 
 // The color of each unprotected pixel, averaged down its column and then along its row.
-fn judged_colors(scene: Scene) -> List<Parts?> {
+fn judged_colors(scene: Scene, is_coarse: Bool) -> List<Parts?> {
+  edge = if is_coarse { 30.0 } else { 14.0 }
   (width, height) = (scene.layout.width, scene.layout.height)
   rows = List.filled_by(height, y => levels_of_row(scene, y, i => scene.protection[i] == 0))
   columns = List.filled_by(width, x => rows.map(row => row[x]))
   var colors = List<Parts?>()
   for y in 0..height {
-    line = columns.map(column => without_grain(column, y, 8, 14.0))
-    for x in 0..width { colors.push(without_grain(line, x, 8, 14.0).map(parts_of)) }
+    line = columns.map(column => without_grain(column, y, 8, edge))
+    for x in 0..width { colors.push(without_grain(line, x, 8, edge).map(parts_of)) }
   }
 
   colors
@@ -271,13 +272,14 @@ test "the colors that skin is judged by agree with a plain average" (
   height: LongSide,
   cut: u8,
 ) {
+  is_coarse = each(false, true)
   scene = mottled(seed, width, height)
   Scene { pixels, layout, protection, .. } = scene
   middle = cut % (height + 1)
-  colors = grain.wide_average(pixels, layout, protection, 0, middle)
-    + grain.wide_average(pixels, layout, protection, middle, height)
+  colors = grain.wide_average(pixels, layout, protection, 0, middle, is_coarse)
+    + grain.wide_average(pixels, layout, protection, middle, height, is_coarse)
 
-  for i, average in judged_colors(scene) {
+  for i, average in judged_colors(scene, is_coarse) {
     parts = average else continue
     expect F64(colors[i].lightness).is_near(parts[0], 0.00001)
     expect F64(colors[i].redness).is_near(parts[1], 0.00001)
@@ -314,7 +316,6 @@ fn quantile(values: [F64], share: F64) -> F64 {
 fn plain_skin(scene: Scene) -> List<F64> {
   reaches = [(1.2, 0.7), (0.07, 0.34), (0.15, 0.15)]
   var weights = List.filled(scene.protection.size, 0.0)
-  colors = judged_colors(scene)
   for patch in scene.patches {
     sample = sampled(scene, patch).map(binned_parts_of)
     if sample.is_empty() { continue }
@@ -323,7 +324,7 @@ fn plain_skin(scene: Scene) -> List<F64> {
       [0.25, 0.5, 0.75].map(share => quantile(values, share))
     })
 
-    for i, color in colors {
+    for i, color in judged_colors(scene, (median_gap(scene, patch) else 0.0) > 8.0) {
       parts = color else continue
       var squares = 0.0
       for c, (below, above) in reaches {
@@ -360,5 +361,7 @@ test "the skin map agrees with a plain version, on any color and with any patche
     scene.patches.push(box(x, y, 1 + rng.below(width - x), 1 + rng.below(min(3 * height - y, 9))))
   }
 
+  // With grain of 6 or 7, some patches count as coarse and some don't.
+  scene.add_grain(edit rng, each(0, 6 + rng.below(2), 16))
   expect has_plain_skin(scene)
 }

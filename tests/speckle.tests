@@ -135,3 +135,26 @@ test "any even blotch keeps about the grain that it had" (
     expect 0.8 <= roughness(after, channel) / roughness(before, channel) <= 2.0
   }
 }
+
+fn keeps_heavy_grain(seed: Int, radius: Int, grain: Int, is_sampled: Bool) -> Bool {
+  var rng = random.new(seed)
+  var before = List.filled(2, any_even_blotch(edit rng, is_sampled))
+  for edit scene in before { scene.add_grain(edit rng, grain) }
+  after = before.map(scene => scene.retouched(Settings { strength: 100, limit: 255, radius }))
+  [1, 2].all(channel => 0.8 <= roughness(after, channel) / roughness(before, channel) <= 2.0)
+}
+
+type HeavyGrain = Int where 5 <= it <= 32
+
+test "it keeps heavy grain too" (seed: Int, radius: Radius, grain: HeavyGrain) {
+  expect keeps_heavy_grain(seed, radius, grain, each(false, true))
+}
+
+test "a blotch that barely passes for skin doesn't speckle in heavy grain" {
+  (depth, grain) = (each(24..=36), each(12, 16, 24))
+  var rng = random.new(depth)
+  var scene = squared(pale.calm, reddened(pale.calm, depth))
+  scene.add_grain(edit rng, grain)
+  after = scene.retouched(Settings { ..usual, limit: 255 })
+  expect 0.8 <= deviation(after) / deviation(scene) <= 2.0
+}
