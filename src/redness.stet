@@ -29,7 +29,7 @@ const allowance_per_level: F32 = 1.5
 
 // Heavy grain shows even in the average, where it makes clear skin look like a faint blotch. So for
 // each level of it, a change stops this much short of the nearby tone.
-const margin_per_level: F32 = 0.75
+const margin_per_level: F32 = 0.6
 
 // Proposes a change for each pixel of a row. `gap` is the skin's grain, and `strength` is from 0
 // to 1.
@@ -84,11 +84,13 @@ inline fn pull(
   green = color.step(smooth.green, amount * excess)
   blue = color.step(smooth.blue, amount * blue_shift)
 
+  // The margin comes off every change, and not just those that the nearby tone cuts short.
+  // Otherwise a crease, which has room to spare, would rise more than the skin beside it.
+  margin = strength * margin_per_level * F32(grain.heaviness(gap))
+  room = min(max(green - margin, 0.0), strength * headroom(rgb, smooth, nearby, gap))
+
   // Cutting only one channel short would tint the skin, so both shrink together.
-  share = min(
-    share_that_fits(max(green, blue.abs()), limit),
-    share_that_fits(green, strength * headroom(rgb, smooth, nearby, gap)),
-  )
+  share = min(share_that_fits(max(green, blue.abs()), limit), share_that_fits(green, room))
   Change {
     green: u8((green * share).round_half_even().to_int_clamped(0, 255)),
     blue: i16((blue * share).round_half_even().to_int_clamped(-255, 255)),

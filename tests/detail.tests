@@ -122,6 +122,12 @@ test "on a steep curve, a crease keeps most of its depth" {
   expect kept.sum() / 60.0 >= 0.94
 }
 
+fn blotchy_skin(edit rng: random.Rng, clear: Rgb) -> Scene {
+  var scene = clear_skin(clear)
+  scene.paint_round(side / 2, side / 2, 13, 16, reddened(clear, 10 + rng.below(6)))
+  scene
+}
+
 test "any lash or crease across a blotch keeps its depth, and the blotch still fades" (
   seed: Int,
   kind: Kind,
@@ -130,9 +136,7 @@ test "any lash or crease across a blotch keeps its depth, and the blotch still f
   var rng = random.new(seed)
   clear = any_skin(edit rng)
   line = any_line(edit rng, kind)
-  var scene = clear_skin(clear)
-  scene.paint_round(side / 2, side / 2, 13, 16, reddened(clear, 10 + rng.below(6)))
-  (plain, lined) = drawn(scene, line, seed, grain)
+  (plain, lined) = drawn(blotchy_skin(edit rng, clear), line, seed, grain)
   settings = Settings { ..full, radius: 30 + rng.below(30) }
   (plain_after, lined_after) = (plain.retouched(settings), lined.retouched(settings))
 
@@ -145,6 +149,20 @@ test "any lash or crease across a blotch keeps its depth, and the blotch still f
   middle = box(side / 2 - 9, side / 2 - 9, 19, 19)
   expect lined_after.mean(middle, 1) - lined.mean(middle, 1)
     >= (plain_after.mean(middle, 1) - plain.mean(middle, 1)) / 3.0
+}
+
+test "in heavy grain too, lashes and creases across blotches keep their depth" {
+  (kind, grain) = (each(Kind.all), each(8, 16))
+  kept = List.filled_by(30, seed => {
+    var rng = random.new(seed)
+    clear = any_skin(edit rng)
+    line = any_line(edit rng, kind)
+    (plain, lined) = drawn(blotchy_skin(edit rng, clear), line, seed, grain)
+    depth(plain.retouched(), lined.retouched(), line, 1) / depth(plain, lined, line, 1)
+  })
+
+  expect kept.all(share => share >= 0.8)
+  expect kept.sum() / 30.0 >= 0.97
 }
 
 test "pores keep their depth in a blotch, however they lie" (seed: Int) {

@@ -178,11 +178,14 @@ fn plain_retouch(scene: Scene, settings: Settings) -> List<F64> {
     blue = (smooth[2] + 4.0) * (shift * blue_ratio).expm1()
     largest = max(green, blue.abs())
     var share = if largest > F64(settings.limit) { F64(settings.limit) / largest } else { 1.0 }
+    if green > 0.0 {
+      share = min(share, max(1.0 - strength * 0.6 * heaviness / green, 0.0))
+    }
 
     // The average doesn't pass the nearby tone, and the pixel doesn't by more than 3 levels.
     // Heavy grain lowers the first limit and raises the second.
     for (red, from, allowance) in [
-      (smooth[0], smooth[1], -0.75 * heaviness),
+      (smooth[0], smooth[1], -0.6 * heaviness),
       (levels[3 * i], levels[3 * i + 1], 3.0 + 1.5 * heaviness),
     ] {
       highest = (red + 4.0) / nearby[1].exp() - 4.0 + allowance
