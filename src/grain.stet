@@ -38,14 +38,19 @@ pub fn heaviness(gap: Gap) -> u8 { u8(max(Int(gap) - usual_gap, 0)) }
 // average, which is slow to work out.
 pub fn counts_as_coarse(gap: Gap) -> Bool { gap > 2 * usual_gap }
 
+// A tall patch is measured on this many rows, which is plenty for a median.
+const max_measured_rows = 64
+
 // Measures the grain of a patch. Returns none if it has no unprotected pixels side by side. A
 // median ignores a lash or an edge that crosses it.
 pub fn gap_of(pixels: [u8], layout: Layout, protection: [u8], patch: Patch) -> Gap? {
   require layout.fits(pixels.size), layout.contains(patch)
   require protection.size == layout.width * layout.height
 
+  row_step = patch.height.ceil_div(max_measured_rows)
   var counts = [0.0; 256]
   for y in patch.y..patch.y + patch.height {
+    if (y - patch.y) % row_step != 0 { continue }
     for (right, down) in [(1, 0), (0, 1)] {
       if y + down == patch.y + patch.height { continue }
       (row, other_row) = (layout.row(pixels, y), layout.row(pixels, y + down))

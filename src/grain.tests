@@ -42,6 +42,13 @@ test "a patch's gap follows its grain" {
   expect gap_in(scene, box(0, 0, 30, 30)) is some(gap) and levels <= gap <= levels + 1 + levels / 10
 }
 
+test "a tall patch is measured from top to bottom" {
+  var scene = Scene(8, 1000, tan.calm), rng = random.new(1)
+  scene.add_grain(edit rng, 12)
+  scene.paint(box(0, each(0, 900), 8, 100), tan.calm)
+  expect gap_in(scene, box(0, 0, 8, 1000)) is some(gap) and 12 <= gap <= 14
+}
+
 test "a lash or an edge isn't grain" {
   var scene = Scene(6, 6, tan.calm)
   scene.paint(each(box(2, 0, 1, 6), box(0, 2, 6, 1), box(3, 0, 3, 6)), rgb(30, 20, 18))

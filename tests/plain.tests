@@ -115,7 +115,7 @@ fn levels_of_row(scene: Scene, y: Int, is_wanted: fn(Int) -> Bool) -> List<Level
   })
 }
 
-// The median difference between a patch's unprotected neighbors.
+// The median difference between a patch's unprotected neighbors, from up to 64 of its rows.
 fn median_gap(scene: Scene, patch: Patch) -> F64? {
   places = List
     .filled_by(patch.width * patch.height, i => {
@@ -124,7 +124,7 @@ fn median_gap(scene: Scene, patch: Patch) -> F64? {
     .filter(((x, y)) => scene.protection[y * scene.layout.width + x] == 0)
 
   var gaps = List<F64>()
-  for (x, y) in places {
+  for (x, y) in places.filter(((_, y)) => (y - patch.y) % patch.height.ceil_div(64) == 0) {
     for other in [(x + 1, y), (x, y + 1)] {
       if places.has(other) {
         gaps.push(F64(distance(scene.at(x, y), scene.at(other.0, other.1))))
