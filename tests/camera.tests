@@ -65,3 +65,25 @@ test "wide blotches leave no halo" (seed: Int, radius: Radius, is_upright: Bool)
 
   expect has_no_halo(before, retouched(before, radius, is_upright), clear)
 }
+
+// The root mean square step in green between neighbors along the strip's middle.
+fn roughness(scene: Scene) -> F64 {
+  Scene { layout, .. } = scene
+  var total = 0
+  for y in 0..layout.height {
+    for x in layout.width / 2 - 40..layout.width / 2 + 40 {
+      total += (Int(scene.at(x + 1, y).green) - scene.at(x, y).green).pow(2)
+    }
+  }
+
+  (F64(total) / F64(80 * layout.height)).sqrt()
+}
+
+test "a wide blotch of any depth keeps about the grain that it had" {
+  (radius, is_upright) = each((200, false), (400, true), (600, false))
+  depth = each(8, 16, 20, 22, 24, 26, 30)
+  var before = banded(pale.calm, reddened(pale.calm, depth), radius / 2, 12)
+  var rng = random.new(depth)
+  before.add_grain(edit rng, each(3, 12))
+  expect 0.8 <= roughness(retouched(before, radius, is_upright)) / roughness(before) <= 2.0
+}

@@ -141,7 +141,7 @@ fn has_no_halo_in_grain(seed: Int, radius: Int, grain: Int) -> Bool {
   true
 }
 
-type Grain = Int where 1 <= it <= 32
+type Grain = Int where 1 <= it <= 64
 
 test "nor in heavy grain" (seed: Int, radius: Radius, grain: Grain) {
   expect has_no_halo_in_grain(seed, radius, grain)

@@ -26,6 +26,13 @@ fn packed(scene: Scene, layout: Layout) -> List<u8> {
   bytes
 }
 
+// Heavy grain is measured and averaged differently, so each picture is tried with it too.
+fn grainy(scene: Scene, levels: Int) -> Scene {
+  var other = copy scene, rng = random.new(1)
+  other.add_grain(edit rng, levels)
+  other
+}
+
 // A rare seed samples only something other than skin, and then rightly changes nothing.
 test "the generated pictures give the library work to do" {
   scenes = List.filled_by(20, seed => mottled(seed, 19, 14))
@@ -54,7 +61,7 @@ test "every format gives the same picture, and keeps its alpha and padding" (
   format: Format,
   padding: Padding,
 ) {
-  scene = mottled(seed, 19, 14)
+  scene = grainy(mottled(seed, 19, 14), each(0, 10))
   settings = Settings { strength: 100, limit: 30, radius: 8 }
   layout = Layout { ..scene.layout, stride: 19 * format.pixel_size + padding, format }
   var bytes = packed(scene, layout)
@@ -63,7 +70,7 @@ test "every format gives the same picture, and keeps its alpha and padding" (
 }
 
 test "what's under the mask has no effect on the rest" (seed: Int, hidden: u8) {
-  scene = mottled(seed, 19, 14)
+  scene = grainy(mottled(seed, 19, 14), each(0, 10))
   var other = copy scene
   for i, edit level in other.pixels {
     if scene.protection[i / 3] != 0 { level = hidden }

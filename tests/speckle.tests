@@ -144,7 +144,7 @@ fn keeps_heavy_grain(seed: Int, radius: Int, grain: Int, is_sampled: Bool) -> Bo
   [1, 2].all(channel => 0.8 <= roughness(after, channel) / roughness(before, channel) <= 2.0)
 }
 
-type HeavyGrain = Int where 5 <= it <= 32
+type HeavyGrain = Int where 5 <= it <= 64
 
 test "it keeps heavy grain too" (seed: Int, radius: Radius, grain: HeavyGrain) {
   expect keeps_heavy_grain(seed, radius, grain, each(false, true))
@@ -157,4 +157,16 @@ test "a blotch that barely passes for skin doesn't speckle in heavy grain" {
   scene.add_grain(edit rng, grain)
   after = scene.retouched(Settings { ..usual, limit: 255 })
   expect 0.8 <= deviation(after) / deviation(scene) <= 2.0
+}
+
+test "grain that's the same in every channel comes through too" {
+  (depth, grain) = (each(10, 20, 24, 26, 28, 30), each(3, 8, 16))
+  var rng = random.new(depth)
+  var scene = squared(pale.calm, reddened(pale.calm, depth))
+  for i in 0..160 * 160 {
+    shift = rng.below(2 * grain + 1) - grain
+    for edit level in scene.pixels.chunk(i, 3) { level = u8((level + shift).clamp(0, 255)) }
+  }
+
+  expect 0.8 <= deviation(scene.retouched(usual)) / deviation(scene) <= 2.0
 }
