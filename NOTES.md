@@ -4,6 +4,10 @@
 - **Is a blotch that's brighter in red than the skin around it "evenly lit"?** We take it for a
   highlight, so its green rises to match its red, and may pass the clear skin's by more than rule
   8's 3 levels. Stopping at the clear skin's green would leave every blotch on a highlight pink.
+- **In heavy grain, which matters more: no halo, or full fading?** A faint blotch and clear skin
+  then look alike over a few pixels, so we keep rule 8 and fade less. Where nine tenths of a
+  blotch's lost green would come back, about six tenths does in grain of 8 levels either way, four
+  tenths at 12, and next to none at 32.
 
 ## Rules that must always hold
 1. What I protect stays exactly as it was.
@@ -31,6 +35,7 @@
 - The mask is never optional. To protect nothing, pass zeros.
 - Only redness is evened out. Paler or bluer spots are left, and so is skin that's evenly red.
 - A flush that's much wider than the radius is taken for the skin's own tone, and mostly stays.
+- Where the face curves steeply into shade, a deep crease can lose about a fifth of its depth.
 - A blotch with a sharp edge fades less at its rim, by about half at the very edge.
 - When a change would pass the limit, its channels shrink together, so its hue is kept.
 - Redness is removed by restoring green and blue. A blotch that's brighter in red than the skin
@@ -38,6 +43,9 @@
 - Skin that's only partly certain gets that part of the change.
 - A pixel is judged together with the like ones within 8 pixels. So a speck or a thread that's only
   a few levels from its surroundings counts as their grain, and one that's 14 or more stands alone.
+  For a patch with coarse grain, of about 8 levels either way or more, that takes 30.
+- The smoothest patch says how grainy the whole picture is. From about 4 levels either way, each
+  change stops short by 0.6 of a level for each level of grain beyond 3.
 - The mask isn't feathered, so its edge can show where it cuts through a blotch.
 - A bad request is refused even at zero strength.
 - The limit is for one call, so retouching twice can move a channel twice as far.
