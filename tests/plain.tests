@@ -2,7 +2,6 @@
 // in F64, sums each window straight from its pixels, and shares no code or constant with the
 // library.
 
-import arrays
 import random
 import ../gentleskin { Settings }
 import ../src/grain
@@ -305,9 +304,10 @@ fn sampled(scene: Scene, patch: Patch) -> List<Levels> {
 // F64 a color that's halfway between two can go the other way.
 fn binned_parts_of(levels: Levels) -> Parts {
   logs = levels.map(level => (F32(level + 4.0) / 259.0).ln())
-  parts = [logs[0], logs[0] - logs[1], logs[1] - logs[2]]
-  arrays.map(parts, part => F64((256.0 * part + 1280.0).round() - 1280.0) / 256.0)
+  [binned(logs[0]), binned(logs[0] - logs[1]), binned(logs[1] - logs[2])]
 }
+
+fn binned(part: F32) -> F64 { F64((256.0 * part + 1280.0).round() - 1280.0) / 256.0 }
 
 // The least value that has this share of them at or below it.
 fn quantile(values: [F64], share: F64) -> F64 {
