@@ -74,6 +74,24 @@ pub fn Scene.paint_round(
   }
 }
 
+// Throws `gain` times the light on a disc out to `inner`, which fades away at `outer`. A channel
+// stops at 255, as it does in a camera.
+pub fn Scene.light_round(
+  edit self,
+  center_x: Int,
+  center_y: Int,
+  inner: Int,
+  outer: Int,
+  gain: F64,
+) {
+  for i, edit level in @pixels {
+    (x, y) = (i / 3 % @layout.width, i / 3 / @layout.width)
+    inside = F64(outer) - F64(x - center_x).hypot(F64(y - center_y))
+    share = (inside / F64(outer - inner)).clamp(0.0, 1.0)
+    level = u8((F64(level) * (1.0 + (gain - 1.0) * share)).round().to_int_clamped(0, 255))
+  }
+}
+
 // Adds a random number from -levels to levels to each channel of each pixel.
 pub fn Scene.add_grain(edit self, edit rng: random.Rng, levels: Int) {
   for edit level in @pixels {
