@@ -1,6 +1,9 @@
 // A highlight whose red is blown looks paler than the skin is. It's no reason to change that skin.
 
-import ./scene { Scene, box, distance, pale, rgb, squared, usual }
+import random
+import ../gentleskin { Settings }
+import ../src/picture { Rgb }
+import ./scene { Scene, any_skin, blend, box, distance, full, pale, reddened, rgb, squared, usual }
 
 fn largest_change(before: Scene, after: Scene) -> Int {
   List.filled_by(before.pixels.size, i => (Int(after.pixels[i]) - before.pixels[i]).abs()).max()
@@ -21,4 +24,76 @@ test "a blotch beside a blown highlight takes the skin's color, and not the high
   before.patches.push(box(70, 110, 20, 20))
   before.paint(box(65, 25, 30, 30), pale.flushed)
   expect distance(before.retouched(usual).at(80, 40), rgb(236, 202, 187)) <= 3
+}
+
+type Radius = Int where 1 <= it <= 100
+type Grain = Int where 0 <= it <= 3
+
+const side = 72
+
+// Any complexion, exposed so that its red is from 200 to 245.
+fn any_bright_skin(edit rng: random.Rng) -> Rgb {
+  var scene = Scene(1, 1, any_skin(edit rng))
+  scene.light_round(0, 0, 0, 1, F64(200 + rng.below(46)) / F64(scene.at(0, 0).red))
+  scene.at(0, 0)
+}
+
+// Adds a highlight with a hard or a soft edge, which may be sampled too. The brightest are white.
+// The top rows stay as they are.
+fn add_any_highlight(edit scene: Scene, edit rng: random.Rng) {
+  (x, y, inner) = (4 + rng.below(side - 8), 50 + rng.below(18), 6 + rng.below(20))
+  scene.light_round(x, y, inner, inner + 1 + rng.below(20), 1.0 + 0.6 * rng.float())
+  if rng.below(2) == 0 { scene.patches.push(box(x - 4, y - 4, 8, 8)) }
+}
+
+test "clear skin stays as it was, in any highlight and around it" (
+  seed: Int,
+  radius: Radius,
+  grain: Grain,
+) {
+  var rng = random.new(seed)
+  var before = Scene {
+    ..Scene(side, side, any_bright_skin(edit rng)),
+    patches: [box(0, 0, side, 4)],
+  }
+
+  add_any_highlight(edit before, edit rng)
+  before.add_grain(edit rng, grain)
+
+  // A JPEG leaves a blown red a few levels short, here and there.
+  if each(false, true) {
+    for i in 0..side * side {
+      edit red = before.pixels[3 * i]
+      if red == 255 and rng.below(2) == 0 { red -= u8(rng.below(5)) }
+    }
+  }
+
+  expect largest_change(before, before.retouched(Settings { ..full, radius })) <= 3
+}
+
+test "beside any highlight, a blotch fades and doesn't pass the clear skin" (seed: Int) {
+  var rng = random.new(seed)
+  clear = any_bright_skin(edit rng)
+  blotch = reddened(clear, 8 + rng.below(10))
+  var before = Scene { ..Scene(side, side, clear), patches: [box(0, 0, side, 4)] }
+  add_any_highlight(edit before, edit rng)
+  before.paint(box(26, 8, 20, 20), blotch)
+  green = before.retouched(Settings { ..full, radius: 30 + rng.below(30) }).at(36, 18).green
+  expect -3 <= Int(clear.green) - green <= (clear.green - blotch.green) / 2
+}
+
+test "a crease across a blown highlight keeps its depth" (seed: Int, radius: Radius) {
+  var rng = random.new(seed)
+  clear = any_bright_skin(edit rng)
+  light = 0.6 + 0.3 * rng.float()
+  black = rgb(0, 0, 0)
+  crease = Rgb { ..blend(black, clear, light.pow(1.45)), red: blend(black, clear, light).red }
+  var before = Scene { ..Scene(side, side, clear), patches: [box(0, 0, side, 4)] }
+  before.paint(box(16, 48, 40, 1 + rng.below(3)), crease)
+  before.light_round(36, 48, 22, 32, 1.0 + 0.3 * rng.float())
+  before.patches.push(box(30, 36, 12, 8))
+  after = before.retouched(Settings { ..full, radius })
+  [depth, kept] = [before, after].map(scene => Int(scene.at(36, 44).green) - scene.at(36, 48).green)
+    else panic("there are two")
+  expect F64(kept) >= 0.8 * F64(depth)
 }

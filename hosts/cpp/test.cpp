@@ -60,6 +60,11 @@ static int largest_difference(const Image &a, const Image &b) {
   return largest;
 }
 
+// The portrait is 600 by 700.
+static void protect_lips(Portrait &portrait) {
+  for (int y = 455; y < 505; y++) std::fill_n(&portrait.mask.bytes[y * 600 + 245], 110, 255);
+}
+
 // The same face can be drawn without blotches, and with the same grain, so the right answer is known.
 static void blotches_fade_and_a_clear_face_stays(Tint skin) {
   const gentleskin_Settings settings{.strength = 100, .limit = 40, .radius = 70};
@@ -74,8 +79,18 @@ static void blotches_fade_and_a_clear_face_stays(Tint skin) {
 
   // Where lips blend into skin they have a blotch's color, so only a mask keeps that rim exactly.
   EXPECT(largest_difference(retouched(clear, settings), clear.picture) <= 7);
-  for (int y = 455; y < 505; y++) std::fill_n(&clear.mask.bytes[y * 600 + 245], 110, 255);
+  protect_lips(clear);
   EXPECT(largest_difference(retouched(clear, settings), clear.picture) <= 5);
+}
+
+// The forehead's red is blown, and the patch is on it.
+static void an_overexposed_clear_face_stays() {
+  Tint skin = pale_skin;
+  for (float &level : skin) level *= 1.16f;
+  Portrait clear = draw_portrait(600, 700, skin, false);
+  protect_lips(clear);
+  Image after = retouched(clear, {.strength = 100, .limit = 40, .radius = 70});
+  EXPECT(largest_difference(after, clear.picture) <= 5);
 }
 
 static void threads_agree() {
@@ -139,6 +154,7 @@ int main() {
   a_camera_sized_picture_keeps_the_limits();
   a_camera_sized_picture_fades_as_a_small_one_does();
   for (Tint skin : {pale_skin, tan_skin, dark_skin}) blotches_fade_and_a_clear_face_stays(skin);
+  an_overexposed_clear_face_stays();
   threads_agree();
   a_refused_call_changes_nothing();
 }
