@@ -3,6 +3,7 @@
 import parallel
 import ./color { Color, ramp }
 import ./grain
+import ./histogram { Histogram }
 import ./picture { Layout, Patch }
 
 // How far a color may stray from a sample's middle before it's no longer skin at all. These are
@@ -130,42 +131,18 @@ fn Sample.of(pixels: [u8], layout: Layout, protection: [u8], patch: Patch) -> Sa
   }
 
   Sample {
-    lightness: lightness.span(darker_reach, lighter_reach),
-    redness: redness.span(paler_reach, redder_reach),
-    yellowness: yellowness.span(yellowness_reach, yellowness_reach),
+    lightness: Span.of(lightness, darker_reach, lighter_reach),
+    redness: Span.of(redness, paler_reach, redder_reach),
+    yellowness: Span.of(yellowness, yellowness_reach, yellowness_reach),
     is_coarse: grain.counts_as_coarse(grain.gap_of(pixels, layout, protection, patch) else 0),
   }
 }
 
-// The bins cover -5 to 5, and no part of a Color is beyond 4.2 either way.
-const bins_per_unit = 256
-const zero_bin = 5 * bins_per_unit
-const bin_count = 2 * zero_bin
-
-type Histogram { counts: [F64; bin_count] = [0.0; bin_count], total: F64 = 0.0 }
-
-fn Histogram.add(edit self, value: F32) {
-  bin = (value * F32(bins_per_unit) + F32(zero_bin)).round().to_int_clamped(0, bin_count - 1)
-  @counts[bin] += 1.0
-  @total += 1.0
-}
-
-// Returns the least value that has this share of the values at or below it.
-fn Histogram.quantile(self, share: F64) -> F32 {
-  var bin = 0, seen = @counts[0]
-  while bin < bin_count - 1 and seen < share * @total {
-    bin += 1
-    seen += @counts[bin]
-  }
-
-  F32(bin - zero_bin) / F32(bins_per_unit)
-}
-
 // Quartiles ignore the stray lash or thread that a hurried sample takes in, where a mean wouldn't.
-fn Histogram.span(self, reach_below: F32, reach_above: F32) -> Span {
-  extra = reach_per_spread * (@quantile(0.75) - @quantile(0.25))
+fn Span.of(values: Histogram, reach_below: F32, reach_above: F32) -> Span {
+  extra = reach_per_spread * (values.quantile(0.75) - values.quantile(0.25))
   Span {
-    middle: @quantile(0.5),
+    middle: values.quantile(0.5),
     scale_below: 1.0 / (reach_below + extra),
     scale_above: 1.0 / (reach_above + extra),
   }
