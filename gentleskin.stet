@@ -8,6 +8,7 @@ import ./src/limits
 import ./src/picture { Layout, Patch, green_at }
 import ./src/redness
 import ./src/skin
+import ./src/survey
 import ./src/tones { Tones }
 
 // What the photographer chooses.
@@ -122,9 +123,12 @@ export fn retouch(
   weights = find_skin(pixels, layout, patches, protection)
   if settings.strength == 0 { return }
 
+  // If all of the skin is blown, a blotch can't be told from shade.
+  usual_redness = survey.usual_redness(pixels, layout, weights) else return
+
   // A radius beyond the picture's size has nothing more to reach.
   radius = min(settings.radius, max(layout.width, layout.height))
-  tones = Tones.of(pixels, layout, weights, radius)
+  tones = Tones.of(pixels, layout, weights, usual_redness, radius)
   gap = grain.least_gap(pixels, layout, protection, patches)
   even_out(edit pixels, layout, weights, tones, gap, F32(settings.strength) / 100.0, limit)
 }

@@ -56,12 +56,25 @@ pub inline fn Color.of_fine(rgb: FineRgb) -> Color {
   Color { lightness: red, redness: red - green, yellowness: green - logarithms[rgb.blue] }
 }
 
-// Measures each pixel of a row.
-pub fn of_row(row: [u8], format: Format, width: Size) -> List<Color> {
+// A JPEG leaves a blown channel up to a few levels short of 255.
+const lowest_blown_level = 250
+
+// In a highlight, red stops at 255 while green goes on rising. The skin there looks paler than it
+// is, and would make the clear skin around it look like a blotch. So it gets back as much red as it
+// takes to have the skin's usual redness.
+pub inline fn Color.of_skin(rgb: Rgb, usual_redness: F32) -> Color {
+  seen = Color.of(rgb)
+  if rgb.red < lowest_blown_level { return seen }
+  lost = max(usual_redness - seen.redness, 0.0)
+  Color { ..seen, lightness: seen.lightness + lost, redness: seen.redness + lost }
+}
+
+// Measures each pixel of a row as skin.
+pub fn of_row(row: [u8], format: Format, width: Size, usual_redness: F32) -> List<Color> {
   require row.size == width * format.pixel_size
   claim result.size == width
 
-  List.filled_by(width, x => Color.of(format.read(row, x)))
+  List.filled_by(width, x => Color.of_skin(format.read(row, x), usual_redness))
 }
 
 // Returns how many levels a channel moves when `shift` is added to its logarithm.

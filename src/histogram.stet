@@ -7,10 +7,10 @@ const bin_count = 2 * zero_bin
 
 pub data Histogram { counts: [F64; bin_count] = [0.0; bin_count], total: F64 = 0.0 }
 
-pub fn Histogram.add(edit self, value: F32) {
+pub fn Histogram.add(edit self, value: F32, weight: F64 = 1.0) {
   bin = (value * F32(bins_per_unit) + F32(zero_bin)).round().to_int_clamped(0, bin_count - 1)
-  @counts[bin] += 1.0
-  @total += 1.0
+  @counts[bin] += weight
+  @total += weight
 }
 
 // Returns the least value that has this share of the values at or below it.

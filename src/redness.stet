@@ -51,7 +51,7 @@ pub simd fn propose(
   for x, certainty in skin {
     if certainty == 0 { continue }
     rgb = format.read(row, x)
-    reading = row_tones.at(x, Color.of(rgb).lightness) else continue
+    reading = row_tones.at(x, rgb) else continue
     if reading.tone.redness - reading.nearby.redness <= usual_excess { continue }
     changes[x] =
       pull(rgb, smooth.at(x), reading, gap, strength * F32(certainty) / 255.0, F32(limit))

@@ -3,7 +3,7 @@
 
 import ./color { Color }
 import ./guided { Cell, Extent, Fit, Grid, Sums }
-import ./picture { Layout }
+import ./picture { Layout, Rgb }
 
 // The broad filter reaches at most this many cells, so a larger radius has larger cells and takes
 // no longer. The small filter reaches one cell.
@@ -13,7 +13,13 @@ const min_cell_size = 2
 // A cell that's this much redder than its surroundings counts half as much toward the nearby tone.
 const half_calm_excess: F32 = 0.015
 
-pub type Tones { tone: Grid, nearby: Grid, cell_size: Extent, columns: List<Between> }
+pub type Tones {
+  tone: Grid,
+  nearby: Grid,
+  cell_size: Extent,
+  columns: List<Between>,
+  usual_redness: F32,
+}
   claim @nearby.has_shape_of(@tone)
   claim every column in @columns { column.is_within(@tone.columns) }
 
@@ -27,30 +33,36 @@ spec fn Between.is_within(self, cell_count: Int) -> Bool {
 }
 
 // Only pixels that have a weight in `skin` count, so nothing else can tint the skin beside it.
-pub fn Tones.of(pixels: [u8], layout: Layout, skin: [u8], radius: Extent) -> Tones {
+pub fn Tones.of(
+  pixels: [u8],
+  layout: Layout,
+  skin: [u8],
+  usual_redness: F32,
+  radius: Extent,
+) -> Tones {
   require layout.fits(pixels.size), skin.size == layout.width * layout.height
   claim result.width() == layout.width
 
   cell_size = max(radius.ceil_div(cells_per_radius), min_cell_size)
   reach = radius.ceil_div(cell_size)
-  sums = gather(pixels, layout, skin, cell_size)
+  sums = gather(pixels, layout, skin, usual_redness, cell_size)
   tone = guided.filter(sums, 1)
 
   // The plain surroundings of a blotch are reddened by the blotch itself, so they only serve to
   // find the calm cells for a second try.
   calm = favor_calm(sums, tone, guided.filter(sums, reach))
   columns = List.filled_by(layout.width, x => locate(x, cell_size, sums.columns))
-  Tones { tone, nearby: guided.filter(calm, reach), cell_size, columns }
+  Tones { tone, nearby: guided.filter(calm, reach), cell_size, columns, usual_redness }
 }
 
-fn gather(pixels: [u8], layout: Layout, skin: [u8], cell_size: Extent) -> Grid {
+fn gather(pixels: [u8], layout: Layout, skin: [u8], usual_redness: F32, cell_size: Extent) -> Grid {
   require layout.fits(pixels.size), skin.size == layout.width * layout.height
 
   columns = layout.width.ceil_div(cell_size)
   Grid.build(columns, layout.height.ceil_div(cell_size), (cell_y, edit cells) => {
     top = cell_y * cell_size
     for y in top..min(top + cell_size, layout.height) {
-      colors = color.of_row(layout.row(pixels, y), layout.format, layout.width)
+      colors = color.of_row(layout.row(pixels, y), layout.format, layout.width, usual_redness)
       add_row(colors, skin.chunk(y, layout.width), cell_size, edit cells)
     }
   })
@@ -109,7 +121,7 @@ inline fn blend(before: Cell, after: Cell, share: F32) -> Cell {
 }
 
 // Both filters' fits along one row of pixels.
-pub type Row { tone: List<Fit>, nearby: List<Fit>, columns: [Between] }
+pub type Row { tone: List<Fit>, nearby: List<Fit>, columns: [Between], usual_redness: F32 }
   claim @nearby.size == @tone.size
   claim every column in @columns { column.is_within(@tone.size) }
 
@@ -119,7 +131,12 @@ pub simd fn Tones.row(self, y: Int) -> Row {
   claim result.width() == @width()
 
   between = locate(y, @cell_size, @tone.rows)
-  Row { tone: blend_rows(@tone, between), nearby: blend_rows(@nearby, between), columns: @columns }
+  Row {
+    tone: blend_rows(@tone, between),
+    nearby: blend_rows(@nearby, between),
+    columns: @columns,
+    usual_redness: @usual_redness,
+  }
 }
 
 inline fn blend_rows(grid: Grid, between: Between) -> List<Fit> {
@@ -137,10 +154,11 @@ pub data Reading {
   dip: F32,
 }
 
-// Reads the filters for a pixel that has this lightness. Returns none if there's no skin around it.
-pub inline fn Row.at(self, x: Int, lightness: F32) -> Reading? {
+// Reads the filters for a pixel that has these levels. Returns none if there's no skin around it.
+pub inline fn Row.at(self, x: Int, rgb: Rgb) -> Reading? {
   proved require 0 <= x < @width()
 
+  lightness = Color.of_skin(rgb, @usual_redness).lightness
   Between { before, after, share } = @columns[x]
   tone_fit = blend(@tone[before], @tone[after], share)
   tone = try guided.predict(tone_fit, lightness)

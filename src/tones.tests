@@ -2,8 +2,8 @@ import ../tests/scene { Scene, box, rgb, tan }
 
 // The tone and the nearby tone at a pixel, with a radius of 32.
 fn tones_at(scene: Scene, x: Int, y: Int) -> Reading? {
-  tones = Tones.of(scene.pixels, scene.layout, scene.skin(), 32)
-  tones.row(y).at(x, Color.of(scene.at(x, y)).lightness)
+  tones = Tones.of(scene.pixels, scene.layout, scene.skin(), Color.of(tan.calm).redness, 32)
+  tones.row(y).at(x, scene.at(x, y))
 }
 
 test "a blotch is in the tone, and not in the nearby tone" {

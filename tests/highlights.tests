@@ -97,3 +97,22 @@ test "a crease across a blown highlight keeps its depth" (seed: Int, radius: Rad
     else panic("there are two")
   expect F64(kept) >= 0.8 * F64(depth)
 }
+
+test "skin that's blown all over is left alone" {
+  var before = squared(rgb(255, 219, 190), rgb(255, 195, 175))
+  before.patches.push(box(75, 75, 10, 10))
+  expect before.retouched(usual) == before
+}
+
+test "a blotch still fades on skin that's bright, and not blown" {
+  clear = rgb(u8(each(250..255)), 215, 195)
+  expect squared(clear, reddened(clear, 12)).retouched(usual).at(80, 80).green >= 207
+}
+
+test "a blotch fades where the mask leaves only a few rows of a tall picture" {
+  var scene = Scene { ..Scene(40, 3000, pale.calm), patches: [box(0, 1001, 4, 4)] }
+  scene.paint(box(14, 1005, 12, 12), pale.flushed)
+  scene.protect(box(0, 0, 40, 1001))
+  scene.protect(box(0, 1021, 40, 1979))
+  expect scene.retouched().at(20, 1011).green >= 197
+}

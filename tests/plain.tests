@@ -22,6 +22,35 @@ fn pixels_of(scene: Scene, weights: [u8]) -> List<Pixel> {
   })
 }
 
+// The median redness of the skin whose red isn't 255, by weight, from up to 64 of its rows.
+fn usual_redness(scene: Scene, skin: [Pixel]) -> F64? {
+  rows = Set.of(skin.filter(pixel => pixel.weight > 0.0).map(pixel => pixel.y)).keys()
+  measured = List.filled_by(min(rows.size, 64), i => rows[i * rows.size / min(rows.size, 64)])
+  values = skin.filter(pixel => measured.has(pixel.y)).map(pixel => {
+    Rgb { red, green, blue } = scene.at(pixel.x, pixel.y)
+    (
+      binned_parts_of([F64(red), F64(green), F64(blue)])[1],
+      if red < 255 { pixel.weight } else { 0.0 },
+    )
+  })
+
+  total = values.sum(((_, weight)) => weight)
+  var seen = 0.0
+  for (value, weight) in values.sorted_by(((value, _)) => value) {
+    seen += weight
+    if seen > 0.0 and seen >= total / 2.0 { return value }
+  }
+
+  none
+}
+
+// A red of 250 or more is raised until the pixel has the usual redness.
+fn with_red_restored(scene: Scene, pixel: Pixel, usual: F64) -> Pixel {
+  if scene.at(pixel.x, pixel.y).red < 250 or pixel.parts[1] >= usual { return pixel }
+  green = pixel.parts[0] - pixel.parts[1]
+  Pixel { ..pixel, parts: [green + usual, usual, pixel.parts[2]] }
+}
+
 fn mean(pixels: [Pixel], value: fn(Parts) -> F64) -> F64 {
   var total = 0.0, weight = 0.0
   for pixel in pixels {
@@ -138,7 +167,10 @@ fn plain_retouch(scene: Scene, settings: Settings) -> List<F64> {
   (width, height) = (scene.layout.width, scene.layout.height)
   radius = min(settings.radius, max(width, height))
   size = max(radius.ceil_div(16), 2)
-  skin = pixels_of(scene, scene.skin())
+  var levels = scene.pixels.map(level => F64(level))
+  seen = pixels_of(scene, scene.skin())
+  usual = usual_redness(scene, seen) else return levels
+  skin = seen.map(pixel => with_red_restored(scene, pixel, usual))
   tones = Filter(skin, size, 1)
   surroundings = Filter(skin, size, radius.ceil_div(size))
   calm = skin.map(pixel => {
@@ -154,7 +186,6 @@ fn plain_retouch(scene: Scene, settings: Settings) -> List<F64> {
   nearby_tones = Filter(calm, size, radius.ceil_div(size))
   gaps = scene.patches.filter_map(patch => median_gap(scene, patch))
   heaviness = max((gaps.min_by(gap => gap) else 0.0) - 4.0, 0.0)
-  var levels = scene.pixels.map(level => F64(level))
   for i, pixel in skin {
     if pixel.weight == 0.0 { continue }
     cells = shares(pixel.x, width, size).flat_map(((x, across)) => {
@@ -225,6 +256,12 @@ type Grain = Int where 1 <= it <= 60
 test "they agree in heavy grain" (seed: Int, grain: Grain, radius: Side) {
   var scene = mottled(seed, 12, 9), rng = random.new(seed)
   scene.add_grain(edit rng, grain)
+  expect agrees(scene, Settings { strength: 100, limit: 255, radius })
+}
+
+test "they agree in a highlight" (seed: Int, brightness: u8, radius: Side) {
+  var scene = mottled(seed, 12, 9)
+  scene.light_round(8, 5, 3, 8, 1.0 + F64(brightness) / 500.0)
   expect agrees(scene, Settings { strength: 100, limit: 255, radius })
 }
 
