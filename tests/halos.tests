@@ -119,18 +119,14 @@ test "nor do they on grainy skin, taking a few pixels together" (seed: Int, radi
   }
 }
 
-// Heavy grain moves an average of 25 pixels by a few levels itself, so that's allowed for.
-fn has_no_halo_in_grain(seed: Int, radius: Int, grain: Int) -> Bool {
-  var rng = random.new(seed)
-  clear = any_skin(edit rng)
-  smooth = any_blotches(edit rng, clear)
-  var before = copy smooth
-  before.add_grain(edit rng, grain)
-  after = before.retouched(Settings { strength: 100, limit: 255, radius })
-  for y in 0..=side - 5 by 2 {
-    for x in 0..=side - 5 by 2 {
+// Heavy grain moves an average of 25 pixels by a few levels itself, so that's allowed for, and so
+// is a highlight that was drawn.
+pub fn has_no_grainy_halo(smooth: Scene, before: Scene, after: Scene, clear: Rgb) -> Bool {
+  for y in 0..=smooth.layout.height - 5 by 2 {
+    for x in 0..=smooth.layout.width - 5 by 2 {
       from_grain = max(mean(before, x, y, 1) - mean(smooth, x, y, 1), 0.0)
-      if mean(after, x, y, 1) > F64(clear.green) + from_grain + 3.0 { return false }
+      highest = max(F64(clear.green), mean(smooth, x, y, 1))
+      if mean(after, x, y, 1) > highest + from_grain + 3.0 { return false }
       if mean(smooth, x, y, 1) != F64(clear.green) { continue }
       for channel in 1..3 {
         if not mean(after, x, y, channel).is_near(mean(before, x, y, channel), 3.0) { return false }
@@ -139,6 +135,16 @@ fn has_no_halo_in_grain(seed: Int, radius: Int, grain: Int) -> Bool {
   }
 
   true
+}
+
+fn has_no_halo_in_grain(seed: Int, radius: Int, grain: Int) -> Bool {
+  var rng = random.new(seed)
+  clear = any_skin(edit rng)
+  smooth = any_blotches(edit rng, clear)
+  var before = copy smooth
+  before.add_grain(edit rng, grain)
+  after = before.retouched(Settings { strength: 100, limit: 255, radius })
+  has_no_grainy_halo(smooth, before, after, clear)
 }
 
 type Grain = Int where 1 <= it <= 64

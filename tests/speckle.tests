@@ -26,7 +26,7 @@ fn neighbors_differ_by(scene: Scene, least: Int, most: Int) -> Bool {
 }
 
 // The standard deviation of green in the square's middle.
-fn deviation(scene: Scene) -> F64 {
+pub fn deviation(scene: Scene) -> F64 {
   greens = List.filled_by(400, i => F64(scene.at(70 + i % 20, 70 + i / 20).green))
   mean = greens.sum() / 400.0
   (greens.sum(green => (green - mean).powi(2)) / 400.0).sqrt()
