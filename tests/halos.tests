@@ -53,7 +53,7 @@ const side = 72
 
 // Evenly lit skin with blotches of any depth, whose edges are hard or soft. They may overlap, or
 // leave narrow gaps, and one may have a thin line of clear skin through it.
-fn any_blotches(edit rng: random.Rng, clear: Rgb) -> Scene {
+pub fn any_blotches(edit rng: random.Rng, clear: Rgb) -> Scene {
   var scene = Scene { ..Scene(side, side, clear), patches: [box(0, 0, side, 4)] }
   for _ in 0..=rng.below(4) {
     color = reddened(clear, 1 + rng.below(30))

@@ -2,8 +2,8 @@
 
 import random
 import ../gentleskin { Settings }
-import ./halos { has_no_grainy_halo }
-import ./scene { box, pale, reddened, rgb, squared, usual }
+import ./halos { any_blotches, has_no_grainy_halo }
+import ./scene { any_skin, box, full, pale, reddened, rgb, squared, usual }
 import ./speckle { deviation }
 
 test "a patch on a white highlight brings no halo" {
@@ -32,4 +32,86 @@ test "a patch of one pixel brings no speckle" {
   scene.patches = [box(5, 5, 1, 1)]
   scene.add_grain(edit rng, 12)
   expect deviation(scene.retouched(Settings { ..usual, limit: 255 })) / deviation(scene) <= 2.0
+}
+
+type Radius = Int where 1 <= it <= 100
+type Grain = Int where 1 <= it <= 64
+type PatchSide = Int where 1 <= it <= 4
+
+test "patches of any size bring no halo" (
+  seed: Int,
+  radius: Radius,
+  grain: Grain,
+  width: PatchSide,
+  height: PatchSide,
+) {
+  var rng = random.new(seed)
+  clear = any_skin(edit rng)
+  var smooth = any_blotches(edit rng, clear)
+  smooth.patches = List.filled_by(1 + rng.below(4), i => box(20 * i, 0, width, height))
+  var before = copy smooth
+  before.add_grain(edit rng, grain)
+  expect has_no_grainy_halo(smooth, before, before.retouched(Settings { ..full, radius }), clear)
+}
+
+test "nor does one more patch on a place that has no grain" (
+  seed: Int,
+  radius: Radius,
+  grain: Grain,
+) {
+  var rng = random.new(seed)
+  clear = any_skin(edit rng)
+  var smooth = any_blotches(edit rng, clear)
+  var before = copy smooth
+  before.add_grain(edit rng, grain)
+
+  // It's blown, or the editor's brush has smoothed it.
+  (place, color) = (box(0, 52, 20, 20), each(rgb(255, 255, 255), clear))
+  smooth.paint(place, color)
+  before.paint(place, color)
+  before.patches.push(place)
+  expect has_no_grainy_halo(smooth, before, before.retouched(Settings { ..full, radius }), clear)
+}
+
+// Speckle comes where a blotch barely passes for skin, and the grain is too coarse for the usual
+// average.
+test "a patch of any size brings no speckle" (seed: Int) {
+  var rng = random.new(seed)
+  clear = each(pale.calm, any_skin(edit rng))
+  size = 1 + rng.below(each(1, 4))
+  var scene = squared(clear, reddened(clear, 20 + rng.below(17)))
+  scene.patches = [box(5, 5, size, size)]
+  scene.add_grain(edit rng, 6 + rng.below(15))
+  expect deviation(scene.retouched(Settings { ..usual, limit: 255 })) / deviation(scene) <= 2.0
+}
+
+test "a patch on a white backdrop brings no halo, however much of the picture that is" {
+  var smooth = squared(pale.calm, pale.flushed), rng = random.new(each(0..4))
+  var before = copy smooth
+  before.add_grain(edit rng, 12)
+  for backdrop in [box(0, 0, 160, 40), box(0, 120, 160, 40), box(0, 0, 30, 160)] {
+    smooth.paint(backdrop, rgb(255, 255, 255))
+    before.paint(backdrop, rgb(255, 255, 255))
+  }
+
+  before.patches.push(box(130, 70, 20, 20))
+  expect has_no_grainy_halo(smooth, before, before.retouched(usual), pale.calm)
+}
+
+// The tests above would pass if any rough thing that's skin-colored stopped the fading.
+test "a rough patch or a knitted blanket doesn't stop a blotch on smooth skin from fading" {
+  is_blanket = each(false, true)
+  var scene = squared(pale.calm, pale.flushed), rng = random.new(1)
+  var rough = copy scene
+  rough.add_grain(edit rng, 16)
+  for y in 0..160 {
+    for x in 0..160 {
+      is_rough = if is_blanket { not (45 <= x < 115 and y < 115) } else { x >= 140 and y < 20 }
+      if is_rough { scene.paint(box(x, y, 1, 1), rough.at(x, y)) }
+    }
+  }
+
+  scene.patches = [box(70, 10, 20, 20)]
+  if not is_blanket { scene.patches.push(box(140, 0, 20, 20)) }
+  expect scene.retouched(usual).at(80, 80).green >= 197
 }
