@@ -129,7 +129,7 @@ export fn retouch(
   // A radius beyond the picture's size has nothing more to reach.
   radius = min(settings.radius, max(layout.width, layout.height))
   tones = Tones.of(pixels, layout, weights, usual_redness, radius)
-  gap = grain.least_gap(pixels, layout, protection, patches)
+  gap = survey.gap(pixels, layout, protection, patches, weights)
   even_out(edit pixels, layout, weights, tones, gap, F32(settings.strength) / 100.0, limit)
 }
 

@@ -38,28 +38,40 @@ pub fn heaviness(gap: Gap) -> u8 { u8(max(Int(gap) - usual_gap, 0)) }
 // average, which is slow to work out.
 pub fn counts_as_coarse(gap: Gap) -> Bool { gap > 2 * usual_gap }
 
-// A tall patch is measured on this many rows, which is plenty for a median.
-const max_measured_rows = 64
+// A few pixels can be alike by chance, so grain is measured on at least this many each way.
+const min_measured_side = 16
 
-// Measures the grain of a patch. Returns none if it has no unprotected pixels side by side. A
-// median ignores a lash or an edge that crosses it.
+// Measures the grain of a patch's unprotected pixels, and of those around it if it's small.
 pub fn gap_of(pixels: [u8], layout: Layout, protection: [u8], patch: Patch) -> Gap? {
   require layout.fits(pixels.size), layout.contains(patch)
   require protection.size == layout.width * layout.height
 
-  row_step = patch.height.ceil_div(max_measured_rows)
+  area = layout.widened(patch, min_measured_side)
+  gap_within(pixels, layout, area, protection, byte => byte == 0)
+}
+
+// Measures the grain of the pixels in an area whose bytes in `mask` are wanted. Returns none if no
+// two of them can be compared. A median ignores a lash or an edge that crosses the area.
+pub fn gap_within(
+  pixels: [u8],
+  layout: Layout,
+  area: Patch,
+  mask: [u8],
+  is_wanted: fn(u8) -> Bool,
+) -> Gap? {
+  require layout.fits(pixels.size), layout.contains(area)
+  require mask.size == layout.width * layout.height
+
   var counts = [0.0; 256]
-  for y in patch.y..patch.y + patch.height {
-    if (y - patch.y) % row_step != 0 { continue }
+  for y in layout.rows_to_measure(area, mask, is_wanted) {
     for (right, down) in [(1, 0), (0, 1)] {
-      if y + down == patch.y + patch.height { continue }
+      if y + down >= area.y + area.height { continue }
       (row, other_row) = (layout.row(pixels, y), layout.row(pixels, y + down))
-      (mask, other_mask) =
-        (protection.chunk(y, layout.width), protection.chunk(y + down, layout.width))
-      for x in patch.x..patch.x + patch.width - right {
-        if mask[x] != 0 or other_mask[x + right] != 0 { continue }
-        gap = gap_between(layout.format.read(row, x), layout.format.read(other_row, x + right))
-        counts[gap] += 1.0
+      (bytes, other_bytes) = (mask.chunk(y, layout.width), mask.chunk(y + down, layout.width))
+      for x in area.x..area.x + area.width - right {
+        if not (is_wanted(bytes[x]) and is_wanted(other_bytes[x + right])) { continue }
+        (one, other) = (layout.format.read(row, x), layout.format.read(other_row, x + right))
+        if not (is_white(one) and is_white(other)) { counts[gap_between(one, other)] += 1.0 }
       }
     }
   }
@@ -74,13 +86,8 @@ pub fn gap_of(pixels: [u8], layout: Layout, protection: [u8], patch: Patch) -> G
   none
 }
 
-// The grain of the smoothest patch, so that one that's full of hair or wrinkles doesn't count.
-pub fn least_gap(pixels: [u8], layout: Layout, protection: [u8], patches: [Patch]) -> Gap {
-  require layout.fits(pixels.size), protection.size == layout.width * layout.height
-  proved require patches.all(patch => layout.contains(patch))
-
-  patches.filter_map(patch => gap_of(pixels, layout, protection, patch)).min() else 0
-}
+// Where even green is blown, the grain is cut off with it.
+inline fn is_white(rgb: Rgb) -> Bool { rgb.red == 255 and rgb.green == 255 }
 
 inline fn gap_between(a: Rgb, b: Rgb) -> Int {
   max(max((Int(a.red) - b.red).abs(), (Int(a.green) - b.green).abs()), (Int(a.blue) - b.blue).abs())

@@ -55,13 +55,19 @@ test "a lash or an edge isn't grain" {
   expect gap_in(scene, each(box(0, 0, 6, 6), box(1, 1, 3, 3), box(2, 2, 2, 2))) == 0
 }
 
-test "the smoothest patch says how grainy the skin is, if it has neighbors to compare" {
-  var scene = Scene(8, 2, tan.calm)
-  scene.paint(box(1, 0, 1, 2), rgb(205, 135, 125))
-  scene.paint(box(3, 0, 1, 2), rgb(205, 155, 134))
-  scene.protect(box(6, 0, 1, 2))
-  (rough, calmer, split) = (box(0, 0, 2, 1), box(2, 0, 2, 1), box(5, 0, 3, 1))
-  expect gap_in(scene, rough) == 20 and gap_in(scene, split) is none
-  expect least_gap(scene.pixels, scene.layout, scene.protection, [rough, split, calmer, rough]) == 9
-  expect least_gap(scene.pixels, scene.layout, scene.protection, [split]) == 0
+test "a small patch is measured with the pixels around it, even in a corner" {
+  var scene = Scene(30, 30, tan.calm), rng = random.new(1)
+  scene.add_grain(edit rng, 12)
+  expect gap_in(scene, box(each(0, 15, 29), each(0, 15, 29), 1, 1)) is some(gap) and 12 <= gap <= 14
+}
+
+test "what's white or protected shows no grain" {
+  var scene = Scene(30, 30, tan.calm)
+  if each(false, true) {
+    scene.paint(scene.layout.area(), rgb(255, 255, 255))
+  } else {
+    scene.protect(scene.layout.area())
+  }
+
+  expect gap_in(scene, box(5, 5, 20, 20)) is none
 }

@@ -57,6 +57,43 @@ pub fn Layout.row(self, pixels: [u8], y: Int) -> [u8] {
   pixels[start..start + @width * @format.pixel_size]
 }
 
+// The whole picture.
+pub fn Layout.area(self) -> Patch { Patch { x: 0, y: 0, width: @width, height: @height } }
+
+// Grows a patch about its middle until it's at least `side` pixels each way, or fills the picture.
+pub fn Layout.widened(self, patch: Patch, side: Size) -> Patch {
+  require @contains(patch)
+  claim @contains(result)
+
+  width = min(max(patch.width, side), @width)
+  height = min(max(patch.height, side), @height)
+  x = (patch.x - (width - patch.width) / 2).clamp(0, @width - width)
+  y = (patch.y - (height - patch.height) / 2).clamp(0, @height - height)
+  Patch { x, y, width, height }
+}
+
+// This many rows are plenty for a median.
+const max_measured_rows = 64
+
+// Returns rows that are spread evenly over those of an area that have a wanted byte in `mask`.
+pub fn Layout.rows_to_measure(
+  self,
+  area: Patch,
+  mask: [u8],
+  is_wanted: fn(u8) -> Bool,
+) -> List<Int> {
+  require @contains(area), mask.size == @width * @height
+  claim every y in result { area.y <= y < area.y + area.height }
+
+  var rows = List<Int>()
+  for y in area.y..area.y + area.height {
+    if mask.chunk(y, @width)[area.x..area.x + area.width].any(is_wanted) { rows.push(y) }
+  }
+
+  if rows.size <= max_measured_rows { return rows }
+  List.filled_by(max_measured_rows, i => rows[i * rows.size / max_measured_rows])
+}
+
 pub inline fn Format.read(self, row: [u8], x: Int) -> Rgb {
   require 0 <= x < row.size / @pixel_size
 

@@ -111,17 +111,22 @@ pub fn samples_of(
   samples
 }
 
+// In coarse grain a lone pixel's color is mostly chance, so a patch takes in this many each way.
+const min_coarse_side = 3
+
 // Measures a patch's unprotected pixels.
 fn Sample.of(pixels: [u8], layout: Layout, protection: [u8], patch: Patch) -> Sample {
   require layout.fits(pixels.size), layout.contains(patch)
   require protection.size == layout.width * layout.height
   proved require is_usable(patch, layout, protection)
 
+  is_coarse = grain.counts_as_coarse(grain.gap_of(pixels, layout, protection, patch) else 0)
+  area = if is_coarse { layout.widened(patch, min_coarse_side) } else { patch }
   var lightness = Histogram {}, redness = Histogram {}, yellowness = Histogram {}
-  for y in patch.y..patch.y + patch.height {
+  for y in area.y..area.y + area.height {
     row = layout.row(pixels, y)
     protection_row = protection.chunk(y, layout.width)
-    for x in patch.x..patch.x + patch.width {
+    for x in area.x..area.x + area.width {
       if protection_row[x] != 0 { continue }
       pixel = Color.of(layout.format.read(row, x))
       lightness.add(pixel.lightness)
@@ -134,7 +139,7 @@ fn Sample.of(pixels: [u8], layout: Layout, protection: [u8], patch: Patch) -> Sa
     lightness: Span.of(lightness, darker_reach, lighter_reach),
     redness: Span.of(redness, paler_reach, redder_reach),
     yellowness: Span.of(yellowness, yellowness_reach, yellowness_reach),
-    is_coarse: grain.counts_as_coarse(grain.gap_of(pixels, layout, protection, patch) else 0),
+    is_coarse,
   }
 }
 

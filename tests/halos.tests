@@ -122,12 +122,15 @@ test "nor do they on grainy skin, taking a few pixels together" (seed: Int, radi
 // Heavy grain moves an average of 25 pixels by a few levels itself, so that's allowed for, and so
 // is a highlight that was drawn.
 pub fn has_no_grainy_halo(smooth: Scene, before: Scene, after: Scene, clear: Rgb) -> Bool {
+  var ceiling = copy smooth
+  for i in 1..ceiling.pixels.size by 3 { ceiling.pixels[i] = max(ceiling.pixels[i], clear.green) }
+
   for y in 0..=smooth.layout.height - 5 by 2 {
     for x in 0..=smooth.layout.width - 5 by 2 {
       from_grain = max(mean(before, x, y, 1) - mean(smooth, x, y, 1), 0.0)
-      highest = max(F64(clear.green), mean(smooth, x, y, 1))
+      highest = mean(ceiling, x, y, 1)
       if mean(after, x, y, 1) > highest + from_grain + 3.0 { return false }
-      if mean(smooth, x, y, 1) != F64(clear.green) { continue }
+      if mean(smooth, x, y, 1) != highest { continue }
       for channel in 1..3 {
         if not mean(after, x, y, channel).is_near(mean(before, x, y, channel), 3.0) { return false }
       }

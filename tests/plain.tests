@@ -22,16 +22,18 @@ fn pixels_of(scene: Scene, weights: [u8]) -> List<Pixel> {
   })
 }
 
-// The median redness of the skin whose red isn't 255, by weight, from up to 64 of its rows.
+// Up to 64 of the rows that some places are in, evenly spread.
+fn measured_rows(places: [Int]) -> List<Int> {
+  rows = Set.of(places).keys()
+  List.filled_by(min(rows.size, 64), i => rows[i * rows.size / min(rows.size, 64)])
+}
+
+// The median redness of the skin whose red isn't 255, by weight.
 fn usual_redness(scene: Scene, skin: [Pixel]) -> F64? {
-  rows = Set.of(skin.filter(pixel => pixel.weight > 0.0).map(pixel => pixel.y)).keys()
-  measured = List.filled_by(min(rows.size, 64), i => rows[i * rows.size / min(rows.size, 64)])
+  measured = measured_rows(skin.filter(pixel => pixel.weight > 0.0).map(pixel => pixel.y))
   values = skin.filter(pixel => measured.has(pixel.y)).map(pixel => {
-    Rgb { red, green, blue } = scene.at(pixel.x, pixel.y)
-    (
-      binned_parts_of([F64(red), F64(green), F64(blue)])[1],
-      if red < 255 { pixel.weight } else { 0.0 },
-    )
+    rgb = scene.at(pixel.x, pixel.y)
+    (binned_parts_of(rgb)[1], if rgb.red < 255 { pixel.weight } else { 0.0 })
   })
 
   total = values.sum(((_, weight)) => weight)
@@ -143,24 +145,56 @@ fn levels_of_row(scene: Scene, y: Int, is_wanted: fn(Int) -> Bool) -> List<Level
   })
 }
 
-// The median difference between a patch's unprotected neighbors, from up to 64 of its rows.
-fn median_gap(scene: Scene, patch: Patch) -> F64? {
-  places = List
-    .filled_by(patch.width * patch.height, i => {
-      (patch.x + i % patch.width, patch.y + i / patch.width)
-    })
-    .filter(((x, y)) => scene.protection[y * scene.layout.width + x] == 0)
-
+// The median difference between neighbors among these places, unless both are white.
+fn median_gap(scene: Scene, places: [(Int, Int)]) -> F64? {
+  rows = measured_rows(places.map(((_, y)) => y))
+  wanted = Set.of(places)
   var gaps = List<F64>()
-  for (x, y) in places.filter(((_, y)) => (y - patch.y) % patch.height.ceil_div(64) == 0) {
+  for (x, y) in places.filter(((_, y)) => rows.has(y)) {
     for other in [(x + 1, y), (x, y + 1)] {
-      if places.has(other) {
-        gaps.push(F64(distance(scene.at(x, y), scene.at(other.0, other.1))))
+      if not wanted.has(other) { continue }
+      pair = [scene.at(x, y), scene.at(other.0, other.1)]
+      if pair.any(rgb => min(rgb.red, rgb.green) < 255) {
+        gaps.push(F64(distance(pair[0], pair[1])))
       }
     }
   }
 
   if gaps.is_empty() { none } else { quantile(gaps, 0.5) }
+}
+
+// Adds a pixel at each end in turn, as far as the picture goes, until there are enough.
+fn at_least(enough: Int, start: Int, size: Int, limit: Int) -> List<Int> {
+  var run = List.filled_by(size, i => start + i)
+  for step in 0..enough {
+    for next in [start + size + step, start - 1 - step] {
+      if run.size < enough and 0 <= next < limit { run.push(next) }
+    }
+  }
+
+  run.sorted()
+}
+
+// The unprotected pixels of a patch, once it's at least `side` each way.
+fn places_of(scene: Scene, patch: Patch, side: Int) -> List<(Int, Int)> {
+  columns = at_least(side, patch.x, patch.width, scene.layout.width)
+  at_least(side, patch.y, patch.height, scene.layout.height)
+    .flat_map(y => columns.map(x => (x, y)))
+    .filter(((x, y)) => scene.protection[y * scene.layout.width + x] == 0)
+}
+
+fn patch_gap(scene: Scene, patch: Patch) -> F64? {
+  if places_of(scene, patch, 1).is_empty() { return none }
+  median_gap(scene, places_of(scene, patch, 16))
+}
+
+// The skin's gap, or the nearest patch's if they're all on one side of it.
+fn skin_gap(scene: Scene, skin: [Pixel]) -> F64 {
+  places = skin.filter(pixel => pixel.weight > 0.0).map(pixel => (pixel.x, pixel.y))
+  overall = median_gap(scene, places) else 0.0
+  gaps = scene.patches.filter_map(patch => patch_gap(scene, patch))
+  if gaps.any(gap => gap <= overall) and gaps.any(gap => gap >= overall) { return overall }
+  gaps.min_by(gap => (gap - overall).abs()) else overall
 }
 
 fn plain_retouch(scene: Scene, settings: Settings) -> List<F64> {
@@ -184,8 +218,7 @@ fn plain_retouch(scene: Scene, settings: Settings) -> List<F64> {
   })
 
   nearby_tones = Filter(calm, size, radius.ceil_div(size))
-  gaps = scene.patches.filter_map(patch => median_gap(scene, patch))
-  heaviness = max((gaps.min_by(gap => gap) else 0.0) - 4.0, 0.0)
+  heaviness = max(skin_gap(scene, skin) - 4.0, 0.0)
   for i, pixel in skin {
     if pixel.weight == 0.0 { continue }
     cells = shares(pixel.x, width, size).flat_map(((x, across)) => {
@@ -326,21 +359,10 @@ test "the colors that skin is judged by agree with a plain average" (
   }
 }
 
-// The levels of a patch's unprotected pixels.
-fn sampled(scene: Scene, patch: Patch) -> List<Levels> {
-  var found = List<Levels>()
-  for y in patch.y..patch.y + patch.height {
-    row = levels_of_row(scene, y, i => scene.protection[i] == 0)
-    found.extend(row[patch.x..patch.x + patch.width].filter_map(levels => levels))
-  }
-
-  found
-}
-
 // A sample's colors are rounded to 256ths. Only this works in F32, as the library does, since in
 // F64 a color that's halfway between two can go the other way.
-fn binned_parts_of(levels: Levels) -> Parts {
-  logs = levels.map(level => (F32(level + 4.0) / 259.0).ln())
+fn binned_parts_of(rgb: Rgb) -> Parts {
+  logs = [rgb.red, rgb.green, rgb.blue].map(level => ((F32(level) + 4.0) / 259.0).ln())
   [binned(logs[0]), binned(logs[0] - logs[1]), binned(logs[1] - logs[2])]
 }
 
@@ -357,14 +379,16 @@ fn plain_skin(scene: Scene) -> List<F64> {
   reaches = [(1.2, 0.7), (0.07, 0.34), (0.15, 0.15)]
   var weights = List.filled(scene.protection.size, 0.0)
   for patch in scene.patches {
-    sample = sampled(scene, patch).map(binned_parts_of)
-    if sample.is_empty() { continue }
+    if places_of(scene, patch, 1).is_empty() { continue }
+    is_coarse = (patch_gap(scene, patch) else 0.0) > 8.0
+    places = places_of(scene, patch, if is_coarse { 3 } else { 1 })
+    sample = places.map(((x, y)) => binned_parts_of(scene.at(x, y)))
     quartiles = List.filled_by(3, c => {
       values = sample.map(parts => parts[c])
       [0.25, 0.5, 0.75].map(share => quantile(values, share))
     })
 
-    for i, color in judged_colors(scene, (median_gap(scene, patch) else 0.0) > 8.0) {
+    for i, color in judged_colors(scene, is_coarse) {
       parts = color else continue
       var squares = 0.0
       for c, (below, above) in reaches {

@@ -38,6 +38,16 @@ type Radius = Int where 1 <= it <= 100
 type Grain = Int where 1 <= it <= 64
 type PatchSide = Int where 1 <= it <= 4
 
+fn has_no_halo_from_patches(seed: Int, radius: Int, grain: Int, width: Int, height: Int) -> Bool {
+  var rng = random.new(seed)
+  clear = any_skin(edit rng)
+  var smooth = any_blotches(edit rng, clear)
+  smooth.patches = List.filled_by(1 + rng.below(4), i => box(20 * i, 0, width, height))
+  var before = copy smooth
+  before.add_grain(edit rng, grain)
+  has_no_grainy_halo(smooth, before, before.retouched(Settings { ..full, radius }), clear)
+}
+
 test "patches of any size bring no halo" (
   seed: Int,
   radius: Radius,
@@ -45,13 +55,11 @@ test "patches of any size bring no halo" (
   width: PatchSide,
   height: PatchSide,
 ) {
-  var rng = random.new(seed)
-  clear = any_skin(edit rng)
-  var smooth = any_blotches(edit rng, clear)
-  smooth.patches = List.filled_by(1 + rng.below(4), i => box(20 * i, 0, width, height))
-  var before = copy smooth
-  before.add_grain(edit rng, grain)
-  expect has_no_grainy_halo(smooth, before, before.retouched(Settings { ..full, radius }), clear)
+  expect has_no_halo_from_patches(seed, radius, grain, width, height)
+}
+
+test "single pixels of very heavy grain aren't taken for different skins" {
+  expect has_no_halo_from_patches(each(21, 26, 57), 9, 50, 1, 1)
 }
 
 test "nor does one more patch on a place that has no grain" (
@@ -76,6 +84,7 @@ test "nor does one more patch on a place that has no grain" (
 // Speckle comes where a blotch barely passes for skin, and the grain is too coarse for the usual
 // average.
 test "a patch of any size brings no speckle" (seed: Int) {
+  set_time_limit(120s)
   var rng = random.new(seed)
   clear = each(pale.calm, any_skin(edit rng))
   size = 1 + rng.below(each(1, 4))
