@@ -99,6 +99,18 @@ pub fn Scene.add_grain(edit self, edit rng: random.Rng, levels: Int) {
   }
 }
 
+// The same, with one number for each square of `size` pixels. A camera's grain comes in clumps,
+// since each pixel is worked out from its neighbors too.
+pub fn Scene.add_clumps(edit self, edit rng: random.Rng, levels: Int, size: Int) {
+  columns = @layout.width.ceil_div(size)
+  count = 3 * columns * @layout.height.ceil_div(size)
+  shifts = List.filled_by(count, _ => rng.below(2 * levels + 1) - levels)
+  for i, edit level in @pixels {
+    (x, y) = (i / 3 % @layout.width, i / 3 / @layout.width)
+    level = u8((level + shifts[3 * (y / size * columns + x / size) + i % 3]).clamp(0, 255))
+  }
+}
+
 pub fn Scene.protect(edit self, area: Patch, level: u8 = 255) {
   for y in area.y..area.y + area.height {
     @protection.chunk(y, @layout.width)[area.x..area.x + area.width].fill(level)
