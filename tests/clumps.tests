@@ -1,7 +1,8 @@
 // Grain that comes in clumps brings no halo either.
 
 import random
-import ./scene { Scene, box, pale, squared, usual }
+import ../gentleskin { Settings }
+import ./scene { Scene, any_skin, box, full, pale, reddened, squared, usual }
 
 // How far green has risen in the three pixels of clear skin all around the square.
 fn rise_of_ring(before: Scene, after: Scene) -> F64 {
@@ -13,4 +14,29 @@ test "a blotch in clumpy grain gets no pale ring" {
   var before = squared(pale.calm, pale.flushed), rng = random.new(1)
   before.add_clumps(edit rng, each(12, 20), each(2, 3))
   expect rise_of_ring(before, before.retouched(usual)) <= 3.0
+}
+
+type Grain = Int where 1 <= it <= 32
+type Clump = Int where 1 <= it <= 4
+type Radius = Int where 1 <= it <= 100
+
+test "nor does any blotch, in clumps of any size and strength" (
+  seed: Int,
+  grain: Grain,
+  clump: Clump,
+  radius: Radius,
+) {
+  var rng = random.new(seed)
+  clear = any_skin(edit rng)
+  var before = squared(clear, reddened(clear, 1 + rng.below(30)))
+  before.add_clumps(edit rng, grain, clump)
+  expect rise_of_ring(before, before.retouched(Settings { ..full, radius })) <= 3.0
+}
+
+// The tests above would pass if nothing faded.
+test "a blotch in clumpy grain still fades by half" {
+  var before = squared(pale.calm, pale.flushed), rng = random.new(1)
+  before.add_clumps(edit rng, each(3, 6, 12), each(2..=4))
+  middle = box(70, 70, 20, 20)
+  expect before.retouched(usual).mean(middle, 1) - before.mean(middle, 1) >= 12.0
 }
