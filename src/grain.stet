@@ -24,9 +24,12 @@ const max_narrow_edge = i16(edge_budget / (2 * narrow_reach + 1))
 
 type Edge = i16 where usual_edge <= it <= max_narrow_edge
 
-// How strong the grain is: the median gap between neighbors, in the channel where they differ most.
-// Grain of n levels either way has a gap of about n + 1.
+// How strong the grain is: the median gap between pixels that are a clump apart, in the channel
+// where they differ most. Grain of n levels either way has a gap of about n + 1.
 pub type Gap = u8
+
+// A camera's grain comes in clumps of up to about this many pixels. Nearer ones hide it.
+const clump_size = 4
 
 // A camera's ordinary grain has a gap of up to this.
 const usual_gap = 4
@@ -64,7 +67,7 @@ pub fn gap_within(
 
   var counts = [0.0; 256]
   for y in layout.rows_to_measure(area, mask, is_wanted) {
-    for (right, down) in [(1, 0), (0, 1)] {
+    for (right, down) in [(clump_size, 0), (0, clump_size)] {
       if y + down >= area.y + area.height { continue }
       (row, other_row) = (layout.row(pixels, y), layout.row(pixels, y + down))
       (bytes, other_bytes) = (mask.chunk(y, layout.width), mask.chunk(y + down, layout.width))

@@ -1,8 +1,9 @@
-// Grain that comes in clumps brings no halo either.
+// Grain that comes in clumps brings no halo and no speckle either.
 
 import random
 import ../gentleskin { Settings }
 import ./scene { Scene, any_skin, box, full, pale, reddened, squared, usual }
+import ./speckle { deviation }
 
 // How far green has risen in the three pixels of clear skin all around the square.
 fn rise_of_ring(before: Scene, after: Scene) -> F64 {
@@ -39,4 +40,11 @@ test "a blotch in clumpy grain still fades by half" {
   before.add_clumps(edit rng, each(3, 6, 12), each(2..=4))
   middle = box(70, 70, 20, 20)
   expect before.retouched(usual).mean(middle, 1) - before.mean(middle, 1) >= 12.0
+}
+
+test "a blotch that barely passes for skin doesn't speckle in clumpy grain" {
+  (depth, clump) = (each(24..=34), each(2, 4))
+  var before = squared(pale.calm, reddened(pale.calm, depth)), rng = random.new(depth)
+  before.add_clumps(edit rng, 12, clump)
+  expect deviation(before.retouched(Settings { ..usual, limit: 255 })) / deviation(before) <= 2.0
 }

@@ -145,13 +145,13 @@ fn levels_of_row(scene: Scene, y: Int, is_wanted: fn(Int) -> Bool) -> List<Level
   })
 }
 
-// The median difference between neighbors among these places, unless both are white.
+// The median difference between places that are 4 apart, unless both are white.
 fn median_gap(scene: Scene, places: [(Int, Int)]) -> F64? {
   rows = measured_rows(places.map(((_, y)) => y))
   wanted = Set.of(places)
   var gaps = List<F64>()
   for (x, y) in places.filter(((_, y)) => rows.has(y)) {
-    for other in [(x + 1, y), (x, y + 1)] {
+    for other in [(x + 4, y), (x, y + 4)] {
       if not wanted.has(other) { continue }
       pair = [scene.at(x, y), scene.at(other.0, other.1)]
       if pair.any(rgb => min(rgb.red, rgb.green) < 255) {
