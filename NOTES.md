@@ -1,6 +1,22 @@
 # Notes
 
 ## Open questions about the spec
+- **Should two people's skins be kept apart?** A sampled blotch has to fade, and a ruddy baby beside
+  a parent's paler skin looks just like one. If both are sampled, the baby is bleached along the
+  edge, by 27 levels for (225, 160, 145) beside (228, 195, 172). For now the photographer protects
+  the parent. Otherwise each patch would have to say whose it is, or whether it's a blotch.
+- **Should a patch on a blown highlight be refused?** We accept it, since the refusals were to stay
+  as they are. But it vouches for white, and white cloth that passes for skin can bleach the face
+  beside it as far as the limit.
+- **Should a blotch inside a blown highlight fade?** Without red it can't be told from shade, so we
+  fade only what's surely too red, which may be none of it. Fading more would turn clear skin gray.
+- **Should a blotch that's darker in red fade fully?** We take its darkness for a crease's or a
+  shadow's, and leave the redness that goes with that. About a quarter stays if it's 8% darker, and
+  two thirds at 15%. Fading it fully would bleach shadows.
+- **Is the red that a JPEG smears past a blotch's edge "clear skin"?** We fade it with the blotch,
+  so it moves by more than rule 8's 3 levels: about 5 at a quality of 90, and 8 at 75. It ends about
+  3 or 5 levels past the clear skin's green. At 75, a doubtful blotch's grain can also just over
+  double.
 - **Is a blotch that's brighter in red than the skin around it "evenly lit"?** We take it for a
   highlight, so its green rises to match its red, and may pass the clear skin's by more than rule
   8's 3 levels. Stopping at the clear skin's green would leave every blotch on a highlight pink.
@@ -44,8 +60,14 @@
 - A pixel is judged together with the like ones within 8 pixels. So a speck or a thread that's only
   a few levels from its surroundings counts as their grain, and one that's 14 or more stands alone.
   For a patch with coarse grain, of about 8 levels either way or more, that takes 30.
-- The smoothest patch says how grainy the whole picture is. From about 4 levels either way, each
-  change stops short by 0.6 of a level for each level of grain beyond 3.
+- The skin as a whole says how grainy the picture is, but no less than the smoothest patch and no
+  more than the roughest. From about 4 levels either way, each change stops short by 0.6 of a level
+  for each level of grain beyond 3.
+- Grain is measured between pixels 4 apart, over at least 16 by 16 around a patch. So on a face
+  that's only some tens of pixels wide, the features count as grain, and little fades.
+- In coarse grain, a patch takes its color from at least 3 by 3 pixels.
+- A red of 250 or more may be blown, so such skin counts as at least as red as the skin's median. If
+  all of the skin has a red of 255, nothing changes.
 - The mask isn't feathered, so its edge can show where it cuts through a blotch.
 - A bad request is refused even at zero strength.
 - The limit is for one call, so retouching twice can move a channel twice as far.
