@@ -142,3 +142,50 @@ pub proof fn patches_stand_alone(
     every i in 0..by_both.size { by_both[i] == max(by_first[i], by_second[i]) }
   }
 }
+
+// How many of a patch's unprotected pixels have a red of at least this level.
+spec fn count_reds(
+  pixels: [u8],
+  layout: Layout,
+  protection: [u8],
+  patch: Patch,
+  least: Int,
+) -> Int {
+  red = letters(layout.format).find('r') else 0
+  range_list(patch.y, patch.y + patch.height).sum(y => {
+    range_list(patch.x, patch.x + patch.width).count(x => {
+      protection.get(y * layout.width + x) == 0
+        and pixels.get(byte_of(layout, x, y, red)) is some(level)
+        and level >= least
+    })
+  })
+}
+
+// More than half of its unprotected pixels have a red of 250 or more.
+spec fn is_blown(pixels: [u8], layout: Layout, protection: [u8], patch: Patch) -> Bool {
+  2 * count_reds(pixels, layout, protection, patch, 250)
+    > count_reds(pixels, layout, protection, patch, 0)
+}
+
+// Wherever a blown patch stands among the others, both calls answer as they would without it.
+pub fn a_blown_patch_has_no_effect(
+  before: [u8],
+  layout: Layout,
+  patches: [Patch],
+  at: Size,
+  protection: [u8],
+  settings: Settings,
+) -> ProofOnly<Bool> {
+  proved require at < patches.size, is_blown(before, layout, protection, patches[at])
+  claim if succeeds { result }
+
+  others = patches[..at] + patches[at + 1..]
+  var with_it = copy before, without_it = copy before
+  retouch(edit with_it, layout, patches, protection, settings)
+  retouch(edit without_it, layout, others, protection, settings)
+  proof_only(
+    with_it == without_it
+      and find_skin(before, layout, patches, protection)
+        == find_skin(before, layout, others, protection)
+  )
+}
