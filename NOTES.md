@@ -5,9 +5,10 @@
   a parent's paler skin looks just like one. If both are sampled, the baby is bleached along the
   edge, by 27 levels for (225, 160, 145) beside (228, 195, 172). For now the photographer protects
   the parent. Otherwise each patch would have to say whose it is, or whether it's a blotch.
-- **Should a patch on a blown highlight be refused?** We accept it, since the refusals were to stay
-  as they are. But it vouches for white, and white cloth that passes for skin can bleach the face
-  beside it as far as the limit.
+- **May a crease lose its redness where it crosses a blown highlight?** A blown patch has no effect,
+  so a strong highlight usually isn't skin, and a crease across it looks like a thin blotch. It keeps
+  its darkness, and about two thirds of its depth in green, which strains rule 6. To keep it all, the
+  highlight would have to count in the filters, where it's hard to tell from white cloth.
 - **Should a blotch inside a blown highlight fade?** Without red it can't be told from shade, so we
   fade only what's surely too red, which may be none of it. Fading more would turn clear skin gray.
 - **Should a blotch that's darker in red fade fully?** We take its darkness for a crease's or a
@@ -38,6 +39,8 @@
    Where there's grain, that goes for the average over a few pixels.
 9. Retouching never turns smooth skin into speckle. Inside a blotch of even color, however deep, the
    grain comes out at most about twice as strong as it went in, and isn't smoothed away.
+10. A blown patch has no effect on the answer. A call is refused exactly when the request is bad
+    (rule 7), when no sampled pixel is unprotected, or when blown patches leave none to use.
 
 ## Other rules that a user would notice
 - Pictures are gamma-encoded, as in a JPEG, so the limit counts those levels out of 255.
@@ -66,8 +69,7 @@
 - Grain is measured between pixels 4 apart, over at least 16 by 16 around a patch. So on a face
   that's only some tens of pixels wide, the features count as grain, and little fades.
 - In coarse grain, a patch takes its color from at least 3 by 3 pixels.
-- A red of 250 or more may be blown, so such skin counts as at least as red as the skin's median. If
-  all of the skin has a red of 255, nothing changes.
+- A red of 250 or more may be blown, so such skin counts as at least as red as the skin's median.
 - The mask isn't feathered, so its edge can show where it cuts through a blotch.
 - A bad request is refused even at zero strength.
 - The limit is for one call, so retouching twice can move a channel twice as far.

@@ -7,6 +7,7 @@ import ./src/grain { Gap }
 import ./src/limits
 import ./src/picture { Layout, Patch, green_at }
 import ./src/redness
+import ./src/sampling
 import ./src/skin
 import ./src/survey
 import ./src/tones { Tones }
@@ -39,28 +40,42 @@ pub type Problem =
   | bad_limit
   // The radius is under 1.
   | bad_radius
+  // No patch is left, and at least one was skipped as blown: more than half of its unprotected
+  // pixels have a red of 250 or more. Sample somewhere less bright.
+  | blown_samples
 
 // Whether the picture, the mask and the patches match, and some sampled pixel is unprotected.
 spec fn is_well_formed(size: Size, layout: Layout, patches: [Patch], protection: [u8]) -> Bool {
   layout.fits(size)
     and protection.size == layout.width * layout.height
     and patches.all(patch => layout.contains(patch))
-    and any patch in patches { skin.is_usable(patch, layout, protection) }
+    and any patch in patches { sampling.has_unprotected(patch, layout, protection) }
+}
+
+// Whether the request is well formed, but each patch that isn't wholly protected is blown.
+spec fn is_too_bright(pixels: [u8], layout: Layout, patches: [Patch], protection: [u8]) -> Bool {
+  is_well_formed(pixels.size, layout, patches, protection) and every patch in patches {
+    not sampling.has_unprotected(patch, layout, protection)
+      or sampling.is_blown(pixels, layout, protection, patch)
+  }
 }
 
 // Returns a byte for each pixel, row by row with no padding: 0 if it's protected or isn't skin, and
 // up to 255 for sure skin. `protection` is laid out the same way, and any byte but 0 protects.
 export fn find_skin(pixels: [u8], layout: Layout, patches: [Patch], protection: [u8]) -> List<u8>
     fails Problem {
-  claim succeeds == is_well_formed(pixels.size, layout, patches, protection)
+  spec too_bright = is_too_bright(pixels, layout, patches, protection)
+  claim succeeds == (is_well_formed(pixels.size, layout, patches, protection) and not too_bright)
+  claim (fails :blown_samples) == too_bright
   claim if succeeds {
     result.size == protection.size
       and every i in 0..result.size { protection[i] == 0 or result[i] == 0 }
   }
 
-  // An unprotected pixel has the highest weight that any patch gives it.
+  // An unprotected pixel has the highest weight that any usable patch gives it.
   claim if succeeds {
-    samples = skin.samples_of(pixels, layout, patches, protection)
+    usable = sampling.usable(pixels, layout, protection, patches)
+    samples = skin.samples_of(pixels, layout, usable, protection)
     every i in 0..result.size {
       protection[i] != 0
         or skin.is_highest(result[i], samples, skin.averages_at(pixels, layout, protection, i))
@@ -70,10 +85,13 @@ export fn find_skin(pixels: [u8], layout: Layout, patches: [Patch], protection: 
   if not layout.fits(pixels.size) { fail :bad_layout }
   if protection.size != layout.width * layout.height { fail :bad_mask }
   if not patches.all(patch => layout.contains(patch)) { fail :bad_patch }
+  if not patches.any(patch => sampling.has_unprotected(patch, layout, protection)) {
+    fail :no_samples
+  }
 
-  samples = skin.samples_of(pixels, layout, patches, protection)
-  if samples.is_empty() { fail :no_samples }
-  skin.map(pixels, layout, protection, samples)
+  usable = sampling.usable(pixels, layout, protection, patches)
+  if usable.is_empty() { fail :blown_samples }
+  skin.map(pixels, layout, protection, skin.samples_of(pixels, layout, usable, protection))
 }
 
 // Evens out red blotches, in place. It changes only pixels that `find_skin` gives a weight.
@@ -84,12 +102,15 @@ export fn retouch(
   protection: [u8],
   settings: Settings,
 ) fails Problem {
-  // Only a bad request is refused.
-  claim succeeds
-    == (is_well_formed(pixels.size, layout, patches, protection)
-      and 0 <= settings.strength <= 100
-      and 0 <= settings.limit <= 255
-      and settings.radius >= 1)
+  spec is_valid = is_well_formed(pixels.size, layout, patches, protection)
+    and 0 <= settings.strength <= 100
+    and 0 <= settings.limit <= 255
+    and settings.radius >= 1
+  spec too_bright = is_too_bright(old pixels, layout, patches, protection)
+
+  // Only a bad request is refused, or one that's too bright. Any other problem is named first.
+  claim succeeds == (is_valid and not too_bright)
+  claim (fails :blown_samples) == (is_valid and too_bright)
 
   claim if fails or settings.strength == 0 { pixels == old pixels }
 
@@ -129,7 +150,8 @@ export fn retouch(
   // A radius beyond the picture's size has nothing more to reach.
   radius = min(settings.radius, max(layout.width, layout.height))
   tones = Tones.of(pixels, layout, weights, usual_redness, radius)
-  gap = survey.gap(pixels, layout, protection, patches, weights)
+  usable = sampling.usable(pixels, layout, protection, patches)
+  gap = survey.gap(pixels, layout, protection, usable, weights)
   even_out(edit pixels, layout, weights, tones, gap, F32(settings.strength) / 100.0, limit)
 }
 

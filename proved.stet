@@ -2,6 +2,7 @@
 
 import ./gentleskin { Settings, find_skin, retouch }
 import ./src/picture { Format, Layout, Patch }
+import ./src/sampling
 
 // What each of a pixel's bytes holds, as the format's name spells it. This doesn't use the table in
 // src/picture.stet, so that a slip there can't change the claims along with the code.
@@ -123,6 +124,13 @@ pub proof fn every_patch_counts(
       and find_skin(pixels, layout, more, protection) returns by_more {
     every i in 0..by_few.size { by_few[i] <= by_more[i] }
   }
+
+  if find_skin(pixels, layout, few, protection) succeeds
+      and find_skin(pixels, layout, more, protection) succeeds {
+    prove every patch in sampling.usable(pixels, layout, protection, few) {
+      sampling.usable(pixels, layout, protection, more).has(patch)
+    }
+  }
 }
 
 // Two sets of patches together make skin of just what one or the other does.
@@ -143,30 +151,6 @@ pub proof fn patches_stand_alone(
   }
 }
 
-// How many of a patch's unprotected pixels have a red of at least this level.
-spec fn count_reds(
-  pixels: [u8],
-  layout: Layout,
-  protection: [u8],
-  patch: Patch,
-  least: Int,
-) -> Int {
-  red = letters(layout.format).find('r') else 0
-  range_list(patch.y, patch.y + patch.height).sum(y => {
-    range_list(patch.x, patch.x + patch.width).count(x => {
-      protection.get(y * layout.width + x) == 0
-        and pixels.get(byte_of(layout, x, y, red)) is some(level)
-        and level >= least
-    })
-  })
-}
-
-// More than half of its unprotected pixels have a red of 250 or more.
-spec fn is_blown(pixels: [u8], layout: Layout, protection: [u8], patch: Patch) -> Bool {
-  2 * count_reds(pixels, layout, protection, patch, 250)
-    > count_reds(pixels, layout, protection, patch, 0)
-}
-
 // Wherever a blown patch stands among the others, both calls answer as they would without it.
 pub fn a_blown_patch_has_no_effect(
   before: [u8],
@@ -176,13 +160,20 @@ pub fn a_blown_patch_has_no_effect(
   protection: [u8],
   settings: Settings,
 ) -> ProofOnly<Bool> {
-  proved require at < patches.size, is_blown(before, layout, protection, patches[at])
+  proved require at < patches.size
+  proved require 2 * sampling.count_reds(before, layout, protection, patches[at], 250)
+    > sampling.count_reds(before, layout, protection, patches[at], 0)
   claim if succeeds { result }
 
   others = patches[..at] + patches[at + 1..]
   var with_it = copy before, without_it = copy before
   retouch(edit with_it, layout, patches, protection, settings)
   retouch(edit without_it, layout, others, protection, settings)
+  prove sampling.is_blown(before, layout, protection, patches[at])
+  prove sampling.usable(before, layout, protection, patches)
+    == sampling.usable(before, layout, protection, others)
+  prove find_skin(before, layout, patches, protection)
+    == find_skin(before, layout, others, protection)
   proof_only(
     with_it == without_it
       and find_skin(before, layout, patches, protection)

@@ -57,7 +57,7 @@ pub inline fn Color.of_fine(rgb: FineRgb) -> Color {
 }
 
 // A JPEG leaves a blown channel up to a few levels short of 255.
-const lowest_blown_level = 250
+pub const lowest_blown_level = 250
 
 // In a highlight, red stops at 255 while green goes on rising. The skin there looks paler than it
 // is, and would make the clear skin around it look like a blotch. So it gets back as much red as it

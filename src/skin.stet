@@ -5,6 +5,7 @@ import ./color { Color, ramp }
 import ./grain
 import ./histogram { Histogram }
 import ./picture { Layout, Patch }
+import ./sampling
 
 // How far a color may stray from a sample's middle before it's no longer skin at all. These are
 // differences and never colors, so the samples alone say where skin lies. They reach farthest
@@ -61,23 +62,7 @@ pub spec fn is_highest(weight: Int, samples: [Sample], pixel: Averages) -> Bool 
     and (weight == 0 or any sample in samples { sample.weight_of(pixel) == weight })
 }
 
-// Whether some pixel of the patch isn't protected.
-pub fn is_usable(patch: Patch, layout: Layout, protection: [u8]) -> Bool {
-  require layout.contains(patch), protection.size == layout.width * layout.height
-  claim result == any y in patch.y..patch.y + patch.height {
-    any x in patch.x..patch.x + patch.width { protection[y * layout.width + x] == 0 }
-  }
-
-  for y in patch.y..patch.y + patch.height {
-    for x in patch.x..patch.x + patch.width {
-      if protection[y * layout.width + x] == 0 { return true }
-    }
-  }
-
-  false
-}
-
-// Measures each patch that isn't wholly protected.
+// Measures each patch.
 pub fn samples_of(
   pixels: [u8],
   layout: Layout,
@@ -85,30 +70,23 @@ pub fn samples_of(
   protection: [u8],
 ) -> List<Sample> {
   require layout.fits(pixels.size), protection.size == layout.width * layout.height
-  proved require patches.all(patch => layout.contains(patch))
+  proved require patches.all(patch => {
+    layout.contains(patch) and sampling.is_usable(pixels, layout, protection, patch)
+  })
+
   claim every patch in patches {
-    if is_usable(patch, layout, protection) {
-      any sample in result {
-        identical(sample, Sample.of(pixels, layout, protection, patch))
-      }
+    any sample in result {
+      identical(sample, Sample.of(pixels, layout, protection, patch))
     }
   }
 
   claim every sample in result {
     any patch in patches {
-      is_usable(patch, layout, protection)
-        and identical(sample, Sample.of(pixels, layout, protection, patch))
+      identical(sample, Sample.of(pixels, layout, protection, patch))
     }
   }
 
-  var samples = List<Sample>()
-  for patch in patches {
-    if is_usable(patch, layout, protection) {
-      samples.push(Sample.of(pixels, layout, protection, patch))
-    }
-  }
-
-  samples
+  patches.map(patch => Sample.of(pixels, layout, protection, patch))
 }
 
 // In coarse grain a lone pixel's color is mostly chance, so a patch takes in this many each way.
@@ -118,7 +96,7 @@ const min_coarse_side = 3
 fn Sample.of(pixels: [u8], layout: Layout, protection: [u8], patch: Patch) -> Sample {
   require layout.fits(pixels.size), layout.contains(patch)
   require protection.size == layout.width * layout.height
-  proved require is_usable(patch, layout, protection)
+  proved require sampling.is_usable(pixels, layout, protection, patch)
 
   is_coarse = grain.counts_as_coarse(grain.gap_of(pixels, layout, protection, patch) else 0)
   area = if is_coarse { layout.widened(patch, min_coarse_side) } else { patch }

@@ -4,7 +4,6 @@ import ./color { Color }
 import ./grain { Gap }
 import ./histogram { Histogram }
 import ./picture { Layout, Patch }
-import ./skin
 
 // Returns the median redness of the skin whose red isn't blown, or none if it finds no such skin.
 pub fn usual_redness(pixels: [u8], layout: Layout, weights: [u8]) -> F32? {
@@ -30,11 +29,7 @@ pub fn gap(pixels: [u8], layout: Layout, protection: [u8], patches: [Patch], wei
   require weights.size == protection.size
   proved require patches.all(patch => layout.contains(patch))
 
-  gaps = patches.filter_map(patch => {
-    if not skin.is_usable(patch, layout, protection) { return none }
-    grain.gap_of(pixels, layout, protection, patch)
-  })
-
+  gaps = patches.filter_map(patch => grain.gap_of(pixels, layout, protection, patch))
   overall = grain.gap_within(pixels, layout, layout.area(), weights, weight => weight != 0) else 0
   min(max(overall, gaps.min() else overall), gaps.max() else overall)
 }

@@ -21,3 +21,10 @@ status=0
 ./retouch before.ppm mask.pgm after.ppm 90 30 70 590 230 20 20 2> error.txt || status=$?
 test $status = 1
 grep -qx "retouch: a patch is empty or outside the picture" error.txt
+
+printf 'P6 1 1 255\n\377\366\344' > blown.ppm
+printf 'P5 1 1 255\n\0' > open.pgm
+status=0
+./retouch blown.ppm open.pgm after.ppm 90 30 70 0 0 1 1 2> error.txt || status=$?
+test $status = 1
+grep -qx "retouch: the sampled skin is blown out, so sample somewhere less bright" error.txt

@@ -1,8 +1,7 @@
 // A patch that's mostly on a blown highlight says nothing of the skin's color, so it's skipped.
 
 import random
-import ../gentleskin { Settings }
-import ../src/picture { Patch }
+import ../gentleskin { Problem, Settings }
 import ./scene { Scene, box, full, mottled, pale, rgb, squared, usual }
 
 const cheek = box(0, 0, 20, 20)
@@ -29,21 +28,48 @@ test "nor does it bleach the face beside that blanket" {
   expect after == before
 }
 
-// The reds of a patch's unprotected pixels.
-fn reds_of(scene: Scene, patch: Patch) -> List<u8> {
-  var reds = List<u8>()
-  for y in patch.y..patch.y + patch.height {
-    for x in patch.x..patch.x + patch.width {
-      if scene.protection[y * scene.layout.width + x] == 0 { reds.push(scene.at(x, y).red) }
-    }
+// Whether both calls name this problem, at any strength, and leave the picture as it was.
+fn is_refused(before: Scene, problem: Problem) -> Bool {
+  var scene = copy before, problems = List<Problem>()
+  _ = scene.skin() catch e { problems.push(e) }
+  for strength in [0, 100] {
+    scene.retouch(Settings { ..usual, strength }) catch e { problems.push(e) }
   }
 
-  reds
+  problems == [problem, problem, problem] and scene == before
 }
 
-fn is_blown(scene: Scene, patch: Patch) -> Bool {
-  reds = reds_of(scene, patch)
-  reds.count(red => red >= 250) > reds.count(red => red < 250)
+test "a call is refused if blown patches leave none to use" {
+  var scene = Scene { ..bright_portrait(), patches: [forehead] }
+  expect is_refused(scene, :blown_samples)
+  scene.patches = each([cheek, forehead], [forehead, cheek])
+  scene.protect(box(0, 0, 160, 20))
+  expect is_refused(scene, :blown_samples)
+}
+
+test "any other problem is named first" {
+  var scene = Scene { ..bright_portrait(), patches: [forehead] }
+  expect is_refused(Scene { ..scene, patches: [forehead, box(150, 0, 20, 20)] }, :bad_patch)
+  expect scene.retouched(Settings { ..usual, strength: 101 }) fails :bad_strength
+  scene.protect(box(0, 60, 160, 30))
+  expect is_refused(scene, :no_samples)
+}
+
+test "a patch is blown only by more than half of its unprotected pixels" {
+  var scene = squared(rgb(249, 213, 197), rgb(249, 213, 197))
+  bright = rgb(250, 214, 198)
+  scene.paint(box(0, 0, 20, 10), bright)
+  expect scene.skin_at(80, 80) == 255 and scene.retouched(usual) == scene
+  scene.paint(box(0, 10, 1, 1), bright)
+  expect is_refused(scene, :blown_samples)
+  scene.protect(box(0, 0, 2, 1))
+  expect scene.skin_at(80, 80) == 255 and scene.retouched(usual) == scene
+}
+
+test "bright skin is retouched when it's sampled in its shade" {
+  var scene = squared(rgb(252, 220, 205), rgb(248, 192, 186))
+  scene.paint(cheek, rgb(227, 198, 185))
+  expect scene.retouched(usual).at(80, 80).green >= 212
 }
 
 // Mottled skin with a highlight, and patches anywhere. Its top left corner is never blown. The
@@ -77,7 +103,7 @@ test "any picture comes out exactly as it would without its blown patches" (
   radius: Radius,
 ) {
   scene = any_bright_scene(seed)
-  without = Scene { ..scene, patches: scene.patches.filter(patch => not is_blown(scene, patch)) }
+  without = Scene { ..scene, patches: scene.patches.filter(patch => not scene.is_blown(patch)) }
   settings = Settings { ..full, radius }
   expect scene.skin() == without.skin()
   expect scene.retouched(settings).pixels == without.retouched(settings).pixels
@@ -86,7 +112,7 @@ test "any picture comes out exactly as it would without its blown patches" (
 // The test above would pass if no patch were blown, or if nothing faded.
 test "many of the generated pictures have a blown patch, and are retouched" {
   telling = List.filled_by(40, any_bright_scene).count(scene => {
-    scene.patches.any(patch => is_blown(scene, patch)) and scene.retouched() != scene
+    scene.patches.any(patch => scene.is_blown(patch)) and scene.retouched() != scene
   })
 
   expect telling >= 10

@@ -9,7 +9,13 @@ fn certainty(sampled: Rgb, other: Rgb) -> u8 {
   scene.skin_at(6, 2)
 }
 
-test "whatever color is sampled is skin" (color: Rgb) { expect certainty(color, color) == 255 }
+test "whatever color is sampled is skin, unless it's blown" (color: Rgb) {
+  if color.red < 250 {
+    expect certainty(color, color) == 255
+  } else {
+    expect certainty(color, color) fails :blown_samples
+  }
+}
 
 test "ordinary skin isn't skin if the samples are green or blue" {
   expect certainty(each(rgb(90, 180, 100), rgb(80, 110, 200)), each(pale, tan, dark).calm) == 0

@@ -95,18 +95,24 @@ test "a crease across a blown highlight keeps its depth" (seed: Int, radius: Rad
   after = before.retouched(Settings { ..full, radius })
   [depth, kept] = [before, after].map(scene => Int(scene.at(36, 44).green) - scene.at(36, 48).green)
     else panic("there are two")
-  expect F64(kept) >= 0.8 * F64(depth)
+
+  // If the highlight doesn't pass for skin, nothing shows that the crease is darker than the skin
+  // beside it. It then loses its redness as a thin blotch would, and keeps only its darkness.
+  is_lost = before.is_blown(before.patches[1]) and before.skin_at(36, 44) < 128
+  expect F64(kept) >= F64(depth) * if is_lost { 0.6 } else { 0.8 }
 }
 
-test "skin that's blown all over is left alone" {
+test "skin that's blown all over is refused" {
   var before = squared(rgb(255, 219, 190), rgb(255, 195, 175))
   before.patches.push(box(75, 75, 10, 10))
-  expect before.retouched(usual) == before
+  expect before.retouched(usual) fails :blown_samples
 }
 
 test "a blotch still fades on skin that's bright, and not blown" {
   clear = rgb(u8(each(250..255)), 215, 195)
-  expect squared(clear, reddened(clear, 12)).retouched(usual).at(80, 80).green >= 207
+  var scene = squared(clear, reddened(clear, 12))
+  scene.paint(scene.patches[0], blend(clear, rgb(0, 0, 0), 0.1))
+  expect scene.retouched(usual).at(80, 80).green >= 207
 }
 
 test "a blotch fades where the mask leaves only a few rows of a tall picture" {

@@ -183,16 +183,20 @@ fn places_of(scene: Scene, patch: Patch, side: Int) -> List<(Int, Int)> {
     .filter(((x, y)) => scene.protection[y * scene.layout.width + x] == 0)
 }
 
-fn patch_gap(scene: Scene, patch: Patch) -> F64? {
-  if places_of(scene, patch, 1).is_empty() { return none }
-  median_gap(scene, places_of(scene, patch, 16))
+// A patch is skipped if it's wholly protected, or if more than half of the rest is blown.
+fn used_patches(scene: Scene) -> List<Patch> {
+  scene.patches.filter(
+    patch => not (places_of(scene, patch, 1).is_empty() or scene.is_blown(patch))
+  )
 }
+
+fn patch_gap(scene: Scene, patch: Patch) -> F64? { median_gap(scene, places_of(scene, patch, 16)) }
 
 // The skin's gap, or the nearest patch's if they're all on one side of it.
 fn skin_gap(scene: Scene, skin: [Pixel]) -> F64 {
   places = skin.filter(pixel => pixel.weight > 0.0).map(pixel => (pixel.x, pixel.y))
   overall = median_gap(scene, places) else 0.0
-  gaps = scene.patches.filter_map(patch => patch_gap(scene, patch))
+  gaps = used_patches(scene).filter_map(patch => patch_gap(scene, patch))
   if gaps.any(gap => gap <= overall) and gaps.any(gap => gap >= overall) { return overall }
   gaps.min_by(gap => (gap - overall).abs()) else overall
 }
@@ -295,6 +299,7 @@ test "they agree in heavy grain" (seed: Int, grain: Grain, radius: Side) {
 test "they agree in a highlight" (seed: Int, brightness: u8, radius: Side) {
   var scene = mottled(seed, 12, 9)
   scene.light_round(8, 5, 3, 8, 1.0 + F64(brightness) / 500.0)
+  scene.keep_a_sample()
   expect agrees(scene, Settings { strength: 100, limit: 255, radius })
 }
 
@@ -378,8 +383,7 @@ fn quantile(values: [F64], share: F64) -> F64 {
 fn plain_skin(scene: Scene) -> List<F64> {
   reaches = [(1.2, 0.7), (0.07, 0.34), (0.15, 0.15)]
   var weights = List.filled(scene.protection.size, 0.0)
-  for patch in scene.patches {
-    if places_of(scene, patch, 1).is_empty() { continue }
+  for patch in used_patches(scene) {
     is_coarse = (patch_gap(scene, patch) else 0.0) > 8.0
     places = places_of(scene, patch, if is_coarse { 3 } else { 1 })
     sample = places.map(((x, y)) => binned_parts_of(scene.at(x, y)))

@@ -92,11 +92,45 @@ pub fn Scene.light_round(
   }
 }
 
-// Adds a random number from -levels to levels to each channel of each pixel.
+// The reds of a patch's unprotected pixels.
+fn Scene.reds_of(self, patch: Patch) -> List<u8> {
+  var reds = List<u8>()
+  for y in patch.y..patch.y + patch.height {
+    for x in patch.x..patch.x + patch.width {
+      if @protection[y * @layout.width + x] == 0 { reds.push(@at(x, y).red) }
+    }
+  }
+
+  reds
+}
+
+pub fn Scene.is_blown(self, patch: Patch) -> Bool {
+  reds = @reds_of(patch)
+  reds.count(red => red >= 250) > reds.count(red => red < 250)
+}
+
+// If a call would be refused because its patches are blown, this brings their reds down to 249.
+// The rest of the picture stays as bright as it is.
+pub fn Scene.keep_a_sample(edit self) {
+  if @patches.any(patch => not @reds_of(patch).is_empty() and not @is_blown(patch)) { return }
+  for patch in copy @patches {
+    for y in patch.y..patch.y + patch.height {
+      for x in patch.x..patch.x + patch.width {
+        edit red = @pixels[y * @layout.stride + 3 * x]
+        red = min(red, 249)
+      }
+    }
+  }
+}
+
+// Adds a random number from -levels to levels to each channel of each pixel. It never leaves all of
+// the patches blown.
 pub fn Scene.add_grain(edit self, edit rng: random.Rng, levels: Int) {
   for edit level in @pixels {
     level = u8((level + rng.below(2 * levels + 1) - levels).clamp(0, 255))
   }
+
+  @keep_a_sample()
 }
 
 // The same, with one number for each square of `size` pixels. A camera's grain comes in clumps,
@@ -109,6 +143,8 @@ pub fn Scene.add_clumps(edit self, edit rng: random.Rng, levels: Int, size: Int)
     (x, y) = (i / 3 % @layout.width, i / 3 / @layout.width)
     level = u8((level + shifts[3 * (y / size * columns + x / size) + i % 3]).clamp(0, 255))
   }
+
+  @keep_a_sample()
 }
 
 pub fn Scene.protect(edit self, area: Patch, level: u8 = 255) {
@@ -177,16 +213,16 @@ pub fn distance(a: Rgb, b: Rgb) -> Int {
   max(max((Int(a.red) - b.red).abs(), (Int(a.green) - b.green).abs()), (Int(a.blue) - b.blue).abs())
 }
 
-// Any complexion, from very dark to very pale.
+// Any complexion, from very dark to the palest that can be sampled.
 pub fn any_skin(edit rng: random.Rng) -> Rgb {
-  red = 60 + rng.below(191)
+  red = min(60 + rng.below(191), 249)
   green = red * (62 + rng.below(27)) / 100
   rgb(u8(red), u8(green), u8(green * (75 + rng.below(25)) / 100))
 }
 
 // Any color that has room for a blotch and for grain, be it green, blue or gray.
 pub fn any_color(edit rng: random.Rng) -> Rgb {
-  rgb(u8(40 + rng.below(211)), u8(40 + rng.below(211)), u8(40 + rng.below(211)))
+  rgb(u8(min(40 + rng.below(211), 249)), u8(40 + rng.below(211)), u8(40 + rng.below(211)))
 }
 
 // The same skin where blood takes this many percent of its green. Skin that has lost about a
@@ -215,6 +251,7 @@ pub fn mottled(seed: Int, width: Int, height: Int) -> Scene {
   scene.protect(small_area(edit rng, width, height), u8(1 + rng.below(255)))
   scene.protection[0] = 0
   scene.patches.push(small_area(edit rng, width, height))
+  scene.keep_a_sample()
   scene
 }
 

@@ -48,6 +48,13 @@ inline float flush(float x, float y) {
 
 inline float from_birthmark(float x, float y) { return length(x - .12f, (y + .21f) * 1.3f); }
 
+// How much each of the creases covers a point.
+inline std::array<float, 4> creases(float x, float y) {
+  float eye_x = std::abs(x) - .125f;
+  return {stroke(eye_x, y + .075f, 3, .07f, .004f), stroke(eye_x, y - .02f, -3, .06f, .004f),
+          stroke(x, y - .095f, -9, .045f, .006f), stroke(x, y - .255f, 3, .06f, .005f)};
+}
+
 inline Tint face(Tint color, float x, float y, bool has_blotches) {
   const Tint shade{.55f, .52f, .51f}, crease{.72f, .63f, .62f}, blood{.985f, .85f, .89f};
   filter(color, shade, 1 - fade(length(x + .08f, y + .06f), .15f, .55f));
@@ -55,10 +62,7 @@ inline Tint face(Tint color, float x, float y, bool has_blotches) {
   filter(color, blood, fade(from_birthmark(x, y), .03f, .04f));
 
   float eye_x = std::abs(x) - .125f, below_lid = y + .03f + 4 * eye_x * eye_x;
-  filter(color, crease, stroke(eye_x, y + .075f, 3, .07f, .004f));
-  filter(color, crease, stroke(eye_x, y - .02f, -3, .06f, .004f));
-  filter(color, crease, stroke(x, y - .095f, -9, .045f, .006f));
-  filter(color, crease, stroke(x, y - .255f, 3, .06f, .005f));
+  for (float cover : creases(x, y)) filter(color, crease, cover);
   filter(color, {.9f, .58f, .66f}, fade(length(x * .4f, y - .185f), .02f, .026f));
   filter(color, {.4f, .3f, .3f}, stroke(x, y - .187f, -1, .06f, .004f));
 

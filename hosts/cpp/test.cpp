@@ -21,11 +21,13 @@ static gentleskin_Patch patch_of(const Image &picture) {
           .width = picture.height / 35, .height = picture.height / 35};
 }
 
-static Image retouched(const Portrait &portrait, gentleskin_Settings settings) {
+static Image retouched(const Portrait &portrait, gentleskin_Settings settings,
+                       std::vector<gentleskin_Patch> patches = {}) {
   Image picture = portrait.picture;
   gentleskin_Layout layout = layout_of(picture);
-  gentleskin_Patch patch = patch_of(picture);
-  auto outcome = gentleskin_retouch({picture.bytes.data(), picture.bytes.size()}, &layout, {&patch, 1},
+  patches.push_back(patch_of(picture));
+  auto outcome = gentleskin_retouch({picture.bytes.data(), picture.bytes.size()}, &layout,
+                                    {patches.data(), patches.size()},
                                     {portrait.mask.bytes.data(), portrait.mask.bytes.size()}, &settings);
   EXPECT(outcome.kind == gentleskin_NothingOrProblem_ok);
   return picture;
@@ -83,14 +85,22 @@ static void blotches_fade_and_a_clear_face_stays(Tint skin) {
   EXPECT(largest_difference(retouched(clear, settings), clear.picture) <= 5);
 }
 
-// The forehead's red is blown, and the patch is on it.
+// The forehead's red is blown, so the usual patch is skipped, and a cheek is sampled too.
 static void an_overexposed_clear_face_stays() {
   Tint skin = pale_skin;
   for (float &level : skin) level *= 1.16f;
   Portrait clear = draw_portrait(600, 700, skin, false);
   protect_lips(clear);
-  Image after = retouched(clear, {.strength = 100, .limit = 40, .radius = 70});
-  EXPECT(largest_difference(after, clear.picture) <= 5);
+  const gentleskin_Settings settings{.strength = 100, .limit = 40, .radius = 70};
+  gentleskin_Patch light_and_shade{.x = 340, .y = 410, .width = 140, .height = 20};
+  EXPECT(largest_difference(retouched(clear, settings, {light_and_shade}), clear.picture) <= 5);
+
+  // By the shade alone the highlight isn't skin, so the creases across it lose their redness.
+  Image after = retouched(clear, settings, {{.x = 420, .y = 420, .width = 20, .height = 20}});
+  for (int i = 0; i < 3 * 600 * 700; i++) {
+    auto covers = drawing::creases((i / 3 % 600 - 300) / 700.f, (i / 3 / 600 - 350) / 700.f);
+    EXPECT(std::abs(after.bytes[i] - clear.picture.bytes[i]) <= (std::ranges::max(covers) > 0 ? 10 : 5));
+  }
 }
 
 static void threads_agree() {
@@ -104,6 +114,12 @@ static void threads_agree() {
   for (int i = 0; i < 4; i++)
     callers.emplace_back([&] { EXPECT(retouched(portrait, settings).bytes == alone.bytes); });
 }
+
+// An editor may have stored these numbers.
+static_assert(gentleskin_Problem_bad_layout == 0 && gentleskin_Problem_bad_mask == 1
+              && gentleskin_Problem_bad_patch == 2 && gentleskin_Problem_no_samples == 3
+              && gentleskin_Problem_bad_strength == 4 && gentleskin_Problem_bad_limit == 5
+              && gentleskin_Problem_bad_radius == 6 && gentleskin_Problem_blown_samples == 7);
 
 static void a_refused_call_changes_nothing() {
   Portrait portrait = draw_portrait(120, 140, tan_skin);
