@@ -1,7 +1,12 @@
 // Where blotches of different hues meet, neither gets more blue than the clear skin has.
 
+import random
 import ../gentleskin { Settings }
-import ./scene { Scene, blend, box, pale, rgb, squared, usual }
+import ../src/picture { Rgb }
+import ./halos { has_no_halo }
+import ./scene {
+  Scene, any_color, any_skin, blend, box, distance, full, pale, reddened, rgb, squared, usual,
+}
 
 fn highest_blue(scene: Scene) -> u8 {
   List.filled_by(scene.pixels.size / 3, i => scene.pixels[3 * i + 2]).max()
@@ -26,4 +31,94 @@ test "so does a soft seam" {
   after = before.retouched(Settings { ..usual, radius: 120 })
   for x in 70..90 { expect after.at(x, 80).green >= 191 }
   expect highest_blue(after) <= 193
+}
+
+// A blotch of any depth, from yellowish to so purple that it has more blue than the clear skin.
+fn any_red(edit rng: random.Rng, clear: Rgb) -> Rgb {
+  blotch = reddened(clear, 2 + rng.below(24))
+  Rgb { ..blotch, blue: u8(min(Int(blotch.blue) * (85 + rng.below(36)) / 100, 255)) }
+}
+
+// Evenly lit skin that's sampled at its left end. Its blotches touch and overlap, with hard or soft
+// edges, and may cover most of it. One of them may be sampled too.
+fn any_reds(edit rng: random.Rng, clear: Rgb, width: Int, height: Int) -> Scene {
+  var scene = Scene { ..Scene(width, height, clear), patches: [box(0, 0, 8, height)] }
+  for _ in 0..2 + rng.below(4) {
+    (x, y) = (8 + rng.below(width - 16), rng.below(height))
+    if rng.below(2) == 0 {
+      area = box(x, y / 2, 8 + rng.below(width - x - 7), height - y)
+      scene.paint(area, any_red(edit rng, clear))
+      if rng.below(4) == 0 { scene.patches.push(area) }
+    } else {
+      inner = rng.below(width / 4)
+      scene.paint_round(x, y, inner, inner + 1 + rng.below(width / 8), any_red(edit rng, clear))
+    }
+  }
+
+  scene.paint(scene.patches[0], clear)
+  scene
+}
+
+// No blue rises to more than 3 levels past the clear skin's, and one that's past that doesn't rise.
+fn has_no_lilac(before: Scene, after: Scene, clear: Rgb) -> Bool {
+  every i in 0..before.pixels.size / 3 {
+    after.pixels[3 * i + 2] <= max(Int(before.pixels[3 * i + 2]), Int(clear.blue) + 3)
+  }
+}
+
+type Radius = Int where 1 <= it <= 100
+
+test "no reds turn lilac, on any complexion and at any radius" (seed: Int, radius: Radius) {
+  var rng = random.new(seed)
+  clear = each(any_skin(edit rng), any_color(edit rng))
+  before = any_reds(edit rng, clear, 72, 48)
+  after = before.retouched(Settings { strength: each(100, 60), limit: 255, radius })
+  expect has_no_lilac(before, after, clear) and has_no_halo(before, after, clear)
+}
+
+type CameraRadius = Int where 100 <= it <= 600
+
+test "nor at a camera's radiuses" (seed: Int, radius: CameraRadius) {
+  var rng = random.new(seed)
+  clear = any_skin(edit rng)
+  before = any_reds(edit rng, clear, 2000, 2)
+  expect has_no_lilac(before, before.retouched(Settings { ..full, radius }), clear)
+}
+
+test "nor inside a purple flush that's so wide that no clear skin is in reach" {
+  var before = squared(pale.calm, pale.calm)
+  before.paint(box(20, 0, 140, 160), rgb(238, 190, 200))
+  before.paint(box(80, 70, 12, 12), rgb(236, 170, u8(each(175, 185, 195))))
+  after = before.retouched(Settings { ..usual, radius: 16 })
+  expect after.at(86, 76).green >= 180
+  expect has_no_lilac(before, after, pale.calm)
+}
+
+type Grain = Int where 1 <= it <= 64
+
+test "nor in grain, taking a few pixels together" (seed: Int, radius: Radius, grain: Grain) {
+  var rng = random.new(seed)
+  clear = any_skin(edit rng)
+  smooth = any_reds(edit rng, clear, 72, 48)
+  var before = copy smooth, ceiling = copy smooth
+  before.add_grain(edit rng, each(grain, 1 + grain % 6))
+  after = before.retouched(Settings { ..full, radius })
+  for i in 2..ceiling.pixels.size by 3 { ceiling.pixels[i] = max(ceiling.pixels[i], clear.blue) }
+
+  // The grain moves an average of 25 pixels by a few levels itself, so that's allowed for.
+  for y in 0..=48 - 5 by 2 {
+    for x in 0..=72 - 5 by 2 {
+      area = box(x, y, 5, 5)
+      from_grain = max(before.mean(area, 2) - smooth.mean(area, 2), 0.0)
+      expect after.mean(area, 2) <= ceiling.mean(area, 2) + from_grain + 3.0
+    }
+  }
+}
+
+// The tests above would pass if blue never rose, or never rose past the sample's.
+test "a blotch gets the blue of the clear skin around it, even if that's bluer than the sample" {
+  clear = Rgb { ..pale.calm, blue: u8(each(180, 190, 198)) }
+  var before = squared(clear, reddened(clear, 12))
+  before.paint(before.patches[0], pale.calm)
+  expect distance(before.retouched(usual).at(80, 80), blend(clear, rgb(0, 0, 0), 0.015)) <= 2
 }
