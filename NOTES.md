@@ -36,7 +36,8 @@
 7. A bad size, mask, patch or setting gets an error, and doesn't crash my editor.
 8. Fading a blotch doesn't bleach the clear skin around it. On evenly lit skin, clear skin moves by
    at most 3 levels, and no part of a blotch ends more than 3 levels past the clear skin's green.
-   Where there's grain, that goes for the average over a few pixels.
+   Its blue is never raised to more than 3 levels past the clear skin's, and blue that's already
+   past that doesn't rise. Where there's grain, that goes for the average over a few pixels.
 9. Retouching never turns smooth skin into speckle. Inside a blotch of even color, however deep, the
    grain comes out at most about twice as strong as it went in, and isn't smoothed away.
 10. A blown patch has no effect on the answer. A call is refused exactly when the request is bad
@@ -57,6 +58,10 @@
 - Where the face curves steeply into shade, a deep crease can lose about a fifth of its depth.
 - A blotch with a sharp edge fades less at its rim, by about half at the very edge.
 - When a change would pass the limit, its channels shrink together, so its hue is kept.
+- Blue stops by itself at the clear skin's, and green still fades as far as it would.
+- The least red patch shows the clear skin's blue. Where skin is both redder and bluer than that, it
+  may be a purple flush, so a blotch on it gets no more blue than that patch has, for its light.
+  Skin that's only bluer counts as clear, and a blotch on it gets its blue.
 - Redness is removed by restoring green and blue. A blotch that's brighter in red than the skin
   around it is taken for a highlight: it loses its redness and stays bright.
 - Skin that's only partly certain gets that part of the change.

@@ -149,8 +149,9 @@ export fn retouch(
 
   // A radius beyond the picture's size has nothing more to reach.
   radius = min(settings.radius, max(layout.width, layout.height))
-  tones = Tones.of(pixels, layout, weights, usual_redness, radius)
   usable = sampling.usable(pixels, layout, protection, patches)
+  clear = survey.clear(pixels, layout, protection, usable)
+  tones = Tones.of(pixels, layout, weights, usual_redness, clear, radius)
   gap = survey.gap(pixels, layout, protection, usable, weights)
   even_out(edit pixels, layout, weights, tones, gap, F32(settings.strength) / 100.0, limit)
 }

@@ -14,6 +14,9 @@ pub data Color {
   yellowness: F32,
 }
 
+// Blue over red.
+pub inline fn Color.blueness(self) -> F32 { -(@redness + @yellowness) }
+
 // Added to each level, so that the noise in a nearly black pixel doesn't count as a strong color.
 // A larger one would make dark skin look less red in the shade, until it no longer passed for skin.
 const black_offset: F32 = 4.0
@@ -83,6 +86,11 @@ pub inline fn step(level: FineLevel, shift: F32) -> F32 { light(level) * shift.e
 // Returns how many levels green has to rise for the color to have this redness.
 pub inline fn green_shortfall(rgb: FineRgb, redness: F32) -> F32 {
   light(rgb.red) * (-redness).exp() - light(rgb.green)
+}
+
+// Returns how many levels blue has to rise for the color to have this blueness.
+pub inline fn blue_shortfall(rgb: FineRgb, blueness: F32) -> F32 {
+  light(rgb.red) * blueness.exp() - light(rgb.blue)
 }
 
 // Rises evenly from 0 at `from` to 1 at `to`, and is level outside them.

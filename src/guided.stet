@@ -15,17 +15,18 @@ const edge_variance: F32 = 0.01
 // Both Sums and Fit are eight numbers, so that adding two of them is one vector instruction.
 pub type Cell = [F32; 8]
 
-// Weighted sums over some pixels: of 1, of each part of the color, and of each part times the
-// lightness.
+// Weighted sums over some pixels: of 1, of each part of the color, of each part times the
+// lightness, and of one more value, the rider. That's only averaged, and so keeps no edges.
 pub type Sums = Cell
 
-// A slope and an offset for each part of the color, and the mean lightness, all multiplied by a
+// A slope and an offset for each part of the color, and the mean rider, all multiplied by a
 // weight that's kept with them. So fits can be averaged just by adding them, and an empty place
 // counts for nothing.
 pub type Fit = Cell
 
 pub const empty: Cell = [0.0; 8]
 
+// The rider starts as the lightness.
 pub inline fn sums_of(color: Color, weight: F32) -> Sums {
   Color { lightness, redness, yellowness } = color
   guide = weight * lightness
@@ -34,17 +35,23 @@ pub inline fn sums_of(color: Color, weight: F32) -> Sums {
   var sums = empty
   for k in 0..8 {
     part = match k {
-      0 => 1.0
+      0 | 7 => 1.0
       1 | 4 => lightness
       2 | 5 => redness
-      3 | 6 => yellowness
-      else => 0.0
+      else => yellowness
     }
 
     sums[k] = part * if k < 4 { weight } else { guide }
   }
 
   sums
+}
+
+// Returns the sums as if each of their pixels had this rider.
+pub inline fn with_rider(sums: Sums, rider: F32) -> Sums {
+  var changed = sums
+  changed[7] = sums[0] * rider
+  changed
 }
 
 // Returns none if no pixel has any weight.
@@ -70,7 +77,7 @@ inline fn fit(sums: Sums) -> Fit {
     lightness,
     redness,
     yellowness,
-    mean.lightness,
+    sums[7] / weight,
   ]
   scale(line, weight)
 }
@@ -86,8 +93,8 @@ pub inline fn predict(line: Fit, lightness: F32) -> Color? {
   }
 }
 
-// Returns the mean lightness around a fit, which keeps no edges. The fit can't be empty.
-pub inline fn mean_lightness(line: Fit) -> F32 { line[7] / line[0] }
+// Returns the mean rider around a fit, which can't be empty.
+pub inline fn mean_rider(line: Fit) -> F32 { line[7] / line[0] }
 
 pub inline fn add(a: Cell, b: Cell) -> Cell {
   var total = a

@@ -24,8 +24,15 @@ const blotch_depth: F32 = 0.03
 // of the grain would be flattened.
 const grain_allowance: F32 = 3.0
 
-// Each level of heavy grain adds this much to that allowance.
+// Blue's is less, since the nearby tone can have a little more blue than the clear skin does.
+const blue_allowance: F32 = 2.0
+
+// Each level of heavy grain adds this much to those allowances.
 const allowance_per_level: F32 = 1.5
+
+// A blotch of one hue ends right at the nearby blue. If its average couldn't go this many levels
+// past that, grain would often cut it short, and leave it yellowish.
+const blue_slack: F32 = 1.0
 
 // Heavy grain shows even in the average, where it makes clear skin look like a faint blotch. So for
 // each level of it, a change stops this much short of the nearby tone.
@@ -69,7 +76,7 @@ inline fn pull(
   strength: F32,
   limit: F32,
 ) -> Change {
-  Reading { tone, nearby, dip } = reading
+  Reading { tone, nearby, dip, clear_blueness } = reading
   excess = tone.redness - nearby.redness
   depth = nearby.lightness - tone.lightness
   unexplained = excess - redness_per_depth * max(max(depth - blotch_depth, dip), 0.0)
@@ -91,9 +98,13 @@ inline fn pull(
 
   // Cutting only one channel short would tint the skin, so both shrink together.
   share = min(share_that_fits(max(green, blue.abs()), limit), share_that_fits(green, room))
+
+  // Where two reds meet, the tone blends their hues, and asks for blue that the purpler one never
+  // lost. So blue has a stop of its own, which doesn't hold green back.
+  blue_room = strength * blue_headroom(rgb, smooth, clear_blueness, gap)
   Change {
     green: u8((green * share).round_half_even().to_int_clamped(0, 255)),
-    blue: i16((blue * share).round_half_even().to_int_clamped(-255, 255)),
+    blue: i16(min(blue * share, blue_room).round_half_even().to_int_clamped(-255, 255)),
   }
 }
 
@@ -106,6 +117,15 @@ inline fn headroom(rgb: Rgb, smooth: FineRgb, nearby: Color, gap: Gap) -> F32 {
   // A faint blotch can pass for grain and get into the average, so the pixel is asked too.
   allowance = grain_allowance + allowance_per_level * heaviness
   own = color.green_shortfall(FineRgb.of(rgb), nearby.redness) + allowance
+  max(min(average, own), 0.0)
+}
+
+// Returns how many levels blue can rise before the pixel passes the clear skin.
+inline fn blue_headroom(rgb: Rgb, smooth: FineRgb, blueness: F32, gap: Gap) -> F32 {
+  heaviness = F32(grain.heaviness(gap))
+  average = color.blue_shortfall(smooth, blueness) + blue_slack - margin_per_level * heaviness
+  allowance = blue_allowance + allowance_per_level * heaviness
+  own = color.blue_shortfall(FineRgb.of(rgb), blueness) + allowance
   max(min(average, own), 0.0)
 }
 

@@ -21,6 +21,36 @@ pub fn usual_redness(pixels: [u8], layout: Layout, weights: [u8]) -> F32? {
   if redness.total > 0.0 { redness.quantile(0.5) } else { none }
 }
 
+// The color of skin that's known to be no blotch.
+pub data Clear { redness: F32, blueness: F32 }
+
+// A few pixels' color is partly grain, so it's measured on at least this many each way.
+const min_measured_side = 8
+
+// Returns the median color of the least red patch, since the others may be on blotches.
+pub fn clear(pixels: [u8], layout: Layout, protection: [u8], patches: [Patch]) -> Clear {
+  require layout.fits(pixels.size), protection.size == layout.width * layout.height
+  proved require not patches.is_empty(), patches.all(patch => layout.contains(patch))
+
+  colors = patches.map(patch => {
+    area = layout.widened(patch, min_measured_side)
+    var redness = Histogram {}, blueness = Histogram {}
+    for y in layout.rows_to_measure(area, protection, byte => byte == 0) {
+      (row, mask) = (layout.row(pixels, y), protection.chunk(y, layout.width))
+      for x in area.x..area.x + area.width {
+        if mask[x] != 0 { continue }
+        pixel = Color.of(layout.format.read(row, x))
+        redness.add(pixel.redness)
+        blueness.add(pixel.blueness())
+      }
+    }
+
+    Clear { redness: redness.quantile(0.5), blueness: blueness.quantile(0.5) }
+  })
+
+  colors.min_by(it => (it.redness, it.blueness)) else panic("there's a patch")
+}
+
 // Returns how grainy the skin is. One patch may be full of hair, and another smoothed by a brush,
 // so the skin as a whole decides between them. It can't go beyond them, since it may be mostly a
 // knitted blanket of the same color.

@@ -1,9 +1,10 @@
 // Separates the skin's color at two scales, by two guided filters. A small one gives the tone,
 // which has the blotches but not the texture. A broad one gives the tone of the calm skin nearby.
 
-import ./color { Color }
+import ./color { Color, ramp }
 import ./guided { Cell, Extent, Fit, Grid, Sums }
 import ./picture { Layout, Rgb }
+import ./survey { Clear }
 
 // The broad filter reaches at most this many cells, so a larger radius has larger cells and takes
 // no longer. The small filter reaches one cell.
@@ -12,6 +13,11 @@ const min_cell_size = 2
 
 // A cell that's this much redder than its surroundings counts half as much toward the nearby tone.
 const half_calm_excess: F32 = 0.015
+
+// A cell that's redder than the clear skin may be a blotch, however calm its surroundings make it
+// look. Its blue is doubted more and more between these two amounts of extra redness.
+const trusted_excess: F32 = 0.002
+const doubted_excess: F32 = 0.005
 
 pub type Tones {
   tone: Grid,
@@ -38,6 +44,7 @@ pub fn Tones.of(
   layout: Layout,
   skin: [u8],
   usual_redness: F32,
+  clear: Clear,
   radius: Extent,
 ) -> Tones {
   require layout.fits(pixels.size), skin.size == layout.width * layout.height
@@ -50,7 +57,7 @@ pub fn Tones.of(
 
   // The plain surroundings of a blotch are reddened by the blotch itself, so they only serve to
   // find the calm cells for a second try.
-  calm = favor_calm(sums, tone, guided.filter(sums, reach))
+  calm = favor_calm(sums, tone, guided.filter(sums, reach), clear)
   columns = List.filled_by(layout.width, x => locate(x, cell_size, sums.columns))
   Tones { tone, nearby: guided.filter(calm, reach), cell_size, columns, usual_redness }
 }
@@ -85,7 +92,8 @@ simd fn add_row(colors: [Color], skin: [u8], cell_size: Extent, edit cells: [Sum
 }
 
 // Returns the sums, with less weight for each cell whose tone is redder than its surroundings.
-fn favor_calm(sums: Grid, tone: Grid, surroundings: Grid) -> Grid {
+// Each cell's rider is its purple.
+fn favor_calm(sums: Grid, tone: Grid, surroundings: Grid, clear: Clear) -> Grid {
   require tone.has_shape_of(sums), surroundings.has_shape_of(sums)
   claim result.has_shape_of(sums)
 
@@ -94,20 +102,25 @@ fn favor_calm(sums: Grid, tone: Grid, surroundings: Grid) -> Grid {
     tone_row = tone.row(y)
     surroundings_row = surroundings.row(y)
     for x, edit cell in cells {
-      if calmness(sums_row[x], tone_row[x], surroundings_row[x]) is some(weight) {
-        cell = guided.scale(sums_row[x], weight)
-      }
+      mean = guided.mean_color(sums_row[x]) else continue
+      here = guided.predict(tone_row[x], mean.lightness) else continue
+      around = guided.predict(surroundings_row[x], mean.lightness) else continue
+      weighed = guided.scale(sums_row[x], calmness(here, around))
+      cell = guided.with_rider(weighed, purple(mean, here, clear))
     }
   })
 }
 
-// Returns none for a cell that has no skin.
-inline fn calmness(sums: Sums, tone: Fit, surroundings: Fit) -> F32? {
-  lightness = (try guided.mean_color(sums)).lightness
-  here = try guided.predict(tone, lightness)
-  around = try guided.predict(surroundings, lightness)
-  excess = max(here.redness - around.redness, 0.0) / half_calm_excess
+inline fn calmness(tone: Color, surroundings: Color) -> F32 {
+  excess = max(tone.redness - surroundings.redness, 0.0) / half_calm_excess
   1.0 / (1.0 + excess * excess)
+}
+
+// How much bluer than the clear skin a cell is, if it's redder too. Skin that's only bluer is no
+// blotch, and has none.
+inline fn purple(mean: Color, tone: Color, clear: Clear) -> F32 {
+  max(mean.blueness() - clear.blueness, 0.0)
+    * ramp(tone.redness - clear.redness, trusted_excess, doubted_excess)
 }
 
 fn locate(pixel: Int, cell_size: Extent, cell_count: Extent) -> Between {
@@ -152,6 +165,8 @@ pub data Reading {
   // How much darker the tone is than the skin just beside it. Both filters may keep a crease as an
   // edge, and then only this shows it.
   dip: F32,
+  // The nearby tone's blueness, without what it owes to purple blotches.
+  clear_blueness: F32,
 }
 
 // Reads the filters for a pixel that has these levels. Returns none if there's no skin around it.
@@ -162,6 +177,12 @@ pub inline fn Row.at(self, x: Int, rgb: Rgb) -> Reading? {
   Between { before, after, share } = @columns[x]
   tone_fit = blend(@tone[before], @tone[after], share)
   tone = try guided.predict(tone_fit, lightness)
-  nearby = try guided.predict(blend(@nearby[before], @nearby[after], share), lightness)
-  Reading { tone, nearby, dip: guided.mean_lightness(tone_fit) - tone.lightness }
+  nearby_fit = blend(@nearby[before], @nearby[after], share)
+  nearby = try guided.predict(nearby_fit, lightness)
+  Reading {
+    tone,
+    nearby,
+    dip: guided.mean_rider(tone_fit) - tone.lightness,
+    clear_blueness: nearby.blueness() - guided.mean_rider(nearby_fit),
+  }
 }

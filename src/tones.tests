@@ -2,7 +2,9 @@ import ../tests/scene { Scene, box, rgb, tan }
 
 // The tone and the nearby tone at a pixel, with a radius of 32.
 fn tones_at(scene: Scene, x: Int, y: Int) -> Reading? {
-  tones = Tones.of(scene.pixels, scene.layout, scene.skin(), Color.of(tan.calm).redness, 32)
+  calm = Color.of(tan.calm)
+  clear = Clear { redness: calm.redness, blueness: calm.blueness() }
+  tones = Tones.of(scene.pixels, scene.layout, scene.skin(), calm.redness, clear, 32)
   tones.row(y).at(x, scene.at(x, y))
 }
 

@@ -6,13 +6,21 @@ import random
 import ../gentleskin { Settings }
 import ../src/grain
 import ../src/picture { Patch, Rgb }
-import ./scene { Scene, any_color, box, distance, mottled }
+import ./scene { Scene, any_color, any_skin, box, distance, mottled }
+import ./seams { any_reds }
 
 // Lightness, redness and yellowness.
 type Parts = [F64; 3]
 
-data Pixel { x: Int, y: Int, parts: Parts, weight: F64 }
-data Line { slopes: Parts, offsets: Parts, mean_lightness: F64, weight: F64 }
+data Pixel { x: Int, y: Int, parts: Parts, weight: F64, purple: F64 = 0.0 }
+
+data Line {
+  slopes: Parts,
+  offsets: Parts,
+  mean_lightness: F64,
+  weight: F64 = 0.0,
+  total_purple: F64 = 0.0,
+}
 
 fn pixels_of(scene: Scene, weights: [u8]) -> List<Pixel> {
   List.filled_by(weights.size, i => {
@@ -66,8 +74,12 @@ fn mean(pixels: [Pixel], value: fn(Parts) -> F64) -> F64 {
 fn fit_line(pixels: [Pixel]) -> Line {
   center = mean(pixels, parts => parts[0])
   variance = mean(pixels, parts => (parts[0] - center).powi(2))
-  var line = Line { slopes: [0.0; 3], offsets: [0.0; 3], mean_lightness: center, weight: 0.0 }
-  for pixel in pixels { line.weight += pixel.weight }
+  var line = Line { slopes: [0.0; 3], offsets: [0.0; 3], mean_lightness: center }
+  for pixel in pixels {
+    line.weight += pixel.weight
+    line.total_purple += pixel.weight * pixel.purple
+  }
+
   for c in 0..3 {
     line.slopes[c] = mean(pixels, parts => (parts[0] - center) * parts[c]) / (variance + 0.01)
     line.offsets[c] = mean(pixels, parts => parts[c]) - line.slopes[c] * center
@@ -92,9 +104,9 @@ fn Filter.new(pixels: [Pixel], size: Int, reach: Int) -> Filter {
 }
 
 // Averages the windows that cover some cells, each of which is given with its share. Returns the
-// three parts, and then the mean lightness.
+// three parts, the mean lightness and the mean purple.
 fn Filter.read(self, cells: [(Int, Int, F64)], lightness: F64) -> List<F64> {
-  var totals = [0.0; 4], weight = 0.0
+  var totals = [0.0; 5], weight = 0.0
   for (cell_x, cell_y, share) in cells {
     for (x, y), line in @lines {
       if (x - cell_x).abs() > @reach or (y - cell_y).abs() > @reach { continue }
@@ -103,6 +115,7 @@ fn Filter.read(self, cells: [(Int, Int, F64)], lightness: F64) -> List<F64> {
       }
 
       totals[3] += share * line.weight * line.mean_lightness
+      totals[4] += share * line.total_purple
       weight += share * line.weight
     }
   }
@@ -201,6 +214,20 @@ fn skin_gap(scene: Scene, skin: [Pixel]) -> F64 {
   gaps.min_by(gap => (gap - overall).abs()) else overall
 }
 
+// The median redness and blueness of the least red patch, or of the least blue among those.
+fn clear_color(scene: Scene) -> (F64, F64) {
+  colors = used_patches(scene).map(patch => {
+    places = places_of(scene, patch, 8)
+    rows = measured_rows(places.map(((_, y)) => y))
+    logs = places.filter(((_, y)) => rows.has(y)).map(((x, y)) => logs_of(scene.at(x, y)))
+    rednesses = logs.map(log => binned(log[0] - log[1]))
+    bluenesses = logs.map(log => binned(-((log[0] - log[1]) + (log[1] - log[2]))))
+    (quantile(rednesses, 0.5), quantile(bluenesses, 0.5))
+  })
+
+  colors.min_by(color => color) else panic("the call wasn't refused")
+}
+
 fn plain_retouch(scene: Scene, settings: Settings) -> List<F64> {
   (width, height) = (scene.layout.width, scene.layout.height)
   radius = min(settings.radius, max(width, height))
@@ -211,14 +238,19 @@ fn plain_retouch(scene: Scene, settings: Settings) -> List<F64> {
   skin = seen.map(pixel => with_red_restored(scene, pixel, usual))
   tones = Filter(skin, size, 1)
   surroundings = Filter(skin, size, radius.ceil_div(size))
+  (clear_redness, clear_blueness) = clear_color(scene)
   calm = skin.map(pixel => {
     if pixel.weight == 0.0 { return pixel }
     (x, y) = (pixel.x / size, pixel.y / size)
-    lightness =
-      mean(skin.filter(other => other.x / size == x and other.y / size == y), parts => parts[0])
-    excess =
-      tones.read([(x, y, 1.0)], lightness)[1] - surroundings.read([(x, y, 1.0)], lightness)[1]
-    Pixel { ..pixel, weight: pixel.weight / (1.0 + (max(excess, 0.0) / 0.015).powi(2)) }
+    cell = skin.filter(other => other.x / size == x and other.y / size == y)
+    lightness = mean(cell, parts => parts[0])
+    redness = tones.read([(x, y, 1.0)], lightness)[1]
+    excess = redness - surroundings.read([(x, y, 1.0)], lightness)[1]
+
+    // A cell that's redder than the clear skin is purple as far as it's bluer too.
+    bluer = max(mean(cell, parts => -parts[1] - parts[2]) - clear_blueness, 0.0)
+    purple = bluer * ((redness - clear_redness - 0.002) / 0.003).clamp(0.0, 1.0)
+    Pixel { ..pixel, weight: pixel.weight / (1.0 + (max(excess, 0.0) / 0.015).powi(2)), purple }
   })
 
   nearby_tones = Filter(calm, size, radius.ceil_div(size))
@@ -260,8 +292,19 @@ fn plain_retouch(scene: Scene, settings: Settings) -> List<F64> {
       if share * green > room { share = room / green }
     }
 
+    // Blue stops by itself, 1 level past the clear skin's for the average, and 2 for the pixel.
+    // Heavy grain moves those too.
+    var blue_rise = share * blue
+    for (red, from, allowance) in [
+      (smooth[0], smooth[2], 1.0 - 0.6 * heaviness),
+      (levels[3 * i], levels[3 * i + 2], 2.0 + 1.5 * heaviness),
+    ] {
+      highest = (red + 4.0) / (nearby[1] + nearby[2] + nearby[4]).exp() - 4.0 + allowance
+      blue_rise = min(blue_rise, strength * max(highest - from, 0.0))
+    }
+
     levels[3 * i + 1] += share * green
-    levels[3 * i + 2] += share * blue
+    levels[3 * i + 2] += blue_rise
   }
 
   levels.map(level => level.clamp(0.0, 255.0))
@@ -301,6 +344,14 @@ test "they agree in a highlight" (seed: Int, brightness: u8, radius: Side) {
   scene.light_round(8, 5, 3, 8, 1.0 + F64(brightness) / 500.0)
   scene.keep_a_sample()
   expect agrees(scene, Settings { strength: 100, limit: 255, radius })
+}
+
+test "they agree where reds of different hues meet" (seed: Int, radius: Side) {
+  var rng = random.new(seed)
+  clear = any_skin(edit rng)
+  var scene = any_reds(edit rng, clear, 24, 5)
+  scene.add_grain(edit rng, each(0, 8))
+  expect agrees(scene, Settings { strength: 80, limit: 255, radius })
 }
 
 test "they agree when the cells are larger, and don't divide the picture" {
@@ -367,8 +418,12 @@ test "the colors that skin is judged by agree with a plain average" (
 // A sample's colors are rounded to 256ths. Only this works in F32, as the library does, since in
 // F64 a color that's halfway between two can go the other way.
 fn binned_parts_of(rgb: Rgb) -> Parts {
-  logs = [rgb.red, rgb.green, rgb.blue].map(level => ((F32(level) + 4.0) / 259.0).ln())
+  logs = logs_of(rgb)
   [binned(logs[0]), binned(logs[0] - logs[1]), binned(logs[1] - logs[2])]
+}
+
+fn logs_of(rgb: Rgb) -> List<F32> {
+  [rgb.red, rgb.green, rgb.blue].map(level => ((F32(level) + 4.0) / 259.0).ln())
 }
 
 fn binned(part: F32) -> F64 { F64((256.0 * part + 1280.0).round() - 1280.0) / 256.0 }

@@ -41,7 +41,7 @@ fn any_red(edit rng: random.Rng, clear: Rgb) -> Rgb {
 
 // Evenly lit skin that's sampled at its left end. Its blotches touch and overlap, with hard or soft
 // edges, and may cover most of it. One of them may be sampled too.
-fn any_reds(edit rng: random.Rng, clear: Rgb, width: Int, height: Int) -> Scene {
+pub fn any_reds(edit rng: random.Rng, clear: Rgb, width: Int, height: Int) -> Scene {
   var scene = Scene { ..Scene(width, height, clear), patches: [box(0, 0, 8, height)] }
   for _ in 0..2 + rng.below(4) {
     (x, y) = (8 + rng.below(width - 16), rng.below(height))
@@ -88,6 +88,7 @@ test "nor at a camera's radiuses" (seed: Int, radius: CameraRadius) {
 test "nor inside a purple flush that's so wide that no clear skin is in reach" {
   var before = squared(pale.calm, pale.calm)
   before.paint(box(20, 0, 140, 160), rgb(238, 190, 200))
+  before.patches.push(box(130, 130, 20, 20))
   before.paint(box(80, 70, 12, 12), rgb(236, 170, u8(each(175, 185, 195))))
   after = before.retouched(Settings { ..usual, radius: 16 })
   expect after.at(86, 76).green >= 180
@@ -112,6 +113,20 @@ test "nor in grain, taking a few pixels together" (seed: Int, radius: Radius, gr
       from_grain = max(before.mean(area, 2) - smooth.mean(area, 2), 0.0)
       expect after.mean(area, 2) <= ceiling.mean(area, 2) + from_grain + 3.0
     }
+  }
+}
+
+test "in grain too, blue that's already past the clear skin's doesn't rise along a seam" {
+  var before = squared(pale.calm, rgb(236, 178, 195)), rng = random.new(each(0..3))
+  before.paint(box(80, 60, 20, 40), rgb(236, 178, 150))
+  before.patches.push(box(62, 62, 16, 16))
+
+  // Very heavy grain puts whole runs of pixels well under the clear skin's blue, and those do rise.
+  (grain, most) = each((2, 0.0), (3, 0.0), (6, 0.5), (12, 0.5), (24, 1.0))
+  before.add_grain(edit rng, grain)
+  after = before.retouched(usual)
+  for y in 60..100 by 5 {
+    expect after.mean(box(75, y, 5, 5), 2) <= before.mean(box(75, y, 5, 5), 2) + most
   }
 }
 
