@@ -1,7 +1,7 @@
 // What the photographer sees: blotches fade, and the rest stays.
 
 import ../gentleskin { Settings }
-import ./scene { Complexion, Scene, box, dark, distance, full, pale, rgb, tan }
+import ./scene { Complexion, Scene, box, dark, distance, full, pale, rgb, squared, tan, usual }
 
 // A picture with a square blotch, whose middle is at 32, 24.
 fn blotchy(skin: Complexion) -> Scene {
@@ -20,6 +20,27 @@ test "a blotch takes the nearby color, on every complexion" {
 test "a blotch on a highlight takes the nearby hue, and keeps its light" {
   after = blotchy(Complexion { ..tan, flushed: rgb(225, 152, 123) }).retouched()
   expect distance(after.at(32, 24), rgb(225, 170, 137)) <= 2  // The calm color, a tenth brighter.
+}
+
+test "a blotch that's brighter in red is a highlight, and may pass the clear skin's green and blue" {
+  after = squared(pale.calm, rgb(250, 180, 172)).retouched(usual)
+  expect distance(after.at(80, 80), rgb(250, 213, 198)) <= 2
+}
+
+test "a ruddy baby isn't bleached beside a paler parent who's protected" {
+  baby = rgb(225, 160, 145)
+  var before = squared(baby, rgb(222, 140, 132))
+  parent = box(100, 0, 60, 160)
+  before.paint(parent, rgb(228, 195, 172))
+  before.protect(parent)
+  before.patches.push(box(140, 0, 20, 20))
+  after = before.retouched(usual)
+  expect after.at(80, 80).green >= 154
+  for y in 0..160 {
+    for x in 0..100 {
+      expect before.at(x, y) != baby or distance(after.at(x, y), baby) <= 3
+    }
+  }
 }
 
 test "half the strength goes about half the way" {
