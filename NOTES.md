@@ -1,22 +1,20 @@
 # Notes
 
 ## Open questions about the spec
-- **May a crease lose its redness where it crosses a blown highlight?** A blown patch has no effect,
-  so a strong highlight usually isn't skin, and a crease across it looks like a thin blotch. It
-  keeps its darkness, and about two thirds of its depth in green, which strains rule 6. To keep it
-  all, the highlight would have to count in the filters, where it's hard to tell from white cloth.
-- **Should a patch that's partly on a blown highlight count in full?** Up to half of it may be
-  blown, and from about a quarter it can still make skin of white cloth, which bleaches the face
-  beside it by about 20 levels. Leaving its blown pixels out would stop that, but such a patch is
-  also the only way to have a strong highlight count as skin, and so to keep its creases whole.
+- **Is a spot's size its length or its width?** It's taken as its length, so a mark of 18 by 10
+  pixels needs a spot size of 18. That heals less than the other reading would.
+- **Should a spot that a crease runs into be healed?** It's left, since a crease can't be told from
+  a pale lash, and healing has to keep both.
 
 ## Rules that must always hold
 1. What I protect stays exactly as it was.
-2. What is judged not to be skin stays exactly as it was.
-3. No channel moves farther than my limit.
+2. What is judged not to be skin stays exactly as it was. That goes by the skin map for the same
+   spot size, in which a spot's own pixels are sure skin.
+3. No channel moves farther than my limit, which covers healing and fading together.
 4. Zero strength changes nothing, and neither does a call that's refused.
 5. Skin is whatever looks like my samples from this picture. No skin color is built in.
-6. Red blotches fade, and lashes, creases and the skin's texture stay.
+6. Red blotches fade and spots heal, and lashes, creases and the skin's texture stay. A crease
+   across a blown highlight keeps four fifths of its depth, at any spot size.
 7. A bad size, mask, patch or setting gets an error, and doesn't crash my editor.
 8. Fading a blotch doesn't bleach the clear skin around it. On evenly lit skin, clear skin moves by
    at most 3 levels, and no part of a blotch ends more than 3 levels past the clear skin's green.
@@ -28,6 +26,13 @@
    grain comes out at most about twice as strong as it went in, and isn't smoothed away.
 10. A blown patch has no effect on the answer. A call is refused exactly when the request is bad
     (rule 7), when no sampled pixel is unprotected, or when blown patches leave none to use.
+11. Outside the listed boxes, the picture and the skin map are exactly as with a spot size of 0, at
+    which there are no spots. Red changes only inside a box.
+12. Each spot has one box, inside the picture and at most twice the spot size each way. Grain is
+    never a spot, and one dab of the mask keeps a spot whole.
+13. At full strength, with limit enough, a spot ends within 3 levels of the retouched skin around
+    it, with no ring or stain. The light's slope carries across it, and it has half to twice that
+    skin's grain. Where there's grain, the 3 levels go for an average.
 
 ## Other rules that a user would notice
 - Pictures are gamma-encoded, as in a JPEG, so the limit counts those levels out of 255.
@@ -39,7 +44,7 @@
   call is refused if none remains.
 - A patch that's empty or partly outside the picture is refused, and not trimmed.
 - The mask is never optional. To protect nothing, pass zeros.
-- Only redness is evened out. Paler or bluer spots are left, and so is skin that's evenly red.
+- Only redness is evened out. Paler or bluer marks are left, and so is skin that's evenly red.
 - A flush that's much wider than the radius is taken for the skin's own tone, and mostly stays.
 - Where the face curves steeply into shade, a deep crease can lose about a fifth of its depth.
 - When a change would pass the limit, its channels shrink together, so its hue is kept.
@@ -47,7 +52,7 @@
 - The least red patch shows the clear skin's blue. Where skin is both redder and bluer than that, it
   may be a purple flush, so a blotch on it gets no more blue than that patch has, for its light.
   Skin that's only bluer counts as clear, and a blotch on it gets its blue.
-- Redness is removed by restoring green and blue.
+- A blotch's redness is removed by restoring green and blue.
 - Skin that's only partly certain gets that part of the change.
 - A pixel is judged together with the like ones within 8 pixels. So a speck or a thread that's only
   a few levels from its surroundings counts as their grain, and one that's 14 or more stands alone.
