@@ -102,9 +102,14 @@ inline fn pull(
   // Where two reds meet, the tone blends their hues, and asks for blue that the purpler one never
   // lost. So blue has a stop of its own, which doesn't hold green back.
   blue_room = strength * blue_headroom(rgb, smooth, clear_blueness, gap)
+
+  // Green's stop only keeps clear skin from losing its blue if blue falls no farther than green
+  // rises. So it falls farther only until it's just under the clear skin's.
+  blue_floor = color.blue_shortfall(FineRgb.of(rgb), clear_blueness) - blue_allowance
+  blue_change = max(min(blue * share, blue_room), min(blue_floor, -green * share))
   Change {
     green: u8((green * share).round_half_even().to_int_clamped(0, 255)),
-    blue: i16(min(blue * share, blue_room).round_half_even().to_int_clamped(-255, 255)),
+    blue: i16(blue_change.round_half_even().to_int_clamped(-255, 255)),
   }
 }
 

@@ -303,6 +303,10 @@ fn plain_retouch(scene: Scene, settings: Settings) -> List<F64> {
       blue_rise = min(blue_rise, strength * max(highest - from, 0.0))
     }
 
+    // It falls farther than green rises only until it's 2 levels under the clear skin's.
+    lowest = (levels[3 * i] + 4.0) / (nearby[1] + nearby[2] + nearby[4]).exp() - 4.0 - 2.0
+    blue_rise = max(blue_rise, min(lowest - levels[3 * i + 2], -share * green))
+
     levels[3 * i + 1] += share * green
     levels[3 * i + 2] += blue_rise
   }

@@ -76,6 +76,14 @@ test "no reds turn lilac, on any complexion and at any radius" (seed: Int, radiu
   expect has_no_lilac(before, after, clear) and has_no_halo(before, after, clear)
 }
 
+test "clear skin between two reds keeps its blue, even if that's twice its green" {
+  var rng = random.new(100)
+  clear = any_color(edit rng)
+  expect clear == rgb(49, 56, 116)
+  before = any_reds(edit rng, clear, 72, 48)
+  expect has_no_halo(before, before.retouched(Settings { ..full, radius: 21 }), clear)
+}
+
 type CameraRadius = Int where 100 <= it <= 600
 
 test "nor at a camera's radiuses" (seed: Int, radius: CameraRadius) {
