@@ -4,6 +4,7 @@ must not panic
 
 import parallel
 import ./src/grain { Gap }
+import ./src/highlight
 import ./src/limits
 import ./src/picture { Layout, Patch, green_at }
 import ./src/redness
@@ -141,7 +142,7 @@ export fn retouch(
   if not 0 <= settings.strength <= 100 { fail :bad_strength }
   limit = u8.of(settings.limit) else fail :bad_limit
   if settings.radius < 1 { fail :bad_radius }
-  weights = find_skin(pixels, layout, patches, protection)
+  var weights = find_skin(pixels, layout, patches, protection)
   if settings.strength == 0 { return }
 
   // If all of the skin is blown, a blotch can't be told from shade.
@@ -153,6 +154,7 @@ export fn retouch(
   clear = survey.clear(pixels, layout, protection, usable)
   tones = Tones.of(pixels, layout, weights, usual_redness, clear, radius)
   gap = survey.gap(pixels, layout, protection, usable, weights)
+  highlight.spare_creases(pixels, layout, protection, edit weights, radius)
   even_out(edit pixels, layout, weights, tones, gap, F32(settings.strength) / 100.0, limit)
 }
 

@@ -35,6 +35,8 @@ pub fn Layout.contains(self, patch: Patch) -> Bool {
     and 1 <= patch.height <= @height - patch.y
 }
 
+pub inline fn Layout.has(self, x: Int, y: Int) -> Bool { 0 <= x < @width and 0 <= y < @height }
+
 // The position in a mask of the pixel that has byte i, or none if that byte is padding.
 pub spec fn Layout.pixel_at(self, i: Int) -> Int? {
   if @stride < 1 { return none }

@@ -95,11 +95,35 @@ test "a crease across a blown highlight keeps its depth" (seed: Int, radius: Rad
   after = before.retouched(Settings { ..full, radius })
   [depth, kept] = [before, after].map(scene => Int(scene.at(36, 44).green) - scene.at(36, 48).green)
     else panic("there are two")
+  expect F64(kept) >= 0.8 * F64(depth)
+}
 
-  // If the highlight doesn't pass for skin, nothing shows that the crease is darker than the skin
-  // beside it. It then loses its redness as a thin blotch would, and keeps only its darkness.
-  is_lost = before.is_blown(before.patches[1]) and before.skin_at(36, 44) < 128
-  expect F64(kept) >= F64(depth) * if is_lost { 0.6 } else { 0.8 }
+const blown = rgb(255, 246, 228)
+
+test "a crease across a highlight that isn't skin stays, whichever way it runs" {
+  var scene = squared(pale.calm, blown)
+  (across, down) = each((1, 0), (0, 1), (1, 1), (2, -1))
+  for step in -19..19 {
+    (x, y) = (79 + step * across / max(across, 1), 79 + step * down / max(across, 1))
+    scene.paint(box(x, y, 2, 2), rgb(235, 185, 170))
+  }
+
+  expect scene.skin_at(70, 62) == 0 and scene.at(80, 80).green == 185
+  expect scene.retouched(Settings { ..usual, limit: 120 }).at(80, 80).green <= 197
+}
+
+test "a wide blotch in that highlight still fades, and so does one beside it" {
+  var scene = squared(pale.calm, blown)
+  scene.paint(box(68, 68, 24, 24), pale.flushed)
+  scene.paint(box(100, 70, 12, 20), pale.flushed)
+  after = scene.retouched(usual)
+  expect after.at(80, 80).green >= 197 and after.at(102, 80).green >= 197
+}
+
+test "a blotch still fades between two glints" {
+  var scene = squared(pale.calm, pale.flushed)
+  for x in [72, 84] { scene.paint(box(x, 79, 3, 3), blown) }
+  expect scene.retouched(usual).at(80, 80).green >= 197
 }
 
 test "skin that's blown all over is refused" {

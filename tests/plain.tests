@@ -6,7 +6,7 @@ import random
 import ../gentleskin { Settings }
 import ../src/grain
 import ../src/picture { Patch, Rgb }
-import ./scene { Scene, any_color, any_skin, box, distance, mottled }
+import ./scene { Scene, any_color, any_skin, box, distance, mottled, pale, rgb }
 import ./seams { any_reds }
 
 // Lightness, redness and yellowness.
@@ -228,6 +228,27 @@ fn clear_color(scene: Scene) -> (F64, F64) {
   colors.min_by(color => color) else panic("the call wasn't refused")
 }
 
+// Whether a pixel is in a thin gap, along its row or its column, in a highlight that's hardly skin.
+// The highlight goes on for half the gap's width on each side.
+fn is_crease(scene: Scene, skin: [Pixel], pixel: Pixel, radius: Int) -> Bool {
+  row = (skin.filter(other => other.y == pixel.y), pixel.x)
+  column = (skin.filter(other => other.x == pixel.x), pixel.y)
+  [row, column].any(((line, at)) => {
+    lit = line.map(other => {
+      other.weight < 128.0
+        and scene.at(other.x, other.y).red >= 250
+        and scene.protection[other.y * scene.layout.width + other.x] == 0
+    })
+
+    start = 1 + (lit[..=at].find_last_where(it => it) else return false)
+    end = at + (lit[at..].find(true) else return false)
+    half = (end - start).ceil_div(2)
+    not lit[at] and end - start <= max(radius / 4, 16) and every step in 0..half {
+      lit.get(start - 1 - step) == true and lit.get(end + step) == true
+    }
+  })
+}
+
 fn plain_retouch(scene: Scene, settings: Settings) -> List<F64> {
   (width, height) = (scene.layout.width, scene.layout.height)
   radius = min(settings.radius, max(width, height))
@@ -255,8 +276,9 @@ fn plain_retouch(scene: Scene, settings: Settings) -> List<F64> {
 
   nearby_tones = Filter(calm, size, radius.ceil_div(size))
   heaviness = max(skin_gap(scene, skin) - 4.0, 0.0)
+  fades = skin.map(pixel => pixel.weight > 0.0 and not is_crease(scene, skin, pixel, radius))
   for i, pixel in skin {
-    if pixel.weight == 0.0 { continue }
+    if not fades[i] { continue }
     cells = shares(pixel.x, width, size).flat_map(((x, across)) => {
       shares(pixel.y, height, size).map(((y, down)) => (x, y, across * down))
     })
@@ -267,7 +289,7 @@ fn plain_retouch(scene: Scene, settings: Settings) -> List<F64> {
     unusual = excess - 0.6 * max(max(nearby[0] - tone[0] - 0.03, tone[3] - tone[0]), 0.0)
     if unusual <= 0.005 { continue }
 
-    row = levels_of_row(scene, pixel.y, other => skin[other].weight > 0.0)
+    row = levels_of_row(scene, pixel.y, other => fades[other])
     smooth =
       without_grain(row, pixel.x, 2, min(14.0 + 2.0 * heaviness, 102.0)) else panic("this is skin")
     strength = F64(settings.strength) / 100.0 * pixel.weight / 255.0
@@ -348,6 +370,14 @@ test "they agree in a highlight" (seed: Int, brightness: u8, radius: Side) {
   scene.light_round(8, 5, 3, 8, 1.0 + F64(brightness) / 500.0)
   scene.keep_a_sample()
   expect agrees(scene, Settings { strength: 100, limit: 255, radius })
+}
+
+test "they agree on blotches of any width across a highlight" (seed: Int, radius: Side) {
+  var rng = random.new(seed), scene = Scene(48, 4, pale.calm)
+  scene.paint(box(4, 0, 44, 4), rgb(255, 246, 228))
+  scene.paint(box(6 + rng.below(12), 0, 1 + rng.below(20), 4), pale.flushed)
+  scene.paint(box(4, 0, 44, 1), pale.calm)
+  expect agrees(each(scene, scene.transposed()), Settings { strength: 100, limit: 255, radius })
 }
 
 test "they agree where reds of different hues meet" (seed: Int, radius: Side) {

@@ -95,12 +95,9 @@ static void an_overexposed_clear_face_stays() {
   gentleskin_Patch light_and_shade{.x = 340, .y = 410, .width = 140, .height = 20};
   EXPECT(largest_difference(retouched(clear, settings, {light_and_shade}), clear.picture) <= 5);
 
-  // By the shade alone the highlight isn't skin, so the creases across it lose their redness.
-  Image after = retouched(clear, settings, {{.x = 420, .y = 420, .width = 20, .height = 20}});
-  for (int i = 0; i < 3 * 600 * 700; i++) {
-    auto covers = drawing::creases((i / 3 % 600 - 300) / 700.f, (i / 3 / 600 - 350) / 700.f);
-    EXPECT(std::abs(after.bytes[i] - clear.picture.bytes[i]) <= (std::ranges::max(covers) > 0 ? 10 : 5));
-  }
+  // By the shade alone, the highlight isn't skin.
+  gentleskin_Patch shade{.x = 420, .y = 420, .width = 20, .height = 20};
+  EXPECT(largest_difference(retouched(clear, settings, {shade}), clear.picture) <= 5);
 }
 
 static void threads_agree() {
