@@ -10,8 +10,10 @@ import ./src/picture { Layout, Patch, green_at }
 import ./src/redness
 import ./src/sampling
 import ./src/skin
+import ./src/spots/finding { SpotSize }
 import ./src/survey
 import ./src/tones { Tones }
+import ./src/view { View }
 
 // What the photographer chooses.
 pub data Settings {
@@ -44,6 +46,8 @@ pub type Problem =
   // No patch is left, and at least one was skipped as blown: more than half of its unprotected
   // pixels have a red of 250 or more. Sample somewhere less bright.
   | blown_samples
+  // The spot size isn't from 0 to 200.
+  | bad_spot_size
 
 // Whether the picture, the mask and the patches match, and some sampled pixel is unprotected.
 spec fn is_well_formed(size: Size, layout: Layout, patches: [Patch], protection: [u8]) -> Bool {
@@ -93,6 +97,20 @@ export fn find_skin(pixels: [u8], layout: Layout, patches: [Patch], protection: 
   usable = sampling.usable(pixels, layout, protection, patches)
   if usable.is_empty() { fail :blown_samples }
   skin.map(pixels, layout, protection, skin.samples_of(pixels, layout, usable, protection))
+}
+
+// Returns a box around each small red spot that's at most `spot_size` pixels across, in order of
+// their tops and then their lefts.
+export fn find_spots(
+  pixels: [u8],
+  layout: Layout,
+  patches: [Patch],
+  protection: [u8],
+  spot_size: Int,
+) -> List<Patch> fails Problem {
+  size = SpotSize.of(spot_size) else fail :bad_spot_size
+  weights = find_skin(pixels, layout, patches, protection)
+  finding.spots(View { pixels, layout, protection, weights }, size).map(spot => spot.box)
 }
 
 // Evens out red blotches, in place. It changes only pixels that `find_skin` gives a weight.

@@ -174,6 +174,10 @@ pub fn Scene.skin(self) -> List<u8> {
 
 pub fn Scene.skin_at(self, x: Int, y: Int) -> u8 { @skin()[y * @layout.width + x] }
 
+pub fn Scene.spots(self, size: Int = 12) -> List<Patch> {
+  gentleskin.find_spots(@pixels, @layout, @patches, @protection, size)
+}
+
 pub const full = Settings { strength: 100, limit: 255, radius: 32 }
 
 pub fn Scene.retouch(edit self, settings: Settings) {

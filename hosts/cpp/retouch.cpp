@@ -15,6 +15,7 @@ static const char *describe(gentleskin_Problem problem) {
     case gentleskin_Problem_bad_limit: return "the limit has to be from 0 to 255";
     case gentleskin_Problem_bad_radius: return "the radius has to be at least 1";
     case gentleskin_Problem_blown_samples: return "the sampled skin is blown out, so sample somewhere less bright";
+    case gentleskin_Problem_bad_spot_size: return "the spot size has to be from 0 to 200";
   }
   return "the library refused the request";
 }

@@ -116,7 +116,8 @@ static void threads_agree() {
 static_assert(gentleskin_Problem_bad_layout == 0 && gentleskin_Problem_bad_mask == 1
               && gentleskin_Problem_bad_patch == 2 && gentleskin_Problem_no_samples == 3
               && gentleskin_Problem_bad_strength == 4 && gentleskin_Problem_bad_limit == 5
-              && gentleskin_Problem_bad_radius == 6 && gentleskin_Problem_blown_samples == 7);
+              && gentleskin_Problem_bad_radius == 6 && gentleskin_Problem_blown_samples == 7
+              && gentleskin_Problem_bad_spot_size == 8);
 
 static void a_refused_call_changes_nothing() {
   Portrait portrait = draw_portrait(120, 140, tan_skin);

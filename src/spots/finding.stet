@@ -1,0 +1,67 @@
+// Finds the small red spots: seeds.stet proposes places, and outline.stet decides on each.
+
+import parallel
+import ../picture { Layout, Patch }
+import ../survey
+import ../view { View }
+import ./flush { Gauge }
+import ./outline { Mark }
+import ./seeds { Cells }
+import ./shape { Point, Rings }
+
+pub type SpotSize = u8 where it <= 200
+
+pub data Spot { box: Patch, mark: Mark }
+
+// Returns the spots, in order of their boxes' tops and then their lefts.
+pub fn spots(view: View, size: SpotSize) -> List<Spot> {
+  if size == 0 { return [] }
+  usual_redness = survey.usual_redness(view.pixels, view.layout, view.weights) else return []
+  gauge = Gauge { view, usual: 1.0 - (-usual_redness).exp() }
+
+  // A spot is outlined from cells that are at most half its width.
+  var cells = Cells.finest(view), scales = List<List<seeds.Seed>>()
+  loop {
+    scales.push(cells.seeds(view))
+    if 4 * cells.side > size { break }
+    cells = cells.halved()
+  }
+
+  // A spot may have several seeds, and smaller marks inside it. The largest comes first, and stands
+  // for them all.
+  var found = List<Spot>(), cores = List.filled(view.weights.size, false)
+  for scale in reverse scales {
+    fresh = scale.filter(seed => not is_in(cores, view.layout, seed.middle()))
+    for candidate in parallel.map(fresh, seed => spot_at(gauge, seed, size)) {
+      spot = candidate else continue
+      core = spot.mark.core.points()
+      if core.any(point => is_in(cores, view.layout, point)) { continue }
+      for Point { x, y } in core { cores[y * view.layout.width + x] = true }
+      found.push(spot)
+    }
+  }
+
+  found.sorted_by(spot => (spot.box.y, spot.box.x))
+}
+
+fn is_in(map: [Bool], layout: Layout, point: Point) -> Bool {
+  layout.has(point.x, point.y) and map[point.y * layout.width + point.x]
+}
+
+fn spot_at(gauge: Gauge, seed: seeds.Seed, size: SpotSize) -> Spot? {
+  mark = try outline.mark_at(gauge, seed, size)
+  Spot { box: box_around(gauge.view.layout, mark.core.bounds(), reach(mark), size), mark }
+}
+
+// How many rings around its core a spot may tint. Its edge is longer on some sides than on others.
+fn reach(mark: Mark) -> Int { mark.tail + 1 + (2 * mark.tail).ceil_div(5) }
+
+// Widens a core by `reach` on each side, as far as the picture and twice the spot size allow.
+fn box_around(layout: Layout, core: Patch, reach: Int, size: SpotSize) -> Patch {
+  across = min(reach, (2 * Int(size) - core.width) / 2)
+  down = min(reach, (2 * Int(size) - core.height) / 2)
+  (x, y) = (max(core.x - across, 0), max(core.y - down, 0))
+  width = min(core.x + core.width + across, layout.width) - x
+  height = min(core.y + core.height + down, layout.height) - y
+  Patch { x, y, width, height }
+}

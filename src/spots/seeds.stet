@@ -1,0 +1,121 @@
+// Finds the places that may be spots, quickly and generously. The picture is halved again and
+// again, so that a spot of any size is a few cells wide at some scale.
+
+import parallel
+import ../guided { Extent }
+import ../view { View }
+import ./flush
+import ./ranks
+import ./shape { Point }
+
+// A cell that's redder than the skin on most sides of it.
+pub data Seed { x: Size, y: Size, side: Extent, flush: F32, around: F32 }
+
+pub fn Seed.middle(self) -> Point { Point { x: @x + @side / 2, y: @y + @side / 2 } }
+
+// A cell may be only partly on its spot, so this is well under a spot's own contrast.
+const min_contrast: F32 = 0.04
+
+// A long spot, a crease or the next spot may be in the way on some of the eight sides.
+const min_paler_sides = 5
+
+// A protected cell counts as this pale, so that it hides no spot beside it.
+const protected_flush: F32 = -1.0
+
+// The flush of each square of `side` pixels, row by row.
+pub type Cells { pub readonly side: Extent, columns: Size, rows: Size, flushes: List<F32> }
+  where flushes.size == rows * columns
+
+pub fn Cells.finest(view: View) -> Cells {
+  layout = view.layout
+  (columns, rows) = (layout.width / 2, layout.height / 2)
+  var flushes = List.filled(rows * columns, F32(0))
+  parallel.each_index(rows, y => {
+    edit cells = flushes.chunk(y, columns)
+    (upper, lower) = (layout.row(view.pixels, 2 * y), layout.row(view.pixels, 2 * y + 1))
+    upper_mask = view.protection.chunk(2 * y, layout.width)
+    lower_mask = view.protection.chunk(2 * y + 1, layout.width)
+    for x in 0..columns {
+      var red = 0, green = 0
+      for at in [2 * x, 2 * x + 1] {
+        (one, other) = (layout.format.read(upper, at), layout.format.read(lower, at))
+        if upper_mask[at] == 0 { (red, green) = (red + one.red, green + one.green) }
+        if lower_mask[at] == 0 { (red, green) = (red + other.red, green + other.green) }
+      }
+
+      cells[x] = if red > 0 { flush.of(F32(red), F32(green)) } else { protected_flush }
+    }
+  })
+
+  Cells { side: 2, columns, rows, flushes }
+}
+
+pub fn Cells.halved(self) -> Cells {
+  require @side <= 1 << 55
+
+  (columns, rows) = (@columns / 2, @rows / 2)
+  var flushes = List.filled(rows * columns, F32(0))
+  parallel.each_index(rows, y => {
+    edit cells = flushes.chunk(y, columns)
+    (upper, lower) = (@flushes.chunk(2 * y, @columns), @flushes.chunk(2 * y + 1, @columns))
+    for x in 0..columns {
+      cells[x] = (upper[2 * x] + upper[2 * x + 1] + lower[2 * x] + lower[2 * x + 1]) / 4.0
+    }
+  })
+
+  Cells { side: 2 * @side, columns, rows, flushes }
+}
+
+pub fn Cells.seeds(self, view: View) -> List<Seed> {
+  rows = parallel.filled_by(@rows, y => @peaks(y).filter_map(x => @seed_at(view, x, y)))
+  rows.flat_map(row => row)
+}
+
+// Returns the cells of a row that are redder than all that they touch. The first wins a tie.
+simd fn Cells.peaks(self, y: Size) -> List<Size> {
+  require y < @rows
+
+  above = @flushes.chunk(max(y - 1, 0), @columns)
+  row = @flushes.chunk(y, @columns)
+  below = @flushes.chunk(min(y + 1, @rows - 1), @columns)
+  var peaks = List<Size>()
+  for x in 1..@columns - 1 {
+    earlier = max(max(above[x - 1], above[x]), max(above[x + 1], row[x - 1]))
+    later = max(max(below[x - 1], below[x]), max(below[x + 1], row[x + 1]))
+    if row[x] > earlier and row[x] >= later { peaks.push(x) }
+  }
+
+  peaks
+}
+
+const sides: [(i8, i8); 8] = [(1, 0), (0, 1), (-1, 0), (0, -1), (1, 1), (-1, 1), (-1, -1), (1, -1)]
+
+fn Cells.seed_at(self, view: View, x: Size, y: Size) -> Seed? {
+  here = try @at(x, y)
+  var paler = List<F32>()
+  for tried, (right, down) in sides {
+    if paler.size + sides.size - tried < min_paler_sides { return none }
+    var palest = here
+    for step in 2..=4 {
+      (other_x, other_y) = (x + step * Int(right), y + step * Int(down))
+      other = @at(other_x, other_y) else continue
+      is_paler = other < palest and flush.contrast(here, other) >= min_contrast
+      if is_paler and @is_skin(view, other_x, other_y) { palest = other }
+    }
+
+    if palest < here { paler.push(palest) }
+  }
+
+  // Where a spot lies on the edge of a blotch, it has to be told from the blotch.
+  if paler.size < min_paler_sides { return none }
+  around = try ranks.quantile(paler, 0.75)
+  Seed { x: x * @side, y: y * @side, side: @side, flush: here, around }
+}
+
+inline fn Cells.at(self, x: Int, y: Int) -> F32? {
+  if 0 <= x < @columns and 0 <= y < @rows { @flushes[y * @columns + x] } else { none }
+}
+
+inline fn Cells.is_skin(self, view: View, x: Int, y: Int) -> Bool {
+  view.at(x * @side + @side / 2, y * @side + @side / 2) is some(pixel) and pixel.weight != 0
+}

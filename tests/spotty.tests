@@ -1,0 +1,121 @@
+// Pictures with spots: the ticket's cases, and spots of any kind.
+
+import math { pi }
+import random
+import ../src/picture { Patch, Rgb }
+import ./scene { Scene, any_skin, blend, box, dark, pale, rgb, squared }
+
+pub const pink = rgb(222, 150, 142)
+
+// Paints the pixels that are `radius` or less from a center.
+pub fn dot(edit scene: Scene, x: Int, y: Int, color: Rgb = pink, radius: Int = 4) {
+  for down in max(-radius, -y)..=radius {
+    for right in max(-radius, -x)..=radius {
+      if right * right + down * down <= radius * radius {
+        scene.paint(box(x + right, y + down, 1, 1), color)
+      }
+    }
+  }
+}
+
+pub fn holds(outer: Patch, inner: Patch) -> Bool {
+  outer.x <= inner.x
+    and outer.y <= inner.y
+    and inner.x + inner.width <= outer.x + outer.width
+    and inner.y + inner.height <= outer.y + outer.height
+}
+
+// Whether there's one box for each area, in order, and each holds its area.
+pub fn are_around(boxes: [Patch], areas: [Patch]) -> Bool {
+  boxes.size == areas.size and every i in 0..boxes.size { holds(boxes[i], areas[i]) }
+}
+
+pub fn dot_at(x: Int, y: Int) -> Patch { box(x - 4, y - 4, 9, 9) }
+
+pub fn pale_skin() -> Scene { squared(pale.calm, pale.calm) }
+
+pub fn three_dots() -> Scene {
+  var scene = pale_skin()
+  for (x, y) in [(120, 40), (40, 70), (80, 120)] { dot(edit scene, x, y) }
+  scene
+}
+
+pub fn very_red_dot() -> Scene {
+  var scene = pale_skin()
+  dot(edit scene, 80, 80, rgb(200, 105, 105))
+  scene
+}
+
+pub fn dot_on_a_blotch() -> Scene {
+  var scene = squared(pale.calm, pale.flushed)
+  dot(edit scene, 80, 80, rgb(215, 125, 122))
+  scene
+}
+
+// Skin in a light that rises from left to right, with or without a soft spot.
+pub fn sloping_light(has_spot: Bool) -> Scene {
+  var scene = pale_skin()
+  for i, edit level in scene.pixels {
+    (x, y) = (F64(i / 3 % 160), F64(i / 3 / 160))
+    cover = if has_spot { ((20.0 - (x - 80.0).hypot(y - 80.0)) / 8.0).clamp(0.0, 1.0) } else { 0.0 }
+    light = (0.8 + 0.3 * x / 159.0) * (1.0 - cover * [0.08, 0.28, 0.25][i % 3])
+    level = u8((light * [205.0, 155.0, 125.0][i % 3]).round().to_int_clamped(0, 255))
+  }
+
+  scene
+}
+
+// An ellipse, whose sides are measured at half its depth. Its edge takes `softness` of its radius,
+// on each side of that, so at 1 it's a cone. It multiplies the channels by its `factors`.
+pub data Blemish {
+  x: F64,
+  y: F64,
+  length: F64,
+  width: F64,
+  angle: F64,
+  softness: F64,
+  factors: [F64; 3],
+}
+
+// Any spot of up to this length. Its green, as a share of its red, is at least `least` lower.
+pub fn any_spot(edit rng: random.Rng, x: Int, y: Int, longest: Int, least: F64 = 0.1) -> Blemish {
+  length = 5.0 + (F64(longest) - 5.0) * rng.float()
+  red = 0.77 + 0.23 * rng.float()
+  green = red * (1.0 - least - 0.35 * rng.float().powi(2))
+  Blemish {
+    x: F64(x) + rng.float(),
+    y: F64(y) + rng.float(),
+    length,
+    width: max(length / (1.0 + 0.7 * rng.float()), 5.0),
+    angle: pi * rng.float(),
+    softness: [0.0, 0.7 * rng.float()][rng.below(2)],
+    factors: [red, green, green * (0.95 + 0.15 * rng.float())],
+  }
+}
+
+// How much of its depth it has at a pixel, from 0 to 1.
+pub fn Blemish.cover(self, x: Int, y: Int) -> F64 {
+  (right, down) = (F64(x) - @x, F64(y) - @y)
+  along = (right * @angle.cos() + down * @angle.sin()) / @length
+  across = (down * @angle.cos() - right * @angle.sin()) / @width
+  (0.5 + (0.5 - along.hypot(across)) / max(@softness, 0.000001)).clamp(0.0, 1.0)
+}
+
+pub fn Blemish.on(self, clear: Scene) -> Scene {
+  var scene = clear
+  for i in 0..scene.protection.size {
+    cover = @cover(i % scene.layout.width, i / scene.layout.width)
+    if cover == 0.0 { continue }
+    for channel, factor in @factors {
+      edit level = scene.pixels[3 * i + channel]
+      level = u8((F64(level) * (1.0 - cover * (1.0 - factor))).round().to_int_clamped(0, 255))
+    }
+  }
+
+  scene
+}
+
+// A picture of any complexion that's 72 pixels each way, and is sampled along its top.
+pub fn any_cheek(edit rng: random.Rng) -> Scene {
+  Scene { ..Scene(72, 72, any_skin(edit rng)), patches: [box(0, 0, 72, 4)] }
+}
