@@ -52,6 +52,40 @@ pub fn dot_on_a_blotch() -> Scene {
   scene
 }
 
+// Two lines, a speck, a mole and a block that's 20 across.
+pub fn five_marks() -> Scene {
+  var scene = pale_skin()
+  scene.paint(box(40, 30, 10, 2), pink)
+  for x in 110..=117 { scene.paint(box(x, x - 81, 1, 3), pink) }
+  scene.paint(box(30, 80, 2, 2), pink)
+  dot(edit scene, 30, 130, rgb(120, 60, 55))
+  scene.paint(box(100, 100, 20, 20), pink)
+  scene
+}
+
+pub const lash = rgb(30, 20, 18)
+
+// Only the dot at 80, 120 is in the clear.
+pub fn four_dots() -> Scene {
+  var scene = pale_skin()
+  for (x, y) in [(50, 40), (120, 40), (2, 120), (80, 120)] { dot(edit scene, x, y) }
+  scene.protect(box(50, 40, 1, 1))
+  scene.paint(box(105, 40, 31, 1), lash)
+  scene
+}
+
+// Darkens an area as a crease does, which leaves `light` of its red and less of the others.
+pub fn crease(edit scene: Scene, area: Patch, light: F64) {
+  black = rgb(0, 0, 0)
+  for y in area.y..area.y + area.height {
+    for x in area.x..area.x + area.width {
+      color = scene.at(x, y)
+      tinted = blend(black, color, light.pow(1.45))
+      scene.paint(box(x, y, 1, 1), Rgb { ..tinted, red: blend(black, color, light).red })
+    }
+  }
+}
+
 // Skin in a light that rises from left to right, with or without a soft spot.
 pub fn sloping_light(has_spot: Bool) -> Scene {
   var scene = pale_skin()

@@ -1,17 +1,19 @@
-// Finds the small red spots: seeds.stet proposes places, and outline.stet decides on each.
+// Finds the small red spots: seeds.stet proposes places, and outline.stet and surroundings.stet
+// decide on each.
 
 import parallel
 import ../picture { Layout, Patch }
 import ../survey
 import ../view { View }
 import ./flush { Gauge }
-import ./outline { Mark }
+import ./outline
 import ./seeds { Cells }
-import ./shape { Point, Rings }
+import ./shape { Point, Shape }
+import ./surroundings { Extent }
 
 pub type SpotSize = u8 where it <= 200
 
-pub data Spot { box: Patch, mark: Mark }
+pub data Spot { box: Patch, core: Shape, extent: Extent }
 
 // Returns the spots, in order of their boxes' tops and then their lefts.
 pub fn spots(view: View, size: SpotSize) -> List<Spot> {
@@ -34,7 +36,7 @@ pub fn spots(view: View, size: SpotSize) -> List<Spot> {
     fresh = scale.filter(seed => not is_in(cores, view.layout, seed.middle()))
     for candidate in parallel.map(fresh, seed => spot_at(gauge, seed, size)) {
       spot = candidate else continue
-      core = spot.mark.core.points()
+      core = spot.core.points()
       if core.any(point => is_in(cores, view.layout, point)) { continue }
       for Point { x, y } in core { cores[y * view.layout.width + x] = true }
       found.push(spot)
@@ -50,11 +52,10 @@ fn is_in(map: [Bool], layout: Layout, point: Point) -> Bool {
 
 fn spot_at(gauge: Gauge, seed: seeds.Seed, size: SpotSize) -> Spot? {
   mark = try outline.mark_at(gauge, seed, size)
-  Spot { box: box_around(gauge.view.layout, mark.core.bounds(), reach(mark), size), mark }
+  extent = try surroundings.extent_of(gauge, mark)
+  box = box_around(gauge.view.layout, mark.core.bounds(), surroundings.reach(mark), size)
+  Spot { box, core: mark.core, extent }
 }
-
-// How many rings around its core a spot may tint. Its edge is longer on some sides than on others.
-fn reach(mark: Mark) -> Int { mark.tail + 1 + (2 * mark.tail).ceil_div(5) }
 
 // Widens a core by `reach` on each side, as far as the picture and twice the spot size allow.
 fn box_around(layout: Layout, core: Patch, reach: Int, size: SpotSize) -> Patch {

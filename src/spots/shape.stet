@@ -57,6 +57,12 @@ pub fn Shape.bounds(self) -> Patch {
   Patch { x: left, y: @runs[0].y, width: right - left + 1, height: @runs.size }
 }
 
+// The middle of its middle row.
+pub fn Shape.middle(self) -> Point {
+  Run { y, left, right } = @runs[@runs.size / 2]
+  Point { x: (left + right) / 2, y }
+}
+
 pub fn Shape.points(self) -> List<Point> {
   var points = List<Point>()
   for Run { y, left, right } in @runs {

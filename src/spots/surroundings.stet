@@ -1,0 +1,154 @@
+// Checks that unprotected skin surrounds a mark, and tells its own pixels from what's beside it.
+
+import arrays
+import ../picture { Patch }
+import ../view { View }
+import ./backdrop { Backdrop, Levels, levels_of }
+import ./flush { Gauge }
+import ./outline { Mark }
+import ./ranks
+import ./shape { Point, Rings, Shape }
+
+// A spot's red is at least three quarters of the skin's. These allow for rounding.
+const min_red: F32 = 0.735
+const min_red_of_a_pixel: F32 = 0.72
+
+// A color is neither the skin's nor the spot's if it's off by this share of the skin's red.
+const foreign_share: F32 = 0.03
+
+// A dark mark is a line and not a pore if it's longer than this, and than a quarter of the spot.
+const widest_pore = 3
+
+// Past its edge, a spot has at most this part of its depth. Anything redder is another mark.
+const faint_enough: F32 = 0.25
+
+// The colors in and around a spot.
+pub type Palette {
+  // The skin, taken from so wide a band that a line in it doesn't count.
+  skin: Backdrop,
+  // The share by which the spot changes each channel.
+  tint: Levels,
+  contrast: F32,
+}
+
+fn Palette.of(gauge: Gauge, mark: Mark, body: Shape) -> Palette? {
+  view = gauge.view
+  thickness = u8((mark.core.bounds().width / 4).clamp(8, 255))
+  sides = backdrop.sides_of(view, body, thickness, point => {
+    is_skin(view, point) and not gauge.is_redder(point, mark.half_depth())
+  })
+
+  skin = try Backdrop.of(sides, points => medians(points, point => levels_at(view, point)))
+  tint = medians(ranks.some_of(mark.core.points()), point => {
+    var shares = try levels_at(view, point)
+    for c, level in skin.at(point) { shares[c] = shares[c] / max(level, 1.0) - 1.0 }
+    shares
+  })
+
+  Palette { skin, tint, contrast: flush.contrast(mark.peak, mark.skin) }
+}
+
+fn medians(points: [Point], levels_at: fn(Point) -> Levels?) -> Levels {
+  colors = points.filter_map(levels_at)
+  arrays.map([0, 1, 2], c => ranks.median(colors.map(color => color[c])) else 0.0)
+}
+
+inline fn levels_at(view: View, point: Point) -> Levels? {
+  levels_of((try view.at(point.x, point.y)).rgb)
+}
+
+pub inline fn is_skin(view: View, point: Point) -> Bool {
+  view.at(point.x, point.y) is some(pixel) and pixel.weight != 0
+}
+
+// What a pixel near a spot is.
+type Kind =
+  // Skin, with this part of the spot's tint.
+  | tinted(F32)
+  // Skin that's darker than the spot explains, such as a pore or a crease.
+  | dark
+  // Skin of any other color.
+  | odd
+  // What's protected, and what's neither skin nor spot.
+  | foreign
+
+fn Palette.kind(self, view: View, point: Point) -> Kind {
+  pixel = view.at(point.x, point.y) else return :foreign
+  (levels, skin) = (levels_of(pixel.rgb), @skin.at(point))
+  var along: F32 = 0.0, whole: F32 = 0.0
+  for c in 0..3 {
+    along += (levels[c] - skin[c]) * @tint[c] * skin[c]
+    whole += @tint[c] * skin[c] * @tint[c] * skin[c]
+  }
+
+  part = max(along / max(whole, 1.0), 0.0)
+  rest = arrays.map([0, 1, 2], c => levels[c] - skin[c] * (1.0 + part * @tint[c]))
+  allowed = foreign_share * skin[0] + 1.0
+
+  // A crease is darker than it's red, and than the last of the spot's edge would make it.
+  darkness = 1.0 - levels[0] / skin[0]
+  redness = flush.contrast(flush.of(levels[0], levels[1]), flush.of(skin[0], skin[1]))
+  from_spot = -@tint[0] * (redness / @contrast).clamp(0.0, faint_enough)
+  is_dark = darkness > redness and (darkness - from_spot) * skin[0] > allowed
+  if not is_dark and rest.all(level => level.abs() <= allowed) { return :tinted(part) }
+  if pixel.weight == 0 { :foreign } else if is_dark { :dark } else { :odd }
+}
+
+// A spot's own pixels, which all lie in its body.
+pub data Extent { body: Shape, own: List<Point>, palette: Palette }
+
+// How many rings around its core a spot may tint. Its edge is longer on some sides than on others.
+pub fn reach(mark: Mark) -> Int { mark.tail + 1 + (2 * mark.tail).ceil_div(5) }
+
+// Returns none unless the mark is bright enough for a spot, and touches nothing but skin.
+pub fn extent_of(gauge: Gauge, mark: Mark) -> Extent? {
+  view = gauge.view
+  var rings = Rings.around(mark.core), edge = List<Point>(), margin = List<Point>()
+  for _ in 0..mark.tail { edge.append(rings.next(view)) }
+  if touches_border(view, rings.inside.bounds()) { return none }
+  rim = rings.next(view)
+  if 2 * rim.count(point => is_skin(view, point)) < rim.size { return none }
+  near = copy rings.inside
+  for _ in mark.tail + 1..reach(mark) { margin.append(rings.next(view)) }
+
+  palette = try Palette.of(gauge, mark, rings.inside)
+  var own = mark.core.points()
+  if 1.0 + palette.tint[0] < min_red { return none }
+  if (own + edge + rim).any(point => is_barred(view, palette, point)) { return none }
+
+  pore = max(widest_pore, mark.core.bounds().width / 4)
+  for point in rim {
+    kind = palette.kind(view, point)
+    if kind is :foreign { return none }
+    if kind is :dark and is_on_a_line(view, palette, near, point, pore) { return none }
+  }
+
+  own.append((edge + rim).filter(point => not gauge.is_redder(point, mark.half_depth())))
+  own.append(margin.filter(point => palette.is_clear(view, point, faint_enough)))
+  Extent { body: rings.inside, own, palette }
+}
+
+// Whether a pixel is skin like the rest, with at most this part of the spot's tint.
+pub fn Palette.is_clear(self, view: View, point: Point, most: F32) -> Bool {
+  is_skin(view, point) and @kind(view, point) is :tinted(part) and part <= most
+}
+
+fn touches_border(view: View, area: Patch) -> Bool {
+  area.x == 0
+    or area.y == 0
+    or area.width == view.layout.width - area.x
+    or area.height == view.layout.height - area.y
+}
+
+// Whether a pixel is protected, or as dark as a lash or a mole.
+inline fn is_barred(view: View, palette: Palette, point: Point) -> Bool {
+  levels = levels_at(view, point) else return true
+  levels[0] < min_red_of_a_pixel * palette.skin.plane_at(point)[0]
+}
+
+// Healing would break a crease or a pale lash that runs into the spot.
+fn is_on_a_line(view: View, palette: Palette, spot: Shape, start: Point, pore: Int) -> Bool {
+  Shape.flooded(view, start, pore, point => {
+    not spot.has(point) and palette.kind(view, point) is :dark | :foreign
+  }) is none
+}
