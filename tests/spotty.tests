@@ -99,6 +99,14 @@ pub fn sloping_light(has_spot: Bool) -> Scene {
   scene
 }
 
+// Dark skin with grain of this many levels either way, with or without a spot.
+pub fn grainy_dark_skin(seed: Int, levels: Int, has_spot: Bool) -> Scene {
+  var scene = squared(dark.calm, dark.calm), rng = random.new(seed)
+  if has_spot { dot(edit scene, 80, 80, rgb(97, 50, 40), 8) }
+  scene.add_grain(edit rng, levels)
+  scene
+}
+
 // An ellipse, whose sides are measured at half its depth. Its edge takes `softness` of its radius,
 // on each side of that, so at 1 it's a cone. It multiplies the channels by its `factors`.
 pub data Blemish {

@@ -5,7 +5,7 @@ import parallel
 import ../picture { Layout, Patch }
 import ../survey
 import ../view { View }
-import ./flush { Gauge }
+import ./noise { NoiseMap }
 import ./outline
 import ./seeds { Cells }
 import ./shape { Point, Shape }
@@ -19,12 +19,13 @@ pub data Spot { box: Patch, core: Shape, extent: Extent }
 pub fn spots(view: View, size: SpotSize) -> List<Spot> {
   if size == 0 { return [] }
   usual_redness = survey.usual_redness(view.pixels, view.layout, view.weights) else return []
-  gauge = Gauge { view, usual: 1.0 - (-usual_redness).exp() }
+  usual = 1.0 - (-usual_redness).exp()
+  noises = NoiseMap.of(view)
 
   // A spot is outlined from cells that are at most half its width.
   var cells = Cells.finest(view), scales = List<List<seeds.Seed>>()
   loop {
-    scales.push(cells.seeds(view))
+    scales.push(cells.seeds(view, noises))
     if 4 * cells.side > size { break }
     cells = cells.halved()
   }
@@ -34,7 +35,7 @@ pub fn spots(view: View, size: SpotSize) -> List<Spot> {
   var found = List<Spot>(), cores = List.filled(view.weights.size, false)
   for scale in reverse scales {
     fresh = scale.filter(seed => not is_in(cores, view.layout, seed.middle()))
-    for candidate in parallel.map(fresh, seed => spot_at(gauge, seed, size)) {
+    for candidate in parallel.map(fresh, seed => spot_at(view, usual, seed, size)) {
       spot = candidate else continue
       core = spot.core.points()
       if core.any(point => is_in(cores, view.layout, point)) { continue }
@@ -50,10 +51,11 @@ fn is_in(map: [Bool], layout: Layout, point: Point) -> Bool {
   layout.has(point.x, point.y) and map[point.y * layout.width + point.x]
 }
 
-fn spot_at(gauge: Gauge, seed: seeds.Seed, size: SpotSize) -> Spot? {
+fn spot_at(view: View, usual: F32, seed: seeds.Seed, size: SpotSize) -> Spot? {
+  gauge = outline.gauge_at(view, usual, seed)
   mark = try outline.mark_at(gauge, seed, size)
   extent = try surroundings.extent_of(gauge, mark)
-  box = box_around(gauge.view.layout, mark.core.bounds(), surroundings.reach(mark), size)
+  box = box_around(view.layout, mark.core.bounds(), surroundings.reach(mark), size)
   Spot { box, core: mark.core, extent }
 }
 

@@ -4,6 +4,7 @@
 import ../color { lowest_blown_level }
 import ../picture { Rgb }
 import ../view { View }
+import ./noise { Noise }
 import ./shape { Point }
 
 pub inline fn of(red: F32, green: F32) -> F32 { 1.0 - green / max(red, 1.0) }
@@ -11,8 +12,20 @@ pub inline fn of(red: F32, green: F32) -> F32 { 1.0 - green / max(red, 1.0) }
 // How much lower green's share of red is at one flush than at another. A tenth is red enough.
 pub inline fn contrast(mark: F32, skin: F32) -> F32 { (mark - skin) / (1.0 - skin) }
 
-// Reads the flush of a picture's pixels.
-pub data Gauge { view: View, usual: F32 }
+// Reads the flush of the pixels in one part of a picture.
+pub data Gauge {
+  view: View,
+  // The flush of most of the skin.
+  usual: F32,
+  noise: Noise,
+  // The standard deviation that the grain gives one pixel's flush.
+  grain: F32,
+  // How many pixels on each side it takes to average that out.
+  blur: u8,
+}
+
+// One pixel's grain is seldom more than this many standard deviations.
+const usual_deviations: F32 = 2.0
 
 // A highlight whose red is blown looks paler than it is, and would make a spot of any gap in it.
 pub inline fn Gauge.of_rgb(self, rgb: Rgb) -> F32 {
@@ -23,6 +36,28 @@ pub inline fn Gauge.of_rgb(self, rgb: Rgb) -> F32 {
 // Returns none for a pixel that's protected or outside the picture.
 pub inline fn Gauge.at(self, point: Point) -> F32? { @of_rgb((try @view.at(point.x, point.y)).rgb) }
 
+// The flush without its grain. It moves no farther than grain could, so an edge stays sharp.
+pub fn Gauge.smooth_at(self, point: Point) -> F32? {
+  own = try @at(point)
+  var total: F32 = 0.0, count: F32 = 0.0
+  for y in point.y - @blur..=point.y + @blur {
+    for x in point.x - @blur..=point.x + @blur {
+      total += @of_rgb((@view.at(x, y) else continue).rgb)
+      count += 1.0
+    }
+  }
+
+  own + max(min(total / count - own, usual_deviations * @grain), -usual_deviations * @grain)
+}
+
+// Whether the smooth flush is above a level. Most pixels are too far from it to need smoothing.
 pub inline fn Gauge.is_redder(self, point: Point, level: F32) -> Bool {
-  @at(point) is some(flush) and flush > level
+  own = @at(point) else return false
+  if (own - level).abs() > usual_deviations * @grain { return own > level }
+  @smooth_at(point) is some(smooth) and smooth > level
+}
+
+// The standard deviation that the grain gives the smooth flush.
+pub fn Gauge.smooth_grain(self) -> F32 {
+  @grain * @noise.share_left((2.0 * F32(@blur) + 1.0).powi(2))
 }

@@ -3,6 +3,7 @@
 // The outline is at half the mark's depth. The depth is measured against the skin beyond the mark's
 // soft edge, which is only known from the outline. So each is worked out from the other in turn.
 
+import ../view { View }
 import ./flush { Gauge }
 import ./ranks
 import ./seeds { Seed }
@@ -34,10 +35,29 @@ const max_elongation: F32 = 2.15
 // A triangle has 0.83, and a bent or a crossed crease has less.
 const min_solidity: F32 = 0.72
 
+// Of millions of places, none has grain that stands out by this many standard deviations. Clumpy
+// grain takes more, since it's harder to measure, and so is the skin around it.
+const min_deviations: F32 = 5.6
+const deviations_per_clump: F32 = 0.5
+
+// However large a mark is, the skin around it may be off by this much of one pixel's grain.
+const skin_doubt: F32 = 0.3
+
 // A mark that's more cells wide than this is left to a coarser seed.
 const max_cells = 8
 
 const max_rounds = 5
+
+// An outline needs the mark to be this many standard deviations deep, once it's blurred.
+const clear_deviations: F32 = 6.0
+const max_blur = 4
+
+// Returns a gauge that suits the grain at a seed.
+pub fn gauge_at(view: View, usual: F32, seed: Seed) -> Gauge {
+  side = clear_deviations * seed.grain * seed.noise.clump / (seed.flush - seed.around)
+  blur = min((side / 2.0).to_int_clamped(1, max_blur), seed.side / 2)
+  Gauge { view, usual, noise: seed.noise, grain: seed.grain, blur: u8(blur) }
+}
 
 // Returns the mark at a seed, if it's red enough, round enough and at most `size` across.
 pub fn mark_at(gauge: Gauge, seed: Seed, size: u8) -> Mark? {
@@ -65,14 +85,16 @@ fn reddest_in(gauge: Gauge, seed: Seed) -> Point? {
     for x in seed.x..seed.x + seed.side by step { points.push(Point { x, y }) }
   }
 
-  points.max_by(point => gauge.at(point) else -F32.infinity())
+  points.max_by(point => gauge.smooth_at(point) else -F32.infinity())
 }
 
 // Measures a mark whose core was outlined at this level.
 fn measure(gauge: Gauge, take core: Shape, level: F32) -> Mark? {
   points = core.points()
-  inside = ranks.some_of(points).filter_map(point => gauge.at(point))
-  (middle, reddest) = (try ranks.median(inside), try inside.max())
+  inside = ranks.some_of(points)
+  middle = try ranks.median(inside.filter_map(point => gauge.at(point)))
+  highest = try inside.filter_map(point => gauge.smooth_at(point)).max()
+  reddest = max(highest - 2.0 * gauge.smooth_grain(), middle)
   radius = (F32(points.size) / 3.0).sqrt()
   (tail, skin) = try follow_tail(gauge, core, radius, level, middle)
 
@@ -87,23 +109,38 @@ const level_enough: F32 = 0.02
 fn follow_tail(gauge: Gauge, core: Shape, radius: F32, level: F32, middle: F32) -> (Size, F32)? {
   ahead = (radius / 3.0).to_int_clamped(2, 255)
   longest = (1.8 * radius).to_int_clamped(0, 1024) + 2
-  var rings = Rings.around(core), skins = List<List<F32>>(), medians = List<F32?>()
+  var rings = Rings.around(core), skins = List<List<F32>>(), flushes = List<F32?>()
   for tail in 0..=longest {
-    while skins.size <= tail + ahead {
-      skins.push(skin_in(gauge, rings.next(gauge.view), level))
-      medians.push(ranks.median(try skins.last()))
+    while skins.size < tail + 2 * ahead {
+      skin = skin_in(gauge, rings.next(gauge.view), level)
+      flushes.push(ranks.mean_near_median(skin, 2.5 * gauge.grain))
+      skins.push(skin)
     }
 
-    here = medians[tail] else continue
-    later = medians[tail + 1..].filter_map(median => median)
-    fall = later.sum(median => here - median) / F32(max(later.size, 1))
-    if fall <= level_enough * (middle - here) or tail == longest {
+    here = flushes[tail] else continue
+    least = level_enough * (middle - here)
+    grain = gauge.grain * (gauge.noise.clump / F32(skins[tail].size)).sqrt()
+    later = flushes[tail..]
+
+    // Grain hides a gentle slope from one ring, but not from several.
+    is_falling = fall(later[..1], later[1..=ahead]) > least + 2.0 * grain
+      or (2.0 * grain > least
+        and fall(later[..ahead], later[ahead..]) > least + 2.5 * grain / F32(ahead).sqrt())
+    if not is_falling or tail == longest {
       // The redder side counts, since a spot may lie on the edge of a blotch.
-      return (tail, try ranks.quantile(skins[tail..].flat_map(skin => skin), 0.75))
+      beyond = skins[tail..=tail + ahead].flat_map(skin => skin)
+      usual = try ranks.mean_near_median(beyond, 2.5 * gauge.grain)
+      return (tail, max(usual, (try ranks.quantile(beyond, 0.75)) - gauge.grain))
     }
   }
 
   none
+}
+
+// How much the mean flush falls from some rings to others, or 0 if either have no skin.
+fn fall(inner: [F32?], outer: [F32?]) -> F32 {
+  from = ranks.mean(inner.filter_map(flush => flush)) else return 0.0
+  from - (ranks.mean(outer.filter_map(flush => flush)) else from)
 }
 
 // Returns the flushes of some of a ring's skin, apart from other marks. If there's little of that,
@@ -120,14 +157,29 @@ fn skin_in(gauge: Gauge, ring: [Point], level: F32) -> List<F32> {
 
 fn is_spot(gauge: Gauge, mark: Mark, level: F32, seed: Seed, size: u8) -> Bool {
   bounds = mark.core.bounds()
-  red = mark.core.points().filter(point => gauge.is_redder(point, level))
+  points = mark.core.points()
+  red = points.filter(point => gauge.is_redder(point, level))
   Proportions { length, width, solidity } = Proportions.of(red)
 
   // A mark that's narrower than its seed's cell is left to a finer seed.
   flush.contrast(mark.peak, mark.skin) >= min_contrast
+    and stands_out(gauge, points, mark.skin)
     and width >= max(min_width, F32(seed.side))
     and max(bounds.width, bounds.height) <= size
     and length <= F32(size) + 0.5
     and length <= max_elongation * width
     and solidity >= min_solidity
+}
+
+// Whether some pixels are too red for grain. This counts levels of green, since a dark pixel's
+// flush is mostly chance.
+fn stands_out(gauge: Gauge, points: [Point], skin: F32) -> Bool {
+  missing = points.sum(point => {
+    rgb = (gauge.view.at(point.x, point.y) else return 0.0).rgb
+    F32(rgb.red) * (1.0 - skin) - F32(rgb.green)
+  })
+
+  (noise, area) = (gauge.noise, F32(points.size))
+  deviations = min_deviations + deviations_per_clump * noise.clump
+  missing / area >= noise.green * (deviations * noise.share_left(area) + skin_doubt)
 }

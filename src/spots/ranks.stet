@@ -12,6 +12,16 @@ pub fn quantile(take values: List<F32>, share: F32) -> F32? {
 
 pub fn median(take values: List<F32>) -> F32? { quantile(values, 0.5) }
 
+pub fn mean(values: [F32]) -> F32? {
+  if values.is_empty() { none } else { values.sum() / F32(values.size) }
+}
+
+// This ignores stray values as a median does, and is steadier in grain.
+pub fn mean_near_median(values: [F32], reach: F32) -> F32? {
+  middle = try median(copy values)
+  mean(values.filter(value => (value - middle).abs() <= reach))
+}
+
 // This many are plenty for a median.
 const enough = 96
 

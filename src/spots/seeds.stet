@@ -5,16 +5,29 @@ import parallel
 import ../guided { Extent }
 import ../view { View }
 import ./flush
+import ./noise { Noise, NoiseMap }
 import ./ranks
 import ./shape { Point }
 
 // A cell that's redder than the skin on most sides of it.
-pub data Seed { x: Size, y: Size, side: Extent, flush: F32, around: F32 }
+pub data Seed {
+  x: Size,
+  y: Size,
+  side: Extent,
+  flush: F32,
+  around: F32,
+  noise: Noise,
+  // The standard deviation that the grain gives the flush of one of its pixels.
+  grain: F32,
+}
 
 pub fn Seed.middle(self) -> Point { Point { x: @x + @side / 2, y: @y + @side / 2 } }
 
 // A cell may be only partly on its spot, so this is well under a spot's own contrast.
 const min_contrast: F32 = 0.04
+
+// It also has to stand out from the grain by this many standard deviations.
+const min_deviations: F32 = 3.5
 
 // A long spot, a crease or the next spot may be in the way on some of the eight sides.
 const min_paler_sides = 5
@@ -66,8 +79,8 @@ pub fn Cells.halved(self) -> Cells {
   Cells { side: 2 * @side, columns, rows, flushes }
 }
 
-pub fn Cells.seeds(self, view: View) -> List<Seed> {
-  rows = parallel.filled_by(@rows, y => @peaks(y).filter_map(x => @seed_at(view, x, y)))
+pub fn Cells.seeds(self, view: View, noises: NoiseMap) -> List<Seed> {
+  rows = parallel.filled_by(@rows, y => @peaks(y).filter_map(x => @seed_at(view, noises, x, y)))
   rows.flat_map(row => row)
 }
 
@@ -90,8 +103,12 @@ simd fn Cells.peaks(self, y: Size) -> List<Size> {
 
 const sides: [(i8, i8); 8] = [(1, 0), (0, 1), (-1, 0), (0, -1), (1, 1), (-1, 1), (-1, -1), (1, -1)]
 
-fn Cells.seed_at(self, view: View, x: Size, y: Size) -> Seed? {
+fn Cells.seed_at(self, view: View, noises: NoiseMap, x: Size, y: Size) -> Seed? {
   here = try @at(x, y)
+  (left, top) = (x * @side, y * @side)
+  noise = try noises.at(left, top)
+  grain = noise.green / max(F32((try view.at(left + @side / 2, top + @side / 2)).rgb.red), 1.0)
+  past_grain = here - min_deviations * grain * noise.share_left(F32(@side).powi(2))
   var paler = List<F32>()
   for tried, (right, down) in sides {
     if paler.size + sides.size - tried < min_paler_sides { return none }
@@ -99,7 +116,7 @@ fn Cells.seed_at(self, view: View, x: Size, y: Size) -> Seed? {
     for step in 2..=4 {
       (other_x, other_y) = (x + step * Int(right), y + step * Int(down))
       other = @at(other_x, other_y) else continue
-      is_paler = other < palest and flush.contrast(here, other) >= min_contrast
+      is_paler = other < min(palest, past_grain) and flush.contrast(here, other) >= min_contrast
       if is_paler and @is_skin(view, other_x, other_y) { palest = other }
     }
 
@@ -109,7 +126,7 @@ fn Cells.seed_at(self, view: View, x: Size, y: Size) -> Seed? {
   // Where a spot lies on the edge of a blotch, it has to be told from the blotch.
   if paler.size < min_paler_sides { return none }
   around = try ranks.quantile(paler, 0.75)
-  Seed { x: x * @side, y: y * @side, side: @side, flush: here, around }
+  Seed { x: left, y: top, side: @side, flush: here, around, noise, grain }
 }
 
 inline fn Cells.at(self, x: Int, y: Int) -> F32? {

@@ -5,6 +5,7 @@ import ../picture { Patch }
 import ../view { View }
 import ./backdrop { Backdrop, Levels, levels_of }
 import ./flush { Gauge }
+import ./noise
 import ./outline { Mark }
 import ./ranks
 import ./shape { Point, Rings, Shape }
@@ -16,7 +17,13 @@ const min_red_of_a_pixel: F32 = 0.72
 // A color is neither the skin's nor the spot's if it's off by this share of the skin's red.
 const foreign_share: F32 = 0.03
 
-// A dark mark is a line and not a pore if it's longer than this, and than a quarter of the spot.
+// One pixel's grain is seldom more than the first many standard deviations, and hardly ever more
+// than the second. A line is told by its length, so it can do with the first.
+const dark_deviations: F32 = 2.0
+const odd_deviations: F32 = 4.0
+
+// A dark mark is a line and not a pore if it's longer than this for each pixel of the grain's
+// width, and longer than a quarter of the spot.
 const widest_pore = 3
 
 // Past its edge, a spot has at most this part of its depth. Anything redder is another mark.
@@ -26,9 +33,11 @@ const faint_enough: F32 = 0.25
 pub type Palette {
   // The skin, taken from so wide a band that a line in it doesn't count.
   skin: Backdrop,
-  // The share by which the spot changes each channel.
+  // The share by which the redder half of the spot changes each channel.
   tint: Levels,
   contrast: F32,
+  // The standard deviation of the grain, in levels.
+  grain: F32,
 }
 
 fn Palette.of(gauge: Gauge, mark: Mark, body: Shape) -> Palette? {
@@ -39,13 +48,14 @@ fn Palette.of(gauge: Gauge, mark: Mark, body: Shape) -> Palette? {
   })
 
   skin = try Backdrop.of(sides, points => medians(points, point => levels_at(view, point)))
-  tint = medians(ranks.some_of(mark.core.points()), point => {
+  core = ranks.some_of(mark.core.points()).sorted_by(point => gauge.smooth_at(point) else 0.0)
+  tint = medians(core[core.size / 2..], point => {
     var shares = try levels_at(view, point)
     for c, level in skin.at(point) { shares[c] = shares[c] / max(level, 1.0) - 1.0 }
     shares
   })
 
-  Palette { skin, tint, contrast: flush.contrast(mark.peak, mark.skin) }
+  Palette { skin, tint, contrast: flush.contrast(mark.peak, mark.skin), grain: gauge.noise.levels }
 }
 
 fn medians(points: [Point], levels_at: fn(Point) -> Levels?) -> Levels {
@@ -89,8 +99,13 @@ fn Palette.kind(self, view: View, point: Point) -> Kind {
   darkness = 1.0 - levels[0] / skin[0]
   redness = flush.contrast(flush.of(levels[0], levels[1]), flush.of(skin[0], skin[1]))
   from_spot = -@tint[0] * (redness / @contrast).clamp(0.0, faint_enough)
-  is_dark = darkness > redness and (darkness - from_spot) * skin[0] > allowed
-  if not is_dark and rest.all(level => level.abs() <= allowed) { return :tinted(part) }
+  is_dark = darkness > redness - 2.0 * @grain / skin[1]
+    and (darkness - from_spot) * skin[0] > allowed
+    and noise.gray(skin) - noise.gray(levels) > dark_deviations * @grain
+  if not is_dark and rest.all(level => level.abs() <= max(allowed, odd_deviations * @grain)) {
+    return :tinted(part)
+  }
+
   if pixel.weight == 0 { :foreign } else if is_dark { :dark } else { :odd }
 }
 
@@ -116,7 +131,7 @@ pub fn extent_of(gauge: Gauge, mark: Mark) -> Extent? {
   if 1.0 + palette.tint[0] < min_red { return none }
   if (own + edge + rim).any(point => is_barred(view, palette, point)) { return none }
 
-  pore = max(widest_pore, mark.core.bounds().width / 4)
+  pore = max((F32(widest_pore) * gauge.noise.clump).to_int_clamped(), mark.core.bounds().width / 4)
   for point in rim {
     kind = palette.kind(view, point)
     if kind is :foreign { return none }
@@ -143,7 +158,7 @@ fn touches_border(view: View, area: Patch) -> Bool {
 // Whether a pixel is protected, or as dark as a lash or a mole.
 inline fn is_barred(view: View, palette: Palette, point: Point) -> Bool {
   levels = levels_at(view, point) else return true
-  levels[0] < min_red_of_a_pixel * palette.skin.plane_at(point)[0]
+  levels[0] < min_red_of_a_pixel * palette.skin.plane_at(point)[0] - odd_deviations * palette.grain
 }
 
 // Healing would break a crease or a pale lash that runs into the spot.

@@ -1,0 +1,130 @@
+// Measures the grain in each part of the picture, so that it's never taken for a spot. Fading has
+// one measure for the whole picture, but here the grainiest place would be full of false spots.
+
+import arrays
+import parallel
+import ../view { Pixel, View }
+import ./backdrop { Levels, levels_of }
+import ./ranks
+
+pub data Noise {
+  // The standard deviation of the grainiest channel or of their gray, in levels.
+  levels: F32 = 0.0,
+  // That of green, apart from what goes with red, which is all that changes a pixel's flush.
+  green: F32 = 0.0,
+  // How many pixels wide the grain is.
+  clump: F32 = 1.0,
+}
+
+// How much of the grain is left in the mean of this many pixels side by side.
+pub inline fn Noise.share_left(self, area: F32) -> F32 { min(@clump / area.sqrt(), 1.0) }
+
+// A camera's grain comes in clumps of up to about this many pixels.
+const clump_size = 4
+
+// Returns the grain of a pixel, as its difference from the two that are a clump away in its row. So
+// a slope has none. All three have to be wanted.
+pub inline fn speck(view: View, x: Int, y: Int, is_wanted: fn(Int, Int) -> Bool) -> Levels? {
+  if not view.layout.has(x, y) { return none }
+  var levels: Levels = [0.0; 3]
+  for (step, weight) in [(0, F32(1)), (-clump_size, -0.5), (clump_size, -0.5)] {
+    pixel = try view.at(x + step, y)
+    if not is_wanted(x + step, y) { return none }
+
+    // This gives it the same spread as the grain of one pixel.
+    for c, level in levels_of(pixel.rgb) { levels[c] += level * weight / F32(1.5).sqrt() }
+  }
+
+  levels
+}
+
+pub inline fn largest(levels: Levels) -> F32 {
+  max(max(levels[0].abs(), levels[1].abs()), levels[2].abs())
+}
+
+// The part that the channels share. Grain that differs in each has the same spread here as in one.
+pub inline fn gray(levels: Levels) -> F32 { (levels[0] + levels[1] + levels[2]) / F32(3).sqrt() }
+
+const tile_side = 64
+
+// The noise of each tile, row by row.
+pub type NoiseMap { columns: Size, rows: Size, tiles: List<Noise> }
+  where tiles.size == rows * columns
+
+pub fn NoiseMap.of(view: View) -> NoiseMap {
+  columns = view.layout.width.ceil_div(tile_side)
+  rows = view.layout.height.ceil_div(tile_side)
+  own = parallel.filled_by(rows * columns, i => measure(view, i % columns, i / columns))
+
+  // A tile that's only partly grainy may measure as smooth, so each takes the worst around it.
+  tiles = List.filled_by(rows * columns, i => {
+    var worst = Noise {}
+    for y in max(i / columns - 1, 0)..min(i / columns + 2, rows) {
+      for x in max(i % columns - 1, 0)..min(i % columns + 2, columns) {
+        Noise { levels, green, clump } = own[y * columns + x]
+        worst = Noise {
+          levels: max(worst.levels, levels),
+          green: max(worst.green, green),
+          clump: max(worst.clump, clump),
+        }
+      }
+    }
+
+    worst
+  })
+
+  NoiseMap { columns, rows, tiles }
+}
+
+pub inline fn NoiseMap.at(self, x: Size, y: Size) -> Noise? {
+  (column, row) = (x / tile_side, y / tile_side)
+  if column < @columns and row < @rows { @tiles[row * @columns + column] } else { none }
+}
+
+// A speck of skin. The last two are of green apart from red: the speck's, and the step from the
+// pixel before.
+data Sample { levels: Levels, green: F32, step: F32 }
+
+// Fewer samples than this say nothing.
+const min_samples = 32
+
+fn measure(view: View, column: Int, row: Int) -> Noise {
+  // The last tiles overlap the ones before, so that they're as large.
+  left = max(min(column * tile_side, view.layout.width - tile_side), 0)
+  top = max(min(row * tile_side, view.layout.height - tile_side), 0)
+  var samples = List<Sample>()
+  for y in top..top + tile_side by clump_size {
+    for x in left..left + tile_side {
+      Pixel { rgb, weight } = view.at(x, y) else continue
+      if weight == 0 { continue }
+      levels = speck(view, x, y, (_, _) => true) else continue
+      before = (view.at(x - 1, y) else continue).rgb
+      share = (F32(rgb.green) + F32(before.green)) / max(F32(rgb.red) + F32(before.red), 1.0)
+      step = F32(rgb.green) - F32(before.green) - share * (F32(rgb.red) - F32(before.red))
+      samples.push(Sample { levels, green: levels[1] - share * levels[0], step })
+    }
+  }
+
+  // The edges of marks aren't grain, even where a rash makes most of the samples. Grain's largest
+  // channel is within 4 times its lower quartile, nearly always.
+  quartile =
+    ranks.quantile(ranks.some_of(samples).map(sample => largest(sample.levels)), 0.25) else 0.0
+  most = 4.0 * quartile + 2.0
+  samples.retain(sample => max(largest(sample.levels), sample.step.abs() / 2.0) <= most)
+  if samples.size < min_samples { return Noise {} }
+
+  // In clumps of n pixels, one pair of neighbors in n differs. Rounding hides anything under half a
+  // level.
+  green = spread(samples, sample => sample.green)
+  step = spread(samples, sample => sample.step)
+  channels = arrays.map([0, 1, 2], c => spread(samples, sample => sample.levels[c]))
+  Noise {
+    levels: max(largest(channels), spread(samples, sample => gray(sample.levels))),
+    green,
+    clump: (2.0 * green * green / max(step * step, 0.25)).clamp(1.0, F32(clump_size)),
+  }
+}
+
+inline fn spread(samples: [Sample], value: fn(Sample) -> F32) -> F32 {
+  (samples.sum(sample => value(sample).powi(2)) / F32(samples.size)).sqrt()
+}
