@@ -113,6 +113,21 @@ export fn find_spots(
   finding.spots(View { pixels, layout, protection, weights }, size).map(spot => spot.box)
 }
 
+// Returns the map that `find_skin` does, with the own pixels of each spot as sure skin.
+export fn find_skin_with_spots(
+  pixels: [u8],
+  layout: Layout,
+  patches: [Patch],
+  protection: [u8],
+  spot_size: Int,
+) -> List<u8> fails Problem {
+  size = SpotSize.of(spot_size) else fail :bad_spot_size
+  var weights = find_skin(pixels, layout, patches, protection)
+  spots = finding.spots(View { pixels, layout, protection, weights }, size)
+  finding.mark_as_skin(edit weights, layout, protection, spots)
+  weights
+}
+
 // Evens out red blotches, in place. It changes only pixels that `find_skin` gives a weight.
 export fn retouch(
   edit pixels: [u8],

@@ -16,6 +16,10 @@ pub data Layout { width: Int, height: Int, stride: Int, format: Format }
 // A rectangle of pixels, whose top left corner is at x and y.
 pub data Patch { x: Int, y: Int, width: Int, height: Int }
 
+pub inline fn Patch.has(self, x: Size, y: Size) -> Bool {
+  @x <= x and i128(x) - @x < @width and @y <= y and i128(y) - @y < @height
+}
+
 pub data Rgb { red: u8, green: u8, blue: u8 }
 
 // Whether the picture has pixels, and its rows lie apart within `size` bytes. The last row needs no

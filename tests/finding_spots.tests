@@ -3,8 +3,8 @@
 import random
 import ./scene { Scene, blend, box, pale, rgb, squared }
 import ./spotty {
-  Blemish, any_cheek, any_spot, are_around, dot, dot_at, dot_on_a_blotch, holds, pale_skin, pink,
-  sloping_light, three_dots, very_red_dot,
+  Blemish, any_cheek, any_spot, are_around, dot, dot_at, dot_on_a_blotch, holds, lash, pale_skin,
+  pink, sloping_light, three_dots, very_red_dot,
 }
 
 test "spots are listed by their tops, each in a box that holds it" {
@@ -106,8 +106,27 @@ test "a spot with a redder or a paler middle is one spot" {
 
 test "a spot size that's out of range is refused before blown samples" {
   var scene = three_dots()
-  expect scene.spots(each(-1, 201)) fails :bad_spot_size
-  scene.paint(scene.patches[0], rgb(255, 246, 228))
-  expect scene.spots(201) fails :bad_spot_size
-  expect scene.spots(each(0, 12)) fails :blown_samples
+  size = each(-1, 201)
+  if each(false, true) {
+    scene.paint(scene.patches[0], rgb(255, 246, 228))
+    expect scene.spots() fails :blown_samples
+    expect scene.skin_with_spots() fails :blown_samples
+  }
+
+  expect scene.spots(size) fails :bad_spot_size
+  expect scene.skin_with_spots(size) fails :bad_spot_size
+}
+
+test "a spot is sure skin, however red, but only in the map for a spot size" {
+  scene = very_red_dot()
+  expect scene.skin_at(80, 80) == 0 and scene.skin_with_spots(0) == scene.skin()
+  expect scene.skin_with_spots().all(weight => weight == 255)
+}
+
+test "a lash and a dab in a spot's box are still no skin" {
+  var scene = very_red_dot()
+  scene.paint(box(75, 75, 1, 2), lash)
+  scene.protect(box(85, 85, 1, 1))
+  expect holds(scene.spots()[0], box(75, 75, 11, 11))
+  expect scene.skin_with_spots().count(weight => weight == 0) == 3
 }

@@ -174,6 +174,10 @@ pub fn Scene.skin(self) -> List<u8> {
 
 pub fn Scene.skin_at(self, x: Int, y: Int) -> u8 { @skin()[y * @layout.width + x] }
 
+pub fn Scene.skin_with_spots(self, size: Int = 12) -> List<u8> {
+  gentleskin.find_skin_with_spots(@pixels, @layout, @patches, @protection, size)
+}
+
 pub fn Scene.spots(self, size: Int = 12) -> List<Patch> {
   gentleskin.find_spots(@pixels, @layout, @patches, @protection, size)
 }

@@ -15,6 +15,20 @@ pub type SpotSize = u8 where it <= 200
 
 pub data Spot { box: Patch, core: Shape, extent: Extent }
 
+// Makes sure skin of each spot's own pixels, however red they are.
+pub fn mark_as_skin(edit weights: [u8], layout: Layout, protection: [u8], spots: [Spot]) {
+  require protection.size == layout.width * layout.height, weights.size == protection.size
+  proved require every spot in spots { layout.contains(spot.box) }
+
+  for spot in spots {
+    for Point { x, y } in spot.extent.own {
+      if spot.box.has(x, y) and protection[y * layout.width + x] == 0 {
+        weights[y * layout.width + x] = 255
+      }
+    }
+  }
+}
+
 // Returns the spots, in order of their boxes' tops and then their lefts.
 pub fn spots(view: View, size: SpotSize) -> List<Spot> {
   if size == 0 { return [] }
