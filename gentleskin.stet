@@ -1,4 +1,5 @@
-// Evens out red blotches in a newborn's portrait, and keeps its fine detail.
+// Evens out red blotches in a newborn's portrait, heals its small red spots, and keeps its fine
+// detail.
 
 must not panic
 
@@ -10,7 +11,8 @@ import ./src/picture { Layout, Patch, green_at }
 import ./src/redness
 import ./src/sampling
 import ./src/skin
-import ./src/spots/finding { SpotSize }
+import ./src/spots/finding { Spot, SpotSize }
+import ./src/spots/healing
 import ./src/survey
 import ./src/tones { Tones }
 import ./src/view { View }
@@ -24,6 +26,8 @@ pub data Settings {
   // How far around a blotch to look for calm skin, in pixels, from 1 up. About the width of the
   // largest blotch works well. Marks under a tenth of this wide count mostly as texture.
   radius: Int,
+  // The widest spot to heal, in pixels, from 0 to 200. At 0 there are no spots.
+  spot_size: Int = 0,
 }
 
 // Why a call was refused. The picture is then as it was.
@@ -122,13 +126,13 @@ export fn find_skin_with_spots(
   spot_size: Int,
 ) -> List<u8> fails Problem {
   size = SpotSize.of(spot_size) else fail :bad_spot_size
-  var weights = find_skin(pixels, layout, patches, protection)
-  spots = finding.spots(View { pixels, layout, protection, weights }, size)
-  finding.mark_as_skin(edit weights, layout, protection, spots)
-  weights
+  weights = find_skin(pixels, layout, patches, protection)
+  view = View { pixels, layout, protection, weights }
+  finding.reweighed(view, finding.spots(view, size), 255)
 }
 
-// Evens out red blotches, in place. It changes only pixels that `find_skin` gives a weight.
+// Evens out red blotches and heals the spots that `find_spots` lists, in place. It changes only
+// pixels that `find_skin_with_spots` gives a weight.
 export fn retouch(
   edit pixels: [u8],
   layout: Layout,
@@ -140,6 +144,7 @@ export fn retouch(
     and 0 <= settings.strength <= 100
     and 0 <= settings.limit <= 255
     and settings.radius >= 1
+    and 0 <= settings.spot_size <= 200
   spec too_bright = is_too_bright(old pixels, layout, patches, protection)
 
   // Only a bad request is refused, or one that's too bright. Any other problem is named first.
@@ -160,35 +165,72 @@ export fn retouch(
     if pixels[i] != old pixels[i] {
       layout.pixel_at(i) is some(pixel)
         and protection[pixel] == 0
-        and find_skin(old pixels, layout, patches, protection)[pixel] != 0
+        and find_skin_with_spots(old pixels, layout, patches, protection, settings.spot_size)[pixel]
+          != 0
     }
   }
 
-  // Red and alpha never change, and green never falls.
+  // Alpha never changes. Outside the boxes, nor does red, and green never falls.
   claim every i in 0..pixels.size {
     if pixels[i] != old pixels[i] {
       layout.channel_at(i) == layout.format.blue_at
         or (layout.channel_at(i) == green_at and pixels[i] > old pixels[i])
+        or (layout.channel_at(i) < 3
+          and any box in find_spots(old pixels, layout, patches, protection, settings.spot_size) {
+            layout.is_within(box, i)
+          })
     }
   }
 
   if not 0 <= settings.strength <= 100 { fail :bad_strength }
   limit = u8.of(settings.limit) else fail :bad_limit
   if settings.radius < 1 { fail :bad_radius }
-  var weights = find_skin(pixels, layout, patches, protection)
+  size = SpotSize.of(settings.spot_size) else fail :bad_spot_size
+  weights = find_skin(pixels, layout, patches, protection)
   if settings.strength == 0 { return }
+
+  strength = F32(settings.strength) / 100.0
+  spots = finding.spots(View { pixels, layout, protection, weights }, size)
+  if spots.is_empty() {
+    fade(edit pixels, layout, patches, protection, weights, settings.radius, strength, limit)
+    return
+  }
+
+  // Fading knows nothing of the spots, so that they make no difference outside their boxes.
+  before = copy pixels
+  fade(edit pixels, layout, patches, protection, weights, settings.radius, strength, limit)
+  heal(edit pixels, View { pixels: before, layout, protection, weights }, spots, strength, limit)
+}
+
+fn fade(
+  edit pixels: [u8],
+  layout: Layout,
+  patches: [Patch],
+  protection: [u8],
+  take weights: List<u8>,
+  radius: Int,
+  strength: F32,
+  limit: u8,
+) {
+  require layout.fits(pixels.size), protection.size == layout.width * layout.height
+  require weights.size == protection.size, radius >= 1
+  proved require patches.all(patch => layout.contains(patch))
+  proved require not sampling.usable(pixels, layout, protection, patches).is_empty()
+  claim every i in 0..pixels.size {
+    is_allowed(layout, old weights, limit, i, old pixels[i], pixels[i])
+  }
 
   // If all of the skin is blown, a blotch can't be told from shade.
   usual_redness = survey.usual_redness(pixels, layout, weights) else return
 
   // A radius beyond the picture's size has nothing more to reach.
-  radius = min(settings.radius, max(layout.width, layout.height))
+  reach = min(radius, max(layout.width, layout.height))
   usable = sampling.usable(pixels, layout, protection, patches)
   clear = survey.clear(pixels, layout, protection, usable)
-  tones = Tones.of(pixels, layout, weights, usual_redness, clear, radius)
+  tones = Tones.of(pixels, layout, weights, usual_redness, clear, reach)
   gap = survey.gap(pixels, layout, protection, usable, weights)
-  highlight.spare_creases(pixels, layout, protection, edit weights, radius)
-  even_out(edit pixels, layout, weights, tones, gap, F32(settings.strength) / 100.0, limit)
+  highlight.spare_creases(pixels, layout, protection, edit weights, reach)
+  even_out(edit pixels, layout, weights, tones, gap, strength, limit)
 }
 
 fn even_out(
@@ -215,7 +257,22 @@ fn even_out(
   })
 }
 
-// Whether byte i of the picture may go from one level to another.
+// Heals the spots in a picture that's been faded. `before` is as it was passed.
+fn heal(edit pixels: [u8], before: View, spots: [Spot], strength: F32, limit: u8) {
+  require pixels.size == before.pixels.size
+  proved require every spot in spots { before.layout.contains(spot.box) }
+
+  // No spot takes its color from the next one.
+  around = View { ..before, weights: finding.reweighed(before, spots, 0) }
+  faded = View { ..around, pixels }
+  repairs = parallel.map(spots, spot => healing.propose(spot, around, faded, strength, limit))
+  skin = finding.reweighed(before, spots, 255)
+  for at, spot in spots {
+    limits.repair(edit pixels, before.pixels, before.layout, skin, spot.box, repairs[at], limit)
+  }
+}
+
+// Whether fading may take byte i of the picture from one level to another.
 spec fn is_allowed(layout: Layout, weights: [u8], limit: Int, i: Int, from: Int, to: Int) -> Bool {
   to == from
     or (layout.pixel_at(i) is some(pixel)

@@ -1,9 +1,10 @@
 // The only code that writes to the picture. The filters propose changes, and the photographer's
 // limits are enforced here, in whole numbers, whatever they propose.
 
-import ./picture { Format, green_at }
+import ./picture { Format, Layout, Patch, green_at }
 
-// How far to move each channel of a pixel. There's no way to touch red, or to ask for less green.
+// How far fading moves each channel of a pixel. There's no way to touch red, or to ask for less
+// green.
 pub data Change { green: u8, blue: i16 }
 
 pub const no_change = Change { green: 0, blue: 0 }
@@ -36,6 +37,33 @@ pub fn apply(edit row: [u8], format: Format, skin: [u8], changes: [Change], limi
     at = x * format.pixel_size
     row[at + green_at] = moved(row[at + green_at], change.green, limit)
     row[at + format.blue_at] = moved(row[at + format.blue_at], change.blue, limit)
+  }
+}
+
+// How far healing moves each channel of a pixel, from the picture that was passed.
+pub data Repair { x: Size, y: Size, red: i16, green: i16, blue: i16 }
+
+// Repairs the pixels in a box that have a weight in `skin`. They start again from `before`, so one
+// limit covers healing and whatever was done to them already.
+pub fn repair(
+  edit pixels: [u8],
+  before: [u8],
+  layout: Layout,
+  skin: [u8],
+  box: Patch,
+  repairs: [Repair],
+  limit: u8,
+) {
+  require layout.fits(pixels.size), before.size == pixels.size
+  require skin.size == layout.width * layout.height
+
+  format = layout.format
+  for Repair { x, y, red, green, blue } in repairs {
+    if not (layout.has(x, y) and box.has(x, y)) or skin[y * layout.width + x] == 0 { continue }
+    at = y * layout.stride + x * format.pixel_size
+    pixels[at + format.red_at] = moved(before[at + format.red_at], red, limit)
+    pixels[at + green_at] = moved(before[at + green_at], green, limit)
+    pixels[at + format.blue_at] = moved(before[at + format.blue_at], blue, limit)
   }
 }
 

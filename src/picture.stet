@@ -54,6 +54,13 @@ pub spec fn Layout.channel_at(self, i: Int) -> Int {
   if @stride < 1 { 0 } else { i % @stride % @format.pixel_size }
 }
 
+// Whether byte i is in a pixel of the patch.
+pub spec fn Layout.is_within(self, patch: Patch, i: Int) -> Bool {
+  @stride >= 1
+    and patch.x <= i % @stride / @format.pixel_size < patch.x + patch.width
+    and patch.y <= i / @stride < patch.y + patch.height
+}
+
 // Returns the bytes of row y, without its padding.
 pub fn Layout.row(self, pixels: [u8], y: Int) -> [u8] {
   require @fits(pixels.size), 0 <= y < @height

@@ -1,10 +1,11 @@
 // Which marks are spots, by their color and their shape.
 
 import random
+import ../gentleskin { Settings }
 import ./scene { Scene, blend, box, pale, rgb, squared }
 import ./spotty {
-  Blemish, any_cheek, any_spot, are_around, dot, dot_at, dot_on_a_blotch, holds, lash, pale_skin,
-  pink, sloping_light, three_dots, very_red_dot,
+  Blemish, any_cheek, any_spot, are_around, dot, dot_at, dot_on_a_blotch, healing, holds, lash,
+  pale_skin, pink, sloping_light, three_dots, very_red_dot,
 }
 
 test "spots are listed by their tops, each in a box that holds it" {
@@ -115,6 +116,10 @@ test "a spot size that's out of range is refused before blown samples" {
 
   expect scene.spots(size) fails :bad_spot_size
   expect scene.skin_with_spots(size) fails :bad_spot_size
+  before = copy scene
+  settings = Settings { ..healing, strength: each(0, 100), spot_size: size }
+  expect scene.retouch(settings) fails :bad_spot_size
+  expect scene == before
 }
 
 test "a spot is sure skin, however red, but only in the map for a spot size" {

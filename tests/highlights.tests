@@ -3,11 +3,8 @@
 import random
 import ../gentleskin { Settings }
 import ../src/picture { Rgb }
-import ./scene { Scene, any_skin, blend, box, distance, full, pale, reddened, rgb, squared, usual }
-
-fn largest_change(before: Scene, after: Scene) -> Int {
-  List.filled_by(before.pixels.size, i => (Int(after.pixels[i]) - before.pixels[i]).abs()).max()
-    else panic("a picture has pixels")
+import ./scene {
+  Scene, any_skin, blend, box, distance, full, largest_change, pale, reddened, rgb, squared, usual,
 }
 
 test "a clear cheek with a blown highlight stays as it was" {
@@ -92,7 +89,7 @@ test "a crease across a blown highlight keeps its depth" (seed: Int, radius: Rad
   before.paint(box(16, 48, 40, 1 + rng.below(3)), crease)
   before.light_round(36, 48, 22, 32, 1.0 + 0.3 * rng.float())
   before.patches.push(box(30, 36, 12, 8))
-  after = before.retouched(Settings { ..full, radius })
+  after = before.retouched(Settings { ..full, radius, spot_size: each(0, 1 + rng.below(200)) })
   [depth, kept] = [before, after].map(scene => Int(scene.at(36, 44).green) - scene.at(36, 48).green)
     else panic("there are two")
   expect F64(kept) >= 0.8 * F64(depth)
@@ -109,7 +106,8 @@ test "a crease across a highlight that isn't skin stays, whichever way it runs" 
   }
 
   expect scene.skin_at(70, 62) == 0 and scene.at(80, 80).green == 185
-  expect scene.retouched(Settings { ..usual, limit: 120 }).at(80, 80).green <= 197
+  expect scene.retouched(Settings { ..usual, limit: 120, spot_size: each(0, 12) }).at(80, 80).green
+    <= 197
 }
 
 test "a wide blotch in that highlight still fades, and so does one beside it" {

@@ -221,6 +221,11 @@ pub fn distance(a: Rgb, b: Rgb) -> Int {
   max(max((Int(a.red) - b.red).abs(), (Int(a.green) - b.green).abs()), (Int(a.blue) - b.blue).abs())
 }
 
+pub fn largest_change(before: Scene, after: Scene) -> Int {
+  List.filled_by(before.pixels.size, i => (Int(after.pixels[i]) - before.pixels[i]).abs()).max()
+    else panic("a picture has pixels")
+}
+
 // Any complexion, from very dark to the palest that can be sampled.
 pub fn any_skin(edit rng: random.Rng) -> Rgb {
   red = min(60 + rng.below(191), 249)

@@ -2,8 +2,11 @@
 
 import math { pi }
 import random
+import ../gentleskin { Settings }
 import ../src/picture { Patch, Rgb }
 import ./scene { Scene, any_skin, blend, box, dark, pale, rgb, squared }
+
+pub const healing = Settings { strength: 100, limit: 120, radius: 60, spot_size: 12 }
 
 pub const pink = rgb(222, 150, 142)
 

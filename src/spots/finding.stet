@@ -15,18 +15,21 @@ pub type SpotSize = u8 where it <= 200
 
 pub data Spot { box: Patch, core: Shape, extent: Extent }
 
-// Makes sure skin of each spot's own pixels, however red they are.
-pub fn mark_as_skin(edit weights: [u8], layout: Layout, protection: [u8], spots: [Spot]) {
-  require protection.size == layout.width * layout.height, weights.size == protection.size
-  proved require every spot in spots { layout.contains(spot.box) }
+// Returns a skin map in which each spot's own pixels have this weight.
+pub fn reweighed(view: View, spots: [Spot], weight: u8) -> List<u8> {
+  proved require every spot in spots { view.layout.contains(spot.box) }
+  claim result.size == view.weights.size
 
+  var weights = copy view.weights
   for spot in spots {
     for Point { x, y } in spot.extent.own {
-      if spot.box.has(x, y) and protection[y * layout.width + x] == 0 {
-        weights[y * layout.width + x] = 255
+      if spot.box.has(x, y) and view.protection[y * view.layout.width + x] == 0 {
+        weights[y * view.layout.width + x] = weight
       }
     }
   }
+
+  weights
 }
 
 // Returns the spots, in order of their boxes' tops and then their lefts.

@@ -12,6 +12,8 @@ import ./shape { Point, Proportions, Rings, Shape }
 pub data Mark {
   // The pixels that are at more than half of its depth.
   core: Shape,
+  // The flush that the core was outlined at.
+  level: F32,
   // How many rings around the core its soft edge takes.
   tail: Size,
   // The flush at its deepest, and that of the skin around it.
@@ -19,9 +21,9 @@ pub data Mark {
   skin: F32,
 }
 
-pub fn Mark.depth(self) -> F32 { @peak - @skin }
+fn Mark.depth(self) -> F32 { @peak - @skin }
 
-pub fn Mark.half_depth(self) -> F32 { (@peak + @skin) / 2.0 }
+fn Mark.half_depth(self) -> F32 { (@peak + @skin) / 2.0 }
 
 // A tenth has to be enough, even when rounding or grain hides some of it.
 const min_contrast: F32 = 0.07
@@ -69,7 +71,7 @@ pub fn mark_at(gauge: Gauge, seed: Seed, size: u8) -> Mark? {
     mark = try measure(gauge, core, level)
     is_settled = mark.half_depth().is_near(level, 0.02 * mark.depth())
     if is_settled or round == max_rounds {
-      return if is_spot(gauge, mark, level, seed, size) { mark } else { none }
+      return if is_spot(gauge, mark, seed, size) { mark } else { none }
     }
 
     level = mark.half_depth()
@@ -99,7 +101,7 @@ fn measure(gauge: Gauge, take core: Shape, level: F32) -> Mark? {
   (tail, skin) = try follow_tail(gauge, core, radius, level, middle)
 
   // A cone's tip is 1.55 times as deep as its core's median. More than that is a speck on the mark.
-  Mark { core, tail, peak: min(reddest, skin + 1.55 * (middle - skin)), skin }
+  Mark { core, level, tail, peak: min(reddest, skin + 1.55 * (middle - skin)), skin }
 }
 
 // The edge ends where the flush falls by less than this part of the depth, just ahead.
@@ -155,10 +157,10 @@ fn skin_in(gauge: Gauge, ring: [Point], level: F32) -> List<F32> {
   if 4 * flushes.size < points.size { [] } else { flushes }
 }
 
-fn is_spot(gauge: Gauge, mark: Mark, level: F32, seed: Seed, size: u8) -> Bool {
+fn is_spot(gauge: Gauge, mark: Mark, seed: Seed, size: u8) -> Bool {
   bounds = mark.core.bounds()
   points = mark.core.points()
-  red = points.filter(point => gauge.is_redder(point, level))
+  red = points.filter(point => gauge.is_redder(point, mark.level))
   Proportions { length, width, solidity } = Proportions.of(red)
 
   // A mark that's narrower than its seed's cell is left to a finer seed.

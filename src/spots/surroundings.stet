@@ -37,14 +37,14 @@ pub type Palette {
   tint: Levels,
   contrast: F32,
   // The standard deviation of the grain, in levels.
-  grain: F32,
+  pub readonly grain: F32,
 }
 
 fn Palette.of(gauge: Gauge, mark: Mark, body: Shape) -> Palette? {
   view = gauge.view
   thickness = u8((mark.core.bounds().width / 4).clamp(8, 255))
   sides = backdrop.sides_of(view, body, thickness, point => {
-    is_skin(view, point) and not gauge.is_redder(point, mark.half_depth())
+    is_skin(view, point) and not is_on_another(gauge, mark, point)
   })
 
   skin = try Backdrop.of(sides, points => medians(points, point => levels_at(view, point)))
@@ -56,6 +56,11 @@ fn Palette.of(gauge: Gauge, mark: Mark, body: Shape) -> Palette? {
   })
 
   Palette { skin, tint, contrast: flush.contrast(mark.peak, mark.skin), grain: gauge.noise.levels }
+}
+
+// Whether a pixel outside a mark's core is too red to be its edge, even with grain.
+inline fn is_on_another(gauge: Gauge, mark: Mark, point: Point) -> Bool {
+  gauge.is_redder(point, mark.level + odd_deviations * gauge.smooth_grain())
 }
 
 fn medians(points: [Point], levels_at: fn(Point) -> Levels?) -> Levels {
@@ -73,8 +78,10 @@ pub inline fn is_skin(view: View, point: Point) -> Bool {
 
 // What a pixel near a spot is.
 type Kind =
-  // Skin, with this part of the spot's tint.
-  | tinted(F32)
+  // Like the skin, with at most the last of the spot's edge.
+  | clear
+  // Between that and the spot's color, or beyond it.
+  | tinted
   // Skin that's darker than the spot explains, such as a pore or a crease.
   | dark
   // Skin of any other color.
@@ -91,7 +98,7 @@ fn Palette.kind(self, view: View, point: Point) -> Kind {
     whole += @tint[c] * skin[c] * @tint[c] * skin[c]
   }
 
-  part = max(along / max(whole, 1.0), 0.0)
+  part = along / max(whole, 1.0)
   rest = arrays.map([0, 1, 2], c => levels[c] - skin[c] * (1.0 + part * @tint[c]))
   allowed = foreign_share * skin[0] + 1.0
 
@@ -102,8 +109,12 @@ fn Palette.kind(self, view: View, point: Point) -> Kind {
   is_dark = darkness > redness - 2.0 * @grain / skin[1]
     and (darkness - from_spot) * skin[0] > allowed
     and noise.gray(skin) - noise.gray(levels) > dark_deviations * @grain
-  if not is_dark and rest.all(level => level.abs() <= max(allowed, odd_deviations * @grain)) {
-    return :tinted(part)
+  off = max(allowed, odd_deviations * @grain)
+  if not is_dark and noise.largest(rest) <= off {
+    if (part - faint_enough) * whole.sqrt() > odd_deviations * @grain { return :tinted }
+
+    // In a rash, the clear skin is paler than what's right around a spot.
+    if pixel.weight != 0 or part * whole.sqrt() >= -off { return :clear }
   }
 
   if pixel.weight == 0 { :foreign } else if is_dark { :dark } else { :odd }
@@ -113,7 +124,7 @@ fn Palette.kind(self, view: View, point: Point) -> Kind {
 pub data Extent { body: Shape, own: List<Point>, palette: Palette }
 
 // How many rings around its core a spot may tint. Its edge is longer on some sides than on others.
-pub fn reach(mark: Mark) -> Int { mark.tail + 1 + (2 * mark.tail).ceil_div(5) }
+pub fn reach(mark: Mark) -> Int { mark.tail + 1 + mark.tail.ceil_div(2) }
 
 // Returns none unless the mark is bright enough for a spot, and touches nothing but skin.
 pub fn extent_of(gauge: Gauge, mark: Mark) -> Extent? {
@@ -138,14 +149,13 @@ pub fn extent_of(gauge: Gauge, mark: Mark) -> Extent? {
     if kind is :dark and is_on_a_line(view, palette, near, point, pore) { return none }
   }
 
-  own.append((edge + rim).filter(point => not gauge.is_redder(point, mark.half_depth())))
-  own.append(margin.filter(point => palette.is_clear(view, point, faint_enough)))
+  own.append((edge + rim).filter(point => not is_on_another(gauge, mark, point)))
+  own.append(margin.filter(point => palette.is_clear(view, point)))
   Extent { body: rings.inside, own, palette }
 }
 
-// Whether a pixel is skin like the rest, with at most this part of the spot's tint.
-pub fn Palette.is_clear(self, view: View, point: Point, most: F32) -> Bool {
-  is_skin(view, point) and @kind(view, point) is :tinted(part) and part <= most
+pub fn Palette.is_clear(self, view: View, point: Point) -> Bool {
+  is_skin(view, point) and @kind(view, point) is :clear
 }
 
 fn touches_border(view: View, area: Patch) -> Bool {

@@ -1,0 +1,146 @@
+// A spot ends as the retouched skin around it does. What's right comes from the drawing.
+
+import random
+import ../gentleskin { Settings }
+import ./scene { Scene, box, distance, largest_change, pale, reddened, rgb, squared }
+import ./spotty {
+  Blemish, any_cheek, any_spot, crease, dot, dot_on_a_blotch, five_marks, four_dots, healing, holds,
+  lash, pale_skin, sloping_light, three_dots, very_red_dot,
+}
+
+// Whether the picture comes out as with a spot size of 0, outside the listed boxes.
+pub fn is_as_ever_outside(before: Scene, settings: Settings) -> Bool {
+  boxes = before.spots(settings.spot_size)
+  (healed, faded) =
+    (before.retouched(settings), before.retouched(Settings { ..settings, spot_size: 0 }))
+  every y in 0..before.layout.height {
+    every x in 0..before.layout.width {
+      healed.at(x, y) == faded.at(x, y) or boxes.any(area => holds(area, box(x, y, 1, 1)))
+    }
+  }
+}
+
+test "dots heal to the skin's color, even one that's too red to be skin" {
+  expect largest_change(pale_skin(), each(three_dots(), very_red_dot()).retouched(healing)) <= 3
+}
+
+test "half the strength goes half the way" {
+  after = three_dots().retouched(Settings { ..healing, strength: 50 })
+  (x, y) = each((120, 40), (40, 70), (80, 120))
+  expect distance(after.at(x, y), rgb(231, 178, 166)) <= 4
+}
+
+test "no red changes if the dots are wider than the spot size" {
+  before = three_dots()
+  after = before.retouched(Settings { ..healing, spot_size: each(0, 6) })
+  for i in 0..after.pixels.size by 3 { expect after.pixels[i] == before.pixels[i] }
+}
+
+test "where the limit cuts healing short, the channels shrink together" {
+  after = very_red_dot().retouched(Settings { ..healing, limit: 20 })
+  expect largest_change(very_red_dot(), after) <= 20
+  expect distance(after.at(80, 80), rgb(208, 125, 122)) <= 3
+}
+
+test "a dot on a blotch ends as the faded blotch does, within one limit" {
+  before = dot_on_a_blotch()
+  after = before.retouched(healing)
+  expect distance(after.at(80, 90), rgb(236, 201, 187)) <= 3
+  for x in 70..=90 { expect distance(after.at(x, 80), after.at(80, 90)) <= 3 }
+  expect is_as_ever_outside(before, healing)
+  expect largest_change(before, before.retouched(Settings { ..healing, limit: 30 })) <= 30
+}
+
+test "on a blotch too, less strength goes that part of the way" {
+  before = dot_on_a_blotch()
+  (was, full) = (before.at(80, 80), before.retouched(healing).at(80, 80))
+  strength = each(10, 50, 80)
+  part = before.retouched(Settings { ..healing, strength }).at(80, 80)
+  expect distance(part, scene.blend(was, full, F64(strength) / 100.0)) <= 1
+}
+
+test "marks that aren't spots come out as ever, and a block heals once it's small enough" {
+  expect five_marks().spots() == [] and is_as_ever_outside(five_marks(), healing)
+  after = five_marks().retouched(Settings { ..healing, spot_size: 30 })
+  for y in 95..125 {
+    for x in 95..125 { expect distance(after.at(x, y), pale.calm) <= 3 }
+  }
+}
+
+test "of four dots, only the one in the clear heals" {
+  var expected = four_dots().retouched(Settings { ..healing, spot_size: 0 })
+  dot(edit expected, 80, 120, pale.calm)
+  expect four_dots().retouched(healing) == expected
+}
+
+test "the light's slope carries across a soft spot" {
+  after = sloping_light(true).retouched(Settings { ..healing, spot_size: 50 })
+  expect largest_change(sloping_light(false), after) <= 3
+}
+
+// Makes the light rise or fall by up to a tenth, in any direction.
+fn tilt(edit scene: Scene, edit rng: random.Rng) {
+  (across, down) = (rng.float() - 0.5, rng.float() - 0.5)
+  for i, edit level in scene.pixels {
+    light = 0.9 + 0.2 * (across * F64(i / 3 % 72 - 36) + down * F64(i / 3 / 72 - 36)) / 72.0
+    level = u8((F64(level) * light).round().to_int_clamped(0, 255))
+  }
+}
+
+const unlimited = Settings { ..healing, limit: 255, spot_size: 30 }
+
+test "any spot heals with no ring or stain, on any complexion and in any light" (seed: Int) {
+  var rng = random.new(seed), clear = any_cheek(edit rng)
+  tilt(edit clear, edit rng)
+  before = any_spot(edit rng, 36, 36, 24).on(clear)
+  expect largest_change(clear, before.retouched(unlimited)) <= 3
+}
+
+test "any spot on a blotch ends as the blotch around it does" (seed: Int) {
+  var rng = random.new(seed), flushed = any_cheek(edit rng)
+  flushed.paint(box(12, 12, 48, 48), reddened(flushed.at(0, 0), 4 + rng.below(10)))
+  before = any_spot(edit rng, 36, 36, 14).on(flushed)
+  after = before.retouched(unlimited)
+  [area] = before.spots(30) else panic("there's one spot")
+  for x in area.x..area.x + area.width {
+    expect distance(after.at(x, 36), after.at(area.x - 1, 36)) <= 3
+  }
+}
+
+test "the spots of a rash don't tint each other, even where their edges meet" {
+  var before = pale_skin()
+  (pitch, softness) = each((11, 0.0), (13, 0.5), (15, 1.0))
+  for i in 0..16 {
+    (x, y) = (F64(50 + i % 4 * pitch), F64(50 + i / 4 * pitch))
+    factors = [0.92, 0.72, 0.75]
+    before = Blemish { x, y, length: 9.0, width: 9.0, angle: 0.0, softness, factors }.on(before)
+  }
+
+  expect largest_change(pale_skin(), before.retouched(healing)) <= 3
+}
+
+test "a lash or a crease beside a spot stays, and doesn't tint it" (seed: Int) {
+  var rng = random.new(seed), lined = any_cheek(edit rng)
+  spot = any_spot(edit rng, 30, 36, 16)
+  right = (List.filled_by(72 * 72, i => i).filter(i => spot.cover(i % 72, i / 72) > 0.0))
+      .map(i => i % 72)
+      .max()
+    else panic("a spot has pixels")
+  line = box(right + 1 + rng.below(5), 8, 1 + rng.below(3), 60)
+  crease(edit lined, line, 0.1 + 0.8 * rng.float())
+  before = spot.on(lined)
+  (after, faded) =
+    (before.retouched(unlimited), before.retouched(Settings { ..unlimited, spot_size: 0 }))
+  for y in 8..68 {
+    for x in line.x..line.x + line.width { expect after.at(x, y) == faded.at(x, y) }
+  }
+
+  if before.spots(30).is_empty() {
+    expect line.x <= right + 2
+    return
+  }
+
+  for y in 8..68 {
+    for x in 8..line.x { expect distance(after.at(x, y), lined.at(x, y)) <= 3 }
+  }
+}
