@@ -1,9 +1,11 @@
-// Grain is never a spot, and doesn't hide one.
+// Grain is never a spot, and doesn't hide one. A healed spot has the grain of the skin around it.
 
 import random
+import ../gentleskin { Settings }
 import ./scene { Scene, any_skin, box, dark, pale }
 import ./spotty {
-  any_cheek, any_spot, are_around, crease, dot, dot_at, grainy_dark_skin, pale_skin,
+  any_cheek, any_spot, are_around, crease, dot, dot_at, grainy_dark_skin, healing, Blemish,
+  pale_skin,
 }
 
 test "a spot is found in the grain of dark skin, and nothing else is" {
@@ -44,4 +46,52 @@ test "in grain too, a speck is no spot, and nor is a dot that a faint crease cro
   crease(edit scene, box(55, 80, 30, 1), 0.9)
   scene.add_grain(edit rng, each(2, 6))
   expect are_around(scene.spots(), [dot_at(120, 80)])
+}
+
+test "a spot on dark skin heals to its color and its grain" {
+  after = grainy_dark_skin(each(0..8), 4, true).retouched(Settings { ..healing, spot_size: 24 })
+  inside = box(75, 75, 11, 11)
+  for channel, level in [105.0, 68.0, 52.0] {
+    expect after.mean(inside, channel).is_near(level, 3.0)
+  }
+
+  expect 1.3 <= after.deviation(inside, 1) <= 5.2
+}
+
+type UsualGrain = Int where 1 <= it <= 6
+
+test "any spot ends with the skin's average and grain, even if it had none" (
+  seed: Int,
+  levels: UsualGrain,
+) {
+  var rng = random.new(seed)
+  smooth = any_cheek(edit rng)
+  spot = Blemish { ..any_spot(edit rng, 36, 36, 24, 0.35), length: 20.0, width: 16.0 }
+  var before = spot.on(smooth), clear = copy smooth
+  before.add_grain(edit rng, levels)
+  clear.add_grain(edit rng, levels)
+  inside = box(31, 31, 11, 11)
+  if each(false, true) { before.paint(inside, spot.on(smooth).at(36, 36)) }
+
+  after = before.retouched(Settings { ..healing, limit: 255, spot_size: 30 })
+  for channel in 0..3 {
+    expect 0.5 <= after.deviation(inside, channel) / clear.deviation(inside, channel) <= 2.0
+    for y in 16..50 by 3 {
+      for x in 16..50 by 3 {
+        area = box(x, y, 8, 8)
+        expect after.mean(area, channel).is_near(smooth.mean(area, channel), 3.0)
+      }
+    }
+  }
+}
+
+test "clumps of grain stay clumps in a healed spot" {
+  var before = pale_skin(), rng = random.new(each(0..4))
+  dot(edit before, 80, 80, spotty.pink, 20)
+  before.add_clumps(edit rng, 5, 4)
+  after = before.retouched(Settings { ..healing, spot_size: 50 })
+  alike = List
+    .filled_by(400, i => (70 + i % 20, 70 + i / 20))
+    .count(((x, y)) => scene.distance(after.at(x, y), after.at(x + 1, y)) <= 1)
+  expect alike >= 160 and 1.6 <= after.deviation(box(70, 70, 20, 20), 1) <= 6.3
 }

@@ -47,6 +47,19 @@ pub fn Scene.mean(self, area: Patch, channel: Int) -> F64 {
   F64(total) / F64(area.width * area.height)
 }
 
+// The standard deviation of a channel.
+pub fn Scene.deviation(self, area: Patch, channel: Int) -> F64 {
+  mean = @mean(area, channel)
+  var total = 0.0
+  for y in area.y..area.y + area.height {
+    for x in area.x..area.x + area.width {
+      total += (@mean(box(x, y, 1, 1), channel) - mean).powi(2)
+    }
+  }
+
+  (total / F64(area.width * area.height)).sqrt()
+}
+
 pub fn Scene.paint(edit self, area: Patch, color: Rgb) {
   for y in area.y..area.y + area.height {
     for x in area.x..area.x + area.width {

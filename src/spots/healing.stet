@@ -9,6 +9,7 @@ import ./finding { Spot }
 import ./noise
 import ./shape { Point }
 import ./surroundings { Extent }
+import ./texture { Texture }
 
 // `before` is the picture that was passed, with no spot counted as skin. `faded` is the same with
 // its blotches faded at this strength, which is from 0 to 1.
@@ -26,11 +27,29 @@ pub fn propose(spot: Spot, before: View, faded: View, strength: F32, limit: u8) 
     arrays.map([0, 1, 2], c => now[c] - (1.0 - strength) * was[c])
   }) else return []
 
-  own.filter_map(point => {
-    was = levels_of((try before.at(point.x, point.y)).rgb)
-    healed = skin.at(point)
-    repair(point, arrays.map([0, 1, 2], c => healed[c] - strength * was[c]), limit)
-  })
+  // A few specks may add up to a tint by chance, so that's taken out of the core.
+  texture = Texture.around(before, body)
+  specks = own.map(point => texture.at(before, point))
+  var tint: Levels = [0.0; 3], count: F32 = 0.0
+  for at, point in own {
+    if not spot.core.has(point) { continue }
+    for c in 0..3 { tint[c] += specks[at][c] }
+    count += 1.0
+  }
+
+  var repairs = List<Repair>()
+  for at, point in own {
+    was = levels_of((before.at(point.x, point.y) else continue).rgb)
+    share = if spot.core.has(point) { 1.0 / count } else { 0.0 }
+    var change = skin.at(point)
+    for c in 0..3 {
+      change[c] += strength * (specks[at][c] - share * tint[c] - was[c])
+    }
+
+    repairs.push(repair(point, change, limit))
+  }
+
+  repairs
 }
 
 fn mean(view: View, points: [Point]) -> Levels {

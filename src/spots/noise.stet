@@ -24,12 +24,12 @@ const clump_size = 4
 
 // Returns the grain of a pixel, as its difference from the two that are a clump away in its row. So
 // a slope has none. All three have to be wanted.
-pub inline fn speck(view: View, x: Int, y: Int, is_wanted: fn(Int, Int) -> Bool) -> Levels? {
+pub inline fn speck(view: View, x: Int, y: Int, is_wanted: fn(Pixel) -> Bool) -> Levels? {
   if not view.layout.has(x, y) { return none }
   var levels: Levels = [0.0; 3]
   for (step, weight) in [(0, F32(1)), (-clump_size, -0.5), (clump_size, -0.5)] {
     pixel = try view.at(x + step, y)
-    if not is_wanted(x + step, y) { return none }
+    if not is_wanted(pixel) { return none }
 
     // This gives it the same spread as the grain of one pixel.
     for c, level in levels_of(pixel.rgb) { levels[c] += level * weight / F32(1.5).sqrt() }
@@ -97,7 +97,7 @@ fn measure(view: View, column: Int, row: Int) -> Noise {
     for x in left..left + tile_side {
       Pixel { rgb, weight } = view.at(x, y) else continue
       if weight == 0 { continue }
-      levels = speck(view, x, y, (_, _) => true) else continue
+      levels = speck(view, x, y, _ => true) else continue
       before = (view.at(x - 1, y) else continue).rgb
       share = (F32(rgb.green) + F32(before.green)) / max(F32(rgb.red) + F32(before.red), 1.0)
       step = F32(rgb.green) - F32(before.green) - share * (F32(rgb.red) - F32(before.red))
