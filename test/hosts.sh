@@ -17,6 +17,19 @@ cmp before.ppm after.ppm
 ./retouch before.ppm mask.pgm after.ppm 90 30 70 290 230 20 20
 if cmp -s before.ppm after.ppm; then echo "the demo changed nothing"; exit 1; fi
 
+./retouch before.ppm mask.pgm healed.ppm 90 30 70 0 290 230 20 20 > boxes.txt
+cmp after.ppm healed.ppm
+test ! -s boxes.txt
+
+./retouch before.ppm mask.pgm healed.ppm 90 30 70 14 290 230 20 20 > boxes.txt
+if cmp -s after.ppm healed.ppm; then echo "the demo healed nothing"; exit 1; fi
+test "$(grep -cxE '[0-9]+ [0-9]+ [0-9]+ [0-9]+' boxes.txt)" = 24
+
+status=0
+./retouch before.ppm mask.pgm after.ppm 90 30 70 201 290 230 20 20 2> error.txt || status=$?
+test $status = 1
+grep -qx "retouch: the spot size has to be from 0 to 200" error.txt
+
 status=0
 ./retouch before.ppm mask.pgm after.ppm 90 30 70 590 230 20 20 2> error.txt || status=$?
 test $status = 1

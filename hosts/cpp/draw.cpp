@@ -12,6 +12,7 @@ int main(int count, char **args) try {
   }
 
   Portrait portrait = draw_portrait(600, 700, skins.at(args[1]));
+  add_spots(portrait.picture, 24, 9);
   write_image(args[2], portrait.picture);
   write_image(args[3], portrait.mask);
 } catch (const std::exception &error) {

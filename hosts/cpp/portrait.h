@@ -48,13 +48,6 @@ inline float flush(float x, float y) {
 
 inline float from_birthmark(float x, float y) { return length(x - .12f, (y + .21f) * 1.3f); }
 
-// How much each of the creases covers a point.
-inline std::array<float, 4> creases(float x, float y) {
-  float eye_x = std::abs(x) - .125f;
-  return {stroke(eye_x, y + .075f, 3, .07f, .004f), stroke(eye_x, y - .02f, -3, .06f, .004f),
-          stroke(x, y - .095f, -9, .045f, .006f), stroke(x, y - .255f, 3, .06f, .005f)};
-}
-
 inline Tint face(Tint color, float x, float y, bool has_blotches) {
   const Tint shade{.55f, .52f, .51f}, crease{.72f, .63f, .62f}, blood{.985f, .85f, .89f};
   filter(color, shade, 1 - fade(length(x + .08f, y + .06f), .15f, .55f));
@@ -62,7 +55,10 @@ inline Tint face(Tint color, float x, float y, bool has_blotches) {
   filter(color, blood, fade(from_birthmark(x, y), .03f, .04f));
 
   float eye_x = std::abs(x) - .125f, below_lid = y + .03f + 4 * eye_x * eye_x;
-  for (float cover : creases(x, y)) filter(color, crease, cover);
+  filter(color, crease, stroke(eye_x, y + .075f, 3, .07f, .004f));
+  filter(color, crease, stroke(eye_x, y - .02f, -3, .06f, .004f));
+  filter(color, crease, stroke(x, y - .095f, -9, .045f, .006f));
+  filter(color, crease, stroke(x, y - .255f, 3, .06f, .005f));
   filter(color, {.9f, .58f, .66f}, fade(length(x * .4f, y - .185f), .02f, .026f));
   filter(color, {.4f, .3f, .3f}, stroke(x, y - .187f, -1, .06f, .004f));
 
@@ -99,4 +95,35 @@ inline Portrait draw_portrait(int width, int height, Tint skin, bool has_blotche
     }
   }
   return portrait;
+}
+
+struct Spot {
+  int x, y;
+};
+
+// Draws soft spots that are this wide at half their depth, on the forehead and the cheeks.
+inline std::vector<Spot> add_spots(Image &picture, int count, float width) {
+  using namespace drawing;
+  std::vector<Spot> places, spots;
+  for (float y = -.33f; y < .33f; y += .031f) {
+    for (float x = -.279f; x < .28f; x += .031f) {
+      bool is_on_eye = y > -.095f && y < .04f && std::abs(std::abs(x) - .125f) < .09f;
+      bool is_on_mouth = y > .06f && y < .285f && std::abs(x) < .08f;
+      if (is_on_eye || is_on_mouth || from_birthmark(x, y) < .07f || length(x / .33f, y / .39f) > .93f) continue;
+      places.push_back({int(picture.width / 2 + x * picture.height), int(picture.height * (.5f + y))});
+    }
+  }
+
+  for (int i = 0; i < count; i++) spots.push_back(places[i * places.size() / count]);
+  for (Spot spot : spots) {
+    for (int y = spot.y - width; y <= spot.y + width; y++) {
+      for (int x = spot.x - width; x <= spot.x + width; x++) {
+        uint8_t *pixel = &picture.bytes[3 * (size_t(y) * picture.width + x)];
+        Tint color{float(pixel[0]), float(pixel[1]), float(pixel[2])};
+        filter(color, {.93f, .7f, .73f}, fade(length(x - spot.x, y - spot.y), width * .3f, width * .7f));
+        for (int c = 0; c < 3; c++) pixel[c] = uint8_t(std::lround(color[c]));
+      }
+    }
+  }
+  return spots;
 }

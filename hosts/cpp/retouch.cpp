@@ -1,6 +1,7 @@
-// A small caller, which retouches one PPM file.
+// A small caller, which retouches one PPM file, and prints the box of each spot.
 #include <charconv>
 #include <cstdio>
+#include <iostream>
 
 #include "gentleskin.h"
 #include "image.h"
@@ -20,17 +21,32 @@ static const char *describe(gentleskin_Problem problem) {
   return "the library refused the request";
 }
 
-static void retouch(Image &picture, const Image &mask, const std::vector<gentleskin_Patch> &patches,
-                    const gentleskin_Settings &settings) {
+// Returns the boxes of the spots.
+static std::vector<gentleskin_Patch> retouch(Image &picture, const Image &mask,
+                                             const std::vector<gentleskin_Patch> &patches,
+                                             const gentleskin_Settings &settings) {
   // The library only sees the mask's bytes, so it couldn't tell that a mask is turned on its side.
   if (mask.width != picture.width) throw std::runtime_error(describe(gentleskin_Problem_bad_mask));
 
   gentleskin_Layout layout{.width = picture.width, .height = picture.height,
                            .stride = int64_t(3) * picture.width, .format = gentleskin_Format_rgb};
-  auto outcome = gentleskin_retouch({picture.bytes.data(), picture.bytes.size()}, &layout,
-                                    {patches.data(), patches.size()},
-                                    {mask.bytes.data(), mask.bytes.size()}, &settings);
+  gentleskin_PatchSlice samples{patches.data(), patches.size()};
+  gentleskin_Bytes protection{mask.bytes.data(), mask.bytes.size()};
+
+  // The spots have to be listed before they're healed.
+  std::vector<gentleskin_Patch> boxes;
+  if (settings.spot_size != 0) {
+    auto spots = gentleskin_find_spots({picture.bytes.data(), picture.bytes.size()}, &layout, samples,
+                                       protection, settings.spot_size);
+    if (spots.kind == gentleskin_PatchListOrProblem_failed) throw std::runtime_error(describe(spots.failed));
+    boxes.assign(spots.ok.data, spots.ok.data + spots.ok.size);
+    gentleskin_drop_PatchList(&spots.ok);
+  }
+
+  auto outcome = gentleskin_retouch({picture.bytes.data(), picture.bytes.size()}, &layout, samples,
+                                    protection, &settings);
   if (outcome.kind == gentleskin_NothingOrProblem_failed) throw std::runtime_error(describe(outcome.failed));
+  return boxes;
 }
 
 static int64_t number(const std::string &text) {
@@ -41,21 +57,26 @@ static int64_t number(const std::string &text) {
 }
 
 int main(int count, char **args) try {
-  const int first_patch = 7;
+  // A patch is four numbers, so one that's left over is the spot size.
+  const bool has_spot_size = count % 4 == 0;
+  const int first_patch = has_spot_size ? 8 : 7;
   if (count <= first_patch || (count - first_patch) % 4 != 0) {
-    std::fputs("usage: retouch IN.ppm MASK.pgm OUT.ppm STRENGTH LIMIT RADIUS (X Y WIDTH HEIGHT)...\n", stderr);
+    std::fputs("usage: retouch IN.ppm MASK.pgm OUT.ppm STRENGTH LIMIT RADIUS [SPOT_SIZE] (X Y WIDTH HEIGHT)...\n",
+               stderr);
     return 2;
   }
 
-  gentleskin_Settings settings{.strength = number(args[4]), .limit = number(args[5]), .radius = number(args[6])};
+  gentleskin_Settings settings{.strength = number(args[4]), .limit = number(args[5]), .radius = number(args[6]),
+                               .spot_size = has_spot_size ? number(args[7]) : 0};
   std::vector<gentleskin_Patch> patches;
   for (int i = first_patch; i < count; i += 4)
     patches.push_back({.x = number(args[i]), .y = number(args[i + 1]),
                        .width = number(args[i + 2]), .height = number(args[i + 3])});
 
   Image picture = read_image(args[1], 3);
-  retouch(picture, read_image(args[2], 1), patches, settings);
+  auto boxes = retouch(picture, read_image(args[2], 1), patches, settings);
   write_image(args[3], picture);
+  for (auto box : boxes) std::cout << box.x << ' ' << box.y << ' ' << box.width << ' ' << box.height << '\n';
 } catch (const std::exception &error) {
   std::fprintf(stderr, "retouch: %s\n", error.what());
   return 1;

@@ -7,6 +7,9 @@
 #include "gentleskin.h"
 #include "portrait.h"
 
+// Settings with no spot size are how an editor from before spots builds.
+#pragma GCC diagnostic ignored "-Wmissing-field-initializers"
+
 #define EXPECT(condition) \
   ((condition) ? void() : (std::printf("line %d failed: %s\n", __LINE__, #condition), std::exit(1)))
 
@@ -101,8 +104,9 @@ static void an_overexposed_clear_face_stays() {
 }
 
 static void threads_agree() {
-  const gentleskin_Settings settings{.strength = 80, .limit = 12, .radius = 70};
+  const gentleskin_Settings settings{.strength = 80, .limit = 12, .radius = 70, .spot_size = 14};
   Portrait portrait = draw_portrait(600, 700, tan_skin);
+  add_spots(portrait.picture, 60, 9);
   gentleskin_limit_threads(1);
   Image alone = retouched(portrait, settings);
   gentleskin_limit_threads(0);
@@ -164,7 +168,63 @@ static void a_camera_sized_picture_fades_as_a_small_one_does() {
   EXPECT(previous < 1.0 / 4);
 }
 
+static std::vector<gentleskin_Patch> spots_of(const Portrait &portrait, int size) {
+  gentleskin_Layout layout = layout_of(portrait.picture);
+  gentleskin_Patch patch = patch_of(portrait.picture);
+  auto spots = gentleskin_find_spots({portrait.picture.bytes.data(), portrait.picture.bytes.size()}, &layout,
+                                     {&patch, 1}, {portrait.mask.bytes.data(), portrait.mask.bytes.size()}, size);
+  EXPECT(spots.kind == gentleskin_PatchListOrProblem_ok);
+  std::vector<gentleskin_Patch> boxes(spots.ok.data, spots.ok.data + spots.ok.size);
+  gentleskin_drop_PatchList(&spots.ok);
+  return boxes;
+}
+
+static double mean_around(const Image &picture, Spot spot, int reach, int channel) {
+  double total = 0;
+  for (int y = spot.y - reach; y <= spot.y + reach; y++)
+    for (int x = spot.x - reach; x <= spot.x + reach; x++)
+      total += picture.bytes[3 * (size_t(y) * picture.width + x) + channel];
+  return total / ((2 * reach + 1) * (2 * reach + 1));
+}
+
+// The face is retouched with and without its spots. Its lashes, creases and lips are none.
+static void spots_heal(Portrait clear, int count, int width, gentleskin_Settings settings) {
+  Portrait spotty = clear;
+  std::vector<Spot> spots = add_spots(spotty.picture, count, width);
+  EXPECT(spots_of(clear, settings.spot_size).empty());
+  EXPECT(spots_of(spotty, settings.spot_size).size() == spots.size());
+  Image healed = retouched(spotty, settings), expected = retouched(clear, settings);
+  for (Spot spot : spots)
+    for (int c = 0; c < 3; c++)
+      EXPECT(std::abs(mean_around(healed, spot, width / 2, c) - mean_around(expected, spot, width / 2, c)) <= 3);
+}
+
+static double best_time(const Portrait &portrait, gentleskin_Settings settings) {
+  double best = INFINITY;
+  for (int i = 0; i < 3; i++) {
+    auto start = std::chrono::steady_clock::now();
+    retouched(portrait, settings);
+    best = std::min(best, std::chrono::duration<double>(std::chrono::steady_clock::now() - start).count());
+  }
+  return best;
+}
+
+// The times are only printed, since a busy machine can make them anything.
+static void a_camera_sized_picture_heals() {
+  Portrait portrait = draw_portrait(4000, 6000, tan_skin, false);
+  gentleskin_Settings settings{.strength = 100, .limit = 120, .radius = 200, .spot_size = 100};
+  spots_heal(portrait, 200, 90, settings);
+  add_spots(portrait.picture, 200, 90);
+  double healing = best_time(portrait, settings);
+  settings.spot_size = 0;
+  std::printf("24 megapixels with 200 spots: %.2f s, and %.2f s at a size of 0\n", healing,
+              best_time(portrait, settings));
+}
+
 int main() {
+  a_camera_sized_picture_heals();
+  for (Tint skin : {pale_skin, tan_skin, dark_skin})
+    spots_heal(draw_portrait(600, 700, skin), 60, 9, {.strength = 100, .limit = 120, .radius = 70, .spot_size = 14});
   a_camera_sized_picture_keeps_the_limits();
   a_camera_sized_picture_fades_as_a_small_one_does();
   for (Tint skin : {pale_skin, tan_skin, dark_skin}) blotches_fade_and_a_clear_face_stays(skin);
