@@ -39,6 +39,14 @@ test "any clear spot is listed once, in light grain" (seed: Int, levels: LightGr
   expect are_around(scene.spots(32), [box(35, 35, 3, 3)])
 }
 
+test "in grain too, a large cone is measured at half its depth" {
+  factors = [0.92, 0.72, 0.75]
+  cone = Blemish { x: 80.0, y: 80.0, length: 56.0, width: 56.0, angle: 0.0, softness: 1.0, factors }
+  var scene = cone.on(pale_skin()), rng = random.new(each(0..4))
+  scene.add_grain(edit rng, 4)
+  expect scene.spots(61).size == 1 and scene.spots(53) == []
+}
+
 test "in grain too, a speck is no spot, and nor is a dot that a faint crease crosses" {
   var scene = pale_skin(), rng = random.new(each(0..8))
   scene.paint(box(30, 80, 2, 2), spotty.pink)

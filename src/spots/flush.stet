@@ -36,18 +36,23 @@ pub inline fn Gauge.of_rgb(self, rgb: Rgb) -> F32 {
 // Returns none for a pixel that's protected or outside the picture.
 pub inline fn Gauge.at(self, point: Point) -> F32? { @of_rgb((try @view.at(point.x, point.y)).rgb) }
 
-// The flush without its grain. It moves no farther than grain could, so an edge stays sharp.
-pub fn Gauge.smooth_at(self, point: Point) -> F32? {
-  own = try @at(point)
+// The mean flush of the square that goes `reach` pixels each way from a point.
+pub fn Gauge.mean_around(self, point: Point, reach: u8) -> F32? {
   var total: F32 = 0.0, count: F32 = 0.0
-  for y in point.y - @blur..=point.y + @blur {
-    for x in point.x - @blur..=point.x + @blur {
+  for y in point.y - reach..=point.y + reach {
+    for x in point.x - reach..=point.x + reach {
       total += @of_rgb((@view.at(x, y) else continue).rgb)
       count += 1.0
     }
   }
 
-  own + max(min(total / count - own, usual_deviations * @grain), -usual_deviations * @grain)
+  if count > 0.0 { total / count } else { none }
+}
+
+// The flush without its grain. It moves no farther than grain could, so an edge stays sharp.
+pub fn Gauge.smooth_at(self, point: Point) -> F32? {
+  (own, mean) = (try @at(point), try @mean_around(point, @blur))
+  own + max(min(mean - own, usual_deviations * @grain), -usual_deviations * @grain)
 }
 
 // Whether the smooth flush is above a level. Most pixels are too far from it to need smoothing.

@@ -96,12 +96,17 @@ fn measure(gauge: Gauge, take core: Shape, level: F32) -> Mark? {
   inside = ranks.some_of(points)
   middle = try ranks.median(inside.filter_map(point => gauge.at(point)))
   highest = try inside.filter_map(point => gauge.smooth_at(point)).max()
-  reddest = max(highest - 2.0 * gauge.smooth_grain(), middle)
   radius = (F32(points.size) / 3.0).sqrt()
+  reddest = max(max(highest - 2.0 * gauge.smooth_grain(), middle), try heart(gauge, core, radius))
   (tail, skin) = try follow_tail(gauge, core, radius, level, middle)
 
   // A cone's tip is 1.55 times as deep as its core's median. More than that is a speck on the mark.
   Mark { core, level, tail, peak: min(reddest, skin + 1.55 * (middle - skin)), skin }
+}
+
+// Returns the mean flush at the very middle of a core, which a few samples of a large one miss.
+fn heart(gauge: Gauge, core: Shape, radius: F32) -> F32? {
+  gauge.mean_around(core.middle(), u8((radius / 12.0).to_int_clamped(gauge.blur, 255)))
 }
 
 // The edge ends where the flush falls by less than this part of the depth, just ahead.
@@ -163,11 +168,14 @@ fn is_spot(gauge: Gauge, mark: Mark, seed: Seed, size: u8) -> Bool {
   red = points.filter(point => gauge.is_redder(point, mark.level))
   Proportions { length, width, solidity } = Proportions.of(red)
 
+  // Grain frays a soft outline, so it counts as no wider than an ellipse that's spread as widely.
+  across = min(F32(max(bounds.width, bounds.height)), 1.155 * length + 1.0)
+
   // A mark that's narrower than its seed's cell is left to a finer seed.
   flush.contrast(mark.peak, mark.skin) >= min_contrast
     and stands_out(gauge, points, mark.skin)
     and width >= max(min_width, F32(seed.side))
-    and max(bounds.width, bounds.height) <= size
+    and across <= F32(size)
     and length <= F32(size) + 0.5
     and length <= max_elongation * width
     and solidity >= min_solidity
