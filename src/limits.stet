@@ -41,7 +41,7 @@ pub fn apply(edit row: [u8], format: Format, skin: [u8], changes: [Change], limi
 }
 
 // How far healing moves each channel of a pixel, from the picture that was passed.
-pub data Repair { x: Size, y: Size, red: i16, green: i16, blue: i16 }
+pub data Repair { red: i16, green: i16, blue: i16 }
 
 // Repairs the pixels in a box that have a weight in `skin`. They start again from `before`, so one
 // limit covers healing and whatever was done to them already.
@@ -51,19 +51,23 @@ pub fn repair(
   layout: Layout,
   skin: [u8],
   box: Patch,
-  repairs: [Repair],
+  repairs: [Repair?],
   limit: u8,
 ) {
   require layout.fits(pixels.size), before.size == pixels.size
   require skin.size == layout.width * layout.height
+  require layout.contains(box), repairs.size == box.width * box.height
 
   format = layout.format
-  for Repair { x, y, red, green, blue } in repairs {
-    if not (layout.has(x, y) and box.has(x, y)) or skin[y * layout.width + x] == 0 { continue }
-    at = y * layout.stride + x * format.pixel_size
-    pixels[at + format.red_at] = moved(before[at + format.red_at], red, limit)
-    pixels[at + green_at] = moved(before[at + green_at], green, limit)
-    pixels[at + format.blue_at] = moved(before[at + format.blue_at], blue, limit)
+  for y in box.y..box.y + box.height {
+    for x in box.x..box.x + box.width {
+      Repair { red, green, blue } = repairs[(y - box.y) * box.width + x - box.x] else continue
+      if skin[y * layout.width + x] == 0 { continue }
+      at = y * layout.stride + x * format.pixel_size
+      pixels[at + format.red_at] = moved(before[at + format.red_at], red, limit)
+      pixels[at + green_at] = moved(before[at + green_at], green, limit)
+      pixels[at + format.blue_at] = moved(before[at + format.blue_at], blue, limit)
+    }
   }
 }
 

@@ -16,7 +16,7 @@ test "a change goes to the right channels of skin pixels only" {
 
 test "a repair starts from the picture that was passed, and goes to skin in its box only" {
   layout = Layout { width: 3, height: 1, stride: 9, format: :bgr }
-  repairs = List.filled_by(4, x => Repair { x, y: 0, red: 5, green: 20, blue: -3 })
+  repairs = List<Repair?>.filled(2, Repair { red: 5, green: 20, blue: -3 })
   var pixels = List.filled(9, u8(108))
   box = Patch { x: 0, y: 0, width: 2, height: 1 }
   repair(edit pixels, List.filled(9, u8(100)), layout, [0, 1, 1], box, repairs, 10)

@@ -54,10 +54,23 @@ pub fn sides_of(
 
 inline fn offset(from: Point, to: Point) -> (F32, F32) { (F32(to.x - from.x), F32(to.y - from.y)) }
 
-// A side's place, and how far its color is from the plane's.
+// A side's place and its color.
 data Side { x: F32, y: F32, levels: Levels }
 
-pub type Backdrop { origin: Point, base: Levels, across: Levels, down: Levels, sides: List<Side> }
+// One number for each side, padded to a whole number of vectors.
+type Lanes = [F32; 16]
+
+pub type Backdrop {
+  origin: Point,
+  // The plane.
+  base: Levels,
+  across: Levels,
+  down: Levels,
+  // Each side's place, and how far each of its channels is from the plane.
+  xs: Lanes,
+  ys: Lanes,
+  pulls: [Lanes; 3],
+}
 
 // Keeps the plane level along a direction in which the sides say nothing.
 const stiffness: F32 = 0.01
@@ -65,7 +78,7 @@ const stiffness: F32 = 0.01
 // `color_of` says what color some pixels have together. Returns none if there are no sides.
 pub fn Backdrop.of(groups: [List<Point>], color_of: fn([Point]) -> Levels) -> Backdrop? {
   origin = try (try groups.first()).first()
-  var sides = groups.map(points => Side {
+  sides = groups.map(points => Side {
     x: points.sum(point => offset(origin, point).0) / F32(points.size),
     y: points.sum(point => offset(origin, point).1) / F32(points.size),
     levels: color_of(points),
@@ -83,12 +96,18 @@ pub fn Backdrop.of(groups: [List<Point>], color_of: fn([Point]) -> Levels) -> Ba
     across[c] = (with_x * yy - with_y * xy) / (xx * yy - xy * xy)
     down[c] = (with_y * xx - with_x * xy) / (xx * yy - xy * xy)
     base[c] = level - across[c] * x - down[c] * y
-    for edit side in sides {
-      side.levels[c] -= base[c] + across[c] * side.x + down[c] * side.y
+  }
+
+  // A spare lane is too far away to pull.
+  var xs: Lanes = [F32.infinity(); 16], ys: Lanes = [0.0; 16], pulls = [ys; 3]
+  for k, side in sides.first_items(side_count) {
+    (xs[k], ys[k]) = (side.x, side.y)
+    for c in 0..3 {
+      pulls[c][k] = side.levels[c] - base[c] - across[c] * side.x - down[c] * side.y
     }
   }
 
-  Backdrop { origin, base, across, down, sides }
+  Backdrop { origin, base, across, down, xs, ys, pulls }
 }
 
 inline fn mean(sides: [Side], value: fn(Side) -> F32) -> F32 { sides.sum(value) / F32(sides.size) }
@@ -101,17 +120,26 @@ pub inline fn Backdrop.plane_at(self, point: Point) -> Levels {
   levels
 }
 
-pub fn Backdrop.at(self, point: Point) -> Levels {
+pub inline fn Backdrop.at(self, point: Point) -> Levels {
   (x, y) = offset(@origin, point)
-  var pull: Levels = [0.0; 3], total: F32 = 0.0
-  for side in @sides {
-    far = 1.0 + (side.x - x) * (side.x - x) + (side.y - y) * (side.y - y)
-    weight = 1.0 / (far * far)
-    total += weight
-    for c in 0..3 { pull[c] += weight * side.levels[c] }
+  var weights: Lanes = [0.0; 16]
+  for k in 0..16 {
+    far = 1.0 + (@xs[k] - x) * (@xs[k] - x) + (@ys[k] - y) * (@ys[k] - y)
+    weights[k] = 1.0 / (far * far)
   }
 
   var levels = @plane_at(point)
-  for c in 0..3 { levels[c] += pull[c] / total }
+  share = 1.0 / weighed([1.0; 16], weights)
+  for c in 0..3 { levels[c] += share * weighed(@pulls[c], weights) }
   levels
+}
+
+// Adds four lanes at a time, which is an order that can be vectorized.
+inline fn weighed(values: Lanes, weights: Lanes) -> F32 {
+  var sums = [F32(0); 4]
+  for start in 0..4 {
+    for k in 0..4 { sums[k] += values[4 * start + k] * weights[4 * start + k] }
+  }
+
+  (sums[0] + sums[2]) + (sums[1] + sums[3])
 }

@@ -9,11 +9,19 @@ import ./noise { NoiseMap }
 import ./outline
 import ./seeds { Cells }
 import ./shape { Point, Shape }
-import ./surroundings { Extent }
+import ./surroundings { Extent, Palette }
 
 pub type SpotSize = u8 where it <= 200
 
-pub data Spot { box: Patch, core: Shape, extent: Extent }
+pub data Spot {
+  box: Patch,
+  // Whether each pixel of the box is its own, row by row.
+  own: List<Bool>,
+  core: Shape,
+  // The core with all of the rings that it may tint.
+  body: Shape,
+  palette: Palette,
+} where own.size == i128(box.width) * box.height
 
 // Returns a skin map in which each spot's own pixels have this weight.
 pub fn reweighed(view: View, spots: [Spot], weight: u8) -> List<u8> {
@@ -22,9 +30,11 @@ pub fn reweighed(view: View, spots: [Spot], weight: u8) -> List<u8> {
 
   var weights = copy view.weights
   for spot in spots {
-    for Point { x, y } in spot.extent.own {
-      if spot.box.has(x, y) and view.protection[y * view.layout.width + x] == 0 {
-        weights[y * view.layout.width + x] = weight
+    Patch { x: left, y: top, width, height } = spot.box
+    for y in 0..height {
+      start = (top + y) * view.layout.width + left
+      for x, is_own in spot.own.chunk(y, width) {
+        if is_own and view.protection[start + x] == 0 { weights[start + x] = weight }
       }
     }
   }
@@ -71,9 +81,14 @@ fn is_in(map: [Bool], layout: Layout, point: Point) -> Bool {
 fn spot_at(view: View, usual: F32, seed: seeds.Seed, size: SpotSize) -> Spot? {
   gauge = outline.gauge_at(view, usual, seed)
   mark = try outline.mark_at(gauge, seed, size)
-  extent = try surroundings.extent_of(gauge, mark)
+  Extent { body, own: points, palette } = try surroundings.extent_of(gauge, mark)
   box = box_around(view.layout, mark.core.bounds(), surroundings.reach(mark), size)
-  Spot { box, core: mark.core, extent }
+  var own = List.filled(box.width * box.height, false)
+  for Point { x, y } in points {
+    if box.has(x, y) { own[(y - box.y) * box.width + x - box.x] = true }
+  }
+
+  Spot { box, own, core: mark.core, body, palette }
 }
 
 // Widens a core by `reach` on each side, as far as the picture and twice the spot size allow.

@@ -28,25 +28,29 @@ pub data Gauge {
 const usual_deviations: F32 = 2.0
 
 // A highlight whose red is blown looks paler than it is, and would make a spot of any gap in it.
-pub inline fn Gauge.of_rgb(self, rgb: Rgb) -> F32 {
-  seen = of(F32(rgb.red), F32(rgb.green))
-  if rgb.red < lowest_blown_level { seen } else { max(seen, @usual) }
+inline fn Gauge.of_levels(self, red: F32, green: F32) -> F32 {
+  if red < F32(lowest_blown_level) { of(red, green) } else { max(of(red, green), @usual) }
 }
+
+pub inline fn Gauge.of_rgb(self, rgb: Rgb) -> F32 { @of_levels(F32(rgb.red), F32(rgb.green)) }
 
 // Returns none for a pixel that's protected or outside the picture.
 pub inline fn Gauge.at(self, point: Point) -> F32? { @of_rgb((try @view.at(point.x, point.y)).rgb) }
 
-// The mean flush of the square that goes `reach` pixels each way from a point.
+// The flush of the square that goes `reach` pixels each way from a point, taken as a whole.
 pub fn Gauge.mean_around(self, point: Point, reach: u8) -> F32? {
-  var total: F32 = 0.0, count: F32 = 0.0
-  for y in point.y - reach..=point.y + reach {
-    for x in point.x - reach..=point.x + reach {
-      total += @of_rgb((@view.at(x, y) else continue).rgb)
-      count += 1.0
+  layout = @view.layout
+  var red: u32 = 0, green: u32 = 0, count: u32 = 0
+  for y in max(point.y - reach, 0)..min(point.y + reach + 1, layout.height) {
+    (row, mask) = (layout.row(@view.pixels, y), @view.protection.chunk(y, layout.width))
+    for x in max(point.x - reach, 0)..min(point.x + reach + 1, layout.width) {
+      if mask[x] != 0 { continue }
+      rgb = layout.format.read(row, x)
+      (red, green, count) = (red + rgb.red, green + rgb.green, count + 1)
     }
   }
 
-  if count > 0.0 { total / count } else { none }
+  if count > 0 { @of_levels(F32(red) / F32(count), F32(green) / F32(count)) } else { none }
 }
 
 // The flush without its grain. It moves no farther than grain could, so an edge stays sharp.

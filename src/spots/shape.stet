@@ -24,9 +24,30 @@ pub fn Shape.flooded(view: View, start: Point, side: Int, is_wanted: fn(Point) -
   loop {
     joined = shape.grown(view).without(shape).filter(is_wanted)
     if joined.is_empty() { return shape }
-    for point in joined { shape.add(point) }
+    for point in joined {
+      if not shape.has(point) { shape.add_cross(point, side, is_wanted) }
+    }
+
     bounds = shape.bounds()
     if max(bounds.width, bounds.height) > side { return none }
+  }
+}
+
+// Adds a point, and the wanted pixels in a straight line from it each way. A ring at a time, a
+// flood would ask about the finished part of its outline again and again.
+fn Shape.add_cross(edit self, middle: Point, most: Int, is_wanted: fn(Point) -> Bool) {
+  @add(middle)
+  for (right, down) in [(-1, 0), (1, 0), (0, -1), (0, 1)] {
+    var point = middle
+    for _ in 0..most {
+      point = Point {
+        x: Size.of(point.x + right) else break,
+        y: Size.of(point.y + down) else break,
+      }
+
+      if @has(point) or not is_wanted(point) { break }
+      @add(point)
+    }
   }
 }
 

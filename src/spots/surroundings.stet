@@ -68,7 +68,7 @@ fn medians(points: [Point], levels_at: fn(Point) -> Levels?) -> Levels {
   arrays.map([0, 1, 2], c => ranks.median(colors.map(color => color[c])) else 0.0)
 }
 
-inline fn levels_at(view: View, point: Point) -> Levels? {
+pub inline fn levels_at(view: View, point: Point) -> Levels? {
   levels_of((try view.at(point.x, point.y)).rgb)
 }
 
@@ -89,7 +89,7 @@ type Kind =
   // What's protected, and what's neither skin nor spot.
   | foreign
 
-fn Palette.kind(self, view: View, point: Point) -> Kind {
+simd fn Palette.kind(self, view: View, point: Point) -> Kind {
   pixel = view.at(point.x, point.y) else return :foreign
   (levels, skin) = (levels_of(pixel.rgb), @skin.at(point))
   var along: F32 = 0.0, whole: F32 = 0.0

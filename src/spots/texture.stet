@@ -18,32 +18,54 @@ const oddness: F32 = 4.0
 // A pixel goes without grain after this many places have had none to lend.
 const max_tries = 32
 
-pub type Texture { places: List<Point>, most: F32 }
+// A large spot uses this many squares again and again.
+const max_tiles = 64
 
-// `view` has no spot counted as skin.
-pub fn Texture.around(view: View, body: Shape) -> Texture {
+type Tile = [Levels; tile_side * tile_side]
+
+pub type Texture { tiles: List<Tile> }
+
+// Returns grain for a spot of this many pixels. `view` has no spot counted as skin.
+pub fn Texture.around(view: View, body: Shape, area: Size) -> Texture {
   places = backdrop
     .sides_of(view, body, 2 * tile_side, point => is_skin(view, point))
     .flat_map(side => side)
-    .filter(point => speck(view, point.x, point.y) is not none)
   specks = ranks.some_of(places).filter_map(point => speck(view, point.x, point.y))
-  Texture { places, most: oddness * (ranks.median(specks.map(noise.largest)) else 0.0) + 0.5 }
+  most = oddness * (ranks.median(specks.map(noise.largest)) else return Texture { tiles: [] }) + 0.5
+  count = min(area / (tile_side * tile_side) + 2, max_tiles)
+  Texture { tiles: List.filled_by(count, number => borrow_tile(view, places, most, number)) }
 }
 
 inline fn speck(view: View, x: Int, y: Int) -> Levels? {
   noise.speck(view, x, y, pixel => pixel.weight != 0)
 }
 
-pub fn Texture.at(self, view: View, point: Point) -> Levels {
-  if @places.is_empty() { return [0.0; 3] }
-  var choice = u64(point.x / tile_side) *% 0x9e3779b97f4a7c15 +% u64(point.y / tile_side)
-  for _ in 0..max_tries {
-    choice = (choice ^ (choice >> 29)) *% 0xbf58476d1ce4e5b9 +% 1
-    place = @places[Int(choice >> 32) % @places.size]
-    x = place.x + point.x % tile_side - tile_side / 2
-    y = place.y + point.y % tile_side - tile_side / 2
-    if speck(view, x, y) is some(levels) and noise.largest(levels) <= @most { return levels }
+// Takes a square from around one place, and fills its gaps from others.
+fn borrow_tile(view: View, places: [Point], most: F32, number: Size) -> Tile {
+  var tile: Tile = [[0.0; 3]; tile_side * tile_side]
+  for at, edit levels in tile {
+    for attempt in 0..max_tries {
+      place = pick(places, number, attempt) else break
+      x = place.x + at % tile_side - tile_side / 2
+      y = place.y + at / tile_side - tile_side / 2
+      if speck(view, x, y) is some(found) and noise.largest(found) <= most {
+        levels = found
+        break
+      }
+    }
   }
 
-  [0.0; 3]
+  tile
+}
+
+pub inline fn Texture.at(self, point: Point) -> Levels {
+  tile = pick(@tiles, point.x / tile_side, point.y / tile_side) else return [0.0; 3]
+  tile[point.y % tile_side * tile_side + point.x % tile_side]
+}
+
+// Picks an item by two numbers, with no pattern that would show.
+inline fn pick<T: Plain>(items: [T], a: Size, b: Size) -> read T? {
+  mixed = (u64(a) *% 0x9e3779b97f4a7c15) ^ (u64(b) *% 0xc2b2ae3d27d4eb4f)
+  share = u32.wrap(((mixed ^ (mixed >> 32)) *% 0xbf58476d1ce4e5b9) >> 32)
+  items.get(Int((i128(share) * items.size) >> 32))
 }
