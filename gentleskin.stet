@@ -112,6 +112,21 @@ export fn find_spots(
   protection: [u8],
   spot_size: Int,
 ) -> List<Patch> fails Problem {
+  spec is_valid = is_well_formed(pixels.size, layout, patches, protection) and 0 <= spot_size <= 200
+  spec too_bright = is_too_bright(pixels, layout, patches, protection)
+  claim succeeds == (is_valid and not too_bright)
+  claim (fails :blown_samples) == (is_valid and too_bright)
+  claim (fails :bad_spot_size) == not 0 <= spot_size <= 200
+
+  // No box fits a size of 0, so there are none.
+  claim if succeeds {
+    every box in result { finding.is_box(layout, spot_size, box) }
+  }
+
+  claim if succeeds {
+    every i in 1..result.size { finding.comes_first(result[i - 1], result[i]) }
+  }
+
   size = SpotSize.of(spot_size) else fail :bad_spot_size
   weights = find_skin(pixels, layout, patches, protection)
   finding.spots(View { pixels, layout, protection, weights }, size).map(spot => spot.box)
@@ -125,6 +140,24 @@ export fn find_skin_with_spots(
   protection: [u8],
   spot_size: Int,
 ) -> List<u8> fails Problem {
+  spec is_valid = is_well_formed(pixels.size, layout, patches, protection) and 0 <= spot_size <= 200
+  spec too_bright = is_too_bright(pixels, layout, patches, protection)
+  claim succeeds == (is_valid and not too_bright)
+  claim (fails :blown_samples) == (is_valid and too_bright)
+  claim (fails :bad_spot_size) == not 0 <= spot_size <= 200
+
+  // A pixel has its usual weight, or else is sure skin, unprotected, and in a listed box.
+  claim if succeeds {
+    usual = find_skin(pixels, layout, patches, protection)
+    boxes = find_spots(pixels, layout, patches, protection, spot_size)
+    result.size == protection.size and every i in 0..result.size {
+      result[i] == usual[i]
+        or (result[i] == 255
+          and protection[i] == 0
+          and any box in boxes { layout.has_pixel(box, i) })
+    }
+  }
+
   size = SpotSize.of(spot_size) else fail :bad_spot_size
   weights = find_skin(pixels, layout, patches, protection)
   view = View { pixels, layout, protection, weights }
@@ -150,6 +183,7 @@ export fn retouch(
   // Only a bad request is refused, or one that's too bright. Any other problem is named first.
   claim succeeds == (is_valid and not too_bright)
   claim (fails :blown_samples) == (is_valid and too_bright)
+  claim if fails :bad_spot_size { not 0 <= settings.spot_size <= 200 }
 
   claim if fails or settings.strength == 0 { pixels == old pixels }
 
@@ -177,7 +211,7 @@ export fn retouch(
         or (layout.channel_at(i) == green_at and pixels[i] > old pixels[i])
         or (layout.channel_at(i) < 3
           and any box in find_spots(old pixels, layout, patches, protection, settings.spot_size) {
-            layout.is_within(box, i)
+            layout.has_byte(box, i)
           })
     }
   }
@@ -189,23 +223,24 @@ export fn retouch(
   weights = find_skin(pixels, layout, patches, protection)
   if settings.strength == 0 { return }
 
+  usable = sampling.usable(pixels, layout, protection, patches)
   strength = F32(settings.strength) / 100.0
   spots = finding.spots(View { pixels, layout, protection, weights }, size)
   if spots.is_empty() {
-    fade(edit pixels, layout, patches, protection, weights, settings.radius, strength, limit)
+    fade(edit pixels, layout, usable, protection, weights, settings.radius, strength, limit)
     return
   }
 
   // Fading knows nothing of the spots, so that they make no difference outside their boxes.
   before = copy pixels
-  fade(edit pixels, layout, patches, protection, weights, settings.radius, strength, limit)
+  fade(edit pixels, layout, usable, protection, weights, settings.radius, strength, limit)
   heal(edit pixels, View { pixels: before, layout, protection, weights }, spots, strength, limit)
 }
 
 fn fade(
   edit pixels: [u8],
   layout: Layout,
-  patches: [Patch],
+  usable: [Patch],
   protection: [u8],
   take weights: List<u8>,
   radius: Int,
@@ -214,8 +249,7 @@ fn fade(
 ) {
   require layout.fits(pixels.size), protection.size == layout.width * layout.height
   require weights.size == protection.size, radius >= 1
-  proved require patches.all(patch => layout.contains(patch))
-  proved require not sampling.usable(pixels, layout, protection, patches).is_empty()
+  proved require not usable.is_empty(), usable.all(patch => layout.contains(patch))
   claim every i in 0..pixels.size {
     is_allowed(layout, old weights, limit, i, old pixels[i], pixels[i])
   }
@@ -225,7 +259,6 @@ fn fade(
 
   // A radius beyond the picture's size has nothing more to reach.
   reach = min(radius, max(layout.width, layout.height))
-  usable = sampling.usable(pixels, layout, protection, patches)
   clear = survey.clear(pixels, layout, protection, usable)
   tones = Tones.of(pixels, layout, weights, usual_redness, clear, reach)
   gap = survey.gap(pixels, layout, protection, usable, weights)
@@ -261,6 +294,12 @@ fn even_out(
 fn heal(edit pixels: [u8], before: View, spots: [Spot], strength: F32, limit: u8) {
   require pixels.size == before.pixels.size
   proved require every spot in spots { before.layout.contains(spot.box) }
+  spec skin_map = finding.reweighed(before, spots, 255)
+  claim every i in 0..pixels.size {
+    pixels[i] == old pixels[i]
+      or (limits.is_repair(before.pixels, before.layout, skin_map, limit, i, pixels[i])
+        and any spot in spots { before.layout.has_byte(spot.box, i) })
+  }
 
   // No spot takes its color from the next one.
   around = View { ..before, weights: finding.reweighed(before, spots, 0) }

@@ -1,6 +1,6 @@
 // Rules about the library that take more than one call to state.
 
-import ./gentleskin { Settings, find_skin, retouch }
+import ./gentleskin { Settings, find_skin, find_skin_with_spots, find_spots, retouch }
 import ./src/picture { Format, Layout, Patch }
 import ./src/sampling
 
@@ -18,6 +18,12 @@ spec fn letters(format: Format) -> [u8] {
 // Where the editor keeps byte k of the pixel at x and y.
 spec fn byte_of(layout: Layout, x: Int, y: Int, k: Int) -> Int {
   y * layout.stride + x * letters(layout.format).size + k
+}
+
+spec fn is_boxed(boxes: [Patch], x: Int, y: Int) -> Bool {
+  any box in boxes {
+    box.x <= x < box.x + box.width and box.y <= y < box.y + box.height
+  }
 }
 
 // The claims about refusals and the code both call `fits` and `contains`, so these two say what
@@ -74,7 +80,8 @@ pub fn each_pixel_keeps_the_rules(
   proved require x < layout.width, y < layout.height, k < letters(layout.format).size
   claim if succeeds { result }
 
-  skin = find_skin(before, layout, patches, protection)
+  skin = find_skin_with_spots(before, layout, patches, protection, settings.spot_size)
+  boxes = find_spots(before, layout, patches, protection, settings.spot_size)
   var after = copy before
   retouch(edit after, layout, patches, protection, settings)
 
@@ -82,12 +89,50 @@ pub fn each_pixel_keeps_the_rules(
   spec i = byte_of(layout, x, y, k)
   spec letter = letters(layout.format)[k]
   proof_only(
-    if protection[pixel] != 0 or skin[pixel] == 0 or letter is 'r' | 'a' {
+    if protection[pixel] != 0 or skin[pixel] == 0 or letter == 'a' {
+      after[i] == before[i]
+    } else if is_boxed(boxes, x, y) {
+      true
+    } else if letter == 'r' {
       after[i] == before[i]
     } else {
       letter == 'b' or after[i] >= before[i]
     }
   )
+}
+
+// Outside the listed boxes, the picture and the skin map are as they are with a spot size of 0.
+pub fn spots_keep_to_their_boxes(
+  before: [u8],
+  layout: Layout,
+  patches: [Patch],
+  protection: [u8],
+  settings: Settings,
+  x: Size,
+  y: Size,
+  k: Size,
+) -> ProofOnly<Bool> {
+  proved require x < layout.width, y < layout.height, k < letters(layout.format).size
+  claim if succeeds { result }
+
+  boxes = find_spots(before, layout, patches, protection, settings.spot_size)
+  skin = find_skin_with_spots(before, layout, patches, protection, settings.spot_size)
+  usual_skin = find_skin(before, layout, patches, protection)
+  var healed = copy before, faded = copy before
+  retouch(edit healed, layout, patches, protection, settings)
+  retouch(edit faded, layout, patches, protection, Settings { ..settings, spot_size: 0 })
+
+  spec pixel = y * layout.width + x
+  spec i = byte_of(layout, x, y, k)
+  prove layout.pixel_at(i) == pixel
+  prove every box in boxes {
+    layout.has_byte(box, i) == is_boxed([box], x, y)
+      and layout.has_pixel(box, pixel) == is_boxed([box], x, y)
+  }
+
+  prove is_boxed(boxes, x, y) or skin[pixel] == usual_skin[pixel]
+  prove is_boxed(boxes, x, y) or healed[i] == faded[i]
+  proof_only(is_boxed(boxes, x, y) or (healed[i] == faded[i] and skin[pixel] == usual_skin[pixel]))
 }
 
 // Nothing changes between one row's last pixel and the next row's first, or after the last row.
@@ -151,7 +196,7 @@ pub proof fn patches_stand_alone(
   }
 }
 
-// Wherever a blown patch stands among the others, both calls answer as they would without it.
+// Wherever a blown patch stands among the others, every call answers as they would without it.
 pub fn a_blown_patch_has_no_effect(
   before: [u8],
   layout: Layout,
@@ -169,14 +214,23 @@ pub fn a_blown_patch_has_no_effect(
   var with_it = copy before, without_it = copy before
   retouch(edit with_it, layout, patches, protection, settings)
   retouch(edit without_it, layout, others, protection, settings)
+  boxes = find_spots(before, layout, patches, protection, settings.spot_size)
+  other_boxes = find_spots(before, layout, others, protection, settings.spot_size)
+  skin = find_skin_with_spots(before, layout, patches, protection, settings.spot_size)
+  other_skin = find_skin_with_spots(before, layout, others, protection, settings.spot_size)
   prove sampling.is_blown(before, layout, protection, patches[at])
   prove sampling.usable(before, layout, protection, patches)
     == sampling.usable(before, layout, protection, others)
   prove find_skin(before, layout, patches, protection)
     == find_skin(before, layout, others, protection)
+  prove boxes == other_boxes
+  prove skin == other_skin
+  prove with_it == without_it
   proof_only(
     with_it == without_it
       and find_skin(before, layout, patches, protection)
         == find_skin(before, layout, others, protection)
+      and boxes == other_boxes
+      and skin == other_skin
   )
 }

@@ -43,6 +43,22 @@ pub fn apply(edit row: [u8], format: Format, skin: [u8], changes: [Change], limi
 // How far healing moves each channel of a pixel, from the picture that was passed.
 pub data Repair { red: i16, green: i16, blue: i16 }
 
+// Whether byte i is a color of some skin, and has a level that's within the limit.
+pub spec fn is_repair(
+  before: [u8],
+  layout: Layout,
+  skin: [u8],
+  limit: Int,
+  i: Int,
+  to: Int,
+) -> Bool {
+  layout.pixel_at(i) is some(pixel)
+    and 0 <= pixel < skin.size
+    and skin[pixel] != 0
+    and layout.channel_at(i) < 3
+    and -limit <= to - before[i] <= limit
+}
+
 // Repairs the pixels in a box that have a weight in `skin`. They start again from `before`, so one
 // limit covers healing and whatever was done to them already.
 pub fn repair(
@@ -57,6 +73,10 @@ pub fn repair(
   require layout.fits(pixels.size), before.size == pixels.size
   require skin.size == layout.width * layout.height
   require layout.contains(box), repairs.size == box.width * box.height
+  claim every i in 0..pixels.size {
+    pixels[i] == old pixels[i]
+      or (layout.has_byte(box, i) and is_repair(before, layout, skin, limit, i, pixels[i]))
+  }
 
   format = layout.format
   for y in box.y..box.y + box.height {

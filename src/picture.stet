@@ -54,8 +54,15 @@ pub spec fn Layout.channel_at(self, i: Int) -> Int {
   if @stride < 1 { 0 } else { i % @stride % @format.pixel_size }
 }
 
+// Whether the pixel at position i in a mask is in the patch.
+pub spec fn Layout.has_pixel(self, patch: Patch, i: Int) -> Bool {
+  @width >= 1
+    and patch.x <= i % @width < patch.x + patch.width
+    and patch.y <= i / @width < patch.y + patch.height
+}
+
 // Whether byte i is in a pixel of the patch.
-pub spec fn Layout.is_within(self, patch: Patch, i: Int) -> Bool {
+pub spec fn Layout.has_byte(self, patch: Patch, i: Int) -> Bool {
   @stride >= 1
     and patch.x <= i % @stride / @format.pixel_size < patch.x + patch.width
     and patch.y <= i / @stride < patch.y + patch.height

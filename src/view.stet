@@ -16,3 +16,7 @@ pub inline fn View.at(self, x: Int, y: Int) -> Pixel? {
   rgb = @layout.format.read(@layout.row(@pixels, y), x)
   Pixel { rgb, weight: @weights[y * @layout.width + x] }
 }
+
+pub inline fn View.is_skin(self, x: Int, y: Int) -> Bool {
+  @at(x, y) is some(pixel) and pixel.weight != 0
+}

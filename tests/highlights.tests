@@ -97,7 +97,15 @@ test "a crease across a blown highlight keeps its depth" (seed: Int, radius: Rad
 
 const blown = rgb(255, 246, 228)
 
-test "a crease across a highlight that isn't skin stays, whichever way it runs" {
+test "a crease across a highlight that isn't skin is no spot, and stays" {
+  var scene = squared(pale.calm, blown)
+  scene.paint(box(60, 79, 40, 2), rgb(235, 185, 170))
+  spot_size = each(0, 12)
+  expect scene.spots(spot_size) == []
+  expect scene.retouched(Settings { ..usual, limit: 120, spot_size }).at(80, 80).green <= 197
+}
+
+test "it stays whichever way it runs" {
   var scene = squared(pale.calm, blown)
   (across, down) = each((1, 0), (0, 1), (1, 1), (2, -1))
   for step in -19..19 {

@@ -27,6 +27,7 @@ pub data Spot {
 pub fn reweighed(view: View, spots: [Spot], weight: u8) -> List<u8> {
   proved require every spot in spots { view.layout.contains(spot.box) }
   claim result.size == view.weights.size
+  claim every i in 0..result.size { may_weigh(view, spots, weight, i, result[i]) }
 
   var weights = copy view.weights
   for spot in spots {
@@ -42,8 +43,29 @@ pub fn reweighed(view: View, spots: [Spot], weight: u8) -> List<u8> {
   weights
 }
 
+// Whether pixel i keeps its weight, or is unprotected and in a box, and gets the new one.
+pub spec fn may_weigh(view: View, spots: [Spot], weight: u8, i: Int, to: u8) -> Bool {
+  to == view.weights[i]
+    or (to == weight
+      and view.protection[i] == 0
+      and any spot in spots { view.layout.has_pixel(spot.box, i) })
+}
+
+// Whether a box is inside the picture, and at most twice the spot size each way.
+pub spec fn is_box(layout: Layout, size: Int, box: Patch) -> Bool {
+  layout.contains(box) and box.width <= 2 * size and box.height <= 2 * size
+}
+
+pub spec fn comes_first(one: Patch, other: Patch) -> Bool {
+  one.y < other.y or (one.y == other.y and one.x <= other.x)
+}
+
 // Returns the spots, in order of their boxes' tops and then their lefts.
 pub fn spots(view: View, size: SpotSize) -> List<Spot> {
+  claim every spot in result { is_box(view.layout, size, spot.box) }
+  claim if size == 0 { result.is_empty() }
+  claim every i in 1..result.size { comes_first(result[i - 1].box, result[i].box) }
+
   if size == 0 { return [] }
   usual_redness = survey.usual_redness(view.pixels, view.layout, view.weights) else return []
   usual = 1.0 - (-usual_redness).exp()
@@ -61,12 +83,15 @@ pub fn spots(view: View, size: SpotSize) -> List<Spot> {
   // for them all.
   var found = List<Spot>(), cores = List.filled(view.weights.size, false)
   for scale in reverse scales {
-    fresh = scale.filter(seed => not is_in(cores, view.layout, seed.middle()))
+    fresh = scale.filter(seed => not is_in(cores, view.layout, seed.middle))
     for candidate in parallel.map(fresh, seed => spot_at(view, usual, seed, size)) {
       spot = candidate else continue
       core = spot.core.points()
       if core.any(point => is_in(cores, view.layout, point)) { continue }
-      for Point { x, y } in core { cores[y * view.layout.width + x] = true }
+      for Point { x, y } in core {
+        if view.layout.has(x, y) { cores[y * view.layout.width + x] = true }
+      }
+
       found.push(spot)
     }
   }
@@ -75,10 +100,15 @@ pub fn spots(view: View, size: SpotSize) -> List<Spot> {
 }
 
 fn is_in(map: [Bool], layout: Layout, point: Point) -> Bool {
+  require map.size == layout.width * layout.height
+
   layout.has(point.x, point.y) and map[point.y * layout.width + point.x]
 }
 
 fn spot_at(view: View, usual: F32, seed: seeds.Seed, size: SpotSize) -> Spot? {
+  require size > 0
+  claim if result is some(spot) { is_box(view.layout, size, spot.box) }
+
   gauge = outline.gauge_at(view, usual, seed)
   mark = try outline.mark_at(gauge, seed, size)
   Extent { body, own: points, palette } = try surroundings.extent_of(gauge, mark)
@@ -93,10 +123,17 @@ fn spot_at(view: View, usual: F32, seed: seeds.Seed, size: SpotSize) -> Spot? {
 
 // Widens a core by `reach` on each side, as far as the picture and twice the spot size allow.
 fn box_around(layout: Layout, core: Patch, reach: Int, size: SpotSize) -> Patch {
-  across = min(reach, (2 * Int(size) - core.width) / 2)
-  down = min(reach, (2 * Int(size) - core.height) / 2)
-  (x, y) = (max(core.x - across, 0), max(core.y - down, 0))
-  width = min(core.x + core.width + across, layout.width) - x
-  height = min(core.y + core.height + down, layout.height) - y
+  require layout.width >= 1, layout.height >= 1, shape.is_modest(core), reach >= 0, size > 0
+  claim is_box(layout, size, result)
+
+  (x, width) = widened(core.x, core.width, reach, 2 * Int(size), layout.width)
+  (y, height) = widened(core.y, core.height, reach, 2 * Int(size), layout.height)
   Patch { x, y, width, height }
+}
+
+// Returns a start and a length, which is at most `longest` and lies before `end`.
+inline fn widened(start: Int, length: Int, reach: Int, longest: Int, end: Int) -> (Int, Int) {
+  margin = min(reach, (longest - length) / 2)
+  from = (start - margin).clamp(0, end - 1)
+  (from, (start + length + margin - from).clamp(1, min(longest, end - from)))
 }

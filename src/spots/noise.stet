@@ -88,7 +88,7 @@ data Sample { levels: Levels, green: F32, step: F32 }
 // Fewer samples than this say nothing.
 const min_samples = 32
 
-fn measure(view: View, column: Int, row: Int) -> Noise {
+fn measure(view: View, column: Size, row: Size) -> Noise {
   // The last tiles overlap the ones before, so that they're as large.
   left = max(min(column * tile_side, view.layout.width - tile_side), 0)
   top = max(min(row * tile_side, view.layout.height - tile_side), 0)

@@ -82,9 +82,11 @@ pub fn mark_at(gauge: Gauge, seed: Seed, size: u8) -> Mark? {
 
 fn reddest_in(gauge: Gauge, seed: Seed) -> Point? {
   var points = List<Point>()
-  step = seed.side.ceil_div(4)
-  for y in seed.y..seed.y + seed.side by step {
-    for x in seed.x..seed.x + seed.side by step { points.push(Point { x, y }) }
+  (half, step) = (seed.side / 2, seed.side.ceil_div(4))
+  for down in -half..half by step {
+    for right in -half..half by step {
+      points.push(Point.at(seed.middle.x + right, seed.middle.y + down) else continue)
+    }
   }
 
   points.max_by(point => gauge.smooth_at(point) else -F32.infinity())

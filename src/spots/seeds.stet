@@ -2,26 +2,25 @@
 // again, so that a spot of any size is a few cells wide at some scale.
 
 import parallel
-import ../guided { Extent }
 import ../view { View }
 import ./flush
 import ./noise { Noise, NoiseMap }
 import ./ranks
 import ./shape { Point }
 
+// A cell is at most half of the largest spot size.
+pub type Side = Int where 2 <= it <= 100
+
 // A cell that's redder than the skin on most sides of it.
 pub data Seed {
-  x: Size,
-  y: Size,
-  side: Extent,
+  middle: Point,
+  side: Side,
   flush: F32,
   around: F32,
   noise: Noise,
   // The standard deviation that the grain gives the flush of one of its pixels.
   grain: F32,
 }
-
-pub fn Seed.middle(self) -> Point { Point { x: @x + @side / 2, y: @y + @side / 2 } }
 
 // A cell may be only partly on its spot, so this is well under a spot's own contrast.
 const min_contrast: F32 = 0.04
@@ -36,7 +35,7 @@ const min_paler_sides = 5
 const protected_flush: F32 = -1.0
 
 // The flush of each square of `side` pixels, row by row.
-pub type Cells { pub readonly side: Extent, columns: Size, rows: Size, flushes: List<F32> }
+pub type Cells { pub readonly side: Side, columns: Size, rows: Size, flushes: List<F32> }
   where flushes.size == rows * columns
 
 pub fn Cells.finest(view: View) -> Cells {
@@ -64,7 +63,7 @@ pub fn Cells.finest(view: View) -> Cells {
 }
 
 pub fn Cells.halved(self) -> Cells {
-  require @side <= 1 << 55
+  require @side <= 50
 
   (columns, rows) = (@columns / 2, @rows / 2)
   var flushes = List.filled(rows * columns, F32(0))
@@ -105,9 +104,9 @@ const sides: [(i8, i8); 8] = [(1, 0), (0, 1), (-1, 0), (0, -1), (1, 1), (-1, 1),
 
 fn Cells.seed_at(self, view: View, noises: NoiseMap, x: Size, y: Size) -> Seed? {
   here = try @at(x, y)
-  (left, top) = (x * @side, y * @side)
-  noise = try noises.at(left, top)
-  grain = noise.green / max(F32((try view.at(left + @side / 2, top + @side / 2)).rgb.red), 1.0)
+  middle = try @middle_of(x, y)
+  noise = try noises.at(middle.x, middle.y)
+  grain = noise.green / max(F32((try view.at(middle.x, middle.y)).rgb.red), 1.0)
   past_grain = here - min_deviations * grain * noise.share_left(F32(@side).powi(2))
   var paler = List<F32>()
   for tried, (right, down) in sides {
@@ -117,7 +116,9 @@ fn Cells.seed_at(self, view: View, noises: NoiseMap, x: Size, y: Size) -> Seed? 
       (other_x, other_y) = (x + step * Int(right), y + step * Int(down))
       other = @at(other_x, other_y) else continue
       is_paler = other < min(palest, past_grain) and flush.contrast(here, other) >= min_contrast
-      if is_paler and @is_skin(view, other_x, other_y) { palest = other }
+      if is_paler and @middle_of(other_x, other_y) is some(at) and view.is_skin(at.x, at.y) {
+        palest = other
+      }
     }
 
     if palest < here { paler.push(palest) }
@@ -126,13 +127,14 @@ fn Cells.seed_at(self, view: View, noises: NoiseMap, x: Size, y: Size) -> Seed? 
   // Where a spot lies on the edge of a blotch, it has to be told from the blotch.
   if paler.size < min_paler_sides { return none }
   around = try ranks.quantile(paler, 0.75)
-  Seed { x: left, y: top, side: @side, flush: here, around, noise, grain }
+  Seed { middle, side: @side, flush: here, around, noise, grain }
 }
 
 inline fn Cells.at(self, x: Int, y: Int) -> F32? {
   if 0 <= x < @columns and 0 <= y < @rows { @flushes[y * @columns + x] } else { none }
 }
 
-inline fn Cells.is_skin(self, view: View, x: Int, y: Int) -> Bool {
-  view.at(x * @side + @side / 2, y * @side + @side / 2) is some(pixel) and pixel.weight != 0
+inline fn Cells.middle_of(self, x: Int, y: Int) -> Point? {
+  cell = try Point.at(x, y)
+  Point.at(cell.x * @side + @side / 2, cell.y * @side + @side / 2)
 }

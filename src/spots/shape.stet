@@ -7,6 +7,9 @@ import ../view { View }
 
 pub data Point { x: Size, y: Size }
 
+// Returns none for a place that no picture has.
+pub inline fn Point.at(x: Int, y: Int) -> Point? { Point { x: try Size.of(x), y: try Size.of(y) } }
+
 // The pixels of row y from `left` to `right`, with both of those.
 data Run { y: Size, left: Size, right: Size }
 
@@ -40,11 +43,7 @@ fn Shape.add_cross(edit self, middle: Point, most: Int, is_wanted: fn(Point) -> 
   for (right, down) in [(-1, 0), (1, 0), (0, -1), (0, 1)] {
     var point = middle
     for _ in 0..most {
-      point = Point {
-        x: Size.of(point.x + right) else break,
-        y: Size.of(point.y + down) else break,
-      }
-
+      point = Point.at(point.x + right, point.y + down) else break
       if @has(point) or not is_wanted(point) { break }
       @add(point)
     }
@@ -68,7 +67,16 @@ pub inline fn Shape.has(self, point: Point) -> Bool {
   @run_in(point.y) is some(run) and run.left <= point.x <= run.right
 }
 
+// Whether sums of an area's numbers can't overflow.
+pub fn is_modest(area: Patch) -> Bool {
+  0 <= min(area.x, area.y)
+    and -(1 << 57) <= min(area.width, area.height)
+    and max(max(area.x, area.y), max(area.width, area.height)) <= 1 << 57
+}
+
 pub fn Shape.bounds(self) -> Patch {
+  claim is_modest(result)
+
   var left = @runs[0].left, right = @runs[0].right
   for run in @runs {
     left = min(left, run.left)

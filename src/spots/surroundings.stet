@@ -44,7 +44,7 @@ fn Palette.of(gauge: Gauge, mark: Mark, body: Shape) -> Palette? {
   view = gauge.view
   thickness = u8((mark.core.bounds().width / 4).clamp(8, 255))
   sides = backdrop.sides_of(view, body, thickness, point => {
-    is_skin(view, point) and not is_on_another(gauge, mark, point)
+    view.is_skin(point.x, point.y) and not is_on_another(gauge, mark, point)
   })
 
   skin = try Backdrop.of(sides, points => medians(points, point => levels_at(view, point)))
@@ -70,10 +70,6 @@ fn medians(points: [Point], levels_at: fn(Point) -> Levels?) -> Levels {
 
 pub inline fn levels_at(view: View, point: Point) -> Levels? {
   levels_of((try view.at(point.x, point.y)).rgb)
-}
-
-pub inline fn is_skin(view: View, point: Point) -> Bool {
-  view.at(point.x, point.y) is some(pixel) and pixel.weight != 0
 }
 
 // What a pixel near a spot is.
@@ -124,7 +120,7 @@ simd fn Palette.kind(self, view: View, point: Point) -> Kind {
 pub data Extent { body: Shape, own: List<Point>, palette: Palette }
 
 // How many rings around its core a spot may tint. Its edge is longer on some sides than on others.
-pub fn reach(mark: Mark) -> Int { mark.tail + 1 + mark.tail.ceil_div(2) }
+pub inline fn reach(mark: Mark) -> Int { mark.tail + 1 + mark.tail.ceil_div(2) }
 
 // Returns none unless the mark is bright enough for a spot, and touches nothing but skin.
 pub fn extent_of(gauge: Gauge, mark: Mark) -> Extent? {
@@ -133,7 +129,7 @@ pub fn extent_of(gauge: Gauge, mark: Mark) -> Extent? {
   for _ in 0..mark.tail { edge.append(rings.next(view)) }
   if touches_border(view, rings.inside.bounds()) { return none }
   rim = rings.next(view)
-  if 2 * rim.count(point => is_skin(view, point)) < rim.size { return none }
+  if 2 * rim.count(point => view.is_skin(point.x, point.y)) < rim.size { return none }
   near = copy rings.inside
   for _ in mark.tail + 1..reach(mark) { margin.append(rings.next(view)) }
 
@@ -155,10 +151,12 @@ pub fn extent_of(gauge: Gauge, mark: Mark) -> Extent? {
 }
 
 pub fn Palette.is_clear(self, view: View, point: Point) -> Bool {
-  is_skin(view, point) and @kind(view, point) is :clear
+  view.is_skin(point.x, point.y) and @kind(view, point) is :clear
 }
 
 fn touches_border(view: View, area: Patch) -> Bool {
+  require shape.is_modest(area)
+
   area.x == 0
     or area.y == 0
     or area.width == view.layout.width - area.x

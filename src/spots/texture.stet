@@ -6,7 +6,6 @@ import ./backdrop { Levels }
 import ./noise
 import ./ranks
 import ./shape { Point, Shape }
-import ./surroundings { is_skin }
 
 // Grain is borrowed in squares of this side, which keeps its clumps, and is too small to copy a
 // mark.
@@ -28,7 +27,7 @@ pub type Texture { tiles: List<Tile> }
 // Returns grain for a spot of this many pixels. `view` has no spot counted as skin.
 pub fn Texture.around(view: View, body: Shape, area: Size) -> Texture {
   places = backdrop
-    .sides_of(view, body, 2 * tile_side, point => is_skin(view, point))
+    .sides_of(view, body, 2 * tile_side, point => view.is_skin(point.x, point.y))
     .flat_map(side => side)
   specks = ranks.some_of(places).filter_map(point => speck(view, point.x, point.y))
   most = oddness * (ranks.median(specks.map(noise.largest)) else return Texture { tiles: [] }) + 0.5
