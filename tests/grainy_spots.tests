@@ -39,6 +39,15 @@ test "any clear spot is listed once, in light grain" (seed: Int, levels: LightGr
   expect are_around(scene.spots(32), [box(35, 35, 3, 3)])
 }
 
+test "a pixel that grain takes out of a deep spot's outline isn't taken for cloth" {
+  var rng = random.new(each(62, 118, 143))
+  smooth = any_cheek(edit rng)
+  var scene =
+    Blemish { ..any_spot(edit rng, 36, 36, 24, 0.35), length: 20.0, width: 16.0 }.on(smooth)
+  scene.add_grain(edit rng, 5)
+  expect scene.spots(30).size == 1
+}
+
 test "in grain too, a large cone is measured at half its depth" {
   factors = [0.92, 0.72, 0.75]
   cone = Blemish { x: 80.0, y: 80.0, length: 56.0, width: 56.0, angle: 0.0, softness: 1.0, factors }

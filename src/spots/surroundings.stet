@@ -78,7 +78,7 @@ type Kind =
   | clear
   // Between that and the spot's color, or beyond it.
   | tinted
-  // Skin that's darker than the spot explains, such as a pore or a crease.
+  // Darker than the spot explains, such as a pore or a crease.
   | dark
   // Skin of any other color.
   | odd
@@ -106,7 +106,9 @@ simd fn Palette.kind(self, view: View, point: Point) -> Kind {
     and (darkness - from_spot) * skin[0] > allowed
     and noise.gray(skin) - noise.gray(levels) > dark_deviations * @grain
   off = max(allowed, odd_deviations * @grain)
-  if not is_dark and noise.largest(rest) <= off {
+  if noise.largest(rest) <= off {
+    // A stray pixel of the spot may be dark and no skin, so only a line of those counts.
+    if is_dark { return :dark }
     if (part - faint_enough) * whole.sqrt() > odd_deviations * @grain { return :tinted }
 
     // In a rash, the clear skin is paler than what's right around a spot.
