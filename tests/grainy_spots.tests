@@ -23,6 +23,12 @@ test "no grain is a spot, however strong or clumpy" (seed: Int, levels: Grain, c
   expect scene.spots(3 + rng.below(60)) == []
 }
 
+test "nor where it's so heavy that the reddest pixels aren't skin" {
+  var rng = random.new(65040), scene = any_cheek(edit rng)
+  scene.add_clumps(edit rng, 27, 1)
+  expect scene.spots(3 + rng.below(60)) == []
+}
+
 test "nor is grain that the patch doesn't show" {
   var scene = Scene(200, 100, dark.calm), rng = random.new(each(0..4))
   scene.add_clumps(edit rng, 8, each(1, 3))

@@ -42,6 +42,9 @@ const min_solidity: F32 = 0.72
 const min_deviations: F32 = 5.6
 const deviations_per_clump: F32 = 0.5
 
+// It has to stand out from this many rings beyond its edge, whatever is in them.
+const rings_around = 4
+
 // However large a mark is, the skin around it may be off by this much of one pixel's grain.
 const skin_doubt: F32 = 0.3
 
@@ -175,7 +178,7 @@ fn is_spot(gauge: Gauge, mark: Mark, seed: Seed, size: u8) -> Bool {
 
   // A mark that's narrower than its seed's cell is left to a finer seed.
   flush.contrast(mark.peak, mark.skin) >= min_contrast
-    and stands_out(gauge, points, mark.skin)
+    and stands_out(gauge, mark, points)
     and width >= max(min_width, F32(seed.side))
     and across <= F32(size)
     and length <= F32(size) + 0.5
@@ -183,15 +186,25 @@ fn is_spot(gauge: Gauge, mark: Mark, seed: Seed, size: u8) -> Bool {
     and solidity >= min_solidity
 }
 
-// Whether some pixels are too red for grain. This counts levels of green, since a dark pixel's
+// Whether a mark's points are too red for grain. This counts levels of green, since a dark pixel's
 // flush is mostly chance.
-fn stands_out(gauge: Gauge, points: [Point], skin: F32) -> Bool {
-  missing = points.sum(point => {
-    rgb = (gauge.view.at(point.x, point.y) else return 0.0).rgb
-    F32(rgb.red) * (1.0 - skin) - F32(rgb.green)
-  })
+fn stands_out(gauge: Gauge, mark: Mark, points: [Point]) -> Bool {
+  var rings = Rings.around(mark.core), around = List<Point>()
+  for _ in 0..mark.tail { _ = rings.next(gauge.view) }
+  for _ in 0..rings_around { around.append(rings.next(gauge.view)) }
 
-  (noise, area) = (gauge.noise, F32(points.size))
-  deviations = min_deviations + deviations_per_clump * noise.clump
-  missing / area >= noise.green * (deviations * noise.share_left(area) + skin_doubt)
+  // Heavy grain makes the reddest pixels no skin, and so what's left is paler than the whole.
+  (red_around, green_around) = mean_levels(gauge.view, around)
+  skin = max(mark.skin, min(flush.of(red_around, green_around), mark.skin + gauge.grain))
+  (red, green) = mean_levels(gauge.view, points)
+  deviations = min_deviations + deviations_per_clump * gauge.noise.clump
+  share = deviations * gauge.noise.share_left(F32(points.size)) + skin_doubt
+  red * (1.0 - skin) - green >= share * gauge.noise.green
+}
+
+// The mean red and green of the points that are unprotected.
+fn mean_levels(view: View, points: [Point]) -> (F32, F32) {
+  colors = points.filter_map(point => view.at(point.x, point.y)?.rgb)
+  count = F32(colors.size)
+  (colors.sum(rgb => F32(rgb.red)) / count, colors.sum(rgb => F32(rgb.green)) / count)
 }
