@@ -4,7 +4,7 @@ import random
 import ./scene { Scene, box, pale, rgb, squared }
 import ./spotty {
   Blemish, any_cheek, any_spot, are_around, crease, dot, dot_at, five_marks, four_dots, lash,
-  pale_skin, pink,
+  pale_skin, pink, sloping_light,
 }
 
 test "lines, a speck, a mole and a large block aren't spots" {
@@ -79,6 +79,12 @@ test "the same goes for each edge of the picture" {
   var scene = Scene(60, 60, pale.calm)
   dot(edit scene, x, y)
   expect are_around(scene.spots(), if gap == 0 { [] } else { [dot_at(x, y)] })
+}
+
+test "a fleck of cloth on a spot's soft edge keeps it" {
+  var scene = sloping_light(true)
+  scene.paint(box(97, 80, 2, 2), each(rgb(236, 236, 240), rgb(170, 190, 230)))
+  expect scene.spots(50) == []
 }
 
 test "a pore beside a spot doesn't keep it" {

@@ -140,6 +140,9 @@ pub fn extent_of(gauge: Gauge, mark: Mark) -> Extent? {
   if 1.0 + palette.tint[0] < min_red { return none }
   if (own + edge + rim).any(point => is_barred(view, palette, point)) { return none }
 
+  // The edge may be too red to be skin, and the core may have a white head.
+  if edge.any(point => is_cloth(gauge, mark, palette, point)) { return none }
+
   pore = max((F32(widest_pore) * gauge.noise.clump).to_int_clamped(), mark.core.bounds().width / 4)
   for point in rim {
     kind = palette.kind(view, point)
@@ -169,6 +172,12 @@ fn touches_border(view: View, area: Patch) -> Bool {
 inline fn is_barred(view: View, palette: Palette, point: Point) -> Bool {
   levels = levels_at(view, point) else return true
   levels[0] < min_red_of_a_pixel * palette.skin.plane_at(point)[0] - odd_deviations * palette.grain
+}
+
+inline fn is_cloth(gauge: Gauge, mark: Mark, palette: Palette, point: Point) -> Bool {
+  not gauge.view.is_skin(point.x, point.y)
+    and not gauge.is_redder(point, mark.skin)
+    and palette.kind(gauge.view, point) is :foreign
 }
 
 // Healing would break a crease or a pale lash that runs into the spot.
