@@ -5,6 +5,8 @@
   pixels needs a spot size of 18. That heals less than the other reading would.
 - **Should a spot that a crease runs into be healed?** It's left, since a crease can't be told from
   a pale lash, and healing has to keep both.
+- **Should a spot with a white head be healed?** It is, head and all, though nothing tells that from
+  a fleck of cloth that lies wholly within the spot.
 
 ## Rules that must always hold
 1. What I protect stays exactly as it was.
@@ -53,7 +55,7 @@
   may be a purple flush, so a blotch on it gets no more blue than that patch has, for its light.
   Skin that's only bluer counts as clear, and a blotch on it gets its blue.
 - A blotch's redness is removed by restoring green and blue.
-- Skin that's only partly certain gets that part of the change.
+- Skin that's only partly certain gets that part of the fading.
 - A pixel is judged together with the like ones within 8 pixels. So a speck or a thread that's only
   a few levels from its surroundings counts as their grain, and one that's 14 or more stands alone.
   For a patch with coarse grain, of about 8 levels either way or more, that takes 30.
@@ -65,5 +67,7 @@
 - In coarse grain, a patch takes its color from at least 3 by 3 pixels.
 - A red of 250 or more may be blown, so such skin counts as at least as red as the skin's median.
 - The mask isn't feathered, so its edge can show where it cuts through a blotch.
+- A box has a margin around its spot, of a pixel for a hard edge and more for a soft one. Boxes may
+  overlap.
 - A bad request is refused even at zero strength.
 - The limit is for one call, so retouching twice can move a channel twice as far.
