@@ -1,7 +1,6 @@
 // Works out what the skin under a spot would look like, from the skin around it. A plane carries
 // the light's slope across, and each side of the spot pulls that toward its own color.
 
-import arrays
 import math { pi }
 import ../picture { Rgb }
 import ../view { View }
@@ -11,7 +10,11 @@ import ./shape { Point, Rings, Shape }
 // Red, green and blue.
 pub type Levels = [F32; 3]
 
+pub type Channel = Int where 0 <= it < 3
+
 pub inline fn levels_of(rgb: Rgb) -> Levels { [F32(rgb.red), F32(rgb.green), F32(rgb.blue)] }
+
+pub inline fn by_channel(level: fn(Channel) -> F32) -> Levels { [level(0), level(1), level(2)] }
 
 const side_count = 12
 
@@ -33,7 +36,7 @@ pub fn sides_of(
   var sides = List.filled(side_count, List<Point>()), depths = [F32(0); side_count]
   var rings = Rings.around(body)
   for count in 1..=max_rings {
-    is_open = arrays.map(depths, depth => depth < F32(thickness))
+    is_open = depths.map(depth => depth < F32(thickness))
     ring = ranks.some_of(rings.next(view))
     for point in ring {
       (x, y) = offset(middle, point)

@@ -1,10 +1,9 @@
 // Works out how each of a spot's pixels should change, so that it ends as the retouched skin around
 // it does.
 
-import arrays
 import ../limits { Repair }
 import ../view { View }
-import ./backdrop { Backdrop, Levels, levels_of }
+import ./backdrop { Backdrop, Levels, by_channel, levels_of }
 import ./finding { Spot }
 import ./noise
 import ./shape { Point }
@@ -35,7 +34,7 @@ pub simd fn propose(
   skin = Backdrop.of(sides, points => {
     was = mean(points, point => levels_at(before, point))
     now = mean(points, point => levels_at(faded, point))
-    arrays.map([0, 1, 2], c => now[c] - (1.0 - strength) * was[c])
+    by_channel(c => now[c] - (1.0 - strength) * was[c])
   }) else return List.filled(own.size, none)
 
   // A few specks may add up to a tint by chance, so that's taken out of the core.
@@ -70,16 +69,15 @@ inline fn mean(points: [Point], read_at: fn(Point) -> Levels?) -> Levels {
     count += 1.0
   }
 
-  arrays.map(total, level => level / count)
+  by_channel(c => total[c] / count)
 }
 
 // Cutting only one channel short would tint the spot, so they shrink together.
 inline fn within_limit(change: Levels, limit: u8) -> Repair {
   distance = noise.largest(change)
   share = if distance > F32(limit) { F32(limit) / distance } else { 1.0 }
-  [red, green, blue] = arrays.map(change, level => {
-    i16((level * share).round_half_even().to_int_clamped(-255, 255))
-  })
-
-  Repair { red, green, blue }
+  [red, green, blue] = by_channel(c => change[c] * share)
+  Repair { red: whole(red), green: whole(green), blue: whole(blue) }
 }
+
+inline fn whole(levels: F32) -> i16 { i16(levels.round_half_even().to_int_clamped(-255, 255)) }

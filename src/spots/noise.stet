@@ -1,10 +1,9 @@
 // Measures the grain in each part of the picture, so that it's never taken for a spot. Fading has
 // one measure for the whole picture, but here the grainiest place would be full of false spots.
 
-import arrays
 import parallel
 import ../view { Pixel, View }
-import ./backdrop { Levels, levels_of }
+import ./backdrop { Levels, by_channel, levels_of }
 import ./ranks
 
 pub data Noise {
@@ -117,7 +116,7 @@ fn measure(view: View, column: Size, row: Size) -> Noise {
   // level.
   green = spread(samples, sample => sample.green)
   step = spread(samples, sample => sample.step)
-  channels = arrays.map([0, 1, 2], c => spread(samples, sample => sample.levels[c]))
+  channels = by_channel(c => spread(samples, sample => sample.levels[c]))
   Noise {
     levels: max(largest(channels), spread(samples, sample => gray(sample.levels))),
     green,

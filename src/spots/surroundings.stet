@@ -1,9 +1,8 @@
 // Checks that unprotected skin surrounds a mark, and tells its own pixels from what's beside it.
 
-import arrays
 import ../picture { Patch }
 import ../view { View }
-import ./backdrop { Backdrop, Levels, levels_of }
+import ./backdrop { Backdrop, Levels, by_channel, levels_of }
 import ./flush { Gauge }
 import ./noise
 import ./outline { Mark }
@@ -65,7 +64,7 @@ inline fn is_on_another(gauge: Gauge, mark: Mark, point: Point) -> Bool {
 
 fn medians(points: [Point], levels_at: fn(Point) -> Levels?) -> Levels {
   colors = points.filter_map(levels_at)
-  arrays.map([0, 1, 2], c => ranks.median(colors.map(color => color[c])) else 0.0)
+  by_channel(c => ranks.median(colors.map(color => color[c])) else 0.0)
 }
 
 pub inline fn levels_at(view: View, point: Point) -> Levels? {
@@ -95,7 +94,7 @@ simd fn Palette.kind(self, view: View, point: Point) -> Kind {
   }
 
   part = along / max(whole, 1.0)
-  rest = arrays.map([0, 1, 2], c => levels[c] - skin[c] * (1.0 + part * @tint[c]))
+  rest = by_channel(c => levels[c] - skin[c] * (1.0 + part * @tint[c]))
   allowed = foreign_share * skin[0] + 1.0
 
   // A crease is darker than it's red, and than the last of the spot's edge would make it.
