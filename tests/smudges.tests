@@ -1,0 +1,146 @@
+// What lies beside a spot doesn't tint it, or the clear skin around it.
+
+import random
+import ../gentleskin { Settings }
+import ../src/picture { Rgb }
+import ./scene { Scene, blend, box, dark, distance, pale, rgb, squared, tan }
+import ./spotty { Blemish, dot, healing, pale_skin }
+
+const fold = rgb(200, 155, 142)
+
+// Whether one box is listed, all that's `skin` in the drawing ends within 3 levels of that, and the
+// rest is as with a spot size of 0. `drawing` is the picture without its spot.
+fn heals_cleanly(before: Scene, drawing: Scene, skin: Rgb, settings: Settings = healing) -> Bool {
+  (after, faded) =
+    (before.retouched(settings), before.retouched(Settings { ..settings, spot_size: 0 }))
+  before.spots(settings.spot_size).size == 1 and every y in 0..160 {
+    every x in 0..160 {
+      if drawing.at(x, y) == skin {
+        distance(after.at(x, y), skin) <= 3
+      } else {
+        after.at(x, y) == faded.at(x, y)
+      }
+    }
+  }
+}
+
+fn dotted(drawing: Scene, radius: Int = 4) -> Scene {
+  var scene = drawing
+  dot(edit scene, 80, 80, spotty.pink, radius)
+  scene
+}
+
+// Pale skin with a crease of 8 rows from each of these.
+fn creased(tops: [Int]) -> Scene {
+  var scene = pale_skin()
+  for top in tops { scene.paint(box(40, top, 80, 8), fold) }
+  scene
+}
+
+test "a dot heals cleanly beside a thick crease, or between two" {
+  drawing = each(creased([88]), creased([65, 88]))
+  expect heals_cleanly(dotted(drawing), drawing, pale.calm)
+}
+
+test "at half the strength too, the clear skin between a dot and a crease stays clear" {
+  before = dotted(creased([88]))
+  after = before.retouched(Settings { ..healing, strength: 50 })
+  for y in 0..160 {
+    for x in 0..160 {
+      expect before.at(x, y) != pale.calm or distance(after.at(x, y), pale.calm) <= 3
+    }
+  }
+}
+
+test "a dot heals cleanly beside a slanted crease" {
+  var drawing = pale_skin()
+  for y in 0..160 {
+    for x in max(173 - y, 0)..=min(184 - y, 159) { drawing.paint(box(x, y, 1, 1), fold) }
+  }
+
+  expect heals_cleanly(dotted(drawing), drawing, pale.calm)
+}
+
+const shade = rgb(168, 144, 133)
+
+test "a dot heals cleanly beside a shadow" {
+  var drawing = pale_skin()
+  drawing.paint(box(0, 88, 160, 72), shade)
+  expect heals_cleanly(dotted(drawing), drawing, pale.calm)
+}
+
+test "a dot in a shadow heals cleanly beside lit skin" {
+  var drawing = pale_skin()
+  drawing.paint(box(0, 73, 160, 87), shade)
+  var before = copy drawing
+  dot(edit before, 80, 80, rgb(155, 105, 99))
+  expect heals_cleanly(before, drawing, shade)
+}
+
+test "a dot heals cleanly above a lash line" {
+  var drawing = pale_skin()
+  drawing.paint(box(40, 88, 80, 6), rgb(160, 135, 124))
+  drawing.paint(box(40, 89, 80, 4), rgb(72, 59, 54))
+  expect heals_cleanly(dotted(drawing), drawing, pale.calm)
+}
+
+test "a large dot heals cleanly beside a wide crease" {
+  var drawing = pale_skin()
+  drawing.paint(box(20, 111, 120, 20), fold)
+  settings = Settings { ..healing, spot_size: 60 }
+  expect heals_cleanly(dotted(drawing, 24), drawing, pale.calm, settings)
+}
+
+test "a soft spot heals cleanly beside a shadow" {
+  var drawing = squared(tan.calm, tan.calm)
+  drawing.paint(box(0, 94, 160, 66), blend(rgb(0, 0, 0), tan.calm, 0.7))
+  factors = [0.92, 0.72, 0.75]
+  spot = Blemish {
+    x: 80.0,
+    y: 80.0,
+    length: 16.0,
+    width: 16.0,
+    angle: 0.0,
+    softness: 0.25,
+    factors,
+  }
+
+  expect heals_cleanly(spot.on(drawing), drawing, tan.calm, Settings { ..healing, spot_size: 24 })
+}
+
+test "in grain, a spot beside a shadow heals to the skin's color and grain" {
+  var before = squared(dark.calm, dark.calm), rng = random.new(each(0..8))
+  before.paint(box(0, 92, 160, 68), rgb(74, 48, 36))
+  dot(edit before, 80, 80, rgb(97, 50, 40), 8)
+  before.add_grain(edit rng, 3)
+  expect before.spots(24).size == 1
+
+  after = before.retouched(Settings { ..healing, spot_size: 24 })
+  for channel, level in [105.0, 68.0, 52.0] {
+    for y in 68..=87 {
+      for x in 68..=88 {
+        expect after.mean(box(x, y, 5, 5), channel).is_near(level, 3.0)
+      }
+    }
+  }
+
+  expect 1.0 <= after.deviation(box(75, 75, 11, 11), 1) <= 4.0
+}
+
+fn soft_cloth() -> Scene {
+  var scene = pale_skin()
+  scene.paint(box(0, 86, 160, 1), rgb(242, 218, 208))
+  scene.paint(box(0, 87, 160, 1), rgb(243, 232, 225))
+  scene.paint(box(0, 88, 160, 72), rgb(245, 245, 243))
+  scene
+}
+
+test "with one pixel of room, a dot heals cleanly or is left whole" {
+  drawing = each(creased([86]), soft_cloth())
+  before = dotted(drawing)
+  if before.spots().is_empty() {
+    expect before.retouched(healing) == before.retouched(Settings { ..healing, spot_size: 0 })
+  } else {
+    expect heals_cleanly(before, drawing, pale.calm)
+  }
+}
