@@ -1,0 +1,165 @@
+// Whatever lies beside any spot, and however near, healing leaves no smudge. What's right comes
+// from the same picture, drawn without the spot.
+
+import math { pi }
+import random
+import ../gentleskin { Settings }
+import ../src/picture { Rgb }
+import ./scene { Scene, any_skin, blend, box, distance, rgb }
+import ./spotty { Blemish, any_spot }
+
+const side = 72
+
+type Thing = crease | shadow | lit_skin | hair | lashes | lips | white_cloth | blue_cloth | mask
+
+// On each side that it lies on, it's a line of any thickness, or all that's there.
+type Place = one_side | both_sides | corner
+
+data Drawing {
+  spot: Blemish,
+  without_spot: Scene,
+  with_spot: Scene,
+  // Whether each pixel has any of the thing.
+  is_covered: List<Bool>,
+}
+
+// Returns a spot of any kind with `room` pixels of skin between it and the thing, which is hard or
+// soft, and at any angle.
+fn any_drawing(edit rng: random.Rng, thing: Thing, room: Int, least: F64 = 0.1) -> Drawing {
+  (lit, light) = (any_skin(edit rng), 0.5 + 0.4 * rng.float())
+  skin = if thing is :lit_skin {
+    blend(rgb(0, 0, 0), lit, max(light, 50.0 / F64(lit.red)))
+  } else {
+    lit
+  }
+
+  spot = any_spot(edit rng, 36, 40, 20, least)
+  covers = any_covers(edit rng, spot, room)
+  color = match thing {
+    :crease => dimmed(skin, [light, light.pow(1.5), light.pow(1.5)])
+    :shadow => dimmed(skin, [light; 3])
+    :lit_skin => lit
+    :hair => dimmed(skin, [0.7 * light, 0.6 * light, 0.5 * light])
+    :lashes => dimmed(skin, [0.3, 0.29, 0.28])
+    :lips => dimmed(skin, [0.9, 0.58, 0.66])
+    :white_cloth => rgb(245, 245, 243)
+    :blue_cloth => rgb(170, 190, 230)
+    :mask => skin
+  }
+
+  var scene = Scene { ..Scene(side, side, skin), patches: [box(0, 0, side, 4)] }
+  for i, cover in covers {
+    pixel = box(i % side, i / side, 1, 1)
+    if cover > 0.0 and thing is :mask { scene.protect(pixel) }
+    scene.paint(pixel, if pixel.y < 4 { lit } else { blend(skin, color, cover) })
+  }
+
+  is_covered = covers.map(cover => cover > 0.0)
+  Drawing { spot, with_spot: spot.on(scene), without_spot: scene, is_covered }
+}
+
+fn dimmed(color: Rgb, factors: [F64; 3]) -> Rgb {
+  shades = factors.map(factor => blend(rgb(0, 0, 0), color, factor))
+  rgb(shades[0].red, shades[1].green, shades[2].blue)
+}
+
+// How much of each pixel the thing covers. It keeps off the patch.
+fn any_covers(edit rng: random.Rng, spot: Blemish, room: Int) -> List<F64> {
+  angle = [pi / 4.0 * F64(rng.below(8)), 2.0 * pi * rng.float()][rng.below(2)]
+  turns = match Place.all[rng.below(3)] {
+    :one_side => [0.0, 0.0]
+    :both_sides => [0.0, pi]
+    :corner => [0.0, pi / 2.0]
+  }
+
+  // A soft edge that starts right at a spot can't be told from light that bends across it.
+  softness = if room == 0 { 0.0 } else { F64([0, rng.below(4), rng.below(12)][rng.below(3)]) }
+  thickness = F64([1 + rng.below(20), side][rng.below(2)]) + 2.0 * softness
+  spotted = List.filled_by(side * side, i => i).filter(i => spot.cover(i % side, i / side) > 0.0)
+  var covers = List.filled(side * side, 0.0)
+  for turn in turns {
+    (right, down) = ((angle + turn).cos(), (angle + turn).sin())
+    along = List.filled_by(side * side, i => F64(i % side) * right + F64(i / side) * down)
+    start = (spotted.map(i => along[i]).max() else panic("a spot has pixels")) + F64(room) + 0.999
+    for i in 4 * side..side * side {
+      inside = along[i] - start
+      if inside < 0.0 or inside >= thickness { continue }
+      covers[i] = max(covers[i], min(min(inside + 1.0, thickness - inside) / (softness + 1.0), 1.0))
+    }
+  }
+
+  covers
+}
+
+const unlimited = Settings { strength: 100, limit: 255, radius: 60, spot_size: 24 }
+
+// Expects the spot to go the strength's part of the way to the retouched skin that it lies on, that
+// skin to stay clear, and the thing to come out as with a spot size of 0.
+fn expect_clean(drawing: Drawing, strength: Int) {
+  Drawing { spot, without_spot, with_spot, is_covered } = drawing
+  settings = Settings { ..unlimited, strength }
+  healed = with_spot.retouched(settings)
+  faded = with_spot.retouched(Settings { ..settings, spot_size: 0 })
+  ideal = without_spot.retouched(Settings { ..unlimited, spot_size: 0 })
+  for i, is_thing in is_covered {
+    (x, y) = (i % side, i / side)
+    if is_thing {
+      expect healed.at(x, y) == faded.at(x, y)
+    } else if spot.cover(x, y) > 0.0 or healed.at(x, y) != faded.at(x, y) {
+      wanted = blend(with_spot.at(x, y), ideal.at(x, y), F64(strength) / 100.0)
+      expect distance(healed.at(x, y), wanted) <= 3
+    }
+  }
+}
+
+test "with three pixels of room, any spot is listed and heals cleanly" (seed: Int, thing: Thing) {
+  var rng = random.new(seed)
+  room = [3, 3 + rng.below(5)][rng.below(2)]
+  drawing = any_drawing(edit rng, thing, room)
+  expect drawing.with_spot.spots(unlimited.spot_size).size == 1
+  expect_clean(drawing, [100, 1 + rng.below(100)][rng.below(2)])
+}
+
+test "with less, it heals as cleanly or is left whole" (seed: Int, thing: Thing) {
+  var rng = random.new(seed)
+  room = rng.below(3)
+  drawing = any_drawing(edit rng, thing, room)
+  before = drawing.with_spot
+  if before.spots(unlimited.spot_size).is_empty() {
+    expect before.retouched(unlimited) == before.retouched(Settings { ..unlimited, spot_size: 0 })
+  } else {
+    expect_clean(drawing, 100)
+  }
+}
+
+type LightGrain = Int where 1 <= it <= 4
+
+test "in grain, the same goes for averages, and the spot gets the skin's grain" (
+  seed: Int,
+  thing: Thing,
+  levels: LightGrain,
+) {
+  var rng = random.new(seed)
+  room = 3 + rng.below(5)
+  Drawing { spot, without_spot, with_spot, is_covered } = any_drawing(edit rng, thing, room, 0.25)
+  var before = with_spot
+  before.add_grain(edit rng, levels)
+  expect before.spots(30).size == 1
+
+  healed = before.retouched(Settings { ..unlimited, spot_size: 30 })
+  ideal = without_spot.retouched(Settings { ..unlimited, spot_size: 0 })
+  for y in 20..54 by 2 {
+    for x in 16..50 by 2 {
+      area = box(x, y, 8, 8)
+      if any i in 0..64 { is_covered[(y + i / 8) * side + x + i % 8] } { continue }
+      for c in 0..3 {
+        expect healed.mean(area, c).is_near(ideal.mean(area, c), 3.0)
+      }
+    }
+  }
+
+  grain = (F64(levels * (levels + 1)) / 3.0).sqrt()
+  if spot.width >= 8.0 {
+    expect 0.5 <= healed.deviation(box(33, 37, 7, 7), 1) / grain <= 2.0
+  }
+}
