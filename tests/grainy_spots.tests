@@ -29,6 +29,12 @@ test "nor where it's so heavy that the reddest pixels aren't skin" {
   expect scene.spots(3 + rng.below(60)) == []
 }
 
+test "nor where heavy clumps leave pale skin around red by chance" {
+  var rng = random.new(201), scene = any_cheek(edit rng)
+  scene.add_clumps(edit rng, 54, 4)
+  expect scene.spots(3 + rng.below(60)) == []
+}
+
 test "nor is grain that the patch doesn't show" {
   var scene = Scene(200, 100, dark.calm), rng = random.new(each(0..4))
   scene.add_clumps(edit rng, 8, each(1, 3))

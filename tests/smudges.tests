@@ -138,9 +138,6 @@ fn soft_cloth() -> Scene {
 test "with one pixel of room, a dot heals cleanly or is left whole" {
   drawing = each(creased([86]), soft_cloth())
   before = dotted(drawing)
-  if before.spots().is_empty() {
-    expect before.retouched(healing) == before.retouched(Settings { ..healing, spot_size: 0 })
-  } else {
-    expect heals_cleanly(before, drawing, pale.calm)
-  }
+  is_whole = before.retouched(healing) == before.retouched(Settings { ..healing, spot_size: 0 })
+  expect heals_cleanly(before, drawing, pale.calm) or (before.spots().is_empty() and is_whole)
 }

@@ -18,14 +18,14 @@ pub inline fn by_channel(level: fn(Channel) -> F32) -> Levels { [level(0), level
 
 const side_count = 12
 
-// A side that has no skin to offer is given up on after this many more rings, if half of the sides
-// have some.
-const spare_rings = 8
-
 // No spot or its edge is wider than this.
 const max_rings = 400
 
-// Returns the nearest wanted pixels on each side of a shape, about `thickness` deep.
+// The wanted pixels on one side of a shape, how deep they lie, and how many others were among them.
+data Side { points: List<Point> = [], depth: F32 = 0.0, misses: Size = 0 }
+
+// Returns the nearest wanted pixels on each side of a shape, about `thickness` deep. It only looks
+// farther than that while most sides have none.
 pub fn sides_of(
   view: View,
   body: Shape,
@@ -33,73 +33,108 @@ pub fn sides_of(
   is_wanted: fn(Point) -> Bool,
 ) -> List<List<Point>> {
   middle = body.middle()
-  var sides = List.filled(side_count, List<Point>()), depths = [F32(0); side_count]
-  var rings = Rings.around(body)
+  var sides = List.filled(side_count, Side {}), rings = Rings.around(body)
   for count in 1..=max_rings {
-    is_open = depths.map(depth => depth < F32(thickness))
+    is_open = sides.map(side => side.depth < F32(thickness))
     ring = ranks.some_of(rings.next(view))
     for point in ring {
       (x, y) = offset(middle, point)
-      side = ((y.atan2(x) / F32(pi) + 1.0) * F32(side_count / 2)).to_int_clamped(0, side_count - 1)
-      if is_open[side] and is_wanted(point) {
-        sides[side].push(point)
-        depths[side] += F32(side_count) / F32(ring.size)
+      k = ((y.atan2(x) / F32(pi) + 1.0) * F32(side_count / 2)).to_int_clamped(0, side_count - 1)
+      if not is_open[k] { continue }
+      edit side = sides[k]
+      if is_wanted(point) {
+        side.points.push(point)
+        side.depth += F32(side_count) / F32(ring.size)
+      } else {
+        side.misses += 1
       }
     }
 
-    is_enough =
-      count >= Int(thickness) + spare_rings and 2 * depths.count(depth => depth > 0.0) >= side_count
-    if is_enough or ring.is_empty() or depths.all(depth => depth >= F32(thickness)) { break }
+    is_enough = count >= thickness and 2 * sides.count(side => side.depth > 0.0) >= side_count
+    if is_enough or ring.is_empty() { break }
   }
 
-  sides.filter(side => not side.is_empty())
+  // Where something is in the way, its faint edge passes for grain. So that side is left out, if a
+  // third of them remain.
+  clean = sides.filter(side => side.misses < side.points.size.ceil_div(8))
+  chosen = if 3 * clean.size >= side_count { clean } else { sides }
+  chosen.filter(side => not side.points.is_empty()).map(side => side.points)
 }
 
 inline fn offset(from: Point, to: Point) -> (F32, F32) { (F32(to.x - from.x), F32(to.y - from.y)) }
 
-// A side's place and its color.
-data Side { x: F32, y: F32, levels: Levels }
+// A place, as its offset from some origin, and the color there.
+data Sample { x: F32, y: F32, levels: Levels }
+
+// A color that changes evenly.
+pub type Plane { origin: Point, base: Levels, across: Levels, down: Levels }
+
+pub fn Plane.level(origin: Point, base: Levels) -> Plane {
+  Plane { origin, base, across: [0.0; 3], down: [0.0; 3] }
+}
+
+// Returns the plane that's nearest to these pixels, or none if there are none.
+pub fn Plane.through(origin: Point, pixels: [(Point, Levels)]) -> Plane? {
+  if pixels.is_empty() { return none }
+  Plane.of(origin, pixels.map(((point, levels)) => {
+    (x, y) = offset(origin, point)
+    Sample { x, y, levels }
+  }))
+}
+
+// The origin is the spot's middle.
+fn Plane.of(origin: Point, samples: [Sample]) -> Plane {
+  // This keeps the plane level along a direction in which the samples say little of the spot.
+  stiffness = 0.01 * mean(samples, it => 1.0 + it.x * it.x + it.y * it.y)
+  (x, y) = (mean(samples, it => it.x), mean(samples, it => it.y))
+  xx = mean(samples, it => (it.x - x) * (it.x - x)) + stiffness
+  yy = mean(samples, it => (it.y - y) * (it.y - y)) + stiffness
+  xy = mean(samples, it => (it.x - x) * (it.y - y))
+  var base: Levels = [0.0; 3], across: Levels = [0.0; 3], down: Levels = [0.0; 3]
+  for c in 0..3 {
+    level = mean(samples, it => it.levels[c])
+    with_x = mean(samples, it => (it.x - x) * (it.levels[c] - level))
+    with_y = mean(samples, it => (it.y - y) * (it.levels[c] - level))
+    across[c] = (with_x * yy - with_y * xy) / (xx * yy - xy * xy)
+    down[c] = (with_y * xx - with_x * xy) / (xx * yy - xy * xy)
+    base[c] = level - across[c] * x - down[c] * y
+  }
+
+  Plane { origin, base, across, down }
+}
+
+inline fn mean(samples: [Sample], value: fn(Sample) -> F32) -> F32 {
+  samples.sum(value) / F32(samples.size)
+}
+
+pub inline fn Plane.at(self, point: Point) -> Levels {
+  (x, y) = offset(@origin, point)
+  var levels = @base
+  for c in 0..3 { levels[c] += @across[c] * x + @down[c] * y }
+  levels
+}
 
 // One number for each side, padded to a whole number of vectors.
 type Lanes = [F32; 16]
 
-pub type Backdrop {
-  origin: Point,
-  // The plane.
-  base: Levels,
-  across: Levels,
-  down: Levels,
-  // Each side's place, and how far each of its channels is from the plane.
-  xs: Lanes,
-  ys: Lanes,
-  pulls: [Lanes; 3],
-}
-
-// Keeps the plane level along a direction in which the sides say nothing.
-const stiffness: F32 = 0.01
+// The lanes have each side's place, and how far each of its channels is from the plane.
+pub type Backdrop { plane: Plane, xs: Lanes, ys: Lanes, pulls: [Lanes; 3] }
 
 // `color_of` says what color some pixels have together. Returns none if there are no sides.
-pub fn Backdrop.of(groups: [List<Point>], color_of: fn([Point]) -> Levels) -> Backdrop? {
-  origin = try (try groups.first()).first()
-  sides = groups.map(points => Side {
+pub fn Backdrop.of(
+  origin: Point,
+  groups: [List<Point>],
+  color_of: fn([Point]) -> Levels,
+) -> Backdrop? {
+  if groups.is_empty() { return none }
+  sides = groups.map(points => Sample {
     x: points.sum(point => offset(origin, point).0) / F32(points.size),
     y: points.sum(point => offset(origin, point).1) / F32(points.size),
     levels: color_of(points),
   })
 
-  (x, y) = (mean(sides, side => side.x), mean(sides, side => side.y))
-  xx = mean(sides, side => (side.x - x) * (side.x - x)) + stiffness
-  yy = mean(sides, side => (side.y - y) * (side.y - y)) + stiffness
-  xy = mean(sides, side => (side.x - x) * (side.y - y))
-  var base: Levels = [0.0; 3], across: Levels = [0.0; 3], down: Levels = [0.0; 3]
-  for c in 0..3 {
-    level = mean(sides, side => side.levels[c])
-    with_x = mean(sides, side => (side.x - x) * (side.levels[c] - level))
-    with_y = mean(sides, side => (side.y - y) * (side.levels[c] - level))
-    across[c] = (with_x * yy - with_y * xy) / (xx * yy - xy * xy)
-    down[c] = (with_y * xx - with_x * xy) / (xx * yy - xy * xy)
-    base[c] = level - across[c] * x - down[c] * y
-  }
+  plane = Plane.of(origin, sides)
+  Plane { base, across, down, .. } = plane
 
   // A spare lane is too far away to pull.
   var xs: Lanes = [F32.infinity(); 16], ys: Lanes = [0.0; 16], pulls = [ys; 3]
@@ -110,28 +145,18 @@ pub fn Backdrop.of(groups: [List<Point>], color_of: fn([Point]) -> Levels) -> Ba
     }
   }
 
-  Backdrop { origin, base, across, down, xs, ys, pulls }
-}
-
-inline fn mean(sides: [Side], value: fn(Side) -> F32) -> F32 { sides.sum(value) / F32(sides.size) }
-
-// The plane alone, which is much quicker.
-pub inline fn Backdrop.plane_at(self, point: Point) -> Levels {
-  (x, y) = offset(@origin, point)
-  var levels = @base
-  for c in 0..3 { levels[c] += @across[c] * x + @down[c] * y }
-  levels
+  Backdrop { plane, xs, ys, pulls }
 }
 
 pub inline fn Backdrop.at(self, point: Point) -> Levels {
-  (x, y) = offset(@origin, point)
+  (x, y) = offset(@plane.origin, point)
   var weights: Lanes = [0.0; 16]
   for k in 0..16 {
     far = 1.0 + (@xs[k] - x) * (@xs[k] - x) + (@ys[k] - y) * (@ys[k] - y)
     weights[k] = 1.0 / (far * far)
   }
 
-  var levels = @plane_at(point)
+  var levels = @plane.at(point)
   share = 1.0 / weighed([1.0; 16], weights)
   for c in 0..3 { levels[c] += share * weighed(@pulls[c], weights) }
   levels

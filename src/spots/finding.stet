@@ -5,11 +5,13 @@ import parallel
 import ../picture { Layout, Patch }
 import ../survey
 import ../view { View }
+import ./edge
 import ./noise { NoiseMap }
 import ./outline
+import ./palette { Palette }
 import ./seeds { Cells }
 import ./shape { Point, Shape }
-import ./surroundings { Extent, Palette }
+import ./surroundings { Extent }
 
 pub type SpotSize = u8 where it <= 200
 
@@ -18,7 +20,7 @@ pub data Spot {
   // Whether each pixel of the box is its own, row by row.
   own: List<Bool>,
   core: Shape,
-  // The core with all of the rings that it may tint.
+  // The core with its soft edge.
   body: Shape,
   palette: Palette,
 } where own.size == i128(box.width) * box.height
@@ -111,8 +113,8 @@ fn spot_at(view: View, usual: F32, seed: seeds.Seed, size: SpotSize) -> Spot? {
 
   gauge = outline.gauge_at(view, usual, seed)
   mark = try outline.mark_at(gauge, seed, size)
-  Extent { body, own: points, palette } = try surroundings.extent_of(gauge, mark)
-  box = box_around(view.layout, mark.core.bounds(), surroundings.reach(mark), size)
+  Extent { body, own: points, palette } = try surroundings.extent_of(gauge, mark, size)
+  box = box_around(view.layout, mark.core.bounds(), edge.reach(mark), size)
   var own = List.filled(box.width * box.height, false)
   for Point { x, y } in points {
     if box.has(x, y) { own[(y - box.y) * box.width + x - box.x] = true }

@@ -37,6 +37,11 @@ pub inline fn Gauge.of_rgb(self, rgb: Rgb) -> F32 { @of_levels(F32(rgb.red), F32
 // Returns none for a pixel that's protected or outside the picture.
 pub inline fn Gauge.at(self, point: Point) -> F32? { @of_rgb((try @view.at(point.x, point.y)).rgb) }
 
+// How much rounding its levels can change a pixel's flush by.
+pub fn Gauge.rounding_at(self, point: Point) -> F32? {
+  1.2 / max(F32((try @view.at(point.x, point.y)).rgb.red), 1.0)
+}
+
 // The flush of the square that goes `reach` pixels each way from a point, taken as a whole.
 pub fn Gauge.mean_around(self, point: Point, reach: u8) -> F32? {
   layout = @view.layout

@@ -1,5 +1,5 @@
-// Works out how each of a spot's pixels should change, so that it ends as the retouched skin around
-// it does.
+// Works out how each of a spot's pixels should change, so that it ends as the retouched skin that
+// it lies on does.
 
 import ../limits { Repair }
 import ../view { View }
@@ -7,7 +7,7 @@ import ./backdrop { Backdrop, Levels, by_channel, levels_of }
 import ./finding { Spot }
 import ./noise
 import ./shape { Point }
-import ./surroundings { levels_at }
+import ./palette { levels_at }
 import ./texture { Texture }
 
 // `before` is the picture that was passed, with no spot counted as skin. `faded` is the same with
@@ -31,14 +31,14 @@ pub simd fn propose(
 
   // A pixel keeps the rest of its own color, and gets this. So it goes part of the way to the skin
   // around it, and fades as far as that did.
-  skin = Backdrop.of(sides, points => {
+  skin = Backdrop.of(core.middle(), sides, points => {
     was = mean(points, point => levels_at(before, point))
     now = mean(points, point => levels_at(faded, point))
     by_channel(c => now[c] - (1.0 - strength) * was[c])
-  }) else return List.filled(own.size, none)
+  })
 
   // A few specks may add up to a tint by chance, so that's taken out of the core.
-  texture = Texture.around(before, body, own.size)
+  texture = Texture.around(before, palette, body, own.size)
   tint = mean(core.points(), point => texture.at(point))
   var repairs = List<Repair?>.filled(own.size, none)
   for y in box.y..box.y + box.height {
@@ -49,7 +49,9 @@ pub simd fn propose(
       point = Point { x, y }
       (was, speck) = (levels_of(before.layout.format.read(row, x)), texture.at(point))
       share: F32 = if core.has(point) { 1.0 } else { 0.0 }
-      var change = skin.at(point)
+
+      // In a dense rash, all of the skin in sight may be some spot's own.
+      var change = skin?.at(point) else by_channel(c => strength * palette.skin.at(point)[c])
       for c in 0..3 {
         change[c] += strength * (speck[c] - share * tint[c] - was[c])
       }

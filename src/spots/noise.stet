@@ -5,6 +5,7 @@ import parallel
 import ../view { Pixel, View }
 import ./backdrop { Levels, by_channel, levels_of }
 import ./ranks
+import ./shape { Point }
 
 pub data Noise {
   // The standard deviation of the grainiest channel or of their gray, in levels.
@@ -19,16 +20,17 @@ pub data Noise {
 pub inline fn Noise.share_left(self, area: F32) -> F32 { min(@clump / area.sqrt(), 1.0) }
 
 // A camera's grain comes in clumps of up to about this many pixels.
-const clump_size = 4
+pub const clump_size = 4
 
-// Returns the grain of a pixel, as its difference from the two that are a clump away in its row. So
+// Returns the grain of a pixel, as its difference from the two that are `span` away in its row. So
 // a slope has none. All three have to be wanted.
-pub inline fn speck(view: View, x: Int, y: Int, is_wanted: fn(Pixel) -> Bool) -> Levels? {
+pub inline fn speck(view: View, x: Int, y: Int, span: u8, is_wanted: fn(Point) -> Bool) -> Levels? {
   if not view.layout.has(x, y) { return none }
   var levels: Levels = [0.0; 3]
-  for (step, weight) in [(0, F32(1)), (-clump_size, -0.5), (clump_size, -0.5)] {
+  for step in [0, -Int(span), Int(span)] {
+    weight: F32 = if step == 0 { 1.0 } else { -0.5 }
     pixel = try view.at(x + step, y)
-    if not is_wanted(pixel) { return none }
+    if not is_wanted(try Point.at(x + step, y)) { return none }
 
     // This gives it the same spread as the grain of one pixel.
     for c, level in levels_of(pixel.rgb) { levels[c] += level * weight / F32(1.5).sqrt() }
@@ -80,34 +82,25 @@ pub inline fn NoiseMap.at(self, x: Size, y: Size) -> Noise? {
   if column < @columns and row < @rows { @tiles[row * @columns + column] } else { none }
 }
 
-// A speck of skin. The last two are of green apart from red: the speck's, and the step from the
-// pixel before.
-data Sample { levels: Levels, green: F32, step: F32 }
+// A speck of skin. The next two are of green apart from red: the speck's, and the step from the
+// pixel before. A speck is inside if it's measured against skin on both sides.
+data Sample { levels: Levels, green: F32, step: F32, is_inside: Bool }
 
 // Fewer samples than this say nothing.
 const min_samples = 32
 
 fn measure(view: View, column: Size, row: Size) -> Noise {
-  // The last tiles overlap the ones before, so that they're as large.
-  left = max(min(column * tile_side, view.layout.width - tile_side), 0)
-  top = max(min(row * tile_side, view.layout.height - tile_side), 0)
-  var samples = List<Sample>()
-  for y in top..top + tile_side by clump_size {
-    for x in left..left + tile_side {
-      Pixel { rgb, weight } = view.at(x, y) else continue
-      if weight == 0 { continue }
-      levels = speck(view, x, y, _ => true) else continue
-      before = (view.at(x - 1, y) else continue).rgb
-      share = (F32(rgb.green) + F32(before.green)) / max(F32(rgb.red) + F32(before.red), 1.0)
-      step = F32(rgb.green) - F32(before.green) - share * (F32(rgb.red) - F32(before.red))
-      samples.push(Sample { levels, green: levels[1] - share * levels[0], step })
-    }
-  }
+  var samples = samples_in(view, column, row, pixel => pixel.weight != 0)
+  if samples.size < min_samples { return Noise {} }
+
+  // A strip of skin is all edges, so there the whole tile has to show what's usual.
+  var usual = samples.filter(sample => sample.is_inside)
+  if usual.size < min_samples { usual = samples_in(view, column, row, _ => true) }
 
   // The edges of marks aren't grain, even where a rash makes most of the samples. Grain's largest
   // channel is within 4 times its lower quartile, nearly always.
   quartile =
-    ranks.quantile(ranks.some_of(samples).map(sample => largest(sample.levels)), 0.25) else 0.0
+    ranks.quantile(ranks.some_of(usual).map(sample => largest(sample.levels)), 0.25) else 0.0
   most = 4.0 * quartile + 2.0
   samples.retain(sample => max(largest(sample.levels), sample.step.abs() / 2.0) <= most)
   if samples.size < min_samples { return Noise {} }
@@ -126,4 +119,26 @@ fn measure(view: View, column: Size, row: Size) -> Noise {
 
 inline fn spread(samples: [Sample], value: fn(Sample) -> F32) -> F32 {
   (samples.sum(sample => value(sample).powi(2)) / F32(samples.size)).sqrt()
+}
+
+fn samples_in(view: View, column: Size, row: Size, is_wanted: fn(Pixel) -> Bool) -> List<Sample> {
+  // The last tiles overlap the ones before, so that they're as large.
+  left = max(min(column * tile_side, view.layout.width - tile_side), 0)
+  top = max(min(row * tile_side, view.layout.height - tile_side), 0)
+  var samples = List<Sample>()
+  for y in top..top + tile_side by clump_size {
+    for x in left..left + tile_side {
+      pixel = view.at(x, y) else continue
+      if not is_wanted(pixel) { continue }
+      rgb = pixel.rgb
+      levels = speck(view, x, y, clump_size, _ => true) else continue
+      before = (view.at(x - 1, y) else continue).rgb
+      share = (F32(rgb.green) + F32(before.green)) / max(F32(rgb.red) + F32(before.red), 1.0)
+      step = F32(rgb.green) - F32(before.green) - share * (F32(rgb.red) - F32(before.red))
+      is_inside = view.is_skin(x - clump_size, y) and view.is_skin(x + clump_size, y)
+      samples.push(Sample { levels, green: levels[1] - share * levels[0], step, is_inside })
+    }
+  }
+
+  samples
 }

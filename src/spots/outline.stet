@@ -117,15 +117,19 @@ fn heart(gauge: Gauge, core: Shape, radius: F32) -> F32? {
 // The edge ends where the flush falls by less than this part of the depth, just ahead.
 const level_enough: F32 = 0.02
 
+// Past its edge, only this many rings are sure to be the skin that a spot lies on.
+pub const room = 3
+
 // Returns how many rings the flush goes on falling for, and the flush of the skin beyond them.
 fn follow_tail(gauge: Gauge, core: Shape, radius: F32, level: F32, middle: F32) -> (Size, F32)? {
-  ahead = (radius / 3.0).to_int_clamped(2, 255)
+  ahead = (radius / 3.0).to_int_clamped(room - 1, 255)
   longest = (1.8 * radius).to_int_clamped(0, 1024) + 2
+  rounding = try gauge.rounding_at(core.middle())
   var rings = Rings.around(core), skins = List<List<F32>>(), flushes = List<F32?>()
   for tail in 0..=longest {
     while skins.size < tail + 2 * ahead {
       skin = skin_in(gauge, rings.next(gauge.view), level)
-      flushes.push(ranks.mean_near_median(skin, 2.5 * gauge.grain))
+      flushes.push(ranks.mean_near_median(skin, 2.5 * gauge.grain + rounding))
       skins.push(skin)
     }
 
@@ -133,14 +137,20 @@ fn follow_tail(gauge: Gauge, core: Shape, radius: F32, level: F32, middle: F32) 
     least = level_enough * (middle - here)
     grain = gauge.grain * (gauge.noise.clump / F32(skins[tail].size)).sqrt()
     later = flushes[tail..]
+    near = max(fall(later[..1], later[1..room]), 0.0)
 
     // Grain hides a gentle slope from one ring, but not from several.
-    is_falling = fall(later[..1], later[1..=ahead]) > least + 2.0 * grain
+    is_falling = max(near - grain, fall(later[..1], later[1..=ahead])) > least + 2.0 * grain
       or (2.0 * grain > least
         and fall(later[..ahead], later[ahead..]) > least + 2.5 * grain / F32(ahead).sqrt())
-    if not is_falling or tail == longest {
+
+    // Once a steep fall has stopped, what falls farther on is something else, such as cloth.
+    before = (flushes.get(tail - 2) else level) else level
+    has_stopped = near + 2.0 * grain < max(least, 0.3 * rounding)
+      and before - here > 4.0 * (near + 2.0 * grain) + 2.0 * rounding + gauge.grain
+    if has_stopped or not is_falling or tail == longest {
       // The redder side counts, since a spot may lie on the edge of a blotch.
-      beyond = skins[tail..=tail + ahead].flat_map(skin => skin)
+      beyond = skins[tail..tail + room].flat_map(skin => skin)
       usual = try ranks.mean_near_median(beyond, 2.5 * gauge.grain)
       return (tail, max(usual, (try ranks.quantile(beyond, 0.75)) - gauge.grain))
     }
@@ -195,7 +205,11 @@ fn stands_out(gauge: Gauge, mark: Mark, points: [Point]) -> Bool {
 
   // Heavy grain makes the reddest pixels no skin, and so what's left is paler than the whole.
   (red_around, green_around) = mean_levels(gauge.view, around)
-  skin = max(mark.skin, min(flush.of(red_around, green_around), mark.skin + gauge.grain))
+  nearby = max(mark.skin, min(flush.of(red_around, green_around), mark.skin + gauge.grain))
+
+  // So few clumps may also be paler than the usual skin by chance.
+  chance = gauge.grain * gauge.noise.share_left(F32(around.size))
+  skin = max(nearby, min(gauge.usual, nearby + chance))
   (red, green) = mean_levels(gauge.view, points)
   deviations = min_deviations + deviations_per_clump * gauge.noise.clump
   share = deviations * gauge.noise.share_left(F32(points.size)) + skin_doubt

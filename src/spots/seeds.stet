@@ -2,7 +2,7 @@
 // again, so that a spot of any size is a few cells wide at some scale.
 
 import parallel
-import ../view { View }
+import ../view { Pixel, View }
 import ./flush
 import ./noise { Noise, NoiseMap }
 import ./ranks
@@ -83,7 +83,8 @@ pub fn Cells.seeds(self, view: View, noises: NoiseMap) -> List<Seed> {
   rows.flat_map(row => row)
 }
 
-// Returns the cells of a row that are redder than all that they touch. The first wins a tie.
+// Returns the cells of a row that are redder than all that they touch. The first wins a tie. The
+// first corner of a flat mark counts whatever it touches, since no other cell of it can win.
 simd fn Cells.peaks(self, y: Size) -> List<Size> {
   require y < @rows
 
@@ -94,7 +95,9 @@ simd fn Cells.peaks(self, y: Size) -> List<Size> {
   for x in 1..@columns - 1 {
     earlier = max(max(above[x - 1], above[x]), max(above[x + 1], row[x - 1]))
     later = max(max(below[x - 1], below[x]), max(below[x + 1], row[x + 1]))
-    if row[x] > earlier and row[x] >= later { peaks.push(x) }
+    is_corner =
+      row[x] == row[x + 1] and row[x] == below[x] and row[x] != row[x - 1] and row[x] != above[x]
+    if is_corner or (row[x] > earlier and row[x] >= later) { peaks.push(x) }
   }
 
   peaks
@@ -107,7 +110,7 @@ fn Cells.seed_at(self, view: View, noises: NoiseMap, x: Size, y: Size) -> Seed? 
   middle = try @middle_of(x, y)
   noise = try noises.at(middle.x, middle.y)
   grain = noise.green / max(F32((try view.at(middle.x, middle.y)).rgb.red), 1.0)
-  past_grain = here - min_deviations * grain * noise.share_left(F32(@side).powi(2))
+  cell_grain = grain * noise.share_left(F32(@side).powi(2))
   var paler = List<F32>()
   for tried, (right, down) in sides {
     if paler.size + sides.size - tried < min_paler_sides { return none }
@@ -115,9 +118,20 @@ fn Cells.seed_at(self, view: View, noises: NoiseMap, x: Size, y: Size) -> Seed? 
     for step in 2..=4 {
       (other_x, other_y) = (x + step * Int(right), y + step * Int(down))
       other = @at(other_x, other_y) else continue
-      is_paler = other < min(palest, past_grain) and flush.contrast(here, other) >= min_contrast
-      if is_paler and @middle_of(other_x, other_y) is some(at) and view.is_skin(at.x, at.y) {
-        palest = other
+      if not is_paler(other, here, cell_grain) { continue }
+      at = @middle_of(other_x, other_y) else continue
+      skin = skin_flush(view, at.x, at.y) else continue
+
+      // Cloth in a cell makes it paler than its skin is.
+      palest = min(palest, max(other, skin - min_deviations * grain))
+    }
+
+    // The skin between a spot and what's beside it may be narrower than a coarse cell.
+    if palest == here and @side > 2 {
+      for step in 1..=4 * @side {
+        (at_x, at_y) = (middle.x + step * Int(right), middle.y + step * Int(down))
+        other = skin_flush(view, at_x, at_y) else continue
+        if is_paler(other, here, grain) { palest = min(palest, other) }
       }
     }
 
@@ -128,6 +142,16 @@ fn Cells.seed_at(self, view: View, noises: NoiseMap, x: Size, y: Size) -> Seed? 
   if paler.size < min_paler_sides { return none }
   around = try ranks.quantile(paler, 0.75)
   Seed { middle, side: @side, flush: here, around, noise, grain }
+}
+
+inline fn is_paler(other: F32, here: F32, grain: F32) -> Bool {
+  other < here - min_deviations * grain and flush.contrast(here, other) >= min_contrast
+}
+
+// Returns none for a pixel that isn't skin.
+inline fn skin_flush(view: View, x: Int, y: Int) -> F32? {
+  Pixel { rgb, weight } = try view.at(x, y)
+  if weight != 0 { flush.of(F32(rgb.red), F32(rgb.green)) } else { none }
 }
 
 inline fn Cells.at(self, x: Int, y: Int) -> F32? {

@@ -23,7 +23,12 @@ pub fn Shape.of(point: Point) -> Shape {
 // Returns the shape of the wanted pixels that are joined to `start`, or none if it would be more
 // than `side` pixels either way.
 pub fn Shape.flooded(view: View, start: Point, side: Int, is_wanted: fn(Point) -> Bool) -> Shape? {
-  var shape = Shape.of(start)
+  Shape.of(start).spread(view, side, is_wanted)
+}
+
+// The same, for the pixels that are joined to a whole shape.
+pub fn Shape.spread(take self, view: View, side: Int, is_wanted: fn(Point) -> Bool) -> Shape? {
+  var shape = self
   loop {
     joined = shape.grown(view).without(shape).filter(is_wanted)
     if joined.is_empty() { return shape }
@@ -179,4 +184,11 @@ pub fn Proportions.of(points: [Point]) -> Proportions {
     width: F32(width),
     solidity: F32(count / (pi / 3.0 * length * width)),
   }
+}
+
+// The shape with this many rings around it.
+pub fn Shape.with_rings(self, view: View, count: Int) -> Shape {
+  var shape = self
+  for ring in 0..count { shape = shape.grown(view, ring % 2 == 0) }
+  shape
 }

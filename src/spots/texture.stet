@@ -1,9 +1,10 @@
-// Borrows grain for a healed spot from the skin around it. The spot's own grain can't be told from
-// its edge and its bumps.
+// Borrows grain for a healed spot from the skin that it lies on. The spot's own grain can't be told
+// from its edge and its bumps.
 
 import ../view { View }
 import ./backdrop { Levels }
-import ./noise
+import ./noise { clump_size }
+import ./palette { Palette }
 import ./ranks
 import ./shape { Point, Shape }
 
@@ -25,32 +26,44 @@ type Tile = [Levels; tile_side * tile_side]
 pub type Texture { tiles: List<Tile> }
 
 // Returns grain for a spot of this many pixels. `view` has no spot counted as skin.
-pub fn Texture.around(view: View, body: Shape, area: Size) -> Texture {
+pub fn Texture.around(view: View, palette: Palette, body: Shape, area: Size) -> Texture {
   places = backdrop
-    .sides_of(view, body, 2 * tile_side, point => view.is_skin(point.x, point.y))
+    .sides_of(view, body, 2 * tile_side, point => palette.is_clear(view, point))
     .flat_map(side => side)
-  specks = ranks.some_of(places).filter_map(point => speck(view, point.x, point.y))
+  few = ranks.some_of(places)
+  var span: u8 = clump_size
+  var specks = few.filter_map(point => speck(view, palette, point.x, point.y, span))
+
+  // A strip of skin may be too narrow to show whole clumps.
+  if 4 * specks.size < few.size {
+    span = 1
+    specks = few.filter_map(point => speck(view, palette, point.x, point.y, span))
+  }
+
   most = oddness * (ranks.median(specks.map(noise.largest)) else return Texture { tiles: [] }) + 0.5
   count = min(area / (tile_side * tile_side) + 2, max_tiles)
-  Texture { tiles: List.filled_by(count, number => borrow_tile(view, places, most, number)) }
+  tiles = List.filled_by(count, number => borrow_tile(places, number, (x, y) => {
+    found = try speck(view, palette, x, y, span)
+    if noise.largest(found) <= most { found } else { none }
+  }))
+
+  Texture { tiles }
 }
 
-inline fn speck(view: View, x: Int, y: Int) -> Levels? {
-  noise.speck(view, x, y, pixel => pixel.weight != 0)
+inline fn speck(view: View, palette: Palette, x: Int, y: Int, span: u8) -> Levels? {
+  noise.speck(view, x, y, span, point => palette.is_clear(view, point))
 }
 
 // Takes a square from around one place, and fills its gaps from others.
-fn borrow_tile(view: View, places: [Point], most: F32, number: Size) -> Tile {
+fn borrow_tile(places: [Point], number: Size, speck_at: fn(Int, Int) -> Levels?) -> Tile {
   var tile: Tile = [[0.0; 3]; tile_side * tile_side]
   for at, edit levels in tile {
     for attempt in 0..max_tries {
       place = pick(places, number, attempt) else break
       x = place.x + at % tile_side - tile_side / 2
       y = place.y + at / tile_side - tile_side / 2
-      if speck(view, x, y) is some(found) and noise.largest(found) <= most {
-        levels = found
-        break
-      }
+      levels = speck_at(x, y) else continue
+      break
     }
   }
 
