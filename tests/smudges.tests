@@ -3,7 +3,7 @@
 import random
 import ../gentleskin { Settings }
 import ../src/picture { Rgb }
-import ./scene { Scene, blend, box, dark, distance, pale, rgb, squared, tan }
+import ./scene { Scene, blend, box, dark, distance, largest_change, pale, rgb, squared, tan }
 import ./spotty { Blemish, dot, healing, pale_skin }
 
 const fold = rgb(200, 155, 142)
@@ -140,4 +140,36 @@ test "with one pixel of room, a dot heals cleanly or is left whole" {
   before = dotted(drawing)
   is_whole = before.retouched(healing) == before.retouched(Settings { ..healing, spot_size: 0 })
   expect heals_cleanly(before, drawing, pale.calm) or (before.spots().is_empty() and is_whole)
+}
+
+const lips = rgb(216, 119, 125)
+
+test "three pixels of skin are enough, whatever is all around them" {
+  (radius, around) = (each(1, 4, 24), each(fold, shade, lips, spotty.lash, rgb(245, 245, 243)))
+  var drawing = pale_skin()
+  drawing.paint(box(0, 24, 160, 136), around)
+  dot(edit drawing, 80, 80, pale.calm, radius + 4)
+  settings = Settings { ..healing, spot_size: 60 }
+  expect heals_cleanly(dotted(drawing, radius), drawing, pale.calm, settings)
+}
+
+test "a dot on the flank of a blotch is healed beside lips" {
+  var drawing = pale_skin()
+  drawing.paint_round(120, 80, 10, 46, pale.flushed)
+  drawing.paint(box(0, 92, 160, 68), lips)
+  factors = [0.92, 0.72, 0.75]
+  spot = Blemish { x: 80.0, y: 80.0, length: 12.0, width: 12.0, angle: 0.0, softness: 0.4, factors }
+  settings = Settings { ..healing, spot_size: 16 }
+  expect spot.on(drawing).spots(16).size == 1
+  expect largest_change(spot.on(drawing).retouched(settings), drawing.retouched(settings)) <= 3
+}
+
+test "a large, long and soft spot heals to its far ends" {
+  var drawing = Scene(310, 310, rgb(234, 175, 154))
+  drawing.paint(box(0, 222, 310, 88), rgb(124, 78, 59))
+  factors = [0.81, 0.51, 0.52]
+  angle = F64(each(0..4)) / 20.0
+  spot = Blemish { x: 155.0, y: 140.0, length: 131.0, width: 96.0, angle, softness: 0.6, factors }
+  settings = Settings { ..healing, spot_size: 200 }
+  expect largest_change(spot.on(drawing).retouched(settings), drawing) <= 3
 }

@@ -77,11 +77,17 @@ fn first_palette(gauge: Gauge, mark: Mark, widest: Shape) -> Palette? {
   outer = ranks.some_of(widest.with_rings(gauge.view, outline.room).without(widest))
   if not outer.any(point => is_on_another(gauge, mark, point)) { return palette }
 
-  var near = widest.grown(gauge.view)
+  near = widest.grown(gauge.view)
     .without(mark.core)
     .filter(point => gauge.view.is_skin(point.x, point.y))
-  near.sort_by(point => gauge.smooth_at(point) else 0.0)
-  Palette.of(gauge, mark, ranks.some_of(near[..near.size / 8]))
+  pale = try ranks.quantile(near.filter_map(point => gauge.smooth_at(point)), 0.125)
+  gaps = ranks.some_of(near.filter(point => not gauge.is_redder(point, pale)))
+
+  // Skin that's only paler on one side is the flank of a blotch.
+  middle = mark.core.middle()
+  (right, down) = (gaps.sum(it => F32(it.x - middle.x)), gaps.sum(it => F32(it.y - middle.y)))
+  is_all_around = right.hypot(down) < F32(gaps.size) * F32(widest.bounds().width) / 5.0
+  if is_all_around { Palette.of(gauge, mark, gaps) } else { palette }
 }
 
 // Measures the skin again, now that more is known of where it is. Returns none if the new collar is

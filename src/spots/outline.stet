@@ -144,10 +144,13 @@ fn follow_tail(gauge: Gauge, core: Shape, radius: F32, level: F32, middle: F32) 
       or (2.0 * grain > least
         and fall(later[..ahead], later[ahead..]) > least + 2.5 * grain / F32(ahead).sqrt())
 
-    // Once a steep fall has stopped, what falls farther on is something else, such as cloth.
+    // Once a steep fall has stopped at the usual skin, what falls farther on is something else,
+    // such as cloth.
     before = (flushes.get(tail - 2) else level) else level
-    has_stopped = near + 2.0 * grain < max(least, 0.3 * rounding)
-      and before - here > 4.0 * (near + 2.0 * grain) + 2.0 * rounding + gauge.grain
+    change = max(fall(later[..1], later[1..2]).abs(), near) + 2.0 * grain
+    has_stopped = change < max(least, 0.3 * rounding)
+      and before - here > 4.0 * change + 2.0 * rounding + gauge.grain
+      and flush.contrast(here, gauge.usual) < min_contrast / 2.0
     if has_stopped or not is_falling or tail == longest {
       // The redder side counts, since a spot may lie on the edge of a blotch.
       beyond = skins[tail..tail + room].flat_map(skin => skin)

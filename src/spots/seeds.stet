@@ -126,8 +126,8 @@ fn Cells.seed_at(self, view: View, noises: NoiseMap, x: Size, y: Size) -> Seed? 
       palest = min(palest, max(other, skin - min_deviations * grain))
     }
 
-    // The skin between a spot and what's beside it may be narrower than a coarse cell.
-    if palest == here and @side > 2 {
+    // The skin between a spot and what's beside it may be narrower than a cell, or nearer.
+    if palest == here {
       for step in 1..=4 * @side {
         (at_x, at_y) = (middle.x + step * Int(right), middle.y + step * Int(down))
         other = skin_flush(view, at_x, at_y) else continue

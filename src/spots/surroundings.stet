@@ -36,10 +36,7 @@ pub fn extent_of(gauge: Gauge, mark: Mark, size: u8) -> Extent? {
 
   if touches_anything(gauge, mark, palette, body, size) { return none }
   own.append(seen.without(mark.core).filter(point => not is_on_another(gauge, mark, point)))
-  if not palette.is_smooth() {
-    own.append(body.without(seen).filter(point => may_be_edge(view, palette, point)))
-  }
-
+  own.append(body.without(seen).filter(point => may_be_edge(view, palette, point)))
   Extent { body, own, palette }
 }
 
@@ -51,12 +48,12 @@ inline fn may_surround(view: View, palette: Palette, point: Point) -> Bool {
     and depth >= -palette.tolerance
 }
 
-// Whether a pixel is skin with grain and at most the last of the spot's edge.
+// Whether a pixel could be skin with the last of the spot's edge on it. Only grain can hide that
+// altogether.
 inline fn may_be_edge(view: View, palette: Palette, point: Point) -> Bool {
-  palette.is_clear(view, point)
-    or (palette.depth(view, point) is some(depth)
-      and depth <= 2.0 * palette.tolerance
-      and palette.is_tinted(view, point))
+  depth = palette.depth(view, point) else return false
+  if palette.is_clear(view, point) { return depth > 0.5 or not palette.is_smooth() }
+  depth <= 2.0 * palette.tolerance and palette.is_tinted(view, point)
 }
 
 // Whether a spot touches more than skin, a pore or another spot. Where its edge runs into that of a
