@@ -173,3 +173,50 @@ test "a large, long and soft spot heals to its far ends" {
   settings = Settings { ..healing, spot_size: 200 }
   expect largest_change(spot.on(drawing).retouched(settings), drawing) <= 3
 }
+
+test "a dot that a shadow's edge runs through is left, on either side of it" {
+  var before = dotted(pale_skin())
+  for i in 3 * 160 * each(77, 79, 82, 84)..before.pixels.size {
+    before.pixels[i] = u8(Int(before.pixels[i]) * 7 / 10)
+  }
+
+  expect before.spots() == []
+}
+
+test "where a shadow sets in from a spot's middle, it's left or ends within 20 levels" {
+  (depth, length) = (each(0.05, 0.1, 0.2, 0.3), each(8.0, 24.0))
+  var drawing = pale_skin()
+  for y in 80..160 {
+    light = 1.0 - depth * min(F64(y - 80) / length, 1.0)
+    drawing.paint(box(0, y, 160, 1), blend(rgb(0, 0, 0), pale.calm, light))
+  }
+
+  (across, factors) = (each(9.0, 20.0), [0.92, 0.72, 0.75])
+  spot = Blemish {
+    x: 80.0,
+    y: 80.0,
+    length: across,
+    width: across,
+    angle: 0.0,
+    softness: 0.2,
+    factors,
+  }
+
+  before = spot.on(drawing)
+  after = before.retouched(Settings { ..healing, spot_size: 24 })
+  expect before.spots(24) == [] or largest_change(drawing, after) <= 20
+}
+
+test "the strands of a lock of hair aren't taken for a spot's grain" {
+  var before = dotted(pale_skin()), rng = random.new(each(0..4))
+  for x in 0..160 {
+    strand = blend(rgb(100, 72, 57), rgb(160, 115, 91), rng.float())
+    for top in [24, 88] { before.paint(box(x, top, 1, 49), strand) }
+  }
+
+  before.add_grain(edit rng, 2)
+  expect before.spots().size == 1
+  after = before.retouched(healing)
+  expect 0.7 <= after.deviation(box(77, 77, 7, 7), 1) <= 2.8
+  expect after.mean(box(77, 77, 7, 7), 1).is_near(205.0, 3.0)
+}
