@@ -76,7 +76,7 @@ pub fn spots(view: View, size: SpotSize) -> List<Spot> {
   // A spot is outlined from cells that are at most half its width.
   var cells = Cells.finest(view), scales = List<List<seeds.Seed>>()
   loop {
-    scales.push(cells.seeds(view, noises))
+    scales.push(cells.seeds(view, usual, noises))
     if 4 * cells.side > size { break }
     cells = cells.halved()
   }

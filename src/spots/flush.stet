@@ -45,17 +45,18 @@ pub fn Gauge.rounding_at(self, point: Point) -> F32? {
 // The flush of the square that goes `reach` pixels each way from a point, taken as a whole.
 pub fn Gauge.mean_around(self, point: Point, reach: u8) -> F32? {
   layout = @view.layout
-  var red: F32 = 0.0, green: F32 = 0.0, count: F32 = 0.0
+  (left, right) = (max(point.x - reach, 0), min(point.x + reach + 1, layout.width))
+  var red: u32 = 0, green: u32 = 0, count: u32 = 0
   for y in max(point.y - reach, 0)..min(point.y + reach + 1, layout.height) {
     (row, mask) = (layout.row(@view.pixels, y), @view.protection.chunk(y, layout.width))
-    for x in max(point.x - reach, 0)..min(point.x + reach + 1, layout.width) {
+    for x in left..right {
       if mask[x] != 0 { continue }
       rgb = layout.format.read(row, x)
-      (red, green, count) = (red + F32(rgb.red), green + F32(rgb.green), count + 1.0)
+      (red, green, count) = (red + rgb.red, green + rgb.green, count + 1)
     }
   }
 
-  if count > 0.0 { @of_levels(red / count, green / count) } else { none }
+  if count > 0 { @of_levels(F32(red) / F32(count), F32(green) / F32(count)) } else { none }
 }
 
 // The flush without its grain. It moves no farther than grain could, so an edge stays sharp.

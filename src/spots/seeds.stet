@@ -78,8 +78,10 @@ pub fn Cells.halved(self) -> Cells {
   Cells { side: 2 * @side, columns, rows, flushes }
 }
 
-pub fn Cells.seeds(self, view: View, noises: NoiseMap) -> List<Seed> {
-  rows = parallel.filled_by(@rows, y => @peaks(y).filter_map(x => @seed_at(view, noises, x, y)))
+// `usual` is the flush of most of the skin.
+pub fn Cells.seeds(self, view: View, usual: F32, noises: NoiseMap) -> List<Seed> {
+  rows =
+    parallel.filled_by(@rows, y => @peaks(y).filter_map(x => @seed_at(view, usual, noises, x, y)))
   rows.flat_map(row => row)
 }
 
@@ -105,7 +107,7 @@ simd fn Cells.peaks(self, y: Size) -> List<Size> {
 
 const sides: [(i8, i8); 8] = [(1, 0), (0, 1), (-1, 0), (0, -1), (1, 1), (-1, 1), (-1, -1), (1, -1)]
 
-fn Cells.seed_at(self, view: View, noises: NoiseMap, x: Size, y: Size) -> Seed? {
+fn Cells.seed_at(self, view: View, usual: F32, noises: NoiseMap, x: Size, y: Size) -> Seed? {
   here = try @at(x, y)
   middle = try @middle_of(x, y)
   noise = try noises.at(middle.x, middle.y)
@@ -126,8 +128,9 @@ fn Cells.seed_at(self, view: View, noises: NoiseMap, x: Size, y: Size) -> Seed? 
       palest = min(palest, max(other, skin - min_deviations * grain))
     }
 
-    // The skin between a spot and what's beside it may be narrower than a cell, or nearer.
-    if palest == here {
+    // The skin between a spot and what's beside it may be narrower than a cell, or nearer. It's
+    // slow to look for, so that's only done from a cell that's unusually red.
+    if palest == here and is_paler(usual, here, cell_grain) {
       for step in 1..=4 * @side {
         (at_x, at_y) = (middle.x + step * Int(right), middle.y + step * Int(down))
         other = skin_flush(view, at_x, at_y) else continue
