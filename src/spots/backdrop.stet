@@ -22,7 +22,7 @@ const side_count = 12
 const max_rings = 400
 
 // The wanted pixels on one side of a shape, how deep they lie, and how many others were among them.
-data Side { points: List<Point> = [], depth: F32 = 0.0, misses: Size = 0 }
+data Side { points: List<Point> = [], depth: F32 = 0.0, misses: F32 = 0.0 }
 
 // Returns the nearest wanted pixels on each side of a shape, about `thickness` deep. It only looks
 // farther than that while most sides have none.
@@ -46,7 +46,7 @@ pub fn sides_of(
         side.points.push(point)
         side.depth += F32(side_count) / F32(ring.size)
       } else {
-        side.misses += 1
+        side.misses += 1.0
       }
     }
 
@@ -56,7 +56,7 @@ pub fn sides_of(
 
   // Where something is in the way, its faint edge passes for grain. So that side is left out, if a
   // third of them remain.
-  clean = sides.filter(side => side.misses < side.points.size.ceil_div(8))
+  clean = sides.filter(side => 8.0 * side.misses < F32(side.points.size))
   chosen = if 3 * clean.size >= side_count { clean } else { sides }
   chosen.filter(side => not side.points.is_empty()).map(side => side.points)
 }

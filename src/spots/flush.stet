@@ -46,17 +46,25 @@ pub fn Gauge.rounding_at(self, point: Point) -> F32? {
 pub fn Gauge.mean_around(self, point: Point, reach: u8) -> F32? {
   layout = @view.layout
   (left, right) = (max(point.x - reach, 0), min(point.x + reach + 1, layout.width))
-  var red: u32 = 0, green: u32 = 0, count: u32 = 0
+  var red: F32 = 0.0, green: F32 = 0.0, count: F32 = 0.0
   for y in max(point.y - reach, 0)..min(point.y + reach + 1, layout.height) {
     (row, mask) = (layout.row(@view.pixels, y), @view.protection.chunk(y, layout.width))
+
+    // Whole numbers add up faster.
+    var row_red = 0, row_green = 0, row_count = 0
     for x in left..right {
+      invariant 0 <= row_count <= x - left
+      invariant 0 <= row_red <= 255 * row_count and 0 <= row_green <= 255 * row_count
+
       if mask[x] != 0 { continue }
       rgb = layout.format.read(row, x)
-      (red, green, count) = (red + rgb.red, green + rgb.green, count + 1)
+      (row_red, row_green, row_count) = (row_red + rgb.red, row_green + rgb.green, row_count + 1)
     }
+
+    (red, green, count) = (red + F32(row_red), green + F32(row_green), count + F32(row_count))
   }
 
-  if count > 0 { @of_levels(F32(red) / F32(count), F32(green) / F32(count)) } else { none }
+  if count > 0.0 { @of_levels(red / count, green / count) } else { none }
 }
 
 // The flush without its grain. It moves no farther than grain could, so an edge stays sharp.
