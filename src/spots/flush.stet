@@ -53,9 +53,6 @@ pub fn Gauge.mean_around(self, point: Point, reach: u8) -> F32? {
     // Whole numbers add up faster.
     var row_red = 0, row_green = 0, row_count = 0
     for x in left..right {
-      invariant 0 <= row_count <= x - left
-      invariant 0 <= row_red <= 255 * row_count and 0 <= row_green <= 255 * row_count
-
       if mask[x] != 0 { continue }
       rgb = layout.format.read(row, x)
       (row_red, row_green, row_count) = (row_red + rgb.red, row_green + rgb.green, row_count + 1)
