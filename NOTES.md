@@ -1,12 +1,8 @@
 # Notes
 
 ## Open questions about the spec
-- **Is a spot's size its length or its width?** It's taken as its length, so a mark of 18 by 10
-  pixels needs a spot size of 18. That heals less than the other reading would.
-- **Should a spot that a crease runs into be healed?** It's left, since a crease can't be told from
-  a pale lash, and healing has to keep both.
-- **Should a spot with a white head be healed?** It is, head and all, though nothing tells that from
-  a fleck of cloth that lies wholly within the spot.
+- **Should a spot be healed where the light bends sharply across it?** Any answer is a guess. It's
+  mostly left, since a shadow that sets in under a spot can't be told from one that touches it.
 
 ## Rules that must always hold
 1. What I protect stays exactly as it was.
@@ -32,9 +28,14 @@
     which there are no spots. Red changes only inside a box.
 12. Each spot has one box, inside the picture and at most twice the spot size each way. Grain is
     never a spot, and one dab of the mask keeps a spot whole.
-13. At full strength, with limit enough, a spot ends within 3 levels of the retouched skin around
-    it, with no ring or stain. The light's slope carries across it, and it has half to twice that
-    skin's grain. Where there's grain, the 3 levels go for an average.
+13. At full strength, with limit enough, a spot ends within 3 levels of the retouched skin that it
+    lies on, with no ring or stain. The light's slope carries across it, and it has half to twice
+    that skin's grain. Where there's grain, the 3 levels go for an average. Where the light itself
+    bends across a spot, they don't apply.
+14. Healing leaves no smudge. What lies beside a spot doesn't tint it or the clear skin around it,
+    and comes out as with a spot size of 0.
+15. A spot with three pixels of skin all around it is listed and healed, in light or in shade. With
+    less, it's healed as well, or left whole and unlisted.
 
 ## Other rules that a user would notice
 - Pictures are gamma-encoded, as in a JPEG, so the limit counts those levels out of 255.
@@ -67,6 +68,8 @@
 - In coarse grain, a patch takes its color from at least 3 by 3 pixels.
 - A red of 250 or more may be blown, so such skin counts as at least as red as the skin's median.
 - The mask isn't feathered, so its edge can show where it cuts through a blotch.
+- A spot's size is its length. One that a crease runs into is left, and a white head is healed with
+  its spot.
 - A box has a margin around its spot, of a pixel for a hard edge and more for a soft one. Boxes may
   overlap.
 - A bad request is refused even at zero strength.
