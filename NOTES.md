@@ -1,8 +1,9 @@
 # Notes
 
 ## Open questions about the spec
-- **Should a spot be healed where the light bends sharply across it?** Any answer is a guess. It's
-  mostly left, since a shadow that sets in under a spot can't be told from one that touches it.
+- **Should a spot inside the feather heal fully?** The feather goes for all retouching, so the spot
+  is listed, and only gets its share of healing. Rule 13 now says so. A wide feather therefore leaves
+  spots showing near the mask.
 
 ## Rules that must always hold
 1. What I protect stays exactly as it was.
@@ -28,14 +29,21 @@
     which there are no spots. Red changes only inside a box.
 12. Each spot has one box, inside the picture and at most twice the spot size each way. Grain is
     never a spot, and one dab of the mask keeps a spot whole.
-13. At full strength, with limit enough, a spot ends within 3 levels of the retouched skin that it
-    lies on, with no ring or stain. The light's slope carries across it, and it has half to twice
-    that skin's grain. Where there's grain, the 3 levels go for an average. Where the light itself
-    bends across a spot, they don't apply.
+13. At full strength, with limit enough and beyond the feather, a spot ends within 3 levels of the
+    retouched skin that it lies on, with no ring or stain. So does a tight rash, with the skin
+    between its spots. The light's slope carries across a spot, and it has half to twice that skin's
+    grain. Where there's grain, the 3 levels go for an average. Where the light itself bends across
+    a spot, they don't apply, and if it bends sharply the spot may be left.
 14. Healing leaves no smudge. What lies beside a spot doesn't tint it or the clear skin around it,
     and comes out as with a spot size of 0.
 15. A spot with three pixels of skin all around it is listed and healed, in light or in shade. With
     less, it's healed as well, or left whole and unlisted.
+16. Retouching eases in around what I protect, alike in every direction. A pixel that's nearer than
+    the feather to a protected one gets that share of the change that it gets with no feather, to
+    within a level. Any other gets all of it. Distance is the straight line between centers, and the
+    picture's edges don't count.
+17. The feather doesn't change the skin maps or the list of spots. With any mask, it makes a call on
+    24 megapixels at most about twice as long.
 
 ## Other rules that a user would notice
 - Pictures are gamma-encoded, as in a JPEG, so the limit counts those levels out of 255.
@@ -67,7 +75,7 @@
   that's only some tens of pixels wide, the features count as grain, and little fades.
 - In coarse grain, a patch takes its color from at least 3 by 3 pixels.
 - A red of 250 or more may be blown, so such skin counts as at least as red as the skin's median.
-- The mask isn't feathered, so its edge can show where it cuts through a blotch.
+- The feather takes its share after the limit, and reaches across whatever isn't skin.
 - A spot's size is its length. One that a crease runs into is left, and a white head is healed with
   its spot.
 - A box has a margin around its spot, of a pixel for a hard edge and more for a soft one. Boxes may
