@@ -4,6 +4,7 @@
 must not panic
 
 import parallel
+import ./src/feather { Feather }
 import ./src/grain { Gap }
 import ./src/highlight
 import ./src/limits
@@ -28,6 +29,9 @@ pub data Settings {
   radius: Int,
   // The widest spot to heal, in pixels, from 0 to 200. At 0 there are no spots.
   spot_size: Int = 0,
+  // How far from what's protected the retouching takes to ease in, in pixels, from 0 to 200. A
+  // pixel that's nearer gets that share of it.
+  feather: Int = 0,
 }
 
 // Why a call was refused. The picture is then as it was.
@@ -52,6 +56,8 @@ pub type Problem =
   | blown_samples
   // The spot size isn't from 0 to 200.
   | bad_spot_size
+  // The feather isn't from 0 to 200.
+  | bad_feather
 
 // Whether the picture, the mask and the patches match, and some sampled pixel is unprotected.
 spec fn is_well_formed(size: Size, layout: Layout, patches: [Patch], protection: [u8]) -> Bool {
@@ -178,12 +184,14 @@ export fn retouch(
     and 0 <= settings.limit <= 255
     and settings.radius >= 1
     and 0 <= settings.spot_size <= 200
+    and 0 <= settings.feather <= 200
   spec too_bright = is_too_bright(old pixels, layout, patches, protection)
 
   // Only a bad request is refused, or one that's too bright. Any other problem is named first.
   claim succeeds == (is_valid and not too_bright)
   claim (fails :blown_samples) == (is_valid and too_bright)
   claim if fails :bad_spot_size { not 0 <= settings.spot_size <= 200 }
+  claim if fails :bad_feather { not 0 <= settings.feather <= 200 }
 
   claim if fails or settings.strength == 0 { pixels == old pixels }
 
@@ -220,13 +228,14 @@ export fn retouch(
   limit = u8.of(settings.limit) else fail :bad_limit
   if settings.radius < 1 { fail :bad_radius }
   size = SpotSize.of(settings.spot_size) else fail :bad_spot_size
+  feather_width = Feather.of(settings.feather) else fail :bad_feather
   weights = find_skin(pixels, layout, patches, protection)
   if settings.strength == 0 { return }
 
   usable = sampling.usable(pixels, layout, protection, patches)
   strength = F32(settings.strength) / 100.0
   spots = finding.spots(View { pixels, layout, protection, weights }, size)
-  if spots.is_empty() {
+  if spots.is_empty() and feather_width == 0 {
     fade(edit pixels, layout, usable, protection, weights, settings.radius, strength, limit)
     return
   }
@@ -234,7 +243,14 @@ export fn retouch(
   // Fading knows nothing of the spots, so that they make no difference outside their boxes.
   before = copy pixels
   fade(edit pixels, layout, usable, protection, weights, settings.radius, strength, limit)
-  heal(edit pixels, View { pixels: before, layout, protection, weights }, spots, strength, limit)
+  if not spots.is_empty() {
+    heal(edit pixels, View { pixels: before, layout, protection, weights }, spots, strength, limit)
+  }
+
+  // This comes last, since a spot takes its color from skin that has all of its fading.
+  if feather_width > 0 {
+    ease_in(edit pixels, before, layout, protection, feather_width)
+  }
 }
 
 fn fade(
@@ -309,6 +325,20 @@ fn heal(edit pixels: [u8], before: View, spots: [Spot], strength: F32, limit: u8
   for at, spot in spots {
     limits.repair(edit pixels, before.pixels, before.layout, skin, spot.box, repairs[at], limit)
   }
+}
+
+// Leaves each pixel near the mask with its share of what was done to it since `before`.
+fn ease_in(edit pixels: [u8], before: [u8], layout: Layout, protection: [u8], reach: Feather) {
+  require layout.fits(pixels.size), before.size == pixels.size
+  require protection.size == layout.width * layout.height
+
+  Layout { width, height, stride, format } = layout
+  gaps = feather.column_gaps(layout, protection, reach)
+  parallel.each_index(height, y => {
+    edit row = pixels.chunk_up_to(y, stride)[..width * format.pixel_size]
+    shares = feather.shares(gaps.chunk(y, width), reach)
+    limits.hold_back(edit row, layout.row(before, y), format, shares)
+  })
 }
 
 // Whether fading may take byte i of the picture from one level to another.

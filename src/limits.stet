@@ -91,6 +91,27 @@ pub fn repair(
   }
 }
 
+// How much of its change a pixel keeps. The steps are much finer than a level of any change.
+pub const whole_share = 4096
+pub type Share = u16 where it <= whole_share
+
+// Takes each pixel of a row back toward `before`, until it has its share of the change.
+pub simd fn hold_back(edit row: [u8], before: [u8], format: Format, shares: [Share]) {
+  require row.size == shares.size * format.pixel_size, before.size == row.size
+
+  for x, share in shares {
+    if share == whole_share { continue }
+    for channel in 0..3 {
+      at = x * format.pixel_size + channel
+      row[at] = between(before[at], row[at], share)
+    }
+  }
+}
+
+pub inline fn between(from: u8, to: u8, share: Share) -> u8 {
+  u8((Int(from) * (whole_share - share) + Int(to) * share + whole_share / 2) / whole_share)
+}
+
 fn moved(level: u8, distance: Int, limit: u8) -> u8 {
   u8((level + distance.clamp(-Int(limit), limit)).clamp(0, 255))
 }

@@ -22,3 +22,11 @@ test "a repair starts from the picture that was passed, and goes to skin in its 
   repair(edit pixels, List.filled(9, u8(100)), layout, [0, 1, 1], box, repairs, 10)
   expect pixels == [108, 108, 108, 97, 110, 105, 108, 108, 108]
 }
+
+test between {
+  100, 200, 0    => 100
+  100, 200, 1024 => 125
+  200, 100, 1024 => 175
+  0, 255, 4096   => 255
+  10, 11, 2047   => 10
+}

@@ -108,7 +108,7 @@ test "every format gives the same picture, and keeps its alpha and padding" (
   padding: Padding,
 ) {
   (scene, spot_size) = any_scene(seed)
-  settings = Settings { strength: 100, limit: 30, radius: 8, spot_size }
+  settings = Settings { strength: 100, limit: 30, radius: 8, spot_size, feather: each(0, 7) }
   layout = Layout {
     ..scene.layout,
     stride: scene.layout.width * format.pixel_size + padding,
@@ -122,7 +122,7 @@ test "every format gives the same picture, and keeps its alpha and padding" (
 
 test "what's under the mask has no effect on the rest" (seed: Int, hidden: u8) {
   (scene, spot_size) = any_scene(seed)
-  settings = Settings { ..full, spot_size }
+  settings = Settings { ..full, spot_size, feather: each(0, 7) }
   var other = copy scene
   for i, edit level in other.pixels {
     if scene.protection[i / 3] != 0 { level = hidden }

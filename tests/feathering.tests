@@ -1,0 +1,116 @@
+// The retouching eases in around what's protected. What's right comes from the picture with no
+// feather, and from measuring to every protected pixel.
+
+import random
+import ../gentleskin { Settings }
+import ../src/picture { Patch }
+import ./scene { Scene, box, distance, pale, rgb, squared }
+import ./spotty { any_spot, dot_on_a_blotch, healing, pale_skin }
+
+const unfeathered = Settings { strength: 100, limit: 120, radius: 60 }
+
+fn feathered(feather: Int) -> Settings { Settings { ..unfeathered, feather } }
+
+fn blotch_under(areas: [Patch], level: u8 = 255) -> Scene {
+  var scene = squared(pale.calm, pale.flushed)
+  for area in areas { scene.protect(area, level) }
+  scene
+}
+
+fn half_masked() -> Scene { blotch_under([box(40, 40, 40, 80)]) }
+
+test "the retouching eases in from a mask that cuts through a blotch" {
+  (full, after) = (half_masked().retouched(unfeathered), half_masked().retouched(feathered(10)))
+  for x in 80..=89 { expect full.at(x, 80) == rgb(236, 202, 187) }
+  expect distance(after.at(80, 80), rgb(236, 180, 174)) <= 1
+  expect distance(after.at(84, 80), rgb(236, 190, 180)) <= 1
+  expect distance(after.at(88, 80), rgb(236, 200, 186)) <= 1
+  for y in 0..160 {
+    for x in 89..160 { expect after.at(x, y) == full.at(x, y) }
+  }
+}
+
+test "a dab gets a round feather" {
+  after = blotch_under([box(80, 80, 1, 1)], 1).retouched(feathered(10))
+  expect distance(after.at(85, 80), rgb(236, 190, 180)) <= 1
+  expect distance(after.at(83, 84), rgb(236, 190, 180)) <= 1
+  expect after.at(86, 88) == rgb(236, 201, 187)
+}
+
+test "only the nearer of two protected lines counts" {
+  after = blotch_under([box(74, 40, 1, 80), box(86, 40, 1, 80)]).retouched(feathered(12))
+  expect distance(after.at(80, 80), rgb(236, 190, 180)) <= 1
+  expect distance(after.at(77, 80), rgb(236, 184, 176)) <= 1
+}
+
+test "the share is of what the limit and the strength leave" {
+  limited = half_masked().retouched(Settings { ..feathered(10), limit: 10 })
+  expect limited.at(89, 80) == rgb(236, 188, 178)
+  expect distance(limited.at(84, 80), rgb(236, 183, 175)) <= 1
+
+  weaker = half_masked().retouched(Settings { ..feathered(10), strength: 50 })
+  expect weaker.at(89, 80) == rgb(236, 189, 179)
+  expect distance(weaker.at(84, 80), rgb(236, 184, 176)) <= 1
+}
+
+test "a feather of 1 holds nothing back, and the widest holds nearly all back beside the mask" {
+  expect half_masked().retouched(feathered(each(0, 1))) == half_masked().retouched(unfeathered)
+  expect distance(half_masked().retouched(feathered(200)).at(80, 80), pale.flushed) <= 1
+}
+
+test "the picture's edges aren't feathered" {
+  var before = pale_skin()
+  before.paint(box(120, 60, 40, 40), pale.flushed)
+  after = before.retouched(feathered(200))
+  expect after == before.retouched(unfeathered) and after.at(159, 80) == rgb(236, 201, 187)
+}
+
+test "a feather that's out of range is refused, at any strength and before blown samples" {
+  var before = half_masked()
+  if each(false, true) { before.paint(box(0, 0, 20, 20), rgb(255, 246, 228)) }
+  var scene = copy before
+  settings = Settings { ..feathered(each(-1, 201, 256)), strength: each(0, 100) }
+  expect scene.retouch(settings) fails :bad_feather
+  expect scene == before
+}
+
+// Expects each pixel to get its share of the change that it gets with no feather.
+fn expect_shares(before: Scene, settings: Settings) {
+  (after, full) =
+    (before.retouched(settings), before.retouched(Settings { ..settings, feather: 0 }))
+  width = before.layout.width
+  protected = List.filled_by(before.protection.size, i => i).filter(i => before.protection[i] != 0)
+  for i in 0..before.protection.size {
+    (x, y) = (i % width, i / width)
+    squared = protected.map(at => (at % width - x).pow(2) + (at / width - y).pow(2)).min()
+    if squared is some(nearest) and nearest < settings.feather.pow(2) {
+      share = F64(nearest).sqrt() / F64(settings.feather)
+      for at in 3 * i..3 * i + 3 {
+        (from, to) = (F64(before.pixels[at]), F64(full.pixels[at]))
+        expect F64(after.pixels[at]).is_near(from + share * (to - from), 0.6)
+      }
+    } else {
+      expect after.at(x, y) == full.at(x, y)
+    }
+  }
+}
+
+test "a spot gets its share of healing, and the feather doesn't tint one that's beyond it" {
+  var before = dot_on_a_blotch()
+  before.protect(box(70, 80, 1, 1))
+  expect before.spots().size == 1
+  expect_shares(before, Settings { ..healing, feather: each(6, 12, 40) })
+}
+
+type Feather = Int where 0 <= it <= 200
+
+test "with any mask and settings, each pixel gets its share" (seed: Int, feather: Feather) {
+  var rng = random.new(seed), before = scene.mottled(seed, 40, 30)
+  for _ in 0..4 {
+    before = any_spot(edit rng, rng.below(40), rng.below(30), 9).on(before)
+  }
+
+  (strength, limit) = (1 + rng.below(100), rng.below(256))
+  narrow = [feather, feather % 24][rng.below(2)]
+  expect_shares(before, Settings { strength, limit, radius: 20, spot_size: 12, feather: narrow })
+}
