@@ -25,6 +25,15 @@ test ! -s boxes.txt
 if cmp -s after.ppm healed.ppm; then echo "the demo healed nothing"; exit 1; fi
 test "$(grep -cxE '[0-9]+ [0-9]+ [0-9]+ [0-9]+' boxes.txt)" = 24
 
+./retouch before.ppm mask.pgm eased.ppm 90 30 70 14 0 290 230 20 20 | cmp - boxes.txt
+cmp healed.ppm eased.ppm
+./retouch before.ppm mask.pgm eased.ppm 90 30 70 14 60 290 230 20 20 | cmp - boxes.txt
+if cmp -s healed.ppm eased.ppm; then echo "the feather held nothing back"; exit 1; fi
+
+status=0
+./retouch before.ppm mask.pgm after.ppm 90 30 70 14 60 1 290 230 20 20 2> error.txt || status=$?
+test $status = 2
+
 status=0
 ./retouch before.ppm mask.pgm after.ppm 90 30 70 201 290 230 20 20 2> error.txt || status=$?
 test $status = 1
@@ -41,3 +50,13 @@ status=0
 ./retouch blown.ppm open.pgm after.ppm 90 30 70 0 0 1 1 2> error.txt || status=$?
 test $status = 1
 grep -qx "retouch: the sampled skin is blown out, so sample somewhere less bright" error.txt
+
+status=0
+./retouch blown.ppm open.pgm after.ppm 90 30 70 14 200 0 0 1 1 2> error.txt || status=$?
+test $status = 1
+grep -qx "retouch: the sampled skin is blown out, so sample somewhere less bright" error.txt
+
+status=0
+./retouch blown.ppm open.pgm after.ppm 90 30 70 14 201 0 0 1 1 2> error.txt || status=$?
+test $status = 1
+grep -qx "retouch: the feather has to be from 0 to 200" error.txt

@@ -17,6 +17,7 @@ static const char *describe(gentleskin_Problem problem) {
     case gentleskin_Problem_bad_radius: return "the radius has to be at least 1";
     case gentleskin_Problem_blown_samples: return "the sampled skin is blown out, so sample somewhere less bright";
     case gentleskin_Problem_bad_spot_size: return "the spot size has to be from 0 to 200";
+    case gentleskin_Problem_bad_feather: return "the feather has to be from 0 to 200";
   }
   return "the library refused the request";
 }
@@ -38,9 +39,13 @@ static std::vector<gentleskin_Patch> retouch(Image &picture, const Image &mask,
   if (settings.spot_size != 0) {
     auto spots = gentleskin_find_spots({picture.bytes.data(), picture.bytes.size()}, &layout, samples,
                                        protection, settings.spot_size);
-    if (spots.kind == gentleskin_PatchListOrProblem_failed) throw std::runtime_error(describe(spots.failed));
-    boxes.assign(spots.ok.data, spots.ok.data + spots.ok.size);
-    gentleskin_drop_PatchList(&spots.ok);
+    if (spots.kind == gentleskin_PatchListOrProblem_ok) {
+      boxes.assign(spots.ok.data, spots.ok.data + spots.ok.size);
+      gentleskin_drop_PatchList(&spots.ok);
+    } else if (spots.failed != gentleskin_Problem_blown_samples) {
+      // Blown samples are left for the next call to refuse, since it names a bad setting first.
+      throw std::runtime_error(describe(spots.failed));
+    }
   }
 
   auto outcome = gentleskin_retouch({picture.bytes.data(), picture.bytes.size()}, &layout, samples,
@@ -57,17 +62,18 @@ static int64_t number(const std::string &text) {
 }
 
 int main(int count, char **args) try {
-  // A patch is four numbers, so one that's left over is the spot size.
-  const bool has_spot_size = count % 4 == 0;
-  const int first_patch = has_spot_size ? 8 : 7;
-  if (count <= first_patch || (count - first_patch) % 4 != 0) {
-    std::fputs("usage: retouch IN.ppm MASK.pgm OUT.ppm STRENGTH LIMIT RADIUS [SPOT_SIZE] (X Y WIDTH HEIGHT)...\n",
+  // A patch is four numbers, so any that are left over are the spot size, and then the feather.
+  const int left_over = (count - 7) % 4, first_patch = 7 + left_over;
+  if (count < 11 || left_over > 2) {
+    std::fputs("usage: retouch IN.ppm MASK.pgm OUT.ppm STRENGTH LIMIT RADIUS [SPOT_SIZE [FEATHER]]"
+               " (X Y WIDTH HEIGHT)...\n",
                stderr);
     return 2;
   }
 
   gentleskin_Settings settings{.strength = number(args[4]), .limit = number(args[5]), .radius = number(args[6]),
-                               .spot_size = has_spot_size ? number(args[7]) : 0};
+                               .spot_size = left_over >= 1 ? number(args[7]) : 0,
+                               .feather = left_over >= 2 ? number(args[8]) : 0};
   std::vector<gentleskin_Patch> patches;
   for (int i = first_patch; i < count; i += 4)
     patches.push_back({.x = number(args[i]), .y = number(args[i + 1]),

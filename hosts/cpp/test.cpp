@@ -7,7 +7,7 @@
 #include "gentleskin.h"
 #include "portrait.h"
 
-// Settings with no spot size are how an editor from before spots builds.
+// Settings with no spot size or feather are how an editor from before those builds.
 #pragma GCC diagnostic ignored "-Wmissing-field-initializers"
 
 #define EXPECT(condition) \
@@ -104,7 +104,7 @@ static void an_overexposed_clear_face_stays() {
 }
 
 static void threads_agree() {
-  const gentleskin_Settings settings{.strength = 80, .limit = 12, .radius = 70, .spot_size = 14};
+  const gentleskin_Settings settings{.strength = 80, .limit = 12, .radius = 70, .spot_size = 14, .feather = 20};
   Portrait portrait = draw_portrait(600, 700, tan_skin);
   add_spots(portrait.picture, 60, 9);
   gentleskin_limit_threads(1);
@@ -121,7 +121,7 @@ static_assert(gentleskin_Problem_bad_layout == 0 && gentleskin_Problem_bad_mask 
               && gentleskin_Problem_bad_patch == 2 && gentleskin_Problem_no_samples == 3
               && gentleskin_Problem_bad_strength == 4 && gentleskin_Problem_bad_limit == 5
               && gentleskin_Problem_bad_radius == 6 && gentleskin_Problem_blown_samples == 7
-              && gentleskin_Problem_bad_spot_size == 8);
+              && gentleskin_Problem_bad_spot_size == 8 && gentleskin_Problem_bad_feather == 9);
 
 static void a_refused_call_changes_nothing() {
   Portrait portrait = draw_portrait(120, 140, tan_skin);
@@ -221,7 +221,29 @@ static void a_camera_sized_picture_heals() {
               best_time(portrait, settings));
 }
 
+// The widest feather takes the most work where protected pixels are just within its reach.
+static void a_camera_sized_picture_is_feathered() {
+  Portrait portrait = draw_portrait(4000, 6000, tan_skin);
+  for (int y = 0; y < 6000; y++)
+    for (int x = 0; x < 4000; x++) portrait.mask.bytes[size_t(y) * 4000 + x] = x % 400 == 0 && y % 400 == 0;
+  gentleskin_Settings settings{.strength = 100, .limit = 40, .radius = 600};
+  Image full = retouched(portrait, settings);
+  double unfeathered = best_time(portrait, settings);
+  settings.feather = 200;
+  Image eased = retouched(portrait, settings);
+  std::printf("24 megapixels with a feather of 200: %.2f s, and %.2f s with none\n", best_time(portrait, settings),
+              unfeathered);
+
+  auto gap = [](int at, int size) { return at < size - 400 ? std::min(at % 400, 400 - at % 400) : at % 400; };
+  for (size_t i = 0; i < eased.bytes.size(); i++) {
+    double share = std::min(std::hypot(gap(i / 3 % 4000, 4000), gap(i / 3 / 4000, 6000)) / 200, 1.0);
+    int level = portrait.picture.bytes[i];
+    EXPECT(std::abs(eased.bytes[i] - level - share * (full.bytes[i] - level)) <= 0.6);
+  }
+}
+
 int main() {
+  a_camera_sized_picture_is_feathered();
   a_camera_sized_picture_heals();
   for (Tint skin : {pale_skin, tan_skin, dark_skin})
     spots_heal(draw_portrait(600, 700, skin), 60, 9, {.strength = 100, .limit = 120, .radius = 70, .spot_size = 14});
