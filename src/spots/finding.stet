@@ -1,5 +1,5 @@
 // Finds the small red spots: seeds.stet proposes places, and outline.stet and surroundings.stet
-// decide on each.
+// decide on each. rash.stet then joins those that run together.
 
 import parallel
 import ../picture { Layout, Patch }
@@ -7,8 +7,9 @@ import ../survey
 import ../view { View }
 import ./edge
 import ./noise { NoiseMap }
-import ./outline
+import ./outline { Mark }
 import ./palette { Palette }
+import ./rash
 import ./seeds { Cells }
 import ./shape { Point, Shape }
 import ./surroundings { Extent }
@@ -19,9 +20,10 @@ pub data Spot {
   box: Patch,
   // Whether each pixel of the box is its own, row by row.
   own: List<Bool>,
-  core: Shape,
-  // The core with its soft edge.
-  body: Shape,
+  seed: seeds.Seed,
+  mark: Mark,
+  // The mark's core with its soft edge, or all of the tight rash that it's in.
+  body: Frozen<Shape>,
   palette: Palette,
 } where own.size == i128(box.width) * box.height
 
@@ -88,7 +90,7 @@ pub fn spots(view: View, size: SpotSize) -> List<Spot> {
     fresh = scale.filter(seed => not is_in(cores, view.layout, seed.middle))
     for candidate in parallel.map(fresh, seed => spot_at(view, usual, seed, size)) {
       spot = candidate else continue
-      core = spot.core.points()
+      core = spot.mark.core.points()
       if core.any(point => is_in(cores, view.layout, point)) { continue }
       for Point { x, y } in core {
         if view.layout.has(x, y) { cores[y * view.layout.width + x] = true }
@@ -98,7 +100,9 @@ pub fn spots(view: View, size: SpotSize) -> List<Spot> {
     }
   }
 
-  found.sorted_by(spot => (spot.box.y, spot.box.x))
+  var listed = found.sorted_by(spot => (spot.box.y, spot.box.x))
+  rash.join(view, usual, edit listed)
+  listed
 }
 
 fn is_in(map: [Bool], layout: Layout, point: Point) -> Bool {
@@ -120,7 +124,7 @@ fn spot_at(view: View, usual: F32, seed: seeds.Seed, size: SpotSize) -> Spot? {
     if box.has(x, y) { own[(y - box.y) * box.width + x - box.x] = true }
   }
 
-  Spot { box, own, core: mark.core, body, palette }
+  Spot { box, own, seed, mark, body: Frozen.of(body), palette }
 }
 
 // Widens a core by `reach` on each side, as far as the picture and twice the spot size allow.

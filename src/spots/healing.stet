@@ -23,7 +23,8 @@ pub simd fn propose(
   proved require before.layout.contains(spot.box)
   claim result.size == spot.own.size
 
-  Spot { box, own, core, body, palette } = spot
+  Spot { box, own, body, palette, .. } = spot
+  core = spot.mark.core
 
   // The nearest skin leaves no ring. It takes a wider band to average grain out.
   thickness = u8((1.0 + palette.grain).to_int_clamped(1, 8))

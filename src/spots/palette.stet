@@ -124,6 +124,13 @@ inline fn Palette.is_explained(self, levels: Levels, skin: Levels, part: F32) ->
   noise.largest(rest) <= foreign_gap(skin, @grain)
 }
 
+// Whether another palette's skin is this one's at a point, with none or some of the spot's tint.
+pub fn Palette.could_tint_to(self, other: Palette, point: Point) -> Bool {
+  (levels, skin) = (other.skin.at(point), @skin.at(point))
+  part = @part(levels, skin)
+  part * @full_depth >= -other.tolerance and @is_explained(levels, skin, part)
+}
+
 // Whether a pixel has a color that the spot's edge could give it.
 pub inline fn Palette.is_tinted(self, view: View, point: Point) -> Bool {
   levels = levels_at(view, point) else return false

@@ -10,6 +10,20 @@ pub data Point { x: Size, y: Size }
 // Returns none for a place that no picture has.
 pub inline fn Point.at(x: Int, y: Int) -> Point? { Point { x: try Size.of(x), y: try Size.of(y) } }
 
+// Returns the pixels on a straight line from one point, up to just before another.
+pub fn Point.line_to(self, to: Point) -> List<Point> {
+  steps = max((to.x - @x).abs(), (to.y - @y).abs())
+  List.filled_by(steps, step => {
+    Point { x: along(@x, to.x, step, steps), y: along(@y, to.y, step, steps) }
+  })
+}
+
+inline fn along(from: Size, to: Size, step: Size, steps: Size) -> Size {
+  require step < steps
+
+  Size((i128(from) * (steps - step) + i128(to) * step + steps / 2) / steps)
+}
+
 // The pixels of row y from `left` to `right`, with both of those.
 data Run { y: Size, left: Size, right: Size }
 
@@ -18,6 +32,20 @@ pub type Shape { runs: List<Run> } where not runs.is_empty()
 
 pub fn Shape.of(point: Point) -> Shape {
   Shape { runs: [Run { y: point.y, left: point.x, right: point.x }] }
+}
+
+// Returns one shape that has all of these, or none if there are none.
+pub fn Shape.around(shapes: [Shape]) -> Shape? {
+  runs = shapes.flat_map(shape => shape.runs).sorted_by(run => run.y)
+  var whole = Shape { runs: [try runs.first()] }
+  for run in runs {
+    // Rows that none of them has are as wide as the next one.
+    for y in min(whole.runs[whole.runs.size - 1].y + 1, run.y)..=run.y {
+      for x in [run.left, run.right] { whole.add(Point { x, y }) }
+    }
+  }
+
+  whole
 }
 
 // Returns the shape of the wanted pixels that are joined to `start`, or none if it would be more
@@ -70,6 +98,12 @@ inline fn Shape.run_in(self, y: Size) -> Run? { @runs.get(y - @runs[0].y) }
 
 pub inline fn Shape.has(self, point: Point) -> Bool {
   @run_in(point.y) is some(run) and run.left <= point.x <= run.right
+}
+
+pub fn Shape.overlaps(self, other: Shape) -> Bool {
+  @runs.any(run => {
+    other.run_in(run.y) is some(beside) and beside.left <= run.right and run.left <= beside.right
+  })
 }
 
 // Whether sums of an area's numbers can't overflow.

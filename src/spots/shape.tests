@@ -36,3 +36,17 @@ test "a rectangle has its own sides" {
   expect length.is_near(F32(max(across, down)), 0.001)
     and width.is_near(F32(min(across, down)), 0.001)
 }
+
+test "a shape around others fills what's between them" {
+  (one, other) = (Shape.of(Point { x: 1, y: 1 }), Shape.of(Point { x: 5, y: 1 }))
+  below = Shape.of(Point { x: 2, y: 4 })
+  whole = Shape.around([below, one, other]) else panic("there are shapes")
+  expect whole.bounds() == Patch { x: 1, y: 1, width: 5, height: 4 } and whole.points().size == 8
+  expect whole.overlaps(Shape.of(Point { x: 3, y: 1 })) and not one.overlaps(other)
+  expect Shape.around([]) is none
+}
+
+test "a line takes a pixel for each step, and stops short of its end" {
+  line = Point { x: 4, y: 0 }.line_to(Point { x: 0, y: 2 })
+  expect line.map(point => (point.x, point.y)) == [(4, 0), (3, 1), (2, 1), (1, 2)]
+}

@@ -1,0 +1,172 @@
+// A tight rash clears, with the skin between its spots. What's right comes from the drawing.
+
+import random
+import ../gentleskin { Settings }
+import ./scene { Scene, any_skin, blend, box, distance, largest_change, pale, rgb }
+import ./spotty { healing, pale_skin }
+
+// Rows of spots from 50, 50. Each is whole out to `inner` from its center, and gone at `outer`.
+data Rash { columns: Int, rows: Int, pitch: Int, inner: F64 = 1.0, outer: F64 }
+
+// Where spots overlap, their factors multiply. Levels are rounded last.
+fn Rash.on(self, clear: Scene) -> Scene {
+  var scene = clear
+  for i in 0..scene.protection.size {
+    (x, y) = (i % scene.layout.width - 50, i / scene.layout.width - 50)
+    var light = [1.0; 3]
+    for k in 0..@columns * @rows {
+      far = F64(x - k % @columns * @pitch).hypot(F64(y - k / @columns * @pitch))
+      if far >= @outer { continue }
+      cover = min((@outer - far) / (@outer - @inner), 1.0)
+      for c, factor in [0.92, 0.72, 0.75] { light[c] *= 1.0 - cover * (1.0 - factor) }
+    }
+
+    for c, share in light {
+      edit level = scene.pixels[3 * i + c]
+      level = u8((F64(level) * share).round().to_int_clamped(0, 255))
+    }
+  }
+
+  scene
+}
+
+const sixteen = Rash { columns: 4, rows: 4, pitch: 10, outer: 7.0 }
+const nine = Rash { columns: 3, rows: 3, pitch: 9, outer: 6.0 }
+
+const settings = Settings { ..healing, spot_size: 24 }
+
+fn expect_to_clear(rash: Rash, clear: Scene) {
+  expect rash.is_listed(clear)
+  expect largest_change(clear, rash.on(clear).retouched(settings)) <= 3
+}
+
+test "a tight rash of sixteen or nine spots clears" {
+  expect_to_clear(each(sixteen, nine), pale_skin())
+}
+
+test "so do those that left a few pixels, or came out too pale" {
+  rash = each(
+    Rash { columns: 5, rows: 5, pitch: 12, inner: 2.0, outer: 7.0 },
+    Rash { columns: 5, rows: 5, pitch: 18, inner: 0.0, outer: 10.0 },
+    Rash { columns: 3, rows: 4, pitch: 8, inner: 0.0, outer: 5.0 },
+  )
+
+  expect_to_clear(rash, pale_skin())
+}
+
+// Returns a rash whose edges may run together, and skin of any complexion for it.
+fn any_rash(seed: Int) -> (Rash, Scene) {
+  var rng = random.new(seed)
+  outer = 5 + rng.below(4)
+  rash = Rash {
+    columns: 2 + rng.below(3),
+    rows: 2 + rng.below(3),
+    pitch: (3 * outer).ceil_div(2) + rng.below(outer / 2 + 1),
+    inner: rng.float(),
+    outer: F64(outer),
+  }
+
+  (rash, Scene(110, 110, any_skin(edit rng)))
+}
+
+fn Rash.is_listed(self, clear: Scene) -> Bool { @on(clear).spots(24).size == @columns * @rows }
+
+// The widest and tightest are taken for grain, as they always were.
+test "nearly every such rash is listed whole" {
+  expect List.filled_by(20, any_rash).count(((rash, clear)) => rash.is_listed(clear)) >= 19
+}
+
+test "any rash that's listed whole clears, on any complexion" (seed: Int) {
+  (rash, clear) = any_rash(seed)
+  if rash.is_listed(clear) {
+    expect largest_change(clear, rash.on(clear).retouched(settings)) <= 3
+  }
+}
+
+test "a rash of large spots leaves no more than the far ends of their edges" {
+  clear = Scene(220, 220, pale.calm)
+  before = Rash { columns: 4, rows: 4, pitch: 40, inner: 4.0, outer: 28.0 }.on(clear)
+  after = before.retouched(Settings { ..settings, spot_size: 96 })
+  expect largest_change(clear, after) <= 5
+  for y in 50..170 {
+    for x in 50..170 { expect distance(after.at(x, y), pale.calm) <= 3 }
+  }
+}
+
+test "the light's slope carries across a rash" {
+  var clear = pale_skin()
+  for x in 0..160 {
+    clear.paint(box(x, 0, 1, 160), blend(rgb(0, 0, 0), pale.calm, 0.85 + 0.15 * F64(x) / 159.0))
+  }
+
+  expect_to_clear(each(sixteen, nine), clear)
+}
+
+test "half the strength takes a rash half the way" {
+  before = sixteen.on(pale_skin())
+  after = before.retouched(Settings { ..settings, strength: 50 })
+  for y in 40..90 {
+    for x in 40..90 {
+      expect distance(after.at(x, y), blend(before.at(x, y), pale.calm, 0.5)) <= 3
+    }
+  }
+}
+
+test "in grain, a rash ends with the skin's average and grain" {
+  var before = nine.on(pale_skin()), rng = random.new(each(0..4))
+  before.add_grain(edit rng, 2)
+  after = before.retouched(settings)
+  for channel, level in [240.0, 205.0, 190.0] {
+    for y in 40..75 {
+      for x in 40..75 {
+        expect after.mean(box(x, y, 5, 5), channel).is_near(level, 3.0)
+      }
+    }
+  }
+
+  expect 0.7 <= after.deviation(box(50, 50, 19, 19), 1) <= 2.8
+}
+
+test "a crease, a shadow, lips or cloth beside a rash doesn't smudge it, and comes out as ever" {
+  (lips, cloth, all_around) = (rgb(216, 119, 125), rgb(245, 245, 243), box(0, 24, 160, 136))
+  color = each(rgb(200, 155, 142), rgb(168, 144, 133), lips, cloth)
+  area = each(box(0, 90, 160, 2), box(0, 90, 160, 70), all_around)
+
+  // Three pixels of skin are left below the rash, or on every side of it.
+  var drawing = pale_skin()
+  drawing.paint(area, color)
+  drawing.paint(box(41, 41, 49, 49), pale.calm)
+  before = sixteen.on(drawing)
+  (after, faded) =
+    (before.retouched(settings), before.retouched(Settings { ..settings, spot_size: 0 }))
+
+  // A rash that fills a scrap of skin is taken for its grain.
+  if [lips, cloth].has(color) and area == all_around {
+    expect before.spots(24) == [] and after == faded
+    return
+  }
+
+  expect before.spots(24).size == 16
+  for y in 0..160 {
+    for x in 0..160 {
+      if drawing.at(x, y) == color {
+        expect after.at(x, y) == faded.at(x, y)
+      } else {
+        expect distance(after.at(x, y), pale.calm) <= 3
+      }
+    }
+  }
+}
+
+test "a rash that the light bends across isn't flattened to the skin around it" {
+  var clear = Scene(180, 180, pale.calm)
+  for i in 0..180 * 180 {
+    (x, y) = (i % 180, i / 180)
+    light = 1.0 - 0.2 * min(F64((x - 88).pow(2) + (y - 88).pow(2)) / 6400.0, 1.5)
+    clear.paint(box(x, y, 1, 1), blend(rgb(0, 0, 0), pale.calm, light))
+  }
+
+  before = Rash { columns: 5, rows: 5, pitch: 19, inner: 2.5, outer: 10.0 }.on(clear)
+  expect before.spots(24).size == 25
+  expect distance(before.retouched(settings).at(88, 88), clear.at(88, 88)) <= 3
+}
