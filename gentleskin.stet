@@ -331,6 +331,23 @@ fn heal(edit pixels: [u8], before: View, spots: [Spot], strength: F32, limit: u8
 fn ease_in(edit pixels: [u8], before: [u8], layout: Layout, protection: [u8], reach: Feather) {
   require layout.fits(pixels.size), before.size == pixels.size
   require protection.size == layout.width * layout.height
+  claim every i in 0..pixels.size {
+    min(before[i], old pixels[i]) <= pixels[i] <= max(before[i], old pixels[i])
+  }
+
+  claim every i in 0..pixels.size {
+    (y, offset) = (i / layout.stride, i % layout.stride)
+    pixels[i]
+      == if y < layout.height {
+        shares = feather.shares(
+          feather.column_gaps(layout, protection, reach).chunk(y, layout.width),
+          reach,
+        )
+        limits.held_back(layout.format, shares, offset, before[i], old pixels[i])
+      } else {
+        old pixels[i]
+      }
+  }
 
   Layout { width, height, stride, format } = layout
   gaps = feather.column_gaps(layout, protection, reach)

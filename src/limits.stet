@@ -98,6 +98,9 @@ pub type Share = u16 where it <= whole_share
 // Takes each pixel of a row back toward `before`, until it has its share of the change.
 pub simd fn hold_back(edit row: [u8], before: [u8], format: Format, shares: [Share]) {
   require row.size == shares.size * format.pixel_size, before.size == row.size
+  claim every i in 0..row.size {
+    row[i] == held_back(format, shares, i, before[i], old row[i])
+  }
 
   for x, share in shares {
     if share == whole_share { continue }
@@ -108,7 +111,20 @@ pub simd fn hold_back(edit row: [u8], before: [u8], format: Format, shares: [Sha
   }
 }
 
-pub inline fn between(from: u8, to: u8, share: Share) -> u8 {
+// The level that the byte at this offset in a row is left with. Alpha isn't touched.
+pub spec fn held_back(format: Format, shares: [Share], offset: Int, from: u8, to: u8) -> u8 {
+  x = offset / format.pixel_size
+  if 0 <= x < shares.size and offset % format.pixel_size < 3 {
+    between(from, to, shares[x])
+  } else {
+    to
+  }
+}
+
+inline fn between(from: u8, to: u8, share: Share) -> u8 {
+  claim min(from, to) <= result <= max(from, to)
+  claim if share == whole_share { result == to }
+
   u8((Int(from) * (whole_share - share) + Int(to) * share + whole_share / 2) / whole_share)
 }
 

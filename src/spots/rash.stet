@@ -26,15 +26,22 @@ const stain_levels: F32 = 4.0
 // Gives the spots of each tight rash its body and its skin, and the tinted pixels between them.
 // They have to be in order of their boxes' tops. `usual` is the flush of most of the skin.
 pub fn join(view: View, usual: F32, edit spots: [Spot]) {
+  proved require every spot in spots { view.layout.contains(spot.box) }
   claim every i in 0..spots.size { spots[i].box == (old spots)[i].box }
 
   neighbors = neighbors_of(view, spots)
+  is_tight = List.filled_by(spots.size, at => {
+    neighbors[at].any(other => runs_into(view, spots[at], spots[other]))
+  })
+
   for members in groups(neighbors) {
-    tight =
-      members.count(at => neighbors[at].any(other => runs_into(view, spots[at], spots[other])))
-    if tight < min_spots { continue }
+    invariant every i in 0..spots.size { spots[i].box == (old spots)[i].box }
+
+    if members.count(at => is_tight[at]) < min_spots { continue }
     parts = as_rash(view, usual, members.map(at => spots[at])) else continue
     for k, at in members {
+      invariant every i in 0..spots.size { spots[i].box == (old spots)[i].box }
+
       if parts[k] is some(part) { spots[at] = part }
     }
   }
@@ -42,6 +49,8 @@ pub fn join(view: View, usual: F32, edit spots: [Spot]) {
 
 // Returns the positions of the spots that each one's soft edge may reach.
 fn neighbors_of(view: View, spots: [Spot]) -> List<List<Size>> {
+  claim result.size == spots.size and are_positions(result, spots.size)
+
   // A spot's body stops short where its skin was misread, so this doesn't go by that.
   reaches = spots.map(spot => spot.mark.core.with_rings(view, edge.reach(spot.mark) + 1))
   var neighbors = List.filled(spots.size, List<Size>())
@@ -59,6 +68,12 @@ fn neighbors_of(view: View, spots: [Spot]) -> List<List<Size>> {
   neighbors
 }
 
+spec fn are_positions(lists: [List<Size>], count: Int) -> Bool {
+  every list in lists {
+    every at in list { at < count }
+  }
+}
+
 // Whether two areas would overlap if one went this many pixels farther each way.
 inline fn are_near(one: Patch, other: Patch, reach: u8) -> Bool {
   -i128(other.width) - reach < i128(other.x) - one.x < i128(one.width) + reach
@@ -67,10 +82,15 @@ inline fn are_near(one: Patch, other: Patch, reach: u8) -> Bool {
 
 // Returns each set of spots that are linked by their neighbors.
 fn groups(neighbors: [List<Size>]) -> List<List<Size>> {
+  proved require are_positions(neighbors, neighbors.size)
+  claim are_positions(result, neighbors.size)
+
   var is_taken = List.filled(neighbors.size, false), found = List<List<Size>>()
   for first in 0..neighbors.size {
     var members = List<Size>(), waiting: List<Size> = [first]
     while waiting.pop() is some(at) {
+      invariant every other in waiting { other < neighbors.size }
+
       if is_taken[at] { continue }
       is_taken[at] = true
       members.push(at)
@@ -96,6 +116,13 @@ fn least_depth(view: View, palette: Palette, from: Point, to: Point) -> F32 {
 
 // Returns each spot as a part of the rash, or none if they're better healed alone.
 fn as_rash(view: View, usual: F32, spots: [Spot]) -> List<Spot?>? {
+  proved require every spot in spots { view.layout.contains(spot.box) }
+  claim if result is some(parts) {
+    parts.size == spots.size and every k in 0..parts.size {
+      if parts[k] is some(part) { part.box == spots[k].box }
+    }
+  }
+
   body = Frozen.of(try Shape.around(spots.map(spot => spot.body)))
   collar = collar_of(view, spots, body)
   parts = parallel.map(spots, spot => {
@@ -135,6 +162,7 @@ fn is_stained(alone: Spot, rash: Palette) -> Bool {
 // Returns none unless the skin that was read for the spot alone is the collar's, or that with a
 // tint.
 fn as_part(gauge: Gauge, spot: Spot, body: Frozen<Shape>, collar: [Point]) -> Spot? {
+  proved require gauge.view.layout.contains(spot.box)
   claim if result is some(part) { part.box == spot.box }
 
   Spot { box, mark, .. } = spot
