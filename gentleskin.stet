@@ -336,6 +336,12 @@ fn ease_in(edit pixels: [u8], before: [u8], layout: Layout, protection: [u8], re
   }
 
   claim every i in 0..pixels.size {
+    (x, y) = (i % layout.stride / layout.format.pixel_size, i / layout.stride)
+    pixels[i] == old pixels[i] or feather.is_near_mask(layout, protection, x, y, reach)
+  }
+
+  // Each byte depends on no other.
+  claim every i in 0..pixels.size {
     (y, offset) = (i / layout.stride, i % layout.stride)
     pixels[i]
       == if y < layout.height {
@@ -354,6 +360,12 @@ fn ease_in(edit pixels: [u8], before: [u8], layout: Layout, protection: [u8], re
   parallel.each_index(height, y => {
     edit row = pixels.chunk_up_to(y, stride)[..width * format.pixel_size]
     shares = feather.shares(gaps.chunk(y, width), reach)
+    prove every x in 0..width {
+      shares[x] == limits.whole_share or feather.is_near_mask(layout, protection, x, y, reach)
+    } by {
+      feather.within_is_near(layout, protection, reach, gaps, x, y)
+    }
+
     limits.hold_back(edit row, layout.row(before, y), format, shares)
   })
 }

@@ -1,6 +1,7 @@
 // Rules about the library that take more than one call to state.
 
 import ./gentleskin { Settings, find_skin, find_skin_with_spots, find_spots, retouch }
+import ./src/feather { is_near_mask }
 import ./src/picture { Format, Layout, Patch }
 import ./src/sampling
 
@@ -232,5 +233,33 @@ pub fn a_blown_patch_has_no_effect(
         == find_skin(before, layout, others, protection)
       and boxes == other_boxes
       and skin == other_skin
+  )
+}
+
+// The feather only holds retouching back, and only where the mask is nearer than the feather.
+pub fn the_feather_only_holds_back(
+  before: [u8],
+  layout: Layout,
+  patches: [Patch],
+  protection: [u8],
+  settings: Settings,
+  x: Size,
+  y: Size,
+  k: Size,
+) -> ProofOnly<Bool> {
+  proved require x < layout.width, y < layout.height, k < letters(layout.format).size
+  claim if succeeds { result }
+
+  var eased = copy before, full = copy before
+  retouch(edit eased, layout, patches, protection, settings)
+  retouch(edit full, layout, patches, protection, Settings { ..settings, feather: 0 })
+
+  spec i = byte_of(layout, x, y, k)
+  prove i / layout.stride == y and i % layout.stride / layout.format.pixel_size == x
+  prove min(before[i], full[i]) <= eased[i] <= max(before[i], full[i])
+  prove eased[i] == full[i] or is_near_mask(layout, protection, x, y, settings.feather)
+  proof_only(
+    min(before[i], full[i]) <= eased[i] <= max(before[i], full[i])
+      and (eased[i] == full[i] or is_near_mask(layout, protection, x, y, settings.feather))
   )
 }

@@ -11,15 +11,20 @@ pub type Feather = u8 where it <= 200
 pub simd fn column_gaps(layout: Layout, protection: [u8], feather: Feather) -> List<Feather> {
   require layout.width >= 1, protection.size == i128(layout.width) * layout.height
   claim result.size == protection.size
+  claim are_real(layout, protection, feather, result)
 
   width = layout.width
   var gaps = protection.map(byte => if byte == 0 { feather } else { Feather(0) })
   for y in 1..layout.height {
+    invariant are_real(layout, protection, feather, gaps)
+
     start = y * width
     carry(edit gaps[start..start + width], gaps[start - width..start])
   }
 
   for y in reverse 1..layout.height {
+    invariant are_real(layout, protection, feather, gaps)
+
     start = y * width
     carry(edit gaps[start - width..start], gaps[start..start + width])
   }
@@ -27,8 +32,18 @@ pub simd fn column_gaps(layout: Layout, protection: [u8], feather: Feather) -> L
   gaps
 }
 
+// Whether each gap that's under the feather has a protected pixel within it.
+pub spec fn are_real(layout: Layout, protection: [u8], feather: Int, gaps: [Feather]) -> Bool {
+  gaps.size == protection.size and every i in 0..gaps.size {
+    gaps[i] >= feather or any rows in -Int(gaps[i])..=gaps[i] {
+      0 <= i + rows * layout.width < protection.size and protection[i + rows * layout.width] != 0
+    }
+  }
+}
+
 inline fn carry(edit row: [Feather], next_row: [Feather]) {
   require row.size == next_row.size
+  claim every x in 0..row.size { row[x] == min(old row[x], next_row[x] + 1) }
 
   for x, edit gap in row { gap = min(gap, next_row[x] + 1) }
 }
@@ -36,8 +51,16 @@ inline fn carry(edit row: [Feather], next_row: [Feather]) {
 // Returns the share of each pixel in a row, from its column gaps.
 pub simd fn shares(gaps: [Feather], feather: Feather) -> List<Share> {
   claim result.size == gaps.size
+  claim every x in 0..gaps.size { result[x] == whole_share or is_within(gaps, x, feather) }
 
   squared_distances(gaps, feather).map(squared => share_at(squared, feather))
+}
+
+// Whether a column's gap and the step across to it come to less than the feather.
+pub spec fn is_within(gaps: [Feather], x: Int, feather: Int) -> Bool {
+  any column in 0..gaps.size {
+    (column - x) * (column - x) + gaps[column] * gaps[column] < feather * feather
+  }
 }
 
 // This many pixels are worked on side by side.
@@ -45,6 +68,11 @@ const block = 64
 
 // No distance is taken to be more than the feather.
 inline fn squared_distances(gaps: [Feather], feather: Feather) -> List<u16> {
+  claim result.size == gaps.size
+  claim every x in 0..gaps.size {
+    result[x] >= feather * feather or is_within(gaps, x, feather)
+  }
+
   // The row is padded with columns in which nothing is protected.
   window = block + 2 * Int(feather)
   var squares = List.filled(gaps.size + window, u16(feather) * feather)
@@ -52,6 +80,11 @@ inline fn squared_distances(gaps: [Feather], feather: Feather) -> List<u16> {
 
   var distances = List<u16>()
   for start in 0..gaps.size by block {
+    invariant distances.size == start
+    invariant every x in 0..min(start, gaps.size) {
+      distances[x] >= feather * feather or is_within(gaps, x, feather)
+    }
+
     distances.extend(nearest(squares[start..start + window], feather))
   }
 
@@ -63,12 +96,15 @@ inline fn squared_distances(gaps: [Feather], feather: Feather) -> List<u16> {
 // column that could be the best, since that vectorizes, and takes no longer for a ragged mask.
 inline fn nearest(squares: [u16], feather: Feather) -> [u16; block] {
   require squares.size == block + 2 * Int(feather)
+  claim every x in 0..block { is_some_column(squares, feather + x, result[x]) }
 
   var best = [u16(0); block], most: u16 = 0, least = u16.max_value()
   for x in 0..block { best[x] = squares[feather + x] }
   for x in 0..block { most = max(most, best[x]) }
   for square in squares { least = min(least, square) }
   for step in 1..Int(feather) {
+    invariant every x in 0..block { is_some_column(squares, feather + x, best[x]) }
+
     across = u16(step * step)
     if Int(least) + across >= most { break }
     for x in 0..block {
@@ -82,7 +118,45 @@ inline fn nearest(squares: [u16], feather: Feather) -> [u16; block] {
   best
 }
 
+spec fn is_some_column(squares: [u16], x: Int, squared: Int) -> Bool {
+  any column in 0..squares.size { (column - x) * (column - x) + squares[column] <= squared }
+}
+
 inline fn share_at(squared: u16, feather: Feather) -> Share {
   if squared >= u16(feather) * feather { return whole_share }
   Share((F32(squared).sqrt() / F32(feather) * F32(whole_share)).to_int_clamped(0, whole_share))
+}
+
+// Whether a protected pixel's center is less than this far from that of the pixel at x and y.
+pub spec fn is_near_mask(layout: Layout, protection: [u8], x: Int, y: Int, distance: Int) -> Bool {
+  any other_y in 0..layout.height {
+    any other_x in 0..layout.width {
+      protection.get(other_y * layout.width + other_x) is some(byte)
+        and byte != 0
+        and (other_x - x) * (other_x - x) + (other_y - y) * (other_y - y) < distance * distance
+    }
+  }
+}
+
+// Column gaps and steps across add up to the straight line.
+pub proof fn within_is_near(
+  layout: Layout,
+  protection: [u8],
+  feather: Feather,
+  all_gaps: [Feather],
+  x: Size,
+  y: Size,
+) {
+  require x < layout.width, y < layout.height, protection.size == layout.width * layout.height
+  require are_real(layout, protection, feather, all_gaps)
+
+  spec gaps = all_gaps.chunk(y, layout.width)
+  claim if is_within(gaps, x, feather) { is_near_mask(layout, protection, x, y, feather) }
+
+  prove every column in 0..layout.width {
+    gaps[column] >= feather or any row in 0..layout.height {
+      protection[row * layout.width + column] != 0
+        and (row - y) * (row - y) <= gaps[column] * gaps[column]
+    }
+  }
 }
