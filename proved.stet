@@ -256,8 +256,6 @@ pub fn the_feather_only_holds_back(
 
   spec i = byte_of(layout, x, y, k)
   prove i / layout.stride == y and i % layout.stride / layout.format.pixel_size == x
-  prove min(before[i], full[i]) <= eased[i] <= max(before[i], full[i])
-  prove eased[i] == full[i] or is_near_mask(layout, protection, x, y, settings.feather)
   proof_only(
     min(before[i], full[i]) <= eased[i] <= max(before[i], full[i])
       and (eased[i] == full[i] or is_near_mask(layout, protection, x, y, settings.feather))

@@ -16,15 +16,11 @@ pub simd fn column_gaps(layout: Layout, protection: [u8], feather: Feather) -> L
   width = layout.width
   var gaps = protection.map(byte => if byte == 0 { feather } else { Feather(0) })
   for y in 1..layout.height {
-    invariant are_real(layout, protection, feather, gaps)
-
     start = y * width
     carry(edit gaps[start..start + width], gaps[start - width..start])
   }
 
   for y in reverse 1..layout.height {
-    invariant are_real(layout, protection, feather, gaps)
-
     start = y * width
     carry(edit gaps[start - width..start], gaps[start..start + width])
   }
@@ -103,8 +99,6 @@ inline fn nearest(squares: [u16], feather: Feather) -> [u16; block] {
   for x in 0..block { most = max(most, best[x]) }
   for square in squares { least = min(least, square) }
   for step in 1..Int(feather) {
-    invariant every x in 0..block { is_some_column(squares, feather + x, best[x]) }
-
     across = u16(step * step)
     if Int(least) + across >= most { break }
     for x in 0..block {

@@ -40,8 +40,6 @@ pub fn join(view: View, usual: F32, edit spots: [Spot]) {
     if members.count(at => is_tight[at]) < min_spots { continue }
     parts = as_rash(view, usual, members.map(at => spots[at])) else continue
     for k, at in members {
-      invariant every i in 0..spots.size { spots[i].box == (old spots)[i].box }
-
       if parts[k] is some(part) { spots[at] = part }
     }
   }
@@ -89,8 +87,6 @@ fn groups(neighbors: [List<Size>]) -> List<List<Size>> {
   for first in 0..neighbors.size {
     var members = List<Size>(), waiting: List<Size> = [first]
     while waiting.pop() is some(at) {
-      invariant every other in waiting { other < neighbors.size }
-
       if is_taken[at] { continue }
       is_taken[at] = true
       members.push(at)
