@@ -33,7 +33,7 @@
     retouched skin that it lies on, with no ring or stain. So does a tight rash, with the skin
     between its spots. The light's slope carries across a spot, and it has half to twice that skin's
     grain. Where there's grain, the 3 levels go for an average. Where the light itself bends across
-    a spot, they don't apply, and if it bends sharply the spot may be left.
+    a spot or a rash, they don't apply, and if it bends sharply the spot may be left.
 14. Healing leaves no smudge. What lies beside a spot doesn't tint it or the clear skin around it,
     and comes out as with a spot size of 0.
 15. A spot with three pixels of skin all around it is listed and healed, in light or in shade. With
@@ -78,6 +78,7 @@
 - The feather takes its share after the limit, and reaches across whatever isn't skin.
 - A spot's size is its length. One that a crease runs into is left, and a white head is healed with
   its spot.
+- Three or more spots whose soft edges run together are healed as one, with any that they touch.
 - A box has a margin around its spot, of a pixel for a hard edge and more for a soft one. Boxes may
   overlap.
 - A bad request is refused even at zero strength.
