@@ -1,9 +1,11 @@
 // What healing leaves alone on clear skin, it leaves alone on a blotch or across one.
 
+import math { pi }
+import random
 import ../gentleskin { Settings }
 import ../src/picture { Rgb }
-import ./scene { Scene, box, largest_change, pale, rgb }
-import ./spotty { dot, healing, pale_skin }
+import ./scene { Scene, blend, box, largest_change, pale, rgb }
+import ./spotty { Blemish, any_cheek, any_spot, crease, dot, healing, pale_skin }
 
 const wide = Settings { ..healing, spot_size: 60 }
 
@@ -67,4 +69,89 @@ test "a blotch still heals, bare or with a spot, a white head or a pore on it" {
   var before = round_blotch()
   dot(edit before, 80, 80, color, radius)
   expect largest_change(pale_skin(), before.retouched(wide)) <= 3
+}
+
+// A blotch that fits the spot size, in the middle of a cheek.
+fn any_blotch(edit rng: random.Rng, shortest: F64) -> Blemish {
+  (length, depth) = (shortest + (44.0 - shortest) * rng.float(), 0.11 + 0.09 * rng.float())
+  Blemish {
+    x: 36.0 + rng.float(),
+    y: 37.0 + rng.float(),
+    length,
+    width: length / (1.0 + 0.3 * rng.float()),
+    angle: pi * rng.float(),
+    softness: [0.0, 0.3 * rng.float()][rng.below(2)],
+    factors: [1.0 - depth / 8.0, 1.0 - depth, 1.0 - 0.75 * depth],
+  }
+}
+
+type Thing = crease | lash | scratch | vein | fair_hair | freckle | mole | bead
+
+// Returns the pixels of a line or a disc, whose middle is anywhere on a blotch.
+fn any_pixels(edit rng: random.Rng, thing: Thing, blotch: Blemish) -> List<(Int, Int)> {
+  x = blotch.x + blotch.width * (rng.float() - 0.5)
+  y = blotch.y + blotch.width * (rng.float() - 0.5)
+  angle = pi * [F64(rng.below(4)) / 4.0, rng.float()][rng.below(2)]
+  (radius, half_width) = (3.0 + 3.0 * rng.float(), 0.5 + 1.5 * rng.float())
+  half_length = 4.0 * half_width + 3.0 + 30.0 * rng.float().powi(2)
+  List.filled_by(72 * 68, i => (i % 72, 4 + i / 72)).filter(pixel => {
+    (right, down) = (F64(pixel.0) - x, F64(pixel.1) - y)
+    if thing is :freckle | :mole | :bead { return right.hypot(down) <= radius }
+    (right * angle.cos() + down * angle.sin()).abs() <= half_length
+      and (down * angle.cos() - right * angle.sin()).abs() <= half_width
+  })
+}
+
+fn dimmed(color: Rgb, factors: [F64; 3]) -> Rgb {
+  shades = factors.map(factor => blend(rgb(0, 0, 0), color, factor))
+  rgb(shades[0].red, shades[1].green, shades[2].blue)
+}
+
+// Some things darken what's under them, and some hide it.
+fn Thing.over(self, under: Rgb, skin: Rgb, light: F64) -> Rgb {
+  match self {
+    :crease => dimmed(under, [light, light.pow(1.45), light.pow(1.45)])
+    :lash => dimmed(under, [light; 3])
+    :scratch => dimmed(under, [0.95, 0.8, 0.82])
+    :vein => dimmed(under, [light, 0.97, 1.0])
+    :fair_hair => blend(skin, rgb(255, 250, 235), 0.6)
+    :freckle => dimmed(under, [light, 0.98 * light, 0.92 * light])
+    :mole => dimmed(skin, [light, 0.98 * light, 0.75 * light])
+    :bead => rgb(180, 200, 235)
+  }
+}
+
+test "whatever healing leaves on clear skin, it leaves on any blotch" (seed: Int, thing: Thing) {
+  var rng = random.new(seed), clear = any_cheek(edit rng)
+  (skin, blotch) = (clear.at(0, 0), any_blotch(edit rng, 16.0))
+  (pixels, light) = (any_pixels(edit rng, thing, blotch), 0.75 + 0.13 * rng.float())
+  var before = blotch.on(clear)
+  for (x, y) in pixels {
+    clear.paint(box(x, y, 1, 1), thing.over(skin, skin, light))
+    before.paint(box(x, y, 1, 1), thing.over(before.at(x, y), skin, light))
+  }
+
+  expect clear.spots(wide.spot_size) == []
+  if skin.red >= 150 { before.add_grain(edit rng, rng.below(3)) }
+  (after, faded) = (before.retouched(wide), before.retouched(Settings { ..wide, spot_size: 0 }))
+  for (x, y) in pixels { expect after.at(x, y) == faded.at(x, y) }
+}
+
+// The test above would pass if no blotch were healed.
+test "any blotch heals whole, with a pore, a white head or a spot on it" (seed: Int) {
+  var rng = random.new(seed)
+  (clear, blotch) = (any_cheek(edit rng), any_blotch(edit rng, 36.0))
+  (x, y) = (31 + rng.below(11), 32 + rng.below(11))
+  var before = blotch.on(clear)
+  match each(0..3) {
+    0 => crease(
+      edit before,
+      box(x, y, 1 + rng.below(3), 1 + rng.below(3)),
+      0.85 + 0.1 * rng.float(),
+    )
+    1 => dot(edit before, x, y, blend(clear.at(0, 0), rgb(250, 240, 220), 0.6), rng.below(5))
+    else => before = any_spot(edit rng, x, y, 10).on(before)
+  }
+
+  expect largest_change(clear, before.retouched(Settings { ..wide, limit: 255 })) <= 3
 }
