@@ -44,6 +44,9 @@
     picture's edges don't count.
 17. The feather doesn't change the skin maps or the list of spots. With any mask, it makes a call on
     24 megapixels at most about twice as long.
+18. Healing never takes a crease, a lash or a mole that it would leave on clear skin. On a blotch or
+    across one, such a thing comes out as with a spot size of 0, and the blotch may simply fade,
+    unlisted. Pores, white heads and spots on a blotch heal with it.
 
 ## Other rules that a user would notice
 - Pictures are gamma-encoded, as in a JPEG, so the limit counts those levels out of 255.
@@ -78,6 +81,8 @@
 - The feather takes its share after the limit, and reaches across whatever isn't skin.
 - A spot's size is its length. One that a crease runs into is left, and a white head is healed with
   its spot.
+- On a spot or a blotch, whatever is at most 4 pixels long is a pore. A white head is pale, creamy
+  and roundish. Pure white only counts up to 7 pixels or a sixth of the spot, and is then a bead.
 - Three or more spots whose soft edges run together are healed as one, with any that they touch.
 - A box has a margin around its spot, of a pixel for a hard edge and more for a soft one. Boxes may
   overlap.

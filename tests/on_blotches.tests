@@ -89,8 +89,8 @@ type Thing = crease | lash | scratch | vein | fair_hair | freckle | mole | bead
 
 // Returns the pixels of a line or a disc, whose middle is anywhere on a blotch.
 fn any_pixels(edit rng: random.Rng, thing: Thing, blotch: Blemish) -> List<(Int, Int)> {
-  x = blotch.x + blotch.width * (rng.float() - 0.5)
-  y = blotch.y + blotch.width * (rng.float() - 0.5)
+  (far, way) = (0.45 * blotch.width * rng.float().sqrt(), 2.0 * pi * rng.float())
+  (x, y) = (blotch.x + far * way.cos(), blotch.y + far * way.sin())
   angle = pi * [F64(rng.below(4)) / 4.0, rng.float()][rng.below(2)]
   (radius, half_width) = (3.0 + 3.0 * rng.float(), 0.5 + 1.5 * rng.float())
   half_length = 4.0 * half_width + 3.0 + 30.0 * rng.float().powi(2)
@@ -121,7 +121,7 @@ fn Thing.over(self, under: Rgb, skin: Rgb, light: F64) -> Rgb {
   }
 }
 
-test "whatever healing leaves on clear skin, it leaves on any blotch" (seed: Int, thing: Thing) {
+fn expect_to_stay(seed: Int, thing: Thing) {
   var rng = random.new(seed), clear = any_cheek(edit rng)
   (skin, blotch) = (clear.at(0, 0), any_blotch(edit rng, 16.0))
   (pixels, light) = (any_pixels(edit rng, thing, blotch), 0.75 + 0.13 * rng.float())
@@ -137,7 +137,15 @@ test "whatever healing leaves on clear skin, it leaves on any blotch" (seed: Int
   for (x, y) in pixels { expect after.at(x, y) == faded.at(x, y) }
 }
 
-// The test above would pass if no blotch were healed.
+test "whatever healing leaves on clear skin, it leaves on any blotch" (seed: Int, thing: Thing) {
+  expect_to_stay(seed, thing)
+}
+
+test "so it does a freckle that covers half of a small blotch" {
+  expect_to_stay(each(-12, -116), :freckle)
+}
+
+// The tests above would pass if no blotch were healed.
 test "any blotch heals whole, with a pore, a white head or a spot on it" (seed: Int) {
   var rng = random.new(seed)
   (clear, blotch) = (any_cheek(edit rng), any_blotch(edit rng, 36.0))

@@ -26,13 +26,13 @@ fn Mark.depth(self) -> F32 { @peak - @skin }
 fn Mark.half_depth(self) -> F32 { (@peak + @skin) / 2.0 }
 
 // A tenth has to be enough, even when rounding or grain hides some of it.
-const min_contrast: F32 = 0.07
+pub const min_contrast: F32 = 0.07
 
 // A cross of five pixels is the least that's 3 across, and it measures 2.41.
 const min_width: F32 = 2.3
 
 // This is twice, and a little for what whole pixels do to a slanted mark.
-const max_elongation: F32 = 2.15
+pub const max_elongation: F32 = 2.15
 
 // A triangle has 0.83, and a bent or a crossed crease has less.
 const min_solidity: F32 = 0.72

@@ -84,7 +84,7 @@ inline fn foreign_gap(skin: Levels, grain: F32) -> F32 {
   max(foreign_share * skin[0] + 1.0, odd_deviations * grain)
 }
 
-fn medians(points: [Point], levels_at: fn(Point) -> Levels?) -> Levels {
+pub fn medians(points: [Point], levels_at: fn(Point) -> Levels?) -> Levels {
   colors = points.filter_map(levels_at)
   by_channel(c => ranks.median(colors.map(color => color[c])) else 0.0)
 }
@@ -118,11 +118,23 @@ inline fn Palette.part(self, levels: Levels, skin: Levels) -> F32 {
   along / max(whole, 1.0)
 }
 
-// Whether a color is about what that part of the spot would make of the skin.
-inline fn Palette.is_explained(self, levels: Levels, skin: Levels, part: F32) -> Bool {
-  rest = by_channel(c => levels[c] - skin[c] * (1.0 + part * @tint[c]))
-  noise.largest(rest) <= foreign_gap(skin, @grain)
+// How many levels a color is from what that part of the spot would make of the skin.
+inline fn Palette.rest(self, levels: Levels, skin: Levels, part: F32) -> F32 {
+  noise.largest(by_channel(c => levels[c] - skin[c] * (1.0 + part * @tint[c])))
 }
+
+inline fn Palette.is_explained(self, levels: Levels, skin: Levels, part: F32) -> Bool {
+  @rest(levels, skin, part) <= foreign_gap(skin, @grain)
+}
+
+// How many levels a pixel is from any color that the spot could give the skin.
+pub inline fn Palette.misfit(self, view: View, point: Point) -> F32? {
+  (levels, skin) = (try levels_at(view, point), @skin.at(point))
+  @rest(levels, skin, max(@part(levels, skin), 0.0))
+}
+
+// The most levels that grain or a bend in the light could put a pixel off by.
+pub fn Palette.foreign_gap_at(self, point: Point) -> F32 { foreign_gap(@skin.at(point), @grain) }
 
 // Whether another palette's skin is this one's at a point, with none or some of the spot's tint.
 pub fn Palette.could_tint_to(self, other: Palette, point: Point) -> Bool {

@@ -2,6 +2,7 @@
 
 import ../picture { Patch }
 import ../view { View }
+import ./details
 import ./edge { Edge, is_on_another }
 import ./flush { Gauge }
 import ./outline { Mark }
@@ -19,8 +20,8 @@ const widest_pore = 3
 // A spot's own pixels, which all lie in its body.
 pub data Extent { body: Shape, own: List<Point>, palette: Palette }
 
-// Returns none unless the mark is bright enough for a spot, and touches nothing but skin, or spots
-// of up to this size.
+// Returns none unless the mark is bright enough for a spot, has nothing on it that has to stay, and
+// touches nothing but skin, or spots of up to this size.
 pub fn extent_of(gauge: Gauge, mark: Mark, size: u8) -> Extent? {
   view = gauge.view
   Edge { palette, seen, body } = try Edge.of(gauge, mark)
@@ -37,6 +38,7 @@ pub fn extent_of(gauge: Gauge, mark: Mark, size: u8) -> Extent? {
   if touches_anything(gauge, mark, palette, body, size) { return none }
   own.append(seen.without(mark.core).filter(point => not is_on_another(gauge, mark, point)))
   own.append(body.without(seen).filter(point => may_be_edge(view, palette, point)))
+  if details.would_be_lost(gauge, mark, palette, body, own) { return none }
   Extent { body, own, palette }
 }
 
