@@ -1,8 +1,12 @@
 // A patch that's mostly on one thing stands for that thing alone.
 
+import math { pi }
+import random
 import ../gentleskin { Settings }
-import ../src/picture { Rgb }
-import ./scene { Scene, box, distance, pale, rgb, squared, tan }
+import ../src/picture { Patch, Rgb }
+import ./scene {
+  Scene, any_skin, blend, box, distance, largest_change, pale, reddened, rgb, squared, tan,
+}
 
 const fading = Settings { strength: 100, limit: 120, radius: 60 }
 
@@ -46,4 +50,124 @@ test "a patch that strays onto a blotch, even by half, bleaches nothing" {
 
 test "that blotch fades as it does from a patch that's wholly on clear skin" {
   expect distance(sampled_from(each(54, 60)).retouched(fading).at(40, 80), rgb(236, 201, 187)) <= 3
+}
+
+const black = rgb(0, 0, 0)
+
+type Other = white_cloth | gray_cloth | blue_cloth | pink_cloth | highlight | blotch | lips | hair
+
+fn Other.beside(self, skin: Rgb) -> Rgb {
+  match self {
+    :white_cloth => white
+    :gray_cloth => rgb(100, 100, 100)
+    :blue_cloth => rgb(170, 200, 235)
+    :pink_cloth => rgb(245, 180, 215)
+    :highlight => blend(skin, rgb(255, 255, 250), 0.7)
+    :blotch => reddened(skin, 12)
+    :lips => reddened(skin, 40)
+    :hair => blend(black, skin, 0.15)
+  }
+}
+
+const hurried = box(0, 0, 20, 20)
+const careful = box(30, 0, 20, 20)
+
+// Clear skin above a swatch of each other thing, and one of skin that's paler by each few percent.
+fn swatches(skin: Rgb) -> Scene {
+  var scene = Scene { ..Scene(80, 60, skin), patches: [hurried] }
+  for i, other in Other.all {
+    scene.paint(box(10 * i, 40, 10, 10), other.beside(skin))
+    paler = blend(skin, rgb(skin.red, 255, 255), 0.1 * F64(i))
+    scene.paint(box(10 * i, 50, 10, 10), paler)
+  }
+
+  scene
+}
+
+// Returns this many of the hurried patch's pixels, which lie to one side of a line or in a disc.
+fn any_part(edit rng: random.Rng, count: Int) -> List<(Int, Int)> {
+  angle = pi * [F64(rng.below(4)) / 2.0, 2.0 * rng.float()][rng.below(2)]
+  far = [1000.0, 14.0 * rng.float()][rng.below(2)]
+  (x, y) = (9.5 + far * angle.cos(), 9.5 + far * angle.sin())
+  pixels = List.filled_by(400, i => (i % 20, i / 20))
+  copy pixels.sorted_by(pixel => (F64(pixel.0) - x).hypot(F64(pixel.1) - y))[..count]
+}
+
+fn skin_by(scene: Scene, patch: Patch) -> List<u8> { Scene { ..scene, patches: [patch] }.skin() }
+
+test "three fifths on clear skin stand for that alone, whatever the rest is on" (
+  seed: Int,
+  one: Other,
+  another: Other,
+) {
+  var rng = random.new(seed)
+  skin = any_skin(edit rng)
+  var before = swatches(skin)
+  strays = any_part(edit rng, [160, rng.below(161)][rng.below(2)])
+  for i, (x, y) in strays {
+    before.paint(box(x, y, 1, 1), (if i < 120 { one } else { another }).beside(skin))
+  }
+
+  by_careful = Scene { ..before, patches: [careful] }
+  expect before.skin() == by_careful.skin()
+  expect before.retouched(fading).pixels == by_careful.retouched(fading).pixels
+}
+
+type Grain = Int where 1 <= it <= 6
+
+test "in grain, and with a soft edge, they don't bleach the face either" (
+  seed: Int,
+  other: Other,
+  levels: Grain,
+) {
+  var rng = random.new(seed)
+  skin = each(pale.calm, tan.calm)
+  var before = swatches(skin)
+  softness = rng.below(5)
+  for x in 0..8 {
+    share = min(F64(8 - x) / F64(softness + 1), 1.0)
+    before.paint(box(x, 0, 1, 20), blend(skin, other.beside(skin), share))
+  }
+
+  before.paint(box(0, 50, 80, 10), white)
+  before.add_grain(edit rng, levels)
+  after = before.retouched(fading)
+  expect before.skin_at(40, 55) == 0
+  for x in 0..75 by 5 {
+    area = box(x, 35, 5, 5)
+    expect (every c in 0..3 { after.mean(area, c).is_near(before.mean(area, c), 3.0) })
+  }
+}
+
+test "nearer to half, a patch never stands for a third thing" (seed: Int, other: Other) {
+  var rng = random.new(seed)
+  skin = any_skin(edit rng)
+  (color, on_other) = (other.beside(skin), box(60, 0, 20, 20))
+  var scene = swatches(skin)
+  scene.paint(on_other, color)
+  for (x, y) in any_part(edit rng, [200, 160 + rng.below(81)][rng.below(2)]) {
+    scene.paint(box(x, y, 1, 1), color)
+  }
+
+  if scene.is_blown(on_other) { return }
+  (map, by_skin, by_other) = (scene.skin(), skin_by(scene, careful), skin_by(scene, on_other))
+  expect [by_skin, by_other].any(alone => every i in 0..map.size { map[i] >= alone[i] })
+  for i, weight in map { expect weight <= max(by_skin[i], by_other[i]) }
+}
+
+// The tests above would pass if a patch stood for just its commonest color.
+test "a patch across light and shade vouches for both, however that's split" (seed: Int) {
+  var rng = random.new(seed)
+  skin = any_skin(edit rng)
+  (light, warmth) = (0.4 + 0.4 * rng.float(), 0.08 * rng.float())
+  shade = Rgb { ..blend(black, skin, light.pow(1.0 + warmth)), red: blend(black, skin, light).red }
+  var scene = Scene { ..Scene(40, 20, skin), patches: [box(10, 0, 20, 20)] }
+  (start, length) = (16 + rng.below(8), 1 + rng.below(2) * rng.below(12))
+  for x in 0..40 {
+    share = (0.5 + (F64(x - start) + 0.5) / F64(length)).clamp(0.0, 1.0)
+    scene.paint(box(x, 0, 1, 20), blend(skin, shade, share))
+  }
+
+  scene.add_grain(edit rng, rng.below(2) * rng.below(9))
+  expect scene.skin_at(2, 10) == 255 and scene.skin_at(37, 10) == 255
 }
