@@ -47,13 +47,18 @@
 18. Healing never takes a crease, a lash or a mole that it would leave on clear skin. On a blotch or
     across one, such a thing comes out as with a spot size of 0, and the blotch may simply fade,
     unlisted. Pores, white heads and spots on a blotch heal with it.
+19. A patch that's three fifths or more on one thing stands for that thing alone, also where the rest
+    is a highlight. So one that's that much on clear skin never bleaches the face. Nearer to half,
+    it may stand for either thing or both, but never for a third.
 
 ## Other rules that a user would notice
 - Pictures are gamma-encoded, as in a JPEG, so the limit counts those levels out of 255.
 - Lips and birthmarks are kept by the mask, with no attempt to recognize them.
-- Each patch vouches for the colors near its own median, so a patch that straddles two things stands
-  for the larger one. A blotch that's too red for the samples fades only partly or not at all, but
-  evenly. To have it count as skin, sample it too.
+- Each patch vouches for the colors near the median of the thing that it stands for. A blotch that's
+  too red for the samples fades only partly or not at all, but evenly. To have it count as skin,
+  sample it too.
+- Light and shade in a patch are one thing if they have nearly one hue, and the shade keeps a third
+  of the light. What's darker is taken for hair.
 - Protected pixels are left out of the samples. A patch that's wholly protected is skipped, and the
   call is refused if none remains.
 - A patch that's empty or partly outside the picture is refused, and not trimmed.

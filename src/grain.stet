@@ -45,12 +45,18 @@ pub fn counts_as_coarse(gap: Gap) -> Bool { gap > 2 * usual_gap }
 const min_measured_side = 16
 
 // Measures the grain of a patch's unprotected pixels, and of those around it if it's small.
-pub fn gap_of(pixels: [u8], layout: Layout, protection: [u8], patch: Patch) -> Gap? {
+pub fn gap_of(
+  pixels: [u8],
+  layout: Layout,
+  protection: [u8],
+  patch: Patch,
+  is_left_out: fn(Size, Size) -> Bool,
+) -> Gap? {
   require layout.fits(pixels.size), layout.contains(patch)
   require protection.size == layout.width * layout.height
 
   area = layout.widened(patch, min_measured_side)
-  gap_within(pixels, layout, area, protection, byte => byte == 0)
+  gap_within(pixels, layout, area, protection, byte => byte == 0, is_left_out)
 }
 
 // Measures the grain of the pixels in an area whose bytes in `mask` are wanted. Returns none if no
@@ -61,6 +67,7 @@ pub fn gap_within(
   area: Patch,
   mask: [u8],
   is_wanted: fn(u8) -> Bool,
+  is_left_out: fn(Size, Size) -> Bool,
 ) -> Gap? {
   require layout.fits(pixels.size), layout.contains(area)
   require mask.size == layout.width * layout.height
@@ -73,6 +80,7 @@ pub fn gap_within(
       (bytes, other_bytes) = (mask.chunk(y, layout.width), mask.chunk(y + down, layout.width))
       for x in area.x..area.x + area.width - right {
         if not (is_wanted(bytes[x]) and is_wanted(other_bytes[x + right])) { continue }
+        if is_left_out(x, y) or is_left_out(x + right, y + down) { continue }
         (one, other) = (layout.format.read(row, x), layout.format.read(other_row, x + right))
         if not (is_white(one) and is_white(other)) { counts[gap_between(one, other)] += 1.0 }
       }
@@ -92,7 +100,7 @@ pub fn gap_within(
 // Where even green is blown, the grain is cut off with it.
 inline fn is_white(rgb: Rgb) -> Bool { rgb.red == 255 and rgb.green == 255 }
 
-inline fn gap_between(a: Rgb, b: Rgb) -> Int {
+pub inline fn gap_between(a: Rgb, b: Rgb) -> Int {
   max(max((Int(a.red) - b.red).abs(), (Int(a.green) - b.green).abs()), (Int(a.blue) - b.blue).abs())
 }
 

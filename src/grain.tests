@@ -32,7 +32,7 @@ test "in heavy grain, a larger step counts as grain" {
 }
 
 fn gap_in(scene: Scene, patch: Patch) -> Gap? {
-  gap_of(scene.pixels, scene.layout, scene.protection, patch)
+  gap_of(scene.pixels, scene.layout, scene.protection, patch, (_, _) => false)
 }
 
 test "a patch's gap follows its grain" {

@@ -4,6 +4,7 @@ import parallel
 import ./color { Color, ramp }
 import ./grain
 import ./histogram { Histogram }
+import ./majority { Majority }
 import ./picture { Layout, Patch }
 import ./sampling
 
@@ -92,22 +93,28 @@ pub fn samples_of(
 // In coarse grain a lone pixel's color is mostly chance, so a patch takes in this many each way.
 const min_coarse_side = 3
 
-// Measures a patch's unprotected pixels.
+// Measures a patch's unprotected pixels, as far as they're on one thing.
 fn Sample.of(pixels: [u8], layout: Layout, protection: [u8], patch: Patch) -> Sample {
   require layout.fits(pixels.size), layout.contains(patch)
   require protection.size == layout.width * layout.height
   proved require sampling.is_usable(pixels, layout, protection, patch)
 
-  is_coarse = grain.counts_as_coarse(grain.gap_of(pixels, layout, protection, patch) else 0)
+  is_coarse = grain.counts_as_coarse(majority.gap_of(pixels, layout, protection, patch) else 0)
   area = if is_coarse { layout.widened(patch, min_coarse_side) } else { patch }
+  most = Majority.of(pixels, layout, protection, area)
   var lightness = Histogram {}, redness = Histogram {}, yellowness = Histogram {}
   for y in area.y..area.y + area.height {
     row = layout.row(pixels, y)
     protection_row = protection.chunk(y, layout.width)
     for x in area.x..area.x + area.width {
       if protection_row[x] != 0 { continue }
+      role = most.role_at(pixels, layout, protection, x, y)
+      if role is :stray { continue }
       pixel = Color.of(layout.format.read(row, x))
       lightness.add(pixel.lightness)
+
+      // Its redness would widen the reach toward pale as well, where cloth is.
+      if role is :tinted { continue }
       redness.add(pixel.redness)
       yellowness.add(pixel.yellowness)
     }

@@ -3,6 +3,7 @@
 import ./color { Color }
 import ./grain { Gap }
 import ./histogram { Histogram }
+import ./majority { Majority }
 import ./picture { Layout, Patch }
 
 // Returns the median redness of the skin whose red isn't blown, or none if it finds no such skin.
@@ -34,11 +35,12 @@ pub fn clear(pixels: [u8], layout: Layout, protection: [u8], patches: [Patch]) -
 
   colors = patches.map(patch => {
     area = layout.widened(patch, min_measured_side)
+    most = Majority.of(pixels, layout, protection, area)
     var redness = Histogram {}, blueness = Histogram {}
     for y in layout.rows_to_measure(area, protection, byte => byte == 0) {
       (row, mask) = (layout.row(pixels, y), protection.chunk(y, layout.width))
       for x in area.x..area.x + area.width {
-        if mask[x] != 0 { continue }
+        if mask[x] != 0 or most.role_at(pixels, layout, protection, x, y) is not :alike { continue }
         pixel = Color.of(layout.format.read(row, x))
         redness.add(pixel.redness)
         blueness.add(pixel.blueness())
@@ -59,7 +61,14 @@ pub fn gap(pixels: [u8], layout: Layout, protection: [u8], patches: [Patch], wei
   require weights.size == protection.size
   proved require patches.all(patch => layout.contains(patch))
 
-  gaps = patches.filter_map(patch => grain.gap_of(pixels, layout, protection, patch))
-  overall = grain.gap_within(pixels, layout, layout.area(), weights, weight => weight != 0) else 0
+  gaps = patches.filter_map(patch => majority.gap_of(pixels, layout, protection, patch))
+  overall = grain.gap_within(
+    pixels,
+    layout,
+    layout.area(),
+    weights,
+    weight => weight != 0,
+    (_, _) => false,
+  ) else 0
   min(max(overall, gaps.min() else overall), gaps.max() else overall)
 }

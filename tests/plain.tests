@@ -1,10 +1,11 @@
 // A slow, plain version of the retouching, to check the fast one's arithmetic and indexes. It works
 // in F64, sums each window straight from its pixels, and shares no code or constant with the
-// library.
+// library. It only asks which pixels a patch strays onto, which hurried_patches.tests checks.
 
 import random
 import ../gentleskin { Settings }
 import ../src/grain
+import ../src/majority { Majority, Role }
 import ../src/picture { Patch, Rgb }
 import ./scene { Scene, any_color, any_skin, box, distance, mottled, pale, rgb }
 import ./seams { any_reds }
@@ -159,11 +160,11 @@ fn levels_of_row(scene: Scene, y: Int, is_wanted: fn(Int) -> Bool) -> List<Level
 }
 
 // The median difference between places that are 4 apart, unless both are white.
-fn median_gap(scene: Scene, places: [(Int, Int)]) -> F64? {
+fn median_gap(scene: Scene, places: [(Int, Int)], strays: [(Int, Int)]) -> F64? {
   rows = measured_rows(places.map(((_, y)) => y))
-  wanted = Set.of(places)
+  wanted = Set.of(places).difference(Set.of(strays))
   var gaps = List<F64>()
-  for (x, y) in places.filter(((_, y)) => rows.has(y)) {
+  for (x, y) in wanted.filter(((_, y)) => rows.has(y)) {
     for other in [(x + 4, y), (x, y + 4)] {
       if not wanted.has(other) { continue }
       pair = [scene.at(x, y), scene.at(other.0, other.1)]
@@ -196,6 +197,14 @@ fn places_of(scene: Scene, patch: Patch, side: Int) -> List<(Int, Int)> {
     .filter(((x, y)) => scene.protection[y * scene.layout.width + x] == 0)
 }
 
+// Those of them that have one of these roles.
+fn places_as(scene: Scene, patch: Patch, side: Int, roles: [Role]) -> List<(Int, Int)> {
+  Scene { pixels, layout, protection, .. } = scene
+  most = Majority.of(pixels, layout, protection, layout.widened(patch, side))
+  places_of(scene, patch, side)
+    .filter(((x, y)) => { roles.has(most.role_at(pixels, layout, protection, x, y)) })
+}
+
 // A patch is skipped if it's wholly protected, or if more than half of the rest is blown.
 fn used_patches(scene: Scene) -> List<Patch> {
   scene.patches.filter(
@@ -203,12 +212,14 @@ fn used_patches(scene: Scene) -> List<Patch> {
   )
 }
 
-fn patch_gap(scene: Scene, patch: Patch) -> F64? { median_gap(scene, places_of(scene, patch, 16)) }
+fn patch_gap(scene: Scene, patch: Patch) -> F64? {
+  median_gap(scene, places_of(scene, patch, 16), places_as(scene, patch, 1, [:stray]))
+}
 
 // The skin's gap, or the nearest patch's if they're all on one side of it.
 fn skin_gap(scene: Scene, skin: [Pixel]) -> F64 {
   places = skin.filter(pixel => pixel.weight > 0.0).map(pixel => (pixel.x, pixel.y))
-  overall = median_gap(scene, places) else 0.0
+  overall = median_gap(scene, places, []) else 0.0
   gaps = used_patches(scene).filter_map(patch => patch_gap(scene, patch))
   if gaps.any(gap => gap <= overall) and gaps.any(gap => gap >= overall) { return overall }
   gaps.min_by(gap => (gap - overall).abs()) else overall
@@ -217,8 +228,8 @@ fn skin_gap(scene: Scene, skin: [Pixel]) -> F64 {
 // The median redness and blueness of the least red patch, or of the least blue among those.
 fn clear_color(scene: Scene) -> (F64, F64) {
   colors = used_patches(scene).map(patch => {
-    places = places_of(scene, patch, 8)
-    rows = measured_rows(places.map(((_, y)) => y))
+    places = places_as(scene, patch, 8, [:alike])
+    rows = measured_rows(places_of(scene, patch, 8).map(((_, y)) => y))
     logs = places.filter(((_, y)) => rows.has(y)).map(((x, y)) => logs_of(scene.at(x, y)))
     rednesses = logs.map(log => binned(log[0] - log[1]))
     bluenesses = logs.map(log => binned(-((log[0] - log[1]) + (log[1] - log[2]))))
@@ -474,10 +485,11 @@ fn plain_skin(scene: Scene) -> List<F64> {
   var weights = List.filled(scene.protection.size, 0.0)
   for patch in used_patches(scene) {
     is_coarse = (patch_gap(scene, patch) else 0.0) > 8.0
-    places = places_of(scene, patch, if is_coarse { 3 } else { 1 })
-    sample = places.map(((x, y)) => binned_parts_of(scene.at(x, y)))
     quartiles = List.filled_by(3, c => {
-      values = sample.map(parts => parts[c])
+      // Tinted light or shade only counts toward the lightness.
+      roles: List<Role> = if c == 0 { [:alike, :tinted] } else { [:alike] }
+      places = places_as(scene, patch, if is_coarse { 3 } else { 1 }, roles)
+      values = places.map(((x, y)) => binned_parts_of(scene.at(x, y))[c])
       [0.25, 0.5, 0.75].map(share => quantile(values, share))
     })
 
