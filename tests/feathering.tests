@@ -4,8 +4,8 @@
 import random
 import ../gentleskin { Settings }
 import ../src/picture { Patch }
-import ./scene { Scene, box, distance, pale, rgb, squared }
-import ./spotty { any_spot, dot_on_a_blotch, healing, pale_skin }
+import ./scene { Scene, box, distance, largest_change, pale, rgb, squared }
+import ./spotty { any_spot, dot, dot_on_a_blotch, healing, pale_skin }
 
 const unfeathered = Settings { strength: 100, limit: 120, radius: 60 }
 
@@ -113,4 +113,34 @@ test "with any mask and settings, each pixel gets its share" (seed: Int, feather
   (strength, limit) = (1 + rng.below(100), rng.below(256))
   narrow = [feather, feather % 24][rng.below(2)]
   expect_shares(before, Settings { strength, limit, radius: 20, spot_size: 12, feather: narrow })
+}
+
+const near_lips = Settings { ..healing, feather: 30 }
+
+fn beside_lips(clear: Scene) -> Scene {
+  var scene = clear
+  scene.protect(box(88, 40, 40, 80))
+  scene
+}
+
+test "a spot inside the feather heals in full, within the strength and the limit" {
+  var before = beside_lips(pale_skin())
+  dot(edit before, 80, 80)
+  expect before.spots().size == 1
+  expect largest_change(pale_skin(), before.retouched(near_lips)) <= 3
+
+  weaker = before.retouched(Settings { ..near_lips, strength: 50 })
+  limited = before.retouched(Settings { ..near_lips, limit: 10 })
+  expect distance(weaker.at(80, 80), rgb(231, 178, 166)) <= 1
+  expect distance(limited.at(80, 80), rgb(225, 160, 151)) <= 1
+}
+
+test "on a blotch, it ends as the feather leaves that blotch" {
+  expected = beside_lips(squared(pale.calm, pale.flushed)).retouched(near_lips)
+  expect expected.at(76, 80) == rgb(236, 187, 178) and expected.at(80, 80) == rgb(236, 184, 176)
+  expect expected.at(84, 80) == rgb(236, 181, 174)
+
+  // The lower limit is enough for that, and not for a blotch that has all of its fading.
+  settings = Settings { ..near_lips, limit: each(120, 62) }
+  expect largest_change(expected, beside_lips(dot_on_a_blotch()).retouched(settings)) <= 3
 }
