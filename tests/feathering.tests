@@ -4,8 +4,8 @@
 import random
 import ../gentleskin { Settings }
 import ../src/picture { Patch }
-import ./scene { Scene, box, distance, largest_change, pale, rgb, squared }
-import ./spotty { any_spot, dot, dot_on_a_blotch, healing, pale_skin }
+import ./scene { Scene, box, distance, largest_change, pale, reddened, rgb, squared }
+import ./spotty { any_cheek, any_spot, dot, dot_on_a_blotch, healing, pale_skin }
 
 const unfeathered = Settings { strength: 100, limit: 120, radius: 60 }
 
@@ -143,4 +143,24 @@ test "on a blotch, it ends as the feather leaves that blotch" {
   // The lower limit is enough for that, and not for a blotch that has all of its fading.
   settings = Settings { ..near_lips, limit: each(120, 62) }
   expect largest_change(expected, beside_lips(dot_on_a_blotch()).retouched(settings)) <= 3
+}
+
+test "any listed spot ends as the skin would without it, at any feather" (
+  seed: Int,
+  feather: Feather,
+) {
+  var rng = random.new(seed), clear = any_cheek(edit rng)
+  clear.paint(box(0, 12, 72, 60), reddened(clear.at(0, 0), rng.below(12)))
+  spot = any_spot(edit rng, 36, 40, 20)
+  for _ in 0..=rng.below(4) {
+    (x, y) = (14 + rng.below(44), 18 + rng.below(44))
+    if F64(x - 36).hypot(F64(y - 40)) > spot.length + 3.0 { clear.protect(box(x, y, 1, 1)) }
+  }
+
+  // At this radius, the spot hardly sways how the blotch around it fades.
+  narrow = [feather, feather % 24][rng.below(2)]
+  settings = Settings { strength: 100, limit: 255, radius: 72, spot_size: 24, feather: narrow }
+  before = spot.on(clear)
+  expect before.spots(24).size == 1
+  expect largest_change(clear.retouched(settings), before.retouched(settings)) <= 3
 }
