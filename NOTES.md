@@ -1,9 +1,7 @@
 # Notes
 
 ## Open questions about the spec
-- **Should a spot inside the feather heal fully?** The feather goes for all retouching, so the spot
-  is listed, and only gets its share of healing. Rule 13 now says so. A wide feather therefore leaves
-  spots showing near the mask.
+None.
 
 ## Rules that must always hold
 1. What I protect stays exactly as it was.
@@ -29,7 +27,7 @@
     which there are no spots. Red changes only inside a box.
 12. Each spot has one box, inside the picture and at most twice the spot size each way. Grain is
     never a spot, and one dab of the mask keeps a spot whole.
-13. At full strength, with limit enough and beyond the feather, a spot ends within 3 levels of the
+13. At full strength, with limit enough and at any feather, a listed spot ends within 3 levels of the
     retouched skin that it lies on, with no ring or stain. So does a tight rash, with the skin
     between its spots. The light's slope carries across a spot, and it has half to twice that skin's
     grain. Where there's grain, the 3 levels go for an average. Where the light itself bends across
@@ -41,7 +39,8 @@
 16. Retouching eases in around what I protect, alike in every direction. A pixel that's nearer than
     the feather to a protected one gets that share of the change that it gets with no feather, to
     within a level. Any other gets all of it. Distance is the straight line between centers, and the
-    picture's edges don't count.
+    picture's edges don't count. This gives way for spots and their rashes alone, which heal in full,
+    within the strength and the limit, onto the skin as the feather leaves it.
 17. The feather doesn't change the skin maps or the list of spots. With any mask, it makes a call on
     24 megapixels at most about twice as long.
 18. Healing never takes a crease, a lash or a mole that it would leave on clear skin. On a blotch or
@@ -83,7 +82,7 @@
   that's only some tens of pixels wide, the features count as grain, and little fades.
 - In coarse grain, a patch takes its color from at least 3 by 3 pixels.
 - A red of 250 or more may be blown, so such skin counts as at least as red as the skin's median.
-- The feather takes its share after the limit, and reaches across whatever isn't skin.
+- The feather takes its share of fading after the limit, and reaches across whatever isn't skin.
 - A spot's size is its length. One that a crease runs into is left, and a white head is healed with
   its spot.
 - On a spot or a blotch, whatever is at most 4 pixels long is a pore. A white head is pale, creamy

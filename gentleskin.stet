@@ -4,7 +4,8 @@
 must not panic
 
 import parallel
-import ./src/feather { Feather }
+import ./src/feather { Feather, Shares }
+import ./src/finishing
 import ./src/grain { Gap }
 import ./src/highlight
 import ./src/limits
@@ -12,8 +13,7 @@ import ./src/picture { Layout, Patch, green_at }
 import ./src/redness
 import ./src/sampling
 import ./src/skin
-import ./src/spots/finding { Spot, SpotSize }
-import ./src/spots/healing
+import ./src/spots/finding { SpotSize }
 import ./src/survey
 import ./src/tones { Tones }
 import ./src/view { View }
@@ -30,7 +30,7 @@ pub data Settings {
   // The widest spot to heal, in pixels, from 0 to 200. At 0 there are no spots.
   spot_size: Int = 0,
   // How far from what's protected the retouching takes to ease in, in pixels, from 0 to 200. A
-  // pixel that's nearer gets that share of it.
+  // pixel that's nearer gets that share of its fading. A spot there still heals in full.
   feather: Int = 0,
 }
 
@@ -224,6 +224,25 @@ export fn retouch(
     }
   }
 
+  // There, a byte only has its share of the fading.
+  claim if succeeds and settings.strength > 0 {
+    boxes = find_spots(old pixels, layout, patches, protection, settings.spot_size)
+    full = faded(
+      old pixels,
+      layout,
+      patches,
+      protection,
+      settings.radius,
+      settings.strength,
+      settings.limit,
+    )
+    shares = Shares.of(layout, protection, Feather(settings.feather))
+    every i in 0..pixels.size {
+      (any box in boxes { layout.has_byte(box, i) })
+        or pixels[i] == limits.between(old pixels[i], full[i], shares.of_byte(layout, i))
+    }
+  }
+
   if not 0 <= settings.strength <= 100 { fail :bad_strength }
   limit = u8.of(settings.limit) else fail :bad_limit
   if settings.radius < 1 { fail :bad_radius }
@@ -235,6 +254,7 @@ export fn retouch(
   usable = sampling.usable(pixels, layout, protection, patches)
   strength = F32(settings.strength) / 100.0
   spots = finding.spots(View { pixels, layout, protection, weights }, size)
+  shares = Shares.of(layout, protection, feather_width)
   if spots.is_empty() and feather_width == 0 {
     fade(edit pixels, layout, usable, protection, weights, settings.radius, strength, limit)
     return
@@ -243,14 +263,26 @@ export fn retouch(
   // Fading knows nothing of the spots, so that they make no difference outside their boxes.
   before = copy pixels
   fade(edit pixels, layout, usable, protection, weights, settings.radius, strength, limit)
-  if not spots.is_empty() {
-    heal(edit pixels, View { pixels: before, layout, protection, weights }, spots, strength, limit)
-  }
+  view = View { pixels: before, layout, protection, weights }
+  finishing.finish(edit pixels, view, spots, shares, strength, limit)
+}
 
-  // This comes last, since a spot takes its color from skin that has all of its fading.
-  if feather_width > 0 {
-    ease_in(edit pixels, before, layout, protection, feather_width)
-  }
+// The picture with all of its fading, and nothing else.
+spec fn faded(
+  pixels: [u8],
+  layout: Layout,
+  patches: [Patch],
+  protection: [u8],
+  radius: Int,
+  strength: Int,
+  limit: Int,
+) -> List<u8> fails Problem {
+  opaque
+  weights = find_skin(pixels, layout, patches, protection)
+  usable = sampling.usable(pixels, layout, protection, patches)
+  var picture = copy pixels
+  fade(edit picture, layout, usable, protection, weights, radius, F32(strength) / 100.0, u8(limit))
+  picture
 }
 
 fn fade(
@@ -303,70 +335,6 @@ fn even_out(
     row_weights = weights.chunk(y, width)
     changes = redness.propose(row, format, row_weights, tones.row(y), gap, strength, limit)
     limits.apply(edit row, format, row_weights, changes, limit)
-  })
-}
-
-// Heals the spots in a picture that's been faded. `before` is as it was passed.
-fn heal(edit pixels: [u8], before: View, spots: [Spot], strength: F32, limit: u8) {
-  require pixels.size == before.pixels.size
-  proved require every spot in spots { before.layout.contains(spot.box) }
-  spec skin_map = finding.reweighed(before, spots, 255)
-  claim every i in 0..pixels.size {
-    pixels[i] == old pixels[i]
-      or (limits.is_repair(before.pixels, before.layout, skin_map, limit, i, pixels[i])
-        and any spot in spots { before.layout.has_byte(spot.box, i) })
-  }
-
-  // No spot takes its color from the next one.
-  around = View { ..before, weights: finding.reweighed(before, spots, 0) }
-  faded = View { ..around, pixels }
-  repairs = parallel.map(spots, spot => healing.propose(spot, around, faded, strength, limit))
-  skin = finding.reweighed(before, spots, 255)
-  for at, spot in spots {
-    limits.repair(edit pixels, before.pixels, before.layout, skin, spot.box, repairs[at], limit)
-  }
-}
-
-// Leaves each pixel near the mask with its share of what was done to it since `before`.
-fn ease_in(edit pixels: [u8], before: [u8], layout: Layout, protection: [u8], reach: Feather) {
-  require layout.fits(pixels.size), before.size == pixels.size
-  require protection.size == layout.width * layout.height
-  claim every i in 0..pixels.size {
-    min(before[i], old pixels[i]) <= pixels[i] <= max(before[i], old pixels[i])
-  }
-
-  claim every i in 0..pixels.size {
-    (x, y) = (i % layout.stride / layout.format.pixel_size, i / layout.stride)
-    pixels[i] == old pixels[i] or feather.is_near_mask(layout, protection, x, y, reach)
-  }
-
-  // Each byte depends on no other.
-  claim every i in 0..pixels.size {
-    (y, offset) = (i / layout.stride, i % layout.stride)
-    pixels[i]
-      == if y < layout.height {
-        shares = feather.shares(
-          feather.column_gaps(layout, protection, reach).chunk(y, layout.width),
-          reach,
-        )
-        limits.held_back(layout.format, shares, offset, before[i], old pixels[i])
-      } else {
-        old pixels[i]
-      }
-  }
-
-  Layout { width, height, stride, format } = layout
-  gaps = feather.column_gaps(layout, protection, reach)
-  parallel.each_index(height, y => {
-    edit row = pixels.chunk_up_to(y, stride)[..width * format.pixel_size]
-    shares = feather.shares(gaps.chunk(y, width), reach)
-    prove every x in 0..width {
-      shares[x] == limits.whole_share or feather.is_near_mask(layout, protection, x, y, reach)
-    } by {
-      feather.within_is_near(layout, protection, reach, gaps, x, y)
-    }
-
-    limits.hold_back(edit row, layout.row(before, y), format, shares)
   })
 }
 

@@ -1,7 +1,8 @@
 // Rules about the library that take more than one call to state.
 
 import ./gentleskin { Settings, find_skin, find_skin_with_spots, find_spots, retouch }
-import ./src/feather { is_near_mask }
+import ./src/feather { Feather, Shares, is_near_mask }
+import ./src/limits
 import ./src/picture { Format, Layout, Patch }
 import ./src/sampling
 
@@ -133,6 +134,7 @@ pub fn spots_keep_to_their_boxes(
 
   prove is_boxed(boxes, x, y) or skin[pixel] == usual_skin[pixel]
   prove is_boxed(boxes, x, y) or healed[i] == faded[i]
+
   proof_only(is_boxed(boxes, x, y) or (healed[i] == faded[i] and skin[pixel] == usual_skin[pixel]))
 }
 
@@ -236,7 +238,8 @@ pub fn a_blown_patch_has_no_effect(
   )
 }
 
-// The feather only holds retouching back, and only where the mask is nearer than the feather.
+// The feather only matters where the mask is nearer than the feather. Outside the spots' boxes, it
+// only holds retouching back.
 pub fn the_feather_only_holds_back(
   before: [u8],
   layout: Layout,
@@ -250,14 +253,38 @@ pub fn the_feather_only_holds_back(
   proved require x < layout.width, y < layout.height, k < letters(layout.format).size
   claim if succeeds { result }
 
+  boxes = find_spots(before, layout, patches, protection, settings.spot_size)
   var eased = copy before, full = copy before
   retouch(edit eased, layout, patches, protection, settings)
   retouch(edit full, layout, patches, protection, Settings { ..settings, feather: 0 })
 
   spec i = byte_of(layout, x, y, k)
   prove i / layout.stride == y and i % layout.stride / layout.format.pixel_size == x
+  prove layout.pixel_at(i) == y * layout.width + x
+  prove every box in boxes { layout.has_byte(box, i) == is_boxed([box], x, y) }
+  shares = Shares.of(layout, protection, Feather(settings.feather))
+  no_shares = Shares.of(layout, protection, 0)
+  spec share = shares.of_byte(layout, i)
+  prove no_shares.of_byte(layout, i) == limits.whole_share
+  prove share == limits.whole_share or is_near_mask(layout, protection, x, y, settings.feather)
+  prove is_boxed(boxes, x, y) or eased[i] == limits.between(before[i], full[i], share) by {
+    cases settings.strength == 0
+    cases settings.feather == 0
+    cases boxes.is_empty()
+    unfold retouch
+  }
+
+  prove share != limits.whole_share or eased[i] == full[i] by {
+    cases settings.strength == 0
+    cases settings.feather == 0
+    cases boxes.is_empty()
+    unfold retouch
+  }
+
+  prove is_boxed(boxes, x, y) or min(before[i], full[i]) <= eased[i] <= max(before[i], full[i])
+  prove eased[i] == full[i] or is_near_mask(layout, protection, x, y, settings.feather)
   proof_only(
-    min(before[i], full[i]) <= eased[i] <= max(before[i], full[i])
+    (is_boxed(boxes, x, y) or min(before[i], full[i]) <= eased[i] <= max(before[i], full[i]))
       and (eased[i] == full[i] or is_near_mask(layout, protection, x, y, settings.feather))
   )
 }

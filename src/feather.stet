@@ -1,14 +1,59 @@
 // Works out how much of its retouching each pixel gets, from its distance to the nearest protected
 // one. That's measured along each column first. Then a pixel takes the best of the columns near it.
 
+import parallel
 import ./limits { Share, whole_share }
 import ./picture { Layout }
 
 // How far the retouching takes to ease in, in pixels.
 pub type Feather = u8 where it <= 200
 
+// The share of each pixel, row by row. With no feather, there are no rows.
+pub data Shares { rows: List<List<Share>> }
+
+pub spec fn Shares.fits(self, layout: Layout) -> Bool {
+  (@rows.is_empty() or @rows.size == layout.height)
+    and every row in @rows { row.size == layout.width }
+}
+
+pub fn Shares.of(layout: Layout, protection: [u8], feather: Feather) -> Shares {
+  require layout.width >= 1, layout.height >= 1
+  require protection.size == i128(layout.width) * layout.height
+  claim result.fits(layout), result.rows.is_empty() == (feather == 0)
+  claim every y in 0..result.rows.size {
+    every x in 0..layout.width {
+      result.rows[y][x] == whole_share or is_near_mask(layout, protection, x, y, feather)
+    }
+  }
+
+  if feather == 0 { return Shares { rows: [] } }
+  gaps = column_gaps(layout, protection, feather)
+  rows = parallel.filled_by(layout.height, y => shares(gaps.chunk(y, layout.width), feather))
+  prove every y in 0..layout.height {
+    every x in 0..layout.width {
+      rows[y][x] == whole_share or is_near_mask(layout, protection, x, y, feather)
+    }
+  } by {
+    within_is_near(layout, protection, feather, gaps, x, y)
+  }
+
+  Shares { rows }
+}
+
+pub inline fn Shares.at(self, x: Size, y: Size) -> Share {
+  require @rows.is_empty() or (y < @rows.size and x < @rows[y].size)
+
+  if @rows.is_empty() { whole_share } else { @rows[y][x] }
+}
+
+// The share of byte i of the picture. Alpha and padding aren't held back.
+pub spec fn Shares.of_byte(self, layout: Layout, i: Int) -> Share {
+  if layout.pixel_at(i) is none or layout.channel_at(i) == 3 { return whole_share }
+  @at(i % layout.stride / layout.format.pixel_size, i / layout.stride)
+}
+
 // Returns how far each pixel is from a protected one in its own column, up to the feather.
-pub simd fn column_gaps(layout: Layout, protection: [u8], feather: Feather) -> List<Feather> {
+simd fn column_gaps(layout: Layout, protection: [u8], feather: Feather) -> List<Feather> {
   require layout.width >= 1, protection.size == i128(layout.width) * layout.height
   claim result.size == protection.size
   claim are_real(layout, protection, feather, result)
@@ -29,7 +74,7 @@ pub simd fn column_gaps(layout: Layout, protection: [u8], feather: Feather) -> L
 }
 
 // Whether each gap that's under the feather has a protected pixel within it.
-pub spec fn are_real(layout: Layout, protection: [u8], feather: Int, gaps: [Feather]) -> Bool {
+spec fn are_real(layout: Layout, protection: [u8], feather: Int, gaps: [Feather]) -> Bool {
   gaps.size == protection.size and every i in 0..gaps.size {
     gaps[i] >= feather or any rows in -Int(gaps[i])..=gaps[i] {
       0 <= i + rows * layout.width < protection.size and protection[i + rows * layout.width] != 0
@@ -45,7 +90,7 @@ inline fn carry(edit row: [Feather], next_row: [Feather]) {
 }
 
 // Returns the share of each pixel in a row, from its column gaps.
-pub simd fn shares(gaps: [Feather], feather: Feather) -> List<Share> {
+simd fn shares(gaps: [Feather], feather: Feather) -> List<Share> {
   claim result.size == gaps.size
   claim every x in 0..gaps.size { result[x] == whole_share or is_within(gaps, x, feather) }
 
@@ -53,7 +98,7 @@ pub simd fn shares(gaps: [Feather], feather: Feather) -> List<Share> {
 }
 
 // Whether a column's gap and the step across to it come to less than the feather.
-pub spec fn is_within(gaps: [Feather], x: Int, feather: Int) -> Bool {
+spec fn is_within(gaps: [Feather], x: Int, feather: Int) -> Bool {
   any column in 0..gaps.size {
     (column - x) * (column - x) + gaps[column] * gaps[column] < feather * feather
   }
@@ -133,7 +178,7 @@ pub spec fn is_near_mask(layout: Layout, protection: [u8], x: Int, y: Int, dista
 }
 
 // Column gaps and steps across add up to the straight line.
-pub proof fn within_is_near(
+proof fn within_is_near(
   layout: Layout,
   protection: [u8],
   feather: Feather,

@@ -78,17 +78,59 @@ pub fn repair(
       or (layout.has_byte(box, i) and is_repair(before, layout, skin, limit, i, pixels[i]))
   }
 
+  claim every i in 0..pixels.size {
+    pixels[i]
+      == repaired(before, layout, skin, repair_in(layout, box, repairs, i), limit, i, old pixels[i])
+  }
+
+  spec goal = List.filled_by(pixels.size, i => {
+    repaired(before, layout, skin, repair_in(layout, box, repairs, i), limit, i, pixels[i])
+  })
+
   format = layout.format
   for y in box.y..box.y + box.height {
+    invariant every i in 0..pixels.size {
+      pixels[i] == if i / layout.stride < y { goal[i] } else { old pixels[i] }
+    }
+
     for x in box.x..box.x + box.width {
+      invariant every i in 0..pixels.size {
+        is_done = (i / layout.stride, i % layout.stride / format.pixel_size) < (y, x)
+        pixels[i] == if is_done { goal[i] } else { old pixels[i] }
+      }
+
+      at = y * layout.stride + x * format.pixel_size
+      proof picture.bytes_of(layout, pixels.size, x, y)
       Repair { red, green, blue } = repairs[(y - box.y) * box.width + x - box.x] else continue
       if skin[y * layout.width + x] == 0 { continue }
-      at = y * layout.stride + x * format.pixel_size
       pixels[at + format.red_at] = moved(before[at + format.red_at], red, limit)
       pixels[at + green_at] = moved(before[at + green_at], green, limit)
       pixels[at + format.blue_at] = moved(before[at + format.blue_at], blue, limit)
     }
   }
+}
+
+// The repair that a box has for the pixel of byte i.
+pub spec fn repair_in(layout: Layout, box: Patch, repairs: [Repair?], i: Int) -> Repair? {
+  repairs[try layout.place_in(box, i)]
+}
+
+// The level that byte i goes to from this one, if its pixel has this repair.
+pub spec fn repaired(
+  before: [u8],
+  layout: Layout,
+  skin: [u8],
+  change: Repair?,
+  limit: u8,
+  i: Int,
+  level: u8,
+) -> u8 {
+  Repair { red, green, blue } = change else return level
+  pixel = layout.pixel_at(i) else return level
+  channel = layout.channel_at(i)
+  if channel == 3 or skin[pixel] == 0 { return level }
+  if channel == green_at { return moved(before[i], green, limit) }
+  moved(before[i], if channel == layout.format.red_at { red } else { blue }, limit)
 }
 
 // How much of its change a pixel keeps. The steps are much finer than a level of any change.
@@ -121,7 +163,7 @@ pub spec fn held_back(format: Format, shares: [Share], offset: Int, from: u8, to
   }
 }
 
-inline fn between(from: u8, to: u8, share: Share) -> u8 {
+pub inline fn between(from: u8, to: u8, share: Share) -> u8 {
   claim min(from, to) <= result <= max(from, to)
   claim if share == whole_share { result == to }
 

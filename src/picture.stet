@@ -68,6 +68,30 @@ pub spec fn Layout.has_byte(self, patch: Patch, i: Int) -> Bool {
     and patch.y <= i / @stride < patch.y + patch.height
 }
 
+// Which of a patch's pixels has byte i, counting row by row.
+pub spec fn Layout.place_in(self, patch: Patch, i: Int) -> Int? {
+  claim if result is some(at) {
+    patch.x + at % patch.width == i % @stride / @format.pixel_size
+      and patch.y + at / patch.width == i / @stride
+  }
+
+  if not @has_byte(patch, i) { return none }
+  (i / @stride - patch.y) * patch.width + i % @stride / @format.pixel_size - patch.x
+}
+
+// A pixel's bytes lie side by side, in the order of their channels.
+pub proof fn bytes_of(layout: Layout, size: Size, x: Size, y: Size) {
+  require layout.fits(size), layout.has(x, y)
+
+  spec start = y * layout.stride + x * layout.format.pixel_size
+  claim every i in 0..size {
+    (start <= i < start + layout.format.pixel_size)
+      == (i / layout.stride == y and i % layout.stride / layout.format.pixel_size == x)
+  }
+
+  claim every i in start..start + layout.format.pixel_size { layout.channel_at(i) == i - start }
+}
+
 // Returns the bytes of row y, without its padding.
 pub fn Layout.row(self, pixels: [u8], y: Int) -> [u8] {
   require @fits(pixels.size), 0 <= y < @height

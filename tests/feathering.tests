@@ -74,16 +74,18 @@ test "a feather that's out of range is refused, at any strength and before blown
   expect scene == before
 }
 
-// Expects each pixel to get its share of the change that it gets with no feather.
+// Expects each pixel to get its share of the change that it gets with no feather, unless it's
+// inside the feather and may be a spot's own.
 fn expect_shares(before: Scene, settings: Settings) {
   (after, full) =
     (before.retouched(settings), before.retouched(Settings { ..settings, feather: 0 }))
-  width = before.layout.width
+  (width, boxes) = (before.layout.width, before.spots(settings.spot_size))
   protected = List.filled_by(before.protection.size, i => i).filter(i => before.protection[i] != 0)
   for i in 0..before.protection.size {
     (x, y) = (i % width, i / width)
     squared = protected.map(at => (at % width - x).pow(2) + (at / width - y).pow(2)).min()
     if squared is some(nearest) and nearest < settings.feather.pow(2) {
+      if boxes.any(area => area.has(x, y)) { continue }
       share = F64(nearest).sqrt() / F64(settings.feather)
       for at in 3 * i..3 * i + 3 {
         (from, to) = (F64(before.pixels[at]), F64(full.pixels[at]))
@@ -95,7 +97,7 @@ fn expect_shares(before: Scene, settings: Settings) {
   }
 }
 
-test "a spot gets its share of healing, and the feather doesn't tint one that's beyond it" {
+test "the skin around a spot gets its share, and the feather doesn't tint a spot that's beyond it" {
   var before = dot_on_a_blotch()
   before.protect(box(70, 80, 1, 1))
   expect before.spots().size == 1

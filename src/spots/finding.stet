@@ -55,6 +55,20 @@ pub spec fn may_weigh(view: View, spots: [Spot], weight: u8, i: Int, to: u8) -> 
       and any spot in spots { view.layout.has_pixel(spot.box, i) })
 }
 
+// The last of the first `count` spots whose own pixels have byte i.
+pub spec fn last_owner(spots: [Spot], layout: Layout, count: Int, i: Int) -> Int? {
+  claim if result is some(k) {
+    0 <= k < min(count, spots.size)
+      and layout.place_in(spots[k].box, i) is some(at)
+      and spots[k].own.get(at) == true
+  }
+
+  if not 0 < count <= spots.size { return none }
+  Spot { box, own, .. } = spots[count - 1]
+  if layout.place_in(box, i) is some(at) and own.get(at) == true { return count - 1 }
+  last_owner(spots, layout, count - 1, i)
+}
+
 // Whether a box is inside the picture, and at most twice the spot size each way.
 pub spec fn is_box(layout: Layout, size: Int, box: Patch) -> Bool {
   layout.contains(box) and box.width <= 2 * size and box.height <= 2 * size

@@ -1,7 +1,8 @@
 // Works out how each of a spot's pixels should change, so that it ends as the retouched skin that
 // it lies on does.
 
-import ../limits { Repair }
+import ../feather { Shares }
+import ../limits { Repair, Share, whole_share }
 import ../view { View }
 import ./backdrop { Backdrop, Levels, by_channel, levels_of }
 import ./finding { Spot }
@@ -11,57 +12,140 @@ import ./palette { levels_at }
 import ./texture { Texture }
 
 // `before` is the picture that was passed, with no spot counted as skin. `faded` is the same with
-// its blotches faded at this strength, which is from 0 to 1.
+// its blotches faded at this strength, which is from 0 to 1, and with no feather.
 // Returns an item for each pixel of its box, row by row.
 pub simd fn propose(
   spot: Spot,
   before: View,
   faded: View,
+  shares: Shares,
   strength: F32,
   limit: u8,
 ) -> List<Repair?> {
-  proved require before.layout.contains(spot.box)
-  claim result.size == spot.own.size
+  proved require before.layout.contains(spot.box), shares.fits(before.layout)
+  claim covers(result, spot)
+  claim are_from(result, result.size, spot, before, faded, shares, strength, limit)
 
-  Spot { box, own, body, palette, .. } = spot
+  Spot { box, own, .. } = spot
+  cure = Cure.of(spot, before, faded, strength)
+  var repairs = List<Repair?>.filled(own.size, none)
+  for at, is_own in own {
+    invariant every k in 0..own.size { (repairs[k] is not none) == (k < at and own[k]) }
+    invariant are_from(repairs, at, spot, before, faded, shares, strength, limit)
+
+    if not is_own { continue }
+    point = Point { x: box.x + at % box.width, y: box.y + at / box.width }
+    repairs[at] = cure.repair(spot, before, limit, point, shares.at(point.x, point.y))
+  }
+
+  repairs
+}
+
+// Whether each of the first `count` repairs goes by its own pixel's share, and by no other.
+pub spec fn are_from(
+  repairs: [Repair?],
+  count: Int,
+  spot: Spot,
+  before: View,
+  faded: View,
+  shares: Shares,
+  strength: F32,
+  limit: u8,
+) -> Bool {
+  every at in 0..count {
+    point = Point { x: spot.box.x + at % spot.box.width, y: spot.box.y + at / spot.box.width }
+    not spot.own[at]
+      or repairs[at]
+        == repair_of(spot, before, faded, strength, limit, point, shares.at(point.x, point.y))
+  }
+}
+
+// Whether there's a repair for each of a spot's own pixels, and for no other.
+pub spec fn covers(repairs: [Repair?], spot: Spot) -> Bool {
+  repairs.size == spot.own.size
+    and every at in 0..repairs.size { (repairs[at] is not none) == spot.own[at] }
+}
+
+// The repair of one of a spot's own pixels, if it has this share.
+pub spec fn repair_of(
+  spot: Spot,
+  before: View,
+  faded: View,
+  strength: F32,
+  limit: u8,
+  point: Point,
+  share: Share,
+) -> Repair {
+  opaque
+  Cure.of(spot, before, faded, strength).repair(spot, before, limit, point, share)
+}
+
+// What a spot takes from the skin around it.
+type Cure {
+  strength: F32,
+  // A pixel keeps the rest of its own color, and gets this. So it goes part of the way to the skin
+  // around it, and fades as far as that did.
+  skin: Backdrop?,
+  // How far that was.
+  fading: Backdrop?,
+  texture: Texture,
+  // A few specks may add up to a tint by chance, so this is taken out of the core.
+  tint: Levels,
+}
+
+fn Cure.of(spot: Spot, before: View, faded: View, strength: F32) -> Cure {
+  Spot { body, palette, .. } = spot
   core = spot.mark.core
 
   // The nearest skin leaves no ring. It takes a wider band to average grain out.
   thickness = u8((1.0 + palette.grain).to_int_clamped(1, 8))
   sides = backdrop.sides_of(before, body, thickness, point => palette.is_clear(before, point))
+  texture = Texture.around(before, palette, body, spot.own.size)
+  Cure {
+    strength,
+    skin: Backdrop.of(core.middle(), sides, points => gain(before, faded, points, 1.0 - strength)),
+    fading: Backdrop.of(core.middle(), sides, points => gain(before, faded, points, 1.0)),
+    tint: mean(core.points(), point => texture.at(point)),
+    texture,
+  }
+}
 
-  // A pixel keeps the rest of its own color, and gets this. So it goes part of the way to the skin
-  // around it, and fades as far as that did.
-  skin = Backdrop.of(core.middle(), sides, points => {
-    was = mean(points, point => levels_at(before, point))
-    now = mean(points, point => levels_at(faded, point))
-    by_channel(c => now[c] - (1.0 - strength) * was[c])
-  })
+// The faded color of some pixels, less this part of the color that they had.
+fn gain(before: View, faded: View, points: [Point], part: F32) -> Levels {
+  was = mean(points, point => levels_at(before, point))
+  now = mean(points, point => levels_at(faded, point))
+  by_channel(c => now[c] - part * was[c])
+}
 
-  // A few specks may add up to a tint by chance, so that's taken out of the core.
-  texture = Texture.around(before, palette, body, own.size)
-  tint = mean(core.points(), point => texture.at(point))
-  var repairs = List<Repair?>.filled(own.size, none)
-  for y in box.y..box.y + box.height {
-    row = before.layout.row(before.pixels, y)
-    for x in box.x..box.x + box.width {
-      at = (y - box.y) * box.width + x - box.x
-      if not own[at] { continue }
-      point = Point { x, y }
-      (was, speck) = (levels_of(before.layout.format.read(row, x)), texture.at(point))
-      share: F32 = if core.has(point) { 1.0 } else { 0.0 }
+// Returns the repair of a pixel that has this share of the fading.
+inline fn Cure.repair(
+  self,
+  spot: Spot,
+  before: View,
+  limit: u8,
+  point: Point,
+  share: Share,
+) -> Repair {
+  require before.layout.has(point.x, point.y)
 
-      // In a dense rash, all of the skin in sight may be some spot's own.
-      var change = skin?.at(point) else by_channel(c => strength * palette.skin.at(point)[c])
-      for c in 0..3 {
-        change[c] += strength * (speck[c] - share * tint[c] - was[c])
-      }
+  was = levels_of(before.layout.format.read(before.layout.row(before.pixels, point.y), point.x))
+  speck = @texture.at(point)
+  in_core: F32 = if spot.mark.core.has(point) { 1.0 } else { 0.0 }
 
-      repairs[at] = within_limit(change, limit)
+  // In a dense rash, all of the skin in sight may be some spot's own.
+  var change = @skin?.at(point) else by_channel(c => @strength * spot.palette.skin.at(point)[c])
+  for c in 0..3 {
+    change[c] += @strength * (speck[c] - in_core * @tint[c] - was[c])
+  }
+
+  // The feather holds back the fading of the skin under a spot, and none of its healing.
+  if share < whole_share and @fading?.at(point) is some(levels) {
+    for c, level in levels {
+      change[c] -= level * F32(whole_share - share) / F32(whole_share)
     }
   }
 
-  repairs
+  within_limit(change, limit)
 }
 
 inline fn mean(points: [Point], read_at: fn(Point) -> Levels?) -> Levels {
