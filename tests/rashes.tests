@@ -5,14 +5,22 @@ import ../gentleskin { Settings }
 import ./scene { Scene, any_skin, blend, box, distance, largest_change, pale, rgb }
 import ./spotty { healing, pale_skin }
 
-// Rows of spots from 50, 50. Each is whole out to `inner` from its center, and gone at `outer`.
-data Rash { columns: Int, rows: Int, pitch: Int, inner: F64 = 1.0, outer: F64 }
+// Rows of spots from x and y. Each is whole out to `inner` from its center, and gone at `outer`.
+data Rash {
+  x: Int = 50,
+  y: Int = 50,
+  columns: Int,
+  rows: Int,
+  pitch: Int,
+  inner: F64 = 1.0,
+  outer: F64,
+}
 
 // Where spots overlap, their factors multiply. Levels are rounded last.
 fn Rash.on(self, clear: Scene) -> Scene {
   var scene = clear
   for i in 0..scene.protection.size {
-    (x, y) = (i % scene.layout.width - 50, i / scene.layout.width - 50)
+    (x, y) = (i % scene.layout.width - @x, i / scene.layout.width - @y)
     var light = [1.0; 3]
     for k in 0..@columns * @rows {
       far = F64(x - k % @columns * @pitch).hypot(F64(y - k / @columns * @pitch))
@@ -42,6 +50,11 @@ fn expect_to_clear(rash: Rash, clear: Scene) {
 
 test "a tight rash of sixteen or nine spots clears" {
   expect_to_clear(each(sixteen, nine), pale_skin())
+}
+
+test "a rash of twenty-five clears, also where it fills one of the squares that grain is measured in" {
+  (x, y) = each((70, 64), (50, 50), (39, 33), (70, 33), (39, 64))
+  expect_to_clear(Rash { ..sixteen, x, y, columns: 5, rows: 5 }, pale_skin())
 }
 
 test "so do those that left a few pixels, or came out too pale" {
