@@ -96,6 +96,31 @@ test "any rash that's listed whole clears, on any complexion" (seed: Int) {
   }
 }
 
+// Half of them lie wholly in a square of 64, where they fill the most of it.
+test "any rash that's under 64 pixels clears wherever it lies" (seed: Int) {
+  var rng = random.new(seed)
+  (small, cheek) = any_rash(seed)
+  outer = small.outer.to_int_clamped(5, 8)
+  count = (63 - 2 * outer) / small.pitch + 1
+  spare = 64 - (count - 1) * small.pitch - 2 * outer
+  (x, y) = if rng.below(2) == 0 {
+    (64 + rng.below(spare), 64 + rng.below(spare))
+  } else {
+    (5 + rng.below(80), 5 + rng.below(80))
+  }
+
+  rash = Rash { ..small, x: x + outer, y: y + outer, columns: count, rows: count }
+  expect_to_clear(rash, Scene(150, 150, cheek.at(0, 0)))
+}
+
+test "in grain too, such a rash is listed wherever it lies" (seed: Int) {
+  var rng = random.new(seed)
+  (x, y) = (66 + rng.below(16), 66 + rng.below(16))
+  var before = Rash { ..sixteen, x, y, columns: 5, rows: 5 }.on(pale_skin())
+  before.add_grain(edit rng, 1 + rng.below(2))
+  expect before.spots(24).size == 25
+}
+
 test "a rash of large spots leaves no more than the far ends of their edges" {
   clear = Scene(220, 220, pale.calm)
   before = Rash { columns: 4, rows: 4, pitch: 40, inner: 4.0, outer: 28.0 }.on(clear)
