@@ -49,6 +49,7 @@ None.
 19. A patch that's three fifths or more on one thing stands for that thing alone, also where the rest
     is a highlight. So one that's that much on clear skin never bleaches the face. Nearer to half,
     it may stand for either thing or both, but never for a third.
+20. A tight rash that's under 64 pixels each way clears alike wherever it lies in the picture.
 
 ## Other rules that a user would notice
 - Pictures are gamma-encoded, as in a JPEG, so the limit counts those levels out of 255.

@@ -2,8 +2,10 @@
 // one measure for the whole picture, but here the grainiest place would be full of false spots.
 
 import parallel
+import ../picture { Patch }
 import ../view { Pixel, View }
 import ./backdrop { Levels, by_channel, levels_of }
+import ./calm { Blocks }
 import ./ranks
 import ./shape { Point }
 
@@ -55,7 +57,10 @@ pub type NoiseMap { columns: Size, rows: Size, tiles: List<Noise> }
 pub fn NoiseMap.of(view: View) -> NoiseMap {
   columns = view.layout.width.ceil_div(tile_side)
   rows = view.layout.height.ceil_div(tile_side)
-  own = parallel.filled_by(rows * columns, i => measure(view, i % columns, i / columns))
+  blocks = Blocks.of(view)
+  own = parallel.filled_by(rows * columns, i => {
+    measure(view, blocks, tile_at(view, i % columns, i / columns))
+  })
 
   // A tile that's only partly grainy may measure as smooth, so each takes the worst around it.
   tiles = List.filled_by(rows * columns, i => {
@@ -84,18 +89,65 @@ pub inline fn NoiseMap.at(self, x: Size, y: Size) -> Noise? {
 
 // A speck of skin. The next two are of green apart from red: the speck's, and the step from the
 // pixel before. A speck is inside if it's measured against skin on both sides.
-data Sample { levels: Levels, green: F32, step: F32, is_inside: Bool }
+data Sample { place: Point, levels: Levels, green: F32, step: F32, is_inside: Bool }
 
 // Fewer samples than this say nothing.
 const min_samples = 32
 
-fn measure(view: View, column: Size, row: Size) -> Noise {
-  var samples = samples_in(view, column, row, pixel => pixel.weight != 0)
+// The last tiles overlap the ones before, so that they're as large.
+fn tile_at(view: View, column: Size, row: Size) -> Patch {
+  claim view.layout.contains(result)
+
+  (width, height) = (min(tile_side, view.layout.width), min(tile_side, view.layout.height))
+  x = min(column * tile_side, view.layout.width - width)
+  y = min(row * tile_side, view.layout.height - height)
+  Patch { x, y, width, height }
+}
+
+// It takes this many samples to stand for a tile's skin, if they're only a part of it.
+const ample_samples = 256
+
+// A tile has a rash if it measures this many times as rough as its calm skin, and this many levels
+// more.
+const rash_ratio: F32 = 1.1
+const rash_levels: F32 = 1.0
+
+fn measure(view: View, blocks: Blocks, tile: Patch) -> Noise {
+  require view.layout.contains(tile)
+
+  whole = noise_of(view, tile, samples_in(view, tile, pixel => pixel.weight != 0))
+  if whole.levels <= rash_levels { return whole }
+  calm = calm_noise(view, blocks, tile) else return whole
+  if whole.levels > rash_ratio * calm.levels + rash_levels { calm } else { whole }
+}
+
+// Measures the calm skin of a tile, or around it if it has little. Returns none if the tile is all
+// calm, or if the skin around it is full of spots too.
+fn calm_noise(view: View, blocks: Blocks, tile: Patch) -> Noise? {
+  require view.layout.contains(tile)
+
+  calm = try blocks.calm_around(view, tile)
+  if blocks.are_calm(calm, tile) { return none }
+  for area in [tile, calm.area] {
+    samples = samples_in(view, area, pixel => pixel.weight != 0).filter(sample => {
+      blocks.are_calm(calm, Patch { x: sample.place.x, y: sample.place.y, width: 1, height: 1 })
+    })
+
+    if samples.size >= ample_samples { return noise_of(view, area, samples) }
+  }
+
+  none
+}
+
+fn noise_of(view: View, area: Patch, take skin: List<Sample>) -> Noise {
+  require view.layout.contains(area)
+
+  var samples = skin
   if samples.size < min_samples { return Noise {} }
 
   // A strip of skin is all edges, so there the whole tile has to show what's usual.
   var usual = samples.filter(sample => sample.is_inside)
-  if usual.size < min_samples { usual = samples_in(view, column, row, _ => true) }
+  if usual.size < min_samples { usual = samples_in(view, area, _ => true) }
 
   // The edges of marks aren't grain, even where a rash makes most of the samples. Grain's largest
   // channel is within 4 times its lower quartile, nearly always.
@@ -121,13 +173,12 @@ inline fn spread(samples: [Sample], value: fn(Sample) -> F32) -> F32 {
   (samples.sum(sample => value(sample).powi(2)) / F32(samples.size)).sqrt()
 }
 
-fn samples_in(view: View, column: Size, row: Size, is_wanted: fn(Pixel) -> Bool) -> List<Sample> {
-  // The last tiles overlap the ones before, so that they're as large.
-  left = max(min(column * tile_side, view.layout.width - tile_side), 0)
-  top = max(min(row * tile_side, view.layout.height - tile_side), 0)
+fn samples_in(view: View, area: Patch, is_wanted: fn(Pixel) -> Bool) -> List<Sample> {
+  require view.layout.contains(area)
+
   var samples = List<Sample>()
-  for y in top..top + tile_side by clump_size {
-    for x in left..left + tile_side {
+  for y in area.y..area.y + area.height by clump_size {
+    for x in area.x..area.x + area.width {
       pixel = view.at(x, y) else continue
       if not is_wanted(pixel) { continue }
       rgb = pixel.rgb
@@ -136,7 +187,13 @@ fn samples_in(view: View, column: Size, row: Size, is_wanted: fn(Pixel) -> Bool)
       share = (F32(rgb.green) + F32(before.green)) / max(F32(rgb.red) + F32(before.red), 1.0)
       step = F32(rgb.green) - F32(before.green) - share * (F32(rgb.red) - F32(before.red))
       is_inside = view.is_skin(x - clump_size, y) and view.is_skin(x + clump_size, y)
-      samples.push(Sample { levels, green: levels[1] - share * levels[0], step, is_inside })
+      samples.push(Sample {
+        place: Point { x, y },
+        levels,
+        green: levels[1] - share * levels[0],
+        step,
+        is_inside,
+      })
     }
   }
 
