@@ -6,7 +6,7 @@ import ./scene { Scene, any_skin, blend, box, distance, largest_change, pale, rg
 import ./spotty { healing, pale_skin }
 
 // Rows of spots from x and y. Each is whole out to `inner` from its center, and gone at `outer`.
-data Rash {
+pub data Rash {
   x: Int = 50,
   y: Int = 50,
   columns: Int,
@@ -17,7 +17,7 @@ data Rash {
 }
 
 // Where spots overlap, their factors multiply. Levels are rounded last.
-fn Rash.on(self, clear: Scene) -> Scene {
+pub fn Rash.on(self, clear: Scene) -> Scene {
   var scene = clear
   for i in 0..scene.protection.size {
     (x, y) = (i % scene.layout.width - @x, i / scene.layout.width - @y)
@@ -40,7 +40,7 @@ fn Rash.on(self, clear: Scene) -> Scene {
   scene
 }
 
-const sixteen = Rash { columns: 4, rows: 4, pitch: 10, outer: 7.0 }
+pub const sixteen = Rash { columns: 4, rows: 4, pitch: 10, outer: 7.0 }
 const nine = Rash { columns: 3, rows: 3, pitch: 9, outer: 6.0 }
 
 const settings = Settings { ..healing, spot_size: 24 }
@@ -70,7 +70,7 @@ test "so do those that left a few pixels, or came out too pale" {
 }
 
 // Returns a rash whose edges may run together, and skin of any complexion for it.
-fn any_rash(seed: Int) -> (Rash, Scene) {
+pub fn any_rash(seed: Int) -> (Rash, Scene) {
   var rng = random.new(seed)
   outer = 5 + rng.below(4)
   rash = Rash {
