@@ -1,9 +1,11 @@
 // A spot that's dabbed comes out as at a spot size of 0, whatever is healed beside it.
 
+import math { pi }
+import random
 import ../gentleskin { Settings }
-import ./rashes { Rash, sixteen }
+import ./rashes { Rash, any_rash, sixteen }
 import ./scene { Scene, box, distance, pale, rgb }
-import ./spotty { healing, pale_skin }
+import ./spotty { Blemish, any_cheek, healing, pale_skin }
 
 const settings = Settings { ..healing, spot_size: 24 }
 const fading = Settings { ..healing, spot_size: 0 }
@@ -39,4 +41,72 @@ test "nor with its rash, and the rest of that still heals" {
     expect boxes.any(area => (area.x + area.width / 2, area.y + area.height / 2) == (x, y))
     expect distance(after.at(x, y), pale.calm) <= 3
   }
+}
+
+// A round spot that's whole out to `inner` from its center, and gone at `outer`.
+fn soft_spot(x: F64, y: F64, inner: F64, outer: F64, factors: [F64; 3]) -> Blemish {
+  across = inner + outer
+  softness = (outer - inner) / across
+  Blemish { x, y, length: across, width: across, angle: 0.0, softness, factors }
+}
+
+// Dabs the first spot near its middle. Wherever no listed spot reaches, the others have to come out
+// as at a spot size of 0. Each listed one has to heal, and so does each that's away from the first.
+fn expect_whole_or_healed(edit rng: random.Rng, clear: Scene, spots: [Blemish]) {
+  var before = clear
+  for spot in spots { before = spot.on(before) }
+  dabbed = spots[0]
+  (x, y) = (whole(dabbed.x) + rng.below(3) - 1, whole(dabbed.y) + rng.below(3) - 1)
+  before.protect(box(x, y, 1, 1))
+
+  (after, faded, boxes) = (before.retouched(settings), before.retouched(fading), before.spots(24))
+  listed = spots.filter(spot => boxes.any(area => {
+    spot.cover(area.x + area.width / 2, area.y + area.height / 2) > 0.6
+  }))
+
+  expect not listed.has(dabbed)
+  for spot in spots {
+    reach = (spot.length + dabbed.length) / 2.0 * (1.0 + max(spot.softness, dabbed.softness))
+    expect listed.has(spot) or (spot.x - dabbed.x).hypot(spot.y - dabbed.y) <= reach + 1.0
+  }
+
+  for spot in listed {
+    expect distance(after.at(whole(spot.x), whole(spot.y)), clear.at(0, 0)) <= 3
+  }
+
+  for i in 0..before.protection.size {
+    (at_x, at_y) = (i % before.layout.width, i / before.layout.width)
+    if before.at(at_x, at_y) == clear.at(0, 0) { continue }
+    is_left = spots.any(spot => spot.cover(at_x, at_y) >= 0.25)
+      and listed.all(spot => spot.cover(at_x, at_y) == 0.0)
+    expect not is_left or after.at(at_x, at_y) == faded.at(at_x, at_y)
+  }
+}
+
+fn whole(place: F64) -> Int { place.round().to_int_clamped(0, 200) }
+
+test "any dabbed spot stays whole beside any other, however deep or large each is" (seed: Int) {
+  var rng = random.new(seed), spots = List<Blemish>()
+  (clear, angle) = (any_cheek(edit rng), 2.0 * pi * rng.float())
+  outers = List.filled_by(2, _ => 5.0 + 7.0 * rng.float())
+  apart = outers.sum() * (0.8 + 0.2 * rng.float())
+  for k, outer in outers {
+    (far, green) = (apart * (F64(k) - 0.5), 0.6 + 0.2 * rng.float())
+    (x, y) = (36.0 + far * angle.cos(), 38.0 + far * angle.sin())
+    spots.push(soft_spot(x, y, 0.4 * outer * rng.float(), outer, [0.92, green, green + 0.03]))
+  }
+
+  expect_whole_or_healed(edit rng, clear, spots)
+}
+
+test "so does any spot of any rash, and the rest of that heals" (seed: Int) {
+  var rng = random.new(seed)
+  (rash, clear) = any_rash(seed)
+  var spots = List.filled_by(rash.columns * rash.rows, k => {
+    (x, y) = (rash.x + k % rash.columns * rash.pitch, rash.y + k / rash.columns * rash.pitch)
+    soft_spot(F64(x), F64(y), rash.inner, rash.outer, [0.92, 0.72, 0.75])
+  })
+
+  rng.shuffle(edit spots)
+  expect_whole_or_healed(edit rng, clear, spots)
 }
