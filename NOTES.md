@@ -26,7 +26,9 @@ None.
 11. Outside the listed boxes, the picture and the skin map are exactly as with a spot size of 0, at
     which there are no spots. Red changes only inside a box.
 12. Each spot has one box, inside the picture and at most twice the spot size each way. Grain is
-    never a spot, and one dab of the mask keeps a spot whole.
+    never a spot. A spot that's dabbed with the mask is never healed, even in part: it comes out as
+    with a spot size of 0, so it still fades. One whose soft edge touches it is healed up to it, or
+    left whole and unlisted, and the rest of a rash still heals.
 13. At full strength, with limit enough and at any feather, a listed spot ends within 3 levels of the
     retouched skin that it lies on, with no ring or stain. So does a tight rash, with the skin
     between its spots. The light's slope carries across a spot, and it has half to twice that skin's
@@ -89,6 +91,8 @@ None.
 - On a spot or a blotch, whatever is at most 4 pixels long is a pore. A white head is pale, creamy
   and roundish. Pure white only counts up to 7 pixels or a sixth of the spot, and is then a bead.
 - Three or more spots whose soft edges run together are healed as one, with any that they touch.
+- A spot that runs into a dabbed one is left unlisted, so that the dabbed one keeps its outline. The
+  next spots are healed up to the palest line between them and it.
 - A box has a margin around its spot, of a pixel for a hard edge and more for a soft one. Boxes may
   overlap.
 - A bad request is refused even at zero strength.

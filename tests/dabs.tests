@@ -43,6 +43,16 @@ test "nor with its rash, and the rest of that still heals" {
   }
 }
 
+test "a wide dab doesn't keep the spots that its own doesn't touch" {
+  var before = Rash { columns: 4, rows: 4, pitch: 9, inner: 0.5, outer: 5.0 }.on(pale_skin())
+  before.protect(box(66, 75, 5, 5))
+  after = before.retouched(settings)
+  for k in 0..16 {
+    (x, y) = (50 + k % 4 * 9, 50 + k / 4 * 9)
+    expect (x - 68).abs() + (y - 77).abs() <= 9 or distance(after.at(x, y), pale.calm) <= 3
+  }
+}
+
 // A round spot that's whole out to `inner` from its center, and gone at `outer`.
 fn soft_spot(x: F64, y: F64, inner: F64, outer: F64, factors: [F64; 3]) -> Blemish {
   across = inner + outer

@@ -1,10 +1,12 @@
 // Finds the small red spots: seeds.stet proposes places, and outline.stet and surroundings.stet
-// decide on each. rash.stet then joins those that run together.
+// decide on each. rash.stet then joins those that run together, and dabs.stet keeps them off a
+// spot that's dabbed.
 
 import parallel
 import ../picture { Layout, Patch }
 import ../survey
 import ../view { View }
+import ./dabs
 import ./edge
 import ./noise { NoiseMap }
 import ./outline { Mark }
@@ -116,6 +118,8 @@ pub fn spots(view: View, size: SpotSize) -> List<Spot> {
 
   var listed = found.sorted_by(spot => (spot.box.y, spot.box.x))
   rash.join(view, usual, edit listed)
+  staying = dabs.spare(view, usual, size, edit listed, point => is_in(cores, view.layout, point))
+  listed.retain(spot => not staying.has(spot.mark.core.middle()))
   listed
 }
 

@@ -31,7 +31,7 @@ pub fn join(view: View, usual: F32, edit spots: [Spot]) {
 
   neighbors = neighbors_of(view, spots)
   is_tight = List.filled_by(spots.size, at => {
-    neighbors[at].any(other => runs_into(view, spots[at], spots[other]))
+    neighbors[at].any(other => runs_into(view, spots[at], spots[other].mark.core))
   })
 
   for members in groups(neighbors) {
@@ -99,9 +99,9 @@ fn groups(neighbors: [List<Size>]) -> List<List<Size>> {
   found
 }
 
-// Whether there's no clear skin on the way from one spot's middle to another's.
-fn runs_into(view: View, spot: Spot, other: Spot) -> Bool {
-  least_depth(view, spot.palette, spot.mark.core.middle(), other.mark.core.middle())
+// Whether there's no clear skin on the way from a spot's middle to that of another core.
+pub fn runs_into(view: View, spot: Spot, other: Shape) -> Bool {
+  least_depth(view, spot.palette, spot.mark.core.middle(), other.middle())
     > spot.palette.tolerance / 2.0
 }
 

@@ -26,7 +26,11 @@ pub fn extent_of(gauge: Gauge, mark: Mark, size: u8) -> Extent? {
   view = gauge.view
   Edge { palette, seen, body } = try Edge.of(gauge, mark)
   if touches_border(view, body.bounds()) or 1.0 + palette.tint[0] < min_red { return none }
-  (soft, rim) = (body.without(mark.core), body.grown(view).without(body))
+
+  // In a rash, the body reaches onto the next spot, and a dab on that says nothing of this one.
+  var soft = body.without(mark.core), rim = body.grown(view).without(body)
+  soft.retain(point => not is_dab_on_another(view, mark, palette, point))
+  rim.retain(point => not is_dab_on_another(view, mark, palette, point))
   if 2 * rim.count(point => may_surround(view, palette, point)) < rim.size { return none }
 
   var own = mark.core.points()
@@ -66,11 +70,11 @@ fn touches_anything(gauge: Gauge, mark: Mark, palette: Palette, spot: Shape, siz
   pore = max((F32(widest_pore) * gauge.noise.clump).to_int_clamped(), mark.core.bounds().width / 4)
   var neighbors = List<Shape>()
   for point in near.without(spot) {
-    if is_obstacle(view, palette, near, point, pore) { return true }
+    if is_obstacle(view, mark, palette, near, point, pore) { return true }
     if not palette.is_tinted(view, point) { continue }
     match edge.ahead(gauge, mark, palette, point) {
       :ends | :stays => {}
-      :hits(other) => if is_obstacle(view, palette, near, other, pore) { return true }
+      :hits(other) => if is_obstacle(view, mark, palette, near, other, pore) { return true }
       :meets(other) => {
         if neighbors.any(neighbor => neighbor.has(other)) { continue }
 
@@ -102,6 +106,20 @@ inline fn is_barred(view: View, palette: Palette, point: Point) -> Bool {
   levels[0] < min_red_of_a_pixel * palette.skin.at(point)[0] - odd_deviations * palette.grain
 }
 
+// Whether a pixel is protected, and the tint deepens again on the way to it from a mark's core.
+fn is_dab_on_another(view: View, mark: Mark, palette: Palette, point: Point) -> Bool {
+  if view.at(point.x, point.y) is not none { return false }
+  var least = F32.infinity()
+  for step in mark.core.middle().line_to(point) {
+    if mark.core.has(step) { continue }
+    depth = palette.depth(view, step) else return false
+    if depth > max(least, 0.0) + 2.0 * palette.tolerance { return true }
+    least = min(least, depth)
+  }
+
+  false
+}
+
 inline fn is_cloth(gauge: Gauge, mark: Mark, palette: Palette, point: Point) -> Bool {
   not gauge.view.is_skin(point.x, point.y)
     and not gauge.is_redder(point, mark.skin)
@@ -109,9 +127,19 @@ inline fn is_cloth(gauge: Gauge, mark: Mark, palette: Palette, point: Point) -> 
 }
 
 // Healing would break a crease, a pale lash or a shadow's edge that runs into the spot.
-fn is_obstacle(view: View, palette: Palette, spot: Shape, start: Point, pore: Int) -> Bool {
+fn is_obstacle(
+  view: View,
+  mark: Mark,
+  palette: Palette,
+  spot: Shape,
+  start: Point,
+  pore: Int,
+) -> Bool {
   kind = palette.kind(view, start)
-  if kind is :plain | :foreign { return kind is :foreign }
+  if kind is :plain | :foreign {
+    return kind is :foreign and not is_dab_on_another(view, mark, palette, start)
+  }
+
   Shape.flooded(view, start, pore, point => {
     not spot.has(point) and palette.kind(view, point) is not :plain
   }) is none

@@ -1,0 +1,167 @@
+// Keeps a spot that's dabbed with the mask out of the healing of its neighbors.
+//
+// Where soft edges run together, a spot's own pixels reach onto the next one. That does no harm if
+// both are healed. A pixel belongs to whichever mark it leads up to, from redder to redder.
+
+import parallel
+import ../view { View }
+import ./finding { Spot, SpotSize }
+import ./flush { Gauge }
+import ./outline
+import ./rash
+import ./shape { Point, Rings, Shape }
+
+// Takes from each spot the pixels that belong to a mark that stays, and returns the cores of those
+// marks. A spot that runs into a dabbed mark is one of them, since any line between the two would
+// cut that. `usual` is the flush of most of the skin, and `is_found` tells the cores of the spots.
+pub fn spare(
+  view: View,
+  usual: F32,
+  size: SpotSize,
+  edit spots: [Spot],
+  is_found: fn(Point) -> Bool,
+) -> Set<Point> {
+  proved require every spot in spots { view.layout.contains(spot.box) }
+  claim every i in 0..spots.size { spots[i].box == (old spots)[i].box }
+
+  vicinity = Vicinity.of(view, size)
+  slopes = parallel.map(spots, spot => {
+    if not vicinity.has(spot.mark.core.middle()) { return Slopes {} }
+    Slopes.of(outline.gauge_at(view, usual, spot.seed), spot, size, is_found)
+  })
+
+  var staying = Set<Point>()
+  for at, spot in spots {
+    for Hill { core, is_dabbed } in slopes[at].hills {
+      staying.extend(core.points())
+      if is_dabbed and rash.runs_into(view, spot, core) { staying.extend(spot.mark.core.points()) }
+    }
+  }
+
+  for at, edit spot in spots {
+    climbs = slopes[at].climbs
+    if not climbs.any(climb => staying.has(climb.top)) { continue }
+    for Climb { from, top } in climbs {
+      if not is_nearest(view, staying, top, size, is_found) { continue }
+      if edit spot.own.get(from) is some(is_own) { is_own = false }
+    }
+  }
+
+  staying
+}
+
+// Whether a mark that stays is nearer to a top than any spot that's healed. A climb may stop short
+// of both, in grain or where two soft edges add up to a level stretch.
+fn is_nearest(
+  view: View,
+  staying: Set<Point>,
+  top: Point,
+  size: SpotSize,
+  is_found: fn(Point) -> Bool,
+) -> Bool {
+  var rings = Rings.around(Shape.of(top)), ring: List<Point> = [top]
+  for _ in 0..size {
+    if ring.any(point => staying.has(point)) { return true }
+    if ring.any(is_found) { break }
+    ring = rings.next(view)
+  }
+
+  false
+}
+
+// The tiles of a picture that have a protected pixel. Most spots are far from any, and need no
+// climbs.
+type Vicinity { side: Int where it > 0, tiles: Set<(Int, Int)> }
+
+fn Vicinity.of(view: View, size: SpotSize) -> Vicinity {
+  // A dab has a say across its own spot, the next, and half of a third.
+  side = max(5 * Int(size), 64)
+  var tiles = Set<(Int, Int)>()
+  for y in 0..view.layout.height {
+    row = view.protection.chunk(y, view.layout.width)
+    for x in 0..row.size by side {
+      if row[x..min(x + side, row.size)].any(byte => byte != 0) { tiles.add((x / side, y / side)) }
+    }
+  }
+
+  Vicinity { side, tiles }
+}
+
+fn Vicinity.has(self, point: Point) -> Bool {
+  any down in -1..=1 {
+    any right in -1..=1 {
+      @tiles.has((point.x / @side + right, point.y / @side + down))
+    }
+  }
+}
+
+// The climbs from a spot's own pixels that don't end in its core, and the unlisted marks that some
+// of them end on.
+data Slopes { climbs: List<Climb> = [], hills: List<Hill> = [] }
+
+// A place in a spot's box, and the reddest pixel that it leads up to.
+data Climb { from: Size, top: Point }
+
+fn Slopes.of(gauge: Gauge, spot: Spot, size: SpotSize, is_found: fn(Point) -> Bool) -> Slopes {
+  proved require gauge.view.layout.contains(spot.box)
+
+  Spot { box, own, mark, .. } = spot
+  var climbs = List<Climb>(), hills = List<Hill>(), tried = Set<Point>()
+  for from, is_own in own {
+    if not is_own { continue }
+    var top = Point { x: box.x + from % box.width, y: box.y + from / box.width }
+    while not is_found(top) and step_up(gauge, top) is some(next) { top = next }
+    if mark.core.has(top) { continue }
+    climbs.push(Climb { from, top })
+    if is_found(top) or not tried.add(top) or hills.any(hill => hill.core.has(top)) { continue }
+    hills.push(Hill.at(gauge, spot, top, size, is_found) else continue)
+  }
+
+  Slopes { climbs, hills }
+}
+
+// Returns the neighbor that the flush rises to most steeply, if it rises to any.
+fn step_up(gauge: Gauge, point: Point) -> Point? {
+  here = try gauge.smooth_at(point)
+  var best: Point? = none, steepest: F32 = 0.0
+  for down in -1..=1 {
+    for right in -1..=1 {
+      next = Point.at(point.x + right, point.y + down) else continue
+      rise = (gauge.smooth_at(next) else continue) - here
+      slope = if right != 0 and down != 0 { 0.7 * rise } else { rise }
+      if slope > steepest { (best, steepest) = (next, slope) }
+    }
+  }
+
+  best
+}
+
+// A red mark beside a spot. Its core is what's above half way from the dip between them to its top.
+data Hill { core: Shape, is_dabbed: Bool }
+
+// Returns none unless a top is parted from a spot's middle by more than grain, and is on a mark
+// that's small enough for a spot, and near enough to the mask to have been left for that.
+fn Hill.at(
+  gauge: Gauge,
+  spot: Spot,
+  top: Point,
+  size: SpotSize,
+  is_found: fn(Point) -> Bool,
+) -> Hill? {
+  (view, way) = (gauge.view, top.line_to(spot.mark.core.middle()))
+  flushes = way.map(point => gauge.smooth_at(point) else F32.infinity())
+  (peak, dip) = (try flushes.first(), try flushes.min())
+  if (peak - dip) * spot.palette.skin.at(top)[0] <= spot.palette.tolerance { return none }
+
+  level = (dip + peak) / 2.0
+  core = try Shape.flooded(view, top, 2 * Int(size), point => gauge.is_redder(point, level))
+  if core.points().any(is_found) { return none }
+
+  middle = core.middle()
+  radius = distance(middle, way[try flushes.find_where(flush => flush == dip)])
+  near = Shape.of(middle).with_rings(view, 3 * way.size).points()
+  dabs = near.filter(point => view.at(point.x, point.y) is none)
+  Hill { core, is_dabbed: (try dabs.map(dab => distance(middle, dab)).min()) < radius }
+}
+
+fn distance(from: Point, to: Point) -> F32 { F32(to.x - from.x).hypot(F32(to.y - from.y)) }
