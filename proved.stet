@@ -132,7 +132,6 @@ pub fn spots_keep_to_their_boxes(
       and layout.has_pixel(box, pixel) == is_boxed([box], x, y)
   }
 
-  prove is_boxed(boxes, x, y) or skin[pixel] == usual_skin[pixel]
   prove is_boxed(boxes, x, y) or healed[i] == faded[i]
 
   proof_only(is_boxed(boxes, x, y) or (healed[i] == faded[i] and skin[pixel] == usual_skin[pixel]))
@@ -261,28 +260,16 @@ pub fn the_feather_only_holds_back(
   spec i = byte_of(layout, x, y, k)
   prove i / layout.stride == y and i % layout.stride / layout.format.pixel_size == x
   prove layout.pixel_at(i) == y * layout.width + x
-  prove every box in boxes { layout.has_byte(box, i) == is_boxed([box], x, y) }
   shares = Shares.of(layout, protection, Feather(settings.feather))
   no_shares = Shares.of(layout, protection, 0)
   spec share = shares.of_byte(layout, i)
   prove no_shares.of_byte(layout, i) == limits.whole_share
-  prove share == limits.whole_share or is_near_mask(layout, protection, x, y, settings.feather)
   prove is_boxed(boxes, x, y) or eased[i] == limits.between(before[i], full[i], share) by {
-    cases settings.strength == 0
-    cases settings.feather == 0
-    cases boxes.is_empty()
     unfold retouch
   }
 
-  prove share != limits.whole_share or eased[i] == full[i] by {
-    cases settings.strength == 0
-    cases settings.feather == 0
-    cases boxes.is_empty()
-    unfold retouch
-  }
+  prove share != limits.whole_share or eased[i] == full[i] by { unfold retouch }
 
-  prove is_boxed(boxes, x, y) or min(before[i], full[i]) <= eased[i] <= max(before[i], full[i])
-  prove eased[i] == full[i] or is_near_mask(layout, protection, x, y, settings.feather)
   proof_only(
     (is_boxed(boxes, x, y) or min(before[i], full[i]) <= eased[i] <= max(before[i], full[i]))
       and (eased[i] == full[i] or is_near_mask(layout, protection, x, y, settings.feather))

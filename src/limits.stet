@@ -89,10 +89,6 @@ pub fn repair(
 
   format = layout.format
   for y in box.y..box.y + box.height {
-    invariant every i in 0..pixels.size {
-      pixels[i] == if i / layout.stride < y { goal[i] } else { old pixels[i] }
-    }
-
     for x in box.x..box.x + box.width {
       invariant every i in 0..pixels.size {
         is_done = (i / layout.stride, i % layout.stride / format.pixel_size) < (y, x)
