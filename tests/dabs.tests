@@ -43,6 +43,27 @@ test "nor with its rash, and the rest of that still heals" {
   }
 }
 
+test "with a feather, a dabbed spot and the two that run into it are left, and the rest heal" {
+  var before = sixteen.on(pale_skin())
+  before.protect(box(50, 50, 1, 1))
+  after = before.retouched(Settings { ..settings, feather: 20 })
+  faded = before.retouched(Settings { ..fading, feather: 20 })
+  for y in 47..=53 {
+    for x in 47..=53 {
+      expect (x - 50).pow(2) + (y - 50).pow(2) > 9 or after.at(x, y) == faded.at(x, y)
+    }
+  }
+
+  expect after.at(52, 48) == rgb(227, 167, 159)
+  middles = before.spots(24).map(area => (area.x + area.width / 2, area.y + area.height / 2))
+  expect middles.size == 13
+  for k in 0..16 {
+    (x, y) = (50 + k % 4 * 10, 50 + k / 4 * 10)
+    if [(50, 50), (60, 50), (50, 60)].has((x, y)) { continue }
+    expect middles.has((x, y)) and distance(after.at(x, y), pale.calm) <= 3
+  }
+}
+
 test "a wide dab doesn't keep the spots that its own doesn't touch" {
   var before = Rash { columns: 4, rows: 4, pitch: 9, inner: 0.5, outer: 5.0 }.on(pale_skin())
   before.protect(box(66, 75, 5, 5))

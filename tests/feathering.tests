@@ -58,6 +58,14 @@ test "a feather of 1 holds nothing back, and the widest holds nearly all back be
   expect distance(half_masked().retouched(feathered(200)).at(80, 80), pale.flushed) <= 1
 }
 
+test "the feather reaches across cloth that isn't skin" {
+  var before = blotch_under([box(109, 0, 51, 160)])
+  before.paint(box(100, 0, 60, 160), rgb(170, 200, 235))
+  after = before.retouched(feathered(40))
+  expect after.at(99, 80) == rgb(236, 184, 176) and after.at(89, 80) == rgb(236, 190, 180)
+  expect after.at(79, 80) == rgb(236, 195, 183)
+}
+
 test "the picture's edges aren't feathered" {
   var before = pale_skin()
   before.paint(box(120, 60, 40, 40), pale.flushed)

@@ -24,6 +24,14 @@ test "dots heal to the skin's color, even one that's too red to be skin" {
   expect largest_change(pale_skin(), each(three_dots(), very_red_dot()).retouched(healing)) <= 3
 }
 
+test "two dots whose boxes share a column both heal, unless the limit is 0" {
+  var before = pale_skin()
+  for x in [70, 80] { dot(edit before, x, 80) }
+  expect before.spots() == [box(65, 75, 11, 11), box(75, 75, 11, 11)]
+  expect before.retouched(healing) == pale_skin()
+  expect before.retouched(Settings { ..healing, limit: 0 }) == before
+}
+
 test "half the strength goes half the way" {
   after = three_dots().retouched(Settings { ..healing, strength: 50 })
   (x, y) = each((120, 40), (40, 70), (80, 120))

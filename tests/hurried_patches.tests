@@ -52,6 +52,28 @@ test "that blotch fades as it does from a patch that's wholly on clear skin" {
   expect distance(sampled_from(each(54, 60)).retouched(fading).at(40, 80), rgb(236, 201, 187)) <= 3
 }
 
+// A blotch, and blue cloth from x = 100. Three fifths of the only patch are on the cloth.
+fn sampled_on_cloth() -> Scene {
+  var scene = beside_cloth(pale.calm, rgb(170, 200, 235), 100)
+  scene.paint(box(20, 60, 40, 40), pale.flushed)
+  Scene { ..scene, patches: [box(92, 70, 20, 20)] }
+}
+
+test "a patch that's three fifths on cloth makes skin of the cloth alone" {
+  before = sampled_on_cloth()
+  expect before.skin() == List.filled_by(160 * 160, i => u8(if i % 160 >= 100 { 255 } else { 0 }))
+  expect before.retouched(fading) == before
+}
+
+test "protected pixels have no say in which thing most of a patch is on" {
+  var before = sampled_on_cloth()
+  before.protect(box(102, 70, 10, 20))
+  expect before.skin() == List.filled_by(160 * 160, i => u8(if i % 160 >= 100 { 0 } else { 255 }))
+  after = before.retouched(fading)
+  expect after.pixels == Scene { ..before, patches: [box(0, 0, 20, 20)] }.retouched(fading).pixels
+  expect after.at(40, 80) == rgb(236, 201, 187)
+}
+
 const black = rgb(0, 0, 0)
 
 type Other = white_cloth | gray_cloth | blue_cloth | pink_cloth | highlight | blotch | lips | hair

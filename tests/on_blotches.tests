@@ -47,6 +47,21 @@ test "a long or a short crease, or a pale lash, comes out as at a spot size of 0
   }
 }
 
+test "a dot heals on a blotch that a crease keeps from being listed" {
+  without_dot = lined(40, 119, fold, flushed_fold)
+  var before = copy without_dot
+  dot(edit before, 80, 70, rgb(215, 125, 122))
+  expect before.spots(60) == [box(75, 65, 11, 11)]
+
+  (after, faded) = (before.retouched(wide), before.retouched(Settings { ..wide, spot_size: 0 }))
+  for y in 80..=81 {
+    for x in 40..=119 { expect after.at(x, y) == faded.at(x, y) }
+  }
+
+  expected = without_dot.retouched(wide)
+  expect expected.at(80, 70) == rgb(236, 201, 186) and largest_change(expected, after) <= 3
+}
+
 test "a mole or a bead on a blotch is no skin, and stays" {
   (color, radius) = each((rgb(185, 155, 110), 4), (rgb(180, 200, 235), 6))
   var before = round_blotch()

@@ -165,6 +165,13 @@ test "half the strength takes a rash half the way" {
   }
 }
 
+test "a rash inside the feather clears in full" {
+  var before = sixteen.on(pale_skin())
+  before.protect(box(91, 40, 37, 80))
+  expect before.spots(24).size == 16
+  expect largest_change(pale_skin(), before.retouched(Settings { ..settings, feather: 30 })) <= 3
+}
+
 test "in grain, a rash ends with the skin's average and grain" {
   var before = nine.on(pale_skin()), rng = random.new(each(0..4))
   before.add_grain(edit rng, 2)

@@ -132,3 +132,10 @@ test "the smallest pictures and the most extreme radiuses work" {
   scene = Scene(each(1, 2, 35), each(1, 2, 35), tan.calm)
   expect scene.retouched(Settings { ..full, radius: each(1, Int.max_value()) }) == scene
 }
+
+test "the limit is for one call, so a second call moves a blotch as far again" {
+  settings = Settings { ..usual, limit: 10 }
+  once = squared(pale.calm, pale.flushed).retouched(settings)
+  expect once.at(80, 80) == rgb(236, 188, 178)
+  expect once.retouched(settings).at(80, 80) == rgb(236, 198, 184)
+}
