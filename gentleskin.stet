@@ -13,7 +13,8 @@ import ./src/picture { Layout, Patch, green_at }
 import ./src/redness
 import ./src/sampling
 import ./src/skin
-import ./src/spots/finding { SpotSize }
+import ./src/spots/finding
+import ./src/spots/spot { SpotSize, skin_with_spots }
 import ./src/survey
 import ./src/tones { Tones }
 import ./src/view { View }
@@ -167,7 +168,7 @@ export fn find_skin_with_spots(
   size = SpotSize.of(spot_size) else fail :bad_spot_size
   weights = find_skin(pixels, layout, patches, protection)
   view = View { pixels, layout, protection, weights }
-  finding.reweighed(view, finding.spots(view, size), 255)
+  skin_with_spots(view, finding.spots(view, size))
 }
 
 // Evens out red blotches and heals the spots that `find_spots` lists, in place. It changes only

@@ -4,9 +4,9 @@ import parallel
 import ./feather { Shares }
 import ./limits { Repair, Share }
 import ./picture { Layout }
-import ./spots/finding { Spot }
 import ./spots/healing
 import ./spots/shape { Point }
+import ./spots/spot { Spot, last_owner, skin_with_spots, skin_without_spots }
 import ./view { View }
 
 // `before` is the picture as it was passed.
@@ -21,7 +21,7 @@ pub fn finish(
   require pixels.size == before.pixels.size
   proved require shares.fits(before.layout),
     every spot in spots { before.layout.contains(spot.box) }
-  spec skin_map = finding.reweighed(before, spots, 255)
+  spec skin_map = skin_with_spots(before, spots)
   claim every i in 0..pixels.size {
     pixels[i] == limits.between(before.pixels[i], old pixels[i], shares.of_byte(before.layout, i))
       or (limits.is_repair(before.pixels, before.layout, skin_map, limit, i, pixels[i])
@@ -40,14 +40,14 @@ pub fn finish(
   }
 
   // A spot reads skin that has all of its fading, and takes no color from the next one.
-  around = View { ..before, weights: finding.reweighed(before, spots, 0) }
+  around = View { ..before, weights: skin_without_spots(before, spots) }
   faded = View { ..around, pixels }
   repairs =
     parallel.map(spots, spot => healing.propose(spot, around, faded, shares, strength, limit))
   ease_in(edit pixels, before.pixels, before.layout, shares)
   heal(edit pixels, before, spots, repairs, limit)
   prove every i in 0..pixels.size {
-    if finding.last_owner(spots, before.layout, spots.size, i) is some(k) {
+    if last_owner(spots, before.layout, spots.size, i) is some(k) {
       point = point_at(before.layout, i)
       (was, share) = (View { ..around, pixels: old pixels }, shares.at(point.x, point.y))
       limits.repair_in(before.layout, spots[k].box, repairs[k], i)
@@ -69,9 +69,9 @@ pub spec fn finished(
   opaque
   layout = before.layout
   level = limits.between(before.pixels[i], faded[i], share)
-  k = finding.last_owner(spots, layout, spots.size, i) else return level
-  around = View { ..before, weights: finding.reweighed(before, spots, 0) }
-  (after, skin) = (View { ..around, pixels: faded }, finding.reweighed(before, spots, 255))
+  k = last_owner(spots, layout, spots.size, i) else return level
+  around = View { ..before, weights: skin_without_spots(before, spots) }
+  (after, skin) = (View { ..around, pixels: faded }, skin_with_spots(before, spots))
   change = healing.repair_of(spots[k], around, after, strength, limit, point_at(layout, i), share)
   limits.repaired(before.pixels, layout, skin, change, limit, i, level)
 }
@@ -85,7 +85,7 @@ fn heal(edit pixels: [u8], before: View, spots: [Spot], repairs: [List<Repair?>]
   proved require every spot in spots { before.layout.contains(spot.box) }
   proved require repairs.size == spots.size
   proved require every k in 0..spots.size { healing.covers(repairs[k], spots[k]) }
-  spec skin_map = finding.reweighed(before, spots, 255)
+  spec skin_map = skin_with_spots(before, spots)
   claim every i in 0..pixels.size {
     pixels[i] == old pixels[i]
       or (limits.is_repair(before.pixels, before.layout, skin_map, limit, i, pixels[i])
@@ -96,7 +96,7 @@ fn heal(edit pixels: [u8], before: View, spots: [Spot], repairs: [List<Repair?>]
     pixels[i] == healed(before, skin_map, spots, repairs, limit, spots.size, i, old pixels[i])
   }
 
-  skin = finding.reweighed(before, spots, 255)
+  skin = skin_with_spots(before, spots)
   for at, spot in spots {
     invariant every i in 0..pixels.size {
       pixels[i] == healed(before, skin_map, spots, repairs, limit, at, i, old pixels[i])
@@ -117,7 +117,7 @@ spec fn healed(
   i: Int,
   level: u8,
 ) -> u8 {
-  k = finding.last_owner(spots, before.layout, count, i) else return level
+  k = last_owner(spots, before.layout, count, i) else return level
   change = limits.repair_in(before.layout, spots[k].box, repairs[k], i)
   limits.repaired(before.pixels, before.layout, skin, change, limit, i, level)
 }

@@ -5,11 +5,11 @@
 
 import parallel
 import ../view { View }
-import ./finding { Spot, SpotSize }
 import ./flush { Gauge }
 import ./outline
 import ./rash
 import ./shape { Point, Rings, Shape }
+import ./spot { Spot, SpotSize }
 
 // Takes from each spot the pixels that belong to a mark that stays, and returns the cores of those
 // marks. A spot that runs into a dabbed mark is one of them, since any line between the two would

@@ -9,67 +9,12 @@ import ../view { View }
 import ./dabs
 import ./edge
 import ./noise { NoiseMap }
-import ./outline { Mark }
-import ./palette { Palette }
+import ./outline
 import ./rash
-import ./seeds { Cells }
-import ./shape { Point, Shape }
+import ./seeds { Cells, Seed }
+import ./shape { Point }
+import ./spot { Spot, SpotSize }
 import ./surroundings { Extent }
-
-pub type SpotSize = u8 where it <= 200
-
-pub data Spot {
-  box: Patch,
-  // Whether each pixel of the box is its own, row by row.
-  own: List<Bool>,
-  seed: seeds.Seed,
-  mark: Mark,
-  // The mark's core with its soft edge, or all of the tight rash that it's in.
-  body: Frozen<Shape>,
-  palette: Palette,
-} where own.size == i128(box.width) * box.height
-
-// Returns a skin map in which each spot's own pixels have this weight.
-pub fn reweighed(view: View, spots: [Spot], weight: u8) -> List<u8> {
-  proved require every spot in spots { view.layout.contains(spot.box) }
-  claim result.size == view.weights.size
-  claim every i in 0..result.size { may_weigh(view, spots, weight, i, result[i]) }
-
-  var weights = copy view.weights
-  for spot in spots {
-    Patch { x: left, y: top, width, height } = spot.box
-    for y in 0..height {
-      start = (top + y) * view.layout.width + left
-      for x, is_own in spot.own.chunk(y, width) {
-        if is_own and view.protection[start + x] == 0 { weights[start + x] = weight }
-      }
-    }
-  }
-
-  weights
-}
-
-// Whether pixel i keeps its weight, or is unprotected and in a box, and gets the new one.
-pub spec fn may_weigh(view: View, spots: [Spot], weight: u8, i: Int, to: u8) -> Bool {
-  to == view.weights[i]
-    or (to == weight
-      and view.protection[i] == 0
-      and any spot in spots { view.layout.has_pixel(spot.box, i) })
-}
-
-// The last of the first `count` spots whose own pixels have byte i.
-pub spec fn last_owner(spots: [Spot], layout: Layout, count: Int, i: Int) -> Int? {
-  claim if result is some(k) {
-    0 <= k < min(count, spots.size)
-      and layout.place_in(spots[k].box, i) is some(at)
-      and spots[k].own.get(at) == true
-  }
-
-  if not 0 < count <= spots.size { return none }
-  Spot { box, own, .. } = spots[count - 1]
-  if layout.place_in(box, i) is some(at) and own.get(at) == true { return count - 1 }
-  last_owner(spots, layout, count - 1, i)
-}
 
 // Whether a box is inside the picture, and at most twice the spot size each way.
 pub spec fn is_box(layout: Layout, size: Int, box: Patch) -> Bool {
@@ -92,7 +37,7 @@ pub fn spots(view: View, size: SpotSize) -> List<Spot> {
   noises = NoiseMap.of(view)
 
   // A spot is outlined from cells that are at most half its width.
-  var cells = Cells.finest(view), scales = List<List<seeds.Seed>>()
+  var cells = Cells.finest(view), scales = List<List<Seed>>()
   loop {
     scales.push(cells.seeds(view, usual, noises))
     if 4 * cells.side > size { break }
@@ -129,7 +74,7 @@ fn is_in(map: [Bool], layout: Layout, point: Point) -> Bool {
   layout.has(point.x, point.y) and map[point.y * layout.width + point.x]
 }
 
-fn spot_at(view: View, usual: F32, seed: seeds.Seed, size: SpotSize) -> Spot? {
+fn spot_at(view: View, usual: F32, seed: Seed, size: SpotSize) -> Spot? {
   require size > 0
   claim if result is some(spot) { is_box(view.layout, size, spot.box) }
 

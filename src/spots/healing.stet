@@ -5,10 +5,10 @@ import ../feather { Shares }
 import ../limits { Repair, Share, whole_share }
 import ../view { View }
 import ./backdrop { Backdrop, Levels, by_channel, levels_of }
-import ./finding { Spot }
 import ./noise
-import ./shape { Point }
 import ./palette { levels_at }
+import ./shape { Point }
+import ./spot { Spot }
 import ./texture { Texture }
 
 // `before` is the picture that was passed, with no spot counted as skin. `faded` is the same with

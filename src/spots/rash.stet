@@ -7,12 +7,12 @@ import parallel
 import ../picture { Patch }
 import ../view { View }
 import ./edge { is_on_another }
-import ./finding { Spot }
 import ./flush { Gauge }
 import ./outline { room }
 import ./palette { Palette }
 import ./ranks
 import ./shape { Point, Shape }
+import ./spot { Spot }
 
 // It takes this many spots to hem some skin in.
 const min_spots = 3
