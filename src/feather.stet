@@ -49,7 +49,7 @@ pub inline fn Shares.at(self, x: Size, y: Size) -> Share {
 // The share of byte i of the picture. Alpha and padding aren't held back.
 pub spec fn Shares.of_byte(self, layout: Layout, i: Int) -> Share {
   if layout.pixel_at(i) is none or layout.channel_at(i) == 3 { return whole_share }
-  @at(i % layout.stride / layout.format.pixel_size, i / layout.stride)
+  @at(layout.column_at(i), layout.row_at(i))
 }
 
 // Returns how far each pixel is from a protected one in its own column, up to the feather.

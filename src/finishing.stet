@@ -77,7 +77,7 @@ pub spec fn finished(
 }
 
 spec fn point_at(layout: Layout, i: Size) -> Point {
-  Point { x: i % layout.stride / layout.format.pixel_size, y: i / layout.stride }
+  Point { x: layout.column_at(i), y: layout.row_at(i) }
 }
 
 fn heal(edit pixels: [u8], before: View, spots: [Spot], repairs: [List<Repair?>], limit: u8) {

@@ -91,7 +91,7 @@ pub fn repair(
   for y in box.y..box.y + box.height {
     for x in box.x..box.x + box.width {
       invariant every i in 0..pixels.size {
-        is_done = (i / layout.stride, i % layout.stride / format.pixel_size) < (y, x)
+        is_done = (layout.row_at(i), layout.column_at(i)) < (y, x)
         pixels[i] == if is_done { goal[i] } else { old pixels[i] }
       }
 

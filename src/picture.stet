@@ -41,11 +41,19 @@ pub fn Layout.contains(self, patch: Patch) -> Bool {
 
 pub inline fn Layout.has(self, x: Int, y: Int) -> Bool { 0 <= x < @width and 0 <= y < @height }
 
+// The column and the row that byte i lies in. Padding lies past the last of them.
+pub spec fn Layout.column_at(self, i: Int) -> Int {
+  if @stride < 1 { 0 } else { i % @stride / @format.pixel_size }
+}
+
+pub spec fn Layout.row_at(self, i: Int) -> Int {
+  if @stride < 1 { 0 } else { i / @stride }
+}
+
 // The position in a mask of the pixel that has byte i, or none if that byte is padding.
 pub spec fn Layout.pixel_at(self, i: Int) -> Int? {
   if @stride < 1 { return none }
-  y = i / @stride
-  x = i % @stride / @format.pixel_size
+  (x, y) = (@column_at(i), @row_at(i))
   if y < @height and x < @width { y * @width + x } else { none }
 }
 
@@ -64,19 +72,18 @@ pub spec fn Layout.has_pixel(self, patch: Patch, i: Int) -> Bool {
 // Whether byte i is in a pixel of the patch.
 pub spec fn Layout.has_byte(self, patch: Patch, i: Int) -> Bool {
   @stride >= 1
-    and patch.x <= i % @stride / @format.pixel_size < patch.x + patch.width
-    and patch.y <= i / @stride < patch.y + patch.height
+    and patch.x <= @column_at(i) < patch.x + patch.width
+    and patch.y <= @row_at(i) < patch.y + patch.height
 }
 
 // Which of a patch's pixels has byte i, counting row by row.
 pub spec fn Layout.place_in(self, patch: Patch, i: Int) -> Int? {
   claim if result is some(at) {
-    patch.x + at % patch.width == i % @stride / @format.pixel_size
-      and patch.y + at / patch.width == i / @stride
+    patch.x + at % patch.width == @column_at(i) and patch.y + at / patch.width == @row_at(i)
   }
 
   if not @has_byte(patch, i) { return none }
-  (i / @stride - patch.y) * patch.width + i % @stride / @format.pixel_size - patch.x
+  (@row_at(i) - patch.y) * patch.width + @column_at(i) - patch.x
 }
 
 // A pixel's bytes lie side by side, in the order of their channels.
@@ -86,7 +93,7 @@ pub proof fn bytes_of(layout: Layout, size: Size, x: Size, y: Size) {
   spec start = y * layout.stride + x * layout.format.pixel_size
   claim every i in 0..size {
     (start <= i < start + layout.format.pixel_size)
-      == (i / layout.stride == y and i % layout.stride / layout.format.pixel_size == x)
+      == (layout.row_at(i) == y and layout.column_at(i) == x)
   }
 
   claim every i in start..start + layout.format.pixel_size { layout.channel_at(i) == i - start }
