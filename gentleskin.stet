@@ -262,9 +262,9 @@ export fn retouch(
   }
 
   // Fading knows nothing of the spots, so that they make no difference outside their boxes.
-  before = copy pixels
+  original = copy pixels
   fade(edit pixels, layout, usable, protection, weights, settings.radius, strength, limit)
-  view = View { pixels: before, layout, protection, weights }
+  view = View { pixels: original, layout, protection, weights }
   finishing.finish(edit pixels, view, spots, shares, strength, limit)
 }
 

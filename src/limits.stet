@@ -40,12 +40,12 @@ pub fn apply(edit row: [u8], format: Format, skin: [u8], changes: [Change], limi
   }
 }
 
-// How far healing moves each channel of a pixel, from the picture that was passed.
+// How far healing moves each channel of a pixel, from the original picture as it was passed.
 pub data Repair { red: i16, green: i16, blue: i16 }
 
-// Whether byte i is a color of some skin, and has a level that's within the limit.
-pub spec fn is_repair(
-  before: [u8],
+// Whether healing may leave byte i at this level: it's a color of some skin, and within the limit.
+pub spec fn may_repair_to(
+  original: [u8],
   layout: Layout,
   skin: [u8],
   limit: Int,
@@ -56,35 +56,36 @@ pub spec fn is_repair(
     and 0 <= pixel < skin.size
     and skin[pixel] != 0
     and layout.channel_at(i) < 3
-    and -limit <= to - before[i] <= limit
+    and -limit <= to - original[i] <= limit
 }
 
-// Repairs the pixels in a box that have a weight in `skin`. They start again from `before`, so one
-// limit covers healing and whatever was done to them already.
+// Repairs the pixels in a box that have a weight in `skin`. They start again from `original`, so
+// one limit covers healing and whatever was done to them already.
 pub fn repair(
   edit pixels: [u8],
-  before: [u8],
+  original: [u8],
   layout: Layout,
   skin: [u8],
   box: Patch,
   repairs: [Repair?],
   limit: u8,
 ) {
-  require layout.fits(pixels.size), before.size == pixels.size
+  require layout.fits(pixels.size), original.size == pixels.size
   require skin.size == layout.width * layout.height
   require layout.contains(box), repairs.size == box.width * box.height
   claim every i in 0..pixels.size {
     pixels[i] == old pixels[i]
-      or (layout.has_byte(box, i) and is_repair(before, layout, skin, limit, i, pixels[i]))
+      or (layout.has_byte(box, i) and may_repair_to(original, layout, skin, limit, i, pixels[i]))
   }
 
   claim every i in 0..pixels.size {
-    pixels[i]
-      == repaired(before, layout, skin, repair_in(layout, box, repairs, i), limit, i, old pixels[i])
+    change = repair_for_byte(layout, box, repairs, i)
+    pixels[i] == repaired_level(original, layout, skin, change, limit, i, old pixels[i])
   }
 
   spec goal = List.filled_by(pixels.size, i => {
-    repaired(before, layout, skin, repair_in(layout, box, repairs, i), limit, i, pixels[i])
+    change = repair_for_byte(layout, box, repairs, i)
+    repaired_level(original, layout, skin, change, limit, i, pixels[i])
   })
 
   format = layout.format
@@ -99,21 +100,21 @@ pub fn repair(
       proof picture.bytes_of(layout, pixels.size, x, y)
       Repair { red, green, blue } = repairs[(y - box.y) * box.width + x - box.x] else continue
       if skin[y * layout.width + x] == 0 { continue }
-      pixels[at + format.red_at] = moved(before[at + format.red_at], red, limit)
-      pixels[at + green_at] = moved(before[at + green_at], green, limit)
-      pixels[at + format.blue_at] = moved(before[at + format.blue_at], blue, limit)
+      pixels[at + format.red_at] = moved(original[at + format.red_at], red, limit)
+      pixels[at + green_at] = moved(original[at + green_at], green, limit)
+      pixels[at + format.blue_at] = moved(original[at + format.blue_at], blue, limit)
     }
   }
 }
 
 // The repair that a box has for the pixel of byte i.
-pub spec fn repair_in(layout: Layout, box: Patch, repairs: [Repair?], i: Int) -> Repair? {
+pub spec fn repair_for_byte(layout: Layout, box: Patch, repairs: [Repair?], i: Int) -> Repair? {
   repairs[try layout.place_in(box, i)]
 }
 
 // The level that byte i goes to from this one, if its pixel has this repair.
-pub spec fn repaired(
-  before: [u8],
+pub spec fn repaired_level(
+  original: [u8],
   layout: Layout,
   skin: [u8],
   change: Repair?,
@@ -125,26 +126,26 @@ pub spec fn repaired(
   pixel = layout.pixel_at(i) else return level
   channel = layout.channel_at(i)
   if channel == 3 or skin[pixel] == 0 { return level }
-  if channel == green_at { return moved(before[i], green, limit) }
-  moved(before[i], if channel == layout.format.red_at { red } else { blue }, limit)
+  if channel == green_at { return moved(original[i], green, limit) }
+  moved(original[i], if channel == layout.format.red_at { red } else { blue }, limit)
 }
 
 // How much of its change a pixel keeps. The steps are much finer than a level of any change.
 pub const whole_share = 4096
 pub type Share = u16 where it <= whole_share
 
-// Takes each pixel of a row back toward `before`, until it has its share of the change.
-pub simd fn hold_back(edit row: [u8], before: [u8], format: Format, shares: [Share]) {
-  require row.size == shares.size * format.pixel_size, before.size == row.size
+// Takes each pixel of a row back toward `original`, until it has its share of the change.
+pub simd fn hold_back(edit row: [u8], original: [u8], format: Format, shares: [Share]) {
+  require row.size == shares.size * format.pixel_size, original.size == row.size
   claim every i in 0..row.size {
-    row[i] == held_back(format, shares, i, before[i], old row[i])
+    row[i] == held_back(format, shares, i, original[i], old row[i])
   }
 
   for x, share in shares {
     if share == whole_share { continue }
     for channel in 0..3 {
       at = x * format.pixel_size + channel
-      row[at] = between(before[at], row[at], share)
+      row[at] = between(original[at], row[at], share)
     }
   }
 }

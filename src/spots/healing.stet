@@ -11,53 +11,36 @@ import ./shape { Point }
 import ./spot { Spot }
 import ./texture { Texture }
 
-// `before` is the picture that was passed, with no spot counted as skin. `faded` is the same with
-// its blotches faded at this strength, which is from 0 to 1, and with no feather.
-// Returns an item for each pixel of its box, row by row.
-pub simd fn propose(
-  spot: Spot,
-  before: View,
+// What every spot is healed from, and how far. No spot counts as skin in either picture.
+pub data Source {
+  // The picture as it was passed.
+  unfaded: View,
+  // The same with its blotches faded at this strength, and with no feather.
   faded: View,
-  shares: Shares,
+  // From 0 to 1.
   strength: F32,
   limit: u8,
-) -> List<Repair?> {
-  proved require before.layout.contains(spot.box), shares.fits(before.layout)
+}
+
+// Returns an item for each pixel of a spot's box, row by row.
+pub simd fn propose(spot: Spot, source: Source, shares: Shares) -> List<Repair?> {
+  proved require source.unfaded.layout.contains(spot.box), shares.fits(source.unfaded.layout)
   claim covers(result, spot)
-  claim are_from(result, result.size, spot, before, faded, shares, strength, limit)
+  claim are_as_proposed(result, result.size, spot, source, shares)
 
   Spot { box, own, .. } = spot
-  cure = Cure.of(spot, before, faded, strength)
+  cure = Cure.of(spot, source)
   var repairs = List<Repair?>.filled(own.size, none)
   for at, is_own in own {
     invariant every k in 0..own.size { (repairs[k] is not none) == (k < at and own[k]) }
-    invariant are_from(repairs, at, spot, before, faded, shares, strength, limit)
+    invariant are_as_proposed(repairs, at, spot, source, shares)
 
     if not is_own { continue }
     point = Point { x: box.x + at % box.width, y: box.y + at / box.width }
-    repairs[at] = cure.repair(spot, before, limit, point, shares.at(point.x, point.y))
+    repairs[at] = cure.repair(spot, source, point, shares.at(point.x, point.y))
   }
 
   repairs
-}
-
-// Whether each of the first `count` repairs goes by its own pixel's share, and by no other.
-pub spec fn are_from(
-  repairs: [Repair?],
-  count: Int,
-  spot: Spot,
-  before: View,
-  faded: View,
-  shares: Shares,
-  strength: F32,
-  limit: u8,
-) -> Bool {
-  every at in 0..count {
-    point = Point { x: spot.box.x + at % spot.box.width, y: spot.box.y + at / spot.box.width }
-    not spot.own[at]
-      or repairs[at]
-        == repair_of(spot, before, faded, strength, limit, point, shares.at(point.x, point.y))
-  }
 }
 
 // Whether there's a repair for each of a spot's own pixels, and for no other.
@@ -66,23 +49,29 @@ pub spec fn covers(repairs: [Repair?], spot: Spot) -> Bool {
     and every at in 0..repairs.size { (repairs[at] is not none) == spot.own[at] }
 }
 
-// The repair of one of a spot's own pixels, if it has this share.
-pub spec fn repair_of(
-  spot: Spot,
-  before: View,
-  faded: View,
-  strength: F32,
-  limit: u8,
-  point: Point,
-  share: Share,
-) -> Repair {
+// The repair of one of a spot's own pixels, if it has this share. It isn't told any other share.
+pub spec fn proposed_repair(spot: Spot, source: Source, point: Point, share: Share) -> Repair {
   opaque
-  Cure.of(spot, before, faded, strength).repair(spot, before, limit, point, share)
+  Cure.of(spot, source).repair(spot, source, point, share)
+}
+
+// Whether each of the first `count` repairs is the proposed one for its own pixel's share.
+pub spec fn are_as_proposed(
+  repairs: [Repair?],
+  count: Int,
+  spot: Spot,
+  source: Source,
+  shares: Shares,
+) -> Bool {
+  every at in 0..count {
+    point = Point { x: spot.box.x + at % spot.box.width, y: spot.box.y + at / spot.box.width }
+    not spot.own[at]
+      or repairs[at] == proposed_repair(spot, source, point, shares.at(point.x, point.y))
+  }
 }
 
 // What a spot takes from the skin around it.
 type Cure {
-  strength: F32,
   // A pixel keeps the rest of its own color, and gets this. So it goes part of the way to the skin
   // around it, and fades as far as that did.
   skin: Backdrop?,
@@ -93,49 +82,43 @@ type Cure {
   tint: Levels,
 }
 
-fn Cure.of(spot: Spot, before: View, faded: View, strength: F32) -> Cure {
+fn Cure.of(spot: Spot, source: Source) -> Cure {
+  Source { unfaded, strength, .. } = source
   Spot { body, palette, .. } = spot
   core = spot.mark.core
 
   // The nearest skin leaves no ring. It takes a wider band to average grain out.
   thickness = u8((1.0 + palette.grain).to_int_clamped(1, 8))
-  sides = backdrop.sides_of(before, body, thickness, point => palette.is_clear(before, point))
-  texture = Texture.around(before, palette, body, spot.own.size)
+  sides = backdrop.sides_of(unfaded, body, thickness, point => palette.is_clear(unfaded, point))
+  texture = Texture.around(unfaded, palette, body, spot.own.size)
   Cure {
-    strength,
-    skin: Backdrop.of(core.middle(), sides, points => gain(before, faded, points, 1.0 - strength)),
-    fading: Backdrop.of(core.middle(), sides, points => gain(before, faded, points, 1.0)),
+    skin: Backdrop.of(core.middle(), sides, points => gain(source, points, 1.0 - strength)),
+    fading: Backdrop.of(core.middle(), sides, points => gain(source, points, 1.0)),
     tint: mean(core.points(), point => texture.at(point)),
     texture,
   }
 }
 
 // The faded color of some pixels, less this part of the color that they had.
-fn gain(before: View, faded: View, points: [Point], part: F32) -> Levels {
-  was = mean(points, point => levels_at(before, point))
-  now = mean(points, point => levels_at(faded, point))
+fn gain(source: Source, points: [Point], part: F32) -> Levels {
+  was = mean(points, point => levels_at(source.unfaded, point))
+  now = mean(points, point => levels_at(source.faded, point))
   by_channel(c => now[c] - part * was[c])
 }
 
 // Returns the repair of a pixel that has this share of the fading.
-inline fn Cure.repair(
-  self,
-  spot: Spot,
-  before: View,
-  limit: u8,
-  point: Point,
-  share: Share,
-) -> Repair {
-  require before.layout.has(point.x, point.y)
+inline fn Cure.repair(self, spot: Spot, source: Source, point: Point, share: Share) -> Repair {
+  require source.unfaded.layout.has(point.x, point.y)
 
-  was = levels_of(before.layout.format.read(before.layout.row(before.pixels, point.y), point.x))
+  Source { unfaded, strength, limit, .. } = source
+  was = levels_of(unfaded.layout.format.read(unfaded.layout.row(unfaded.pixels, point.y), point.x))
   speck = @texture.at(point)
   in_core: F32 = if spot.mark.core.has(point) { 1.0 } else { 0.0 }
 
   // In a dense rash, all of the skin in sight may be some spot's own.
-  var change = @skin?.at(point) else by_channel(c => @strength * spot.palette.skin.at(point)[c])
+  var change = @skin?.at(point) else by_channel(c => strength * spot.palette.skin.at(point)[c])
   for c in 0..3 {
-    change[c] += @strength * (speck[c] - in_core * @tint[c] - was[c])
+    change[c] += strength * (speck[c] - in_core * @tint[c] - was[c])
   }
 
   // The feather holds back the fading of the skin under a spot, and none of its healing.
