@@ -4,7 +4,7 @@
 import ./color { Color, FineRgb, max_fine_level, steps_per_level }
 import ./grain { Gap }
 import ./picture { Layout, Patch, Rgb }
-import ./spots/ranks
+import ./ranks
 
 // Tells a patch's pixels apart. It has no range if they're all on one thing.
 pub type Majority { patch: Patch, gap: Gap, range: Range? }

@@ -3,8 +3,8 @@
 
 import math { pi }
 import ../picture { Rgb }
+import ../ranks
 import ../view { View }
-import ./ranks
 import ./shape { Point, Rings, Shape }
 
 // Red, green and blue.

@@ -3,8 +3,8 @@
 
 import parallel
 import ../picture { Patch }
+import ../ranks
 import ../view { View }
-import ./ranks
 import ./flush
 import ./shape
 

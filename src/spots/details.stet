@@ -1,11 +1,11 @@
 // Looks for what lies on a mark, since healing replaces all of it. A pore, a white head or another
 // spot may go with it. Anything else would be left on clear skin, and so has to be left here.
 
+import ../ranks
 import ./backdrop { Levels }
 import ./flush { Gauge }
 import ./outline { Mark }
 import ./palette { Palette, levels_at, medians }
-import ./ranks
 import ./shape { Point, Proportions, Shape }
 
 // Whether healing a mark's own pixels would take a crease, a lash, a mole or the like.

@@ -3,10 +3,10 @@
 // Where the edge ends is told by that skin's color, which is read where the edge ends. So each is
 // worked out from the other in turn.
 
+import ../ranks
 import ./flush { Gauge }
 import ./outline { Mark }
 import ./palette { Palette, odd_deviations, rounding }
-import ./ranks
 import ./shape { Point, Rings, Shape }
 
 pub data Edge {

@@ -3,10 +3,10 @@
 
 import parallel
 import ../picture { Patch }
+import ../ranks
 import ../view { Pixel, View }
 import ./backdrop { Levels, by_channel, levels_of }
 import ./calm { Blocks }
-import ./ranks
 import ./shape { Point }
 
 pub data Noise {

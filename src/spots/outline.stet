@@ -3,9 +3,9 @@
 // The outline is at half the mark's depth. The depth is measured against the skin beyond the mark's
 // soft edge, which is only known from the outline. So each is worked out from the other in turn.
 
+import ../ranks
 import ../view { View }
 import ./flush { Gauge }
-import ./ranks
 import ./seeds { Seed }
 import ./shape { Point, Proportions, Rings, Shape }
 

@@ -1,11 +1,11 @@
 // Measures the skin that a spot lies on, and judges the pixels near it by their color.
 
+import ../ranks
 import ../view { View }
 import ./backdrop { Levels, Plane, by_channel, levels_of }
 import ./flush { Gauge }
 import ./noise
 import ./outline { Mark }
-import ./ranks
 import ./shape { Point }
 
 // A color is neither the skin's nor the spot's if it's off by this share of the skin's red.

@@ -5,12 +5,12 @@
 
 import parallel
 import ../picture { Patch }
+import ../ranks
 import ../view { View }
 import ./edge { is_on_another }
 import ./flush { Gauge }
 import ./outline { room }
 import ./palette { Palette }
-import ./ranks
 import ./shape { Point, Shape }
 import ./spot { Spot }
 

@@ -2,10 +2,10 @@
 // again, so that a spot of any size is a few cells wide at some scale.
 
 import parallel
+import ../ranks
 import ../view { Pixel, View }
 import ./flush
 import ./noise { Noise, NoiseMap }
-import ./ranks
 import ./shape { Point }
 
 // A cell is at most half of the largest spot size.

@@ -1,11 +1,11 @@
 // Borrows grain for a healed spot from the skin that it lies on. The spot's own grain can't be told
 // from its edge and its bumps.
 
+import ../ranks
 import ../view { View }
 import ./backdrop { Levels }
 import ./noise { clump_size }
 import ./palette { Palette }
-import ./ranks
 import ./shape { Point, Shape }
 
 // Grain is borrowed in squares of this side, which keeps its clumps, and is too small to copy a
