@@ -17,7 +17,7 @@ import ./src/spots/finding
 import ./src/spots/spot { SpotSize, skin_with_spots }
 import ./src/survey
 import ./src/tones { Tones }
-import ./src/view { View }
+import ./src/view { Photo, View }
 
 // What the photographer chooses.
 pub data Settings {
@@ -61,18 +61,20 @@ pub type Problem =
   | bad_feather
 
 // Whether the picture, the mask and the patches match, and some sampled pixel is unprotected.
-spec fn is_well_formed(size: Size, layout: Layout, patches: [Patch], protection: [u8]) -> Bool {
-  layout.fits(size)
+spec fn is_well_formed(pixels: [u8], layout: Layout, patches: [Patch], protection: [u8]) -> Bool {
+  layout.fits(pixels.size)
     and protection.size == layout.width * layout.height
     and patches.all(patch => layout.contains(patch))
-    and any patch in patches { sampling.has_unprotected(patch, layout, protection) }
+    and any patch in patches {
+      sampling.has_unprotected(Photo { pixels, layout, protection }, patch)
+    }
 }
 
 // Whether the request is well formed, but each patch that isn't wholly protected is blown.
 spec fn is_too_bright(pixels: [u8], layout: Layout, patches: [Patch], protection: [u8]) -> Bool {
-  is_well_formed(pixels.size, layout, patches, protection) and every patch in patches {
-    not sampling.has_unprotected(patch, layout, protection)
-      or sampling.is_blown(pixels, layout, protection, patch)
+  is_well_formed(pixels, layout, patches, protection) and every patch in patches {
+    photo = Photo { pixels, layout, protection }
+    not sampling.has_unprotected(photo, patch) or sampling.is_blown(photo, patch)
   }
 }
 
@@ -81,7 +83,7 @@ spec fn is_too_bright(pixels: [u8], layout: Layout, patches: [Patch], protection
 export fn find_skin(pixels: [u8], layout: Layout, patches: [Patch], protection: [u8]) -> List<u8>
     fails Problem {
   spec too_bright = is_too_bright(pixels, layout, patches, protection)
-  claim succeeds == (is_well_formed(pixels.size, layout, patches, protection) and not too_bright)
+  claim succeeds == (is_well_formed(pixels, layout, patches, protection) and not too_bright)
   claim (fails :blown_samples) == too_bright
   claim if succeeds {
     result.size == protection.size
@@ -90,24 +92,21 @@ export fn find_skin(pixels: [u8], layout: Layout, patches: [Patch], protection: 
 
   // An unprotected pixel has the highest weight that any usable patch gives it.
   claim if succeeds {
-    usable = sampling.usable(pixels, layout, protection, patches)
-    samples = skin.samples_of(pixels, layout, usable, protection)
+    photo = Photo { pixels, layout, protection }
+    samples = skin.samples_of(photo, sampling.usable(photo, patches))
     every i in 0..result.size {
-      protection[i] != 0
-        or skin.is_highest(result[i], samples, skin.averages_at(pixels, layout, protection, i))
+      protection[i] != 0 or skin.is_highest(result[i], samples, skin.averages_at(photo, i))
     }
   }
 
   if not layout.fits(pixels.size) { fail :bad_layout }
   if protection.size != layout.width * layout.height { fail :bad_mask }
   if not patches.all(patch => layout.contains(patch)) { fail :bad_patch }
-  if not patches.any(patch => sampling.has_unprotected(patch, layout, protection)) {
-    fail :no_samples
-  }
-
-  usable = sampling.usable(pixels, layout, protection, patches)
+  photo = Photo { pixels, layout, protection }
+  if not patches.any(patch => sampling.has_unprotected(photo, patch)) { fail :no_samples }
+  usable = sampling.usable(photo, patches)
   if usable.is_empty() { fail :blown_samples }
-  skin.map(pixels, layout, protection, skin.samples_of(pixels, layout, usable, protection))
+  skin.map(photo, skin.samples_of(photo, usable))
 }
 
 // Returns a box around each small red spot that's at most `spot_size` pixels across, in order of
@@ -119,7 +118,7 @@ export fn find_spots(
   protection: [u8],
   spot_size: Int,
 ) -> List<Patch> fails Problem {
-  spec is_valid = is_well_formed(pixels.size, layout, patches, protection) and 0 <= spot_size <= 200
+  spec is_valid = is_well_formed(pixels, layout, patches, protection) and 0 <= spot_size <= 200
   spec too_bright = is_too_bright(pixels, layout, patches, protection)
   claim succeeds == (is_valid and not too_bright)
   claim (fails :blown_samples) == (is_valid and too_bright)
@@ -147,7 +146,7 @@ export fn find_skin_with_spots(
   protection: [u8],
   spot_size: Int,
 ) -> List<u8> fails Problem {
-  spec is_valid = is_well_formed(pixels.size, layout, patches, protection) and 0 <= spot_size <= 200
+  spec is_valid = is_well_formed(pixels, layout, patches, protection) and 0 <= spot_size <= 200
   spec too_bright = is_too_bright(pixels, layout, patches, protection)
   claim succeeds == (is_valid and not too_bright)
   claim (fails :blown_samples) == (is_valid and too_bright)
@@ -180,7 +179,7 @@ export fn retouch(
   protection: [u8],
   settings: Settings,
 ) fails Problem {
-  spec is_valid = is_well_formed(pixels.size, layout, patches, protection)
+  spec is_valid = is_well_formed(old pixels, layout, patches, protection)
     and 0 <= settings.strength <= 100
     and 0 <= settings.limit <= 255
     and settings.radius >= 1
@@ -252,7 +251,7 @@ export fn retouch(
   weights = find_skin(pixels, layout, patches, protection)
   if settings.strength == 0 { return }
 
-  usable = sampling.usable(pixels, layout, protection, patches)
+  usable = sampling.usable(Photo { pixels, layout, protection }, patches)
   strength = F32(settings.strength) / 100.0
   spots = finding.spots(View { pixels, layout, protection, weights }, size)
   shares = Shares.of(layout, protection, feather_width)
@@ -280,7 +279,7 @@ spec fn faded(
 ) -> List<u8> fails Problem {
   opaque
   weights = find_skin(pixels, layout, patches, protection)
-  usable = sampling.usable(pixels, layout, protection, patches)
+  usable = sampling.usable(Photo { pixels, layout, protection }, patches)
   var picture = copy pixels
   fade(edit picture, layout, usable, protection, weights, radius, F32(strength) / 100.0, u8(limit))
   picture
@@ -304,14 +303,15 @@ fn fade(
   }
 
   // If all of the skin is blown, a blotch can't be told from shade.
-  usual_redness = survey.usual_redness(pixels, layout, weights) else return
+  view = View { pixels, layout, protection, weights }
+  usual_redness = survey.usual_redness(view) else return
 
   // A radius beyond the picture's size has nothing more to reach.
   reach = min(radius, max(layout.width, layout.height))
-  clear = survey.clear(pixels, layout, protection, usable)
+  clear = survey.clear(view.photo(), usable)
   tones = Tones.of(pixels, layout, weights, usual_redness, clear, reach)
-  gap = survey.gap(pixels, layout, protection, usable, weights)
-  highlight.spare_creases(pixels, layout, protection, edit weights, reach)
+  gap = survey.gap(view, usable)
+  highlight.spare_creases(Photo { pixels, layout, protection }, edit weights, reach)
   even_out(edit pixels, layout, weights, tones, gap, strength, limit)
 }
 

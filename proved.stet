@@ -5,6 +5,7 @@ import ./src/feather { Feather, Shares, is_near_mask }
 import ./src/limits
 import ./src/picture { Format, Layout, Patch }
 import ./src/sampling
+import ./src/view { Photo }
 
 // What each of a pixel's bytes holds, as the format's name spells it. This doesn't use the table in
 // src/picture.stet, so that a slip there can't change the claims along with the code.
@@ -174,9 +175,8 @@ pub proof fn every_patch_counts(
 
   if find_skin(pixels, layout, few, protection) succeeds
       and find_skin(pixels, layout, more, protection) succeeds {
-    prove every patch in sampling.usable(pixels, layout, protection, few) {
-      sampling.usable(pixels, layout, protection, more).has(patch)
-    }
+    spec photo = Photo { pixels, layout, protection }
+    prove every patch in sampling.usable(photo, few) { sampling.usable(photo, more).has(patch) }
   }
 }
 
@@ -198,6 +198,14 @@ pub proof fn patches_stand_alone(
   }
 }
 
+// Whether more than half of a patch's unprotected pixels have a red of 250 or more.
+spec fn is_mostly_blown(pixels: [u8], layout: Layout, protection: [u8], patch: Patch) -> Bool {
+  layout.fits(pixels.size)
+    and protection.size == layout.width * layout.height
+    and 2 * sampling.count_reds(Photo { pixels, layout, protection }, patch, 250)
+      > sampling.count_reds(Photo { pixels, layout, protection }, patch, 0)
+}
+
 // Wherever a blown patch stands among the others, every call answers as they would without it.
 pub fn a_blown_patch_has_no_effect(
   before: [u8],
@@ -208,8 +216,7 @@ pub fn a_blown_patch_has_no_effect(
   settings: Settings,
 ) -> ProofOnly<Bool> {
   proved require at < patches.size
-  proved require 2 * sampling.count_reds(before, layout, protection, patches[at], 250)
-    > sampling.count_reds(before, layout, protection, patches[at], 0)
+  proved require is_mostly_blown(before, layout, protection, patches[at])
   claim if succeeds { result }
 
   others = patches[..at] + patches[at + 1..]
@@ -220,9 +227,9 @@ pub fn a_blown_patch_has_no_effect(
   other_boxes = find_spots(before, layout, others, protection, settings.spot_size)
   skin = find_skin_with_spots(before, layout, patches, protection, settings.spot_size)
   other_skin = find_skin_with_spots(before, layout, others, protection, settings.spot_size)
-  prove sampling.is_blown(before, layout, protection, patches[at])
-  prove sampling.usable(before, layout, protection, patches)
-    == sampling.usable(before, layout, protection, others)
+  spec photo = Photo { pixels: before, layout, protection }
+  prove sampling.is_blown(photo, patches[at])
+  prove sampling.usable(photo, patches) == sampling.usable(photo, others)
   prove find_skin(before, layout, patches, protection)
     == find_skin(before, layout, others, protection)
   prove boxes == other_boxes

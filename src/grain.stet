@@ -4,7 +4,8 @@
 
 import cpu/simd512
 import ./color { Color, FineRgb, fraction_bits, max_fine_level, steps_per_level }
-import ./picture { Format, Layout, Patch, Rgb }
+import ./picture { Format, Patch, Rgb }
+import ./view { Photo, View }
 
 // How many pixels are averaged on each side. Near the end of a sample's reach, one level of grain
 // is worth about six of fading, so judging skin takes a wide average. Fading takes a narrow one,
@@ -45,42 +46,44 @@ pub fn counts_as_coarse(gap: Gap) -> Bool { gap > 2 * usual_gap }
 const min_measured_side = 16
 
 // Measures the grain of a patch's unprotected pixels, and of those around it if it's small.
-pub fn gap_of(
-  pixels: [u8],
-  layout: Layout,
-  protection: [u8],
-  patch: Patch,
-  is_left_out: fn(Size, Size) -> Bool,
-) -> Gap? {
-  require layout.fits(pixels.size), layout.contains(patch)
-  require protection.size == layout.width * layout.height
+pub fn gap_around(photo: Photo, patch: Patch) -> Gap? {
+  require photo.layout.contains(patch)
 
-  area = layout.widened(patch, min_measured_side)
-  gap_within(pixels, layout, area, protection, byte => byte == 0, is_left_out)
+  area = photo.layout.widened(patch, min_measured_side)
+  median_gap(photo, area, photo.rows_to_measure(area), (x, y) => not photo.is_protected(x, y))
 }
 
-// Measures the grain of the pixels in an area whose bytes in `mask` are wanted. Returns none if no
-// two of them can be compared. A median ignores a lash or an edge that crosses the area.
-pub fn gap_within(
-  pixels: [u8],
-  layout: Layout,
-  area: Patch,
-  mask: [u8],
-  is_wanted: fn(u8) -> Bool,
-  is_left_out: fn(Size, Size) -> Bool,
-) -> Gap? {
-  require layout.fits(pixels.size), layout.contains(area)
-  require mask.size == layout.width * layout.height
+// The same, without some of those pixels.
+pub fn gap_around_without(photo: Photo, patch: Patch, is_left_out: fn(Size, Size) -> Bool) -> Gap? {
+  require photo.layout.contains(patch)
 
+  area = photo.layout.widened(patch, min_measured_side)
+  median_gap(photo, area, photo.rows_to_measure(area), (x, y) => {
+    not (photo.is_protected(x, y) or is_left_out(x, y))
+  })
+}
+
+// Measures the grain of all of the skin.
+pub fn gap_of_skin(view: View) -> Gap? {
+  median_gap(view.photo(), view.layout.area(), view.rows_to_measure(), (x, y) => {
+    view.weights[y * view.layout.width + x] != 0
+  })
+}
+
+// Compares the wanted pixels in some of an area's rows with those that are a clump away. Returns
+// none if there are no such pairs. A median ignores a lash or an edge that crosses the area.
+fn median_gap(photo: Photo, area: Patch, rows: [Int], is_wanted: fn(Size, Size) -> Bool) -> Gap? {
+  require photo.layout.contains(area)
+  proved require every y in rows { area.y <= y < area.y + area.height }
+
+  Photo { pixels, layout, .. } = photo
   var counts = [0.0; 256]
-  for y in layout.rows_to_measure(area, mask, is_wanted) {
+  for y in rows {
     for (right, down) in [(clump_size, 0), (0, clump_size)] {
       if y + down >= area.y + area.height { continue }
       (row, other_row) = (layout.row(pixels, y), layout.row(pixels, y + down))
-      (bytes, other_bytes) = (mask.chunk(y, layout.width), mask.chunk(y + down, layout.width))
       for x in area.x..area.x + area.width - right {
-        if not (is_wanted(bytes[x]) and is_wanted(other_bytes[x + right])) { continue }
-        if is_left_out(x, y) or is_left_out(x + right, y + down) { continue }
+        if not (is_wanted(x, y) and is_wanted(x + right, y + down)) { continue }
         (one, other) = (layout.format.read(row, x), layout.format.read(other_row, x + right))
         if not (is_white(one) and is_white(other)) { counts[gap_between(one, other)] += 1.0 }
       }
@@ -124,17 +127,11 @@ pub inline fn Strip.at(self, i: Int) -> FineRgb {
 
 // Returns the colors of the rows from `top` up to `bottom`, each averaged down its column and then
 // along its row. Protected pixels are left out.
-pub fn wide_average(
-  pixels: [u8],
-  layout: Layout,
-  protection: [u8],
-  top: Int,
-  bottom: Int,
-  is_coarse: Bool,
-) -> List<Color> {
-  require layout.fits(pixels.size), protection.size == layout.width * layout.height
-  require 0 <= top <= bottom <= layout.height
-  claim result.size == (bottom - top) * layout.width
+pub fn wide_average(photo: Photo, top: Int, bottom: Int, is_coarse: Bool) -> List<Color> {
+  require 0 <= top <= bottom <= photo.layout.height
+  claim result.size == (bottom - top) * photo.layout.width
+
+  Photo { pixels, layout, protection } = photo
 
   // The strip has the rows that are within reach, with a margin on each side. One more row stays
   // absent, and stands for all those outside the picture.

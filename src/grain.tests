@@ -31,34 +31,32 @@ test "in heavy grain, a larger step counts as grain" {
   expect averaged([50, 144, 50], [255; 3], 255) == [81.375, 81.375, 81.375]
 }
 
-fn gap_in(scene: Scene, patch: Patch) -> Gap? {
-  gap_of(scene.pixels, scene.layout, scene.protection, patch, (_, _) => false)
-}
-
 test "a patch's gap follows its grain" {
   levels = each(0, 3, 6, 12, 24)
   var scene = Scene(30, 30, tan.calm), rng = random.new(1)
   scene.add_grain(edit rng, levels)
-  expect gap_in(scene, box(0, 0, 30, 30)) is some(gap) and levels <= gap <= levels + 1 + levels / 10
+  expect gap_around(scene.photo(), box(0, 0, 30, 30)) is some(gap)
+    and levels <= gap <= levels + 1 + levels / 10
 }
 
 test "a tall patch is measured from top to bottom" {
   var scene = Scene(8, 1000, tan.calm), rng = random.new(1)
   scene.add_grain(edit rng, 12)
   scene.paint(box(0, each(0, 900), 8, 100), tan.calm)
-  expect gap_in(scene, box(0, 0, 8, 1000)) is some(gap) and 12 <= gap <= 14
+  expect gap_around(scene.photo(), box(0, 0, 8, 1000)) is some(gap) and 12 <= gap <= 14
 }
 
 test "a lash or an edge isn't grain" {
   var scene = Scene(6, 6, tan.calm)
   scene.paint(each(box(2, 0, 1, 6), box(0, 2, 6, 1), box(3, 0, 3, 6)), rgb(30, 20, 18))
-  expect gap_in(scene, each(box(0, 0, 6, 6), box(1, 1, 3, 3), box(2, 2, 2, 2))) == 0
+  expect gap_around(scene.photo(), each(box(0, 0, 6, 6), box(1, 1, 3, 3), box(2, 2, 2, 2))) == 0
 }
 
 test "a small patch is measured with the pixels around it, even in a corner" {
   var scene = Scene(30, 30, tan.calm), rng = random.new(1)
   scene.add_grain(edit rng, 12)
-  expect gap_in(scene, box(each(0, 15, 29), each(0, 15, 29), 1, 1)) is some(gap) and 12 <= gap <= 14
+  expect gap_around(scene.photo(), box(each(0, 15, 29), each(0, 15, 29), 1, 1)) is some(gap)
+    and 12 <= gap <= 14
 }
 
 test "what's white or protected shows no grain" {
@@ -69,5 +67,5 @@ test "what's white or protected shows no grain" {
     scene.protect(scene.layout.area())
   }
 
-  expect gap_in(scene, box(5, 5, 20, 20)) is none
+  expect gap_around(scene.photo(), box(5, 5, 20, 20)) is none
 }

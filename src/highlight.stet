@@ -4,7 +4,7 @@
 import parallel
 import ./color { lowest_blown_level }
 import ./picture { Layout, Patch }
-import ./view { Pixel, View }
+import ./view { Photo, Pixel, View }
 
 // A highlight with this weight counts enough in the filters to show a crease.
 const counted_weight = 128
@@ -16,17 +16,11 @@ const creases_per_radius = 4
 type Kind = highlight | skin | other
 
 // Takes the weight from each thin run of pixels that has a highlight on both sides.
-pub fn spare_creases(
-  pixels: [u8],
-  layout: Layout,
-  protection: [u8],
-  edit weights: [u8],
-  radius: Size,
-) {
-  require layout.fits(pixels.size), protection.size == layout.width * layout.height
-  require weights.size == protection.size
+pub fn spare_creases(photo: Photo, edit weights: [u8], radius: Size) {
+  require weights.size == photo.protection.size
   claim every i in 0..weights.size { weights[i] == 0 or weights[i] == old weights[i] }
 
+  Photo { pixels, layout, protection } = photo
   widest = max(radius / creases_per_radius, min_widest_crease)
   view = View { pixels, layout, protection, weights }
   for runs in parallel.filled_by(layout.height, y => runs_from(view, y, widest)) {

@@ -3,8 +3,9 @@
 
 import ./color { Color, FineRgb, max_fine_level, steps_per_level }
 import ./grain { Gap }
-import ./picture { Layout, Patch, Rgb }
+import ./picture { Patch, Rgb }
 import ./ranks
+import ./view { Photo }
 
 // Tells a patch's pixels apart. It has no range if they're all on one thing.
 pub type Majority { patch: Patch, gap: Gap, range: Range? }
@@ -23,11 +24,10 @@ const grid_side = 24
 // Quartiles ignore one stray pixel in this many.
 const pixels_per_stray = 8
 
-pub fn Majority.of(pixels: [u8], layout: Layout, protection: [u8], patch: Patch) -> Majority {
-  require layout.fits(pixels.size), layout.contains(patch)
-  require protection.size == layout.width * layout.height
+pub fn Majority.of(photo: Photo, patch: Patch) -> Majority {
+  require photo.layout.contains(patch)
 
-  gap = grain.gap_of(pixels, layout, protection, patch, (_, _) => false) else 0
+  gap = grain.gap_around(photo, patch) else 0
   whole = Majority { patch, gap, range: none }
   (columns, rows) = (min(patch.width, grid_side), min(patch.height, grid_side))
   var readings = List<Reading>()
@@ -35,9 +35,8 @@ pub fn Majority.of(pixels: [u8], layout: Layout, protection: [u8], patch: Patch)
     for column in 0..columns {
       x = patch.x + (2 * column + 1) * patch.width / (2 * columns)
       y = patch.y + (2 * row + 1) * patch.height / (2 * rows)
-      if protection[y * layout.width + x] != 0 { continue }
-      own = layout.format.read(layout.row(pixels, y), x)
-      readings.push(Reading { own, smooth: whole.smooth_at(pixels, layout, protection, x, y) })
+      if photo.is_protected(x, y) { continue }
+      readings.push(Reading { own: photo.rgb_at(x, y), smooth: whole.smooth_at(photo, x, y) })
     }
   }
 
@@ -54,52 +53,30 @@ pub fn Majority.of(pixels: [u8], layout: Layout, protection: [u8], patch: Patch)
 }
 
 // The pixel has to be unprotected. One that's outside the patch isn't judged, and counts as alike.
-pub fn Majority.role_at(
-  self,
-  pixels: [u8],
-  layout: Layout,
-  protection: [u8],
-  x: Size,
-  y: Size,
-) -> Role {
-  require layout.fits(pixels.size), layout.has(x, y)
-  require protection.size == layout.width * layout.height
+pub fn Majority.role_at(self, photo: Photo, x: Size, y: Size) -> Role {
+  require photo.layout.has(x, y)
 
   range = @range else return :alike
-  if @patch.has(x, y) {
-    range.role_of(@smooth_at(pixels, layout, protection, x, y))
-  } else {
-    :alike
-  }
+  if @patch.has(x, y) { range.role_of(@smooth_at(photo, x, y)) } else { :alike }
 }
 
 // Measures the grain in and around a patch, apart from the hair or the wool that it strays onto.
-pub fn gap_of(pixels: [u8], layout: Layout, protection: [u8], patch: Patch) -> Gap? {
-  require layout.fits(pixels.size), layout.contains(patch)
-  require protection.size == layout.width * layout.height
+pub fn gap_of(photo: Photo, patch: Patch) -> Gap? {
+  require photo.layout.contains(patch)
 
-  most = Majority.of(pixels, layout, protection, patch)
-  grain.gap_of(pixels, layout, protection, patch, (x, y) => {
-    most.role_at(pixels, layout, protection, x, y) is :stray
-  })
+  most = Majority.of(photo, patch)
+  grain.gap_around_without(photo, patch, (x, y) => most.role_at(photo, x, y) is :stray)
 }
 
 // A pixel is averaged with this many on each side.
 const blur = 2
 
 // A pixel's color without its grain. Only grain is averaged, so even a faint edge stays sharp.
-fn Majority.smooth_at(
-  self,
-  pixels: [u8],
-  layout: Layout,
-  protection: [u8],
-  x: Size,
-  y: Size,
-) -> Color {
-  require layout.fits(pixels.size), layout.has(x, y)
-  require protection.size == layout.width * layout.height
+fn Majority.smooth_at(self, photo: Photo, x: Size, y: Size) -> Color {
+  require photo.layout.has(x, y)
 
-  own = layout.format.read(layout.row(pixels, y), x)
+  Photo { pixels, layout, protection } = photo
+  own = photo.rgb_at(x, y)
   var red: F32 = 0.0, green: F32 = 0.0, blue: F32 = 0.0, count: F32 = 0.0
   for other_y in max(y - blur, 0)..min(y + blur + 1, layout.height) {
     (row, mask) = (layout.row(pixels, other_y), protection.chunk(other_y, layout.width))

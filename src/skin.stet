@@ -5,8 +5,9 @@ import ./color { Color, ramp }
 import ./grain
 import ./histogram { Histogram }
 import ./majority { Majority }
-import ./picture { Layout, Patch }
+import ./picture { Patch }
 import ./sampling
+import ./view { Photo }
 
 // How far a color may stray from a sample's middle before it's no longer skin at all. These are
 // differences and never colors, so the samples alone say where skin lies. They reach farthest
@@ -64,53 +65,39 @@ pub spec fn is_highest(weight: Int, samples: [Sample], pixel: Averages) -> Bool 
 }
 
 // Measures each patch.
-pub fn samples_of(
-  pixels: [u8],
-  layout: Layout,
-  patches: [Patch],
-  protection: [u8],
-) -> List<Sample> {
-  require layout.fits(pixels.size), protection.size == layout.width * layout.height
-  proved require patches.all(patch => {
-    layout.contains(patch) and sampling.is_usable(pixels, layout, protection, patch)
-  })
-
+pub fn samples_of(photo: Photo, patches: [Patch]) -> List<Sample> {
+  proved require patches.all(
+    patch => photo.layout.contains(patch) and sampling.is_usable(photo, patch)
+  )
   claim every patch in patches {
-    any sample in result {
-      identical(sample, Sample.of(pixels, layout, protection, patch))
-    }
+    any sample in result { identical(sample, Sample.of(photo, patch)) }
   }
 
   claim every sample in result {
-    any patch in patches {
-      identical(sample, Sample.of(pixels, layout, protection, patch))
-    }
+    any patch in patches { identical(sample, Sample.of(photo, patch)) }
   }
 
-  patches.map(patch => Sample.of(pixels, layout, protection, patch))
+  patches.map(patch => Sample.of(photo, patch))
 }
 
 // In coarse grain a lone pixel's color is mostly chance, so a patch takes in this many each way.
 const min_coarse_side = 3
 
 // Measures a patch's unprotected pixels, as far as they're on one thing.
-fn Sample.of(pixels: [u8], layout: Layout, protection: [u8], patch: Patch) -> Sample {
-  require layout.fits(pixels.size), layout.contains(patch)
-  require protection.size == layout.width * layout.height
-  proved require sampling.is_usable(pixels, layout, protection, patch)
+fn Sample.of(photo: Photo, patch: Patch) -> Sample {
+  require photo.layout.contains(patch)
+  proved require sampling.is_usable(photo, patch)
 
-  is_coarse = grain.counts_as_coarse(majority.gap_of(pixels, layout, protection, patch) else 0)
-  area = if is_coarse { layout.widened(patch, min_coarse_side) } else { patch }
-  most = Majority.of(pixels, layout, protection, area)
+  is_coarse = grain.counts_as_coarse(majority.gap_of(photo, patch) else 0)
+  area = if is_coarse { photo.layout.widened(patch, min_coarse_side) } else { patch }
+  most = Majority.of(photo, area)
   var lightness = Histogram {}, redness = Histogram {}, yellowness = Histogram {}
   for y in area.y..area.y + area.height {
-    row = layout.row(pixels, y)
-    protection_row = protection.chunk(y, layout.width)
     for x in area.x..area.x + area.width {
-      if protection_row[x] != 0 { continue }
-      role = most.role_at(pixels, layout, protection, x, y)
+      if photo.is_protected(x, y) { continue }
+      role = most.role_at(photo, x, y)
       if role is :stray { continue }
-      pixel = Color.of(layout.format.read(row, x))
+      pixel = Color.of(photo.rgb_at(x, y))
       lightness.add(pixel.lightness)
 
       // Its redness would widen the reach toward pale as well, where cloth is.
@@ -142,26 +129,26 @@ fn Span.of(values: Histogram, reach_below: F32, reach_above: F32) -> Span {
 const band_height = 32
 
 // The colors that pixel i is judged by, which don't depend on the samples.
-pub spec fn averages_at(pixels: [u8], layout: Layout, protection: [u8], i: Int) -> Averages {
-  band_size = band_height * layout.width
+pub spec fn averages_at(photo: Photo, i: Int) -> Averages {
+  band_size = band_height * photo.layout.width
   top = i / band_size * band_height
-  bottom = min(top + band_height, layout.height)
+  bottom = min(top + band_height, photo.layout.height)
   Averages {
-    fine: grain.wide_average(pixels, layout, protection, top, bottom, false)[i % band_size],
-    coarse: grain.wide_average(pixels, layout, protection, top, bottom, true)[i % band_size],
+    fine: grain.wide_average(photo, top, bottom, false)[i % band_size],
+    coarse: grain.wide_average(photo, top, bottom, true)[i % band_size],
   }
 }
 
 // Returns a byte for each pixel, from 0 if it's protected or isn't skin, to 255 if it's surely
 // skin. Colors are judged without their grain, or the fading of a doubtful blotch would follow it.
-pub fn map(pixels: [u8], layout: Layout, protection: [u8], samples: [Sample]) -> List<u8> {
-  require layout.fits(pixels.size), protection.size == layout.width * layout.height
-  claim result.size == protection.size
-  claim every i in 0..result.size { protection[i] == 0 or result[i] == 0 }
+pub fn map(photo: Photo, samples: [Sample]) -> List<u8> {
+  claim result.size == photo.protection.size
+  claim every i in 0..result.size { photo.protection[i] == 0 or result[i] == 0 }
   claim every i in 0..result.size {
-    protection[i] != 0 or is_highest(result[i], samples, averages_at(pixels, layout, protection, i))
+    photo.protection[i] != 0 or is_highest(result[i], samples, averages_at(photo, i))
   }
 
+  Photo { layout, protection, .. } = photo
   var skin = List<u8>.filled(protection.size, 0)
   band_size = band_height * layout.width
   has_fine = samples.any(sample => not sample.is_coarse)
@@ -169,18 +156,8 @@ pub fn map(pixels: [u8], layout: Layout, protection: [u8], samples: [Sample]) ->
   parallel.each_index(layout.height.ceil_div(band_height), band => {
     top = band * band_height
     bottom = min(top + band_height, layout.height)
-    fine = if has_fine {
-      grain.wide_average(pixels, layout, protection, top, bottom, false)
-    } else {
-      []
-    }
-
-    coarse = if has_coarse {
-      grain.wide_average(pixels, layout, protection, top, bottom, true)
-    } else {
-      []
-    }
-
+    fine = if has_fine { grain.wide_average(photo, top, bottom, false) } else { [] }
+    coarse = if has_coarse { grain.wide_average(photo, top, bottom, true) } else { [] }
     mask = protection.chunk_up_to(band, band_size)
     judge(fine, coarse, mask, samples, edit skin.chunk_up_to(band, band_size))
   })

@@ -4,14 +4,14 @@ import ./color { Color }
 import ./grain { Gap }
 import ./histogram { Histogram }
 import ./majority { Majority }
-import ./picture { Layout, Patch }
+import ./picture { Patch }
+import ./view { Photo, View }
 
 // Returns the median redness of the skin whose red isn't blown, or none if it finds no such skin.
-pub fn usual_redness(pixels: [u8], layout: Layout, weights: [u8]) -> F32? {
-  require layout.fits(pixels.size), weights.size == layout.width * layout.height
-
+pub fn usual_redness(view: View) -> F32? {
+  View { pixels, layout, weights, .. } = view
   var redness = Histogram {}
-  for y in layout.rows_to_measure(layout.area(), weights, weight => weight != 0) {
+  for y in view.rows_to_measure() {
     row = layout.row(pixels, y)
     for x, weight in weights.chunk(y, layout.width) {
       rgb = layout.format.read(row, x)
@@ -29,19 +29,17 @@ pub data Clear { redness: F32, blueness: F32 }
 const min_measured_side = 8
 
 // Returns the median color of the least red patch, since the others may be on blotches.
-pub fn clear(pixels: [u8], layout: Layout, protection: [u8], patches: [Patch]) -> Clear {
-  require layout.fits(pixels.size), protection.size == layout.width * layout.height
-  proved require not patches.is_empty(), patches.all(patch => layout.contains(patch))
+pub fn clear(photo: Photo, patches: [Patch]) -> Clear {
+  proved require not patches.is_empty(), patches.all(patch => photo.layout.contains(patch))
 
   colors = patches.map(patch => {
-    area = layout.widened(patch, min_measured_side)
-    most = Majority.of(pixels, layout, protection, area)
+    area = photo.layout.widened(patch, min_measured_side)
+    most = Majority.of(photo, area)
     var redness = Histogram {}, blueness = Histogram {}
-    for y in layout.rows_to_measure(area, protection, byte => byte == 0) {
-      (row, mask) = (layout.row(pixels, y), protection.chunk(y, layout.width))
+    for y in photo.rows_to_measure(area) {
       for x in area.x..area.x + area.width {
-        if mask[x] != 0 or most.role_at(pixels, layout, protection, x, y) is not :alike { continue }
-        pixel = Color.of(layout.format.read(row, x))
+        if photo.is_protected(x, y) or most.role_at(photo, x, y) is not :alike { continue }
+        pixel = Color.of(photo.rgb_at(x, y))
         redness.add(pixel.redness)
         blueness.add(pixel.blueness())
       }
@@ -56,19 +54,10 @@ pub fn clear(pixels: [u8], layout: Layout, protection: [u8], patches: [Patch]) -
 // Returns how grainy the skin is. One patch may be full of hair, and another smoothed by a brush,
 // so the skin as a whole decides between them. It can't go beyond them, since it may be mostly a
 // knitted blanket of the same color.
-pub fn gap(pixels: [u8], layout: Layout, protection: [u8], patches: [Patch], weights: [u8]) -> Gap {
-  require layout.fits(pixels.size), protection.size == layout.width * layout.height
-  require weights.size == protection.size
-  proved require patches.all(patch => layout.contains(patch))
+pub fn gap(view: View, patches: [Patch]) -> Gap {
+  proved require patches.all(patch => view.layout.contains(patch))
 
-  gaps = patches.filter_map(patch => majority.gap_of(pixels, layout, protection, patch))
-  overall = grain.gap_within(
-    pixels,
-    layout,
-    layout.area(),
-    weights,
-    weight => weight != 0,
-    (_, _) => false,
-  ) else 0
+  gaps = patches.filter_map(patch => majority.gap_of(view.photo(), patch))
+  overall = grain.gap_of_skin(view) else 0
   min(max(overall, gaps.min() else overall), gaps.max() else overall)
 }

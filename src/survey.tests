@@ -18,6 +18,6 @@ test "the skin as a whole says how grainy it is, as far as some patch agrees" {
   (patches, least, most) =
     each(([smooth, rough], 6, 8), ([smooth, hidden], 0, 0), ([rough, hidden], 30, 36))
   weights = List.filled(80 * 40, u8(255))
-  usable = sampling.usable(scene.pixels, scene.layout, scene.protection, patches)
-  expect least <= gap(scene.pixels, scene.layout, scene.protection, usable, weights) <= most
+  view = View { pixels: scene.pixels, layout: scene.layout, protection: scene.protection, weights }
+  expect least <= gap(view, sampling.usable(scene.photo(), patches)) <= most
 }

@@ -199,10 +199,8 @@ fn places_of(scene: Scene, patch: Patch, side: Int) -> List<(Int, Int)> {
 
 // Those of them that have one of these roles.
 fn places_as(scene: Scene, patch: Patch, side: Int, roles: [Role]) -> List<(Int, Int)> {
-  Scene { pixels, layout, protection, .. } = scene
-  most = Majority.of(pixels, layout, protection, layout.widened(patch, side))
-  places_of(scene, patch, side)
-    .filter(((x, y)) => { roles.has(most.role_at(pixels, layout, protection, x, y)) })
+  most = Majority.of(scene.photo(), scene.layout.widened(patch, side))
+  places_of(scene, patch, side).filter(((x, y)) => roles.has(most.role_at(scene.photo(), x, y)))
 }
 
 // A patch is skipped if it's wholly protected, or if more than half of the rest is blown.
@@ -447,10 +445,9 @@ test "the colors that skin is judged by agree with a plain average" (
 ) {
   is_coarse = each(false, true)
   scene = mottled(seed, width, height)
-  Scene { pixels, layout, protection, .. } = scene
   middle = cut % (height + 1)
-  colors = grain.wide_average(pixels, layout, protection, 0, middle, is_coarse)
-    + grain.wide_average(pixels, layout, protection, middle, height, is_coarse)
+  colors = grain.wide_average(scene.photo(), 0, middle, is_coarse)
+    + grain.wide_average(scene.photo(), middle, height, is_coarse)
 
   for i, average in judged_colors(scene, is_coarse) {
     parts = average else continue

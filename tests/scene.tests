@@ -3,6 +3,7 @@
 import random
 import ../gentleskin { Settings }
 import ../src/picture { Layout, Patch, Rgb }
+import ../src/view { Photo }
 
 pub fn rgb(red: u8, green: u8, blue: u8) -> Rgb { Rgb { red, green, blue } }
 
@@ -179,6 +180,10 @@ pub fn Scene.transposed(self) -> Scene {
   }
 
   turned
+}
+
+pub fn Scene.photo(self) -> Photo {
+  Photo { pixels: @pixels, layout: @layout, protection: @protection }
 }
 
 pub fn Scene.skin(self) -> List<u8> {

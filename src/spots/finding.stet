@@ -32,7 +32,7 @@ pub fn spots(view: View, size: SpotSize) -> List<Spot> {
   claim every i in 1..result.size { comes_first(result[i - 1].box, result[i].box) }
 
   if size == 0 { return [] }
-  usual_redness = survey.usual_redness(view.pixels, view.layout, view.weights) else return []
+  usual_redness = survey.usual_redness(view) else return []
   usual = 1.0 - (-usual_redness).exp()
   noises = NoiseMap.of(view)
 
