@@ -12,7 +12,7 @@ import ./src/limits
 import ./src/picture { Layout, Patch, green_at }
 import ./src/redness
 import ./src/sampling
-import ./src/skin
+import ./src/skin { Sample }
 import ./src/spots/finding
 import ./src/spots/spot { SpotSize, skin_with_spots }
 import ./src/survey
@@ -99,14 +99,22 @@ export fn find_skin(pixels: [u8], layout: Layout, patches: [Patch], protection: 
     }
   }
 
+  samples = checked_samples(pixels, layout, patches, protection)
+  skin.map(Photo { pixels, layout, protection }, samples)
+}
+
+// Measures the usable patches, unless there's a problem with the picture, the mask or the patches.
+fn checked_samples(pixels: [u8], layout: Layout, patches: [Patch], protection: [u8]) -> List<Sample>
+    fails Problem {
   if not layout.fits(pixels.size) { fail :bad_layout }
   if protection.size != layout.width * layout.height { fail :bad_mask }
   if not patches.all(patch => layout.contains(patch)) { fail :bad_patch }
+
   photo = Photo { pixels, layout, protection }
   if not patches.any(patch => sampling.has_unprotected(photo, patch)) { fail :no_samples }
   usable = sampling.usable(photo, patches)
   if usable.is_empty() { fail :blown_samples }
-  skin.map(photo, skin.samples_of(photo, usable))
+  skin.samples_of(photo, usable)
 }
 
 // Returns a box around each small red spot that's at most `spot_size` pixels across, in order of
@@ -248,21 +256,21 @@ export fn retouch(
   if settings.radius < 1 { fail :bad_radius }
   size = SpotSize.of(settings.spot_size) else fail :bad_spot_size
   feather_width = Feather.of(settings.feather) else fail :bad_feather
-  weights = find_skin(pixels, layout, patches, protection)
+  samples = checked_samples(pixels, layout, patches, protection)
   if settings.strength == 0 { return }
 
-  usable = sampling.usable(Photo { pixels, layout, protection }, patches)
+  weights = skin.map(Photo { pixels, layout, protection }, samples)
   strength = F32(settings.strength) / 100.0
   spots = finding.spots(View { pixels, layout, protection, weights }, size)
   shares = Shares.of(layout, protection, feather_width)
   if spots.is_empty() and feather_width == 0 {
-    fade(edit pixels, layout, usable, protection, weights, settings.radius, strength, limit)
+    fade(edit pixels, layout, samples, protection, weights, settings.radius, strength, limit)
     return
   }
 
   // Fading knows nothing of the spots, so that they make no difference outside their boxes.
   original = copy pixels
-  fade(edit pixels, layout, usable, protection, weights, settings.radius, strength, limit)
+  fade(edit pixels, layout, samples, protection, weights, settings.radius, strength, limit)
   view = View { pixels: original, layout, protection, weights }
   finishing.finish(edit pixels, view, spots, shares, strength, limit)
 }
@@ -279,16 +287,16 @@ spec fn faded(
 ) -> List<u8> fails Problem {
   opaque
   weights = find_skin(pixels, layout, patches, protection)
-  usable = sampling.usable(Photo { pixels, layout, protection }, patches)
+  samples = checked_samples(pixels, layout, patches, protection)
   var picture = copy pixels
-  fade(edit picture, layout, usable, protection, weights, radius, F32(strength) / 100.0, u8(limit))
+  fade(edit picture, layout, samples, protection, weights, radius, F32(strength) / 100.0, u8(limit))
   picture
 }
 
 fn fade(
   edit pixels: [u8],
   layout: Layout,
-  usable: [Patch],
+  samples: [Sample],
   protection: [u8],
   take weights: List<u8>,
   radius: Int,
@@ -297,7 +305,7 @@ fn fade(
 ) {
   require layout.fits(pixels.size), protection.size == layout.width * layout.height
   require weights.size == protection.size, radius >= 1
-  proved require not usable.is_empty(), usable.all(patch => layout.contains(patch))
+  proved require not samples.is_empty(), skin.are_inside(layout, samples)
   claim every i in 0..pixels.size {
     is_allowed(layout, old weights, limit, i, old pixels[i], pixels[i])
   }
@@ -308,9 +316,9 @@ fn fade(
 
   // A radius beyond the picture's size has nothing more to reach.
   reach = min(radius, max(layout.width, layout.height))
-  clear = survey.clear(view.photo(), usable)
+  clear = survey.clear(view.photo(), samples)
   tones = Tones.of(pixels, layout, weights, usual_redness, clear, reach)
-  gap = survey.gap(view, usable)
+  gap = survey.gap(view, samples)
   highlight.spare_creases(Photo { pixels, layout, protection }, edit weights, reach)
   even_out(edit pixels, layout, weights, tones, gap, strength, limit)
 }

@@ -7,8 +7,16 @@ import ./picture { Patch, Rgb }
 import ./ranks
 import ./view { Photo }
 
-// Tells a patch's pixels apart. It has no range if they're all on one thing.
-pub type Majority { patch: Patch, gap: Gap, range: Range? }
+// Tells a patch's pixels apart.
+pub type Majority {
+  pub readonly patch: Patch,
+  // The grain in and around the patch, apart from the hair or the wool that it strays onto.
+  pub readonly gap: Gap?,
+  // The grain with those left in, which is all that's known while they're being told apart.
+  rough_gap: Gap,
+  // There's none if the patch is all on one thing.
+  range: Range?,
+}
 
 pub type Role =
   // On the thing.
@@ -18,38 +26,30 @@ pub type Role =
   // On something else.
   | stray
 
-// A patch is read at this many places each way.
-const grid_side = 24
-
-// Quartiles ignore one stray pixel in this many.
-const pixels_per_stray = 8
-
 pub fn Majority.of(photo: Photo, patch: Patch) -> Majority {
   require photo.layout.contains(patch)
+  claim result.patch == patch
 
-  gap = grain.gap_around(photo, patch) else 0
-  whole = Majority { patch, gap, range: none }
-  (columns, rows) = (min(patch.width, grid_side), min(patch.height, grid_side))
-  var readings = List<Reading>()
-  for row in 0..rows {
-    for column in 0..columns {
-      x = patch.x + (2 * column + 1) * patch.width / (2 * columns)
-      y = patch.y + (2 * row + 1) * patch.height / (2 * rows)
-      if photo.is_protected(x, y) { continue }
-      readings.push(Reading { own: photo.rgb_at(x, y), smooth: whole.smooth_at(photo, x, y) })
-    }
-  }
-
+  gap = grain.gap_around(photo, patch)
+  whole = Majority { patch, gap, rough_gap: gap else 0, range: none }
+  readings = whole.readings_in(photo)
   range = Range.of_most(readings) else return whole
+  if not range.leaves_out_a_thing(readings, whole.rough_gap) { return whole }
 
-  // A few clumps of heavy grain can look like a thing, but none is much more than a gap from usual.
-  usual = median_levels(readings.filter(reading => range.has(reading.smooth)))
-  others = readings.count(reading => {
-    range.role_of(reading.smooth) is not :alike
-      and 4 * grain.gap_between(reading.own, usual) > 5 * Int(gap)
-  })
+  most = Majority { ..whole, range }
+  Majority {
+    ..most,
+    gap: grain.gap_around_without(photo, patch, (x, y) => most.role_at(photo, x, y) is :stray),
+  }
+}
 
-  if others > readings.size / pixels_per_stray { Majority { ..whole, range } } else { whole }
+// The majority of the patch once it's at least `side` pixels each way. Most patches already are.
+pub fn Majority.widened(self, photo: Photo, side: Size) -> Majority {
+  require photo.layout.contains(@patch)
+  claim photo.layout.contains(result.patch)
+
+  area = photo.layout.widened(@patch, side)
+  if area == @patch { self } else { Majority.of(photo, area) }
 }
 
 // The pixel has to be unprotected. One that's outside the patch isn't judged, and counts as alike.
@@ -60,12 +60,25 @@ pub fn Majority.role_at(self, photo: Photo, x: Size, y: Size) -> Role {
   if @patch.has(x, y) { range.role_of(@smooth_at(photo, x, y)) } else { :alike }
 }
 
-// Measures the grain in and around a patch, apart from the hair or the wool that it strays onto.
-pub fn gap_of(photo: Photo, patch: Patch) -> Gap? {
-  require photo.layout.contains(patch)
+// A patch is read at this many places each way.
+const grid_side = 24
 
-  most = Majority.of(photo, patch)
-  grain.gap_around_without(photo, patch, (x, y) => most.role_at(photo, x, y) is :stray)
+// Reads the unprotected pixels on a grid across the patch.
+fn Majority.readings_in(self, photo: Photo) -> List<Reading> {
+  require photo.layout.contains(@patch)
+
+  (columns, rows) = (min(@patch.width, grid_side), min(@patch.height, grid_side))
+  var readings = List<Reading>()
+  for row in 0..rows {
+    for column in 0..columns {
+      x = @patch.x + (2 * column + 1) * @patch.width / (2 * columns)
+      y = @patch.y + (2 * row + 1) * @patch.height / (2 * rows)
+      if photo.is_protected(x, y) { continue }
+      readings.push(Reading { own: photo.rgb_at(x, y), smooth: @smooth_at(photo, x, y) })
+    }
+  }
+
+  readings
 }
 
 // A pixel is averaged with this many on each side.
@@ -83,7 +96,7 @@ fn Majority.smooth_at(self, photo: Photo, x: Size, y: Size) -> Color {
     for other_x in max(x - blur, 0)..min(x + blur + 1, layout.width) {
       if mask[other_x] != 0 or not @patch.has(other_x, other_y) { continue }
       rgb = layout.format.read(row, other_x)
-      if grain.gap_between(own, rgb) > 2 * Int(@gap) { continue }
+      if grain.gap_between(own, rgb) > 2 * Int(@rough_gap) { continue }
       (red, green, blue) = (red + F32(rgb.red), green + F32(rgb.green), blue + F32(rgb.blue))
       count += 1.0
     }
@@ -102,15 +115,6 @@ inline fn fine(level: F32) -> color.FineLevel {
 
 // A pixel's color with its grain, and without.
 data Reading { own: Rgb, smooth: Color }
-
-fn median_levels(readings: [Reading]) -> Rgb {
-  levels = List.filled_by(3, c => {
-    values = readings.map(it => F32([it.own.red, it.own.green, it.own.blue][c]))
-    u8((ranks.median(values) else 0.0).to_int_clamped(0, 255))
-  })
-
-  Rgb { red: levels[0], green: levels[1], blue: levels[2] }
-}
 
 // The colors of one thing: their middle, and how far from that each part may be.
 data Range { middle: Color, reach: Color }
@@ -206,4 +210,28 @@ fn Range.role_of(self, color: Color) -> Role {
   } else {
     :tinted
   }
+}
+
+// Quartiles ignore one stray pixel in this many.
+const pixels_per_stray = 8
+
+// Whether enough of the readings are on something else to sway a sample.
+fn Range.leaves_out_a_thing(self, readings: [Reading], gap: Gap) -> Bool {
+  // A few clumps of heavy grain can look like a thing, but none is much more than a gap from usual.
+  usual = median_levels(readings.filter(reading => @has(reading.smooth)))
+  others = readings.count(reading => {
+    @role_of(reading.smooth) is not :alike
+      and 4 * grain.gap_between(reading.own, usual) > 5 * Int(gap)
+  })
+
+  others > readings.size / pixels_per_stray
+}
+
+fn median_levels(readings: [Reading]) -> Rgb {
+  levels = List.filled_by(3, c => {
+    values = readings.map(it => F32([it.own.red, it.own.green, it.own.blue][c]))
+    u8((ranks.median(values) else 0.0).to_int_clamped(0, 255))
+  })
+
+  Rgb { red: levels[0], green: levels[1], blue: levels[2] }
 }

@@ -5,7 +5,7 @@ import ./color { Color, ramp }
 import ./grain
 import ./histogram { Histogram }
 import ./majority { Majority }
-import ./picture { Patch }
+import ./picture { Layout, Patch }
 import ./sampling
 import ./view { Photo }
 
@@ -27,7 +27,14 @@ const certain_distance: F32 = 0.5
 
 // The colors that one patch vouches for. Each patch stands alone, so two skin tones in a picture
 // don't make skin of the colors between them.
-pub type Sample { lightness: Span, redness: Span, yellowness: Span, is_coarse: Bool }
+pub type Sample {
+  // This is slow to work out, so it's kept for survey.stet.
+  pub readonly majority: Majority,
+  lightness: Span,
+  redness: Span,
+  yellowness: Span,
+  is_coarse: Bool,
+}
 
 // A range around a middle value. Each scale is one over the reach on that side.
 type Span { middle: F32, scale_below: F32, scale_above: F32 }
@@ -64,11 +71,17 @@ pub spec fn is_highest(weight: Int, samples: [Sample], pixel: Averages) -> Bool 
     and (weight == 0 or any sample in samples { sample.weight_of(pixel) == weight })
 }
 
+// Whether each sample's patch is in the picture.
+pub spec fn are_inside(layout: Layout, samples: [Sample]) -> Bool {
+  every sample in samples { layout.contains(sample.majority.patch) }
+}
+
 // Measures each patch.
 pub fn samples_of(photo: Photo, patches: [Patch]) -> List<Sample> {
   proved require patches.all(
     patch => photo.layout.contains(patch) and sampling.is_usable(photo, patch)
   )
+  claim result.size == patches.size, are_inside(photo.layout, result)
   claim every patch in patches {
     any sample in result { identical(sample, Sample.of(photo, patch)) }
   }
@@ -87,10 +100,12 @@ const min_coarse_side = 3
 fn Sample.of(photo: Photo, patch: Patch) -> Sample {
   require photo.layout.contains(patch)
   proved require sampling.is_usable(photo, patch)
+  claim result.majority.patch == patch
 
-  is_coarse = grain.counts_as_coarse(majority.gap_of(photo, patch) else 0)
-  area = if is_coarse { photo.layout.widened(patch, min_coarse_side) } else { patch }
-  most = Majority.of(photo, area)
+  majority = Majority.of(photo, patch)
+  is_coarse = grain.counts_as_coarse(majority.gap else 0)
+  most = if is_coarse { majority.widened(photo, min_coarse_side) } else { majority }
+  area = most.patch
   var lightness = Histogram {}, redness = Histogram {}, yellowness = Histogram {}
   for y in area.y..area.y + area.height {
     for x in area.x..area.x + area.width {
@@ -108,6 +123,7 @@ fn Sample.of(photo: Photo, patch: Patch) -> Sample {
   }
 
   Sample {
+    majority,
     lightness: Span.of(lightness, darker_reach, lighter_reach),
     redness: Span.of(redness, paler_reach, redder_reach),
     yellowness: Span.of(yellowness, yellowness_reach, yellowness_reach),

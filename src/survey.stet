@@ -3,8 +3,7 @@
 import ./color { Color }
 import ./grain { Gap }
 import ./histogram { Histogram }
-import ./majority { Majority }
-import ./picture { Patch }
+import ./skin { Sample }
 import ./view { Photo, View }
 
 // Returns the median redness of the skin whose red isn't blown, or none if it finds no such skin.
@@ -29,12 +28,12 @@ pub data Clear { redness: F32, blueness: F32 }
 const min_measured_side = 8
 
 // Returns the median color of the least red patch, since the others may be on blotches.
-pub fn clear(photo: Photo, patches: [Patch]) -> Clear {
-  proved require not patches.is_empty(), patches.all(patch => photo.layout.contains(patch))
+pub fn clear(photo: Photo, samples: [Sample]) -> Clear {
+  proved require not samples.is_empty(), skin.are_inside(photo.layout, samples)
 
-  colors = patches.map(patch => {
-    area = photo.layout.widened(patch, min_measured_side)
-    most = Majority.of(photo, area)
+  colors = samples.map(sample => {
+    most = sample.majority.widened(photo, min_measured_side)
+    area = most.patch
     var redness = Histogram {}, blueness = Histogram {}
     for y in photo.rows_to_measure(area) {
       for x in area.x..area.x + area.width {
@@ -54,10 +53,8 @@ pub fn clear(photo: Photo, patches: [Patch]) -> Clear {
 // Returns how grainy the skin is. One patch may be full of hair, and another smoothed by a brush,
 // so the skin as a whole decides between them. It can't go beyond them, since it may be mostly a
 // knitted blanket of the same color.
-pub fn gap(view: View, patches: [Patch]) -> Gap {
-  proved require patches.all(patch => view.layout.contains(patch))
-
-  gaps = patches.filter_map(patch => majority.gap_of(view.photo(), patch))
+pub fn gap(view: View, samples: [Sample]) -> Gap {
+  gaps = samples.filter_map(sample => sample.majority.gap)
   overall = grain.gap_of_skin(view) else 0
   min(max(overall, gaps.min() else overall), gaps.max() else overall)
 }

@@ -19,5 +19,6 @@ test "the skin as a whole says how grainy it is, as far as some patch agrees" {
     each(([smooth, rough], 6, 8), ([smooth, hidden], 0, 0), ([rough, hidden], 30, 36))
   weights = List.filled(80 * 40, u8(255))
   view = View { pixels: scene.pixels, layout: scene.layout, protection: scene.protection, weights }
-  expect least <= gap(view, sampling.usable(scene.photo(), patches)) <= most
+  samples = skin.samples_of(scene.photo(), sampling.usable(scene.photo(), patches))
+  expect least <= gap(view, samples) <= most
 }
