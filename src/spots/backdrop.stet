@@ -2,19 +2,10 @@
 // the light's slope across, and each side of the spot pulls that toward its own color.
 
 import math { pi }
-import ../picture { Rgb }
 import ../ranks
 import ../view { View }
+import ./levels { Levels }
 import ./shape { Point, Rings, Shape }
-
-// Red, green and blue.
-pub type Levels = [F32; 3]
-
-pub type Channel = Int where 0 <= it < 3
-
-pub inline fn levels_of(rgb: Rgb) -> Levels { [F32(rgb.red), F32(rgb.green), F32(rgb.blue)] }
-
-pub inline fn by_channel(level: fn(Channel) -> F32) -> Levels { [level(0), level(1), level(2)] }
 
 const side_count = 12
 

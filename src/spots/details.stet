@@ -2,10 +2,10 @@
 // spot may go with it. Anything else would be left on clear skin, and so has to be left here.
 
 import ../ranks
-import ./backdrop { Levels }
 import ./flush { Gauge }
+import ./levels { Levels, levels_at, medians }
 import ./outline { Mark }
-import ./palette { Palette, levels_at, medians }
+import ./palette { Palette }
 import ./shape { Point, Proportions, Shape }
 
 // Whether healing a mark's own pixels would take a crease, a lash, a mole or the like.

@@ -4,9 +4,8 @@
 import ../feather { Shares }
 import ../limits { Repair, Share, whole_share }
 import ../view { View }
-import ./backdrop { Backdrop, Levels, by_channel, levels_of }
-import ./noise
-import ./palette { levels_at }
+import ./backdrop { Backdrop }
+import ./levels { Levels, by_channel, largest, levels_at, levels_of, means }
 import ./shape { Point }
 import ./spot { Spot }
 import ./texture { Texture }
@@ -94,15 +93,15 @@ fn Cure.of(spot: Spot, source: Source) -> Cure {
   Cure {
     skin: Backdrop.of(core.middle(), sides, points => gain(source, points, 1.0 - strength)),
     fading: Backdrop.of(core.middle(), sides, points => gain(source, points, 1.0)),
-    tint: mean(core.points(), point => texture.at(point)),
+    tint: means(core.points(), point => texture.at(point)),
     texture,
   }
 }
 
 // The faded color of some pixels, less this part of the color that they had.
 fn gain(source: Source, points: [Point], part: F32) -> Levels {
-  was = mean(points, point => levels_at(source.unfaded, point))
-  now = mean(points, point => levels_at(source.faded, point))
+  was = means(points, point => levels_at(source.unfaded, point))
+  now = means(points, point => levels_at(source.faded, point))
   by_channel(c => now[c] - part * was[c])
 }
 
@@ -131,20 +130,9 @@ inline fn Cure.repair(self, spot: Spot, source: Source, point: Point, share: Sha
   within_limit(change, limit)
 }
 
-inline fn mean(points: [Point], read_at: fn(Point) -> Levels?) -> Levels {
-  var total: Levels = [0.0; 3], count: F32 = 0.0
-  for point in points {
-    levels = read_at(point) else continue
-    for c, level in levels { total[c] += level }
-    count += 1.0
-  }
-
-  by_channel(c => total[c] / count)
-}
-
 // Cutting only one channel short would tint the spot, so they shrink together.
 inline fn within_limit(change: Levels, limit: u8) -> Repair {
-  distance = noise.largest(change)
+  distance = largest(change)
   share = if distance > F32(limit) { F32(limit) / distance } else { 1.0 }
   [red, green, blue] = by_channel(c => change[c] * share)
   Repair { red: whole(red), green: whole(green), blue: whole(blue) }

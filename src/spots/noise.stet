@@ -5,8 +5,8 @@ import parallel
 import ../picture { Patch }
 import ../ranks
 import ../view { Pixel, View }
-import ./backdrop { Levels, by_channel, levels_of }
 import ./calm { Blocks }
+import ./levels { Levels, by_channel, gray, largest, levels_of }
 import ./shape { Point }
 
 pub data Noise {
@@ -40,13 +40,6 @@ pub inline fn speck(view: View, x: Int, y: Int, span: u8, is_wanted: fn(Point) -
 
   levels
 }
-
-pub inline fn largest(levels: Levels) -> F32 {
-  max(max(levels[0].abs(), levels[1].abs()), levels[2].abs())
-}
-
-// The part that the channels share. Grain that differs in each has the same spread here as in one.
-pub inline fn gray(levels: Levels) -> F32 { (levels[0] + levels[1] + levels[2]) / F32(3).sqrt() }
 
 const tile_side = 64
 

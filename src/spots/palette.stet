@@ -2,9 +2,9 @@
 
 import ../ranks
 import ../view { View }
-import ./backdrop { Levels, Plane, by_channel, levels_of }
+import ./backdrop { Plane }
 import ./flush { Gauge }
-import ./noise
+import ./levels { Levels, by_channel, gray, largest, levels_at, levels_of, medians }
 import ./outline { Mark }
 import ./shape { Point }
 
@@ -64,7 +64,7 @@ pub fn Palette.of(gauge: Gauge, mark: Mark, collar: [Point]) -> Palette? {
     shares
   })
 
-  full_depth = noise.largest(by_channel(c => tint[c] * here[c]))
+  full_depth = largest(by_channel(c => tint[c] * here[c]))
   Palette {
     skin,
     tolerance,
@@ -77,20 +77,11 @@ pub fn Palette.of(gauge: Gauge, mark: Mark, collar: [Point]) -> Palette? {
 
 inline fn gap(plane: Plane, pixel: (Point, Levels)) -> F32 {
   (expected, levels) = (plane.at(pixel.0), pixel.1)
-  noise.largest(by_channel(c => levels[c] - expected[c]))
+  largest(by_channel(c => levels[c] - expected[c]))
 }
 
 inline fn foreign_gap(skin: Levels, grain: F32) -> F32 {
   max(foreign_share * skin[0] + 1.0, odd_deviations * grain)
-}
-
-pub fn medians(points: [Point], levels_at: fn(Point) -> Levels?) -> Levels {
-  colors = points.filter_map(levels_at)
-  by_channel(c => ranks.median(colors.map(color => color[c])) else 0.0)
-}
-
-pub inline fn levels_at(view: View, point: Point) -> Levels? {
-  levels_of((try view.at(point.x, point.y)).rgb)
 }
 
 // Whether the skin has no grain and no bend that could hide any of the spot.
@@ -120,7 +111,7 @@ inline fn Palette.part(self, levels: Levels, skin: Levels) -> F32 {
 
 // How many levels a color is from what that part of the spot would make of the skin.
 inline fn Palette.rest(self, levels: Levels, skin: Levels, part: F32) -> F32 {
-  noise.largest(by_channel(c => levels[c] - skin[c] * (1.0 + part * @tint[c])))
+  largest(by_channel(c => levels[c] - skin[c] * (1.0 + part * @tint[c])))
 }
 
 inline fn Palette.is_explained(self, levels: Levels, skin: Levels, part: F32) -> Bool {
@@ -185,6 +176,6 @@ pub simd fn Palette.kind(self, view: View, point: Point) -> Kind {
   from_spot = -@tint[0] * (redness / @contrast).clamp(0.0, faint_enough)
   is_dark = darkness > redness - 2.0 * @grain / skin[1]
     and (darkness - from_spot) * skin[0] > foreign_share * skin[0] + 1.0
-    and noise.gray(skin) - noise.gray(levels) > dark_deviations * @grain
+    and gray(skin) - gray(levels) > dark_deviations * @grain
   if is_dark { :dark } else { :plain }
 }

@@ -5,8 +5,9 @@ import ../view { View }
 import ./details
 import ./edge { Edge, is_on_another }
 import ./flush { Gauge }
+import ./levels { levels_at }
 import ./outline { Mark }
-import ./palette { Palette, levels_at, odd_deviations }
+import ./palette { Palette, odd_deviations }
 import ./shape { Point, Shape }
 
 // A spot's red is at least three quarters of the skin's. These allow for rounding.

@@ -3,7 +3,8 @@
 
 import ../ranks
 import ../view { View }
-import ./backdrop { Levels }
+import ./backdrop
+import ./levels { Levels, largest }
 import ./noise { clump_size }
 import ./palette { Palette }
 import ./shape { Point, Shape }
@@ -40,11 +41,11 @@ pub fn Texture.around(view: View, palette: Palette, body: Shape, area: Size) -> 
     specks = few.filter_map(point => speck(view, palette, point.x, point.y, span))
   }
 
-  most = oddness * (ranks.median(specks.map(noise.largest)) else return Texture { tiles: [] }) + 0.5
+  most = oddness * (ranks.median(specks.map(largest)) else return Texture { tiles: [] }) + 0.5
   count = min(area / (tile_side * tile_side) + 2, max_tiles)
   tiles = List.filled_by(count, number => borrow_tile(places, number, (x, y) => {
     found = try speck(view, palette, x, y, span)
-    if noise.largest(found) <= most { found } else { none }
+    if largest(found) <= most { found } else { none }
   }))
 
   Texture { tiles }
