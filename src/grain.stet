@@ -30,7 +30,7 @@ type Edge = i16 where usual_edge <= it <= max_narrow_edge
 pub type Gap = u8
 
 // A camera's grain comes in clumps of up to about this many pixels. Nearer ones hide it.
-const clump_size = 4
+pub const clump_size = 4
 
 // A camera's ordinary grain has a gap of up to this.
 const usual_gap = 4

@@ -54,8 +54,8 @@ pub fn sides_of(
 
 inline fn offset(from: Point, to: Point) -> (F32, F32) { (F32(to.x - from.x), F32(to.y - from.y)) }
 
-// A place, as its offset from some origin, and the color there.
-data Sample { x: F32, y: F32, levels: Levels }
+// What a plane is fitted to: a place, as its offset from some origin, and the color there.
+data Anchor { x: F32, y: F32, levels: Levels }
 
 // A color that changes evenly.
 pub type Plane { origin: Point, base: Levels, across: Levels, down: Levels }
@@ -69,23 +69,23 @@ pub fn Plane.through(origin: Point, pixels: [(Point, Levels)]) -> Plane? {
   if pixels.is_empty() { return none }
   Plane.of(origin, pixels.map(((point, levels)) => {
     (x, y) = offset(origin, point)
-    Sample { x, y, levels }
+    Anchor { x, y, levels }
   }))
 }
 
 // The origin is the spot's middle.
-fn Plane.of(origin: Point, samples: [Sample]) -> Plane {
-  // This keeps the plane level along a direction in which the samples say little of the spot.
-  stiffness = 0.01 * mean(samples, it => 1.0 + it.x * it.x + it.y * it.y)
-  (x, y) = (mean(samples, it => it.x), mean(samples, it => it.y))
-  xx = mean(samples, it => (it.x - x) * (it.x - x)) + stiffness
-  yy = mean(samples, it => (it.y - y) * (it.y - y)) + stiffness
-  xy = mean(samples, it => (it.x - x) * (it.y - y))
+fn Plane.of(origin: Point, anchors: [Anchor]) -> Plane {
+  // This keeps the plane level along a direction in which the anchors say little of the spot.
+  stiffness = 0.01 * mean(anchors, it => 1.0 + it.x * it.x + it.y * it.y)
+  (x, y) = (mean(anchors, it => it.x), mean(anchors, it => it.y))
+  xx = mean(anchors, it => (it.x - x) * (it.x - x)) + stiffness
+  yy = mean(anchors, it => (it.y - y) * (it.y - y)) + stiffness
+  xy = mean(anchors, it => (it.x - x) * (it.y - y))
   var base: Levels = [0.0; 3], across: Levels = [0.0; 3], down: Levels = [0.0; 3]
   for c in 0..3 {
-    level = mean(samples, it => it.levels[c])
-    with_x = mean(samples, it => (it.x - x) * (it.levels[c] - level))
-    with_y = mean(samples, it => (it.y - y) * (it.levels[c] - level))
+    level = mean(anchors, it => it.levels[c])
+    with_x = mean(anchors, it => (it.x - x) * (it.levels[c] - level))
+    with_y = mean(anchors, it => (it.y - y) * (it.levels[c] - level))
     across[c] = (with_x * yy - with_y * xy) / (xx * yy - xy * xy)
     down[c] = (with_y * xx - with_x * xy) / (xx * yy - xy * xy)
     base[c] = level - across[c] * x - down[c] * y
@@ -94,8 +94,8 @@ fn Plane.of(origin: Point, samples: [Sample]) -> Plane {
   Plane { origin, base, across, down }
 }
 
-inline fn mean(samples: [Sample], value: fn(Sample) -> F32) -> F32 {
-  samples.sum(value) / F32(samples.size)
+inline fn mean(anchors: [Anchor], value: fn(Anchor) -> F32) -> F32 {
+  anchors.sum(value) / F32(anchors.size)
 }
 
 pub inline fn Plane.at(self, point: Point) -> Levels {
@@ -118,7 +118,7 @@ pub fn Backdrop.of(
   color_of: fn([Point]) -> Levels,
 ) -> Backdrop? {
   if groups.is_empty() { return none }
-  sides = groups.map(points => Sample {
+  sides = groups.map(points => Anchor {
     x: points.sum(point => offset(origin, point).0) / F32(points.size),
     y: points.sum(point => offset(origin, point).1) / F32(points.size),
     levels: color_of(points),

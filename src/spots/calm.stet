@@ -53,7 +53,7 @@ const enough_blocks = 192
 const area_sides: [Size; 3] = [128, 192, 256]
 
 // A block is red if it stands out by this much, and by this many of the usual steps between blocks.
-const min_contrast: F32 = 0.02
+const min_block_contrast: F32 = 0.02
 const min_steps: F32 = 4.0
 
 // Returns none if there's no skin.
@@ -75,7 +75,7 @@ pub fn Blocks.calm_around(self, view: View, place: Patch) -> Calm? {
   }
 
   (usual, step) = (try ranks.median(flushes), try ranks.median(steps))
-  Calm { area, most: usual + max(min_contrast * (1.0 - usual), min_steps * step) }
+  Calm { area, most: usual + max(min_block_contrast * (1.0 - usual), min_steps * step) }
 }
 
 // Whether no block in an area or beside it is red.

@@ -2,10 +2,11 @@
 // spot may go with it. Anything else would be left on clear skin, and so has to be left here.
 
 import ../ranks
-import ./flush { Gauge }
+import ./flush { Gauge, min_spot_contrast }
 import ./levels { Levels, levels_at, medians }
 import ./outline { Mark }
 import ./palette { Palette }
+import ./pores
 import ./shape { Point, Proportions, Shape }
 
 // Whether healing a mark's own pixels would take a crease, a lash, a mole or the like.
@@ -40,9 +41,6 @@ data Detail {
 // A soft mark's tip stands out by less than this part of its depth.
 const tip_share: F32 = 0.35
 
-// A pore is at most this long. So is one clump of grain, for each pixel of its width.
-const longest_pore = 4
-
 // A clump is seldom this many standard deviations deep.
 const clump_deviations: F32 = 6.0
 
@@ -57,7 +55,7 @@ inline fn find(
 ) -> List<Detail> {
   view = gauge.view
   least = palette.foreign_gap_at(body.middle())
-  longest_clump = (F32(longest_pore) * gauge.noise.clump).to_int_clamped(0, 255)
+  longest_clump = pores.longest_clump_on_a_mark(gauge.noise)
 
   // This is enough to tell a pore from the end of something longer.
   near = body.with_rings(view, longest_clump + 1)
@@ -73,7 +71,8 @@ inline fn find(
 
     bounds = piece.bounds()
     may_be_grain = peak <= clump_deviations * gauge.noise.levels
-    if max(bounds.width, bounds.height) <= if may_be_grain { longest_clump } else { longest_pore } {
+    longest_pore = if may_be_grain { longest_clump } else { pores.longest_on_a_mark }
+    if max(bounds.width, bounds.height) <= longest_pore {
       seen.extend(piece.grown(view).points())
       continue
     }
@@ -110,12 +109,14 @@ fn jpeg_error(mark: Mark, palette: Palette, points: [Point]) -> F32 {
 
 // What's left of a spot's middle beside a white head has more than this, and a bent or a crossed
 // line has less.
-const min_solidity: F32 = 0.45
+const min_detail_solidity: F32 = 0.45
 
 // Whether it's a part of the mark, another spot or a white head.
 fn Detail.may_go(self, gauge: Gauge, body: Shape) -> Bool {
   Proportions { length, width, solidity } = @proportions
-  if length > outline.max_elongation * (width + 0.5) or solidity < min_solidity { return false }
+  if length > outline.max_elongation * (width + 0.5) or solidity < min_detail_solidity {
+    return false
+  }
 
   // It may lie on the mark's edge, with clear skin on most sides.
   (color, under) = (reddest(gauge, @inside, 2), reddest(gauge, @around, 4))
@@ -148,7 +149,7 @@ const longest_glint: F32 = 7.0
 // A white head is pale and creamy. A bead may be any color.
 fn is_white_head(color: Levels, under: Levels, is_small: Bool) -> Bool {
   [red, green, blue] = color
-  redness(color, under) < -outline.min_contrast / 2.0
+  redness(color, under) < -min_spot_contrast / 2.0
     and (every c in 0..3 { color[c] >= 0.96 * under[c] })
     and 0.65 * green <= blue
     and max(green, blue) <= 1.02 * red

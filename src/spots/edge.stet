@@ -22,7 +22,7 @@ pub inline fn reach(mark: Mark) -> Int { mark.tail + 1 + mark.tail.ceil_div(2) }
 
 // Whether a pixel outside a mark's core is too red to be its edge, even with grain.
 pub inline fn is_on_another(gauge: Gauge, mark: Mark, point: Point) -> Bool {
-  gauge.is_redder(point, mark.level + odd_deviations * gauge.smooth_grain())
+  gauge.is_redder(point, mark.level + odd_deviations * gauge.smooth_grain_flush())
 }
 
 const max_rounds = 3
@@ -99,7 +99,7 @@ fn closer_palette(gauge: Gauge, mark: Mark, last: Palette, body: Shape) -> Palet
   palest = collar(gauge, mark, body, ring_count).filter(point => {
     [red, green, _] = last.skin.at(point)
     gauge.at(point) is some(own)
-      and own <= flush.of(red, green - rounding - 2.5 * min(last.grain, gauge.noise.green))
+      and own <= flush.of(red, green - rounding - 2.5 * min(last.grain_levels, gauge.noise.green))
   })
 
   palette = try Palette.of(gauge, mark, palest)
@@ -164,7 +164,7 @@ fn hidden_rings(gauge: Gauge, mark: Mark, palette: Palette, seen: Shape) -> Size
       points = ranks.some_of(rings.next(gauge.view))
       ring = points.filter_map(point => palette.depth(gauge.view, point))
       depths.push(ranks.mean_near_median(ring, palette.tolerance) else 0.0)
-      grain = palette.grain * (gauge.noise.clump / F32(max(ring.size, 1))).sqrt()
+      grain = palette.grain_levels * (gauge.noise.clump / F32(max(ring.size, 1))).sqrt()
     }
 
     // An edge levels off. What falls faster than it did is the start of cloth or of lit skin.

@@ -9,8 +9,11 @@ import ./shape { Point }
 
 pub inline fn of(red: F32, green: F32) -> F32 { 1.0 - green / max(red, 1.0) }
 
-// How much lower green's share of red is at one flush than at another. A tenth is red enough.
+// How much lower green's share of red is at one flush than at another.
 pub inline fn contrast(mark: F32, skin: F32) -> F32 { (mark - skin) / (1.0 - skin) }
+
+// A tenth has to be enough for a spot, even when rounding or grain hides some of it.
+pub const min_spot_contrast: F32 = 0.07
 
 // Reads the flush of the pixels in one part of a picture.
 pub data Gauge {
@@ -19,7 +22,7 @@ pub data Gauge {
   usual: F32,
   noise: Noise,
   // The standard deviation that the grain gives one pixel's flush.
-  grain: F32,
+  grain_flush: F32,
   // How many pixels on each side it takes to average that out.
   blur: u8,
 }
@@ -67,17 +70,17 @@ pub fn Gauge.mean_around(self, point: Point, reach: u8) -> F32? {
 // The flush without its grain. It moves no farther than grain could, so an edge stays sharp.
 pub fn Gauge.smooth_at(self, point: Point) -> F32? {
   (own, mean) = (try @at(point), try @mean_around(point, @blur))
-  own + max(min(mean - own, usual_deviations * @grain), -usual_deviations * @grain)
+  own + max(min(mean - own, usual_deviations * @grain_flush), -usual_deviations * @grain_flush)
 }
 
 // Whether the smooth flush is above a level. Most pixels are too far from it to need smoothing.
 pub inline fn Gauge.is_redder(self, point: Point, level: F32) -> Bool {
   own = @at(point) else return false
-  if (own - level).abs() > usual_deviations * @grain { return own > level }
+  if (own - level).abs() > usual_deviations * @grain_flush { return own > level }
   @smooth_at(point) is some(smooth) and smooth > level
 }
 
 // The standard deviation that the grain gives the smooth flush.
-pub fn Gauge.smooth_grain(self) -> F32 {
-  @grain * @noise.share_left((2.0 * F32(@blur) + 1.0).powi(2))
+pub fn Gauge.smooth_grain_flush(self) -> F32 {
+  @grain_flush * @noise.share_left((2.0 * F32(@blur) + 1.0).powi(2))
 }

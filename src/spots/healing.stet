@@ -87,7 +87,7 @@ fn Cure.of(spot: Spot, source: Source) -> Cure {
   core = spot.mark.core
 
   // The nearest skin leaves no ring. It takes a wider band to average grain out.
-  thickness = u8((1.0 + palette.grain).to_int_clamped(1, 8))
+  thickness = u8((1.0 + palette.grain_levels).to_int_clamped(1, 8))
   sides = backdrop.sides_of(unfaded, body, thickness, point => palette.is_clear(unfaded, point))
   texture = Texture.around(unfaded, palette, body, spot.own.size)
   Cure {

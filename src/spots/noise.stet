@@ -2,6 +2,7 @@
 // one measure for the whole picture, but here the grainiest place would be full of false spots.
 
 import parallel
+import ../grain { clump_size }
 import ../picture { Patch }
 import ../ranks
 import ../view { Pixel, View }
@@ -21,12 +22,15 @@ pub data Noise {
 // How much of the grain is left in the mean of this many pixels side by side.
 pub inline fn Noise.share_left(self, area: F32) -> F32 { min(@clump / area.sqrt(), 1.0) }
 
-// A camera's grain comes in clumps of up to about this many pixels.
-pub const clump_size = 4
-
 // Returns the grain of a pixel, as its difference from the two that are `span` away in its row. So
 // a slope has none. All three have to be wanted.
-pub inline fn speck(view: View, x: Int, y: Int, span: u8, is_wanted: fn(Point) -> Bool) -> Levels? {
+pub inline fn grain_at(
+  view: View,
+  x: Int,
+  y: Int,
+  span: u8,
+  is_wanted: fn(Point) -> Bool,
+) -> Levels? {
   if not view.layout.has(x, y) { return none }
   var levels: Levels = [0.0; 3]
   for step in [0, -Int(span), Int(span)] {
@@ -80,12 +84,20 @@ pub inline fn NoiseMap.at(self, x: Size, y: Size) -> Noise? {
   if column < @columns and row < @rows { @tiles[row * @columns + column] } else { none }
 }
 
-// A speck of skin. The next two are of green apart from red: the speck's, and the step from the
-// pixel before. A speck is inside if it's measured against skin on both sides.
-data Sample { place: Point, levels: Levels, green: F32, step: F32, is_inside: Bool }
+// The grain of one pixel of skin.
+data Speck {
+  place: Point,
+  levels: Levels,
+  // That of its green, apart from what goes with its red.
+  green: F32,
+  // The same for the step from the pixel before.
+  step: F32,
+  // Whether it's measured against skin on both sides.
+  is_inside: Bool,
+}
 
-// Fewer samples than this say nothing.
-const min_samples = 32
+// Fewer specks than this say nothing.
+const min_specks = 32
 
 // The last tiles overlap the ones before, so that they're as large.
 fn tile_at(view: View, column: Size, row: Size) -> Patch {
@@ -97,8 +109,8 @@ fn tile_at(view: View, column: Size, row: Size) -> Patch {
   Patch { x, y, width, height }
 }
 
-// It takes this many samples to stand for a tile's skin, if they're only a part of it.
-const ample_samples = 256
+// It takes this many specks to stand for a tile's skin, if they're only a part of it.
+const ample_specks = 256
 
 // A tile has a rash if it measures this many times as rough as its calm skin, and this many levels
 // more.
@@ -108,7 +120,7 @@ const rash_levels: F32 = 1.0
 fn measure(view: View, blocks: Blocks, tile: Patch) -> Noise {
   require view.layout.contains(tile)
 
-  whole = noise_of(view, tile, samples_in(view, tile, pixel => pixel.weight != 0))
+  whole = noise_of(view, tile, specks_in(view, tile, pixel => pixel.weight != 0))
   if whole.levels <= rash_levels { return whole }
   calm = calm_noise(view, blocks, tile) else return whole
   if whole.levels > rash_ratio * calm.levels + rash_levels { calm } else { whole }
@@ -122,65 +134,64 @@ fn calm_noise(view: View, blocks: Blocks, tile: Patch) -> Noise? {
   calm = try blocks.calm_around(view, tile)
   if blocks.are_calm(calm, tile) { return none }
   for area in [tile, calm.area] {
-    samples = samples_in(view, area, pixel => pixel.weight != 0).filter(sample => {
-      blocks.are_calm(calm, Patch { x: sample.place.x, y: sample.place.y, width: 1, height: 1 })
+    specks = specks_in(view, area, pixel => pixel.weight != 0).filter(speck => {
+      blocks.are_calm(calm, Patch { x: speck.place.x, y: speck.place.y, width: 1, height: 1 })
     })
 
-    if samples.size >= ample_samples { return noise_of(view, area, samples) }
+    if specks.size >= ample_specks { return noise_of(view, area, specks) }
   }
 
   none
 }
 
-fn noise_of(view: View, area: Patch, take skin: List<Sample>) -> Noise {
+fn noise_of(view: View, area: Patch, take skin: List<Speck>) -> Noise {
   require view.layout.contains(area)
 
-  var samples = skin
-  if samples.size < min_samples { return Noise {} }
+  var specks = skin
+  if specks.size < min_specks { return Noise {} }
 
   // A strip of skin is all edges, so there the whole tile has to show what's usual.
-  var usual = samples.filter(sample => sample.is_inside)
-  if usual.size < min_samples { usual = samples_in(view, area, _ => true) }
+  var usual = specks.filter(speck => speck.is_inside)
+  if usual.size < min_specks { usual = specks_in(view, area, _ => true) }
 
-  // The edges of marks aren't grain, even where a rash makes most of the samples. Grain's largest
+  // The edges of marks aren't grain, even where a rash makes most of the specks. Grain's largest
   // channel is within 4 times its lower quartile, nearly always.
-  quartile =
-    ranks.quantile(ranks.some_of(usual).map(sample => largest(sample.levels)), 0.25) else 0.0
+  quartile = ranks.quantile(ranks.some_of(usual).map(speck => largest(speck.levels)), 0.25) else 0.0
   most = 4.0 * quartile + 2.0
-  samples.retain(sample => max(largest(sample.levels), sample.step.abs() / 2.0) <= most)
-  if samples.size < min_samples { return Noise {} }
+  specks.retain(speck => max(largest(speck.levels), speck.step.abs() / 2.0) <= most)
+  if specks.size < min_specks { return Noise {} }
 
   // In clumps of n pixels, one pair of neighbors in n differs. Rounding hides anything under half a
   // level.
-  green = spread(samples, sample => sample.green)
-  step = spread(samples, sample => sample.step)
-  channels = by_channel(c => spread(samples, sample => sample.levels[c]))
+  green = spread(specks, speck => speck.green)
+  step = spread(specks, speck => speck.step)
+  channels = by_channel(c => spread(specks, speck => speck.levels[c]))
   Noise {
-    levels: max(largest(channels), spread(samples, sample => gray(sample.levels))),
+    levels: max(largest(channels), spread(specks, speck => gray(speck.levels))),
     green,
     clump: (2.0 * green * green / max(step * step, 0.25)).clamp(1.0, F32(clump_size)),
   }
 }
 
-inline fn spread(samples: [Sample], value: fn(Sample) -> F32) -> F32 {
-  (samples.sum(sample => value(sample).powi(2)) / F32(samples.size)).sqrt()
+inline fn spread(specks: [Speck], value: fn(Speck) -> F32) -> F32 {
+  (specks.sum(speck => value(speck).powi(2)) / F32(specks.size)).sqrt()
 }
 
-fn samples_in(view: View, area: Patch, is_wanted: fn(Pixel) -> Bool) -> List<Sample> {
+fn specks_in(view: View, area: Patch, is_wanted: fn(Pixel) -> Bool) -> List<Speck> {
   require view.layout.contains(area)
 
-  var samples = List<Sample>()
+  var specks = List<Speck>()
   for y in area.y..area.y + area.height by clump_size {
     for x in area.x..area.x + area.width {
       pixel = view.at(x, y) else continue
       if not is_wanted(pixel) { continue }
       rgb = pixel.rgb
-      levels = speck(view, x, y, clump_size, _ => true) else continue
+      levels = grain_at(view, x, y, clump_size, _ => true) else continue
       before = (view.at(x - 1, y) else continue).rgb
       share = (F32(rgb.green) + F32(before.green)) / max(F32(rgb.red) + F32(before.red), 1.0)
       step = F32(rgb.green) - F32(before.green) - share * (F32(rgb.red) - F32(before.red))
       is_inside = view.is_skin(x - clump_size, y) and view.is_skin(x + clump_size, y)
-      samples.push(Sample {
+      specks.push(Speck {
         place: Point { x, y },
         levels,
         green: levels[1] - share * levels[0],
@@ -190,5 +201,5 @@ fn samples_in(view: View, area: Patch, is_wanted: fn(Pixel) -> Bool) -> List<Sam
     }
   }
 
-  samples
+  specks
 }

@@ -5,7 +5,7 @@
 
 import ../ranks
 import ../view { View }
-import ./flush { Gauge }
+import ./flush { Gauge, min_spot_contrast }
 import ./seeds { Seed }
 import ./shape { Point, Proportions, Rings, Shape }
 
@@ -25,9 +25,6 @@ fn Mark.depth(self) -> F32 { @peak - @skin }
 
 fn Mark.half_depth(self) -> F32 { (@peak + @skin) / 2.0 }
 
-// A tenth has to be enough, even when rounding or grain hides some of it.
-pub const min_contrast: F32 = 0.07
-
 // A cross of five pixels is the least that's 3 across, and it measures 2.41.
 const min_width: F32 = 2.3
 
@@ -35,11 +32,11 @@ const min_width: F32 = 2.3
 pub const max_elongation: F32 = 2.15
 
 // A triangle has 0.83, and a bent or a crossed crease has less.
-const min_solidity: F32 = 0.72
+const min_spot_solidity: F32 = 0.72
 
 // Of millions of places, none has grain that stands out by this many standard deviations. Clumpy
 // grain takes more, since it's harder to measure, and so is the skin around it.
-const min_deviations: F32 = 5.6
+const min_spot_deviations: F32 = 5.6
 const deviations_per_clump: F32 = 0.5
 
 // It has to stand out from this many rings beyond its edge, whatever is in them.
@@ -59,9 +56,9 @@ const max_blur = 4
 
 // Returns a gauge that suits the grain at a seed.
 pub fn gauge_at(view: View, usual: F32, seed: Seed) -> Gauge {
-  side = clear_deviations * seed.grain * seed.noise.clump / (seed.flush - seed.around)
+  side = clear_deviations * seed.grain_flush * seed.noise.clump / (seed.flush - seed.around)
   blur = min((side / 2.0).to_int_clamped(1, max_blur), seed.side / 2)
-  Gauge { view, usual, noise: seed.noise, grain: seed.grain, blur: u8(blur) }
+  Gauge { view, usual, noise: seed.noise, grain_flush: seed.grain_flush, blur: u8(blur) }
 }
 
 // Returns the mark at a seed, if it's red enough, round enough and at most `size` across.
@@ -102,7 +99,8 @@ fn measure(gauge: Gauge, take core: Shape, level: F32) -> Mark? {
   middle = try ranks.median(inside.filter_map(point => gauge.at(point)))
   highest = try inside.filter_map(point => gauge.smooth_at(point)).max()
   radius = (F32(points.size) / 3.0).sqrt()
-  reddest = max(max(highest - 2.0 * gauge.smooth_grain(), middle), try heart(gauge, core, radius))
+  reddest =
+    max(max(highest - 2.0 * gauge.smooth_grain_flush(), middle), try heart(gauge, core, radius))
   (tail, skin) = try follow_tail(gauge, core, radius, level, middle)
 
   // A cone's tip is 1.55 times as deep as its core's median. More than that is a speck on the mark.
@@ -129,13 +127,13 @@ fn follow_tail(gauge: Gauge, core: Shape, radius: F32, level: F32, middle: F32) 
   for tail in 0..=longest {
     while skins.size < tail + 2 * ahead {
       skin = skin_in(gauge, rings.next(gauge.view), level)
-      flushes.push(ranks.mean_near_median(skin, 2.5 * gauge.grain + rounding))
+      flushes.push(ranks.mean_near_median(skin, 2.5 * gauge.grain_flush + rounding))
       skins.push(skin)
     }
 
     here = flushes[tail] else continue
     least = level_enough * (middle - here)
-    grain = gauge.grain * (gauge.noise.clump / F32(skins[tail].size)).sqrt()
+    grain = gauge.grain_flush * (gauge.noise.clump / F32(skins[tail].size)).sqrt()
     later = flushes[tail..]
     near = max(fall(later[..1], later[1..room]), 0.0)
 
@@ -149,13 +147,13 @@ fn follow_tail(gauge: Gauge, core: Shape, radius: F32, level: F32, middle: F32) 
     before = (flushes.get(tail - 2) else level) else level
     change = max(fall(later[..1], later[1..2]).abs(), near) + 2.0 * grain
     has_stopped = change < max(least, 0.3 * rounding)
-      and before - here > 4.0 * change + 2.0 * rounding + gauge.grain
-      and flush.contrast(here, gauge.usual) < min_contrast / 2.0
+      and before - here > 4.0 * change + 2.0 * rounding + gauge.grain_flush
+      and flush.contrast(here, gauge.usual) < min_spot_contrast / 2.0
     if has_stopped or not is_falling or tail == longest {
       // The redder side counts, since a spot may lie on the edge of a blotch.
       beyond = skins[tail..tail + room].flat_map(skin => skin)
-      usual = try ranks.mean_near_median(beyond, 2.5 * gauge.grain)
-      return (tail, max(usual, (try ranks.quantile(beyond, 0.75)) - gauge.grain))
+      usual = try ranks.mean_near_median(beyond, 2.5 * gauge.grain_flush)
+      return (tail, max(usual, (try ranks.quantile(beyond, 0.75)) - gauge.grain_flush))
     }
   }
 
@@ -190,13 +188,13 @@ fn is_spot(gauge: Gauge, mark: Mark, seed: Seed, size: u8) -> Bool {
   across = min(F32(max(bounds.width, bounds.height)), 1.155 * length + 1.0)
 
   // A mark that's narrower than its seed's cell is left to a finer seed.
-  flush.contrast(mark.peak, mark.skin) >= min_contrast
+  flush.contrast(mark.peak, mark.skin) >= min_spot_contrast
     and stands_out(gauge, mark, points)
     and width >= max(min_width, F32(seed.side))
     and across <= F32(size)
     and length <= F32(size) + 0.5
     and length <= max_elongation * width
-    and solidity >= min_solidity
+    and solidity >= min_spot_solidity
 }
 
 // Whether a mark's points are too red for grain. This counts levels of green, since a dark pixel's
@@ -208,13 +206,13 @@ fn stands_out(gauge: Gauge, mark: Mark, points: [Point]) -> Bool {
 
   // Heavy grain makes the reddest pixels no skin, and so what's left is paler than the whole.
   (red_around, green_around) = mean_levels(gauge.view, around)
-  nearby = max(mark.skin, min(flush.of(red_around, green_around), mark.skin + gauge.grain))
+  nearby = max(mark.skin, min(flush.of(red_around, green_around), mark.skin + gauge.grain_flush))
 
   // So few clumps may also be paler than the usual skin by chance.
-  chance = gauge.grain * gauge.noise.share_left(F32(around.size))
+  chance = gauge.grain_flush * gauge.noise.share_left(F32(around.size))
   skin = max(nearby, min(gauge.usual, nearby + chance))
   (red, green) = mean_levels(gauge.view, points)
-  deviations = min_deviations + deviations_per_clump * gauge.noise.clump
+  deviations = min_spot_deviations + deviations_per_clump * gauge.noise.clump
   share = deviations * gauge.noise.share_left(F32(points.size)) + skin_doubt
   red * (1.0 - skin) - green >= share * gauge.noise.green
 }

@@ -33,7 +33,7 @@ pub type Palette {
   pub readonly full_depth: F32,
   contrast: F32,
   // The standard deviation of the grain, in levels.
-  pub readonly grain: F32,
+  pub readonly grain_levels: F32,
 }
 
 // The collar is the pixels right around the spot. Nothing farther off may have a say, since it
@@ -53,9 +53,9 @@ pub fn Palette.of(gauge: Gauge, mark: Mark, collar: [Point]) -> Palette? {
   // The spread is about one and a half deviations. The gauge's grain is steadier, but it takes in
   // the texture of whatever is nearby.
   spread = try ranks.quantile(pixels.map(pixel => gap(skin, pixel)), 0.75)
-  grain = min(gauge.noise.levels, 2.0 * spread)
+  grain_levels = min(gauge.noise.levels, 2.0 * spread)
   here = skin.at(middle)
-  tolerance = max(min(2.5 * spread, foreign_gap(here, grain)), rounding)
+  tolerance = max(min(2.5 * spread, foreign_gap(here, grain_levels)), rounding)
 
   core = ranks.some_of(mark.core.points()).sorted_by(point => gauge.smooth_at(point) else 0.0)
   tint = medians(core[core.size / 2..], point => {
@@ -71,7 +71,7 @@ pub fn Palette.of(gauge: Gauge, mark: Mark, collar: [Point]) -> Palette? {
     tint,
     full_depth,
     contrast: flush.contrast(mark.peak, mark.skin),
-    grain,
+    grain_levels,
   }
 }
 
@@ -80,8 +80,8 @@ inline fn gap(plane: Plane, pixel: (Point, Levels)) -> F32 {
   largest(by_channel(c => levels[c] - expected[c]))
 }
 
-inline fn foreign_gap(skin: Levels, grain: F32) -> F32 {
-  max(foreign_share * skin[0] + 1.0, odd_deviations * grain)
+inline fn foreign_gap(skin: Levels, grain_levels: F32) -> F32 {
+  max(foreign_share * skin[0] + 1.0, odd_deviations * grain_levels)
 }
 
 // Whether the skin has no grain and no bend that could hide any of the spot.
@@ -115,7 +115,7 @@ inline fn Palette.rest(self, levels: Levels, skin: Levels, part: F32) -> F32 {
 }
 
 inline fn Palette.is_explained(self, levels: Levels, skin: Levels, part: F32) -> Bool {
-  @rest(levels, skin, part) <= foreign_gap(skin, @grain)
+  @rest(levels, skin, part) <= foreign_gap(skin, @grain_levels)
 }
 
 // How many levels a pixel is from any color that the spot could give the skin.
@@ -125,7 +125,9 @@ pub inline fn Palette.misfit(self, view: View, point: Point) -> F32? {
 }
 
 // The most levels that grain or a bend in the light could put a pixel off by.
-pub fn Palette.foreign_gap_at(self, point: Point) -> F32 { foreign_gap(@skin.at(point), @grain) }
+pub fn Palette.foreign_gap_at(self, point: Point) -> F32 {
+  foreign_gap(@skin.at(point), @grain_levels)
+}
 
 // Whether another palette's skin is this one's at a point, with none or some of the spot's tint.
 pub fn Palette.could_tint_to(self, other: Palette, point: Point) -> Bool {
@@ -164,18 +166,18 @@ pub simd fn Palette.kind(self, view: View, point: Point) -> Kind {
   // A stray pixel of the spot may be dark and no skin, so only a line of those counts.
   if pixel.weight == 0 {
     part = @part(levels, skin)
-    is_too_pale = part * @full_depth < -foreign_gap(skin, @grain)
+    is_too_pale = part * @full_depth < -foreign_gap(skin, @grain_levels)
     if is_too_pale or not @is_explained(levels, skin, part) { return :foreign }
   }
 
-  if levels[0] - skin[0] > 2.0 * foreign_gap(skin, @grain) { return :lit }
+  if levels[0] - skin[0] > 2.0 * foreign_gap(skin, @grain_levels) { return :lit }
 
   // A crease is darker than it's red, and than the last of the spot's edge would make it.
   darkness = 1.0 - levels[0] / skin[0]
   redness = flush.contrast(flush.of(levels[0], levels[1]), flush.of(skin[0], skin[1]))
   from_spot = -@tint[0] * (redness / @contrast).clamp(0.0, faint_enough)
-  is_dark = darkness > redness - 2.0 * @grain / skin[1]
+  is_dark = darkness > redness - 2.0 * @grain_levels / skin[1]
     and (darkness - from_spot) * skin[0] > foreign_share * skin[0] + 1.0
-    and gray(skin) - gray(levels) > dark_deviations * @grain
+    and gray(skin) - gray(levels) > dark_deviations * @grain_levels
   if is_dark { :dark } else { :plain }
 }

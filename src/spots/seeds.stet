@@ -19,14 +19,14 @@ pub data Seed {
   around: F32,
   noise: Noise,
   // The standard deviation that the grain gives the flush of one of its pixels.
-  grain: F32,
+  grain_flush: F32,
 }
 
 // A cell may be only partly on its spot, so this is well under a spot's own contrast.
-const min_contrast: F32 = 0.04
+const min_seed_contrast: F32 = 0.04
 
 // It also has to stand out from the grain by this many standard deviations.
-const min_deviations: F32 = 3.5
+const min_seed_deviations: F32 = 3.5
 
 // A long spot, a crease or the next spot may be in the way on some of the eight sides.
 const min_paler_sides = 5
@@ -111,8 +111,8 @@ fn Cells.seed_at(self, view: View, usual: F32, noises: NoiseMap, x: Size, y: Siz
   here = try @at(x, y)
   middle = try @middle_of(x, y)
   noise = try noises.at(middle.x, middle.y)
-  grain = noise.green / max(F32((try view.at(middle.x, middle.y)).rgb.red), 1.0)
-  cell_grain = grain * noise.share_left(F32(@side).powi(2))
+  grain_flush = noise.green / max(F32((try view.at(middle.x, middle.y)).rgb.red), 1.0)
+  cell_grain_flush = grain_flush * noise.share_left(F32(@side).powi(2))
   var paler = List<F32>()
   for tried, (right, down) in sides {
     if paler.size + sides.size - tried < min_paler_sides { return none }
@@ -120,21 +120,21 @@ fn Cells.seed_at(self, view: View, usual: F32, noises: NoiseMap, x: Size, y: Siz
     for step in 2..=4 {
       (other_x, other_y) = (x + step * Int(right), y + step * Int(down))
       other = @at(other_x, other_y) else continue
-      if not is_paler(other, here, cell_grain) { continue }
+      if not is_paler(other, here, cell_grain_flush) { continue }
       at = @middle_of(other_x, other_y) else continue
       skin = skin_flush(view, at.x, at.y) else continue
 
       // Cloth in a cell makes it paler than its skin is.
-      palest = min(palest, max(other, skin - min_deviations * grain))
+      palest = min(palest, max(other, skin - min_seed_deviations * grain_flush))
     }
 
     // The skin between a spot and what's beside it may be narrower than a cell, or nearer. It's
     // slow to look for, so that's only done from a cell that's unusually red.
-    if palest == here and is_paler(usual, here, cell_grain) {
+    if palest == here and is_paler(usual, here, cell_grain_flush) {
       for step in 1..=4 * @side {
         (at_x, at_y) = (middle.x + step * Int(right), middle.y + step * Int(down))
         other = skin_flush(view, at_x, at_y) else continue
-        if is_paler(other, here, grain) { palest = min(palest, other) }
+        if is_paler(other, here, grain_flush) { palest = min(palest, other) }
       }
     }
 
@@ -144,11 +144,12 @@ fn Cells.seed_at(self, view: View, usual: F32, noises: NoiseMap, x: Size, y: Siz
   // Where a spot lies on the edge of a blotch, it has to be told from the blotch.
   if paler.size < min_paler_sides { return none }
   around = try ranks.quantile(paler, 0.75)
-  Seed { middle, side: @side, flush: here, around, noise, grain }
+  Seed { middle, side: @side, flush: here, around, noise, grain_flush }
 }
 
-inline fn is_paler(other: F32, here: F32, grain: F32) -> Bool {
-  other < here - min_deviations * grain and flush.contrast(here, other) >= min_contrast
+inline fn is_paler(other: F32, here: F32, grain_flush: F32) -> Bool {
+  other < here - min_seed_deviations * grain_flush
+    and flush.contrast(here, other) >= min_seed_contrast
 }
 
 // Returns none for a pixel that isn't skin.

@@ -8,15 +8,12 @@ import ./flush { Gauge }
 import ./levels { levels_at }
 import ./outline { Mark }
 import ./palette { Palette, odd_deviations }
+import ./pores
 import ./shape { Point, Shape }
 
 // A spot's red is at least three quarters of the skin's. These allow for rounding.
 const min_red: F32 = 0.735
 const min_red_of_a_pixel: F32 = 0.72
-
-// A dark mark is a line and not a pore if it's longer than this for each pixel of the grain's
-// width, and longer than a quarter of the spot.
-const widest_pore = 3
 
 // A spot's own pixels, which all lie in its body.
 pub data Extent { body: Shape, own: List<Point>, palette: Palette }
@@ -68,14 +65,14 @@ inline fn may_be_edge(view: View, palette: Palette, point: Point) -> Bool {
 fn touches_anything(gauge: Gauge, mark: Mark, palette: Palette, spot: Shape, size: u8) -> Bool {
   view = gauge.view
   near = spot.grown(view)
-  pore = max((F32(widest_pore) * gauge.noise.clump).to_int_clamped(), mark.core.bounds().width / 4)
+  longest_pore = pores.longest_beside(mark.core, gauge.noise)
   var neighbors = List<Shape>()
   for point in near.without(spot) {
-    if is_obstacle(view, mark, palette, near, point, pore) { return true }
+    if is_obstacle(view, mark, palette, near, point, longest_pore) { return true }
     if not palette.is_tinted(view, point) { continue }
     match edge.ahead(gauge, mark, palette, point) {
       :ends | :stays => {}
-      :hits(other) => if is_obstacle(view, mark, palette, near, other, pore) { return true }
+      :hits(other) => if is_obstacle(view, mark, palette, near, other, longest_pore) { return true }
       :meets(other) => {
         if neighbors.any(neighbor => neighbor.has(other)) { continue }
 
@@ -104,7 +101,7 @@ fn touches_border(view: View, area: Patch) -> Bool {
 // Whether a pixel is protected, or as dark as a lash or a mole.
 inline fn is_barred(view: View, palette: Palette, point: Point) -> Bool {
   levels = levels_at(view, point) else return true
-  levels[0] < min_red_of_a_pixel * palette.skin.at(point)[0] - odd_deviations * palette.grain
+  levels[0] < min_red_of_a_pixel * palette.skin.at(point)[0] - odd_deviations * palette.grain_levels
 }
 
 // Whether a pixel is protected, and the tint deepens again on the way to it from a mark's core.
@@ -134,14 +131,14 @@ fn is_obstacle(
   palette: Palette,
   spot: Shape,
   start: Point,
-  pore: Int,
+  longest_pore: Int,
 ) -> Bool {
   kind = palette.kind(view, start)
   if kind is :plain | :foreign {
     return kind is :foreign and not is_dab_on_another(view, mark, palette, start)
   }
 
-  Shape.flooded(view, start, pore, point => {
+  Shape.flooded(view, start, longest_pore, point => {
     not spot.has(point) and palette.kind(view, point) is not :plain
   }) is none
 }

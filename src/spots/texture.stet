@@ -1,11 +1,12 @@
 // Borrows grain for a healed spot from the skin that it lies on. The spot's own grain can't be told
 // from its edge and its bumps.
 
+import ../grain { clump_size }
 import ../ranks
 import ../view { View }
 import ./backdrop
 import ./levels { Levels, largest }
-import ./noise { clump_size }
+import ./noise
 import ./palette { Palette }
 import ./shape { Point, Shape }
 
@@ -52,7 +53,7 @@ pub fn Texture.around(view: View, palette: Palette, body: Shape, area: Size) -> 
 }
 
 inline fn speck(view: View, palette: Palette, x: Int, y: Int, span: u8) -> Levels? {
-  noise.speck(view, x, y, span, point => palette.is_clear(view, point))
+  noise.grain_at(view, x, y, span, point => palette.is_clear(view, point))
 }
 
 // Takes a square from around one place, and fills its gaps from others.
