@@ -53,6 +53,10 @@ pub inline fn View.at(self, x: Int, y: Int) -> Pixel? {
   Pixel { rgb, weight: @weights[y * @layout.width + x] }
 }
 
+pub inline fn View.is_protected(self, x: Int, y: Int) -> Bool {
+  @layout.has(x, y) and @protection[y * @layout.width + x] != 0
+}
+
 pub inline fn View.is_skin(self, x: Int, y: Int) -> Bool {
   @at(x, y) is some(pixel) and pixel.weight != 0
 }

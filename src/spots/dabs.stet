@@ -1,15 +1,49 @@
-// Keeps a spot that's dabbed with the mask out of the healing of its neighbors.
+// Tells which mark a dab of the mask is on, where soft edges run together. A dab has to keep its
+// own spot whole, and no other.
 //
-// Where soft edges run together, a spot's own pixels reach onto the next one. That does no harm if
-// both are healed. A pixel belongs to whichever mark it leads up to, from redder to redder.
+// While a mark is judged, a dab on the next one is overlooked. Once the spots are known, `spare`
+// keeps them off a dabbed mark, since a spot's own pixels reach onto the next one. A pixel belongs
+// to whichever mark it leads up to, from redder to redder.
 
 import parallel
 import ../view { View }
 import ./flush { Gauge }
-import ./outline
+import ./outline { Mark }
+import ./palette { Palette }
 import ./rash
 import ./shape { Point, Rings, Shape }
 import ./spot { Spot, SpotSize }
+
+// Returns some pixels around a mark, apart from the dabs that are on the next marks.
+pub fn without_next_marks(
+  view: View,
+  mark: Mark,
+  palette: Palette,
+  take points: List<Point>,
+) -> List<Point> {
+  points.retain(point => not is_on_next_mark(view, mark, palette, point))
+  points
+}
+
+// A tint leads up to another mark if it rises again by this many times the skin's tolerance.
+const next_mark_tolerances: F32 = 2.0
+
+// Whether a pixel is a dab, and the tint deepens again on the way to it from a mark's core. What's
+// past the picture's edge is hidden as well, and counts the same.
+pub fn is_on_next_mark(view: View, mark: Mark, palette: Palette, point: Point) -> Bool {
+  is_hidden = view.is_protected(point.x, point.y) or not view.layout.has(point.x, point.y)
+  if not is_hidden { return false }
+
+  var least = F32.infinity()
+  for step in mark.core.middle().line_to(point) {
+    if mark.core.has(step) { continue }
+    depth = palette.depth(view, step) else return false
+    if depth > max(least, 0.0) + next_mark_tolerances * palette.tolerance { return true }
+    least = min(least, depth)
+  }
+
+  false
+}
 
 // Takes from each spot the pixels that belong to a mark that stays, and returns the cores of those
 // marks. A spot that runs into a dabbed mark is one of them, since any line between the two would
@@ -160,7 +194,7 @@ fn Hill.at(
   middle = core.middle()
   radius = distance(middle, way[try flushes.find_where(flush => flush == dip)])
   near = Shape.of(middle).with_rings(view, 3 * way.size).points()
-  dabs = near.filter(point => view.at(point.x, point.y) is none)
+  dabs = near.filter(point => view.is_protected(point.x, point.y))
   Hill { core, is_dabbed: (try dabs.map(dab => distance(middle, dab)).min()) < radius }
 }
 

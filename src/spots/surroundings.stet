@@ -2,6 +2,7 @@
 
 import ../picture { Patch }
 import ../view { View }
+import ./dabs
 import ./details
 import ./edge { Edge, is_on_another }
 import ./flush { Gauge }
@@ -26,9 +27,8 @@ pub fn extent_of(gauge: Gauge, mark: Mark, size: u8) -> Extent? {
   if touches_border(view, body.bounds()) or 1.0 + palette.tint[0] < min_red { return none }
 
   // In a rash, the body reaches onto the next spot, and a dab on that says nothing of this one.
-  var soft = body.without(mark.core), rim = body.grown(view).without(body)
-  soft.retain(point => not is_dab_on_another(view, mark, palette, point))
-  rim.retain(point => not is_dab_on_another(view, mark, palette, point))
+  soft = dabs.without_next_marks(view, mark, palette, body.without(mark.core))
+  rim = dabs.without_next_marks(view, mark, palette, body.grown(view).without(body))
   if 2 * rim.count(point => may_surround(view, palette, point)) < rim.size { return none }
 
   var own = mark.core.points()
@@ -37,7 +37,7 @@ pub fn extent_of(gauge: Gauge, mark: Mark, size: u8) -> Extent? {
   // The edge may be too red to be skin, and the core may have a white head.
   if soft.any(point => is_cloth(gauge, mark, palette, point)) { return none }
 
-  if touches_anything(gauge, mark, palette, body, size) { return none }
+  if touches_anything(gauge, mark, palette, body, rim, size) { return none }
   own.append(seen.without(mark.core).filter(point => not is_on_another(gauge, mark, point)))
   own.append(body.without(seen).filter(point => may_be_edge(view, palette, point)))
   if details.would_be_lost(gauge, mark, palette, body, own) { return none }
@@ -62,17 +62,27 @@ inline fn may_be_edge(view: View, palette: Palette, point: Point) -> Bool {
 
 // Whether a spot touches more than skin, a pore or another spot. Where its edge runs into that of a
 // shadow or of lips, no pixel can be told to be its own.
-fn touches_anything(gauge: Gauge, mark: Mark, palette: Palette, spot: Shape, size: u8) -> Bool {
+fn touches_anything(
+  gauge: Gauge,
+  mark: Mark,
+  palette: Palette,
+  spot: Shape,
+  rim: [Point],
+  size: u8,
+) -> Bool {
   view = gauge.view
   near = spot.grown(view)
   longest_pore = pores.longest_beside(mark.core, gauge.noise)
   var neighbors = List<Shape>()
-  for point in near.without(spot) {
-    if is_obstacle(view, mark, palette, near, point, longest_pore) { return true }
+  for point in rim {
+    if is_obstacle(view, palette, near, point, longest_pore) { return true }
     if not palette.is_tinted(view, point) { continue }
     match edge.ahead(gauge, mark, palette, point) {
       :ends | :stays => {}
-      :hits(other) => if is_obstacle(view, mark, palette, near, other, longest_pore) { return true }
+      :hits(other) => {
+        if dabs.is_on_next_mark(view, mark, palette, other) { continue }
+        if is_obstacle(view, palette, near, other, longest_pore) { return true }
+      }
       :meets(other) => {
         if neighbors.any(neighbor => neighbor.has(other)) { continue }
 
@@ -104,20 +114,6 @@ inline fn is_barred(view: View, palette: Palette, point: Point) -> Bool {
   levels[0] < min_red_of_a_pixel * palette.skin.at(point)[0] - odd_deviations * palette.grain_levels
 }
 
-// Whether a pixel is protected, and the tint deepens again on the way to it from a mark's core.
-fn is_dab_on_another(view: View, mark: Mark, palette: Palette, point: Point) -> Bool {
-  if view.at(point.x, point.y) is not none { return false }
-  var least = F32.infinity()
-  for step in mark.core.middle().line_to(point) {
-    if mark.core.has(step) { continue }
-    depth = palette.depth(view, step) else return false
-    if depth > max(least, 0.0) + 2.0 * palette.tolerance { return true }
-    least = min(least, depth)
-  }
-
-  false
-}
-
 inline fn is_cloth(gauge: Gauge, mark: Mark, palette: Palette, point: Point) -> Bool {
   not gauge.view.is_skin(point.x, point.y)
     and not gauge.is_redder(point, mark.skin)
@@ -125,19 +121,9 @@ inline fn is_cloth(gauge: Gauge, mark: Mark, palette: Palette, point: Point) -> 
 }
 
 // Healing would break a crease, a pale lash or a shadow's edge that runs into the spot.
-fn is_obstacle(
-  view: View,
-  mark: Mark,
-  palette: Palette,
-  spot: Shape,
-  start: Point,
-  longest_pore: Int,
-) -> Bool {
+fn is_obstacle(view: View, palette: Palette, spot: Shape, start: Point, longest_pore: Int) -> Bool {
   kind = palette.kind(view, start)
-  if kind is :plain | :foreign {
-    return kind is :foreign and not is_dab_on_another(view, mark, palette, start)
-  }
-
+  if kind is :plain | :foreign { return kind is :foreign }
   Shape.flooded(view, start, longest_pore, point => {
     not spot.has(point) and palette.kind(view, point) is not :plain
   }) is none
