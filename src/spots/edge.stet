@@ -8,6 +8,7 @@ import ./flush { Gauge }
 import ./outline { Mark }
 import ./palette { Palette, odd_deviations, rounding }
 import ./shape { Point, Rings, Shape }
+import ./tail { room }
 
 pub data Edge {
   palette: Palette,
@@ -74,7 +75,7 @@ fn first_palette(gauge: Gauge, mark: Mark, widest: Shape) -> Palette? {
   if palette.is_smooth() { return palette }
 
   // In a rash whose edges run together, that's tinted too, and the skin only shows in the gaps.
-  outer = ranks.some_of(widest.with_rings(gauge.view, outline.room).without(widest))
+  outer = ranks.some_of(widest.with_rings(gauge.view, room).without(widest))
   if not outer.any(point => is_on_another(gauge, mark, point)) { return palette }
 
   near = widest.grown(gauge.view)
@@ -93,7 +94,7 @@ fn first_palette(gauge: Gauge, mark: Mark, widest: Shape) -> Palette? {
 // Measures the skin again, now that more is known of where it is. Returns none if the new collar is
 // much less even, since it has then run into something.
 fn closer_palette(gauge: Gauge, mark: Mark, last: Palette, body: Shape) -> Palette? {
-  ring_count = (1.0 + gauge.noise.green / 2.0).to_int_clamped(1, outline.room)
+  ring_count = (1.0 + gauge.noise.green / 2.0).to_int_clamped(1, room)
 
   // Whatever is redder than the last skin is the far end of a long edge, or the next spot's.
   palest = collar(gauge, mark, body, ring_count).filter(point => {

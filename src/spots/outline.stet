@@ -8,6 +8,7 @@ import ../view { View }
 import ./flush { Gauge, min_spot_contrast }
 import ./seeds { Seed }
 import ./shape { Point, Proportions, Rings, Shape }
+import ./tail { Tail }
 
 pub data Mark {
   // The pixels that are at more than half of its depth.
@@ -101,7 +102,7 @@ fn measure(gauge: Gauge, take core: Shape, level: F32) -> Mark? {
   radius = (F32(points.size) / 3.0).sqrt()
   reddest =
     max(max(highest - 2.0 * gauge.smooth_grain_flush(), middle), try heart(gauge, core, radius))
-  (tail, skin) = try follow_tail(gauge, core, radius, level, middle)
+  Tail { length: tail, skin } = try Tail.of(gauge, core, radius, level, middle)
 
   // A cone's tip is 1.55 times as deep as its core's median. More than that is a speck on the mark.
   Mark { core, level, tail, peak: min(reddest, skin + 1.55 * (middle - skin)), skin }
@@ -110,72 +111,6 @@ fn measure(gauge: Gauge, take core: Shape, level: F32) -> Mark? {
 // Returns the mean flush at the very middle of a core, which a few samples of a large one miss.
 fn heart(gauge: Gauge, core: Shape, radius: F32) -> F32? {
   gauge.mean_around(core.middle(), u8((radius / 12.0).to_int_clamped(gauge.blur, 255)))
-}
-
-// The edge ends where the flush falls by less than this part of the depth, just ahead.
-const level_enough: F32 = 0.02
-
-// Past its edge, only this many rings are sure to be the skin that a spot lies on.
-pub const room = 3
-
-// Returns how many rings the flush goes on falling for, and the flush of the skin beyond them.
-fn follow_tail(gauge: Gauge, core: Shape, radius: F32, level: F32, middle: F32) -> (Size, F32)? {
-  ahead = (radius / 3.0).to_int_clamped(room - 1, 255)
-  longest = (1.8 * radius).to_int_clamped(0, 1024) + 2
-  rounding = try gauge.rounding_at(core.middle())
-  var rings = Rings.around(core), skins = List<List<F32>>(), flushes = List<F32?>()
-  for tail in 0..=longest {
-    while skins.size < tail + 2 * ahead {
-      skin = skin_in(gauge, rings.next(gauge.view), level)
-      flushes.push(ranks.mean_near_median(skin, 2.5 * gauge.grain_flush + rounding))
-      skins.push(skin)
-    }
-
-    here = flushes[tail] else continue
-    least = level_enough * (middle - here)
-    grain = gauge.grain_flush * (gauge.noise.clump / F32(skins[tail].size)).sqrt()
-    later = flushes[tail..]
-    near = max(fall(later[..1], later[1..room]), 0.0)
-
-    // Grain hides a gentle slope from one ring, but not from several.
-    is_falling = max(near - grain, fall(later[..1], later[1..=ahead])) > least + 2.0 * grain
-      or (2.0 * grain > least
-        and fall(later[..ahead], later[ahead..]) > least + 2.5 * grain / F32(ahead).sqrt())
-
-    // Once a steep fall has stopped at the usual skin, what falls farther on is something else,
-    // such as cloth.
-    before = (flushes.get(tail - 2) else level) else level
-    change = max(fall(later[..1], later[1..2]).abs(), near) + 2.0 * grain
-    has_stopped = change < max(least, 0.3 * rounding)
-      and before - here > 4.0 * change + 2.0 * rounding + gauge.grain_flush
-      and flush.contrast(here, gauge.usual) < min_spot_contrast / 2.0
-    if has_stopped or not is_falling or tail == longest {
-      // The redder side counts, since a spot may lie on the edge of a blotch.
-      beyond = skins[tail..tail + room].flat_map(skin => skin)
-      usual = try ranks.mean_near_median(beyond, 2.5 * gauge.grain_flush)
-      return (tail, max(usual, (try ranks.quantile(beyond, 0.75)) - gauge.grain_flush))
-    }
-  }
-
-  none
-}
-
-// How much the mean flush falls from some rings to others, or 0 if either have no skin.
-fn fall(inner: [F32?], outer: [F32?]) -> F32 {
-  from = ranks.mean(inner.filter_map(flush => flush)) else return 0.0
-  from - (ranks.mean(outer.filter_map(flush => flush)) else from)
-}
-
-// Returns the flushes of some of a ring's skin, apart from other marks. If there's little of that,
-// the ring is still too red to be skin, or is past its edge, and this returns nothing.
-fn skin_in(gauge: Gauge, ring: [Point], level: F32) -> List<F32> {
-  points = ranks.some_of(ring)
-  flushes = points.filter_map(point => {
-    pixel = try gauge.view.at(point.x, point.y)
-    if pixel.weight == 0 or gauge.is_redder(point, level) { none } else { gauge.of_rgb(pixel.rgb) }
-  })
-
-  if 4 * flushes.size < points.size { [] } else { flushes }
 }
 
 fn is_spot(gauge: Gauge, mark: Mark, seed: Seed, size: u8) -> Bool {

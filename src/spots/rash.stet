@@ -9,10 +9,11 @@ import ../ranks
 import ../view { View }
 import ./edge { is_on_another }
 import ./flush { Gauge }
-import ./outline { room }
+import ./outline
 import ./palette { Palette }
 import ./shape { Point, Shape }
 import ./spot { Spot }
+import ./tail { room }
 
 // It takes this many spots to hem some skin in.
 const min_spots = 3
