@@ -25,7 +25,8 @@ pub fn without_next_marks(
   points
 }
 
-// A tint leads up to another mark if it rises again by this many times the skin's tolerance.
+// A tint leads up to another mark if it rises again by this many times the skin's tolerance. Found
+// by trial.
 const next_mark_tolerances: F32 = 2.0
 
 // Whether a pixel is a dab, and the tint deepens again on the way to it from a mark's core. What's
@@ -173,6 +174,9 @@ fn step_up(gauge: Gauge, point: Point) -> Point? {
 // A red mark beside a spot. Its core is what's above half way from the dip between them to its top.
 data Hill { core: Shape, is_dabbed: Bool }
 
+// A dab is looked for this many times as far from a hill as the spot is. Found by trial.
+const dab_search_ratio = 3
+
 // Returns none unless a top is parted from a spot's middle by more than grain, and is on a mark
 // that's small enough for a spot, and near enough to the mask to have been left for that.
 fn Hill.at(
@@ -185,17 +189,27 @@ fn Hill.at(
   (view, way) = (gauge.view, top.line_to(spot.mark.core.middle()))
   flushes = way.map(point => gauge.smooth_at(point) else F32.infinity())
   (peak, dip) = (try flushes.first(), try flushes.min())
-  if (peak - dip) * spot.palette.skin.at(top)[0] <= spot.palette.tolerance { return none }
 
-  level = (dip + peak) / 2.0
-  core = try Shape.flooded(view, top, 2 * Int(size), point => gauge.is_redder(point, level))
+  // Flush is a share of red, so this turns it into levels of green.
+  [red, _, _] = spot.palette.skin.at(top)
+  if (peak - dip) * red <= spot.palette.tolerance { return none }
+
+  // It may be as wide as the largest box.
+  (half_way, widest) = ((dip + peak) / 2.0, 2 * Int(size))
+  core = try Shape.flooded(view, top, widest, point => gauge.is_redder(point, half_way))
   if core.points().any(is_found) { return none }
 
+  // A dab is on the hill if it's nearer to its middle than the dip is.
   middle = core.middle()
-  radius = distance(middle, way[try flushes.find_where(flush => flush == dip)])
-  near = Shape.of(middle).with_rings(view, 3 * way.size).points()
-  dabs = near.filter(point => view.is_protected(point.x, point.y))
-  Hill { core, is_dabbed: (try dabs.map(dab => distance(middle, dab)).min()) < radius }
+  to_dip = distance(middle, way[try flushes.find_where(flush => flush == dip)])
+  to_dab = try distance_to_dab(view, middle, dab_search_ratio * way.size)
+  Hill { core, is_dabbed: to_dab < to_dip }
+}
+
+// Returns none if no protected pixel is within this many rings of a point.
+fn distance_to_dab(view: View, from: Point, ring_count: Int) -> F32? {
+  near = Shape.of(from).with_rings(view, ring_count).points()
+  near.filter(point => view.is_protected(point.x, point.y)).map(dab => distance(from, dab)).min()
 }
 
 fn distance(from: Point, to: Point) -> F32 { F32(to.x - from.x).hypot(F32(to.y - from.y)) }

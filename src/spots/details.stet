@@ -96,20 +96,41 @@ inline fn find(
   found
 }
 
-// How many levels a JPEG may have put some pixels off by. It smears color farther than lightness,
-// which draws a faint line along a mark's outline.
+// A JPEG smears color farther than lightness, which draws a faint line along a mark's outline. That
+// lies within this many pixels of it. Found by trial.
+const smear = 3
+
+// It puts any pixel off by this many levels, and by a part of the mark's depth that's larger along
+// that line. All three were found by trial.
+const jpeg_levels: F32 = 3.0
+const jpeg_share: F32 = 0.05
+const jpeg_share_on_outline: F32 = 0.2
+
+// How many levels a JPEG may have put some pixels off by.
 fn jpeg_error(mark: Mark, palette: Palette, points: [Point]) -> F32 {
-  on_outline = points.count(point => [(3, 0), (-3, 0), (0, 3), (0, -3)].any(((right, down)) => {
-    Point.at(point.x + right, point.y + down) is some(other)
-      and mark.core.has(other) != mark.core.has(point)
+  share = if follow_outline(points, mark.core) { jpeg_share_on_outline } else { jpeg_share }
+  jpeg_levels + palette.full_depth * share
+}
+
+// Whether over three quarters of some points are within a smear of a core's outline. That share was
+// found by trial.
+fn follow_outline(points: [Point], core: Shape) -> Bool {
+  steps = [(smear, 0), (-smear, 0), (0, smear), (0, -smear)]
+  near = points.count(point => steps.any(((right, down)) => {
+    Point.at(point.x + right, point.y + down) is some(other) and core.has(other) != core.has(point)
   }))
 
-  3.0 + palette.full_depth * if 4 * on_outline > 3 * points.size { 0.2 } else { 0.05 }
+  4 * near > 3 * points.size
 }
 
 // What's left of a spot's middle beside a white head has more than this, and a bent or a crossed
 // line has less.
 const min_detail_solidity: F32 = 0.45
+
+// A glint on a spot may be pure white, up to this length or a sixth of the spot. Both were found by
+// trial.
+const longest_glint: F32 = 7.0
+const glints_per_spot: F32 = 6.0
 
 // Whether it's a part of the mark, another spot or a white head.
 fn Detail.may_go(self, gauge: Gauge, body: Shape) -> Bool {
@@ -120,8 +141,8 @@ fn Detail.may_go(self, gauge: Gauge, body: Shape) -> Bool {
 
   // It may lie on the mark's edge, with clear skin on most sides.
   (color, under) = (reddest(gauge, @inside, 2), reddest(gauge, @around, 4))
-  is_small = length <= max(longest_glint, F32(body.bounds().width) / 6.0)
-  @is_tip or is_spot(color, under) or is_white_head(color, under, is_small)
+  may_be_glint = length <= max(longest_glint, F32(body.bounds().width) / glints_per_spot)
+  @is_tip or is_spot(color, under) or is_white_head(color, under, may_be_glint)
 }
 
 // The color of the reddest of every n points.
@@ -143,15 +164,21 @@ fn is_spot(color: Levels, under: Levels) -> Bool {
   redness(color, under) > spot_redness * max(1.0 - color[0] / under[0], 0.0)
 }
 
-// A glint on a spot may be pure white, up to this length or a sixth of the spot.
-const longest_glint: F32 = 7.0
+// A white head keeps at least this much of each channel of what it lies on. Found by trial.
+const min_head_light: F32 = 0.96
 
-// A white head is pale and creamy. A bead may be any color.
-fn is_white_head(color: Levels, under: Levels, is_small: Bool) -> Bool {
+// The colors that count as creamy, which were found by trial. Less blue for its green is yellow.
+// More green or blue for its red is cold, and nearly as much blue as red is pure white.
+const min_blue_per_green: F32 = 0.65
+const max_cold_per_red: F32 = 1.02
+const white_blue_per_red: F32 = 0.96
+
+// A white head is pale and creamy, or else is as small as a glint. A bead may be any color.
+fn is_white_head(color: Levels, under: Levels, may_be_glint: Bool) -> Bool {
   [red, green, blue] = color
-  redness(color, under) < -min_spot_contrast / 2.0
-    and (every c in 0..3 { color[c] >= 0.96 * under[c] })
-    and 0.65 * green <= blue
-    and max(green, blue) <= 1.02 * red
-    and (is_small or blue <= 0.96 * red)
+  is_pale = redness(color, under) < -min_spot_contrast / 2.0
+  is_light = every c in 0..3 { color[c] >= min_head_light * under[c] }
+  is_warm_white = min_blue_per_green * green <= blue and max(green, blue) <= max_cold_per_red * red
+  is_creamy = blue <= white_blue_per_red * red
+  is_pale and is_light and is_warm_white and (is_creamy or may_be_glint)
 }

@@ -147,35 +147,52 @@ pub fn ahead(gauge: Gauge, mark: Mark, palette: Palette, point: Point) -> Ahead 
 
 inline fn whole(pixels: F32) -> Int { pixels.round_half_even().to_int_clamped(-4096, 4096) }
 
-// A fall of this many levels may be all rounding.
-const no_fall: F32 = 0.3
+// The tail falls by half of the full depth, and is steeper on some sides than on average. So a tint
+// that's some part of the full depth takes this many times that part of the tail. Found by trial.
+const tail_per_depth: F32 = 1.4
+
+// A ring is compared with at least this many on each side of it. Found by trial.
+const min_span = 2
 
 // Returns how many more rings the edge takes than are seen. That's as many as its slope needs
 // to cross the tolerance, and then as long as each ring as a whole is paler than the last.
 fn hidden_rings(gauge: Gauge, mark: Mark, palette: Palette, seen: Shape) -> Size {
-  // The tail falls by half of the full depth, and is steeper on some sides than on average.
-  share = min(1.4 * palette.tolerance / palette.full_depth, 1.0)
+  share = min(tail_per_depth * palette.tolerance / palette.full_depth, 1.0)
   fewest = if palette.is_smooth() { 0 } else { min(mark.tail, 1) }
   least = (F32(mark.tail) * share).to_int_clamped(fewest, mark.tail)
 
-  span = max(least / 2, 2)
-  var rings = Rings.around(seen), depths = List<F32>(), grain: F32 = 0.0
+  span = max(least / 2, min_span)
+  var rings = Rings.around(seen), depths = List<F32>(), grain_levels: F32 = 0.0
   for count in least..=mark.tail {
     while depths.size <= count + span {
       points = ranks.some_of(rings.next(gauge.view))
       ring = points.filter_map(point => palette.depth(gauge.view, point))
       depths.push(ranks.mean_near_median(ring, palette.tolerance) else 0.0)
-      grain = palette.grain_levels * (gauge.noise.clump / F32(max(ring.size, 1))).sqrt()
+      grain_levels = palette.grain_levels * (gauge.noise.clump / F32(max(ring.size, 1))).sqrt()
     }
 
-    // An edge levels off. What falls faster than it did is the start of cloth or of lit skin.
     here = depths[count]
-    fall = here - (ranks.mean(depths[count + 1..]) else here)
     before = ranks.mean(depths[max(count - span, 0)..count]) else (here + palette.tolerance)
-    if fall <= no_fall + 0.7 * grain or fall > before - here + no_fall + 2.0 * grain {
-      return count
-    }
+    after = ranks.mean(depths[count + 1..]) else here
+    if ends_edge(before - here, here - after, grain_levels) { return count }
   }
 
   mark.tail + 1
+}
+
+// A fall of this many levels may be all rounding. Found by trial.
+const no_fall: F32 = 0.3
+
+// A fall is doubted by this many standard deviations of a ring's grain, and a steepening by this
+// many. Both were found by trial.
+const fall_deviations: F32 = 0.7
+const steepening_deviations: F32 = 2.0
+
+// Whether an edge ends at a ring, given how many levels the tint falls up to it and beyond it.
+inline fn ends_edge(last_fall: F32, next_fall: F32, grain_levels: F32) -> Bool {
+  is_level = next_fall <= no_fall + fall_deviations * grain_levels
+
+  // An edge levels off. What falls faster than it did is the start of cloth or of lit skin.
+  is_steeper = next_fall > last_fall + no_fall + steepening_deviations * grain_levels
+  is_level or is_steeper
 }
