@@ -1,5 +1,6 @@
 import random
-import ../tests/scene { Scene, box, rgb, tan }
+import ../tests/helpers/colors { rgb, tan }
+import ../tests/helpers/scene { Scene, box }
 
 // The narrow average of a row that differs only in its greens, in levels.
 fn averaged(greens: [u8], skin: [u8], gap: Gap = 0) -> List<F64> {

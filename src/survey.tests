@@ -1,6 +1,7 @@
 import random
+import ../tests/helpers/colors { tan }
+import ../tests/helpers/scene { Scene, box }
 import ./sampling
-import ../tests/scene { Scene, box, tan }
 
 test "the skin as a whole says how grainy it is, as far as some patch agrees" {
   var scene = Scene(80, 40, tan.calm), rng = random.new(1)

@@ -1,4 +1,5 @@
-import ../tests/scene { Scene, box, rgb, tan }
+import ../tests/helpers/colors { rgb, tan }
+import ../tests/helpers/scene { Scene, box }
 
 // The tone and the nearby tone at a pixel, with a radius of 32.
 fn tones_at(scene: Scene, x: Int, y: Int) -> Reading? {

@@ -3,7 +3,8 @@
 import random
 import ../gentleskin { Settings }
 import ../src/picture { Rgb }
-import ./scene { Scene, any_color, any_skin, blend, box, full, reddened, rgb }
+import ./helpers/colors { any_color, any_skin, blend, reddened, rgb }
+import ./helpers/scene { Scene, box, full }
 
 type Depth = Int where 8 <= it <= 18
 type Grain = Int where 0 <= it <= 3

@@ -1,10 +1,13 @@
 // A mark is only a spot if it's nearly as bright as the skin, and that skin surrounds it.
 
 import random
-import ./scene { Scene, box, pale, rgb, squared }
-import ./spotty {
-  Blemish, any_cheek, any_spot, are_around, crease, dot, dot_at, five_marks, four_dots, lash,
-  pale_skin, pink, sloping_light,
+import ./helpers/blotches { squared }
+import ./helpers/checks { are_around }
+import ./helpers/colors { pale, rgb }
+import ./helpers/scene { Scene, box }
+import ./helpers/spots {
+  Blemish, any_cheek, any_spot, crease, dot, dot_at, five_marks, four_dots, lash, pale_skin, pink,
+  sloping_light,
 }
 
 test "lines, a speck, a mole and a large block aren't spots" {

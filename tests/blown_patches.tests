@@ -2,7 +2,9 @@
 
 import random
 import ../gentleskin { Problem, Settings }
-import ./scene { Scene, box, full, mottled, pale, rgb, squared, usual }
+import ./helpers/blotches { mottled, squared }
+import ./helpers/colors { pale, rgb }
+import ./helpers/scene { Scene, box, full, usual }
 
 const cheek = box(0, 0, 20, 20)
 const forehead = box(25, 65, 20, 20)

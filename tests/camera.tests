@@ -4,8 +4,9 @@
 import random
 import ../gentleskin { Settings }
 import ../src/picture { Rgb }
-import ./halos { has_no_halo }
-import ./scene { Scene, any_skin, box, distance, full, pale, reddened }
+import ./helpers/checks { has_no_halo }
+import ./helpers/colors { any_skin, distance, pale, reddened }
+import ./helpers/scene { Scene, box, full }
 
 type Radius = Int where 200 <= it <= 600
 

@@ -2,8 +2,10 @@
 
 import random
 import ../gentleskin { Settings }
-import ./scene { Scene, any_skin, box, full, pale, reddened, squared, usual }
-import ./speckle { deviation }
+import ./helpers/blotches { squared }
+import ./helpers/checks { blotch_grain }
+import ./helpers/colors { any_skin, pale, reddened }
+import ./helpers/scene { Scene, box, full, usual }
 
 // How far green has risen in the three pixels of clear skin all around the square.
 fn rise_of_ring(before: Scene, after: Scene) -> F64 {
@@ -46,5 +48,6 @@ test "a blotch that barely passes for skin doesn't speckle in clumpy grain" {
   (depth, clump) = (each(24..=34), each(2, 4))
   var before = squared(pale.calm, reddened(pale.calm, depth)), rng = random.new(depth)
   before.add_clumps(edit rng, 12, clump)
-  expect deviation(before.retouched(Settings { ..usual, limit: 255 })) / deviation(before) <= 2.0
+  expect blotch_grain(before.retouched(Settings { ..usual, limit: 255 })) / blotch_grain(before)
+    <= 2.0
 }

@@ -3,9 +3,10 @@
 import math { pi }
 import random
 import ../gentleskin { Settings }
-import ./rashes { Rash, any_rash, sixteen }
-import ./scene { Scene, box, distance, pale, rgb }
-import ./spotty { Blemish, any_cheek, healing, pale_skin }
+import ./helpers/colors { distance, pale, rgb }
+import ./helpers/rashes { Rash, any_rash, sixteen }
+import ./helpers/scene { Scene, box }
+import ./helpers/spots { Blemish, any_cheek, healing, pale_skin }
 
 const settings = Settings { ..healing, spot_size: 24 }
 const fading = Settings { ..healing, spot_size: 0 }

@@ -5,7 +5,8 @@ import math { pi }
 import random
 import ../gentleskin { Settings }
 import ../src/picture { Rgb }
-import ./scene { Scene, any_skin, blend, box, distance, full, reddened, rgb }
+import ./helpers/colors { any_skin, blend, distance, reddened, rgb }
+import ./helpers/scene { Scene, box, full }
 
 type Kind = lash | crease
 type Grain = Int where 0 <= it <= 3

@@ -4,8 +4,10 @@
 import random
 import ../gentleskin { Settings }
 import ../src/picture { Patch }
-import ./scene { Scene, box, distance, largest_change, pale, reddened, rgb, squared }
-import ./spotty { any_cheek, any_spot, dot, dot_on_a_blotch, healing, pale_skin }
+import ./helpers/blotches { mottled, squared }
+import ./helpers/colors { distance, pale, reddened, rgb }
+import ./helpers/scene { Scene, box, largest_change }
+import ./helpers/spots { any_cheek, any_spot, dot, dot_on_a_blotch, healing, pale_skin }
 
 const unfeathered = Settings { strength: 100, limit: 120, radius: 60 }
 
@@ -115,7 +117,7 @@ test "the skin around a spot gets its share, and the feather doesn't tint a spot
 type Feather = Int where 0 <= it <= 200
 
 test "with any mask and settings, each pixel gets its share" (seed: Int, feather: Feather) {
-  var rng = random.new(seed), before = scene.mottled(seed, 40, 30)
+  var rng = random.new(seed), before = mottled(seed, 40, 30)
   for _ in 0..4 {
     before = any_spot(edit rng, rng.below(40), rng.below(30), 9).on(before)
   }

@@ -1,6 +1,7 @@
 import random
 import ../src/picture { Rgb }
-import ./scene { Scene, box, dark, pale, reddened, rgb, tan }
+import ./helpers/colors { dark, pale, reddened, rgb, tan }
+import ./helpers/scene { Scene, box }
 
 // How surely `other` is skin, in a picture whose sample is `sampled`.
 fn certainty(sampled: Rgb, other: Rgb) -> u8 {

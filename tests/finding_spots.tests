@@ -2,10 +2,13 @@
 
 import random
 import ../gentleskin { Settings }
-import ./scene { Scene, blend, box, pale, rgb, squared }
-import ./spotty {
-  Blemish, any_cheek, any_spot, are_around, dot, dot_at, dot_on_a_blotch, healing, holds, lash,
-  pale_skin, pink, sloping_light, three_dots, very_red_dot,
+import ./helpers/blotches { squared }
+import ./helpers/checks { are_around, holds }
+import ./helpers/colors { pale, rgb }
+import ./helpers/scene { Scene, box }
+import ./helpers/spots {
+  Blemish, any_cheek, any_spot, dot, dot_at, dot_on_a_blotch, healing, lash, pale_skin, pink,
+  sloping_light, three_dots, very_red_dot,
 }
 
 test "spots are listed by their tops, each in a box that holds it" {

@@ -2,10 +2,11 @@
 
 import random
 import ../gentleskin { Settings }
-import ./scene { Scene, any_skin, box, dark, pale }
-import ./spotty {
-  any_cheek, any_spot, are_around, crease, dot, dot_at, grainy_dark_skin, healing, Blemish,
-  pale_skin,
+import ./helpers/checks { are_around }
+import ./helpers/colors { dark, distance }
+import ./helpers/scene { Scene, box }
+import ./helpers/spots {
+  Blemish, any_cheek, any_spot, crease, dot, dot_at, grainy_dark_skin, healing, pale_skin, pink,
 }
 
 test "a spot is found in the grain of dark skin, and nothing else is" {
@@ -70,7 +71,7 @@ test "in grain too, a large cone is measured at half its depth" {
 
 test "in grain too, a speck is no spot, and nor is a dot that a faint crease crosses" {
   var scene = pale_skin(), rng = random.new(each(0..8))
-  scene.paint(box(30, 80, 2, 2), spotty.pink)
+  scene.paint(box(30, 80, 2, 2), pink)
   for x in [70, 120] { dot(edit scene, x, 80) }
   crease(edit scene, box(55, 80, 30, 1), 0.9)
   scene.add_grain(edit rng, each(2, 6))
@@ -116,11 +117,11 @@ test "any spot ends with the skin's average and grain, even if it had none" (
 
 test "clumps of grain stay clumps in a healed spot" {
   var before = pale_skin(), rng = random.new(each(0..4))
-  dot(edit before, 80, 80, spotty.pink, 20)
+  dot(edit before, 80, 80, pink, 20)
   before.add_clumps(edit rng, 5, 4)
   after = before.retouched(Settings { ..healing, spot_size: 50 })
   alike = List
     .filled_by(400, i => (70 + i % 20, 70 + i / 20))
-    .count(((x, y)) => scene.distance(after.at(x, y), after.at(x + 1, y)) <= 1)
+    .count(((x, y)) => distance(after.at(x, y), after.at(x + 1, y)) <= 1)
   expect alike >= 160 and 1.6 <= after.deviation(box(70, 70, 20, 20), 1) <= 6.3
 }

@@ -2,22 +2,12 @@
 
 import random
 import ../gentleskin { Settings }
-import ./scene { Scene, box, distance, largest_change, pale, reddened, rgb, squared }
-import ./spotty {
-  Blemish, any_cheek, any_spot, crease, dot, dot_on_a_blotch, five_marks, four_dots, healing, holds,
-  lash, pale_skin, sloping_light, three_dots, very_red_dot,
-}
-
-// Whether the picture comes out as with a spot size of 0, outside the listed boxes.
-pub fn is_as_ever_outside(before: Scene, settings: Settings) -> Bool {
-  boxes = before.spots(settings.spot_size)
-  (healed, faded) =
-    (before.retouched(settings), before.retouched(Settings { ..settings, spot_size: 0 }))
-  every y in 0..before.layout.height {
-    every x in 0..before.layout.width {
-      healed.at(x, y) == faded.at(x, y) or boxes.any(area => holds(area, box(x, y, 1, 1)))
-    }
-  }
+import ./helpers/checks { is_as_ever_outside }
+import ./helpers/colors { blend, distance, pale, reddened, rgb }
+import ./helpers/scene { Scene, box, largest_change }
+import ./helpers/spots {
+  Blemish, any_cheek, any_spot, crease, dot, dot_on_a_blotch, five_marks, four_dots, healing,
+  pale_skin, sloping_light, three_dots, very_red_dot,
 }
 
 test "dots heal to the skin's color, even one that's too red to be skin" {
@@ -64,7 +54,7 @@ test "on a blotch too, less strength goes that part of the way" {
   (was, full) = (before.at(80, 80), before.retouched(healing).at(80, 80))
   strength = each(10, 50, 80)
   part = before.retouched(Settings { ..healing, strength }).at(80, 80)
-  expect distance(part, scene.blend(was, full, F64(strength) / 100.0)) <= 1
+  expect distance(part, blend(was, full, F64(strength) / 100.0)) <= 1
 }
 
 test "marks that aren't spots come out as ever, and a block heals once it's small enough" {

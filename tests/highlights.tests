@@ -3,9 +3,9 @@
 import random
 import ../gentleskin { Settings }
 import ../src/picture { Rgb }
-import ./scene {
-  Scene, any_skin, blend, box, distance, full, largest_change, pale, reddened, rgb, squared, usual,
-}
+import ./helpers/blotches { squared }
+import ./helpers/colors { any_skin, blend, distance, pale, reddened, rgb }
+import ./helpers/scene { Scene, box, full, largest_change, usual }
 
 test "a clear cheek with a blown highlight stays as it was" {
   var before = squared(pale.calm, pale.calm)

@@ -4,9 +4,9 @@ import math { pi }
 import random
 import ../gentleskin { Settings }
 import ../src/picture { Patch, Rgb }
-import ./scene {
-  Scene, any_skin, blend, box, distance, largest_change, pale, reddened, rgb, squared, tan,
-}
+import ./helpers/blotches { squared }
+import ./helpers/colors { any_skin, blend, distance, pale, reddened, rgb, tan }
+import ./helpers/scene { Scene, box }
 
 const fading = Settings { strength: 100, limit: 120, radius: 60 }
 

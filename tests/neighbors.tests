@@ -5,8 +5,9 @@ import math { pi }
 import random
 import ../gentleskin { Settings }
 import ../src/picture { Rgb }
-import ./scene { Scene, any_skin, blend, box, distance, rgb }
-import ./spotty { Blemish, any_spot }
+import ./helpers/colors { any_skin, blend, distance, rgb }
+import ./helpers/scene { Scene, box }
+import ./helpers/spots { Blemish, any_spot }
 
 const side = 72
 

@@ -4,8 +4,9 @@ import math { pi }
 import random
 import ../gentleskin { Settings }
 import ../src/picture { Rgb }
-import ./scene { Scene, blend, box, largest_change, pale, rgb }
-import ./spotty { Blemish, any_cheek, any_spot, crease, dot, healing, pale_skin }
+import ./helpers/colors { blend, pale, rgb }
+import ./helpers/scene { Scene, box, largest_change }
+import ./helpers/spots { Blemish, any_cheek, any_spot, crease, dot, healing, pale_skin }
 
 const wide = Settings { ..healing, spot_size: 60 }
 

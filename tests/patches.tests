@@ -3,18 +3,20 @@
 import random
 import ../gentleskin { Settings }
 import ../src/picture { Rgb }
-import ./scene { Scene, box, full, mottled, reddened, rgb }
+import ./helpers/blotches { mottled }
+import ./helpers/colors { reddened, rgb }
+import ./helpers/scene { Scene, box, full }
 
 // Twelve colors, none of which passes for another.
-const colors: List<Rgb> = List.filled_by(12, i => {
+const swatch_colors: List<Rgb> = List.filled_by(12, i => {
   green = [200, 110, 60][i / 4]
   rgb(210, u8(green), u8(green * [120, 85, 60, 40][i % 4] / 100))
 })
 
 // A column of swatches on black, each with its own color, patch and blotch.
 fn swatches() -> Scene {
-  var scene = Scene { ..Scene(32, 64 * colors.size, rgb(0, 0, 0)), patches: [] }
-  for i, color in colors {
+  var scene = Scene { ..Scene(32, 64 * swatch_colors.size, rgb(0, 0, 0)), patches: [] }
+  for i, color in swatch_colors {
     scene.paint(box(0, 64 * i, 32, 32), color)
     scene.paint(box(10, 64 * i + 10, 12, 12), reddened(color, 12))
     scene.patches.push(box(0, 64 * i, 4, 4))
@@ -24,7 +26,7 @@ fn swatches() -> Scene {
 }
 
 test "a swatch is skin, and its blotch fades, just if its own patch is among those given" {
-  count = each(1..=colors.size)
+  count = each(1..=swatch_colors.size)
   var scene = swatches(), rng = random.new(count)
   all = scene.patches
   rng.shuffle(edit scene.patches)
@@ -32,7 +34,7 @@ test "a swatch is skin, and its blotch fades, just if its own patch is among tho
 
   skin = scene.skin()
   after = scene.retouched(Settings { ..full, radius: 14 })
-  for i, color in colors {
+  for i, color in swatch_colors {
     (x, y) = (16, 64 * i + 16)
     if scene.patches.has(all[i]) {
       expect skin[32 * y + x] == 255

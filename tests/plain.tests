@@ -7,8 +7,9 @@ import ../gentleskin { Settings }
 import ../src/grain
 import ../src/majority { Majority, Role }
 import ../src/picture { Patch, Rgb }
-import ./scene { Scene, any_color, any_skin, box, distance, mottled, pale, rgb }
-import ./seams { any_reds }
+import ./helpers/blotches { any_reds, mottled }
+import ./helpers/colors { any_color, any_skin, distance, pale, rgb }
+import ./helpers/scene { Scene, box }
 
 // Lightness, redness and yellowness.
 type Parts = [F64; 3]

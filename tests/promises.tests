@@ -3,9 +3,10 @@
 import random
 import ../gentleskin { Settings }
 import ../src/picture { Format, Layout, Patch, Rgb }
-import ./healing { is_as_ever_outside }
-import ./scene { Scene, full, mottled }
-import ./spotty { any_spot }
+import ./helpers/blotches { mottled }
+import ./helpers/checks { is_as_ever_outside }
+import ./helpers/scene { Scene, full }
+import ./helpers/spots { any_spot }
 
 type Side = Int where 1 <= it <= 24
 type Padding = Int where 0 <= it <= 5

@@ -2,51 +2,17 @@
 
 import random
 import ../gentleskin { Settings }
-import ./scene { Scene, any_skin, blend, box, distance, largest_change, pale, rgb }
-import ./spotty { healing, pale_skin }
+import ./helpers/colors { blend, distance, pale, rgb }
+import ./helpers/rashes { Rash, any_rash, sixteen }
+import ./helpers/scene { Scene, box, largest_change }
+import ./helpers/spots { healing, pale_skin }
 
-// Rows of spots from x and y. Each is whole out to `inner` from its center, and gone at `outer`.
-pub data Rash {
-  x: Int = 50,
-  y: Int = 50,
-  columns: Int,
-  rows: Int,
-  pitch: Int,
-  inner: F64 = 1.0,
-  outer: F64,
-}
-
-// Where spots overlap, their factors multiply. Levels are rounded last.
-pub fn Rash.on(self, clear: Scene) -> Scene {
-  var scene = clear
-  for i in 0..scene.protection.size {
-    (x, y) = (i % scene.layout.width - @x, i / scene.layout.width - @y)
-    var light = [1.0; 3]
-    for k in 0..@columns * @rows {
-      (right, down) = (F64(x - k % @columns * @pitch), F64(y - k / @columns * @pitch))
-      if max(right.abs(), down.abs()) >= @outer { continue }
-      far = right.hypot(down)
-      if far >= @outer { continue }
-      cover = min((@outer - far) / (@outer - @inner), 1.0)
-      for c, factor in [0.92, 0.72, 0.75] { light[c] *= 1.0 - cover * (1.0 - factor) }
-    }
-
-    for c, share in light {
-      edit level = scene.pixels[3 * i + c]
-      level = u8((F64(level) * share).round().to_int_clamped(0, 255))
-    }
-  }
-
-  scene
-}
-
-pub const sixteen = Rash { columns: 4, rows: 4, pitch: 10, outer: 7.0 }
 const nine = Rash { columns: 3, rows: 3, pitch: 9, outer: 6.0 }
 
 const settings = Settings { ..healing, spot_size: 24 }
 
 fn expect_to_clear(rash: Rash, clear: Scene) {
-  expect rash.is_listed(clear)
+  expect is_listed(rash, clear)
   expect largest_change(clear, rash.on(clear).retouched(settings)) <= 3
 }
 
@@ -69,31 +35,18 @@ test "so do those that left a few pixels, or came out too pale" {
   expect_to_clear(rash, pale_skin())
 }
 
-// Returns a rash whose edges may run together, and skin of any complexion for it.
-pub fn any_rash(seed: Int) -> (Rash, Scene) {
-  var rng = random.new(seed)
-  outer = 5 + rng.below(4)
-  rash = Rash {
-    columns: 2 + rng.below(3),
-    rows: 2 + rng.below(3),
-    pitch: (3 * outer).ceil_div(2) + rng.below(outer / 2 + 1),
-    inner: rng.float(),
-    outer: F64(outer),
-  }
-
-  (rash, Scene(110, 110, any_skin(edit rng)))
+fn is_listed(rash: Rash, clear: Scene) -> Bool {
+  rash.on(clear).spots(24).size == rash.columns * rash.rows
 }
-
-fn Rash.is_listed(self, clear: Scene) -> Bool { @on(clear).spots(24).size == @columns * @rows }
 
 // The widest and tightest are taken for grain, as they always were.
 test "nearly every such rash is listed whole" {
-  expect List.filled_by(20, any_rash).count(((rash, clear)) => rash.is_listed(clear)) >= 19
+  expect List.filled_by(20, any_rash).count(((rash, clear)) => is_listed(rash, clear)) >= 19
 }
 
 test "any rash that's listed whole clears, on any complexion" (seed: Int) {
   (rash, clear) = any_rash(seed)
-  if rash.is_listed(clear) {
+  if is_listed(rash, clear) {
     expect largest_change(clear, rash.on(clear).retouched(settings)) <= 3
   }
 }

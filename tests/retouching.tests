@@ -1,7 +1,9 @@
 // What the photographer sees: blotches fade, and the rest stays.
 
 import ../gentleskin { Settings }
-import ./scene { Complexion, Scene, box, dark, distance, full, pale, rgb, squared, tan, usual }
+import ./helpers/blotches { squared }
+import ./helpers/colors { Complexion, dark, distance, pale, rgb, tan }
+import ./helpers/scene { Scene, box, full, usual }
 
 // A picture with a square blotch, whose middle is at 32, 24.
 fn blotchy(skin: Complexion) -> Scene {

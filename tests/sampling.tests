@@ -2,9 +2,10 @@
 
 import random
 import ../gentleskin { Settings }
-import ./halos { any_blotches, has_no_grainy_halo }
-import ./scene { any_skin, box, full, pale, reddened, rgb, squared, usual }
-import ./speckle { deviation }
+import ./helpers/blotches { any_blotches, squared }
+import ./helpers/checks { blotch_grain, has_no_grainy_halo }
+import ./helpers/colors { any_skin, pale, reddened, rgb }
+import ./helpers/scene { box, full, usual }
 
 test "a patch on a white highlight brings no halo" {
   var smooth = squared(pale.calm, pale.flushed), rng = random.new(1)
@@ -31,7 +32,8 @@ test "a patch of one pixel brings no speckle" {
   var scene = squared(pale.calm, reddened(pale.calm, depth)), rng = random.new(each(0..6))
   scene.patches = [box(5, 5, 1, 1)]
   scene.add_grain(edit rng, 12)
-  expect deviation(scene.retouched(Settings { ..usual, limit: 255 })) / deviation(scene) <= 2.0
+  expect blotch_grain(scene.retouched(Settings { ..usual, limit: 255 })) / blotch_grain(scene)
+    <= 2.0
 }
 
 type Radius = Int where 1 <= it <= 100
@@ -91,7 +93,8 @@ test "a patch of any size brings no speckle" (seed: Int) {
   var scene = squared(clear, reddened(clear, 20 + rng.below(17)))
   scene.patches = [box(5, 5, size, size)]
   scene.add_grain(edit rng, 6 + rng.below(15))
-  expect deviation(scene.retouched(Settings { ..usual, limit: 255 })) / deviation(scene) <= 2.0
+  expect blotch_grain(scene.retouched(Settings { ..usual, limit: 255 })) / blotch_grain(scene)
+    <= 2.0
 }
 
 test "a patch on a white backdrop brings no halo, however much of the picture that is" {

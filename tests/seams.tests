@@ -3,10 +3,10 @@
 import random
 import ../gentleskin { Settings }
 import ../src/picture { Rgb }
-import ./halos { has_no_halo }
-import ./scene {
-  Scene, any_color, any_skin, blend, box, distance, full, pale, reddened, rgb, squared, usual,
-}
+import ./helpers/blotches { any_reds, squared }
+import ./helpers/checks { has_no_halo }
+import ./helpers/colors { any_color, any_skin, blend, distance, pale, reddened, rgb }
+import ./helpers/scene { Scene, box, full, usual }
 
 fn highest_blue(scene: Scene) -> u8 {
   List.filled_by(scene.pixels.size / 3, i => scene.pixels[3 * i + 2]).max()
@@ -31,32 +31,6 @@ test "so does a soft seam" {
   after = before.retouched(Settings { ..usual, radius: 120 })
   for x in 70..90 { expect after.at(x, 80).green >= 191 }
   expect highest_blue(after) <= 193
-}
-
-// A blotch of any depth, from yellowish to so purple that it has more blue than the clear skin.
-fn any_red(edit rng: random.Rng, clear: Rgb) -> Rgb {
-  blotch = reddened(clear, 2 + rng.below(24))
-  Rgb { ..blotch, blue: u8(min(Int(blotch.blue) * (85 + rng.below(36)) / 100, 255)) }
-}
-
-// Evenly lit skin that's sampled at its left end. Its blotches touch and overlap, with hard or soft
-// edges, and may cover most of it. One of them may be sampled too.
-pub fn any_reds(edit rng: random.Rng, clear: Rgb, width: Int, height: Int) -> Scene {
-  var scene = Scene { ..Scene(width, height, clear), patches: [box(0, 0, 8, height)] }
-  for _ in 0..2 + rng.below(4) {
-    (x, y) = (8 + rng.below(width - 16), rng.below(height))
-    if rng.below(2) == 0 {
-      area = box(x, y / 2, 8 + rng.below(width - x - 7), height - y)
-      scene.paint(area, any_red(edit rng, clear))
-      if rng.below(4) == 0 { scene.patches.push(area) }
-    } else {
-      inner = rng.below(width / 4)
-      scene.paint_round(x, y, inner, inner + 1 + rng.below(width / 8), any_red(edit rng, clear))
-    }
-  }
-
-  scene.paint(scene.patches[0], clear)
-  scene
 }
 
 // No blue rises to more than 3 levels past the clear skin's, and one that's past that doesn't rise.

@@ -3,8 +3,10 @@
 import random
 import ../gentleskin { Settings }
 import ../src/picture { Rgb }
-import ./scene { Scene, blend, box, dark, distance, largest_change, pale, rgb, squared, tan }
-import ./spotty { Blemish, dot, healing, pale_skin }
+import ./helpers/blotches { squared }
+import ./helpers/colors { blend, dark, distance, pale, rgb, tan }
+import ./helpers/scene { Scene, box, largest_change }
+import ./helpers/spots { Blemish, dot, healing, lash, pale_skin, pink }
 
 const fold = rgb(200, 155, 142)
 
@@ -26,7 +28,7 @@ fn heals_cleanly(before: Scene, drawing: Scene, skin: Rgb, settings: Settings = 
 
 fn dotted(drawing: Scene, radius: Int = 4) -> Scene {
   var scene = drawing
-  dot(edit scene, 80, 80, spotty.pink, radius)
+  dot(edit scene, 80, 80, pink, radius)
   scene
 }
 
@@ -145,7 +147,7 @@ test "with one pixel of room, a dot heals cleanly or is left whole" {
 const lips = rgb(216, 119, 125)
 
 test "three pixels of skin are enough, whatever is all around them" {
-  (radius, around) = (each(1, 4, 24), each(fold, shade, lips, spotty.lash, rgb(245, 245, 243)))
+  (radius, around) = (each(1, 4, 24), each(fold, shade, lips, lash, rgb(245, 245, 243)))
   var drawing = pale_skin()
   drawing.paint(box(0, 24, 160, 136), around)
   dot(edit drawing, 80, 80, pale.calm, radius + 4)

@@ -3,7 +3,10 @@
 import random
 import ../gentleskin { Settings }
 import ../src/picture { Rgb }
-import ./scene { Scene, any_skin, blend, box, dark, pale, reddened, rgb, squared, usual }
+import ./helpers/blotches { squared }
+import ./helpers/checks { blotch_grain }
+import ./helpers/colors { any_skin, blend, dark, pale, reddened, rgb }
+import ./helpers/scene { Scene, box, usual }
 
 // The square has its first color where x + y is even.
 fn checkered(skin: Rgb, even: Rgb, odd: Rgb) -> Scene {
@@ -23,13 +26,6 @@ fn neighbors_differ_by(scene: Scene, least: Int, most: Int) -> Bool {
         and least <= (Int(scene.at(y, x).green) - scene.at(y, x + 1).green).abs() <= most
     }
   }
-}
-
-// The standard deviation of green in the square's middle.
-pub fn deviation(scene: Scene) -> F64 {
-  greens = List.filled_by(400, i => F64(scene.at(70 + i % 20, 70 + i / 20).green))
-  mean = greens.sum() / 400.0
-  (greens.sum(green => (green - mean).powi(2)) / 400.0).sqrt()
 }
 
 test "a deep blotch on pale skin keeps its texture" {
@@ -63,7 +59,7 @@ test "a camera's grain comes through a blotch of any depth" {
   var rng = random.new(depth)
   var scene = squared(pale.calm, blend(pale.flushed, rgb(228, 126, 132), F64(depth) / 26.0))
   scene.add_grain(edit rng, 3)
-  expect 0.8 <= deviation(scene.retouched(usual)) / deviation(scene) <= 2.0
+  expect 0.8 <= blotch_grain(scene.retouched(usual)) / blotch_grain(scene) <= 2.0
 }
 
 type Radius = Int where 1 <= it <= 100
@@ -156,7 +152,7 @@ test "a blotch that barely passes for skin doesn't speckle in heavy grain" {
   var scene = squared(pale.calm, reddened(pale.calm, depth))
   scene.add_grain(edit rng, grain)
   after = scene.retouched(Settings { ..usual, limit: 255 })
-  expect 0.8 <= deviation(after) / deviation(scene) <= 2.0
+  expect 0.8 <= blotch_grain(after) / blotch_grain(scene) <= 2.0
 }
 
 test "grain that's the same in every channel comes through too" {
@@ -168,5 +164,5 @@ test "grain that's the same in every channel comes through too" {
     for edit level in scene.pixels.chunk(i, 3) { level = u8((level + shift).clamp(0, 255)) }
   }
 
-  expect 0.8 <= deviation(scene.retouched(usual)) / deviation(scene) <= 2.0
+  expect 0.8 <= blotch_grain(scene.retouched(usual)) / blotch_grain(scene) <= 2.0
 }

@@ -1,10 +1,12 @@
-// Pictures with spots: the ticket's cases, and spots of any kind.
+// Pictures with spots: a few that are drawn by hand, and spots of any kind.
 
 import math { pi }
 import random
-import ../gentleskin { Settings }
-import ../src/picture { Patch, Rgb }
-import ./scene { Scene, any_skin, blend, box, dark, pale, rgb, squared }
+import ../../gentleskin { Settings }
+import ../../src/picture { Patch, Rgb }
+import ./blotches { squared }
+import ./colors { any_skin, blend, dark, pale, rgb }
+import ./scene { Scene, box }
 
 pub const healing = Settings { strength: 100, limit: 120, radius: 60, spot_size: 12 }
 
@@ -19,18 +21,6 @@ pub fn dot(edit scene: Scene, x: Int, y: Int, color: Rgb = pink, radius: Int = 4
       }
     }
   }
-}
-
-pub fn holds(outer: Patch, inner: Patch) -> Bool {
-  outer.x <= inner.x
-    and outer.y <= inner.y
-    and inner.x + inner.width <= outer.x + outer.width
-    and inner.y + inner.height <= outer.y + outer.height
-}
-
-// Whether there's one box for each area, in order, and each holds its area.
-pub fn are_around(boxes: [Patch], areas: [Patch]) -> Bool {
-  boxes.size == areas.size and every i in 0..boxes.size { holds(boxes[i], areas[i]) }
 }
 
 pub fn dot_at(x: Int, y: Int) -> Patch { box(x - 4, y - 4, 9, 9) }

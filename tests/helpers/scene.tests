@@ -1,20 +1,12 @@
-// Small painted pictures for the tests.
+// A small picture that a test can paint on, measure and pass to the library.
 
 import random
-import ../gentleskin { Settings }
-import ../src/picture { Layout, Patch, Rgb }
-import ../src/view { Photo }
-
-pub fn rgb(red: u8, green: u8, blue: u8) -> Rgb { Rgb { red, green, blue } }
+import ../../gentleskin { Settings }
+import ../../src/picture { Layout, Patch, Rgb }
+import ../../src/view { Photo }
+import ./colors { blend, rgb }
 
 pub fn box(x: Int, y: Int, width: Int, height: Int) -> Patch { Patch { x, y, width, height } }
-
-// A skin tone, and the same skin where it's flushed.
-pub data Complexion { calm: Rgb, flushed: Rgb }
-
-pub const pale = Complexion { calm: rgb(240, 205, 190), flushed: rgb(236, 178, 172) }
-pub const tan = Complexion { calm: rgb(205, 155, 125), flushed: rgb(202, 134, 113) }
-pub const dark = Complexion { calm: rgb(105, 68, 52), flushed: rgb(103, 57, 47) }
 
 // A picture in plain RGB, with all that the photographer has marked on it.
 pub data Scene { layout: Layout, pixels: List<u8>, protection: List<u8>, patches: List<Patch> }
@@ -212,81 +204,9 @@ pub fn Scene.retouched(self, settings: Settings = full) -> Scene {
   scene
 }
 
-// The color that's this share of the way from one to the other, in whole levels.
-pub fn blend(from: Rgb, to: Rgb, share: F64) -> Rgb {
-  rgb(
-    between(from.red, to.red, share),
-    between(from.green, to.green, share),
-    between(from.blue, to.blue, share),
-  )
-}
-
-fn between(from: u8, to: u8, share: F64) -> u8 {
-  u8((F64(from) + (F64(to) - F64(from)) * share).round().to_int() else panic("this is a level"))
-}
-
-// A picture that's 160 pixels each way, with a square blotch from 60 to 99.
-pub fn squared(skin: Rgb, blotch: Rgb) -> Scene {
-  var scene = Scene { ..Scene(160, 160, skin), patches: [box(0, 0, 20, 20)] }
-  scene.paint(box(60, 60, 40, 40), blotch)
-  scene
-}
-
 pub const usual = Settings { strength: 100, limit: 40, radius: 60 }
-
-// The largest difference in any channel.
-pub fn distance(a: Rgb, b: Rgb) -> Int {
-  max(max((Int(a.red) - b.red).abs(), (Int(a.green) - b.green).abs()), (Int(a.blue) - b.blue).abs())
-}
 
 pub fn largest_change(before: Scene, after: Scene) -> Int {
   List.filled_by(before.pixels.size, i => (Int(after.pixels[i]) - before.pixels[i]).abs()).max()
     else panic("a picture has pixels")
-}
-
-// Any complexion, from very dark to the palest that can be sampled.
-pub fn any_skin(edit rng: random.Rng) -> Rgb {
-  red = min(60 + rng.below(191), 249)
-  green = red * (62 + rng.below(27)) / 100
-  rgb(u8(red), u8(green), u8(green * (75 + rng.below(25)) / 100))
-}
-
-// Any color that has room for a blotch and for grain, be it green, blue or gray.
-pub fn any_color(edit rng: random.Rng) -> Rgb {
-  rgb(u8(min(40 + rng.below(211), 249)), u8(40 + rng.below(211)), u8(40 + rng.below(211)))
-}
-
-// The same skin where blood takes this many percent of its green. Skin that has lost about a
-// quarter no longer passes for skin, unless it's sampled.
-pub fn reddened(skin: Rgb, percent: Int) -> Rgb {
-  Rgb { red, green, blue } = skin
-  blend(skin, rgb(red - red / 8, 0, blue / 4), F64(percent) / 100.0)
-}
-
-// Grainy skin of some complexion, with blotches, creases, other things and protected areas.
-pub fn mottled(seed: Int, width: Int, height: Int) -> Scene {
-  var rng = random.new(seed)
-  skin = [pale, tan, dark][rng.below(3)]
-  Rgb { red, green, blue } = skin.calm
-  crease = rgb(red - red / 5, green - green / 4, blue - blue / 4)
-  thing = rng.bytes(3)
-
-  var scene = Scene(width, height, skin.calm)
-  for color in [crease, rgb(thing[0], thing[1], thing[2]), skin.flushed, skin.flushed] {
-    scene.paint(small_area(edit rng, width, height), color)
-  }
-
-  scene.add_grain(edit rng, 2)
-
-  // The first pixel stays unprotected, so that there's always something to sample.
-  scene.protect(small_area(edit rng, width, height), u8(1 + rng.below(255)))
-  scene.protection[0] = 0
-  scene.patches.push(small_area(edit rng, width, height))
-  scene.keep_a_sample()
-  scene
-}
-
-fn small_area(edit rng: random.Rng, width: Int, height: Int) -> Patch {
-  (across, down) = (width.ceil_div(3), height.ceil_div(3))
-  box(rng.below(width - across + 1), rng.below(height - down + 1), across, down)
 }
