@@ -1,5 +1,5 @@
 import random
-import ../tests/helpers/colors { rgb, tan }
+import ../tests/helpers/colors { lash, tan, white }
 import ../tests/helpers/scene { Scene, box }
 
 // The narrow average of a row that differs only in its greens, in levels.
@@ -49,7 +49,7 @@ test "a tall patch is measured from top to bottom" {
 
 test "a lash or an edge isn't grain" {
   var scene = Scene(6, 6, tan.calm)
-  scene.paint(each(box(2, 0, 1, 6), box(0, 2, 6, 1), box(3, 0, 3, 6)), rgb(30, 20, 18))
+  scene.paint(each(box(2, 0, 1, 6), box(0, 2, 6, 1), box(3, 0, 3, 6)), lash)
   expect gap_around(scene.photo(), each(box(0, 0, 6, 6), box(1, 1, 3, 3), box(2, 2, 2, 2))) == 0
 }
 
@@ -63,7 +63,7 @@ test "a small patch is measured with the pixels around it, even in a corner" {
 test "what's white or protected shows no grain" {
   var scene = Scene(30, 30, tan.calm)
   if each(false, true) {
-    scene.paint(scene.layout.area(), rgb(255, 255, 255))
+    scene.paint(scene.layout.area(), white)
   } else {
     scene.protect(scene.layout.area())
   }

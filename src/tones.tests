@@ -1,4 +1,4 @@
-import ../tests/helpers/colors { rgb, tan }
+import ../tests/helpers/colors { azure_cloth, tan }
 import ../tests/helpers/scene { Scene, box }
 
 // The tone and the nearby tone at a pixel, with a radius of 32.
@@ -27,7 +27,7 @@ test "a speck is texture, and is in neither" {
 
 test "a blanket doesn't tint the skin beside it, and has no tone of its own" {
   var scene = Scene(61, 47, tan.calm)
-  scene.paint(box(31, 0, 30, 47), rgb(150, 190, 230))
+  scene.paint(box(31, 0, 30, 47), azure_cloth)
   Reading { tone, nearby, .. } = tones_at(scene, 30, 46) else panic("this is skin")
   expect tone.redness.is_near(Color.of(tan.calm).redness, 0.001)
   expect nearby.redness.is_near(Color.of(tan.calm).redness, 0.001)

@@ -3,7 +3,7 @@
 import random
 import ../gentleskin { Settings }
 import ../src/picture { Rgb }
-import ./helpers/colors { any_color, any_skin, blend, reddened, rgb }
+import ./helpers/colors { any_color, any_skin, dimmed, reddened, rgb, shaded }
 import ./helpers/scene { Scene, box, full }
 
 type Depth = Int where 8 <= it <= 18
@@ -56,15 +56,6 @@ test "a blotch in heavy grain fades until about as much as the grain is left" (
   expect lost - regained <= F64(grain) + 2.0
 }
 
-fn times(color: Rgb, red: F64, green: F64, blue: F64) -> Rgb {
-  black = rgb(0, 0, 0)
-  rgb(
-    blend(black, color, red).red,
-    blend(black, color, green).green,
-    blend(black, color, blue).blue,
-  )
-}
-
 test "on any color, shade and a blotch are skin, and other things aren't" (
   seed: Int,
   grain: Grain,
@@ -73,13 +64,13 @@ test "on any color, shade and a blotch are skin, and other things aren't" (
   clear = each(any_skin(edit rng), any_color(edit rng))
   things = [
     (clear, true),
-    (times(clear, 0.7, 0.7, 0.7), true),
+    (shaded(clear, 0.7), true),
     (reddened(clear, 12), true),
-    (times(clear, 0.1, 0.1, 0.1), false),
-    (times(clear, 0.7, 1.0, 1.0), false),
-    (times(clear, 1.0, 0.5, 0.5), false),
-    (times(clear, 1.0, 1.0, 0.6), false),
-    (times(clear, 0.6, 0.6, 1.0), false),
+    (shaded(clear, 0.1), false),
+    (dimmed(clear, [0.7, 1.0, 1.0]), false),
+    (dimmed(clear, [1.0, 0.5, 0.5]), false),
+    (dimmed(clear, [1.0, 1.0, 0.6]), false),
+    (dimmed(clear, [0.6, 0.6, 1.0]), false),
   ]
 
   var scene = Scene { ..Scene(20 * things.size, 20, clear), patches: [box(0, 0, 12, 12)] }
@@ -97,7 +88,7 @@ test "on any color, shade and a blotch are skin, and other things aren't" (
 
 test "shade is still skin where rounding makes a vivid color paler" {
   var scene = Scene(40, 20, rgb(242, 41, 229))
-  scene.paint(box(20, 0, 20, 20), times(scene.at(0, 0), 0.7, 0.7, 0.7))
+  scene.paint(box(20, 0, 20, 20), shaded(scene.at(0, 0), 0.7))
   expect scene.skin_at(30, 10) >= 230
 }
 
@@ -105,6 +96,9 @@ test "a blotch stays as it is if the patch is on something else" (seed: Int) {
   var rng = random.new(seed)
   clear = each(any_skin(edit rng), any_color(edit rng))
   var scene = blotchy(clear, 12)
-  scene.paint(scene.patches[0], each(times(clear, 1.0, 1.0, 0.6), times(clear, 0.6, 0.6, 1.0)))
+  scene.paint(
+    scene.patches[0],
+    each(dimmed(clear, [1.0, 1.0, 0.6]), dimmed(clear, [0.6, 0.6, 1.0])),
+  )
   expect scene.retouched() == scene
 }

@@ -3,10 +3,10 @@
 import random
 import ./helpers/blotches { squared }
 import ./helpers/checks { are_around }
-import ./helpers/colors { pale, rgb }
+import ./helpers/colors { ashen_cloth, blown, lash, lit_fold, pale, pink, pink_cloth, slate_cloth }
 import ./helpers/scene { Scene, box }
 import ./helpers/spots {
-  Blemish, any_cheek, any_spot, crease, dot, dot_at, five_marks, four_dots, lash, pale_skin, pink,
+  Blemish, any_cheek, any_spot, crease, dot, dot_at, five_marks, four_dots, pale_skin,
   sloping_light,
 }
 
@@ -60,9 +60,9 @@ fn dot_beside(thing: Thing, gap: Int) -> Scene {
   match thing {
     :mask => scene.protect(rest)
     :lash => scene.paint(line, lash)
-    :white_cloth => scene.paint(rest, rgb(236, 236, 240))
-    :blue_cloth => scene.paint(rest, rgb(170, 190, 230))
-    :pink_cloth => scene.paint(rest, rgb(240, 178, 200))
+    :white_cloth => scene.paint(rest, ashen_cloth)
+    :blue_cloth => scene.paint(rest, slate_cloth)
+    :pink_cloth => scene.paint(rest, pink_cloth)
     :deep_crease => crease(edit scene, line, 0.6)
     :faint_crease => crease(edit scene, line, 0.9)
   }
@@ -86,7 +86,7 @@ test "the same goes for each edge of the picture" {
 
 test "a fleck of cloth on a spot's soft edge keeps it" {
   var scene = sloping_light(true)
-  scene.paint(box(97, 80, 2, 2), each(rgb(236, 236, 240), rgb(170, 190, 230)))
+  scene.paint(box(97, 80, 2, 2), each(ashen_cloth, slate_cloth))
   expect scene.spots(50) == []
 }
 
@@ -98,8 +98,8 @@ test "a pore beside a spot doesn't keep it" {
 }
 
 test "a red dot on cloth is no spot, and nor is a crease or a gap in a highlight" {
-  var scene = squared(pale.calm, each(rgb(236, 236, 240), rgb(255, 246, 228)))
+  var scene = squared(pale.calm, each(ashen_cloth, blown))
   dot(edit scene, 70, 70, each(pink, pale.calm))
-  scene.paint(box(60, 79, 40, 2), rgb(235, 185, 170))
+  scene.paint(box(60, 79, 40, 2), lit_fold)
   expect scene.spots() == []
 }

@@ -3,7 +3,7 @@
 import random
 import ../gentleskin { Problem, Settings }
 import ./helpers/blotches { mottled, squared }
-import ./helpers/colors { pale, rgb }
+import ./helpers/colors { blown, pale, rgb, white_cloth }
 import ./helpers/scene { Scene, box, full, usual }
 
 const cheek = box(0, 0, 20, 20)
@@ -12,8 +12,8 @@ const forehead = box(25, 65, 20, 20)
 // Pale skin with a highlight on its forehead, beside a white blanket.
 fn bright_portrait() -> Scene {
   var scene = squared(pale.calm, pale.calm)
-  scene.paint(box(110, 0, 50, 160), rgb(245, 245, 243))
-  scene.paint(box(20, 60, 30, 30), rgb(255, 246, 228))
+  scene.paint(box(110, 0, 50, 160), white_cloth)
+  scene.paint(box(20, 60, 30, 30), blown)
   scene
 }
 

@@ -6,7 +6,7 @@ import ../gentleskin { Settings }
 import ./helpers/colors { distance, pale, rgb }
 import ./helpers/rashes { Rash, any_rash, sixteen }
 import ./helpers/scene { Scene, box }
-import ./helpers/spots { Blemish, any_cheek, healing, pale_skin }
+import ./helpers/spots { Blemish, any_cheek, healing, pale_skin, round_spot, spot_factors }
 
 const settings = Settings { ..healing, spot_size: 24 }
 const fading = Settings { ..healing, spot_size: 0 }
@@ -78,8 +78,7 @@ test "a wide dab doesn't keep the spots that its own doesn't touch" {
 // A round spot that's whole out to `inner` from its center, and gone at `outer`.
 fn soft_spot(x: F64, y: F64, inner: F64, outer: F64, factors: [F64; 3]) -> Blemish {
   across = inner + outer
-  softness = (outer - inner) / across
-  Blemish { x, y, length: across, width: across, angle: 0.0, softness, factors }
+  Blemish { ..round_spot(x, y, across, (outer - inner) / across), factors }
 }
 
 // Dabs the first spot near its middle. Wherever no listed spot reaches, the others have to come out
@@ -136,7 +135,7 @@ test "so does any spot of any rash, and the rest of that heals" (seed: Int) {
   (rash, clear) = any_rash(seed)
   var spots = List.filled_by(rash.columns * rash.rows, k => {
     (x, y) = (rash.x + k % rash.columns * rash.pitch, rash.y + k / rash.columns * rash.pitch)
-    soft_spot(F64(x), F64(y), rash.inner, rash.outer, [0.92, 0.72, 0.75])
+    soft_spot(F64(x), F64(y), rash.inner, rash.outer, spot_factors)
   })
 
   rng.shuffle(edit spots)

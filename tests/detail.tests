@@ -5,7 +5,7 @@ import math { pi }
 import random
 import ../gentleskin { Settings }
 import ../src/picture { Rgb }
-import ./helpers/colors { any_skin, blend, distance, reddened, rgb }
+import ./helpers/colors { any_skin, black, blend, creased, distance, reddened, shaded }
 import ./helpers/scene { Scene, box, full }
 
 type Kind = lash | crease
@@ -40,11 +40,8 @@ fn Line.cover(self, x: Int, y: Int) -> F64 {
   if across <= @half_width { 1.0 } else { 0.0 }
 }
 
-// A lash dims all channels alike. A crease dims green and blue more, so it's redder than the skin.
 fn Line.darken(self, color: Rgb) -> Rgb {
-  black = rgb(0, 0, 0)
-  tinted = blend(black, color, @light.pow(if @kind is :crease { 1.45 } else { 1.0 }))
-  Rgb { ..tinted, red: blend(black, color, @light).red }
+  if @kind is :crease { creased(color, @light) } else { shaded(color, @light) }
 }
 
 // Returns the picture without the line and with it. They have the same grain.
@@ -101,7 +98,7 @@ test "any lash or crease on clear skin stays as it was" (
 
 // Clear skin that's lit in the middle, and curves away into shade, as a cheek does.
 fn rounded_skin(color: Rgb) -> Scene {
-  var scene = clear_skin(blend(color, rgb(0, 0, 0), 0.45))
+  var scene = clear_skin(blend(color, black, 0.45))
   scene.paint_round(side / 2, side / 2, 4, side / 2, color)
   scene.patches.push(box(12, 12, 32, 32))
   scene
@@ -170,7 +167,7 @@ test "pores keep their depth in a blotch, however they lie" (seed: Int) {
   var rng = random.new(seed)
   clear = any_skin(edit rng)
   blotch = reddened(clear, 10 + rng.below(6))
-  pore = blend(blotch, rgb(0, 0, 0), 0.05 + 0.1 * rng.float())
+  pore = blend(blotch, black, 0.05 + 0.1 * rng.float())
   var before = clear_skin(clear)
   before.paint(box(13, 13, 30, 30), blotch)
   (across, down) = each((1, 1), (2, 1), (1, 2), (2, 2))

@@ -5,7 +5,7 @@ import random
 import ../gentleskin { Settings }
 import ../src/picture { Patch }
 import ./helpers/blotches { mottled, squared }
-import ./helpers/colors { distance, pale, reddened, rgb }
+import ./helpers/colors { blown, blue_cloth, distance, pale, reddened, rgb }
 import ./helpers/scene { Scene, box, largest_change }
 import ./helpers/spots { any_cheek, any_spot, dot, dot_on_a_blotch, healing, pale_skin }
 
@@ -62,7 +62,7 @@ test "a feather of 1 holds nothing back, and the widest holds nearly all back be
 
 test "the feather reaches across cloth that isn't skin" {
   var before = blotch_under([box(109, 0, 51, 160)])
-  before.paint(box(100, 0, 60, 160), rgb(170, 200, 235))
+  before.paint(box(100, 0, 60, 160), blue_cloth)
   after = before.retouched(feathered(40))
   expect after.at(99, 80) == rgb(236, 184, 176) and after.at(89, 80) == rgb(236, 190, 180)
   expect after.at(79, 80) == rgb(236, 195, 183)
@@ -77,7 +77,7 @@ test "the picture's edges aren't feathered" {
 
 test "a feather that's out of range is refused, at any strength and before blown samples" {
   var before = half_masked()
-  if each(false, true) { before.paint(box(0, 0, 20, 20), rgb(255, 246, 228)) }
+  if each(false, true) { before.paint(box(0, 0, 20, 20), blown) }
   var scene = copy before
   settings = Settings { ..feathered(each(-1, 201, 256)), strength: each(0, 100) }
   expect scene.retouch(settings) fails :bad_feather

@@ -1,6 +1,6 @@
 import random
 import ../src/picture { Rgb }
-import ./helpers/colors { dark, pale, reddened, rgb, tan }
+import ./helpers/colors { azure_cloth, birthmark, dark, pale, reddened, rgb, tan }
 import ./helpers/scene { Scene, box }
 
 // How surely `other` is skin, in a picture whose sample is `sampled`.
@@ -30,10 +30,9 @@ test "blotches and shade are skin, on every complexion" {
 }
 
 test "lashes, blankets and a deep red birthmark aren't skin" {
-  lash = rgb(22, 16, 14)
-  blanket = each(rgb(245, 245, 245), rgb(245, 180, 205), rgb(150, 190, 230), rgb(240, 220, 120))
-  birthmark = rgb(190, 60, 75)
-  expect certainty(each(pale, tan, dark).calm, each(lash, blanket, birthmark)) == 0
+  black_lash = rgb(22, 16, 14)
+  blanket = each(rgb(245, 245, 245), rgb(245, 180, 205), azure_cloth, rgb(240, 220, 120))
+  expect certainty(each(pale, tan, dark).calm, each(black_lash, blanket, birthmark)) == 0
 }
 
 test "a birthmark keeps its exact outline in a blotch, on grainy skin too" {
@@ -58,7 +57,7 @@ test "each patch adds its own color, and not the colors between them" {
 
 test "a stray thread in a sample doesn't become skin" {
   var scene = Scene(8, 4, tan.calm)
-  scene.paint(box(1, 0, 1, 3), rgb(150, 190, 230))
+  scene.paint(box(1, 0, 1, 3), azure_cloth)
   expect scene.skin()[..3] == [255, 0, 255]
 }
 
@@ -80,7 +79,6 @@ test "a protected pixel isn't offered as skin, however faint the mask" {
 
 test "protected pixels aren't sampled" {
   var scene = Scene(8, 4, tan.calm)
-  birthmark = rgb(190, 60, 75)
   scene.paint(box(0, 0, 8, 3), birthmark)
   scene.protect(box(0, 0, 4, 3))
   expect scene.skin_at(6, 0) == 0 and scene.skin_at(6, 3) == 255

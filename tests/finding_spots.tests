@@ -4,11 +4,11 @@ import random
 import ../gentleskin { Settings }
 import ./helpers/blotches { squared }
 import ./helpers/checks { are_around, holds }
-import ./helpers/colors { pale, rgb }
+import ./helpers/colors { blown, crimson, deep_pink, lash, pale, pink, white_head }
 import ./helpers/scene { Scene, box }
 import ./helpers/spots {
-  Blemish, any_cheek, any_spot, dot, dot_at, dot_on_a_blotch, healing, lash, pale_skin, pink,
-  sloping_light, three_dots, very_red_dot,
+  Blemish, any_cheek, any_spot, dot, dot_at, dot_on_a_blotch, healing, pale_skin, sloping_light,
+  three_dots, very_red_dot,
 }
 
 test "spots are listed by their tops, each in a box that holds it" {
@@ -97,14 +97,14 @@ test "a spot on the edge of a blotch is listed, and the blotch's corners aren't"
   var scene = squared(pale.calm, pale.flushed)
   expect scene.spots(30) == []
   x = each(54..=66)
-  dot(edit scene, x, 80, rgb(215, 125, 122))
+  dot(edit scene, x, 80, deep_pink)
   expect are_around(scene.spots(), [dot_at(x, 80)])
 }
 
 test "a spot with a redder or a paler middle is one spot" {
   var scene = pale_skin()
   dot(edit scene, 80, 80, pink, 6)
-  dot(edit scene, 80, 80, each(rgb(200, 105, 105), rgb(245, 225, 200)), each(0, 1, 2))
+  dot(edit scene, 80, 80, each(crimson, white_head), each(0, 1, 2))
   expect are_around(scene.spots(16), [box(74, 74, 13, 13)])
 }
 
@@ -112,7 +112,7 @@ test "a spot size that's out of range is refused before blown samples" {
   var scene = three_dots()
   size = each(-1, 201)
   if each(false, true) {
-    scene.paint(scene.patches[0], rgb(255, 246, 228))
+    scene.paint(scene.patches[0], blown)
     expect scene.spots() fails :blown_samples
     expect scene.skin_with_spots() fails :blown_samples
   }

@@ -3,10 +3,11 @@
 import random
 import ../gentleskin { Settings }
 import ./helpers/checks { are_around }
-import ./helpers/colors { dark, distance }
+import ./helpers/colors { dark, distance, pink }
 import ./helpers/scene { Scene, box }
 import ./helpers/spots {
-  Blemish, any_cheek, any_spot, crease, dot, dot_at, grainy_dark_skin, healing, pale_skin, pink,
+  Blemish, any_cheek, any_spot, crease, dot, dot_at, grainy_dark_skin, healing, pale_skin,
+  round_spot,
 }
 
 test "a spot is found in the grain of dark skin, and nothing else is" {
@@ -62,8 +63,7 @@ test "a pixel that grain takes out of a deep spot's outline isn't taken for clot
 }
 
 test "in grain too, a large cone is measured at half its depth" {
-  factors = [0.92, 0.72, 0.75]
-  cone = Blemish { x: 80.0, y: 80.0, length: 56.0, width: 56.0, angle: 0.0, softness: 1.0, factors }
+  cone = round_spot(80.0, 80.0, 56.0, 1.0)
   var scene = cone.on(pale_skin()), rng = random.new(each(0..4))
   scene.add_grain(edit rng, 4)
   expect scene.spots(61).size == 1 and scene.spots(53) == []

@@ -4,7 +4,7 @@ import random
 import ../gentleskin { Settings }
 import ./helpers/blotches { any_blotches, squared }
 import ./helpers/checks { has_no_grainy_halo, has_no_halo, local_mean }
-import ./helpers/colors { any_skin, pale, rgb, tan }
+import ./helpers/colors { any_skin, lash, pale, rgb, tan }
 import ./helpers/scene { box, usual }
 
 test "a hard-edged blotch fades with no halo" {
@@ -31,7 +31,6 @@ test "a soft-edged blotch fades with no halo" {
 
 test "a blotch still fades right up to a lash" {
   var before = squared(pale.calm, pale.flushed)
-  lash = rgb(30, 20, 18)
   before.paint(box(40, 80, 80, 1), lash)
   skin = before.skin()
   after = before.retouched(usual)

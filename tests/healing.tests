@@ -6,8 +6,8 @@ import ./helpers/checks { is_as_ever_outside }
 import ./helpers/colors { blend, distance, pale, reddened, rgb }
 import ./helpers/scene { Scene, box, largest_change }
 import ./helpers/spots {
-  Blemish, any_cheek, any_spot, crease, dot, dot_on_a_blotch, five_marks, four_dots, healing,
-  pale_skin, sloping_light, three_dots, very_red_dot,
+  any_cheek, any_spot, crease, dot, dot_on_a_blotch, five_marks, four_dots, healing, pale_skin,
+  round_spot, sloping_light, three_dots, very_red_dot,
 }
 
 test "dots heal to the skin's color, even one that's too red to be skin" {
@@ -110,8 +110,7 @@ test "the spots of a rash don't tint each other, even where their edges meet" {
   (pitch, softness) = each((11, 0.0), (13, 0.5), (15, 1.0))
   for i in 0..16 {
     (x, y) = (F64(50 + i % 4 * pitch), F64(50 + i / 4 * pitch))
-    factors = [0.92, 0.72, 0.75]
-    before = Blemish { x, y, length: 9.0, width: 9.0, angle: 0.0, softness, factors }.on(before)
+    before = round_spot(x, y, 9.0, softness).on(before)
   }
 
   expect largest_change(pale_skin(), before.retouched(healing)) <= 3

@@ -4,7 +4,9 @@ import random
 import ../gentleskin { Settings }
 import ../src/picture { Rgb }
 import ./helpers/blotches { squared }
-import ./helpers/colors { any_skin, blend, distance, pale, reddened, rgb }
+import ./helpers/colors {
+  any_skin, black, blend, blown, creased, distance, lit_fold, pale, reddened, rgb,
+}
 import ./helpers/scene { Scene, box, full, largest_change, usual }
 
 test "a clear cheek with a blown highlight stays as it was" {
@@ -83,10 +85,8 @@ test "a crease across a blown highlight keeps its depth" (seed: Int, radius: Rad
   var rng = random.new(seed)
   clear = any_bright_skin(edit rng)
   light = 0.6 + 0.3 * rng.float()
-  black = rgb(0, 0, 0)
-  crease = Rgb { ..blend(black, clear, light.pow(1.45)), red: blend(black, clear, light).red }
   var before = Scene { ..Scene(side, side, clear), patches: [box(0, 0, side, 4)] }
-  before.paint(box(16, 48, 40, 1 + rng.below(3)), crease)
+  before.paint(box(16, 48, 40, 1 + rng.below(3)), creased(clear, light))
   before.light_round(36, 48, 22, 32, 1.0 + 0.3 * rng.float())
   before.patches.push(box(30, 36, 12, 8))
   after = before.retouched(Settings { ..full, radius, spot_size: each(0, 1 + rng.below(200)) })
@@ -95,11 +95,9 @@ test "a crease across a blown highlight keeps its depth" (seed: Int, radius: Rad
   expect F64(kept) >= 0.8 * F64(depth)
 }
 
-const blown = rgb(255, 246, 228)
-
 test "a crease across a highlight that isn't skin is no spot, and stays" {
   var scene = squared(pale.calm, blown)
-  scene.paint(box(60, 79, 40, 2), rgb(235, 185, 170))
+  scene.paint(box(60, 79, 40, 2), lit_fold)
   spot_size = each(0, 12)
   expect scene.spots(spot_size) == []
   expect scene.retouched(Settings { ..usual, limit: 120, spot_size }).at(80, 80).green <= 197
@@ -110,7 +108,7 @@ test "it stays whichever way it runs" {
   (across, down) = each((1, 0), (0, 1), (1, 1), (2, -1))
   for step in -19..19 {
     (x, y) = (79 + step * across / max(across, 1), 79 + step * down / max(across, 1))
-    scene.paint(box(x, y, 2, 2), rgb(235, 185, 170))
+    scene.paint(box(x, y, 2, 2), lit_fold)
   }
 
   expect scene.skin_at(70, 62) == 0 and scene.at(80, 80).green == 185
@@ -141,7 +139,7 @@ test "skin that's blown all over is refused" {
 test "a blotch still fades on skin that's bright, and not blown" {
   clear = rgb(u8(each(250..255)), 215, 195)
   var scene = squared(clear, reddened(clear, 12))
-  scene.paint(scene.patches[0], blend(clear, rgb(0, 0, 0), 0.1))
+  scene.paint(scene.patches[0], blend(clear, black, 0.1))
   expect scene.retouched(usual).at(80, 80).green >= 207
 }
 

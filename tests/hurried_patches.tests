@@ -5,12 +5,13 @@ import random
 import ../gentleskin { Settings }
 import ../src/picture { Patch, Rgb }
 import ./helpers/blotches { squared }
-import ./helpers/colors { any_skin, blend, distance, pale, reddened, rgb, tan }
+import ./helpers/colors {
+  any_skin, blend, blown, blue_cloth, creased, distance, gray_cloth, pale, reddened, rgb,
+  rose_cloth, shaded, tan, white_cloth,
+}
 import ./helpers/scene { Scene, box }
 
 const fading = Settings { strength: 100, limit: 120, radius: 60 }
-
-const white = rgb(245, 245, 243)
 
 fn beside_cloth(skin: Rgb, cloth: Rgb, left: Int) -> Scene {
   var scene = squared(skin, skin)
@@ -19,20 +20,24 @@ fn beside_cloth(skin: Rgb, cloth: Rgb, left: Int) -> Scene {
 }
 
 test "a patch that strays onto cloth changes nothing" {
-  (skin, cloth) = each((pale.calm, white), (tan.calm, rgb(170, 200, 235)))
+  (skin, cloth) = each((pale.calm, white_cloth), (tan.calm, blue_cloth))
   var before = beside_cloth(skin, cloth, 100)
   before.patches.push(box(each(85, 88), 70, 20, 20))
   expect before.skin_at(130, 80) == 0 and before.retouched(fading) == before
 }
 
 test "nor does one that strays onto a highlight" {
-  var before = beside_cloth(pale.calm, white, 100)
-  before.paint(box(15, 0, 5, 20), rgb(255, 246, 228))
+  var before = beside_cloth(pale.calm, white_cloth, 100)
+  before.paint(box(15, 0, 5, 20), blown)
   expect before.skin_at(130, 80) == 0 and before.retouched(fading).at(90, 80) == pale.calm
 }
 
 fn sampled_from(left: Int) -> Scene {
-  var scene = Scene { ..beside_cloth(pale.calm, white, 110), patches: [box(left, 70, 20, 20)] }
+  var scene = Scene {
+    ..beside_cloth(pale.calm, white_cloth, 110),
+    patches: [box(left, 70, 20, 20)],
+  }
+
   scene.paint(box(20, 60, 40, 40), pale.flushed)
   scene
 }
@@ -54,7 +59,7 @@ test "that blotch fades as it does from a patch that's wholly on clear skin" {
 
 // A blotch, and blue cloth from x = 100. Three fifths of the only patch are on the cloth.
 fn sampled_on_cloth() -> Scene {
-  var scene = beside_cloth(pale.calm, rgb(170, 200, 235), 100)
+  var scene = beside_cloth(pale.calm, blue_cloth, 100)
   scene.paint(box(20, 60, 40, 40), pale.flushed)
   Scene { ..scene, patches: [box(92, 70, 20, 20)] }
 }
@@ -74,20 +79,18 @@ test "protected pixels have no say in which thing most of a patch is on" {
   expect after.at(40, 80) == rgb(236, 201, 187)
 }
 
-const black = rgb(0, 0, 0)
-
 type Other = white_cloth | gray_cloth | blue_cloth | pink_cloth | highlight | blotch | lips | hair
 
 fn Other.beside(self, skin: Rgb) -> Rgb {
   match self {
-    :white_cloth => white
-    :gray_cloth => rgb(100, 100, 100)
-    :blue_cloth => rgb(170, 200, 235)
-    :pink_cloth => rgb(245, 180, 215)
+    :white_cloth => white_cloth
+    :gray_cloth => gray_cloth
+    :blue_cloth => blue_cloth
+    :pink_cloth => rose_cloth
     :highlight => blend(skin, rgb(255, 255, 250), 0.7)
     :blotch => reddened(skin, 12)
     :lips => reddened(skin, 40)
-    :hair => blend(black, skin, 0.15)
+    :hair => shaded(skin, 0.15)
   }
 }
 
@@ -151,7 +154,7 @@ test "in grain, and with a soft edge, they don't bleach the face either" (
     before.paint(box(x, 0, 1, 20), blend(skin, other.beside(skin), share))
   }
 
-  before.paint(box(0, 50, 80, 10), white)
+  before.paint(box(0, 50, 80, 10), white_cloth)
   before.add_grain(edit rng, levels)
   after = before.retouched(fading)
   expect before.skin_at(40, 55) == 0
@@ -182,7 +185,7 @@ test "a patch across light and shade vouches for both, however that's split" (se
   var rng = random.new(seed)
   skin = any_skin(edit rng)
   (light, warmth) = (0.4 + 0.4 * rng.float(), 0.08 * rng.float())
-  shade = Rgb { ..blend(black, skin, light.pow(1.0 + warmth)), red: blend(black, skin, light).red }
+  shade = creased(skin, light, 1.0 + warmth)
   var scene = Scene { ..Scene(40, 20, skin), patches: [box(10, 0, 20, 20)] }
   (start, length) = (16 + rng.below(8), 1 + rng.below(2) * rng.below(12))
   for x in 0..40 {

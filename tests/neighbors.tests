@@ -4,8 +4,9 @@
 import math { pi }
 import random
 import ../gentleskin { Settings }
-import ../src/picture { Rgb }
-import ./helpers/colors { any_skin, blend, distance, rgb }
+import ./helpers/colors {
+  any_skin, blend, creased, dimmed, distance, shaded, slate_cloth, white_cloth,
+}
 import ./helpers/scene { Scene, box }
 import ./helpers/spots { Blemish, any_spot }
 
@@ -28,23 +29,19 @@ data Drawing {
 // soft, and at any angle.
 fn any_drawing(edit rng: random.Rng, thing: Thing, room: Int, least: F64 = 0.1) -> Drawing {
   (lit, light) = (any_skin(edit rng), 0.5 + 0.4 * rng.float())
-  skin = if thing is :lit_skin {
-    blend(rgb(0, 0, 0), lit, max(light, 50.0 / F64(lit.red)))
-  } else {
-    lit
-  }
+  skin = if thing is :lit_skin { shaded(lit, max(light, 50.0 / F64(lit.red))) } else { lit }
 
   spot = any_spot(edit rng, 36, 40, 20, least)
   covers = any_covers(edit rng, spot, room)
   color = match thing {
-    :crease => dimmed(skin, [light, light.pow(1.5), light.pow(1.5)])
+    :crease => creased(skin, light, 1.5)
     :shadow => dimmed(skin, [light; 3])
     :lit_skin => lit
     :hair => dimmed(skin, [0.7 * light, 0.6 * light, 0.5 * light])
     :lashes => dimmed(skin, [0.3, 0.29, 0.28])
     :lips => dimmed(skin, [0.9, 0.58, 0.66])
-    :white_cloth => rgb(245, 245, 243)
-    :blue_cloth => rgb(170, 190, 230)
+    :white_cloth => white_cloth
+    :blue_cloth => slate_cloth
     :mask => skin
   }
 
@@ -57,11 +54,6 @@ fn any_drawing(edit rng: random.Rng, thing: Thing, room: Int, least: F64 = 0.1) 
 
   is_covered = covers.map(cover => cover > 0.0)
   Drawing { spot, with_spot: spot.on(scene), without_spot: scene, is_covered }
-}
-
-fn dimmed(color: Rgb, factors: [F64; 3]) -> Rgb {
-  shades = factors.map(factor => blend(rgb(0, 0, 0), color, factor))
-  rgb(shades[0].red, shades[1].green, shades[2].blue)
 }
 
 // How much of each pixel the thing covers. It keeps off the patch.

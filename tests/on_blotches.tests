@@ -4,7 +4,9 @@ import math { pi }
 import random
 import ../gentleskin { Settings }
 import ../src/picture { Rgb }
-import ./helpers/colors { blend, pale, rgb }
+import ./helpers/colors {
+  bead, blend, creased, deep_pink, dimmed, flushed_fold, fold, pale, rgb, white_head,
+}
 import ./helpers/scene { Scene, box, largest_change }
 import ./helpers/spots { Blemish, any_cheek, any_spot, crease, dot, healing, pale_skin }
 
@@ -28,8 +30,6 @@ fn lined(left: Int, right: Int, on_skin: Rgb, on_blotch: Rgb) -> Scene {
   scene
 }
 
-const fold = rgb(200, 155, 142)
-const flushed_fold = rgb(197, 135, 129)
 const pale_lash = rgb(190, 160, 130)
 
 test "a crease that crosses a blotch only fades with it" {
@@ -51,7 +51,7 @@ test "a long or a short crease, or a pale lash, comes out as at a spot size of 0
 test "a dot heals on a blotch that a crease keeps from being listed" {
   without_dot = lined(40, 119, fold, flushed_fold)
   var before = copy without_dot
-  dot(edit before, 80, 70, rgb(215, 125, 122))
+  dot(edit before, 80, 70, deep_pink)
   expect before.spots(60) == [box(75, 65, 11, 11)]
 
   (after, faded) = (before.retouched(wide), before.retouched(Settings { ..wide, spot_size: 0 }))
@@ -64,7 +64,7 @@ test "a dot heals on a blotch that a crease keeps from being listed" {
 }
 
 test "a mole or a bead on a blotch is no skin, and stays" {
-  (color, radius) = each((rgb(185, 155, 110), 4), (rgb(180, 200, 235), 6))
+  (color, radius) = each((rgb(185, 155, 110), 4), (bead, 6))
   var before = round_blotch()
   dot(edit before, 80, 80, color, radius)
   (after, skin) = (before.retouched(wide), before.skin_with_spots(wide.spot_size))
@@ -75,12 +75,8 @@ test "a mole or a bead on a blotch is no skin, and stays" {
 }
 
 test "a blotch still heals, bare or with a spot, a white head or a pore on it" {
-  (color, radius) = each(
-    (pale.flushed, 0),
-    (rgb(215, 125, 122), 4),
-    (rgb(245, 225, 200), 3),
-    (rgb(208, 152, 147), 1),
-  )
+  (color, radius) =
+    each((pale.flushed, 0), (deep_pink, 4), (white_head, 3), (rgb(208, 152, 147), 1))
 
   var before = round_blotch()
   dot(edit before, 80, 80, color, radius)
@@ -118,22 +114,17 @@ fn any_pixels(edit rng: random.Rng, thing: Thing, blotch: Blemish) -> List<(Int,
   })
 }
 
-fn dimmed(color: Rgb, factors: [F64; 3]) -> Rgb {
-  shades = factors.map(factor => blend(rgb(0, 0, 0), color, factor))
-  rgb(shades[0].red, shades[1].green, shades[2].blue)
-}
-
 // Some things darken what's under them, and some hide it.
 fn Thing.over(self, under: Rgb, skin: Rgb, light: F64) -> Rgb {
   match self {
-    :crease => dimmed(under, [light, light.pow(1.45), light.pow(1.45)])
+    :crease => creased(under, light)
     :lash => dimmed(under, [light; 3])
     :scratch => dimmed(under, [0.95, 0.8, 0.82])
     :vein => dimmed(under, [light, 0.97, 1.0])
     :fair_hair => blend(skin, rgb(255, 250, 235), 0.6)
     :freckle => dimmed(under, [light, 0.98 * light, 0.92 * light])
     :mole => dimmed(skin, [light, 0.98 * light, 0.75 * light])
-    :bead => rgb(180, 200, 235)
+    :bead => bead
   }
 }
 

@@ -4,7 +4,7 @@ import random
 import ../gentleskin { Settings }
 import ../src/picture { Rgb }
 import ./helpers/blotches { mottled }
-import ./helpers/colors { reddened, rgb }
+import ./helpers/colors { black, reddened, rgb }
 import ./helpers/scene { Scene, box, full }
 
 // Twelve colors, none of which passes for another.
@@ -15,7 +15,7 @@ const swatch_colors: List<Rgb> = List.filled_by(12, i => {
 
 // A column of swatches on black, each with its own color, patch and blotch.
 fn swatches() -> Scene {
-  var scene = Scene { ..Scene(32, 64 * swatch_colors.size, rgb(0, 0, 0)), patches: [] }
+  var scene = Scene { ..Scene(32, 64 * swatch_colors.size, black), patches: [] }
   for i, color in swatch_colors {
     scene.paint(box(0, 64 * i, 32, 32), color)
     scene.paint(box(10, 64 * i + 10, 12, 12), reddened(color, 12))

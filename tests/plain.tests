@@ -8,7 +8,7 @@ import ../src/grain
 import ../src/majority { Majority, Role }
 import ../src/picture { Patch, Rgb }
 import ./helpers/blotches { any_reds, mottled }
-import ./helpers/colors { any_color, any_skin, distance, pale, rgb }
+import ./helpers/colors { any_color, any_skin, blown, distance, pale }
 import ./helpers/scene { Scene, box }
 
 // Lightness, redness and yellowness.
@@ -384,7 +384,7 @@ test "they agree in a highlight" (seed: Int, brightness: u8, radius: Side) {
 
 test "they agree on blotches of any width across a highlight" (seed: Int, radius: Side) {
   var rng = random.new(seed), scene = Scene(48, 4, pale.calm)
-  scene.paint(box(4, 0, 44, 4), rgb(255, 246, 228))
+  scene.paint(box(4, 0, 44, 4), blown)
   scene.paint(box(6 + rng.below(12), 0, 1 + rng.below(20), 4), pale.flushed)
   scene.paint(box(4, 0, 44, 1), pale.calm)
   expect agrees(each(scene, scene.transposed()), Settings { strength: 100, limit: 255, radius })

@@ -2,7 +2,7 @@
 
 import random
 import ../gentleskin { Settings }
-import ./helpers/colors { blend, distance, pale, rgb }
+import ./helpers/colors { blend, distance, fold, lips, pale, shaded, shadow, white_cloth }
 import ./helpers/rashes { Rash, any_rash, sixteen }
 import ./helpers/scene { Scene, box, largest_change }
 import ./helpers/spots { healing, pale_skin }
@@ -102,7 +102,7 @@ test "a rash of large spots leaves no more than the far ends of their edges" {
 test "the light's slope carries across a rash" {
   var clear = pale_skin()
   for x in 0..160 {
-    clear.paint(box(x, 0, 1, 160), blend(rgb(0, 0, 0), pale.calm, 0.85 + 0.15 * F64(x) / 159.0))
+    clear.paint(box(x, 0, 1, 160), shaded(pale.calm, 0.85 + 0.15 * F64(x) / 159.0))
   }
 
   expect_to_clear(each(sixteen, nine), clear)
@@ -141,8 +141,8 @@ test "in grain, a rash ends with the skin's average and grain" {
 }
 
 test "a crease, a shadow, lips or cloth beside a rash doesn't smudge it, and comes out as ever" {
-  (lips, cloth, all_around) = (rgb(216, 119, 125), rgb(245, 245, 243), box(0, 24, 160, 136))
-  color = each(rgb(200, 155, 142), rgb(168, 144, 133), lips, cloth)
+  all_around = box(0, 24, 160, 136)
+  color = each(fold, shadow, lips, white_cloth)
   area = each(box(0, 90, 160, 2), box(0, 90, 160, 70), all_around)
 
   // Three pixels of skin are left below the rash, or on every side of it.
@@ -170,7 +170,7 @@ test "a rash that the light bends across isn't flattened to the skin around it" 
   for i in 0..180 * 180 {
     (x, y) = (i % 180, i / 180)
     light = 1.0 - 0.2 * min(F64((x - 88).pow(2) + (y - 88).pow(2)) / 6400.0, 1.5)
-    clear.paint(box(x, y, 1, 1), blend(rgb(0, 0, 0), pale.calm, light))
+    clear.paint(box(x, y, 1, 1), shaded(pale.calm, light))
   }
 
   before = Rash { columns: 5, rows: 5, pitch: 19, inner: 2.5, outer: 10.0 }.on(clear)

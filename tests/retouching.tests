@@ -2,7 +2,7 @@
 
 import ../gentleskin { Settings }
 import ./helpers/blotches { squared }
-import ./helpers/colors { Complexion, dark, distance, pale, rgb, tan }
+import ./helpers/colors { Complexion, dark, distance, lash, pale, rgb, tan }
 import ./helpers/scene { Scene, box, full, usual }
 
 // A picture with a square blotch, whose middle is at 32, 24.
@@ -77,7 +77,6 @@ test "the edge of a shadow gets no halo" {
 
 test "a lash across a blotch is untouched" {
   var scene = blotchy(tan)
-  lash = rgb(30, 20, 18)
   scene.paint(box(10, 24, 44, 1), lash)
   after = scene.retouched()
   for x in 10..54 { expect after.at(x, 24) == lash }
@@ -86,8 +85,7 @@ test "a lash across a blotch is untouched" {
 
 test "a reddish crease keeps its depth and its color" {
   var scene = Scene(64, 48, tan.calm)
-  crease = rgb(165, 110, 90)
-  scene.paint(box(0, 24, 64, each(1, 2, 4)), crease)
+  scene.paint(box(0, 24, 64, each(1, 2, 4)), rgb(165, 110, 90))
   expect scene.skin_at(32, 24) == 255
   after = scene.retouched()
   for y in 0..48 { expect distance(after.at(32, y), scene.at(32, y)) <= 2 }

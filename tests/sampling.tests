@@ -4,7 +4,7 @@ import random
 import ../gentleskin { Settings }
 import ./helpers/blotches { any_blotches, squared }
 import ./helpers/checks { blotch_grain, has_no_grainy_halo }
-import ./helpers/colors { any_skin, pale, reddened, rgb }
+import ./helpers/colors { any_skin, pale, reddened, white }
 import ./helpers/scene { box, full, usual }
 
 test "a patch on a white highlight brings no halo" {
@@ -12,8 +12,8 @@ test "a patch on a white highlight brings no halo" {
   var before = copy smooth
   before.add_grain(edit rng, 12)
   highlight = box(140, 0, 20, 20)
-  smooth.paint(highlight, rgb(255, 255, 255))
-  before.paint(highlight, rgb(255, 255, 255))
+  smooth.paint(highlight, white)
+  before.paint(highlight, white)
   before.patches.push(highlight)
   expect has_no_grainy_halo(smooth, before, before.retouched(usual), pale.calm)
 }
@@ -76,7 +76,7 @@ test "nor does one more patch on a place that has no grain" (
   before.add_grain(edit rng, grain)
 
   // It's blown, or the editor's brush has smoothed it.
-  (place, color) = (box(0, 52, 20, 20), each(rgb(255, 255, 255), clear))
+  (place, color) = (box(0, 52, 20, 20), each(white, clear))
   smooth.paint(place, color)
   before.paint(place, color)
   before.patches.push(place)
@@ -102,8 +102,8 @@ test "a patch on a white backdrop brings no halo, however much of the picture th
   var before = copy smooth
   before.add_grain(edit rng, 12)
   for backdrop in [box(0, 0, 160, 40), box(0, 120, 160, 40), box(0, 0, 30, 160)] {
-    smooth.paint(backdrop, rgb(255, 255, 255))
-    before.paint(backdrop, rgb(255, 255, 255))
+    smooth.paint(backdrop, white)
+    before.paint(backdrop, white)
   }
 
   before.patches.push(box(130, 70, 20, 20))

@@ -5,7 +5,7 @@ import ../gentleskin { Settings }
 import ../src/picture { Rgb }
 import ./helpers/blotches { any_reds, squared }
 import ./helpers/checks { has_no_halo }
-import ./helpers/colors { any_color, any_skin, blend, distance, pale, reddened, rgb }
+import ./helpers/colors { any_color, any_skin, black, blend, distance, pale, reddened, rgb }
 import ./helpers/scene { Scene, box, full, usual }
 
 fn highest_blue(scene: Scene) -> u8 {
@@ -117,5 +117,5 @@ test "a blotch gets the blue of the clear skin around it, even if that's bluer t
   clear = Rgb { ..pale.calm, blue: u8(each(180, 190, 198)) }
   var before = squared(clear, reddened(clear, 12))
   before.paint(before.patches[0], pale.calm)
-  expect distance(before.retouched(usual).at(80, 80), blend(clear, rgb(0, 0, 0), 0.015)) <= 2
+  expect distance(before.retouched(usual).at(80, 80), blend(clear, black, 0.015)) <= 2
 }

@@ -4,11 +4,12 @@ import random
 import ../gentleskin { Settings }
 import ../src/picture { Rgb }
 import ./helpers/blotches { squared }
-import ./helpers/colors { blend, dark, distance, pale, rgb, tan }
+import ./helpers/colors {
+  blend, dark, distance, fold, lash, lips, maroon, pale, pink, rgb, shaded, shadow, tan,
+  white_cloth,
+}
 import ./helpers/scene { Scene, box, largest_change }
-import ./helpers/spots { Blemish, dot, healing, lash, pale_skin, pink }
-
-const fold = rgb(200, 155, 142)
+import ./helpers/spots { Blemish, dot, healing, pale_skin, round_spot }
 
 // Whether one box is listed, all that's `skin` in the drawing ends within 3 levels of that, and the
 // rest is as with a spot size of 0. `drawing` is the picture without its spot.
@@ -33,19 +34,19 @@ fn dotted(drawing: Scene, radius: Int = 4) -> Scene {
 }
 
 // Pale skin with a crease of 8 rows from each of these.
-fn creased(tops: [Int]) -> Scene {
+fn with_folds(tops: [Int]) -> Scene {
   var scene = pale_skin()
   for top in tops { scene.paint(box(40, top, 80, 8), fold) }
   scene
 }
 
 test "a dot heals cleanly beside a thick crease, or between two" {
-  drawing = each(creased([88]), creased([65, 88]))
+  drawing = each(with_folds([88]), with_folds([65, 88]))
   expect heals_cleanly(dotted(drawing), drawing, pale.calm)
 }
 
 test "at half the strength too, the clear skin between a dot and a crease stays clear" {
-  before = dotted(creased([88]))
+  before = dotted(with_folds([88]))
   after = before.retouched(Settings { ..healing, strength: 50 })
   for y in 0..160 {
     for x in 0..160 {
@@ -63,20 +64,18 @@ test "a dot heals cleanly beside a slanted crease" {
   expect heals_cleanly(dotted(drawing), drawing, pale.calm)
 }
 
-const shade = rgb(168, 144, 133)
-
 test "a dot heals cleanly beside a shadow" {
   var drawing = pale_skin()
-  drawing.paint(box(0, 88, 160, 72), shade)
+  drawing.paint(box(0, 88, 160, 72), shadow)
   expect heals_cleanly(dotted(drawing), drawing, pale.calm)
 }
 
 test "a dot in a shadow heals cleanly beside lit skin" {
   var drawing = pale_skin()
-  drawing.paint(box(0, 73, 160, 87), shade)
+  drawing.paint(box(0, 73, 160, 87), shadow)
   var before = copy drawing
   dot(edit before, 80, 80, rgb(155, 105, 99))
-  expect heals_cleanly(before, drawing, shade)
+  expect heals_cleanly(before, drawing, shadow)
 }
 
 test "a dot heals cleanly above a lash line" {
@@ -95,25 +94,15 @@ test "a large dot heals cleanly beside a wide crease" {
 
 test "a soft spot heals cleanly beside a shadow" {
   var drawing = squared(tan.calm, tan.calm)
-  drawing.paint(box(0, 94, 160, 66), blend(rgb(0, 0, 0), tan.calm, 0.7))
-  factors = [0.92, 0.72, 0.75]
-  spot = Blemish {
-    x: 80.0,
-    y: 80.0,
-    length: 16.0,
-    width: 16.0,
-    angle: 0.0,
-    softness: 0.25,
-    factors,
-  }
-
+  drawing.paint(box(0, 94, 160, 66), shaded(tan.calm, 0.7))
+  spot = round_spot(80.0, 80.0, 16.0, 0.25)
   expect heals_cleanly(spot.on(drawing), drawing, tan.calm, Settings { ..healing, spot_size: 24 })
 }
 
 test "in grain, a spot beside a shadow heals to the skin's color and grain" {
   var before = squared(dark.calm, dark.calm), rng = random.new(each(0..8))
   before.paint(box(0, 92, 160, 68), rgb(74, 48, 36))
-  dot(edit before, 80, 80, rgb(97, 50, 40), 8)
+  dot(edit before, 80, 80, maroon, 8)
   before.add_grain(edit rng, 3)
   expect before.spots(24).size == 1
 
@@ -133,21 +122,19 @@ fn soft_cloth() -> Scene {
   var scene = pale_skin()
   scene.paint(box(0, 86, 160, 1), rgb(242, 218, 208))
   scene.paint(box(0, 87, 160, 1), rgb(243, 232, 225))
-  scene.paint(box(0, 88, 160, 72), rgb(245, 245, 243))
+  scene.paint(box(0, 88, 160, 72), white_cloth)
   scene
 }
 
 test "with one pixel of room, a dot heals cleanly or is left whole" {
-  drawing = each(creased([86]), soft_cloth())
+  drawing = each(with_folds([86]), soft_cloth())
   before = dotted(drawing)
   is_whole = before.retouched(healing) == before.retouched(Settings { ..healing, spot_size: 0 })
   expect heals_cleanly(before, drawing, pale.calm) or (before.spots().is_empty() and is_whole)
 }
 
-const lips = rgb(216, 119, 125)
-
 test "three pixels of skin are enough, whatever is all around them" {
-  (radius, around) = (each(1, 4, 24), each(fold, shade, lips, lash, rgb(245, 245, 243)))
+  (radius, around) = (each(1, 4, 24), each(fold, shadow, lips, lash, white_cloth))
   var drawing = pale_skin()
   drawing.paint(box(0, 24, 160, 136), around)
   dot(edit drawing, 80, 80, pale.calm, radius + 4)
@@ -159,8 +146,7 @@ test "a dot on the flank of a blotch is healed beside lips" {
   var drawing = pale_skin()
   drawing.paint_round(120, 80, 10, 46, pale.flushed)
   drawing.paint(box(0, 92, 160, 68), lips)
-  factors = [0.92, 0.72, 0.75]
-  spot = Blemish { x: 80.0, y: 80.0, length: 12.0, width: 12.0, angle: 0.0, softness: 0.4, factors }
+  spot = round_spot(80.0, 80.0, 12.0, 0.4)
   settings = Settings { ..healing, spot_size: 16 }
   expect spot.on(drawing).spots(16).size == 1
   expect largest_change(spot.on(drawing).retouched(settings), drawing.retouched(settings)) <= 3
@@ -190,20 +176,11 @@ test "where a shadow sets in from a spot's middle, it's left or ends within 20 l
   var drawing = pale_skin()
   for y in 80..160 {
     light = 1.0 - depth * min(F64(y - 80) / length, 1.0)
-    drawing.paint(box(0, y, 160, 1), blend(rgb(0, 0, 0), pale.calm, light))
+    drawing.paint(box(0, y, 160, 1), shaded(pale.calm, light))
   }
 
-  (across, factors) = (each(9.0, 20.0), [0.92, 0.72, 0.75])
-  spot = Blemish {
-    x: 80.0,
-    y: 80.0,
-    length: across,
-    width: across,
-    angle: 0.0,
-    softness: 0.2,
-    factors,
-  }
-
+  across = each(9.0, 20.0)
+  spot = round_spot(80.0, 80.0, across, 0.2)
   before = spot.on(drawing)
   after = before.retouched(Settings { ..healing, spot_size: 24 })
   expect before.spots(24) == [] or largest_change(drawing, after) <= 20

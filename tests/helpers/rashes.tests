@@ -3,6 +3,7 @@
 import random
 import ./colors { any_skin }
 import ./scene { Scene }
+import ./spots { spot_factors }
 
 // Rows of spots from x and y. Each is whole out to `inner` from its center, and gone at `outer`.
 pub data Rash {
@@ -27,7 +28,7 @@ pub fn Rash.on(self, clear: Scene) -> Scene {
       far = right.hypot(down)
       if far >= @outer { continue }
       cover = min((@outer - far) / (@outer - @inner), 1.0)
-      for c, factor in [0.92, 0.72, 0.75] { light[c] *= 1.0 - cover * (1.0 - factor) }
+      for c, factor in spot_factors { light[c] *= 1.0 - cover * (1.0 - factor) }
     }
 
     for c, share in light {

@@ -4,7 +4,7 @@ import random
 import ../../gentleskin { Settings }
 import ../../src/picture { Layout, Patch, Rgb }
 import ../../src/view { Photo }
-import ./colors { blend, rgb }
+import ./colors { black, blend, rgb }
 
 pub fn box(x: Int, y: Int, width: Int, height: Int) -> Patch { Patch { x, y, width, height } }
 
@@ -162,7 +162,7 @@ pub fn Scene.protect(edit self, area: Patch, level: u8 = 255) {
 // The same picture with its rows as its columns.
 pub fn Scene.transposed(self) -> Scene {
   Layout { width, height, .. } = @layout
-  var turned = Scene(height, width, rgb(0, 0, 0))
+  var turned = Scene(height, width, black)
   turned.patches = @patches.map(patch => box(patch.y, patch.x, patch.height, patch.width))
   for y in 0..height {
     for x in 0..width {

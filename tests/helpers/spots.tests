@@ -5,12 +5,10 @@ import random
 import ../../gentleskin { Settings }
 import ../../src/picture { Patch, Rgb }
 import ./blotches { squared }
-import ./colors { any_skin, blend, dark, pale, rgb }
+import ./colors { any_skin, creased, crimson, dark, deep_pink, lash, maroon, pale, pink, rgb }
 import ./scene { Scene, box }
 
 pub const healing = Settings { strength: 100, limit: 120, radius: 60, spot_size: 12 }
-
-pub const pink = rgb(222, 150, 142)
 
 // Paints the pixels that are `radius` or less from a center.
 pub fn dot(edit scene: Scene, x: Int, y: Int, color: Rgb = pink, radius: Int = 4) {
@@ -35,13 +33,13 @@ pub fn three_dots() -> Scene {
 
 pub fn very_red_dot() -> Scene {
   var scene = pale_skin()
-  dot(edit scene, 80, 80, rgb(200, 105, 105))
+  dot(edit scene, 80, 80, crimson)
   scene
 }
 
 pub fn dot_on_a_blotch() -> Scene {
   var scene = squared(pale.calm, pale.flushed)
-  dot(edit scene, 80, 80, rgb(215, 125, 122))
+  dot(edit scene, 80, 80, deep_pink)
   scene
 }
 
@@ -56,8 +54,6 @@ pub fn five_marks() -> Scene {
   scene
 }
 
-pub const lash = rgb(30, 20, 18)
-
 // Only the dot at 80, 120 is in the clear.
 pub fn four_dots() -> Scene {
   var scene = pale_skin()
@@ -67,14 +63,11 @@ pub fn four_dots() -> Scene {
   scene
 }
 
-// Darkens an area as a crease does, which leaves `light` of its red and less of the others.
+// Darkens an area as a crease does, which leaves `light` of its red.
 pub fn crease(edit scene: Scene, area: Patch, light: F64) {
-  black = rgb(0, 0, 0)
   for y in area.y..area.y + area.height {
     for x in area.x..area.x + area.width {
-      color = scene.at(x, y)
-      tinted = blend(black, color, light.pow(1.45))
-      scene.paint(box(x, y, 1, 1), Rgb { ..tinted, red: blend(black, color, light).red })
+      scene.paint(box(x, y, 1, 1), creased(scene.at(x, y), light))
     }
   }
 }
@@ -95,7 +88,7 @@ pub fn sloping_light(has_spot: Bool) -> Scene {
 // Dark skin with grain of this many levels either way, with or without a spot.
 pub fn grainy_dark_skin(seed: Int, levels: Int, has_spot: Bool) -> Scene {
   var scene = squared(dark.calm, dark.calm), rng = random.new(seed)
-  if has_spot { dot(edit scene, 80, 80, rgb(97, 50, 40), 8) }
+  if has_spot { dot(edit scene, 80, 80, maroon, 8) }
   scene.add_grain(edit rng, levels)
   scene
 }
@@ -110,6 +103,14 @@ pub data Blemish {
   angle: F64,
   softness: F64,
   factors: [F64; 3],
+}
+
+// What an ordinary spot multiplies the channels by.
+pub const spot_factors: [F64; 3] = [0.92, 0.72, 0.75]
+
+// An ordinary, round spot.
+pub fn round_spot(x: F64, y: F64, across: F64, softness: F64) -> Blemish {
+  Blemish { x, y, length: across, width: across, angle: 0.0, softness, factors: spot_factors }
 }
 
 // Any spot of up to this length. Its green, as a share of its red, is at least `least` lower.
