@@ -3,12 +3,12 @@
 import random
 import ./helpers/blotches { squared }
 import ./helpers/checks { are_around }
-import ./helpers/colors { ashen_cloth, blown, lash, lit_fold, pale, pink, pink_cloth, slate_cloth }
+import ./helpers/colors { ashen_cloth, blown, lit_fold, pale, pink, slate_cloth }
 import ./helpers/scene { Scene, box }
 import ./helpers/spots {
-  Blemish, any_cheek, any_spot, crease, dot, dot_at, five_marks, four_dots, pale_skin,
-  sloping_light,
+  Blemish, any_cheek, any_spot, dot, dot_at, five_marks, four_dots, pale_skin, sloping_light,
 }
+import ./helpers/things { Thing }
 
 test "lines, a speck, a mole and a large block aren't spots" {
   expect five_marks().spots() == []
@@ -50,30 +50,20 @@ test "one dab anywhere on a spot keeps it" (seed: Int) {
   expect scene.spots(each(27, 60)) == []
 }
 
-type Thing = mask | lash | white_cloth | blue_cloth | pink_cloth | deep_crease | faint_crease
-
-// Puts something to the right of a dot at 30, 30, with this many pixels between them.
-fn dot_beside(thing: Thing, gap: Int) -> Scene {
+// Puts a line or the rest of the picture to the right of a dot at 30, 30, with a gap between them.
+fn dot_beside(thing: Thing, light: F64, gap: Int) -> Scene {
   var scene = Scene(60, 60, pale.calm)
   dot(edit scene, 30, 30)
   (line, rest) = (box(35 + gap, 10, 2, 40), box(35 + gap, 0, 25 - gap, 60))
-  match thing {
-    :mask => scene.protect(rest)
-    :lash => scene.paint(line, lash)
-    :white_cloth => scene.paint(rest, ashen_cloth)
-    :blue_cloth => scene.paint(rest, slate_cloth)
-    :pink_cloth => scene.paint(rest, pink_cloth)
-    :deep_crease => crease(edit scene, line, 0.6)
-    :faint_crease => crease(edit scene, line, 0.9)
-  }
-
+  thing.draw(edit scene, if thing is :black_lash | :crease { line } else { rest }, light)
   scene
 }
 
 test "a dot is no spot if it touches anything but skin, and is one if a pixel lies between" {
-  thing = each(Thing.all)
-  expect dot_beside(thing, each(-4, -1, 0)).spots() == []
-  expect are_around(dot_beside(thing, each(1, 2, 5)).spots(), [dot_at(30, 30)])
+  thing: Thing = each(:mask, :black_lash, :ashen_cloth, :slate_cloth, :pink_cloth, :crease)
+  light = if thing is :crease { each(0.6, 0.9) } else { 1.0 }
+  expect dot_beside(thing, light, each(-4, -1, 0)).spots() == []
+  expect are_around(dot_beside(thing, light, each(1, 2, 5)).spots(), [dot_at(30, 30)])
 }
 
 test "the same goes for each edge of the picture" {
@@ -93,7 +83,7 @@ test "a fleck of cloth on a spot's soft edge keeps it" {
 test "a pore beside a spot doesn't keep it" {
   var scene = pale_skin()
   dot(edit scene, 80, 80)
-  crease(edit scene, box(85, 80, 2, 2), 0.88)
+  Thing.crease.draw(edit scene, box(85, 80, 2, 2), 0.88)
   expect are_around(scene.spots(), [dot_at(80, 80)])
 }
 

@@ -5,10 +5,11 @@ import math { pi }
 import random
 import ../gentleskin { Settings }
 import ../src/picture { Rgb }
-import ./helpers/colors { any_skin, black, blend, creased, distance, reddened, shaded }
+import ./helpers/colors { any_skin, black, blend, distance, reddened }
 import ./helpers/scene { Scene, box, full }
+import ./helpers/things { Thing }
 
-type Kind = lash | crease
+type Kind = Thing where it is :lash | :crease
 type Grain = Int where 0 <= it <= 3
 type Radius = Int where 1 <= it <= 100
 
@@ -40,17 +41,13 @@ fn Line.cover(self, x: Int, y: Int) -> F64 {
   if across <= @half_width { 1.0 } else { 0.0 }
 }
 
-fn Line.darken(self, color: Rgb) -> Rgb {
-  if @kind is :crease { creased(color, @light) } else { shaded(color, @light) }
-}
-
 // Returns the picture without the line and with it. They have the same grain.
 fn drawn(scene: Scene, line: Line, seed: Int, grain: Int) -> (Scene, Scene) {
   var plain = copy scene, lined = copy scene
   for y in 0..side {
     for x in 0..side {
       color = scene.at(x, y)
-      lined.paint(box(x, y, 1, 1), blend(color, line.darken(color), line.cover(x, y)))
+      lined.paint(box(x, y, 1, 1), blend(color, line.kind.on(color, line.light), line.cover(x, y)))
     }
   }
 
@@ -150,7 +147,7 @@ test "any lash or crease across a blotch keeps its depth, and the blotch still f
 }
 
 test "in heavy grain too, lashes and creases across blotches keep their depth" {
-  (kind, grain) = (each(Kind.all), each(8, 16))
+  (kind, grain) = (each(Thing.lash, :crease), each(8, 16))
   kept = List.filled_by(30, seed => {
     var rng = random.new(seed)
     clear = any_skin(edit rng)
@@ -189,7 +186,7 @@ test "a picture comes out nearly the same if its rows are its columns" (seed: In
   clear = any_skin(edit rng)
   var scene = clear_skin(clear)
   scene.paint(box(12, 20, 30, 18), reddened(clear, 1 + rng.below(18)))
-  (_, before) = drawn(scene, any_line(edit rng, each(Kind.all)), seed, each(0, 3))
+  (_, before) = drawn(scene, any_line(edit rng, each(Thing.lash, :crease)), seed, each(0, 3))
   settings = Settings { ..full, radius }
   after = before.retouched(settings)
   turned = before.transposed().retouched(settings).transposed()

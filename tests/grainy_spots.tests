@@ -6,9 +6,9 @@ import ./helpers/checks { are_around }
 import ./helpers/colors { dark, distance, pink }
 import ./helpers/scene { Scene, box }
 import ./helpers/spots {
-  Blemish, any_cheek, any_spot, crease, dot, dot_at, grainy_dark_skin, healing, pale_skin,
-  round_spot,
+  Blemish, any_cheek, any_spot, dot, dot_at, grainy_dark_skin, healing, pale_skin, round_spot,
 }
+import ./helpers/things { Thing }
 
 test "a spot is found in the grain of dark skin, and nothing else is" {
   (seed, levels) = (each(0..8), each(4, 8))
@@ -73,7 +73,7 @@ test "in grain too, a speck is no spot, and nor is a dot that a faint crease cro
   var scene = pale_skin(), rng = random.new(each(0..8))
   scene.paint(box(30, 80, 2, 2), pink)
   for x in [70, 120] { dot(edit scene, x, 80) }
-  crease(edit scene, box(55, 80, 30, 1), 0.9)
+  Thing.crease.draw(edit scene, box(55, 80, 30, 1), 0.9)
   scene.add_grain(edit rng, each(2, 6))
   expect are_around(scene.spots(), [dot_at(120, 80)])
 }

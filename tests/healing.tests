@@ -6,9 +6,10 @@ import ./helpers/checks { is_as_ever_outside }
 import ./helpers/colors { blend, distance, pale, reddened, rgb }
 import ./helpers/scene { Scene, box, largest_change }
 import ./helpers/spots {
-  any_cheek, any_spot, crease, dot, dot_on_a_blotch, five_marks, four_dots, healing, pale_skin,
-  round_spot, sloping_light, three_dots, very_red_dot,
+  any_cheek, any_spot, dot, dot_on_a_blotch, five_marks, four_dots, healing, pale_skin, round_spot,
+  sloping_light, three_dots, very_red_dot,
 }
+import ./helpers/things { Thing }
 
 test "dots heal to the skin's color, even one that's too red to be skin" {
   expect largest_change(pale_skin(), each(three_dots(), very_red_dot()).retouched(healing)) <= 3
@@ -124,7 +125,7 @@ test "a lash or a crease beside a spot stays, and doesn't tint it" (seed: Int) {
       .max()
     else panic("a spot has pixels")
   line = box(right + 1 + rng.below(5), 8, 1 + rng.below(3), 60)
-  crease(edit lined, line, 0.1 + 0.8 * rng.float())
+  Thing.crease.draw(edit lined, line, 0.1 + 0.8 * rng.float())
   before = spot.on(lined)
   (after, faded) =
     (before.retouched(unlimited), before.retouched(Settings { ..unlimited, spot_size: 0 }))

@@ -6,10 +6,10 @@ import ../gentleskin { Settings }
 import ../src/picture { Patch, Rgb }
 import ./helpers/blotches { squared }
 import ./helpers/colors {
-  any_skin, blend, blown, blue_cloth, creased, distance, gray_cloth, pale, reddened, rgb,
-  rose_cloth, shaded, tan, white_cloth,
+  any_skin, blend, blown, blue_cloth, creased, distance, pale, rgb, tan, white_cloth,
 }
 import ./helpers/scene { Scene, box }
+import ./helpers/things { Thing }
 
 const fading = Settings { strength: 100, limit: 120, radius: 60 }
 
@@ -79,20 +79,19 @@ test "protected pixels have no say in which thing most of a patch is on" {
   expect after.at(40, 80) == rgb(236, 201, 187)
 }
 
-type Other = white_cloth | gray_cloth | blue_cloth | pink_cloth | highlight | blotch | lips | hair
+// What a patch may stray onto.
+const others: List<Thing> = [
+  :white_cloth,
+  :gray_cloth,
+  :blue_cloth,
+  :rose_cloth,
+  :highlight,
+  :blotch,
+  :bright_lips,
+  :black_hair,
+]
 
-fn Other.beside(self, skin: Rgb) -> Rgb {
-  match self {
-    :white_cloth => white_cloth
-    :gray_cloth => gray_cloth
-    :blue_cloth => blue_cloth
-    :pink_cloth => rose_cloth
-    :highlight => blend(skin, rgb(255, 255, 250), 0.7)
-    :blotch => reddened(skin, 12)
-    :lips => reddened(skin, 40)
-    :hair => shaded(skin, 0.15)
-  }
-}
+type Stray = Thing where others.has(it)
 
 const hurried = box(0, 0, 20, 20)
 const careful = box(30, 0, 20, 20)
@@ -100,8 +99,8 @@ const careful = box(30, 0, 20, 20)
 // Clear skin above a swatch of each other thing, and one of skin that's paler by each few percent.
 fn swatches(skin: Rgb) -> Scene {
   var scene = Scene { ..Scene(80, 60, skin), patches: [hurried] }
-  for i, other in Other.all {
-    scene.paint(box(10 * i, 40, 10, 10), other.beside(skin))
+  for i, other in others {
+    scene.paint(box(10 * i, 40, 10, 10), other.on(skin))
     paler = blend(skin, rgb(skin.red, 255, 255), 0.1 * F64(i))
     scene.paint(box(10 * i, 50, 10, 10), paler)
   }
@@ -122,15 +121,15 @@ fn skin_by(scene: Scene, patch: Patch) -> List<u8> { Scene { ..scene, patches: [
 
 test "three fifths on clear skin stand for that alone, whatever the rest is on" (
   seed: Int,
-  one: Other,
-  another: Other,
+  one: Stray,
+  another: Stray,
 ) {
   var rng = random.new(seed)
   skin = any_skin(edit rng)
   var before = swatches(skin)
   strays = any_part(edit rng, [160, rng.below(161)][rng.below(2)])
   for i, (x, y) in strays {
-    before.paint(box(x, y, 1, 1), (if i < 120 { one } else { another }).beside(skin))
+    before.paint(box(x, y, 1, 1), (if i < 120 { one } else { another }).on(skin))
   }
 
   by_careful = Scene { ..before, patches: [careful] }
@@ -142,7 +141,7 @@ type Grain = Int where 1 <= it <= 6
 
 test "in grain, and with a soft edge, they don't bleach the face either" (
   seed: Int,
-  other: Other,
+  other: Stray,
   levels: Grain,
 ) {
   var rng = random.new(seed)
@@ -151,7 +150,7 @@ test "in grain, and with a soft edge, they don't bleach the face either" (
   softness = rng.below(5)
   for x in 0..8 {
     share = min(F64(8 - x) / F64(softness + 1), 1.0)
-    before.paint(box(x, 0, 1, 20), blend(skin, other.beside(skin), share))
+    before.paint(box(x, 0, 1, 20), blend(skin, other.on(skin), share))
   }
 
   before.paint(box(0, 50, 80, 10), white_cloth)
@@ -164,10 +163,10 @@ test "in grain, and with a soft edge, they don't bleach the face either" (
   }
 }
 
-test "nearer to half, a patch never stands for a third thing" (seed: Int, other: Other) {
+test "nearer to half, a patch never stands for a third thing" (seed: Int, other: Stray) {
   var rng = random.new(seed)
   skin = any_skin(edit rng)
-  (color, on_other) = (other.beside(skin), box(60, 0, 20, 20))
+  (color, on_other) = (other.on(skin), box(60, 0, 20, 20))
   var scene = swatches(skin)
   scene.paint(on_other, color)
   for (x, y) in any_part(edit rng, [200, 160 + rng.below(81)][rng.below(2)]) {

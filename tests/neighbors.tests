@@ -4,15 +4,27 @@
 import math { pi }
 import random
 import ../gentleskin { Settings }
-import ./helpers/colors {
-  any_skin, blend, creased, dimmed, distance, shaded, slate_cloth, white_cloth,
-}
+import ./helpers/colors { any_skin, blend, distance, shaded }
 import ./helpers/scene { Scene, box }
 import ./helpers/spots { Blemish, any_spot }
+import ./helpers/things { Thing }
 
 const side = 72
 
-type Thing = crease | shadow | lit_skin | hair | lashes | lips | white_cloth | blue_cloth | mask
+// What may lie beside a spot.
+const neighbors: List<Thing> = [
+  :red_crease,
+  :shadow,
+  :lit_skin,
+  :brown_hair,
+  :lash_line,
+  :lips,
+  :white_cloth,
+  :slate_cloth,
+  :mask,
+]
+
+type Neighbor = Thing where neighbors.has(it)
 
 // On each side that it lies on, it's a line of any thickness, or all that's there.
 type Place = one_side | both_sides | corner
@@ -33,18 +45,7 @@ fn any_drawing(edit rng: random.Rng, thing: Thing, room: Int, least: F64 = 0.1) 
 
   spot = any_spot(edit rng, 36, 40, 20, least)
   covers = any_covers(edit rng, spot, room)
-  color = match thing {
-    :crease => creased(skin, light, 1.5)
-    :shadow => dimmed(skin, [light; 3])
-    :lit_skin => lit
-    :hair => dimmed(skin, [0.7 * light, 0.6 * light, 0.5 * light])
-    :lashes => dimmed(skin, [0.3, 0.29, 0.28])
-    :lips => dimmed(skin, [0.9, 0.58, 0.66])
-    :white_cloth => white_cloth
-    :blue_cloth => slate_cloth
-    :mask => skin
-  }
-
+  color = thing.over(skin, lit, light)
   var scene = Scene { ..Scene(side, side, skin), patches: [box(0, 0, side, 4)] }
   for i, cover in covers {
     pixel = box(i % side, i / side, 1, 1)
@@ -105,7 +106,10 @@ fn expect_clean(drawing: Drawing, strength: Int) {
   }
 }
 
-test "with three pixels of room, any spot is listed and heals cleanly" (seed: Int, thing: Thing) {
+test "with three pixels of room, any spot is listed and heals cleanly" (
+  seed: Int,
+  thing: Neighbor,
+) {
   var rng = random.new(seed)
   room = [3, 3 + rng.below(5)][rng.below(2)]
   drawing = any_drawing(edit rng, thing, room)
@@ -113,7 +117,7 @@ test "with three pixels of room, any spot is listed and heals cleanly" (seed: In
   expect_clean(drawing, [100, 1 + rng.below(100)][rng.below(2)])
 }
 
-test "with less, it heals as cleanly or is left whole" (seed: Int, thing: Thing) {
+test "with less, it heals as cleanly or is left whole" (seed: Int, thing: Neighbor) {
   var rng = random.new(seed)
   room = rng.below(3)
   drawing = any_drawing(edit rng, thing, room)
@@ -129,7 +133,7 @@ type LightGrain = Int where 1 <= it <= 4
 
 test "in grain, the same goes for averages, and the spot gets the skin's grain" (
   seed: Int,
-  thing: Thing,
+  thing: Neighbor,
   levels: LightGrain,
 ) {
   var rng = random.new(seed)

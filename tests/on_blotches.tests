@@ -4,11 +4,10 @@ import math { pi }
 import random
 import ../gentleskin { Settings }
 import ../src/picture { Rgb }
-import ./helpers/colors {
-  bead, blend, creased, deep_pink, dimmed, flushed_fold, fold, pale, rgb, white_head,
-}
+import ./helpers/colors { bead, blend, deep_pink, flushed_fold, fold, pale, rgb, white_head }
 import ./helpers/scene { Scene, box, largest_change }
-import ./helpers/spots { Blemish, any_cheek, any_spot, crease, dot, healing, pale_skin }
+import ./helpers/spots { Blemish, any_cheek, any_spot, dot, healing, pale_skin }
+import ./helpers/things { Thing }
 
 const wide = Settings { ..healing, spot_size: 60 }
 
@@ -97,7 +96,11 @@ fn any_blotch(edit rng: random.Rng, shortest: F64) -> Blemish {
   }
 }
 
-type Thing = crease | lash | scratch | vein | fair_hair | freckle | mole | bead
+// What healing leaves on clear skin.
+const lines: List<Thing> = [:crease, :lash, :scratch, :vein, :fair_hair]
+const discs: List<Thing> = [:freckle, :mole, :bead]
+
+type Detail = Thing where lines.has(it) or discs.has(it)
 
 // Returns the pixels of a line or a disc, whose middle is anywhere on a blotch.
 fn any_pixels(edit rng: random.Rng, thing: Thing, blotch: Blemish) -> List<(Int, Int)> {
@@ -108,24 +111,10 @@ fn any_pixels(edit rng: random.Rng, thing: Thing, blotch: Blemish) -> List<(Int,
   half_length = 4.0 * half_width + 3.0 + 30.0 * rng.float().powi(2)
   List.filled_by(72 * 68, i => (i % 72, 4 + i / 72)).filter(pixel => {
     (right, down) = (F64(pixel.0) - x, F64(pixel.1) - y)
-    if thing is :freckle | :mole | :bead { return right.hypot(down) <= radius }
+    if discs.has(thing) { return right.hypot(down) <= radius }
     (right * angle.cos() + down * angle.sin()).abs() <= half_length
       and (down * angle.cos() - right * angle.sin()).abs() <= half_width
   })
-}
-
-// Some things darken what's under them, and some hide it.
-fn Thing.over(self, under: Rgb, skin: Rgb, light: F64) -> Rgb {
-  match self {
-    :crease => creased(under, light)
-    :lash => dimmed(under, [light; 3])
-    :scratch => dimmed(under, [0.95, 0.8, 0.82])
-    :vein => dimmed(under, [light, 0.97, 1.0])
-    :fair_hair => blend(skin, rgb(255, 250, 235), 0.6)
-    :freckle => dimmed(under, [light, 0.98 * light, 0.92 * light])
-    :mole => dimmed(skin, [light, 0.98 * light, 0.75 * light])
-    :bead => bead
-  }
 }
 
 fn expect_to_stay(seed: Int, thing: Thing) {
@@ -134,7 +123,7 @@ fn expect_to_stay(seed: Int, thing: Thing) {
   (pixels, light) = (any_pixels(edit rng, thing, blotch), 0.75 + 0.13 * rng.float())
   var before = blotch.on(clear)
   for (x, y) in pixels {
-    clear.paint(box(x, y, 1, 1), thing.over(skin, skin, light))
+    clear.paint(box(x, y, 1, 1), thing.on(skin, light))
     before.paint(box(x, y, 1, 1), thing.over(before.at(x, y), skin, light))
   }
 
@@ -144,7 +133,7 @@ fn expect_to_stay(seed: Int, thing: Thing) {
   for (x, y) in pixels { expect after.at(x, y) == faded.at(x, y) }
 }
 
-test "whatever healing leaves on clear skin, it leaves on any blotch" (seed: Int, thing: Thing) {
+test "whatever healing leaves on clear skin, it leaves on any blotch" (seed: Int, thing: Detail) {
   expect_to_stay(seed, thing)
 }
 
@@ -159,7 +148,7 @@ test "any blotch heals whole, with a pore, a white head or a spot on it" (seed: 
   (x, y) = (31 + rng.below(11), 32 + rng.below(11))
   var before = blotch.on(clear)
   match each(0..3) {
-    0 => crease(
+    0 => Thing.crease.draw(
       edit before,
       box(x, y, 1 + rng.below(3), 1 + rng.below(3)),
       0.85 + 0.1 * rng.float(),

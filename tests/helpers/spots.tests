@@ -5,7 +5,7 @@ import random
 import ../../gentleskin { Settings }
 import ../../src/picture { Patch, Rgb }
 import ./blotches { squared }
-import ./colors { any_skin, creased, crimson, dark, deep_pink, lash, maroon, pale, pink, rgb }
+import ./colors { any_skin, crimson, dark, deep_pink, lash, maroon, pale, pink, rgb }
 import ./scene { Scene, box }
 
 pub const healing = Settings { strength: 100, limit: 120, radius: 60, spot_size: 12 }
@@ -61,15 +61,6 @@ pub fn four_dots() -> Scene {
   scene.protect(box(50, 40, 1, 1))
   scene.paint(box(105, 40, 31, 1), lash)
   scene
-}
-
-// Darkens an area as a crease does, which leaves `light` of its red.
-pub fn crease(edit scene: Scene, area: Patch, light: F64) {
-  for y in area.y..area.y + area.height {
-    for x in area.x..area.x + area.width {
-      scene.paint(box(x, y, 1, 1), creased(scene.at(x, y), light))
-    }
-  }
 }
 
 // Skin in a light that rises from left to right, with or without a soft spot.
