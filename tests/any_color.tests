@@ -4,7 +4,8 @@ import random
 import ../gentleskin { Settings }
 import ../src/picture { Rgb }
 import ./helpers/colors { any_color, any_skin, dimmed, reddened, rgb, shaded }
-import ./helpers/scene { Scene, box, full }
+import ./helpers/scene { Scene, box }
+import ./helpers/settings { full }
 
 type Depth = Int where 8 <= it <= 18
 type Grain = Int where 0 <= it <= 3

@@ -4,7 +4,8 @@ import random
 import ../gentleskin { Problem, Settings }
 import ./helpers/blotches { mottled, squared }
 import ./helpers/colors { blown, pale, rgb, white_cloth }
-import ./helpers/scene { Scene, box, full, usual }
+import ./helpers/scene { Scene, box }
+import ./helpers/settings { full, usual }
 
 const cheek = box(0, 0, 20, 20)
 const forehead = box(25, 65, 20, 20)

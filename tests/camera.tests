@@ -6,7 +6,8 @@ import ../gentleskin { Settings }
 import ../src/picture { Rgb }
 import ./helpers/checks { has_no_halo }
 import ./helpers/colors { any_skin, distance, pale, reddened }
-import ./helpers/scene { Scene, box, full }
+import ./helpers/scene { Scene, box }
+import ./helpers/settings { full }
 
 type Radius = Int where 200 <= it <= 600
 

@@ -5,7 +5,8 @@ import ../gentleskin { Settings }
 import ./helpers/blotches { squared }
 import ./helpers/checks { blotch_grain }
 import ./helpers/colors { any_skin, pale, reddened }
-import ./helpers/scene { Scene, box, full, usual }
+import ./helpers/scene { Scene, box }
+import ./helpers/settings { full, usual }
 
 // How far green has risen in the three pixels of clear skin all around the square.
 fn rise_of_ring(before: Scene, after: Scene) -> F64 {

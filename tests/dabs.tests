@@ -3,38 +3,32 @@
 import math { pi }
 import random
 import ../gentleskin { Settings }
+import ./helpers/checks { expect_unhealed }
 import ./helpers/colors { distance, pale, rgb }
-import ./helpers/rashes { Rash, any_rash, sixteen }
+import ./helpers/rashes { Rash, any_rash, rash_healing, sixteen }
 import ./helpers/scene { Scene, box }
-import ./helpers/spots { Blemish, any_cheek, healing, pale_skin, round_spot, spot_factors }
-
-const settings = Settings { ..healing, spot_size: 24 }
-const fading = Settings { ..healing, spot_size: 0 }
+import ./helpers/spots { Blemish, any_cheek, pale_skin, round_spot, spot_factors }
 
 // Dabs a pixel, and expects all within a radius of it to be left. Returns the dabbed picture.
-fn expect_to_be_left(take scene: Scene, x: Int, y: Int, radius: Int) -> Scene {
+fn expect_to_be_left(take scene: Scene, dab: (Int, Int), radius: Int, feather: Int = 0) -> Scene {
   var before = scene
-  before.protect(box(x, y, 1, 1))
-  (after, faded) = (before.retouched(settings), before.retouched(fading))
-  for down in -radius..=radius {
-    for right in -radius..=radius {
-      if right * right + down * down > radius * radius { continue }
-      expect after.at(x + right, y + down) == faded.at(x + right, y + down)
-    }
-  }
+  before.protect(box(dab.0, dab.1, 1, 1))
+  expect_unhealed(before, Settings { ..rash_healing, feather }, (x, y) => {
+    (x - dab.0).pow(2) + (y - dab.1).pow(2) <= radius.pow(2)
+  })
 
   before
 }
 
 test "a dabbed spot isn't partly healed with its neighbor" {
   pair = Rash { ..sixteen, x: 70, y: 80, columns: 2, rows: 1, pitch: 12 }
-  before = expect_to_be_left(pair.on(pale_skin()), 70, 80, 4)
-  expect before.retouched(settings).at(74, 80) == rgb(230, 190, 177)
+  before = expect_to_be_left(pair.on(pale_skin()), (70, 80), 4)
+  expect before.retouched(rash_healing).at(74, 80) == rgb(230, 190, 177)
 }
 
 test "nor with its rash, and the rest of that still heals" {
-  before = expect_to_be_left(sixteen.on(pale_skin()), 50, 50, 3)
-  (after, boxes) = (before.retouched(settings), before.spots(24))
+  before = expect_to_be_left(sixteen.on(pale_skin()), (50, 50), 3)
+  (after, boxes) = (before.retouched(rash_healing), before.spots(24))
   expect after.at(52, 48) == rgb(227, 180, 169)
   for k in 0..16 {
     (x, y) = (50 + k % 4 * 10, 50 + k / 4 * 10)
@@ -45,16 +39,8 @@ test "nor with its rash, and the rest of that still heals" {
 }
 
 test "with a feather, a dabbed spot and the two that run into it are left, and the rest heal" {
-  var before = sixteen.on(pale_skin())
-  before.protect(box(50, 50, 1, 1))
-  after = before.retouched(Settings { ..settings, feather: 20 })
-  faded = before.retouched(Settings { ..fading, feather: 20 })
-  for y in 47..=53 {
-    for x in 47..=53 {
-      expect (x - 50).pow(2) + (y - 50).pow(2) > 9 or after.at(x, y) == faded.at(x, y)
-    }
-  }
-
+  before = expect_to_be_left(sixteen.on(pale_skin()), (50, 50), 3, feather: 20)
+  after = before.retouched(Settings { ..rash_healing, feather: 20 })
   expect after.at(52, 48) == rgb(227, 167, 159)
   middles = before.spots(24).map(area => (area.x + area.width / 2, area.y + area.height / 2))
   expect middles.size == 13
@@ -68,7 +54,7 @@ test "with a feather, a dabbed spot and the two that run into it are left, and t
 test "a wide dab doesn't keep the spots that its own doesn't touch" {
   var before = Rash { columns: 4, rows: 4, pitch: 9, inner: 0.5, outer: 5.0 }.on(pale_skin())
   before.protect(box(66, 75, 5, 5))
-  after = before.retouched(settings)
+  after = before.retouched(rash_healing)
   for k in 0..16 {
     (x, y) = (50 + k % 4 * 9, 50 + k / 4 * 9)
     expect (x - 68).abs() + (y - 77).abs() <= 9 or distance(after.at(x, y), pale.calm) <= 3
@@ -90,7 +76,7 @@ fn expect_whole_or_healed(edit rng: random.Rng, clear: Scene, spots: [Blemish]) 
   (x, y) = (whole(dabbed.x) + rng.below(3) - 1, whole(dabbed.y) + rng.below(3) - 1)
   before.protect(box(x, y, 1, 1))
 
-  (after, faded, boxes) = (before.retouched(settings), before.retouched(fading), before.spots(24))
+  (after, boxes) = (before.retouched(rash_healing), before.spots(24))
   listed = spots.filter(spot => boxes.any(area => {
     spot.cover(area.x + area.width / 2, area.y + area.height / 2) > 0.6
   }))
@@ -105,13 +91,11 @@ fn expect_whole_or_healed(edit rng: random.Rng, clear: Scene, spots: [Blemish]) 
     expect distance(after.at(whole(spot.x), whole(spot.y)), clear.at(0, 0)) <= 3
   }
 
-  for i in 0..before.protection.size {
-    (at_x, at_y) = (i % before.layout.width, i / before.layout.width)
-    if before.at(at_x, at_y) == clear.at(0, 0) { continue }
-    is_left = spots.any(spot => spot.cover(at_x, at_y) >= 0.25)
+  expect_unhealed(before, rash_healing, (at_x, at_y) => {
+    before.at(at_x, at_y) != clear.at(0, 0)
+      and spots.any(spot => spot.cover(at_x, at_y) >= 0.25)
       and listed.all(spot => spot.cover(at_x, at_y) == 0.0)
-    expect not is_left or after.at(at_x, at_y) == faded.at(at_x, at_y)
-  }
+  })
 }
 
 fn whole(place: F64) -> Int { place.round().to_int_clamped(0, 200) }

@@ -6,7 +6,8 @@ import random
 import ../gentleskin { Settings }
 import ../src/picture { Rgb }
 import ./helpers/colors { any_skin, black, blend, distance, reddened }
-import ./helpers/scene { Scene, box, full }
+import ./helpers/scene { Scene, box }
+import ./helpers/settings { full }
 import ./helpers/things { Thing }
 
 type Kind = Thing where it is :lash | :crease

@@ -7,11 +7,10 @@ import ../src/picture { Patch }
 import ./helpers/blotches { mottled, squared }
 import ./helpers/colors { blown, blue_cloth, distance, pale, reddened, rgb }
 import ./helpers/scene { Scene, box, largest_change }
-import ./helpers/spots { any_cheek, any_spot, dot, dot_on_a_blotch, healing, pale_skin }
+import ./helpers/settings { fading, healing }
+import ./helpers/spots { any_cheek, any_spot, dot, dot_on_a_blotch, pale_skin }
 
-const unfeathered = Settings { strength: 100, limit: 120, radius: 60 }
-
-fn feathered(feather: Int) -> Settings { Settings { ..unfeathered, feather } }
+fn feathered(feather: Int) -> Settings { Settings { ..fading, feather } }
 
 fn blotch_under(areas: [Patch], level: u8 = 255) -> Scene {
   var scene = squared(pale.calm, pale.flushed)
@@ -22,7 +21,7 @@ fn blotch_under(areas: [Patch], level: u8 = 255) -> Scene {
 fn half_masked() -> Scene { blotch_under([box(40, 40, 40, 80)]) }
 
 test "the retouching eases in from a mask that cuts through a blotch" {
-  (full, after) = (half_masked().retouched(unfeathered), half_masked().retouched(feathered(10)))
+  (full, after) = (half_masked().retouched(fading), half_masked().retouched(feathered(10)))
   for x in 80..=89 { expect full.at(x, 80) == rgb(236, 202, 187) }
   expect distance(after.at(80, 80), rgb(236, 180, 174)) <= 1
   expect distance(after.at(84, 80), rgb(236, 190, 180)) <= 1
@@ -56,7 +55,7 @@ test "the share is of what the limit and the strength leave" {
 }
 
 test "a feather of 1 holds nothing back, and the widest holds nearly all back beside the mask" {
-  expect half_masked().retouched(feathered(each(0, 1))) == half_masked().retouched(unfeathered)
+  expect half_masked().retouched(feathered(each(0, 1))) == half_masked().retouched(fading)
   expect distance(half_masked().retouched(feathered(200)).at(80, 80), pale.flushed) <= 1
 }
 
@@ -72,7 +71,7 @@ test "the picture's edges aren't feathered" {
   var before = pale_skin()
   before.paint(box(120, 60, 40, 40), pale.flushed)
   after = before.retouched(feathered(200))
-  expect after == before.retouched(unfeathered) and after.at(159, 80) == rgb(236, 201, 187)
+  expect after == before.retouched(fading) and after.at(159, 80) == rgb(236, 201, 187)
 }
 
 test "a feather that's out of range is refused, at any strength and before blown samples" {

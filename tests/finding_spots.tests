@@ -6,9 +6,10 @@ import ./helpers/blotches { squared }
 import ./helpers/checks { are_around, holds }
 import ./helpers/colors { blown, crimson, deep_pink, lash, pale, pink, white_head }
 import ./helpers/scene { Scene, box }
+import ./helpers/settings { healing }
 import ./helpers/spots {
-  Blemish, any_cheek, any_spot, dot, dot_at, dot_on_a_blotch, healing, pale_skin, sloping_light,
-  three_dots, very_red_dot,
+  Blemish, any_cheek, any_spot, dot, dot_at, dot_on_a_blotch, pale_skin, sloping_light, three_dots,
+  very_red_dot,
 }
 
 test "spots are listed by their tops, each in a box that holds it" {

@@ -1,12 +1,12 @@
 // Grain is never a spot, and doesn't hide one. A healed spot has the grain of the skin around it.
 
 import random
-import ../gentleskin { Settings }
 import ./helpers/checks { are_around }
 import ./helpers/colors { dark, distance, pink }
 import ./helpers/scene { Scene, box }
+import ./helpers/settings { healing_up_to, unlimited }
 import ./helpers/spots {
-  Blemish, any_cheek, any_spot, dot, dot_at, grainy_dark_skin, healing, pale_skin, round_spot,
+  Blemish, any_cheek, any_spot, dot, dot_at, grainy_dark_skin, pale_skin, round_spot,
 }
 import ./helpers/things { Thing }
 
@@ -79,7 +79,7 @@ test "in grain too, a speck is no spot, and nor is a dot that a faint crease cro
 }
 
 test "a spot on dark skin heals to its color and its grain" {
-  after = grainy_dark_skin(each(0..8), 4, true).retouched(Settings { ..healing, spot_size: 24 })
+  after = grainy_dark_skin(each(0..8), 4, true).retouched(healing_up_to(24))
   inside = box(75, 75, 11, 11)
   for channel, level in [105.0, 68.0, 52.0] {
     expect after.mean(inside, channel).is_near(level, 3.0)
@@ -103,7 +103,7 @@ test "any spot ends with the skin's average and grain, even if it had none" (
   inside = box(31, 31, 11, 11)
   if each(false, true) { before.paint(inside, spot.on(smooth).at(36, 36)) }
 
-  after = before.retouched(Settings { ..healing, limit: 255, spot_size: 30 })
+  after = before.retouched(unlimited(30))
   for channel in 0..3 {
     expect 0.5 <= after.deviation(inside, channel) / clear.deviation(inside, channel) <= 2.0
     for y in 16..50 by 3 {
@@ -119,7 +119,7 @@ test "clumps of grain stay clumps in a healed spot" {
   var before = pale_skin(), rng = random.new(each(0..4))
   dot(edit before, 80, 80, pink, 20)
   before.add_clumps(edit rng, 5, 4)
-  after = before.retouched(Settings { ..healing, spot_size: 50 })
+  after = before.retouched(healing_up_to(50))
   alike = List
     .filled_by(400, i => (70 + i % 20, 70 + i / 20))
     .count(((x, y)) => distance(after.at(x, y), after.at(x + 1, y)) <= 1)

@@ -5,7 +5,8 @@ import ../gentleskin { Settings }
 import ./helpers/blotches { any_blotches, squared }
 import ./helpers/checks { has_no_grainy_halo, has_no_halo, local_mean }
 import ./helpers/colors { any_skin, lash, pale, rgb, tan }
-import ./helpers/scene { box, usual }
+import ./helpers/scene { box }
+import ./helpers/settings { usual }
 
 test "a hard-edged blotch fades with no halo" {
   before = squared(pale.calm, pale.flushed)

@@ -2,11 +2,12 @@
 
 import random
 import ../gentleskin { Settings }
-import ./helpers/checks { is_as_ever_outside }
+import ./helpers/checks { expect_unhealed, expect_unhealed_outside_boxes, holds }
 import ./helpers/colors { blend, distance, pale, reddened, rgb }
 import ./helpers/scene { Scene, box, largest_change }
+import ./helpers/settings { healing, healing_up_to, unlimited }
 import ./helpers/spots {
-  any_cheek, any_spot, dot, dot_on_a_blotch, five_marks, four_dots, healing, pale_skin, round_spot,
+  any_cheek, any_spot, dot, dot_on_a_blotch, five_marks, four_dots, pale_skin, round_spot,
   sloping_light, three_dots, very_red_dot,
 }
 import ./helpers/things { Thing }
@@ -31,7 +32,7 @@ test "half the strength goes half the way" {
 
 test "no red changes if the dots are wider than the spot size" {
   before = three_dots()
-  after = before.retouched(Settings { ..healing, spot_size: each(0, 6) })
+  after = before.retouched(healing_up_to(each(0, 6)))
   for i in 0..after.pixels.size by 3 { expect after.pixels[i] == before.pixels[i] }
 }
 
@@ -46,7 +47,7 @@ test "a dot on a blotch ends as the faded blotch does, within one limit" {
   after = before.retouched(healing)
   expect distance(after.at(80, 90), rgb(236, 201, 187)) <= 3
   for x in 70..=90 { expect distance(after.at(x, 80), after.at(80, 90)) <= 3 }
-  expect is_as_ever_outside(before, healing)
+  expect_unhealed_outside_boxes(before, healing)
   expect largest_change(before, before.retouched(Settings { ..healing, limit: 30 })) <= 30
 }
 
@@ -59,21 +60,22 @@ test "on a blotch too, less strength goes that part of the way" {
 }
 
 test "marks that aren't spots come out as ever, and a block heals once it's small enough" {
-  expect five_marks().spots() == [] and is_as_ever_outside(five_marks(), healing)
-  after = five_marks().retouched(Settings { ..healing, spot_size: 30 })
+  expect five_marks().spots() == []
+  expect_unhealed_outside_boxes(five_marks(), healing)
+  after = five_marks().retouched(healing_up_to(30))
   for y in 95..125 {
     for x in 95..125 { expect distance(after.at(x, y), pale.calm) <= 3 }
   }
 }
 
 test "of four dots, only the one in the clear heals" {
-  var expected = four_dots().retouched(Settings { ..healing, spot_size: 0 })
+  var expected = four_dots().only_faded(healing)
   dot(edit expected, 80, 120, pale.calm)
   expect four_dots().retouched(healing) == expected
 }
 
 test "the light's slope carries across a soft spot" {
-  after = sloping_light(true).retouched(Settings { ..healing, spot_size: 50 })
+  after = sloping_light(true).retouched(healing_up_to(50))
   expect largest_change(sloping_light(false), after) <= 3
 }
 
@@ -86,20 +88,18 @@ fn tilt(edit scene: Scene, edit rng: random.Rng) {
   }
 }
 
-const unlimited = Settings { ..healing, limit: 255, spot_size: 30 }
-
 test "any spot heals with no ring or stain, on any complexion and in any light" (seed: Int) {
   var rng = random.new(seed), clear = any_cheek(edit rng)
   tilt(edit clear, edit rng)
   before = any_spot(edit rng, 36, 36, 24).on(clear)
-  expect largest_change(clear, before.retouched(unlimited)) <= 3
+  expect largest_change(clear, before.retouched(unlimited(30))) <= 3
 }
 
 test "any spot on a blotch ends as the blotch around it does" (seed: Int) {
   var rng = random.new(seed), flushed = any_cheek(edit rng)
   flushed.paint(box(12, 12, 48, 48), reddened(flushed.at(0, 0), 4 + rng.below(10)))
   before = any_spot(edit rng, 36, 36, 14).on(flushed)
-  after = before.retouched(unlimited)
+  after = before.retouched(unlimited(30))
   [area] = before.spots(30) else panic("there's one spot")
   for x in area.x..area.x + area.width {
     expect distance(after.at(x, 36), after.at(area.x - 1, 36)) <= 3
@@ -127,17 +127,13 @@ test "a lash or a crease beside a spot stays, and doesn't tint it" (seed: Int) {
   line = box(right + 1 + rng.below(5), 8, 1 + rng.below(3), 60)
   Thing.crease.draw(edit lined, line, 0.1 + 0.8 * rng.float())
   before = spot.on(lined)
-  (after, faded) =
-    (before.retouched(unlimited), before.retouched(Settings { ..unlimited, spot_size: 0 }))
-  for y in 8..68 {
-    for x in line.x..line.x + line.width { expect after.at(x, y) == faded.at(x, y) }
-  }
-
+  expect_unhealed(before, unlimited(30), (x, y) => holds(line, box(x, y, 1, 1)))
   if before.spots(30).is_empty() {
     expect line.x <= right + 2
     return
   }
 
+  after = before.retouched(unlimited(30))
   for y in 8..68 {
     for x in 8..line.x { expect distance(after.at(x, y), lined.at(x, y)) <= 3 }
   }

@@ -7,7 +7,8 @@ import ./helpers/blotches { squared }
 import ./helpers/colors {
   any_skin, black, blend, blown, creased, distance, lit_fold, pale, reddened, rgb,
 }
-import ./helpers/scene { Scene, box, full, largest_change, usual }
+import ./helpers/scene { Scene, box, largest_change }
+import ./helpers/settings { full, healing_up_to, usual }
 
 test "a clear cheek with a blown highlight stays as it was" {
   var before = squared(pale.calm, pale.calm)
@@ -100,7 +101,7 @@ test "a crease across a highlight that isn't skin is no spot, and stays" {
   scene.paint(box(60, 79, 40, 2), lit_fold)
   spot_size = each(0, 12)
   expect scene.spots(spot_size) == []
-  expect scene.retouched(Settings { ..usual, limit: 120, spot_size }).at(80, 80).green <= 197
+  expect scene.retouched(healing_up_to(spot_size)).at(80, 80).green <= 197
 }
 
 test "it stays whichever way it runs" {
@@ -112,8 +113,7 @@ test "it stays whichever way it runs" {
   }
 
   expect scene.skin_at(70, 62) == 0 and scene.at(80, 80).green == 185
-  expect scene.retouched(Settings { ..usual, limit: 120, spot_size: each(0, 12) }).at(80, 80).green
-    <= 197
+  expect scene.retouched(healing_up_to(each(0, 12))).at(80, 80).green <= 197
 }
 
 test "a wide blotch in that highlight still fades, and so does one beside it" {

@@ -2,16 +2,14 @@
 
 import math { pi }
 import random
-import ../gentleskin { Settings }
 import ../src/picture { Patch, Rgb }
 import ./helpers/blotches { squared }
 import ./helpers/colors {
   any_skin, blend, blown, blue_cloth, creased, distance, pale, rgb, tan, white_cloth,
 }
 import ./helpers/scene { Scene, box }
+import ./helpers/settings { fading }
 import ./helpers/things { Thing }
-
-const fading = Settings { strength: 100, limit: 120, radius: 60 }
 
 fn beside_cloth(skin: Rgb, cloth: Rgb, left: Int) -> Scene {
   var scene = squared(skin, skin)

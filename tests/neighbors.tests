@@ -4,8 +4,10 @@
 import math { pi }
 import random
 import ../gentleskin { Settings }
+import ./helpers/checks { expect_unhealed_outside_boxes }
 import ./helpers/colors { any_skin, blend, distance, shaded }
 import ./helpers/scene { Scene, box }
+import ./helpers/settings { unlimited }
 import ./helpers/spots { Blemish, any_spot }
 import ./helpers/things { Thing }
 
@@ -85,16 +87,14 @@ fn any_covers(edit rng: random.Rng, spot: Blemish, room: Int) -> List<F64> {
   covers
 }
 
-const unlimited = Settings { strength: 100, limit: 255, radius: 60, spot_size: 24 }
-
 // Expects the spot to go the strength's part of the way to the retouched skin that it lies on, that
 // skin to stay clear, and the thing to come out as with a spot size of 0.
 fn expect_clean(drawing: Drawing, strength: Int) {
   Drawing { spot, without_spot, with_spot, is_covered } = drawing
-  settings = Settings { ..unlimited, strength }
+  settings = Settings { ..unlimited(24), strength }
   healed = with_spot.retouched(settings)
-  faded = with_spot.retouched(Settings { ..settings, spot_size: 0 })
-  ideal = without_spot.retouched(Settings { ..unlimited, spot_size: 0 })
+  faded = with_spot.only_faded(settings)
+  ideal = without_spot.only_faded(unlimited(24))
   for i, is_thing in is_covered {
     (x, y) = (i % side, i / side)
     if is_thing {
@@ -113,7 +113,7 @@ test "with three pixels of room, any spot is listed and heals cleanly" (
   var rng = random.new(seed)
   room = [3, 3 + rng.below(5)][rng.below(2)]
   drawing = any_drawing(edit rng, thing, room)
-  expect drawing.with_spot.spots(unlimited.spot_size).size == 1
+  expect drawing.with_spot.spots(24).size == 1
   expect_clean(drawing, [100, 1 + rng.below(100)][rng.below(2)])
 }
 
@@ -122,8 +122,8 @@ test "with less, it heals as cleanly or is left whole" (seed: Int, thing: Neighb
   room = rng.below(3)
   drawing = any_drawing(edit rng, thing, room)
   before = drawing.with_spot
-  if before.spots(unlimited.spot_size).is_empty() {
-    expect before.retouched(unlimited) == before.retouched(Settings { ..unlimited, spot_size: 0 })
+  if before.spots(24).is_empty() {
+    expect_unhealed_outside_boxes(before, unlimited(24))
   } else {
     expect_clean(drawing, 100)
   }
@@ -143,8 +143,8 @@ test "in grain, the same goes for averages, and the spot gets the skin's grain" 
   before.add_grain(edit rng, levels)
   expect before.spots(30).size == 1
 
-  healed = before.retouched(Settings { ..unlimited, spot_size: 30 })
-  ideal = without_spot.retouched(Settings { ..unlimited, spot_size: 0 })
+  healed = before.retouched(unlimited(30))
+  ideal = without_spot.only_faded(unlimited(30))
   for y in 20..54 by 2 {
     for x in 16..50 by 2 {
       area = box(x, y, 8, 8)

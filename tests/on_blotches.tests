@@ -2,14 +2,15 @@
 
 import math { pi }
 import random
-import ../gentleskin { Settings }
 import ../src/picture { Rgb }
+import ./helpers/checks { expect_unhealed }
 import ./helpers/colors { bead, blend, deep_pink, flushed_fold, fold, pale, rgb, white_head }
 import ./helpers/scene { Scene, box, largest_change }
-import ./helpers/spots { Blemish, any_cheek, any_spot, dot, healing, pale_skin }
+import ./helpers/settings { healing_up_to, unlimited }
+import ./helpers/spots { Blemish, any_cheek, any_spot, dot, pale_skin }
 import ./helpers/things { Thing }
 
-const wide = Settings { ..healing, spot_size: 60 }
+const wide = healing_up_to(60)
 
 fn round_blotch() -> Scene {
   var scene = pale_skin()
@@ -40,11 +41,11 @@ test "a long or a short crease, or a pale lash, comes out as at a spot size of 0
   (left, right, on_blotch) =
     each((40, 119, flushed_fold), (68, 91, flushed_fold), (68, 91, pale_lash))
   before = lined(left, right, fold, on_blotch)
-  after = before.retouched(Settings { ..wide, spot_size: each(60, 200) })
-  faded = before.retouched(Settings { ..wide, spot_size: 0 })
-  for y in 80..=81 {
-    for x in left..=right { expect after.at(x, y) == faded.at(x, y) }
-  }
+  expect_unhealed(
+    before,
+    healing_up_to(each(60, 200)),
+    (x, y) => left <= x <= right and y is 80 | 81,
+  )
 }
 
 test "a dot heals on a blotch that a crease keeps from being listed" {
@@ -52,14 +53,11 @@ test "a dot heals on a blotch that a crease keeps from being listed" {
   var before = copy without_dot
   dot(edit before, 80, 70, deep_pink)
   expect before.spots(60) == [box(75, 65, 11, 11)]
-
-  (after, faded) = (before.retouched(wide), before.retouched(Settings { ..wide, spot_size: 0 }))
-  for y in 80..=81 {
-    for x in 40..=119 { expect after.at(x, y) == faded.at(x, y) }
-  }
+  expect_unhealed(before, wide, (x, y) => 40 <= x <= 119 and y is 80 | 81)
 
   expected = without_dot.retouched(wide)
-  expect expected.at(80, 70) == rgb(236, 201, 186) and largest_change(expected, after) <= 3
+  expect expected.at(80, 70) == rgb(236, 201, 186)
+  expect largest_change(expected, before.retouched(wide)) <= 3
 }
 
 test "a mole or a bead on a blotch is no skin, and stays" {
@@ -129,8 +127,7 @@ fn expect_to_stay(seed: Int, thing: Thing) {
 
   expect clear.spots(wide.spot_size) == []
   if skin.red >= 150 { before.add_grain(edit rng, rng.below(3)) }
-  (after, faded) = (before.retouched(wide), before.retouched(Settings { ..wide, spot_size: 0 }))
-  for (x, y) in pixels { expect after.at(x, y) == faded.at(x, y) }
+  expect_unhealed(before, wide, (x, y) => pixels.has((x, y)))
 }
 
 test "whatever healing leaves on clear skin, it leaves on any blotch" (seed: Int, thing: Detail) {
@@ -157,5 +154,5 @@ test "any blotch heals whole, with a pore, a white head or a spot on it" (seed: 
     else => before = any_spot(edit rng, x, y, 10).on(before)
   }
 
-  expect largest_change(clear, before.retouched(Settings { ..wide, limit: 255 })) <= 3
+  expect largest_change(clear, before.retouched(unlimited(60))) <= 3
 }

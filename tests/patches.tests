@@ -5,7 +5,8 @@ import ../gentleskin { Settings }
 import ../src/picture { Rgb }
 import ./helpers/blotches { mottled }
 import ./helpers/colors { black, reddened, rgb }
-import ./helpers/scene { Scene, box, full }
+import ./helpers/scene { Scene, box }
+import ./helpers/settings { full }
 
 // Twelve colors, none of which passes for another.
 const swatch_colors: List<Rgb> = List.filled_by(12, i => {

@@ -4,8 +4,9 @@ import random
 import ../gentleskin { Settings }
 import ../src/picture { Format, Layout, Patch, Rgb }
 import ./helpers/blotches { mottled }
-import ./helpers/checks { is_as_ever_outside }
-import ./helpers/scene { Scene, full }
+import ./helpers/checks { expect_unhealed_outside_boxes }
+import ./helpers/scene { Scene }
+import ./helpers/settings { full }
 import ./helpers/spots { any_spot }
 
 type Side = Int where 1 <= it <= 24
@@ -65,7 +66,7 @@ test "healing keeps to the boxes, the skin and the limit" (
   expect boxes.all(
     area => before.layout.contains(area) and max(area.width, area.height) <= 2 * spot_size
   )
-  expect is_as_ever_outside(before, settings)
+  expect_unhealed_outside_boxes(before, settings)
   for i, level in before.retouched(settings).pixels {
     pixel = i / 3
     may_change = strength > 0 and before.protection[pixel] == 0 and skin[pixel] != 0

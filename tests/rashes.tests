@@ -2,18 +2,18 @@
 
 import random
 import ../gentleskin { Settings }
+import ./helpers/checks { expect_unhealed }
 import ./helpers/colors { blend, distance, fold, lips, pale, shaded, shadow, white_cloth }
-import ./helpers/rashes { Rash, any_rash, sixteen }
+import ./helpers/rashes { Rash, any_rash, rash_healing, sixteen }
 import ./helpers/scene { Scene, box, largest_change }
-import ./helpers/spots { healing, pale_skin }
+import ./helpers/settings { healing_up_to }
+import ./helpers/spots { pale_skin }
 
 const nine = Rash { columns: 3, rows: 3, pitch: 9, outer: 6.0 }
 
-const settings = Settings { ..healing, spot_size: 24 }
-
 fn expect_to_clear(rash: Rash, clear: Scene) {
   expect is_listed(rash, clear)
-  expect largest_change(clear, rash.on(clear).retouched(settings)) <= 3
+  expect largest_change(clear, rash.on(clear).retouched(rash_healing)) <= 3
 }
 
 test "a tight rash of sixteen or nine spots clears" {
@@ -47,7 +47,7 @@ test "nearly every such rash is listed whole" {
 test "any rash that's listed whole clears, on any complexion" (seed: Int) {
   (rash, clear) = any_rash(seed)
   if is_listed(rash, clear) {
-    expect largest_change(clear, rash.on(clear).retouched(settings)) <= 3
+    expect largest_change(clear, rash.on(clear).retouched(rash_healing)) <= 3
   }
 }
 
@@ -92,7 +92,7 @@ test "in grain too, as much of a rash is listed in one place as in another" {
 test "a rash of large spots leaves no more than the far ends of their edges" {
   clear = Scene(220, 220, pale.calm)
   before = Rash { columns: 4, rows: 4, pitch: 40, inner: 4.0, outer: 28.0 }.on(clear)
-  after = before.retouched(Settings { ..settings, spot_size: 96 })
+  after = before.retouched(healing_up_to(96))
   expect largest_change(clear, after) <= 5
   for y in 50..170 {
     for x in 50..170 { expect distance(after.at(x, y), pale.calm) <= 3 }
@@ -110,7 +110,7 @@ test "the light's slope carries across a rash" {
 
 test "half the strength takes a rash half the way" {
   before = sixteen.on(pale_skin())
-  after = before.retouched(Settings { ..settings, strength: 50 })
+  after = before.retouched(Settings { ..rash_healing, strength: 50 })
   for y in 40..90 {
     for x in 40..90 {
       expect distance(after.at(x, y), blend(before.at(x, y), pale.calm, 0.5)) <= 3
@@ -122,13 +122,14 @@ test "a rash inside the feather clears in full" {
   var before = sixteen.on(pale_skin())
   before.protect(box(91, 40, 37, 80))
   expect before.spots(24).size == 16
-  expect largest_change(pale_skin(), before.retouched(Settings { ..settings, feather: 30 })) <= 3
+  expect largest_change(pale_skin(), before.retouched(Settings { ..rash_healing, feather: 30 }))
+    <= 3
 }
 
 test "in grain, a rash ends with the skin's average and grain" {
   var before = nine.on(pale_skin()), rng = random.new(each(0..4))
   before.add_grain(edit rng, 2)
-  after = before.retouched(settings)
+  after = before.retouched(rash_healing)
   for channel, level in [240.0, 205.0, 190.0] {
     for y in 40..75 {
       for x in 40..75 {
@@ -150,17 +151,13 @@ test "a crease, a shadow, lips or cloth beside a rash doesn't smudge it, and com
   drawing.paint(area, color)
   drawing.paint(box(41, 41, 49, 49), pale.calm)
   before = sixteen.on(drawing)
-  (after, faded) =
-    (before.retouched(settings), before.retouched(Settings { ..settings, spot_size: 0 }))
-
   expect before.spots(24).size == 16
+  expect_unhealed(before, rash_healing, (x, y) => drawing.at(x, y) == color)
+
+  after = before.retouched(rash_healing)
   for y in 0..160 {
     for x in 0..160 {
-      if drawing.at(x, y) == color {
-        expect after.at(x, y) == faded.at(x, y)
-      } else {
-        expect distance(after.at(x, y), pale.calm) <= 3
-      }
+      expect drawing.at(x, y) == color or distance(after.at(x, y), pale.calm) <= 3
     }
   }
 }
@@ -175,5 +172,5 @@ test "a rash that the light bends across isn't flattened to the skin around it" 
 
   before = Rash { columns: 5, rows: 5, pitch: 19, inner: 2.5, outer: 10.0 }.on(clear)
   expect before.spots(24).size == 25
-  expect distance(before.retouched(settings).at(88, 88), clear.at(88, 88)) <= 3
+  expect distance(before.retouched(rash_healing).at(88, 88), clear.at(88, 88)) <= 3
 }

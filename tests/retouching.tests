@@ -3,7 +3,8 @@
 import ../gentleskin { Settings }
 import ./helpers/blotches { squared }
 import ./helpers/colors { Complexion, dark, distance, lash, pale, rgb, tan }
-import ./helpers/scene { Scene, box, full, usual }
+import ./helpers/scene { Scene, box }
+import ./helpers/settings { full, usual }
 
 // A picture with a square blotch, whose middle is at 32, 24.
 fn blotchy(skin: Complexion) -> Scene {

@@ -5,7 +5,8 @@ import ../gentleskin { Settings }
 import ./helpers/blotches { any_blotches, squared }
 import ./helpers/checks { blotch_grain, has_no_grainy_halo }
 import ./helpers/colors { any_skin, pale, reddened, white }
-import ./helpers/scene { box, full, usual }
+import ./helpers/scene { box }
+import ./helpers/settings { full, usual }
 
 test "a patch on a white highlight brings no halo" {
   var smooth = squared(pale.calm, pale.flushed), rng = random.new(1)

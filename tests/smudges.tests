@@ -4,25 +4,25 @@ import random
 import ../gentleskin { Settings }
 import ../src/picture { Rgb }
 import ./helpers/blotches { squared }
+import ./helpers/checks { expect_unhealed, expect_unhealed_outside_boxes }
 import ./helpers/colors {
   blend, dark, distance, fold, lash, lips, maroon, pale, pink, rgb, shaded, shadow, tan,
   white_cloth,
 }
 import ./helpers/scene { Scene, box, largest_change }
-import ./helpers/spots { Blemish, dot, healing, pale_skin, round_spot }
+import ./helpers/settings { healing, healing_up_to }
+import ./helpers/spots { Blemish, dot, pale_skin, round_spot }
 
-// Whether one box is listed, all that's `skin` in the drawing ends within 3 levels of that, and the
-// rest is as with a spot size of 0. `drawing` is the picture without its spot.
-fn heals_cleanly(before: Scene, drawing: Scene, skin: Rgb, settings: Settings = healing) -> Bool {
-  (after, faded) =
-    (before.retouched(settings), before.retouched(Settings { ..settings, spot_size: 0 }))
-  before.spots(settings.spot_size).size == 1 and every y in 0..160 {
-    every x in 0..160 {
-      if drawing.at(x, y) == skin {
-        distance(after.at(x, y), skin) <= 3
-      } else {
-        after.at(x, y) == faded.at(x, y)
-      }
+// Expects one box, all that's `skin` in the drawing to end within 3 levels of that, and the rest to
+// be left alone. `drawing` is the picture without its spot.
+fn expect_to_heal_cleanly(before: Scene, drawing: Scene, skin: Rgb, settings: Settings = healing) {
+  expect before.spots(settings.spot_size).size == 1
+  expect_unhealed(before, settings, (x, y) => drawing.at(x, y) != skin)
+
+  after = before.retouched(settings)
+  for y in 0..160 {
+    for x in 0..160 {
+      expect drawing.at(x, y) != skin or distance(after.at(x, y), skin) <= 3
     }
   }
 }
@@ -42,7 +42,7 @@ fn with_folds(tops: [Int]) -> Scene {
 
 test "a dot heals cleanly beside a thick crease, or between two" {
   drawing = each(with_folds([88]), with_folds([65, 88]))
-  expect heals_cleanly(dotted(drawing), drawing, pale.calm)
+  expect_to_heal_cleanly(dotted(drawing), drawing, pale.calm)
 }
 
 test "at half the strength too, the clear skin between a dot and a crease stays clear" {
@@ -61,13 +61,13 @@ test "a dot heals cleanly beside a slanted crease" {
     for x in max(173 - y, 0)..=min(184 - y, 159) { drawing.paint(box(x, y, 1, 1), fold) }
   }
 
-  expect heals_cleanly(dotted(drawing), drawing, pale.calm)
+  expect_to_heal_cleanly(dotted(drawing), drawing, pale.calm)
 }
 
 test "a dot heals cleanly beside a shadow" {
   var drawing = pale_skin()
   drawing.paint(box(0, 88, 160, 72), shadow)
-  expect heals_cleanly(dotted(drawing), drawing, pale.calm)
+  expect_to_heal_cleanly(dotted(drawing), drawing, pale.calm)
 }
 
 test "a dot in a shadow heals cleanly beside lit skin" {
@@ -75,28 +75,28 @@ test "a dot in a shadow heals cleanly beside lit skin" {
   drawing.paint(box(0, 73, 160, 87), shadow)
   var before = copy drawing
   dot(edit before, 80, 80, rgb(155, 105, 99))
-  expect heals_cleanly(before, drawing, shadow)
+  expect_to_heal_cleanly(before, drawing, shadow)
 }
 
 test "a dot heals cleanly above a lash line" {
   var drawing = pale_skin()
   drawing.paint(box(40, 88, 80, 6), rgb(160, 135, 124))
   drawing.paint(box(40, 89, 80, 4), rgb(72, 59, 54))
-  expect heals_cleanly(dotted(drawing), drawing, pale.calm)
+  expect_to_heal_cleanly(dotted(drawing), drawing, pale.calm)
 }
 
 test "a large dot heals cleanly beside a wide crease" {
   var drawing = pale_skin()
   drawing.paint(box(20, 111, 120, 20), fold)
-  settings = Settings { ..healing, spot_size: 60 }
-  expect heals_cleanly(dotted(drawing, 24), drawing, pale.calm, settings)
+  settings = healing_up_to(60)
+  expect_to_heal_cleanly(dotted(drawing, 24), drawing, pale.calm, settings)
 }
 
 test "a soft spot heals cleanly beside a shadow" {
   var drawing = squared(tan.calm, tan.calm)
   drawing.paint(box(0, 94, 160, 66), shaded(tan.calm, 0.7))
   spot = round_spot(80.0, 80.0, 16.0, 0.25)
-  expect heals_cleanly(spot.on(drawing), drawing, tan.calm, Settings { ..healing, spot_size: 24 })
+  expect_to_heal_cleanly(spot.on(drawing), drawing, tan.calm, healing_up_to(24))
 }
 
 test "in grain, a spot beside a shadow heals to the skin's color and grain" {
@@ -106,7 +106,7 @@ test "in grain, a spot beside a shadow heals to the skin's color and grain" {
   before.add_grain(edit rng, 3)
   expect before.spots(24).size == 1
 
-  after = before.retouched(Settings { ..healing, spot_size: 24 })
+  after = before.retouched(healing_up_to(24))
   for channel, level in [105.0, 68.0, 52.0] {
     for y in 68..=87 {
       for x in 68..=88 {
@@ -129,8 +129,11 @@ fn soft_cloth() -> Scene {
 test "with one pixel of room, a dot heals cleanly or is left whole" {
   drawing = each(with_folds([86]), soft_cloth())
   before = dotted(drawing)
-  is_whole = before.retouched(healing) == before.retouched(Settings { ..healing, spot_size: 0 })
-  expect heals_cleanly(before, drawing, pale.calm) or (before.spots().is_empty() and is_whole)
+  if before.spots().is_empty() {
+    expect_unhealed_outside_boxes(before, healing)
+  } else {
+    expect_to_heal_cleanly(before, drawing, pale.calm)
+  }
 }
 
 test "three pixels of skin are enough, whatever is all around them" {
@@ -138,8 +141,8 @@ test "three pixels of skin are enough, whatever is all around them" {
   var drawing = pale_skin()
   drawing.paint(box(0, 24, 160, 136), around)
   dot(edit drawing, 80, 80, pale.calm, radius + 4)
-  settings = Settings { ..healing, spot_size: 60 }
-  expect heals_cleanly(dotted(drawing, radius), drawing, pale.calm, settings)
+  settings = healing_up_to(60)
+  expect_to_heal_cleanly(dotted(drawing, radius), drawing, pale.calm, settings)
 }
 
 test "a dot on the flank of a blotch is healed beside lips" {
@@ -147,7 +150,7 @@ test "a dot on the flank of a blotch is healed beside lips" {
   drawing.paint_round(120, 80, 10, 46, pale.flushed)
   drawing.paint(box(0, 92, 160, 68), lips)
   spot = round_spot(80.0, 80.0, 12.0, 0.4)
-  settings = Settings { ..healing, spot_size: 16 }
+  settings = healing_up_to(16)
   expect spot.on(drawing).spots(16).size == 1
   expect largest_change(spot.on(drawing).retouched(settings), drawing.retouched(settings)) <= 3
 }
@@ -158,7 +161,7 @@ test "a large, long and soft spot heals to its far ends" {
   factors = [0.81, 0.51, 0.52]
   angle = F64(each(0..4)) / 20.0
   spot = Blemish { x: 155.0, y: 140.0, length: 131.0, width: 96.0, angle, softness: 0.6, factors }
-  settings = Settings { ..healing, spot_size: 200 }
+  settings = healing_up_to(200)
   expect largest_change(spot.on(drawing).retouched(settings), drawing) <= 3
 }
 
@@ -182,7 +185,7 @@ test "where a shadow sets in from a spot's middle, it's left or ends within 20 l
   across = each(9.0, 20.0)
   spot = round_spot(80.0, 80.0, across, 0.2)
   before = spot.on(drawing)
-  after = before.retouched(Settings { ..healing, spot_size: 24 })
+  after = before.retouched(healing_up_to(24))
   expect before.spots(24) == [] or largest_change(drawing, after) <= 20
 }
 

@@ -6,7 +6,8 @@ import ../src/picture { Rgb }
 import ./helpers/blotches { squared }
 import ./helpers/checks { blotch_grain }
 import ./helpers/colors { any_skin, blend, dark, pale, reddened, rgb }
-import ./helpers/scene { Scene, box, usual }
+import ./helpers/scene { Scene, box }
+import ./helpers/settings { usual }
 
 // The square has its first color where x + y is even.
 fn checkered(skin: Rgb, even: Rgb, odd: Rgb) -> Scene {

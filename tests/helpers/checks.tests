@@ -58,14 +58,17 @@ pub fn are_around(boxes: [Patch], areas: [Patch]) -> Bool {
   boxes.size == areas.size and every i in 0..boxes.size { holds(boxes[i], areas[i]) }
 }
 
-// Whether the picture comes out as with a spot size of 0, outside the listed boxes.
-pub fn is_as_ever_outside(before: Scene, settings: Settings) -> Bool {
-  boxes = before.spots(settings.spot_size)
-  (healed, faded) =
-    (before.retouched(settings), before.retouched(Settings { ..settings, spot_size: 0 }))
-  every y in 0..before.layout.height {
-    every x in 0..before.layout.width {
-      healed.at(x, y) == faded.at(x, y) or boxes.any(area => holds(area, box(x, y, 1, 1)))
+// Expects healing to leave the chosen pixels alone, so that they come out as at a spot size of 0.
+pub fn expect_unhealed(before: Scene, settings: Settings, is_chosen: fn(Int, Int) -> Bool) {
+  (after, faded) = (before.retouched(settings), before.only_faded(settings))
+  for y in 0..before.layout.height {
+    for x in 0..before.layout.width {
+      expect after.at(x, y) == faded.at(x, y) or not is_chosen(x, y)
     }
   }
+}
+
+pub fn expect_unhealed_outside_boxes(before: Scene, settings: Settings) {
+  boxes = before.spots(settings.spot_size)
+  expect_unhealed(before, settings, (x, y) => not boxes.any(area => holds(area, box(x, y, 1, 1))))
 }

@@ -3,6 +3,7 @@
 import random
 import ./colors { any_skin }
 import ./scene { Scene }
+import ./settings { healing_up_to }
 import ./spots { spot_factors }
 
 // Rows of spots from x and y. Each is whole out to `inner` from its center, and gone at `outer`.
@@ -39,6 +40,9 @@ pub fn Rash.on(self, clear: Scene) -> Scene {
 
   scene
 }
+
+// The spots of these rashes need a larger size than a dot does.
+pub const rash_healing = healing_up_to(24)
 
 pub const sixteen = Rash { columns: 4, rows: 4, pitch: 10, outer: 7.0 }
 

@@ -5,6 +5,7 @@ import ../../gentleskin { Settings }
 import ../../src/picture { Layout, Patch, Rgb }
 import ../../src/view { Photo }
 import ./colors { black, blend, rgb }
+import ./settings { full }
 
 pub fn box(x: Int, y: Int, width: Int, height: Int) -> Patch { Patch { x, y, width, height } }
 
@@ -192,8 +193,6 @@ pub fn Scene.spots(self, size: Int = 12) -> List<Patch> {
   gentleskin.find_spots(@pixels, @layout, @patches, @protection, size)
 }
 
-pub const full = Settings { strength: 100, limit: 255, radius: 32 }
-
 pub fn Scene.retouch(edit self, settings: Settings) {
   gentleskin.retouch(edit @pixels, @layout, @patches, @protection, settings)
 }
@@ -204,7 +203,10 @@ pub fn Scene.retouched(self, settings: Settings = full) -> Scene {
   scene
 }
 
-pub const usual = Settings { strength: 100, limit: 40, radius: 60 }
+// The picture as it comes out with these settings, but at a spot size of 0.
+pub fn Scene.only_faded(self, settings: Settings) -> Scene {
+  @retouched(Settings { ..settings, spot_size: 0 })
+}
 
 pub fn largest_change(before: Scene, after: Scene) -> Int {
   List.filled_by(before.pixels.size, i => (Int(after.pixels[i]) - before.pixels[i]).abs()).max()

@@ -2,13 +2,10 @@
 
 import math { pi }
 import random
-import ../../gentleskin { Settings }
 import ../../src/picture { Patch, Rgb }
 import ./blotches { squared }
 import ./colors { any_skin, crimson, dark, deep_pink, lash, maroon, pale, pink, rgb }
 import ./scene { Scene, box }
-
-pub const healing = Settings { strength: 100, limit: 120, radius: 60, spot_size: 12 }
 
 // Paints the pixels that are `radius` or less from a center.
 pub fn dot(edit scene: Scene, x: Int, y: Int, color: Rgb = pink, radius: Int = 4) {
