@@ -15,11 +15,11 @@ test "lines, a speck, a mole and a large block aren't spots" {
   expect are_around(five_marks().spots(30), [box(100, 100, 20, 20)])
 }
 
-test "nor is a dot that's dabbed, crossed by a lash, or cut by the picture's edge" {
+test "a dot that's dabbed, crossed by a lash or cut by the picture's edge is no spot" {
   expect are_around(four_dots().spots(), [dot_at(80, 120)])
 }
 
-test "three quarters of the skin's red is enough, and seven tenths isn't" (seed: Int) {
+test "three quarters of the skin's red is enough for a spot, and seven tenths isn't" (seed: Int) {
   var rng = random.new(seed)
   clear = any_cheek(edit rng)
   spot = Blemish { ..any_spot(edit rng, 36, 36, 20), factors: [0.75, 0.6, 0.6] }
@@ -41,7 +41,7 @@ test "a dark spot's soft edge isn't taken for a crease" {
   expect spot.on(pale_skin()).spots(24).size == 1
 }
 
-test "one dab anywhere on a spot keeps it" (seed: Int) {
+test "one dab anywhere on a spot keeps it from being listed" (seed: Int) {
   var rng = random.new(seed)
   spot = any_spot(edit rng, 36, 36, 24)
   var scene = spot.on(any_cheek(edit rng))
@@ -66,7 +66,7 @@ test "a dot is no spot if it touches anything but skin, and is one if a pixel li
   expect are_around(dot_beside(thing, light, each(1, 2, 5)).spots(), [dot_at(30, 30)])
 }
 
-test "the same goes for each edge of the picture" {
+test "a dot is no spot if it touches an edge of the picture, and is one if a pixel lies between" {
   (gap, side) = (each(0, 1, 3), each(0..4))
   (x, y) = [(4 + gap, 30), (30, 4 + gap), (55 - gap, 30), (30, 55 - gap)][side]
   var scene = Scene(60, 60, pale.calm)
@@ -74,13 +74,13 @@ test "the same goes for each edge of the picture" {
   expect are_around(scene.spots(), if gap == 0 { [] } else { [dot_at(x, y)] })
 }
 
-test "a fleck of cloth on a spot's soft edge keeps it" {
+test "a fleck of cloth on a spot's soft edge keeps it from being listed" {
   var scene = sloping_light(true)
   scene.paint(box(97, 80, 2, 2), each(ashen_cloth, slate_cloth))
   expect scene.spots(50) == []
 }
 
-test "a pore beside a spot doesn't keep it" {
+test "a pore beside a spot doesn't keep it from being listed" {
   var scene = pale_skin()
   dot(edit scene, 80, 80)
   Thing.crease.draw(edit scene, box(85, 80, 2, 2), 0.88)

@@ -24,7 +24,7 @@ test "a patch on a blown highlight doesn't make skin of a white blanket" {
   expect scene.skin() == Scene { ..scene, patches: [cheek] }.skin()
 }
 
-test "nor does it bleach the face beside that blanket" {
+test "a patch on a blown highlight doesn't bleach the face beside a white blanket" {
   before = Scene { ..bright_portrait(), patches: each([cheek, forehead], [forehead, cheek]) }
   after = before.retouched(usual)
   expect after.at(105, 80) == pale.calm
@@ -50,7 +50,7 @@ test "a call is refused if blown patches leave none to use" {
   expect is_refused(scene, :blown_samples)
 }
 
-test "any other problem is named first" {
+test "any other problem is named before blown samples" {
   var scene = Scene { ..bright_portrait(), patches: [forehead] }
   expect is_refused(Scene { ..scene, patches: [forehead, box(150, 0, 20, 20)] }, :bad_patch)
   expect scene.retouched(Settings { ..usual, strength: 101 }) fails :bad_strength
@@ -113,7 +113,7 @@ test "any picture comes out exactly as it would without its blown patches" (
 }
 
 // The test above would pass if no patch were blown, or if nothing faded.
-test "many of the generated pictures have a blown patch, and are retouched" {
+test "many of the generated bright pictures have a blown patch, and are retouched" {
   telling = List.filled_by(40, any_bright_scene).count(scene => {
     scene.patches.any(patch => scene.is_blown(patch)) and scene.retouched() != scene
   })

@@ -24,7 +24,7 @@ type Grain = Int where 1 <= it <= 32
 type Clump = Int where 1 <= it <= 4
 type Radius = Int where 1 <= it <= 100
 
-test "nor does any blotch, in clumps of any size and strength" (
+test "no blotch gets a pale ring, in clumps of any size and strength" (
   seed: Int,
   grain: Grain,
   clump: Clump,

@@ -26,7 +26,7 @@ test "a dabbed spot isn't partly healed with its neighbor" {
   expect before.retouched(rash_healing).at(74, 80) == rgb(230, 190, 177)
 }
 
-test "nor with its rash, and the rest of that still heals" {
+test "a dabbed spot isn't partly healed with its rash, and the rest of that still heals" {
   before = expect_to_be_left(sixteen.on(pale_skin()), (50, 50), 3)
   (after, boxes) = (before.retouched(rash_healing), before.spots(24))
   expect after.at(52, 48) == rgb(227, 180, 169)
@@ -114,7 +114,7 @@ test "any dabbed spot stays whole beside any other, however deep or large each i
   expect_whole_or_healed(edit rng, clear, spots)
 }
 
-test "so does any spot of any rash, and the rest of that heals" (seed: Int) {
+test "any dabbed spot of any rash stays whole, and the rest of that heals" (seed: Int) {
   var rng = random.new(seed)
   (rash, clear) = any_rash(seed)
   var spots = List.filled_by(rash.columns * rash.rows, k => {

@@ -147,7 +147,7 @@ test "any lash or crease across a blotch keeps its depth, and the blotch still f
     >= (plain_after.mean(middle, 1) - plain.mean(middle, 1)) / 3.0
 }
 
-test "in heavy grain too, lashes and creases across blotches keep their depth" {
+test "in heavy grain, lashes and creases across blotches keep their depth" {
   (kind, grain) = (each(Thing.lash, :crease), each(8, 16))
   kept = List.filled_by(30, seed => {
     var rng = random.new(seed)

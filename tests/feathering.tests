@@ -38,13 +38,13 @@ test "a dab gets a round feather" {
   expect after.at(86, 88) == rgb(236, 201, 187)
 }
 
-test "only the nearer of two protected lines counts" {
+test "only the nearer of two protected lines counts for the feather" {
   after = blotch_under([box(74, 40, 1, 80), box(86, 40, 1, 80)]).retouched(feathered(12))
   expect distance(after.at(80, 80), rgb(236, 190, 180)) <= 1
   expect distance(after.at(77, 80), rgb(236, 184, 176)) <= 1
 }
 
-test "the share is of what the limit and the strength leave" {
+test "the feather's share is of what the limit and the strength leave" {
   limited = half_masked().retouched(Settings { ..feathered(10), limit: 10 })
   expect limited.at(89, 80) == rgb(236, 188, 178)
   expect distance(limited.at(84, 80), rgb(236, 183, 175)) <= 1
@@ -115,7 +115,10 @@ test "the skin around a spot gets its share, and the feather doesn't tint a spot
 
 type Feather = Int where 0 <= it <= 200
 
-test "with any mask and settings, each pixel gets its share" (seed: Int, feather: Feather) {
+test "with any mask and settings, each pixel gets its share of the change" (
+  seed: Int,
+  feather: Feather,
+) {
   var rng = random.new(seed), before = mottled(seed, 40, 30)
   for _ in 0..4 {
     before = any_spot(edit rng, rng.below(40), rng.below(30), 9).on(before)
@@ -146,7 +149,7 @@ test "a spot inside the feather heals in full, within the strength and the limit
   expect distance(limited.at(80, 80), rgb(225, 160, 151)) <= 1
 }
 
-test "on a blotch, it ends as the feather leaves that blotch" {
+test "a spot on a blotch ends as the feather leaves that blotch" {
   expected = beside_lips(squared(pale.calm, pale.flushed)).retouched(near_lips)
   expect expected.at(76, 80) == rgb(236, 187, 178) and expected.at(80, 80) == rgb(236, 184, 176)
   expect expected.at(84, 80) == rgb(236, 181, 174)

@@ -61,7 +61,7 @@ test "a stray thread in a sample doesn't become skin" {
   expect scene.skin()[..3] == [255, 0, 255]
 }
 
-test "a sample that varies accepts more" {
+test "a sample that varies takes more colors for skin" {
   var scene = Scene(8, 4, rgb(205, 155, 125))
   scene.paint(box(6, 2, 1, 1), rgb(205, 170, 137))
   expect scene.skin_at(6, 2) == 0

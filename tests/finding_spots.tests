@@ -57,7 +57,7 @@ test "a bent or a crossed line is no spot" {
   expect scene.spots(each(12, 30)) == []
 }
 
-test "a tenth less green for its red is red enough, and a twentieth isn't" (seed: Int) {
+test "a tenth less green for its red is enough for a spot, and a twentieth isn't" (seed: Int) {
   var rng = random.new(seed)
   clear = any_cheek(edit rng)
   spot = Blemish { ..any_spot(edit rng, 36, 36, 20), factors: [0.95, 0.95 * 0.9, 0.9] }

@@ -25,19 +25,19 @@ test "no grain is a spot, however strong or clumpy" (seed: Int, levels: Grain, c
   expect scene.spots(3 + rng.below(60)) == []
 }
 
-test "nor where it's so heavy that the reddest pixels aren't skin" {
+test "grain is no spot where it's so heavy that the reddest pixels aren't skin" {
   var rng = random.new(65040), scene = any_cheek(edit rng)
   scene.add_clumps(edit rng, 27, 1)
   expect scene.spots(3 + rng.below(60)) == []
 }
 
-test "nor where heavy clumps leave pale skin around red by chance" {
+test "grain is no spot where heavy clumps leave pale skin around red by chance" {
   var rng = random.new(201), scene = any_cheek(edit rng)
   scene.add_clumps(edit rng, 54, 4)
   expect scene.spots(3 + rng.below(60)) == []
 }
 
-test "nor is grain that the patch doesn't show" {
+test "grain that the patch doesn't show is no spot" {
   var scene = Scene(200, 100, dark.calm), rng = random.new(each(0..4))
   scene.add_clumps(edit rng, 8, each(1, 3))
   scene.paint(box(0, 0, 120, 100), dark.calm)
@@ -62,14 +62,14 @@ test "a pixel that grain takes out of a deep spot's outline isn't taken for clot
   expect scene.spots(30).size == 1
 }
 
-test "in grain too, a large cone is measured at half its depth" {
+test "in grain, a large cone is measured at half its depth" {
   cone = round_spot(80.0, 80.0, 56.0, 1.0)
   var scene = cone.on(pale_skin()), rng = random.new(each(0..4))
   scene.add_grain(edit rng, 4)
   expect scene.spots(61).size == 1 and scene.spots(53) == []
 }
 
-test "in grain too, a speck is no spot, and nor is a dot that a faint crease crosses" {
+test "in grain, a speck is no spot, and nor is a dot that a faint crease crosses" {
   var scene = pale_skin(), rng = random.new(each(0..8))
   scene.paint(box(30, 80, 2, 2), pink)
   for x in [70, 120] { dot(edit scene, x, 80) }

@@ -65,7 +65,10 @@ test "no blotches leave a halo, on any complexion and at any radius" (seed: Int,
   expect has_no_halo(before, before.retouched(settings), clear)
 }
 
-test "nor do they on grainy skin, taking a few pixels together" (seed: Int, radius: Radius) {
+test "no blotches leave a halo on grainy skin, taking a few pixels together" (
+  seed: Int,
+  radius: Radius,
+) {
   var rng = random.new(seed)
   clear = any_skin(edit rng)
   smooth = any_blotches(edit rng, clear)
@@ -96,7 +99,7 @@ fn has_no_halo_in_grain(seed: Int, radius: Int, grain: Int) -> Bool {
 
 type Grain = Int where 1 <= it <= 64
 
-test "nor in heavy grain" (seed: Int, radius: Radius, grain: Grain) {
+test "no blotches leave a halo in heavy grain" (seed: Int, radius: Radius, grain: Grain) {
   expect has_no_halo_in_grain(seed, radius, grain)
 }
 

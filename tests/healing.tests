@@ -24,7 +24,7 @@ test "two dots whose boxes share a column both heal, unless the limit is 0" {
   expect before.retouched(Settings { ..healing, limit: 0 }) == before
 }
 
-test "half the strength goes half the way" {
+test "half the strength heals a dot half the way" {
   after = three_dots().retouched(Settings { ..healing, strength: 50 })
   (x, y) = each((120, 40), (40, 70), (80, 120))
   expect distance(after.at(x, y), rgb(231, 178, 166)) <= 4
@@ -51,7 +51,7 @@ test "a dot on a blotch ends as the faded blotch does, within one limit" {
   expect largest_change(before, before.retouched(Settings { ..healing, limit: 30 })) <= 30
 }
 
-test "on a blotch too, less strength goes that part of the way" {
+test "less strength heals a dot on a blotch that part of the way" {
   before = dot_on_a_blotch()
   (was, full) = (before.at(80, 80), before.retouched(healing).at(80, 80))
   strength = each(10, 50, 80)
@@ -59,7 +59,7 @@ test "on a blotch too, less strength goes that part of the way" {
   expect distance(part, blend(was, full, F64(strength) / 100.0)) <= 1
 }
 
-test "marks that aren't spots come out as ever, and a block heals once it's small enough" {
+test "marks that aren't spots only fade, and a block heals once it's small enough" {
   expect five_marks().spots() == []
   expect_unhealed_outside_boxes(five_marks(), healing)
   after = five_marks().retouched(healing_up_to(30))

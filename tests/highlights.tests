@@ -104,7 +104,7 @@ test "a crease across a highlight that isn't skin is no spot, and stays" {
   expect scene.retouched(healing_up_to(spot_size)).at(80, 80).green <= 197
 }
 
-test "it stays whichever way it runs" {
+test "a crease across a highlight that isn't skin stays, whichever way it runs" {
   var scene = squared(pale.calm, blown)
   (across, down) = each((1, 0), (0, 1), (1, 1), (2, -1))
   for step in -19..19 {
@@ -116,7 +116,7 @@ test "it stays whichever way it runs" {
   expect scene.retouched(healing_up_to(each(0, 12))).at(80, 80).green <= 197
 }
 
-test "a wide blotch in that highlight still fades, and so does one beside it" {
+test "a wide blotch in a blown highlight still fades, and so does one beside it" {
   var scene = squared(pale.calm, blown)
   scene.paint(box(68, 68, 24, 24), pale.flushed)
   scene.paint(box(100, 70, 12, 20), pale.flushed)

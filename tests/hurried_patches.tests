@@ -24,7 +24,7 @@ test "a patch that strays onto cloth changes nothing" {
   expect before.skin_at(130, 80) == 0 and before.retouched(fading) == before
 }
 
-test "nor does one that strays onto a highlight" {
+test "a patch that strays onto a highlight doesn't make skin of white cloth" {
   var before = beside_cloth(pale.calm, white_cloth, 100)
   before.paint(box(15, 0, 5, 20), blown)
   expect before.skin_at(130, 80) == 0 and before.retouched(fading).at(90, 80) == pale.calm
@@ -51,7 +51,7 @@ test "a patch that strays onto a blotch, even by half, bleaches nothing" {
   }
 }
 
-test "that blotch fades as it does from a patch that's wholly on clear skin" {
+test "a blotch that a patch strays onto fades as it does from one that's wholly on clear skin" {
   expect distance(sampled_from(each(54, 60)).retouched(fading).at(40, 80), rgb(236, 201, 187)) <= 3
 }
 
@@ -117,7 +117,7 @@ fn any_part(edit rng: random.Rng, count: Int) -> List<(Int, Int)> {
 
 fn skin_by(scene: Scene, patch: Patch) -> List<u8> { Scene { ..scene, patches: [patch] }.skin() }
 
-test "three fifths on clear skin stand for that alone, whatever the rest is on" (
+test "a patch that's three fifths on clear skin stands for that alone, whatever the rest is on" (
   seed: Int,
   one: Stray,
   another: Stray,
@@ -137,7 +137,7 @@ test "three fifths on clear skin stand for that alone, whatever the rest is on" 
 
 type Grain = Int where 1 <= it <= 6
 
-test "in grain, and with a soft edge, they don't bleach the face either" (
+test "a patch that strays across a soft edge in grain doesn't bleach the face" (
   seed: Int,
   other: Stray,
   levels: Grain,
@@ -161,7 +161,10 @@ test "in grain, and with a soft edge, they don't bleach the face either" (
   }
 }
 
-test "nearer to half, a patch never stands for a third thing" (seed: Int, other: Stray) {
+test "a patch that's about half on each of two things never stands for a third" (
+  seed: Int,
+  other: Stray,
+) {
   var rng = random.new(seed)
   skin = any_skin(edit rng)
   (color, on_other) = (other.on(skin), box(60, 0, 20, 20))

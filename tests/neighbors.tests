@@ -117,7 +117,10 @@ test "with three pixels of room, any spot is listed and heals cleanly" (
   expect_clean(drawing, [100, 1 + rng.below(100)][rng.below(2)])
 }
 
-test "with less, it heals as cleanly or is left whole" (seed: Int, thing: Neighbor) {
+test "with under three pixels of room, any spot heals cleanly or is left whole" (
+  seed: Int,
+  thing: Neighbor,
+) {
   var rng = random.new(seed)
   room = rng.below(3)
   drawing = any_drawing(edit rng, thing, room)
@@ -131,7 +134,7 @@ test "with less, it heals as cleanly or is left whole" (seed: Int, thing: Neighb
 
 type LightGrain = Int where 1 <= it <= 4
 
-test "in grain, the same goes for averages, and the spot gets the skin's grain" (
+test "in grain, any spot with three pixels of room ends with the skin's average and grain" (
   seed: Int,
   thing: Neighbor,
   levels: LightGrain,

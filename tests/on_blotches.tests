@@ -37,7 +37,7 @@ test "a crease that crosses a blotch only fades with it" {
   expect after.at(80, 80) == rgb(197, 153, 142) and after.at(41, 80) == fold
 }
 
-test "a long or a short crease, or a pale lash, comes out as at a spot size of 0" {
+test "a long or a short crease or a pale lash on a blotch comes out as at a spot size of 0" {
   (left, right, on_blotch) =
     each((40, 119, flushed_fold), (68, 91, flushed_fold), (68, 91, pale_lash))
   before = lined(left, right, fold, on_blotch)
@@ -134,7 +134,7 @@ test "whatever healing leaves on clear skin, it leaves on any blotch" (seed: Int
   expect_to_stay(seed, thing)
 }
 
-test "so it does a freckle that covers half of a small blotch" {
+test "healing leaves a freckle that covers half of a small blotch" {
   expect_to_stay(each(-12, -116), :freckle)
 }
 

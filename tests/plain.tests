@@ -369,20 +369,31 @@ test "the library agrees with the plain version on small pictures" (
 
 type Grain = Int where 1 <= it <= 60
 
-test "they agree in heavy grain" (seed: Int, grain: Grain, radius: Side) {
+test "the library agrees with the plain version in heavy grain" (
+  seed: Int,
+  grain: Grain,
+  radius: Side,
+) {
   var scene = mottled(seed, 12, 9), rng = random.new(seed)
   scene.add_grain(edit rng, grain)
   expect agrees(scene, Settings { strength: 100, limit: 255, radius })
 }
 
-test "they agree in a highlight" (seed: Int, brightness: u8, radius: Side) {
+test "the library agrees with the plain version in a highlight" (
+  seed: Int,
+  brightness: u8,
+  radius: Side,
+) {
   var scene = mottled(seed, 12, 9)
   scene.light_round(8, 5, 3, 8, 1.0 + F64(brightness) / 500.0)
   scene.keep_a_sample()
   expect agrees(scene, Settings { strength: 100, limit: 255, radius })
 }
 
-test "they agree on blotches of any width across a highlight" (seed: Int, radius: Side) {
+test "the library agrees with the plain version on blotches of any width across a highlight" (
+  seed: Int,
+  radius: Side,
+) {
   var rng = random.new(seed), scene = Scene(48, 4, pale.calm)
   scene.paint(box(4, 0, 44, 4), blown)
   scene.paint(box(6 + rng.below(12), 0, 1 + rng.below(20), 4), pale.flushed)
@@ -390,7 +401,10 @@ test "they agree on blotches of any width across a highlight" (seed: Int, radius
   expect agrees(each(scene, scene.transposed()), Settings { strength: 100, limit: 255, radius })
 }
 
-test "they agree where reds of different hues meet" (seed: Int, radius: Side) {
+test "the library agrees with the plain version where reds of different hues meet" (
+  seed: Int,
+  radius: Side,
+) {
   var rng = random.new(seed)
   clear = any_skin(edit rng)
   var scene = any_reds(edit rng, clear, 24, 5)
@@ -398,21 +412,21 @@ test "they agree where reds of different hues meet" (seed: Int, radius: Side) {
   expect agrees(scene, Settings { strength: 80, limit: 255, radius })
 }
 
-test "they agree when the cells are larger, and don't divide the picture" {
+test "the library agrees with the plain version in larger cells that don't divide the picture" {
   (width, height) = each((53, 10), (10, 53))
   scene = mottled(each(0..3), width, height)
   settings = Settings { strength: 100, limit: 20, radius: each(35, 50) }
   expect agrees(scene, settings) and scene.retouched(settings) != scene
 }
 
-test "they agree at a camera's radiuses" {
+test "the library agrees with the plain version at a camera's radiuses" {
   (width, height) = each((700, 2), (2, 700))
   scene = mottled(1, width, height)
   settings = Settings { strength: 100, limit: 40, radius: each(210, 600) }
   expect agrees(scene, settings) and scene.retouched(settings) != scene
 }
 
-test "they agree on a very large change" {
+test "the library agrees with the plain version on a very large change" {
   expect agrees(mottled(134, 6, 5), Settings { strength: 99, limit: 73, radius: 3 })
 }
 

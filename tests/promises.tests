@@ -76,7 +76,7 @@ test "healing keeps to the boxes, the skin and the limit" (
 }
 
 // A rare seed samples only something other than skin, and then rightly changes nothing.
-test "the generated pictures give the library work to do" {
+test "the mottled pictures give the library work to do" {
   scenes = List.filled_by(20, seed => mottled(seed, 19, 14))
   expect scenes.all(scene => scene.retouched() != scene)
 }

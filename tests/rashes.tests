@@ -25,7 +25,7 @@ test "a rash of twenty-five clears, also where it fills one of the squares that 
   expect_to_clear(Rash { ..sixteen, x, y, columns: 5, rows: 5 }, pale_skin())
 }
 
-test "so do those that left a few pixels, or came out too pale" {
+test "a rash clears whether its spots are flat on top or cones, close or wide apart" {
   rash = each(
     Rash { columns: 5, rows: 5, pitch: 12, inner: 2.0, outer: 7.0 },
     Rash { columns: 5, rows: 5, pitch: 18, inner: 0.0, outer: 10.0 },
@@ -39,8 +39,8 @@ fn is_listed(rash: Rash, clear: Scene) -> Bool {
   rash.on(clear).spots(24).size == rash.columns * rash.rows
 }
 
-// The widest and tightest are taken for grain, as they always were.
-test "nearly every such rash is listed whole" {
+// The test below would pass if no rash were listed.
+test "nearly every generated rash is listed whole" {
   expect List.filled_by(20, any_rash).count(((rash, clear)) => is_listed(rash, clear)) >= 19
 }
 
@@ -82,7 +82,7 @@ fn listed_in_grain(x: Int, y: Int, levels: Int) -> Int {
     .sum()
 }
 
-test "in grain too, as much of a rash is listed in one place as in another" {
+test "in grain, as much of a rash is listed in one place as in another" {
   (x, y) = each((70, 64), (76, 76), (81, 50), (12, 108))
   levels = each(1, 2)
   (here, across) = (listed_in_grain(x, y, levels), listed_in_grain(44, 44, levels))
@@ -141,7 +141,7 @@ test "in grain, a rash ends with the skin's average and grain" {
   expect 0.7 <= after.deviation(box(50, 50, 19, 19), 1) <= 2.8
 }
 
-test "a crease, a shadow, lips or cloth beside a rash doesn't smudge it, and comes out as ever" {
+test "a crease, a shadow, lips or cloth beside a rash doesn't smudge it, and only fades" {
   all_around = box(0, 24, 160, 136)
   color = each(fold, shadow, lips, white_cloth)
   area = each(box(0, 90, 160, 2), box(0, 90, 160, 70), all_around)

@@ -46,7 +46,7 @@ test "a ruddy baby isn't bleached beside a paler parent who's protected" {
   }
 }
 
-test "half the strength goes about half the way" {
+test "half the strength fades a blotch about half the way" {
   green = blotchy(tan).retouched(Settings { ..full, strength: 50 }).at(32, 24).green
   expect 143 <= green <= 145  // From 134 toward 155.
 }

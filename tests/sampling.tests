@@ -65,7 +65,7 @@ test "single pixels of very heavy grain aren't taken for different skins" {
   expect has_no_halo_from_patches(each(21, 26, 57), 9, 50, 1, 1)
 }
 
-test "nor does one more patch on a place that has no grain" (
+test "one more patch on a place that has no grain brings no halo" (
   seed: Int,
   radius: Radius,
   grain: Grain,

@@ -22,7 +22,7 @@ test "a hard seam between two reds fades, and doesn't turn lilac" {
   expect highest_blue(after) <= 193
 }
 
-test "so does a soft seam" {
+test "a soft seam between two reds fades, and doesn't turn lilac" {
   var before = squared(pale.calm, pale.calm)
   for x in 60..100 {
     share = (F64(x - 76) / 8.0).clamp(0.0, 1.0)
@@ -61,14 +61,14 @@ test "clear skin between two reds keeps its blue, even if that's twice its green
 
 type CameraRadius = Int where 100 <= it <= 600
 
-test "nor at a camera's radiuses" (seed: Int, radius: CameraRadius) {
+test "no reds turn lilac at a camera's radiuses" (seed: Int, radius: CameraRadius) {
   var rng = random.new(seed)
   clear = any_skin(edit rng)
   before = any_reds(edit rng, clear, 2000, 2)
   expect has_no_lilac(before, before.retouched(Settings { ..full, radius }), clear)
 }
 
-test "nor inside a purple flush that's so wide that no clear skin is in reach" {
+test "no blotch turns lilac inside a purple flush that's so wide that no clear skin is in reach" {
   var before = squared(pale.calm, pale.calm)
   before.paint(box(20, 0, 140, 160), rgb(238, 190, 200))
   before.patches.push(box(130, 130, 20, 20))
@@ -80,7 +80,11 @@ test "nor inside a purple flush that's so wide that no clear skin is in reach" {
 
 type Grain = Int where 1 <= it <= 64
 
-test "nor in grain, taking a few pixels together" (seed: Int, radius: Radius, grain: Grain) {
+test "no reds turn lilac in grain, taking a few pixels together" (
+  seed: Int,
+  radius: Radius,
+  grain: Grain,
+) {
   var rng = random.new(seed)
   clear = any_skin(edit rng)
   smooth = any_reds(edit rng, clear, 72, 48)
@@ -99,7 +103,7 @@ test "nor in grain, taking a few pixels together" (seed: Int, radius: Radius, gr
   }
 }
 
-test "in grain too, blue that's already past the clear skin's doesn't rise along a seam" {
+test "in grain, blue that's already past the clear skin's doesn't rise along a seam" {
   var before = squared(pale.calm, rgb(236, 178, 195)), rng = random.new(each(0..3))
   before.paint(box(80, 60, 20, 40), rgb(236, 178, 150))
   before.patches.push(box(62, 62, 16, 16))

@@ -45,7 +45,7 @@ test "a dot heals cleanly beside a thick crease, or between two" {
   expect_to_heal_cleanly(dotted(drawing), drawing, pale.calm)
 }
 
-test "at half the strength too, the clear skin between a dot and a crease stays clear" {
+test "at half the strength, the clear skin between a dot and a crease stays clear" {
   before = dotted(with_folds([88]))
   after = before.retouched(Settings { ..healing, strength: 50 })
   for y in 0..160 {
@@ -136,7 +136,7 @@ test "with one pixel of room, a dot heals cleanly or is left whole" {
   }
 }
 
-test "three pixels of skin are enough, whatever is all around them" {
+test "three pixels of skin are enough to heal a dot, whatever is all around them" {
   (radius, around) = (each(1, 4, 24), each(fold, shadow, lips, lash, white_cloth))
   var drawing = pale_skin()
   drawing.paint(box(0, 24, 160, 136), around)

@@ -47,7 +47,7 @@ test "a deep blotch that's sampled fades, and keeps its texture" {
   expect neighbors_differ_by(after, 2, 8)
 }
 
-test "so does one that has lost most of its green" {
+test "a sampled blotch that has lost most of its green fades, and keeps its texture" {
   var scene = checkered(pale.calm, rgb(232, 52, 72), rgb(232, 49, 72))
   scene.patches.push(box(75, 75, 10, 10))
   after = scene.retouched(Settings { ..usual, limit: 255 })
@@ -143,7 +143,11 @@ fn keeps_heavy_grain(seed: Int, radius: Int, grain: Int, is_sampled: Bool) -> Bo
 
 type HeavyGrain = Int where 5 <= it <= 64
 
-test "it keeps heavy grain too" (seed: Int, radius: Radius, grain: HeavyGrain) {
+test "any even blotch keeps about the heavy grain that it had" (
+  seed: Int,
+  radius: Radius,
+  grain: HeavyGrain,
+) {
   expect keeps_heavy_grain(seed, radius, grain, each(false, true))
 }
 
@@ -156,7 +160,7 @@ test "a blotch that barely passes for skin doesn't speckle in heavy grain" {
   expect 0.8 <= blotch_grain(after) / blotch_grain(scene) <= 2.0
 }
 
-test "grain that's the same in every channel comes through too" {
+test "grain that's the same in every channel comes through a blotch" {
   (depth, grain) = (each(10, 20, 24, 26, 28, 30), each(3, 8, 16))
   var rng = random.new(depth)
   var scene = squared(pale.calm, reddened(pale.calm, depth))
