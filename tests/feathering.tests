@@ -5,7 +5,7 @@ import random
 import ../gentleskin { Settings }
 import ../src/picture { Patch }
 import ./helpers/blotches { mottled, squared }
-import ./helpers/colors { blown, blue_cloth, distance, pale, reddened, rgb }
+import ./helpers/colors { blue_cloth, distance, pale, reddened, rgb }
 import ./helpers/scene { Scene, box, largest_change }
 import ./helpers/settings { fading, healing }
 import ./helpers/spots { any_cheek, any_spot, dot, dot_on_a_blotch, pale_skin }
@@ -72,15 +72,6 @@ test "the picture's edges aren't feathered" {
   before.paint(box(120, 60, 40, 40), pale.flushed)
   after = before.retouched(feathered(200))
   expect after == before.retouched(fading) and after.at(159, 80) == rgb(236, 201, 187)
-}
-
-test "a feather that's out of range is refused, at any strength and before blown samples" {
-  var before = half_masked()
-  if each(false, true) { before.paint(box(0, 0, 20, 20), blown) }
-  var scene = copy before
-  settings = Settings { ..feathered(each(-1, 201, 256)), strength: each(0, 100) }
-  expect scene.retouch(settings) fails :bad_feather
-  expect scene == before
 }
 
 // Expects each pixel to get its share of the change that it gets with no feather, unless it's

@@ -1,6 +1,6 @@
 // A slow, plain version of the retouching, to check the fast one's arithmetic and indexes. It works
 // in F64, sums each window straight from its pixels, and shares no code or constant with the
-// library. It only asks which pixels a patch strays onto, which hurried_patches.tests checks.
+// library. It only asks which pixels a patch strays onto, which another file checks.
 
 import random
 import ../gentleskin { Settings }

@@ -2,7 +2,7 @@
 
 import random
 import ../gentleskin { Settings }
-import ../src/picture { Format, Layout, Patch, Rgb }
+import ../src/picture { Format, Layout, Rgb }
 import ./helpers/blotches { mottled }
 import ./helpers/checks { expect_unhealed_outside_boxes }
 import ./helpers/scene { Scene }
@@ -133,24 +133,5 @@ test "what's under the mask has no effect on the rest" (seed: Int, hidden: u8) {
   after = scene.retouched(settings)
   for i, level in other.retouched(settings).pixels {
     expect level == if scene.protection[i / 3] != 0 { hidden } else { after.pixels[i] }
-  }
-}
-
-test "a request with any one part replaced is served, or refused with nothing changed" (
-  layout: Layout,
-  patch: Patch,
-  settings: Settings,
-  mask: List<u8>,
-) {
-  good = mottled(1, 8, 6)
-  before = each(
-    good,
-    Scene { ..good, layout },
-    Scene { ..good, patches: [patch] },
-    Scene { ..good, protection: mask },
-  )
-  var scene = copy before
-  scene.retouch(each(settings, Settings { strength: 100, limit: 30, radius: 8 })) catch _ {
-    expect scene == before
   }
 }

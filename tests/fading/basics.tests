@@ -1,10 +1,10 @@
 // What the photographer sees: blotches fade, and the rest stays.
 
-import ../gentleskin { Settings }
-import ./helpers/blotches { squared }
-import ./helpers/colors { Complexion, dark, distance, lash, pale, rgb, tan }
-import ./helpers/scene { Scene, box }
-import ./helpers/settings { full, usual }
+import ../../gentleskin { Settings }
+import ../helpers/blotches { squared }
+import ../helpers/colors { Complexion, dark, distance, pale, rgb, tan }
+import ../helpers/scene { Scene, box }
+import ../helpers/settings { full, usual }
 
 // A picture with a square blotch, whose middle is at 32, 24.
 fn blotchy(skin: Complexion) -> Scene {
@@ -68,30 +68,6 @@ test "a paler spot isn't reddened, and doesn't bleach the skin around it" {
   expect scene.retouched() == scene
 }
 
-test "the edge of a shadow gets no halo" {
-  var scene = Scene(64, 48, tan.calm)
-  scene.paint(box(32, 0, 32, 48), rgb(125, 88, 69))  // Skin is redder in the shade.
-  expect scene.skin_at(40, 24) == 255
-  after = scene.retouched()
-  for x in 0..64 { expect distance(after.at(x, 24), scene.at(x, 24)) <= 1 }
-}
-
-test "a lash across a blotch is untouched" {
-  var scene = blotchy(tan)
-  scene.paint(box(10, 24, 44, 1), lash)
-  after = scene.retouched()
-  for x in 10..54 { expect after.at(x, 24) == lash }
-  expect distance(after.at(32, 23), tan.calm) <= 4
-}
-
-test "a reddish crease keeps its depth and its color" {
-  var scene = Scene(64, 48, tan.calm)
-  scene.paint(box(0, 24, 64, each(1, 2, 4)), rgb(165, 110, 90))
-  expect scene.skin_at(32, 24) == 255
-  after = scene.retouched()
-  for y in 0..48 { expect distance(after.at(32, y), scene.at(32, y)) <= 2 }
-}
-
 test "the grain of the skin survives inside a blotch" {
   var scene = blotchy(tan)
   for y in 14..34 {
@@ -122,13 +98,6 @@ test "zero strength or a zero limit changes nothing" {
     == scene
 }
 
-test "a setting that's out of range is refused" {
-  scene = Scene(4, 4, tan.calm)
-  expect scene.retouched(Settings { ..full, strength: each(-1, 101) }) fails :bad_strength
-  expect scene.retouched(Settings { ..full, limit: each(-1, 256) }) fails :bad_limit
-  expect scene.retouched(Settings { ..full, radius: each(0, Int.min_value()) }) fails :bad_radius
-}
-
 test "the smallest pictures and the most extreme radiuses work" {
   scene = Scene(each(1, 2, 35), each(1, 2, 35), tan.calm)
   expect scene.retouched(Settings { ..full, radius: each(1, Int.max_value()) }) == scene
@@ -139,4 +108,12 @@ test "the limit is for one call, so a second call moves a blotch as far again" {
   once = squared(pale.calm, pale.flushed).retouched(settings)
   expect once.at(80, 80) == rgb(236, 188, 178)
   expect once.retouched(settings).at(80, 80) == rgb(236, 198, 184)
+}
+
+test "a blotch fades where the mask leaves only a few rows of a tall picture" {
+  var scene = Scene { ..Scene(40, 3000, pale.calm), patches: [box(0, 1001, 4, 4)] }
+  scene.paint(box(14, 1005, 12, 12), pale.flushed)
+  scene.protect(box(0, 0, 40, 1001))
+  scene.protect(box(0, 1021, 40, 1979))
+  expect scene.retouched().at(20, 1011).green >= 197
 }

@@ -1,13 +1,13 @@
 // Where blotches of different hues meet, neither gets more blue than the clear skin has.
 
 import random
-import ../gentleskin { Settings }
-import ../src/picture { Rgb }
-import ./helpers/blotches { any_reds, squared }
-import ./helpers/checks { has_no_halo }
-import ./helpers/colors { any_color, any_skin, black, blend, distance, pale, reddened, rgb }
-import ./helpers/scene { Scene, box }
-import ./helpers/settings { full, usual }
+import ../../gentleskin { Settings }
+import ../../src/picture { Rgb }
+import ../helpers/blotches { any_reds, squared }
+import ../helpers/checks { has_no_halo }
+import ../helpers/colors { any_color, any_skin, black, blend, distance, pale, reddened, rgb }
+import ../helpers/scene { Scene, box }
+import ../helpers/settings { full, usual }
 
 fn highest_blue(scene: Scene) -> u8 {
   List.filled_by(scene.pixels.size / 3, i => scene.pixels[3 * i + 2]).max()

@@ -1,12 +1,12 @@
 // Fading a blotch doesn't bleach the clear skin around it.
 
 import random
-import ../gentleskin { Settings }
-import ./helpers/blotches { any_blotches, squared }
-import ./helpers/checks { has_no_grainy_halo, has_no_halo, local_mean }
-import ./helpers/colors { any_skin, lash, pale, rgb, tan }
-import ./helpers/scene { box }
-import ./helpers/settings { usual }
+import ../../gentleskin { Settings }
+import ../helpers/blotches { any_blotches, squared }
+import ../helpers/checks { has_no_grainy_halo, has_no_halo, local_mean }
+import ../helpers/colors { any_skin, distance, pale, rgb, tan }
+import ../helpers/scene { Scene, box }
+import ../helpers/settings { usual }
 
 test "a hard-edged blotch fades with no halo" {
   before = squared(pale.calm, pale.flushed)
@@ -30,13 +30,12 @@ test "a soft-edged blotch fades with no halo" {
   expect after.at(80, 80).green >= 197
 }
 
-test "a blotch still fades right up to a lash" {
-  var before = squared(pale.calm, pale.flushed)
-  before.paint(box(40, 80, 80, 1), lash)
-  skin = before.skin()
-  after = before.retouched(usual)
-  for x in 40..120 { expect skin[80 * 160 + x] == 0 and after.at(x, 80) == lash }
-  expect after.at(80, 79).green >= 197
+test "the edge of a shadow gets no halo" {
+  var scene = Scene(64, 48, tan.calm)
+  scene.paint(box(32, 0, 32, 48), rgb(125, 88, 69))  // Skin is redder in the shade.
+  expect scene.skin_at(40, 24) == 255
+  after = scene.retouched()
+  for x in 0..64 { expect distance(after.at(x, 24), scene.at(x, 24)) <= 1 }
 }
 
 type Radius = Int where 1 <= it <= 100

@@ -1,53 +1,14 @@
-// A mark is only a spot if it's nearly as bright as the skin, and that skin surrounds it.
+// A mark is only listed as a spot if it touches nothing but skin.
 
-import random
-import ./helpers/blotches { squared }
-import ./helpers/checks { are_around }
-import ./helpers/colors { ashen_cloth, blown, lit_fold, pale, pink, slate_cloth }
-import ./helpers/scene { Scene, box }
-import ./helpers/spots {
-  Blemish, any_cheek, any_spot, dot, dot_at, five_marks, four_dots, pale_skin, sloping_light,
-}
-import ./helpers/things { Thing }
-
-test "lines, a speck, a mole and a large block aren't spots" {
-  expect five_marks().spots() == []
-  expect are_around(five_marks().spots(30), [box(100, 100, 20, 20)])
-}
+import ../helpers/blotches { squared }
+import ../helpers/checks { are_around }
+import ../helpers/colors { ashen_cloth, blown, lit_fold, pale, pink, slate_cloth }
+import ../helpers/scene { Scene, box }
+import ../helpers/spots { dot, dot_at, four_dots, pale_skin, sloping_light }
+import ../helpers/things { Thing }
 
 test "a dot that's dabbed, crossed by a lash or cut by the picture's edge is no spot" {
   expect are_around(four_dots().spots(), [dot_at(80, 120)])
-}
-
-test "three quarters of the skin's red is enough for a spot, and seven tenths isn't" (seed: Int) {
-  var rng = random.new(seed)
-  clear = any_cheek(edit rng)
-  spot = Blemish { ..any_spot(edit rng, 36, 36, 20), factors: [0.75, 0.6, 0.6] }
-  expect spot.on(clear).spots(24).size == 1
-  expect Blemish { ..spot, factors: [0.7, 0.55, 0.55] }.on(clear).spots(24) == []
-}
-
-test "a dark spot's soft edge isn't taken for a crease" {
-  spot = Blemish {
-    x: 80.0,
-    y: 80.0,
-    length: 20.0,
-    width: 12.0,
-    angle: 0.5,
-    softness: each(0.05, 0.3, 0.7),
-    factors: [0.75, 0.6, 0.6],
-  }
-
-  expect spot.on(pale_skin()).spots(24).size == 1
-}
-
-test "one dab anywhere on a spot keeps it from being listed" (seed: Int) {
-  var rng = random.new(seed)
-  spot = any_spot(edit rng, 36, 36, 24)
-  var scene = spot.on(any_cheek(edit rng))
-  places = List.filled_by(72 * 72, i => i).filter(i => spot.cover(i % 72, i / 72) >= 0.3)
-  scene.protection[places[rng.below(places.size)]] = 1
-  expect scene.spots(each(27, 60)) == []
 }
 
 // Puts a line or the rest of the picture to the right of a dot at 30, 30, with a gap between them.

@@ -1,19 +1,38 @@
 // A tight rash clears, with the skin between its spots. What's right comes from the drawing.
 
 import random
-import ../gentleskin { Settings }
-import ./helpers/checks { expect_unhealed }
-import ./helpers/colors { blend, distance, fold, lips, pale, shaded, shadow, white_cloth }
-import ./helpers/rashes { Rash, any_rash, rash_healing, sixteen }
-import ./helpers/scene { Scene, box, largest_change }
-import ./helpers/settings { healing_up_to }
-import ./helpers/spots { pale_skin }
+import ../../gentleskin { Settings }
+import ../helpers/checks { are_around, expect_unhealed }
+import ../helpers/colors { blend, distance, fold, lips, pale, shaded, shadow, white_cloth }
+import ../helpers/rashes { Rash, any_rash, rash_healing, sixteen }
+import ../helpers/scene { Scene, box, largest_change }
+import ../helpers/settings { healing, healing_up_to }
+import ../helpers/spots { dot, dot_at, pale_skin, round_spot }
 
 const nine = Rash { columns: 3, rows: 3, pitch: 9, outer: 6.0 }
 
 fn expect_to_clear(rash: Rash, clear: Scene) {
   expect is_listed(rash, clear)
   expect largest_change(clear, rash.on(clear).retouched(rash_healing)) <= 3
+}
+
+test "each spot of a rash is listed" {
+  var scene = pale_skin()
+  pitch = each(11, 14, 23)
+  for i in 0..25 { dot(edit scene, 40 + i % 5 * pitch, 40 + i / 5 * pitch) }
+  dots = List.filled_by(25, i => dot_at(40 + i % 5 * pitch, 40 + i / 5 * pitch))
+  expect are_around(scene.spots(each(12, 100)), dots)
+}
+
+test "the spots of a rash don't tint each other, even where their edges meet" {
+  var before = pale_skin()
+  (pitch, softness) = each((11, 0.0), (13, 0.5), (15, 1.0))
+  for i in 0..16 {
+    (x, y) = (F64(50 + i % 4 * pitch), F64(50 + i / 4 * pitch))
+    before = round_spot(x, y, 9.0, softness).on(before)
+  }
+
+  expect largest_change(pale_skin(), before.retouched(healing)) <= 3
 }
 
 test "a tight rash of sixteen or nine spots clears" {

@@ -1,16 +1,15 @@
 // A spot ends as the retouched skin around it does. What's right comes from the drawing.
 
 import random
-import ../gentleskin { Settings }
-import ./helpers/checks { expect_unhealed, expect_unhealed_outside_boxes, holds }
-import ./helpers/colors { blend, distance, pale, reddened, rgb }
-import ./helpers/scene { Scene, box, largest_change }
-import ./helpers/settings { healing, healing_up_to, unlimited }
-import ./helpers/spots {
-  any_cheek, any_spot, dot, dot_on_a_blotch, five_marks, four_dots, pale_skin, round_spot,
-  sloping_light, three_dots, very_red_dot,
+import ../../gentleskin { Settings }
+import ../helpers/checks { expect_unhealed_outside_boxes }
+import ../helpers/colors { blend, distance, pale, reddened, rgb }
+import ../helpers/scene { Scene, box, largest_change }
+import ../helpers/settings { healing, healing_up_to, unlimited }
+import ../helpers/spots {
+  any_cheek, any_spot, dot, dot_on_a_blotch, five_marks, four_dots, pale_skin, sloping_light,
+  three_dots, very_red_dot,
 }
-import ./helpers/things { Thing }
 
 test "dots heal to the skin's color, even one that's too red to be skin" {
   expect largest_change(pale_skin(), each(three_dots(), very_red_dot()).retouched(healing)) <= 3
@@ -103,38 +102,5 @@ test "any spot on a blotch ends as the blotch around it does" (seed: Int) {
   [area] = before.spots(30) else panic("there's one spot")
   for x in area.x..area.x + area.width {
     expect distance(after.at(x, 36), after.at(area.x - 1, 36)) <= 3
-  }
-}
-
-test "the spots of a rash don't tint each other, even where their edges meet" {
-  var before = pale_skin()
-  (pitch, softness) = each((11, 0.0), (13, 0.5), (15, 1.0))
-  for i in 0..16 {
-    (x, y) = (F64(50 + i % 4 * pitch), F64(50 + i / 4 * pitch))
-    before = round_spot(x, y, 9.0, softness).on(before)
-  }
-
-  expect largest_change(pale_skin(), before.retouched(healing)) <= 3
-}
-
-test "a lash or a crease beside a spot stays, and doesn't tint it" (seed: Int) {
-  var rng = random.new(seed), lined = any_cheek(edit rng)
-  spot = any_spot(edit rng, 30, 36, 16)
-  right = (List.filled_by(72 * 72, i => i).filter(i => spot.cover(i % 72, i / 72) > 0.0))
-      .map(i => i % 72)
-      .max()
-    else panic("a spot has pixels")
-  line = box(right + 1 + rng.below(5), 8, 1 + rng.below(3), 60)
-  Thing.crease.draw(edit lined, line, 0.1 + 0.8 * rng.float())
-  before = spot.on(lined)
-  expect_unhealed(before, unlimited(30), (x, y) => holds(line, box(x, y, 1, 1)))
-  if before.spots(30).is_empty() {
-    expect line.x <= right + 2
-    return
-  }
-
-  after = before.retouched(unlimited(30))
-  for y in 8..68 {
-    for x in 8..line.x { expect distance(after.at(x, y), lined.at(x, y)) <= 3 }
   }
 }

@@ -1,14 +1,14 @@
 // Grain is never a spot, and doesn't hide one. A healed spot has the grain of the skin around it.
 
 import random
-import ./helpers/checks { are_around }
-import ./helpers/colors { dark, distance, pink }
-import ./helpers/scene { Scene, box }
-import ./helpers/settings { healing_up_to, unlimited }
-import ./helpers/spots {
+import ../helpers/checks { are_around }
+import ../helpers/colors { dark, distance, pink }
+import ../helpers/scene { Scene, box }
+import ../helpers/settings { healing_up_to, unlimited }
+import ../helpers/spots {
   Blemish, any_cheek, any_spot, dot, dot_at, grainy_dark_skin, pale_skin, round_spot,
 }
-import ./helpers/things { Thing }
+import ../helpers/things { Thing }
 
 test "a spot is found in the grain of dark skin, and nothing else is" {
   (seed, levels) = (each(0..8), each(4, 8))

@@ -1,15 +1,13 @@
 // Which marks are spots, by their color and their shape.
 
 import random
-import ../gentleskin { Settings }
-import ./helpers/blotches { squared }
-import ./helpers/checks { are_around, holds }
-import ./helpers/colors { blown, crimson, deep_pink, lash, pale, pink, white_head }
-import ./helpers/scene { Scene, box }
-import ./helpers/settings { healing }
-import ./helpers/spots {
-  Blemish, any_cheek, any_spot, dot, dot_at, dot_on_a_blotch, pale_skin, sloping_light, three_dots,
-  very_red_dot,
+import ../helpers/blotches { squared }
+import ../helpers/checks { are_around, holds }
+import ../helpers/colors { crimson, deep_pink, lash, pale, pink, white_head }
+import ../helpers/scene { Scene, box }
+import ../helpers/spots {
+  Blemish, any_cheek, any_spot, dot, dot_at, dot_on_a_blotch, five_marks, pale_skin, sloping_light,
+  three_dots, very_red_dot,
 }
 
 test "spots are listed by their tops, each in a box that holds it" {
@@ -36,6 +34,11 @@ test "a spot may be too red to be skin, on a blotch, or soft in a sloping light"
 
 test "a soft edge is measured at half its depth" {
   expect sloping_light(true).spots(33).size == 1 and sloping_light(true).spots(30) == []
+}
+
+test "lines, a speck, a mole and a large block aren't spots" {
+  expect five_marks().spots() == []
+  expect are_around(five_marks().spots(30), [box(100, 100, 20, 20)])
 }
 
 test "a block is a spot from 3 pixels to the spot size, if it's at most twice as long as wide" {
@@ -65,6 +68,28 @@ test "a tenth less green for its red is enough for a spot, and a twentieth isn't
   expect Blemish { ..spot, factors: [0.95, 0.95 * 0.96, 0.9] }.on(clear).spots(24) == []
 }
 
+test "three quarters of the skin's red is enough for a spot, and seven tenths isn't" (seed: Int) {
+  var rng = random.new(seed)
+  clear = any_cheek(edit rng)
+  spot = Blemish { ..any_spot(edit rng, 36, 36, 20), factors: [0.75, 0.6, 0.6] }
+  expect spot.on(clear).spots(24).size == 1
+  expect Blemish { ..spot, factors: [0.7, 0.55, 0.55] }.on(clear).spots(24) == []
+}
+
+test "a dark spot's soft edge isn't taken for a crease" {
+  spot = Blemish {
+    x: 80.0,
+    y: 80.0,
+    length: 20.0,
+    width: 12.0,
+    angle: 0.5,
+    softness: each(0.05, 0.3, 0.7),
+    factors: [0.75, 0.6, 0.6],
+  }
+
+  expect spot.on(pale_skin()).spots(24).size == 1
+}
+
 test "any spot is listed once, and its box holds all that it tints" (seed: Int) {
   var rng = random.new(seed)
   spot = any_spot(edit rng, 36, 36, 24)
@@ -86,14 +111,6 @@ test "no mark is listed that's too large or too long, at any angle" (seed: Int) 
   expect Blemish { ..spot, length, width: length / 2.7 }.on(clear).spots(60) == []
 }
 
-test "each spot of a rash is listed" {
-  var scene = pale_skin()
-  pitch = each(11, 14, 23)
-  for i in 0..25 { dot(edit scene, 40 + i % 5 * pitch, 40 + i / 5 * pitch) }
-  dots = List.filled_by(25, i => dot_at(40 + i % 5 * pitch, 40 + i / 5 * pitch))
-  expect are_around(scene.spots(each(12, 100)), dots)
-}
-
 test "a spot on the edge of a blotch is listed, and the blotch's corners aren't" {
   var scene = squared(pale.calm, pale.flushed)
   expect scene.spots(30) == []
@@ -107,23 +124,6 @@ test "a spot with a redder or a paler middle is one spot" {
   dot(edit scene, 80, 80, pink, 6)
   dot(edit scene, 80, 80, each(crimson, white_head), each(0, 1, 2))
   expect are_around(scene.spots(16), [box(74, 74, 13, 13)])
-}
-
-test "a spot size that's out of range is refused before blown samples" {
-  var scene = three_dots()
-  size = each(-1, 201)
-  if each(false, true) {
-    scene.paint(scene.patches[0], blown)
-    expect scene.spots() fails :blown_samples
-    expect scene.skin_with_spots() fails :blown_samples
-  }
-
-  expect scene.spots(size) fails :bad_spot_size
-  expect scene.skin_with_spots(size) fails :bad_spot_size
-  before = copy scene
-  settings = Settings { ..healing, strength: each(0, 100), spot_size: size }
-  expect scene.retouch(settings) fails :bad_spot_size
-  expect scene == before
 }
 
 test "a spot is sure skin, however red, but only in the map for a spot size" {

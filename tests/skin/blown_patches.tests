@@ -1,11 +1,11 @@
 // A patch that's mostly on a blown highlight says nothing of the skin's color, so it's skipped.
 
 import random
-import ../gentleskin { Problem, Settings }
-import ./helpers/blotches { mottled, squared }
-import ./helpers/colors { blown, pale, rgb, white_cloth }
-import ./helpers/scene { Scene, box }
-import ./helpers/settings { full, usual }
+import ../../gentleskin { Problem, Settings }
+import ../helpers/blotches { mottled, squared }
+import ../helpers/colors { blown, pale, rgb, white_cloth }
+import ../helpers/scene { Scene, box }
+import ../helpers/settings { full, usual }
 
 const cheek = box(0, 0, 20, 20)
 const forehead = box(25, 65, 20, 20)
@@ -48,6 +48,12 @@ test "a call is refused if blown patches leave none to use" {
   scene.patches = each([cheek, forehead], [forehead, cheek])
   scene.protect(box(0, 0, 160, 20))
   expect is_refused(scene, :blown_samples)
+}
+
+test "skin that's blown all over is refused" {
+  var before = squared(rgb(255, 219, 190), rgb(255, 195, 175))
+  before.patches.push(box(75, 75, 10, 10))
+  expect before.retouched(usual) fails :blown_samples
 }
 
 test "any other problem is named before blown samples" {

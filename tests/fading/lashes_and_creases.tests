@@ -3,12 +3,13 @@
 
 import math { pi }
 import random
-import ../gentleskin { Settings }
-import ../src/picture { Rgb }
-import ./helpers/colors { any_skin, black, blend, distance, reddened }
-import ./helpers/scene { Scene, box }
-import ./helpers/settings { full }
-import ./helpers/things { Thing }
+import ../../gentleskin { Settings }
+import ../../src/picture { Rgb }
+import ../helpers/blotches { squared }
+import ../helpers/colors { any_skin, black, blend, distance, lash, pale, reddened, rgb, tan }
+import ../helpers/scene { Scene, box }
+import ../helpers/settings { full, usual }
+import ../helpers/things { Thing }
 
 type Kind = Thing where it is :lash | :crease
 type Grain = Int where 0 <= it <= 3
@@ -196,4 +197,30 @@ test "a picture comes out nearly the same if its rows are its columns" (seed: In
       expect after.mean(box(x, y, 4, 4), 1).is_near(turned.mean(box(x, y, 4, 4), 1), 3.0)
     }
   }
+}
+
+test "a reddish crease keeps its depth and its color" {
+  var scene = Scene(64, 48, tan.calm)
+  scene.paint(box(0, 24, 64, each(1, 2, 4)), rgb(165, 110, 90))
+  expect scene.skin_at(32, 24) == 255
+  after = scene.retouched()
+  for y in 0..48 { expect distance(after.at(32, y), scene.at(32, y)) <= 2 }
+}
+
+test "a blotch still fades right up to a lash" {
+  var before = squared(pale.calm, pale.flushed)
+  before.paint(box(40, 80, 80, 1), lash)
+  skin = before.skin()
+  after = before.retouched(usual)
+  for x in 40..120 { expect skin[80 * 160 + x] == 0 and after.at(x, 80) == lash }
+  expect after.at(80, 79).green >= 197
+}
+
+test "a lash across a blotch is untouched" {
+  var scene = Scene(64, 48, tan.calm)
+  scene.paint(box(22, 14, 20, 20), tan.flushed)
+  scene.paint(box(10, 24, 44, 1), lash)
+  after = scene.retouched()
+  for x in 10..54 { expect after.at(x, 24) == lash }
+  expect distance(after.at(32, 23), tan.calm) <= 4
 }

@@ -1,13 +1,13 @@
 // Retouching never turns smooth skin into speckle.
 
 import random
-import ../gentleskin { Settings }
-import ../src/picture { Rgb }
-import ./helpers/blotches { squared }
-import ./helpers/checks { blotch_grain }
-import ./helpers/colors { any_skin, blend, dark, pale, reddened, rgb }
-import ./helpers/scene { Scene, box }
-import ./helpers/settings { usual }
+import ../../gentleskin { Settings }
+import ../../src/picture { Rgb }
+import ../helpers/blotches { squared }
+import ../helpers/checks { blotch_grain }
+import ../helpers/colors { any_skin, blend, dark, pale, reddened, rgb }
+import ../helpers/scene { Scene, box }
+import ../helpers/settings { usual }
 
 // The square has its first color where x + y is even.
 fn checkered(skin: Rgb, even: Rgb, odd: Rgb) -> Scene {

@@ -1,14 +1,14 @@
 // A highlight whose red is blown looks paler than the skin is. It's no reason to change that skin.
 
 import random
-import ../gentleskin { Settings }
-import ../src/picture { Rgb }
-import ./helpers/blotches { squared }
-import ./helpers/colors {
+import ../../gentleskin { Settings }
+import ../../src/picture { Rgb }
+import ../helpers/blotches { squared }
+import ../helpers/colors {
   any_skin, black, blend, blown, creased, distance, lit_fold, pale, reddened, rgb,
 }
-import ./helpers/scene { Scene, box, largest_change }
-import ./helpers/settings { full, healing_up_to, usual }
+import ../helpers/scene { Scene, box, largest_change }
+import ../helpers/settings { full, healing_up_to, usual }
 
 test "a clear cheek with a blown highlight stays as it was" {
   var before = squared(pale.calm, pale.calm)
@@ -130,23 +130,9 @@ test "a blotch still fades between two glints" {
   expect scene.retouched(usual).at(80, 80).green >= 197
 }
 
-test "skin that's blown all over is refused" {
-  var before = squared(rgb(255, 219, 190), rgb(255, 195, 175))
-  before.patches.push(box(75, 75, 10, 10))
-  expect before.retouched(usual) fails :blown_samples
-}
-
 test "a blotch still fades on skin that's bright, and not blown" {
   clear = rgb(u8(each(250..255)), 215, 195)
   var scene = squared(clear, reddened(clear, 12))
   scene.paint(scene.patches[0], blend(clear, black, 0.1))
   expect scene.retouched(usual).at(80, 80).green >= 207
-}
-
-test "a blotch fades where the mask leaves only a few rows of a tall picture" {
-  var scene = Scene { ..Scene(40, 3000, pale.calm), patches: [box(0, 1001, 4, 4)] }
-  scene.paint(box(14, 1005, 12, 12), pale.flushed)
-  scene.protect(box(0, 0, 40, 1001))
-  scene.protect(box(0, 1021, 40, 1979))
-  expect scene.retouched().at(20, 1011).green >= 197
 }

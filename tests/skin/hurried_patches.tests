@@ -2,14 +2,14 @@
 
 import math { pi }
 import random
-import ../src/picture { Patch, Rgb }
-import ./helpers/blotches { squared }
-import ./helpers/colors {
+import ../../src/picture { Patch, Rgb }
+import ../helpers/blotches { squared }
+import ../helpers/colors {
   any_skin, blend, blown, blue_cloth, creased, distance, pale, rgb, tan, white_cloth,
 }
-import ./helpers/scene { Scene, box }
-import ./helpers/settings { fading }
-import ./helpers/things { Thing }
+import ../helpers/scene { Scene, box }
+import ../helpers/settings { fading }
+import ../helpers/things { Thing }
 
 fn beside_cloth(skin: Rgb, cloth: Rgb, left: Int) -> Scene {
   var scene = squared(skin, skin)

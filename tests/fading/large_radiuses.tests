@@ -2,12 +2,12 @@
 // such a radius and still quick. hosts/cpp/test.cpp has a whole one.
 
 import random
-import ../gentleskin { Settings }
-import ../src/picture { Rgb }
-import ./helpers/checks { has_no_halo }
-import ./helpers/colors { any_skin, distance, pale, reddened }
-import ./helpers/scene { Scene, box }
-import ./helpers/settings { full }
+import ../../gentleskin { Settings }
+import ../../src/picture { Rgb }
+import ../helpers/checks { has_no_halo }
+import ../helpers/colors { any_skin, distance, pale, reddened }
+import ../helpers/scene { Scene, box }
+import ../helpers/settings { full }
 
 type Radius = Int where 200 <= it <= 600
 

@@ -1,11 +1,11 @@
-// No skin color is built in: whatever color is sampled gets the same treatment.
+// No skin color is built in: a blotch fades on whatever color is sampled.
 
 import random
-import ../gentleskin { Settings }
-import ../src/picture { Rgb }
-import ./helpers/colors { any_color, any_skin, dimmed, reddened, rgb, shaded }
-import ./helpers/scene { Scene, box }
-import ./helpers/settings { full }
+import ../../gentleskin { Settings }
+import ../../src/picture { Rgb }
+import ../helpers/colors { any_color, any_skin, dimmed, reddened }
+import ../helpers/scene { Scene, box }
+import ../helpers/settings { full }
 
 type Depth = Int where 8 <= it <= 18
 type Grain = Int where 0 <= it <= 3
@@ -55,42 +55,6 @@ test "a blotch in heavy grain fades until about as much as the grain is left" (
   lost = smooth.mean(middle, 0) / F64(clear.red) * F64(clear.green) - smooth.mean(middle, 1)
   regained = before.retouched().mean(middle, 1) - before.mean(middle, 1)
   expect lost - regained <= F64(grain) + 2.0
-}
-
-test "on any color, shade and a blotch are skin, and other things aren't" (
-  seed: Int,
-  grain: Grain,
-) {
-  var rng = random.new(seed)
-  clear = each(any_skin(edit rng), any_color(edit rng))
-  things = [
-    (clear, true),
-    (shaded(clear, 0.7), true),
-    (reddened(clear, 12), true),
-    (shaded(clear, 0.1), false),
-    (dimmed(clear, [0.7, 1.0, 1.0]), false),
-    (dimmed(clear, [1.0, 0.5, 0.5]), false),
-    (dimmed(clear, [1.0, 1.0, 0.6]), false),
-    (dimmed(clear, [0.6, 0.6, 1.0]), false),
-  ]
-
-  var scene = Scene { ..Scene(20 * things.size, 20, clear), patches: [box(0, 0, 12, 12)] }
-  for i, (color, _) in things { scene.paint(box(20 * i, 0, 20, 20), color) }
-  scene.add_grain(edit rng, grain)
-  skin = scene.skin()
-  for i, (_, is_skin) in things {
-    weight = skin[10 * scene.layout.width + 20 * i + 10]
-
-    // The shade of a green of 41 rounds up by enough to make a vivid color slightly doubtful.
-    is_rounded = i == 1 and clear.green == 41
-    expect weight == (if is_skin { 255 } else { 0 }) or (is_rounded and weight >= 230)
-  }
-}
-
-test "shade is still skin where rounding makes a vivid color paler" {
-  var scene = Scene(40, 20, rgb(242, 41, 229))
-  scene.paint(box(20, 0, 20, 20), shaded(scene.at(0, 0), 0.7))
-  expect scene.skin_at(30, 10) >= 230
 }
 
 test "a blotch stays as it is if the patch is on something else" (seed: Int) {

@@ -2,12 +2,12 @@
 
 import math { pi }
 import random
-import ../gentleskin { Settings }
-import ./helpers/checks { expect_unhealed }
-import ./helpers/colors { distance, pale, rgb }
-import ./helpers/rashes { Rash, any_rash, rash_healing, sixteen }
-import ./helpers/scene { Scene, box }
-import ./helpers/spots { Blemish, any_cheek, pale_skin, round_spot, spot_factors }
+import ../../gentleskin { Settings }
+import ../helpers/checks { expect_unhealed }
+import ../helpers/colors { distance, pale, rgb }
+import ../helpers/rashes { Rash, any_rash, rash_healing, sixteen }
+import ../helpers/scene { Scene, box }
+import ../helpers/spots { Blemish, any_cheek, any_spot, pale_skin, round_spot, spot_factors }
 
 // Dabs a pixel, and expects all within a radius of it to be left. Returns the dabbed picture.
 fn expect_to_be_left(take scene: Scene, dab: (Int, Int), radius: Int, feather: Int = 0) -> Scene {
@@ -18,6 +18,15 @@ fn expect_to_be_left(take scene: Scene, dab: (Int, Int), radius: Int, feather: I
   })
 
   before
+}
+
+test "one dab anywhere on a spot keeps it from being listed" (seed: Int) {
+  var rng = random.new(seed)
+  spot = any_spot(edit rng, 36, 36, 24)
+  var scene = spot.on(any_cheek(edit rng))
+  places = List.filled_by(72 * 72, i => i).filter(i => spot.cover(i % 72, i / 72) >= 0.3)
+  scene.protection[places[rng.below(places.size)]] = 1
+  expect scene.spots(each(27, 60)) == []
 }
 
 test "a dabbed spot isn't partly healed with its neighbor" {

@@ -2,13 +2,13 @@
 
 import math { pi }
 import random
-import ../src/picture { Rgb }
-import ./helpers/checks { expect_unhealed }
-import ./helpers/colors { bead, blend, deep_pink, flushed_fold, fold, pale, rgb, white_head }
-import ./helpers/scene { Scene, box, largest_change }
-import ./helpers/settings { healing_up_to, unlimited }
-import ./helpers/spots { Blemish, any_cheek, any_spot, dot, pale_skin }
-import ./helpers/things { Thing }
+import ../../src/picture { Rgb }
+import ../helpers/checks { expect_unhealed }
+import ../helpers/colors { bead, blend, deep_pink, flushed_fold, fold, pale, rgb, white_head }
+import ../helpers/scene { Scene, box, largest_change }
+import ../helpers/settings { healing_up_to, unlimited }
+import ../helpers/spots { Blemish, any_cheek, any_spot, dot, pale_skin }
+import ../helpers/things { Thing }
 
 const wide = healing_up_to(60)
 
