@@ -1,14 +1,13 @@
 // A slow, plain version of the retouching, to check the fast one's arithmetic and indexes. It works
 // in F64, sums each window straight from its pixels, and shares no code or constant with the
-// library. It only asks which pixels a patch strays onto, which another file checks.
+// library.
 
 import random
 import ../gentleskin { Settings }
 import ../src/grain
-import ../src/majority { Majority, Role }
 import ../src/picture { Patch, Rgb }
 import ./helpers/blotches { any_reds, mottled }
-import ./helpers/colors { any_color, any_skin, blown, distance, pale }
+import ./helpers/colors { any_color, any_skin, blown, distance, pale, reddened }
 import ./helpers/scene { Scene, box }
 
 // Lightness, redness and yellowness.
@@ -198,10 +197,132 @@ fn places_of(scene: Scene, patch: Patch, side: Int) -> List<(Int, Int)> {
     .filter(((x, y)) => scene.protection[y * scene.layout.width + x] == 0)
 }
 
-// Those of them that have one of these roles.
-fn places_as(scene: Scene, patch: Patch, side: Int, roles: [Role]) -> List<(Int, Int)> {
-  most = Majority.of(scene.photo(), scene.layout.widened(patch, side))
-  places_of(scene, patch, side).filter(((x, y)) => roles.has(most.role_at(scene.photo(), x, y)))
+// What a pixel is to its patch: on the thing that most of that is on, on it in a tinted light, or
+// on something else.
+type Role = alike | tinted | stray
+
+// The parts of a color in F32. Roles are worked out in that, as the library's are, since in F64 a
+// pixel that's right at a threshold can go the other way.
+type Tone = [F32; 3]
+
+fn tone_of(levels: [F32]) -> Tone {
+  logs = levels.map(level => ((level + 4.0) / 259.0).ln())
+  [logs[0], logs[0] - logs[1], logs[1] - logs[2]]
+}
+
+// A pixel of a patch, with its grain and without.
+data Probe { rgb: Rgb, own: Tone, smooth: Tone }
+
+// Averages a pixel with those of its patch that are within 2 pixels and twice the gap of it.
+fn Probe.at(scene: Scene, places: Set<(Int, Int)>, x: Int, y: Int, gap: F64) -> Probe {
+  own = scene.at(x, y)
+  like = List
+    .filled_by(25, i => (x - 2 + i % 5, y - 2 + i / 5))
+    .filter(place => places.has(place))
+    .map(place => scene.at(place.0, place.1))
+    .filter(other => F64(distance(own, other)) <= 2.0 * gap)
+  eighths = List.filled_by(3, c => {
+    (8.0 * like.sum(other => F64(channels(other)[c])) / F64(like.size)).round()
+  })
+
+  Probe { rgb: own, own: tone_of(channels(own)), smooth: tone_of(eighths.map(it => F32(it / 8.0))) }
+}
+
+fn channels(rgb: Rgb) -> [F32; 3] { [F32(rgb.red), F32(rgb.green), F32(rgb.blue)] }
+
+// The value that has one in n of the others below it.
+fn nth_part(values: [F32], n: Int) -> F32 {
+  values.sorted_by(value => value).get(values.size / n) else 0.0
+}
+
+fn apart(one: Tone, other: Tone) -> F32 {
+  0.1 * (one[0] - other[0]).abs() + (one[1] - other[1]).abs() + (one[2] - other[2]).abs()
+}
+
+// The colors of one thing.
+data Extent { middle: Tone = [0.0; 3], reach: Tone = [0.0; 3] }
+
+fn Extent.of(probes: [Probe]) -> Extent {
+  var extent = Extent {}
+  for c in 0..3 {
+    middle = nth_part(probes.map(probe => probe.smooth[c]), 2)
+    spread = nth_part(probes.map(probe => (probe.smooth[c] - middle).abs()), 2)
+    roughness = nth_part(probes.map(probe => (probe.own[c] - middle).abs()), 2)
+    extent.middle[c] = middle
+    extent.reach[c] = 0.01 + max(4.0 * spread, 2.0 * roughness)
+  }
+
+  extent
+}
+
+fn Extent.has(self, probe: Probe) -> Bool {
+  every c in 0..3 { (probe.smooth[c] - @middle[c]).abs() <= @reach[c] }
+}
+
+// Of 16 probes from the half that's nearest the median, one has the tightest third around it. The
+// extent starts as that third's, and four times becomes that of all the probes in it.
+fn Extent.of_most(probes: [Probe]) -> Extent {
+  median = Extent.of(probes).middle
+  near = probes.sorted_by(probe => apart(probe.smooth, median))
+  heart = List
+      .filled_by(16, i => near[i * near.size / 32].smooth)
+      .min_by(tone => nth_part(probes.map(probe => apart(probe.smooth, tone)), 3))
+    else panic("there are 16")
+
+  nearest = probes.sorted_by(probe => apart(probe.smooth, heart))
+  var extent = Extent.of(nearest[..nearest.size.ceil_div(3)])
+  for _ in 0..4 {
+    extent = Extent.of(probes.filter(probe => extent.has(probe)))
+  }
+
+  extent
+}
+
+// Light and shade let the hue drift, the more the farther the lightness is from the middle.
+fn Extent.role_of(self, probe: Probe) -> Role {
+  off = List.filled_by(3, c => (probe.smooth[c] - @middle[c]).abs())
+  if off[0] > max(@reach[0], 1.1) { return :stray }
+  if off[1] > @reach[1] + min(0.15 * off[0], 0.08) { return :stray }
+  if off[2] > @reach[2] + 0.15 * off[0] { return :stray }
+  if probe.smooth[0] > @middle[0] and probe.smooth[1] < @middle[1] { return :alike }
+  if off[1] > @reach[1] + 0.05 * off[0] { :tinted } else { :alike }
+}
+
+// The middles of up to 24 equal pieces of a run.
+fn grid_of(run: [Int]) -> List<Int> {
+  count = min(run.size, 24)
+  List.filled_by(count, i => run[(2 * i + 1) * run.size / (2 * count)])
+}
+
+// The role of each unprotected pixel of a patch, once it's at least `side` each way.
+fn roles_in(scene: Scene, patch: Patch, side: Int) -> Map<(Int, Int), Role> {
+  columns = at_least(side, patch.x, patch.width, scene.layout.width)
+  rows = at_least(side, patch.y, patch.height, scene.layout.height)
+  area = box(columns[0], rows[0], columns.size, rows.size)
+  gap = median_gap(scene, places_of(scene, area, 16), []) else 0.0
+  places = Set.of(places_of(scene, area, 1))
+  probes = Map.of(places.keys(), ((x, y)) => ((x, y), Probe.at(scene, places, x, y, gap)))
+  on_grid = grid_of(rows).flat_map(y => grid_of(columns).filter_map(x => probes.get((x, y))))
+  all_alike = Map.of(places.keys(), place => (place, Role.alike))
+  if on_grid.is_empty() { return all_alike }
+
+  // The patch is on one thing unless over an eighth of it is off that, by over five fourths of a
+  // gap.
+  extent = Extent.of_most(on_grid)
+  inside = on_grid.filter(probe => extent.has(probe))
+  usual = List.filled_by(3, c => nth_part(inside.map(probe => channels(probe.rgb)[c]), 2))
+  others = on_grid.count(probe => {
+    extent.role_of(probe) != :alike
+      and any c in 0..3 { F64((channels(probe.rgb)[c] - usual[c]).abs()) > 1.25 * gap }
+  })
+
+  if 8 * others <= on_grid.size { return all_alike }
+  Map.of(places.keys(), place => (place, extent.role_of(probes[place])))
+}
+
+// The places that have one of these roles.
+fn places_as(roles: Map<(Int, Int), Role>, wanted: [Role]) -> List<(Int, Int)> {
+  roles.keys().filter(place => wanted.has(roles[place]))
 }
 
 // A patch is skipped if it's wholly protected, or if more than half of the rest is blown.
@@ -212,7 +333,7 @@ fn used_patches(scene: Scene) -> List<Patch> {
 }
 
 fn patch_gap(scene: Scene, patch: Patch) -> F64? {
-  median_gap(scene, places_of(scene, patch, 16), places_as(scene, patch, 1, [:stray]))
+  median_gap(scene, places_of(scene, patch, 16), places_as(roles_in(scene, patch, 1), [:stray]))
 }
 
 // The skin's gap, or the nearest patch's if they're all on one side of it.
@@ -227,7 +348,7 @@ fn skin_gap(scene: Scene, skin: [Pixel]) -> F64 {
 // The median redness and blueness of the least red patch, or of the least blue among those.
 fn clear_color(scene: Scene) -> (F64, F64) {
   colors = used_patches(scene).map(patch => {
-    places = places_as(scene, patch, 8, [:alike])
+    places = places_as(roles_in(scene, patch, 8), [:alike])
     rows = measured_rows(places_of(scene, patch, 8).map(((_, y)) => y))
     logs = places.filter(((_, y)) => rows.has(y)).map(((x, y)) => logs_of(scene.at(x, y)))
     rednesses = logs.map(log => binned(log[0] - log[1]))
@@ -472,7 +593,7 @@ test "the colors that skin is judged by agree with a plain average" (
   }
 }
 
-// A sample's colors are rounded to 256ths. Only this works in F32, as the library does, since in
+// A sample's colors are rounded to 256ths. This works in F32 too, since in
 // F64 a color that's halfway between two can go the other way.
 fn binned_parts_of(rgb: Rgb) -> Parts {
   logs = logs_of(rgb)
@@ -497,10 +618,10 @@ fn plain_skin(scene: Scene) -> List<F64> {
   var weights = List.filled(scene.protection.size, 0.0)
   for patch in used_patches(scene) {
     is_coarse = (patch_gap(scene, patch) else 0.0) > 8.0
+    roles = roles_in(scene, patch, if is_coarse { 3 } else { 1 })
     quartiles = List.filled_by(3, c => {
       // Tinted light or shade only counts toward the lightness.
-      roles: List<Role> = if c == 0 { [:alike, :tinted] } else { [:alike] }
-      places = places_as(scene, patch, if is_coarse { 3 } else { 1 }, roles)
+      places = places_as(roles, if c == 0 { [:alike, :tinted] } else { [:alike] })
       values = places.map(((x, y)) => binned_parts_of(scene.at(x, y))[c])
       [0.25, 0.5, 0.75].map(share => quantile(values, share))
     })
@@ -545,4 +666,40 @@ test "the skin map agrees with a plain version, on any color and with any patche
   // With grain of 6 or 7, some patches count as coarse and some don't.
   scene.add_grain(edit rng, each(0, 6 + rng.below(2), 16))
   expect has_plain_skin(scene)
+}
+
+type PatchSide = Int where 1 <= it <= 20
+
+// A blotch beside a patch that's all on clear skin.
+fn sampled_on_one_thing(seed: Int, width: Int, height: Int, grain: Int) -> Scene {
+  var rng = random.new(seed)
+  clear = any_skin(edit rng)
+  var scene = Scene { ..Scene(28, 20, clear), patches: [box(0, 0, width, height)] }
+  scene.paint(box(22, 6, 6, 8), reddened(clear, 1 + rng.below(30)))
+  scene.add_grain(edit rng, grain)
+  scene
+}
+
+fn measured_pixels(scene: Scene) -> Int {
+  places_as(roles_in(scene, scene.patches[0], 1), [:alike]).size
+}
+
+// The drawing says what's right here, so the two versions can't share a mistake about strays.
+test "a patch that's drawn on one thing is measured on all of its pixels" (
+  seed: Int,
+  width: PatchSide,
+  height: PatchSide,
+  grain: Grain,
+) {
+  levels = each(0, grain)
+  scene = sampled_on_one_thing(seed, width, height, levels)
+  expect has_plain_skin(scene)
+
+  // In a patch of a few pixels, chance can make heavy grain look like a second thing.
+  if levels == 0 or min(width, height) >= 8 { expect measured_pixels(scene) == width * height }
+}
+
+test "the skin map agrees with a plain version where heavy grain splits a thin patch" {
+  scene = sampled_on_one_thing(3, 11, 1, 37)
+  expect measured_pixels(scene) == 7 and has_plain_skin(scene)
 }
