@@ -3,6 +3,7 @@
 import ../helpers/blotches { squared }
 import ../helpers/checks { are_around }
 import ../helpers/colors { ashen_cloth, blown, lit_fold, pale, pink, slate_cloth }
+import ../helpers/rashes { Rash, sixteen }
 import ../helpers/scene { Scene, box }
 import ../helpers/spots { dot, dot_at, four_dots, pale_skin, sloping_light }
 import ../helpers/things { Thing }
@@ -33,6 +34,11 @@ test "a dot is no spot if it touches an edge of the picture, and is one if a pix
   var scene = Scene(60, 60, pale.calm)
   dot(edit scene, x, y)
   expect are_around(scene.spots(), if gap == 0 { [] } else { [dot_at(x, y)] })
+}
+
+test "a spot is listed though it runs into one that the picture's edge cuts in half" {
+  pair = Rash { ..sixteen, x: 149, y: 80, columns: 2, rows: 1, pitch: 11 }
+  expect are_around(pair.on(pale_skin()).spots(24), [dot_at(149, 80)])
 }
 
 test "a fleck of cloth on a spot's soft edge keeps it from being listed" {
