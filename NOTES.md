@@ -72,6 +72,9 @@ None.
   samples fades only partly or not at all, but evenly. To have it count as skin, sample it too.
 - A flush that's much wider than the radius is taken for the skin's own tone, and mostly stays.
 - Where the face curves steeply into shade, a deep crease can lose about a fifth of its depth.
+- In a blown highlight, a crease is anything up to 16 pixels wide, or a quarter of the radius, along
+  a row or a column.
+- In heavy grain, having no halo matters more than full fading.
 - When a change would pass the limit, its channels shrink together, so its hue is kept.
 - Blue stops by itself at the clear skin's, without holding green back.
 - The least red patch shows the clear skin's blue. Where skin is both redder and bluer than that, it
@@ -85,6 +88,18 @@ None.
 - The feather takes its share of fading after the limit, and reaches across whatever isn't skin.
 
 ### Spots
+- A spot's green, as a share of its red, is at least 7% lower than the skin's around it. On the edge
+  of a blotch, it's compared with the blotch.
+- Its size is its length at half its depth, and a soft mark within a tenth of the spot size may go
+  either way. A square counts by its side if it's upright, and by up to its diagonal if it's turned.
+- It's about 3 pixels wide or more, so 2 by 4 is a pore, and at most 2.15 times as long as it's wide.
+  A bent or a crossed line is no spot, but a closed red ring that fits the spot size is one.
+- Its redder half keeps 73.5% of the skin's red, and each pixel 72%, less what grain explains.
+- Its mean stands out from the grain by six or more standard deviations.
+- Its soft edge counts as part of it, and one pixel of skin beyond that is usually enough. A pore, a
+  white head or another spot may touch it. A crease that darkens red by under about 5%, or by less
+  than twice the grain, isn't seen.
+- A healed spot gets grain that's copied from the skin around it.
 - On a spot or a blotch, whatever is at most 4 pixels long is a pore. A white head is pale, creamy
   and roundish. Pure white only counts up to 7 pixels or a sixth of the spot, and is then a bead.
 - Three or more spots whose soft edges run together are healed as one, with any that they touch.

@@ -2,7 +2,15 @@
 # Builds the library for C++, and runs its callers. It runs in the package's folder.
 set -eu
 
-stet build --lib c gentleskin.stet -o dist/c
+# The examples in README.md run as they're shown, and the first of them builds the library.
+blocks() { sed -n "/^\`\`\`$1\$/,/^\`\`\`\$/p" README.md | grep -v '^```'; }
+mkdir -p dist
+blocks cpp > dist/example.cpp
+blocks sh > dist/readme.sh
+sh -eu dist/readme.sh > dist/readme.txt
+test "$(grep -cxE '[0-9]+ [0-9]+ [0-9]+ [0-9]+' dist/readme.txt)" = 24
+grep -qxF "It prints \`$(tail -n 1 dist/readme.txt)\`" README.md
+
 for program in draw retouch test; do
   c++ -std=c++20 -O2 -Wall -Wextra -Idist/c hosts/cpp/$program.cpp dist/c/libgentleskin.a -pthread -o dist/$program
 done
