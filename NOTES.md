@@ -31,33 +31,33 @@ None.
 8. **No speckle.** Inside a blotch of even color, however deep, the grain comes out at most about
    twice as strong as it went in, and isn't smoothed away.
 9. **Boxes.** Each spot has one box, inside the picture and at most twice the spot size each way.
-   Grain is never a spot. Outside the boxes, red doesn't change, and the picture and the skin map are
-   exactly as with a spot size of 0, at which there are no spots.
+   Grain is never a spot. Outside the boxes, red doesn't change, and the picture and the skin map
+   are exactly as with a spot size of 0, at which there are no spots.
 10. **What heals.** A spot with three pixels of skin all around it is listed and healed, in light or
     in shade. With less, it's healed as well, or left whole and unlisted. Pores, white heads and
     spots on a blotch heal with it. At full strength, with limit enough and at any feather, a listed
-    spot ends within 3 levels of the retouched skin that it lies on, with no ring or stain. So does a
-    tight rash, with the skin between its spots, and one that's under 64 pixels each way clears alike
-    wherever it lies. The light's slope carries across a spot, and it has half to twice that skin's
-    grain. Where there's grain, the 3 levels go for an average. Where the light itself bends across a
-    spot or a rash, they don't apply, and if it bends sharply the spot may be left.
+    spot ends within 3 levels of the retouched skin that it lies on, with no ring or stain. So does
+    a tight rash, with the skin between its spots, and one that's under 64 pixels each way clears
+    alike wherever it lies. The light's slope carries across a spot, and it has half to twice that
+    skin's grain. Where there's grain, the 3 levels go for an average. Where the light itself bends
+    across a spot or a rash, they don't apply, and if it bends sharply the spot may be left.
 11. **Dabs.** A spot that's dabbed with the mask is never healed, even in part: it comes out as with
     a spot size of 0, so it still fades. One whose soft edge touches it is healed up to it, or left
     whole and unlisted, and the rest of a rash still heals.
 12. **The feather.** Retouching eases in around what I protect, alike in every direction. A pixel
-    that's nearer than the feather to a protected one gets that share of the change that it gets with
-    no feather, to within a level. Any other gets all of it. Distance is the straight line between
-    centers, and the picture's edges don't count. This gives way for spots and their rashes alone,
-    which heal in full, within the strength and the limit, onto the skin as the feather leaves it.
-    With any mask, the feather makes a call on 24 megapixels at most about twice as long.
+    that's nearer than the feather to a protected one gets that share of the change that it gets
+    with no feather, to within a level. Any other gets all of it. Distance is the straight line
+    between centers, and the picture's edges don't count. This gives way for spots and their rashes
+    alone, which heal in full, within the strength and the limit, onto the skin as the feather
+    leaves it. With any mask, the feather makes a call on 24 megapixels at most about twice as long.
 
 ## Other rules that a user would notice
 ### Patches and skin
 - Pictures are gamma-encoded, as in a JPEG, so the limit counts those levels out of 255.
 - A patch that's empty or partly outside the picture is refused, and not trimmed.
 - Protected pixels are left out of the samples, and a patch that's wholly protected is skipped.
-- Each patch vouches for the colors near the median of the thing that it stands for. In coarse grain,
-  it takes its color from at least 3 by 3 pixels.
+- Each patch vouches for the colors near the median of the thing that it stands for. In coarse
+  grain, it takes its color from at least 3 by 3 pixels.
 - Light and shade in a patch are one thing if they have nearly one hue, and the shade keeps a third
   of the light. What's darker is taken for hair.
 - A pixel is judged together with the like ones within 8 pixels. So a speck or a thread that's only
@@ -92,8 +92,8 @@ None.
   of a blotch, it's compared with the blotch.
 - Its size is its length at half its depth, and a soft mark within a tenth of the spot size may go
   either way. A square counts by its side if it's upright, and by up to its diagonal if it's turned.
-- It's about 3 pixels wide or more, so 2 by 4 is a pore, and at most 2.15 times as long as it's wide.
-  A bent or a crossed line is no spot, but a closed red ring that fits the spot size is one.
+- It's about 3 pixels wide or more, so 2 by 4 is a pore, and at most 2.15 times as long as it's
+  wide. A bent or a crossed line is no spot, but a closed red ring that fits the spot size is one.
 - Its redder half keeps 73.5% of the skin's red, and each pixel 72%, less what grain explains.
 - Its mean stands out from the grain by six or more standard deviations.
 - Its soft edge counts as part of it, and one pixel of skin beyond that is usually enough. A pore, a
